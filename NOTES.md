@@ -1,0 +1,41 @@
+# Notes
+
+## Open questions
+The brief is silent on these. Each says what the app does today.
+
+- **Is a final no still final when the offer gets better?** Yes. That visitor is never listed again
+  for that apartment, unless an agent reopens their callback to correct a mistake.
+- **Does an apartment belong to one agent?** No. The app serves one agency, whose agents cover for
+  each other, so every agent works on every apartment.
+- **May an agent save an offer for a landlord who phones it in?** No. It's the landlord's money.
+- **Can every objection be fixed?** No. "Too small", "Location" and "No elevator" can be recorded,
+  but no offer can claim to fix them, so a visitor who raised one is never listed.
+- **What if an agent types a visitor's name as an objection?** The landlord would read it. The form
+  says which fields the landlord sees, and has a private note for anything personal.
+- **Which currency?** Rents are whole dollars a month.
+
+## Rules that always hold
+Who may see and do what:
+
+- A **landlord** sees only their own apartments. They see each visitor as a number, with a date, a
+  limit and objections, and never a name, a way to reach them or an agent's note.
+- Only an apartment's landlord saves or withdraws its offer.
+- An **agent** sees every apartment and visitor. Only agents add apartments, log viewings and close
+  callbacks. They may try out an offer, and invite landlords.
+- An **admin** is an agent who also gives out roles.
+- Someone who isn't signed in sees nothing.
+
+Offers and callbacks:
+
+- A visitor is listed only when the rent is within their limit and every objection of theirs is
+  fixed. A rent that equals their limit is within it.
+- A callback can't be closed against an offer that has since changed or been withdrawn, even if it
+  was then changed back.
+- Only a visitor who is listed can sign or give a final no.
+- An apartment is never leased twice. Once it's leased, nobody else is called back.
+- What a lease or a final no was agreed on is never rewritten.
+- An offer's rent is never above the asking rent.
+
+## Other rules
+- Anyone can create an account. They start as a landlord, with nothing to see until an agent adds
+  an apartment for them.
