@@ -1,0 +1,28 @@
+// Adding apartments and looking after their listings, which is the agents' job.
+import calls
+import server/backend { Staff, Tx }
+import ./roles { is_agent }
+import ./rows { Apartment }
+import ./state { State }
+
+pub type Listing = rows.Listing
+
+// Returns the new apartment's id.
+export mutation add(
+  _: Staff,
+  edit db: State,
+  edit tx: Tx,
+  listing: Listing,
+  landlord_id: Text,
+) -> Text {
+  is_landlord = tx.members.get(landlord_id) is some(member)
+    and not is_agent(member.role)
+    and not member.disabled
+  if not is_landlord {
+    fail calls.invalid("Choose one of the landlords.", field: "landlord_id")
+  }
+
+  id = tx.new_id()
+  db.apartments.insert(id, Apartment { landlord_id, listing })
+  id
+}
