@@ -9,6 +9,10 @@
 }
 
 .short-form { max-width: 28rem }
+.rent-field { white-space: nowrap }
+
+/* A line of short facts, with dots between them. */
+.facts > * + *::before { content: " · "; color: var(--muted-foreground) }
 
 .sign-in { width: 100%; max-width: 24rem; margin-inline: auto }
 .signed-out { visibility: hidden }

@@ -1,3 +1,4 @@
+import calls { Edit }
 import server/access_test { Customer }
 import server/scenarios { TestClient, anonymous }
 import server/two_worlds
@@ -58,5 +59,6 @@ fn set_up_users(name: Str) -> Customer {
 // Each text has the landlord's name in it, which is how the test recognizes a leak.
 fn fill_apartment(name: Str, agent: TestClient, landlord_id: Str) {
   listing = Listing { address: "1 {name} Street", description: "{name}'s", asking_rent: 2000 }
-  _ = agent.send(Server.apartments.add(listing, landlord_id))
+  id = agent.send(Server.apartments.add(listing, landlord_id))
+  _ = agent.send(Server.apartments.update(id, Edit.of(listing, listing)))
 }

@@ -1,6 +1,7 @@
 // Adding apartments and looking after their listings, which is the agents' job.
-import calls
-import server/backend { Staff, Tx }
+import calls { Edit }
+import server/backend { Staff, Tx, User }
+import ./access
 import ./roles { is_agent }
 import ./rows { Apartment }
 import ./state { State }
@@ -25,4 +26,11 @@ export mutation add(
   id = tx.new_id()
   db.apartments.insert(id, Apartment { landlord_id, listing })
   id
+}
+
+export mutation update(agent: Staff, edit db: State, id: Text, change: Edit<Listing>) -> Listing {
+  var apartment = access.apartment(db, User.of_staff(agent), id)
+  apartment.listing = change.over(apartment.listing)
+  db.apartments.put(id, apartment)
+  apartment.listing
 }

@@ -1,4 +1,5 @@
-import server/scenarios { TestClient, anonymous }
+import test_tabs { css, role }
+import server/scenarios { TestClient, anonymous, becomes_true }
 import ./main { play }
 import ./people { invited }
 import ./overviews
@@ -27,6 +28,7 @@ test "an apartment is seen by its landlord and the agents, and nobody else" with
     expect lou.send(Server.overviews.list()).map(it => it.id) == [id]
     expect max.send(Server.overviews.list()).map(it => it.id) == [other_id]
     expect ana.send(Server.overviews.list()).map(it => it.id) == [other_id, id]
+    expect max.send(Server.overviews.one(id)) fails e and e.kind is :not_found
     expect anonymous().send(Server.overviews.list()) fails e and e.kind is :signed_out
   })
 }
@@ -40,5 +42,46 @@ test "only an agent adds an apartment, and only for a landlord" with scenarios {
       expect ana.send(Server.apartments.add(elm_street, owner)) fails e
         and e.message == "Choose one of the landlords."
     }
+  })
+}
+
+// ## Through the page
+
+test "an agent adds an apartment, and it appears for its landlord" with scenarios, test_tabs {
+  play(() => {
+    (office, home) = (invited("ana", :agent).0.open_tab("/"), invited("lou").0.open_tab("/"))
+    expect home.has_text(css(".empty"), "Ask your agent")
+      and not home.is_visible("Add an apartment")
+    office.click("Add an apartment")
+    office.type("Address", "3 Oak Lane")
+    office.type("Asking rent", "0")
+    office.type("Landlord", "lou")
+    office.click(role(:option, "lou (lou@example.com)"))
+    office.click("Add apartment")
+    expect office.is_visible("Enter a whole number of dollars, from 1 to 1,000,000.")
+    office.type("Asking rent", "1450")
+    office.click("Add apartment")
+    expect office.is_visible("Asking $1,450 a month") and office.is_visible("Landlord: lou")
+    expect becomes_true(15s, () => home.is_visible("3 Oak Lane"))
+  })
+}
+
+test "an agent searches for an apartment and edits its listing" with scenarios, test_tabs {
+  play(() => {
+    Agency { ana, lou, id, .. } = agency()
+    tab = ana.open_tab("/")
+    tab.type("Search", "oak")
+    expect tab.is_visible("No apartment matches that search.")
+    tab.type("Search", "ELM")
+    tab.click("12 Elm Street")
+    tab.click("More")
+    tab.click("Edit listing")
+    tab.type("Asking rent", "2100")
+    tab.click("Save")
+    expect tab.is_visible("Asking $2,100 a month")
+
+    stale = Server.apartments.update(id, Edit.of(elm_street, elm_street))
+    expect ana.send(stale) fails e and e.code == "changed_elsewhere"
+    expect lou.send(stale) fails e and e.kind is :forbidden
   })
 }

@@ -65,3 +65,17 @@ view AccountMenu(name: Str) {
 // An input and its label. If what's typed is refused, Stet puts the reason after the label, inside
 // the div.
 pub view Field(label: Str, ...input) {<div><label>{label} <input .../></label></div>}
+
+// The same, for an amount in dollars a month.
+pub view RentField(label: Str, ...input) {
+  <div>
+    <label>
+      {label}
+      <span class="input rent-field">
+        <span class="muted">"$"</span>
+        <input aria-label={label} inputmode="numeric" autocomplete="off" required .../>
+        <span class="muted">"a month"</span>
+      </span>
+    </label>
+  </div>
+}
