@@ -2,8 +2,9 @@
 // test the user themselves. An export that's only for agents takes `Staff`.
 import calls
 import server/backend { User }
+import server/private_rows { Private }
 import ./roles { Role, is_agent }
-import ./rows { Apartment }
+import ./rows { Apartment, Contact, Viewing }
 import ./state { State }
 
 // The ids of the apartments that `user` may see, oldest first.
@@ -27,4 +28,24 @@ pub fn apartment(db: State, user: User, id: Str) -> Apartment {
   }
 
   fail calls.not_found("We can't find that apartment.")
+}
+
+// Contacts belong to the whole agency, and not to the agent who wrote them down.
+const agency = "agency"
+
+pub fn for_agents(contact: Contact) -> Private<Contact> { Private(agency, contact) }
+
+// A viewing, and who the visitor is. main.stet claims that no other function can read a contact.
+pub fn viewing(db: State, user: User, id: Str, number: Int) -> (Viewing, Contact) {
+  claim if succeeds { user.role > Role.landlord.rank() }
+
+  if not is_agent(user.role) {
+    fail calls.forbidden("Only agents can see who visitors are.")
+  }
+
+  found =
+    db.viewings.get((id, number)) else fail calls.not_found("That viewing is no longer in the log.")
+  stored = db.contacts.get((id, number)) else panic("each viewing has a contact")
+  contact = stored.read(private_rows.read_as(agency)) else panic("the agency owns each contact")
+  (found, contact)
 }

@@ -1,4 +1,4 @@
-import calls { Edit }
+import calls { Edit, Seen }
 import server/access_test { Customer }
 import server/scenarios { TestClient, anonymous }
 import server/two_worlds
@@ -6,6 +6,7 @@ import ./account { joined, signed_in }
 import ./apartments { Listing }
 import ./main { play }
 import ./people { invited }
+import ./viewings { report }
 
 // This fails if a user can see or change what's another's, or use what's only for staff. It finds
 // each export by itself.
@@ -50,7 +51,7 @@ fn set_up_users(name: Str) -> Customer {
   Customer {
     people: [user],
     staff: [copy admin, copy clerk],  // They may see every user's data.
-    staff_only: ["/_calls/people/*", "/_calls/apartments/*"],
+    staff_only: ["/_calls/people/*", "/_calls/apartments/*", "/_calls/viewings/*"],
     refused: [(signed_out, "/_calls/account/my_name"), (clerk, only_for_admins)],
     leavers: [(leaver, admin.new_call(Server.people.set_disabled(leaver_id, true)))],
   }
@@ -61,4 +62,9 @@ fn fill_apartment(name: Str, agent: TestClient, landlord_id: Str) {
   listing = Listing { address: "1 {name} Street", description: "{name}'s", asking_rent: 2000 }
   id = agent.send(Server.apartments.add(listing, landlord_id))
   _ = agent.send(Server.apartments.update(id, Edit.of(listing, listing)))
+  visitor = report("{name}'s visitor", 1900, ["{name}'s buzzer"])
+  _ = agent.send(Server.viewings.log(id, visitor))
+  _ = agent.send(Server.viewings.correct(id, 1, Edit.of(visitor, visitor)))
+  _ = agent.send(Server.viewings.log(id, report("{name}'s mistake", 1900, [])))
+  agent.send(Server.viewings.delete(id, Seen.of(agent.send(Server.viewings.one(id, 2)))))
 }

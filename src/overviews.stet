@@ -1,11 +1,15 @@
-// What both a landlord and an agent are shown of an apartment.
+// What both a landlord and an agent are shown of an apartment. Nothing here reads a contact.
+import time
 import server/backend { User }
+import ../share/matching { Needs }
 import ./access
 import ./account
 import ./rows { Listing }
 import ./state { State }
 
-pub data Overview { key id: Text, listing: Listing, landlord: Text }
+pub data Visitor { key number: Int, viewed_on: time.Date, needs: Needs }
+
+pub data Overview { key id: Text, listing: Listing, landlord: Text, visitors: List<Visitor> }
 
 // Gives the newest apartment first.
 export query list(user: User, db: State) -> List<Overview> {
@@ -16,5 +20,17 @@ export query one(user: User, db: State, id: Text) -> Overview { overview(db, use
 
 fn overview(db: State, user: User, id: Str) -> Overview {
   apartment = access.apartment(db, user, id)
-  Overview { id, listing: apartment.listing, landlord: account.name_of(db, apartment.landlord_id) }
+  Overview {
+    id,
+    listing: apartment.listing,
+    landlord: account.name_of(db, apartment.landlord_id),
+    visitors: visitors(db, id),
+  }
+}
+
+fn visitors(db: State, id: Str) -> List<Visitor> {
+  db.viewings.all().under(id).map(row => {
+    (number, viewing) = (row.key().1, row.value())
+    Visitor { number, viewed_on: viewing.viewed_on, needs: viewing.needs }
+  })
 }

@@ -1,5 +1,7 @@
 // The rows that the server saves. A form shows the message that follows each `where`.
+import time
 import server/store
+import ../share/matching { Needs }
 import ../share/money { Rent }
 
 pub type Name = Text
@@ -14,10 +16,27 @@ pub type Description = Text where it.char_count() <= 200, "Keep the description 
 
 pub data Listing { address: Address, description: Description, asking_rent: Rent }
 
-pub data Apartment { landlord_id: Text, listing: Listing }
+// `last_visitor` is the highest number that a visitor has had, so that none is given twice.
+pub data Apartment { landlord_id: Text, listing: Listing, last_visitor: Int = 0 }
 
 pub data ApartmentIndexes { landlord: store.Index<Text> }
 
 pub ApartmentIndexes is store.Indexes<Text, Apartment> {
   fn add_keys(edit self, _id: Text, apartment: Apartment) { @landlord.add(apartment.landlord_id) }
 }
+
+// ## Viewings
+
+// The apartment's id and the visitor's number.
+pub type VisitorKey = (Text, Int)
+
+// Nothing in this says who the visitor is.
+pub data Viewing { agent_id: Text, viewed_on: time.Date, needs: Needs }
+
+pub type Reach = Text
+  where not it.is_blank() and it.char_count() <= 200, "Enter a phone number or an email address."
+
+pub type Note = Text where it.char_count() <= 1_000, "Keep the note to 1,000 characters."
+
+// What only agents may know about a visitor. `reach` is a phone number or an email address.
+pub data Contact { name: Name, reach: Reach, note: Note }

@@ -1,14 +1,17 @@
 // What the server saves, and the rules that it follows. Rows are held in memory, and each change is
 // synced to a log on disk before the reply is sent.
 import server/members
+import server/private_rows { Private }
 import server/saved_state
 import server/store
 import ./roles { Role, is_agent }
-import ./rows { Apartment, ApartmentIndexes, Name }
+import ./rows { Apartment, ApartmentIndexes, Contact, Name, Viewing, VisitorKey }
 
 pub type State {
   pub names: store.Table<Text, Name> = store.Table(),  // by user id
   pub apartments: store.Table<Text, Apartment, store.InMemory, ApartmentIndexes> = store.Table(),
+  pub viewings: store.Table<VisitorKey, Viewing> = store.Table(),
+  pub contacts: store.Table<VisitorKey, Private<Contact>> = store.Table(),
 }
 
 pub State is store.Tables
@@ -34,13 +37,15 @@ pub State is saved_state.Stored {
   // This runs after every change, whichever mutation, job or sign-up made it. If a rule is broken,
   // nothing is saved. `proved require` has `stet prove` show that no mutation can break it.
   fn rules(before: State, after: State, edit tx: saved_state.Tx) {
-    State { names, apartments } = after
+    State { names, apartments, viewings, contacts } = after
     by_agent = is_agent(tx.role)
 
     only_own_name = names.all_changes(before.names, (id, _, _) => id == tx.user_id)
     tx.guard_rule("only an agent can set someone else's name", only_own_name or by_agent)
 
     agents_keep_records = apartments.all_changes(before.apartments, (_, _, _) => by_agent)
+      and viewings.all_changes(before.viewings, (_, _, _) => by_agent)
+      and contacts.all_changes(before.contacts, (_, _, _) => by_agent)
     kept_records = tx.keeps_rule("only an agent changes the records", agents_keep_records)
     proved require kept_records
 

@@ -1,5 +1,8 @@
 // These tests break each rule on purpose. The mutations never do, so nothing else would notice if a
 // rule were weakened or removed.
+import time
+import ../share/matching { Needs }
+import ./access
 import ./rows { Listing }
 
 fn apartment_of(landlord_id: Str, asking_rent: Int = 2000) -> Apartment {
@@ -9,10 +12,28 @@ fn apartment_of(landlord_id: Str, asking_rent: Int = 2000) -> Apartment {
   }
 }
 
-// Lou owns the apartment "elm".
+fn dog_owner(limit: Int) -> Viewing {
+  Viewing {
+    agent_id: "ana",
+    viewed_on: time.date(Moment.epoch()),
+    needs: Needs { limit, objections: ["No pets"] },
+  }
+}
+
+fn add_visitor(edit db: State, number: Int, limit: Int) {
+  db.viewings.put(("elm", number), dog_owner(limit))
+  db.contacts.put(("elm", number), access.for_agents(Contact {
+    name: "Tom",
+    reach: "555",
+    note: "",
+  }))
+}
+
+// Lou owns the apartment "elm". Visitors 1 and 2 would pay $1,900, and visitor 3 a dollar less.
 fn listed() -> State {
   var db = State {}
   db.apartments.insert("elm", apartment_of("lou"))
+  for i, limit in [1900, 1900, 1899] { add_visitor(edit db, i + 1, limit) }
   db
 }
 
@@ -36,4 +57,11 @@ test "only an agent changes an apartment, and never who owns it" {
     .contains("only an agent")
   expect broken_by("ana", listed(), db => db.apartments.put("elm", apartment_of("max")))
     .contains("keeps its landlord")
+}
+
+test "only an agent changes the log" {
+  expect broken_by("ana", listed(), db => add_visitor(edit db, 4, 1800)) == ""
+  expect broken_by("lou", listed(), db => db.viewings.put(("elm", 1), dog_owner(1800)))
+    .contains("only an agent")
+  expect broken_by("lou", listed(), db => db.contacts.remove(("elm", 1))).contains("only an agent")
 }

@@ -1,0 +1,111 @@
+// The viewing log, which only agents read and write.
+import calls { Edit, Seen }
+import time
+import unicode
+import server/backend { Staff, Tx, User }
+import ../share/matching { Needs }
+import ./access
+import ./account
+import ./rows { Contact, Name, Note, Reach, Viewing }
+import ./spelling
+import ./state { State }
+
+// What an agent writes down after a viewing.
+pub data Report { name: Name, reach: Reach, note: Note, viewed_on: time.Date, needs: Needs }
+
+fn Report.contact(self) -> Contact { Contact { name: @name, reach: @reach, note: @note } }
+
+pub data Entry { key number: Int, report: Report, agent: Text }
+
+export query list(agent: Staff, db: State, id: Text) -> List<Entry> {
+  user = User.of_staff(agent)
+  _ = access.apartment(db, user, id)
+  db.viewings.all().under(id).keys().map(key => entry(db, user, id, key.1))
+}
+
+export query one(agent: Staff, db: State, id: Text, number: Int) -> Entry {
+  entry(db, User.of_staff(agent), id, number)
+}
+
+pub fn entry(db: State, user: User, id: Str, number: Int) -> Entry {
+  (viewing, Contact { name, reach, note }) = access.viewing(db, user, id, number)
+  Entry {
+    number,
+    report: Report { name, reach, note, viewed_on: viewing.viewed_on, needs: viewing.needs },
+    agent: account.name_of(db, viewing.agent_id),
+  }
+}
+
+// Returns the visitor's number.
+export mutation log(agent: Staff, edit db: State, edit tx: Tx, id: Text, report: Report) -> Int {
+  user = User.of_staff(agent)
+  var apartment = access.apartment(db, user, id)
+  number = apartment.last_visitor + 1
+  check_date(report.viewed_on, tx.now)
+  check_not_logged(db, user, id, number, report.contact())
+
+  apartment.last_visitor = number
+  db.apartments.put(id, apartment)
+  save(edit db, id, number, report, tx.user_id)
+  number
+}
+
+export mutation correct(
+  agent: Staff,
+  edit db: State,
+  edit tx: Tx,
+  id: Text,
+  number: Int,
+  change: Edit<Report>,
+) -> Report {
+  user = User.of_staff(agent)
+  (viewing, _) = access.viewing(db, user, id, number)
+  report = change.over(entry(db, user, id, number).report)
+  check_date(report.viewed_on, tx.now)
+  check_not_logged(db, user, id, number, report.contact())
+
+  save(edit db, id, number, report, viewing.agent_id)
+  entry(db, user, id, number).report
+}
+
+export mutation delete(agent: Staff, edit db: State, id: Text, seen: Seen<Entry>) {
+  number = seen.value.number
+  seen.check_unchanged(entry(db, User.of_staff(agent), id, number))
+  db.viewings.remove((id, number))
+  db.contacts.remove((id, number))
+}
+
+fn save(edit db: State, id: Str, number: Int, report: Report, agent_id: Str) {
+  objections = spelling.respelled(report.needs.objections, spelling.in_use(db, id, number))
+  needs = Needs { limit: report.needs.limit, objections }
+  db.viewings.put((id, number), Viewing { agent_id, viewed_on: report.viewed_on, needs })
+  db.contacts.put((id, number), access.for_agents(report.contact()))
+}
+
+// The server doesn't know the agent's time zone, so it goes by the one that's furthest ahead.
+fn check_date(viewed_on: time.Date, now: Moment) {
+  if viewed_on > time.date(now + 14h) {
+    fail calls.invalid("That day hasn't come yet. Log a viewing after it.", field: "viewed_on")
+  }
+}
+
+// Someone who was logged twice would look to the landlord like two people.
+fn check_not_logged(db: State, user: User, id: Str, number: Int, contact: Contact) {
+  for (_, other_number) in db.viewings.all().under(id).keys() {
+    (_, other) = access.viewing(db, user, id, other_number)
+    if other_number != number and identity(other) == identity(contact) {
+      fail calls.invalid(
+        "They're already logged here, as visitor {other_number}. Edit that viewing instead."
+      )
+    }
+  }
+}
+
+// This ignores capitals, and the punctuation in a phone number.
+fn identity(contact: Contact) -> (Text, List<u8>) {
+  reach = contact.reach.lower_ascii()
+  (
+    unicode.name_key(contact.name),
+    reach.bytes.filter(byte => byte is not ' ' | '-' | '.' | '(' | ')'),
+  )
+}

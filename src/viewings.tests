@@ -1,0 +1,95 @@
+import tasks
+import server/scenarios { kill, start }
+import ../share/matching { Objections }
+import ./apartments { Agency, agency }
+import ./main { play }
+import ./overviews
+import ./people { invited }
+
+pub fn report(name: Str, limit: Int, objections: Objections, day: Str = "2027-02-26") -> Report {
+  Report {
+    name,
+    reach: "555-0100",
+    note: "",
+    viewed_on: time.Date.parse(day) else panic("that isn't a date"),
+    needs: Needs { limit, objections },
+  }
+}
+
+// Five people, numbered from 1, have seen the apartment, which asks $2,000.
+pub fn after_viewings() -> Agency {
+  office = agency()
+  for visitor in [
+    report("Priya", 2000, ["No pets"]),
+    report("Tom", 1900, ["No pets", "Old carpet"]),
+    report("Wen", 1850, []),
+    report("Omar", 2100, ["Too small", "No pets"]),
+    report("Eve", 1700, ["Broken buzzer", "Old carpet"]),
+  ] {
+    _ = office.ana.send(Server.viewings.log(office.id, visitor))
+  }
+
+  office
+}
+
+test "a landlord sees what each visitor needs, but can't read or write the log" with scenarios {
+  play(() => {
+    Agency { ana, lou, id, .. } = after_viewings()
+    expect lou.send(Server.overviews.one(id)).visitors.map(it => (it.number, it.needs.limit))
+      == [(1, 2000), (2, 1900), (3, 1850), (4, 2100), (5, 1700)]
+
+    priya = ana.send(Server.viewings.one(id, 1))
+    expect lou.send(Server.viewings.list(id)) fails e and e.kind is :forbidden
+    expect lou.send(Server.viewings.one(id, 1)) fails e and e.kind is :forbidden
+    expect lou.send(Server.viewings.log(id, priya.report)) fails e and e.kind is :forbidden
+    expect lou.send(Server.viewings.correct(id, 1, Edit.of(priya.report, priya.report))) fails e
+      and e.kind is :forbidden
+    expect lou.send(Server.viewings.delete(id, Seen.of(priya))) fails e and e.kind is :forbidden
+  })
+}
+
+test "a viewing can be logged for today, but not for tomorrow" with scenarios {
+  play(() => {
+    Agency { ana, id, .. } = agency()
+    expect ana.send(Server.viewings.log(id, report("Tom", 1900, [], day: "2027-03-02"))) fails e
+      and e.field == "viewed_on"
+    expect ana.send(Server.viewings.log(id, report("Tom", 1900, [], day: "2027-03-01"))) == 1
+  })
+}
+
+test "a visitor whom two agents log at once is counted once" with scenarios {
+  play(() => {
+    Agency { ana, id, .. } = agency()
+    var retyped = report("tom ", 1950, [])
+    retyped.reach = "(555) 0100"
+    attempts = [(copy ana, report("Tom", 1900, [])), (invited("bo", :agent).0, retyped)]
+    replies =
+      tasks.map_index(2, i => attempts[i].0.post_call(Server.viewings.log(id, attempts[i].1)))
+    expect replies.count(reply => reply.contains("already logged here, as visitor 1")) == 1
+    expect ana.send(Server.viewings.list(id)).size == 1
+  })
+}
+
+test "an objection takes the spelling that's already in use" with scenarios {
+  play(() => {
+    Agency { ana, id, .. } = after_viewings()
+    _ = ana.send(Server.viewings.log(id, report("Kit", 1900, ["broken BUZZER ", "no pets"])))
+    expect ana.send(Server.viewings.one(id, 6)).report.needs.objections
+      == ["Broken buzzer", "No pets"]
+  })
+}
+
+test "a deleted visitor's number isn't given again, even after a restart" with scenarios {
+  play(() => {
+    Agency { ana, id, .. } = after_viewings()
+    eve = ana.send(Server.viewings.one(id, 5))
+    _ = ana.send(Server.viewings.correct(id, 5, Edit.of(eve.report, report("Eve", 1750, []))))
+    expect ana.send(Server.viewings.delete(id, Seen.of(eve))) fails e
+      and e.code == "changed_elsewhere"
+    ana.send(Server.viewings.delete(id, Seen.of(ana.send(Server.viewings.one(id, 5)))))
+    kill()
+    start([])
+    expect ana.send(Server.viewings.one(id, 5)) fails e and e.kind is :not_found
+    expect ana.send(Server.viewings.log(id, report("Kit", 1900, []))) == 6
+  })
+}
