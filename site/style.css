@@ -6,9 +6,15 @@
 :root {
   --font-heading: "Iowan Old Style", "Palatino Linotype", Palatino, Charter, Georgia, serif;
   --radius: 10px;
+  --tint: color-mix(in oklab, var(--primary) 10%, transparent);
 }
 
 .short-form { max-width: 28rem }
+.long-form { width: 100%; max-width: 48rem; margin-inline: auto }
+.tags { display: flex; flex-wrap: wrap; gap: .25rem }
+.tags .badge { white-space: normal; overflow-wrap: anywhere }
+.two-lines { display: grid }
+.two-lines small { color: var(--muted-foreground); font-weight: 400 }
 .rent-field { white-space: nowrap }
 
 /* A line of short facts, with dots between them. */

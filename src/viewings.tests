@@ -1,5 +1,6 @@
 import tasks
-import server/scenarios { kill, start }
+import test_tabs { css, role }
+import server/scenarios { kill, start, wait }
 import ../share/matching { Objections }
 import ./apartments { Agency, agency }
 import ./main { play }
@@ -91,5 +92,63 @@ test "a deleted visitor's number isn't given again, even after a restart" with s
     start([])
     expect ana.send(Server.viewings.one(id, 5)) fails e and e.kind is :not_found
     expect ana.send(Server.viewings.log(id, report("Kit", 1900, []))) == 6
+  })
+}
+
+// ## Through the page
+
+test "a viewing is logged once, whatever the network does" with scenarios, test_tabs {
+  play(() => {
+    Agency { ana, id, .. } = after_viewings()
+    tab = ana.open_tab("/apartments/{id}")
+    tab.click("Log a viewing")
+    tab.type("Name", "Kit")
+    tab.type("Phone or email", "555-0100")
+    tab.type("The most they'd pay", "1925")
+    tab.click("No parking")
+    tab.type("Anything else", "buzz")
+    tab.click(role(:option, "Broken buzzer"))
+    tab.type("Anything else", "Damp closet")
+    tab.press("enter")
+    tab.set_network(each(:ok, :lost_reply(1)))
+    tab.click("Save viewing")
+    wait(45s)
+    expect ana.send(Server.viewings.list(id)).size == 6
+    expect ana.send(Server.viewings.one(id, 6)).report
+      == report("Kit", 1925, ["No parking", "Broken buzzer", "Damp closet"], day: "2027-03-01")
+    expect tab.texts(css("tbody a")) == ["Kit", "Eve", "Omar", "Wen", "Tom", "Priya"]
+    expect tab.texts(css("tbody td:nth-child(4)"))
+      == ["$1,925", "$1,700", "$2,100", "$1,850", "$1,900", "$2,000"]
+  })
+}
+
+test "each mistake in a viewing is explained" with scenarios, test_tabs {
+  play(() => {
+    Agency { ana, id, .. } = after_viewings()
+    tab = ana.open_tab("/apartments/{id}/visitors/2")
+    tab.type("Viewed on", "2027-03-09")
+    tab.click("Save viewing")
+    expect tab.texts(css(".field-error")) == ["That day hasn't come yet. Log a viewing after it."]
+    tab.type("Viewed on", "2027-02-09")
+    tab.type("Anything else", "x".repeat(61))
+    tab.press("enter")
+    tab.click("Save viewing")
+    expect tab.has_text(css("form"), "Word each objection in up to 60 characters.")
+  })
+}
+
+test "an agent corrects a viewing, and then deletes it" with scenarios, test_tabs {
+  play(() => {
+    Agency { ana, id, .. } = after_viewings()
+    tab = ana.open_tab("/apartments/{id}")
+    tab.click("Eve")
+    tab.click("Old carpet")
+    tab.click("No washer")
+    tab.click("Save viewing")
+    expect tab.texts(css("tbody tr:first-child .tags .badge")) == ["Broken buzzer", "No washer"]
+    tab.click("Eve")
+    tab.click("Delete viewing")
+    tab.click("Delete")
+    expect tab.texts(css("tbody a")) == ["Omar", "Wen", "Tom", "Priya"]
   })
 }

@@ -6,6 +6,7 @@ import ../../src/account
 import ../../src/overviews { Overview }
 import ./apartment_forms { ListingDialog }
 import ./layout { Shell }
+import ./viewing_log { ViewingLog }
 
 view ApartmentScreen(id: Text) at "/apartments/{id}" in Shell {
   live apartment = await Server.overviews.one(id)
@@ -24,12 +25,16 @@ view ApartmentScreen(id: Text) at "/apartments/{id}" in Shell {
     </hgroup>
     if @is_agent { <AgentButtons apartment={@apartment}/> }
   </header>
+  if @is_agent { <ViewingLog id={id}/> }
 }
 
 view AgentButtons(apartment: Overview) {
   var is_editing = false
 
   <div class="row">
+    <a class="button primary" href="/apartments/{apartment.id}/log">
+      <Icon name={icons.plus}/>"Log a viewing"
+    </a>
     <menus.Menu class="icon" aria-label="More">
       view label() { <Icon name={icons.ellipsis}/> }
       <menus.MenuItem on.click={@is_editing = true}>"Edit listing"</menus.MenuItem>
