@@ -1,11 +1,13 @@
 // Who may see and do what. Queries and mutations get their rows from these functions, and don't
 // test the user themselves. An export that's only for agents takes `Staff`.
 import calls
-import server/backend { User }
+import server/backend { Tx, User }
 import server/private_rows { Private }
 import ./roles { Role, is_agent }
 import ./rows { Apartment, Contact, Viewing }
 import ./state { State }
+
+const no_apartment = "We can't find that apartment."
 
 // The ids of the apartments that `user` may see, oldest first.
 pub fn apartment_ids(db: State, user: User) -> List<Text> {
@@ -27,7 +29,18 @@ pub fn apartment(db: State, user: User, id: Str) -> Apartment {
     return found
   }
 
-  fail calls.not_found("We can't find that apartment.")
+  fail calls.not_found(no_apartment)
+}
+
+// The apartment, for someone who is about to change its offer.
+pub fn own_apartment(db: State, tx: Tx, id: Str) -> Apartment {
+  found = db.apartments.get(id) else fail calls.not_found(no_apartment)
+  if found.landlord_id == tx.user_id { return found }
+  if is_agent(tx.role) {
+    fail calls.forbidden("Only the landlord can change the offer.")
+  }
+
+  fail calls.not_found(no_apartment)
 }
 
 // Contacts belong to the whole agency, and not to the agent who wrote them down.

@@ -5,6 +5,7 @@ import server/two_worlds
 import ./account { joined, signed_in }
 import ./apartments { Listing }
 import ./main { play }
+import ./offers { make_offer }
 import ./people { invited }
 import ./viewings { report }
 
@@ -47,7 +48,7 @@ fn set_up_users(name: Str) -> Customer {
   expect signed_out.post("/_calls/sign_out", "").status() == 204
   ((clerk, _), (leaver, leaver_id)) =
     (invited("clerk-{name}", :agent), invited("left-{name}", :agent))
-  fill_apartment(name, clerk, user_id)
+  fill_apartment(name, clerk, user, user_id)
   Customer {
     people: [user],
     staff: [copy admin, copy clerk],  // They may see every user's data.
@@ -58,13 +59,16 @@ fn set_up_users(name: Str) -> Customer {
 }
 
 // Each text has the landlord's name in it, which is how the test recognizes a leak.
-fn fill_apartment(name: Str, agent: TestClient, landlord_id: Str) {
+fn fill_apartment(name: Str, agent: TestClient, landlord: TestClient, landlord_id: Str) {
   listing = Listing { address: "1 {name} Street", description: "{name}'s", asking_rent: 2000 }
   id = agent.send(Server.apartments.add(listing, landlord_id))
   _ = agent.send(Server.apartments.update(id, Edit.of(listing, listing)))
-  visitor = report("{name}'s visitor", 1900, ["{name}'s buzzer"])
+  visitor = report("{name}'s visitor", 1900, ["{name}'s buzzer", "No pets"])
   _ = agent.send(Server.viewings.log(id, visitor))
   _ = agent.send(Server.viewings.correct(id, 1, Edit.of(visitor, visitor)))
   _ = agent.send(Server.viewings.log(id, report("{name}'s mistake", 1900, [])))
   agent.send(Server.viewings.delete(id, Seen.of(agent.send(Server.viewings.one(id, 2)))))
+  make_offer(landlord, id, 1950, [])
+  landlord.send(Server.offers.withdraw(id, Seen.of(1)))
+  make_offer(landlord, id, 1900, visitor.needs.objections)
 }

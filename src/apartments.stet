@@ -1,6 +1,7 @@
 // Adding apartments and looking after their listings, which is the agents' job.
 import calls { Edit }
 import server/backend { Staff, Tx, User }
+import ../share/money { dollars }
 import ./access
 import ./roles { is_agent }
 import ./rows { Apartment }
@@ -31,6 +32,13 @@ export mutation add(
 export mutation update(agent: Staff, edit db: State, id: Text, change: Edit<Listing>) -> Listing {
   var apartment = access.apartment(db, User.of_staff(agent), id)
   apartment.listing = change.over(apartment.listing)
+  if db.offer(id).terms is some(terms) and terms.rent > apartment.listing.asking_rent {
+    fail calls.invalid(
+      "That's below the landlord's offer of {dollars(terms.rent)}. Ask them to lower it first.",
+      field: "asking_rent",
+    )
+  }
+
   db.apartments.put(id, apartment)
   apartment.listing
 }

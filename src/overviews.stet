@@ -1,7 +1,7 @@
 // What both a landlord and an agent are shown of an apartment. Nothing here reads a contact.
 import time
 import server/backend { User }
-import ../share/matching { Needs }
+import ../share/matching { Needs, Terms }
 import ./access
 import ./account
 import ./rows { Listing }
@@ -9,7 +9,16 @@ import ./state { State }
 
 pub data Visitor { key number: Int, viewed_on: time.Date, needs: Needs }
 
-pub data Overview { key id: Text, listing: Listing, landlord: Text, visitors: List<Visitor> }
+// `terms` is none while nothing is on offer.
+pub data Offer { revision: Int, terms: Terms?, saved_at: Moment }
+
+pub data Overview {
+  key id: Text,
+  listing: Listing,
+  landlord: Text,
+  visitors: List<Visitor>,
+  offer: Offer,
+}
 
 // Gives the newest apartment first.
 export query list(user: User, db: State) -> List<Overview> {
@@ -20,11 +29,13 @@ export query one(user: User, db: State, id: Text) -> Overview { overview(db, use
 
 fn overview(db: State, user: User, id: Str) -> Overview {
   apartment = access.apartment(db, user, id)
+  offer = db.offer(id)
   Overview {
     id,
     listing: apartment.listing,
     landlord: account.name_of(db, apartment.landlord_id),
     visitors: visitors(db, id),
+    offer: Offer { revision: offer.revision, terms: offer.terms, saved_at: offer.saved_at },
   }
 }
 

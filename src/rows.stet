@@ -1,7 +1,7 @@
 // The rows that the server saves. A form shows the message that follows each `where`.
 import time
 import server/store
-import ../share/matching { Needs }
+import ../share/matching { Needs, Terms }
 import ../share/money { Rent }
 
 pub type Name = Text
@@ -40,3 +40,9 @@ pub type Note = Text where it.char_count() <= 1_000, "Keep the note to 1,000 cha
 
 // What only agents may know about a visitor. `reach` is a phone number or an email address.
 pub data Contact { name: Name, reach: Reach, note: Note }
+
+// ## Offers
+
+// `terms` is none while nothing is on offer. `revision` goes up with each change, so an offer that
+// was changed and changed back still counts as changed.
+pub data Offer { revision: Int = 0, terms: Terms? = none, saved_at: Moment = Moment.epoch() }

@@ -8,6 +8,7 @@ import ./state { State }
 // corrected.
 pub fn in_use(db: State, id: Str, except_number: Int) -> List<Objection> {
   var known = copy on_checklist
+  if db.offer(id).terms is some(terms) { known.extend(terms.fixes) }
   for row in db.viewings.all().under(id) {
     if row.key().1 != except_number { known.extend(row.value().needs.objections) }
   }

@@ -5,16 +5,19 @@ import server/private_rows { Private }
 import server/saved_state
 import server/store
 import ./roles { Role, is_agent }
-import ./rows { Apartment, ApartmentIndexes, Contact, Name, Viewing, VisitorKey }
+import ./rows { Apartment, ApartmentIndexes, Contact, Name, Offer, Viewing, VisitorKey }
 
 pub type State {
   pub names: store.Table<Text, Name> = store.Table(),  // by user id
   pub apartments: store.Table<Text, Apartment, store.InMemory, ApartmentIndexes> = store.Table(),
   pub viewings: store.Table<VisitorKey, Viewing> = store.Table(),
   pub contacts: store.Table<VisitorKey, Private<Contact>> = store.Table(),
+  pub offers: store.Table<Text, Offer> = store.Table(),  // by apartment id
 }
 
 pub State is store.Tables
+
+pub fn State.offer(self, id: Str) -> Offer { @offers.get(id) else Offer {} }
 
 pub const database = saved_state.Database<State>.new()
 
@@ -37,7 +40,7 @@ pub State is saved_state.Stored {
   // This runs after every change, whichever mutation, job or sign-up made it. If a rule is broken,
   // nothing is saved. `proved require` has `stet prove` show that no mutation can break it.
   fn rules(before: State, after: State, edit tx: saved_state.Tx) {
-    State { names, apartments, viewings, contacts } = after
+    State { names, apartments, viewings, contacts, offers } = after
     by_agent = is_agent(tx.role)
 
     only_own_name = names.all_changes(before.names, (id, _, _) => id == tx.user_id)
@@ -55,5 +58,38 @@ pub State is saved_state.Stored {
 
     kept_landlord = tx.keeps_rule("an apartment keeps its landlord", same_landlord)
     proved require kept_landlord
+
+    by_landlord =
+      offers.all_changes(before.offers, (id, _, _) => apartments.get(id)?.landlord_id == tx.user_id)
+    kept_own_offer = tx.keeps_rule("only the landlord changes an offer", by_landlord)
+    proved require kept_own_offer
+
+    is_revised = offers.all_changes(
+      before.offers,
+      (id, _, _) => after.offer(id).revision > before.offer(id).revision,
+    )
+    kept_revised = tx.keeps_rule("each change to an offer makes a new revision", is_revised)
+    proved require kept_revised
   }
+
+  // These are about all the rows, so a new release also tests them on those that it starts with.
+  fn invariants(before: State, after: State, edit checks: saved_state.Checks) {
+    within_asking = after.offers.all_changes(
+      before.offers,
+      (id, _, _) => after.is_within_asking(id),
+    )
+      and after.apartments.all_changes(before.apartments, (id, was, now) => {
+        was is none
+          or was?.listing.asking_rent == now?.listing.asking_rent
+          or after.is_within_asking(id)
+      })
+
+    kept_asking = checks.keeps_rule("an offer is never above the asking rent", within_asking)
+    proved require kept_asking
+  }
+}
+
+fn State.is_within_asking(self, id: Str) -> Bool {
+  terms = @offer(id).terms else return true
+  @apartments.get(id) is some(apartment) and terms.rent <= apartment.listing.asking_rent
 }

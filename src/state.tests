@@ -1,7 +1,7 @@
 // These tests break each rule on purpose. The mutations never do, so nothing else would notice if a
 // rule were weakened or removed.
 import time
-import ../share/matching { Needs }
+import ../share/matching { Needs, Terms }
 import ./access
 import ./rows { Listing }
 
@@ -37,6 +37,17 @@ fn listed() -> State {
   db
 }
 
+fn pets_for(rent: Int, revision: Int) -> Offer {
+  Offer { revision, terms: Terms { rent, fixes: ["No pets"] } }
+}
+
+// Lou has offered to allow pets, at $1,900.
+fn offered() -> State {
+  var db = listed()
+  db.offers.put("elm", pets_for(1900, 2))
+  db
+}
+
 // Returns the name of the rule that an edit breaks, or "". Ana is the only agent.
 fn broken_by(user_id: Str, before: State, make_edit: fn(edit State)) -> Text {
   role = if user_id == "ana" { Role.agent } else { Role.landlord }
@@ -64,4 +75,23 @@ test "only an agent changes the log" {
   expect broken_by("lou", listed(), db => db.viewings.put(("elm", 1), dog_owner(1800)))
     .contains("only an agent")
   expect broken_by("lou", listed(), db => db.contacts.remove(("elm", 1))).contains("only an agent")
+}
+
+test "only the landlord changes an offer" {
+  expect broken_by("lou", offered(), db => db.offers.put("elm", pets_for(1800, 3))) == ""
+  expect broken_by(each("ana", "max"), offered(), db => db.offers.put("elm", pets_for(1800, 3)))
+    .contains("only the landlord")
+}
+
+test "each change to an offer makes a new revision" {
+  expect broken_by("lou", offered(), db => db.offers.put("elm", pets_for(1800, 2)))
+    .contains("new revision")
+  expect broken_by("lou", offered(), db => db.offers.remove("elm")).contains("new revision")
+}
+
+test "an offer is never above the asking rent" {
+  expect broken_by("lou", offered(), db => db.offers.put("elm", pets_for(2001, 3)))
+    .contains("asking rent")
+  expect broken_by("ana", offered(), db => db.apartments.put("elm", apartment_of("lou", 1899)))
+    .contains("asking rent")
 }

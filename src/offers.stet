@@ -1,0 +1,46 @@
+// A landlord's offer. Each mutation takes the revision that their screen showed, so that an old tab
+// can't replace a newer offer unseen.
+import calls { Seen }
+import server/backend { Tx, User }
+import ../share/matching { Terms }
+import ../share/money { dollars }
+import ../share/objections { is_fixable }
+import ./access
+import ./rows { Offer }
+import ./state { State }
+
+const changed_elsewhere = "Your offer was changed in another window. Check it, and try again."
+
+export mutation save(
+  _: User,
+  edit db: State,
+  edit tx: Tx,
+  id: Text,
+  seen_revision: Seen<Int>,
+  terms: Terms,
+) {
+  asking_rent = access.own_apartment(db, tx, id).listing.asking_rent
+  seen_revision.check_unchanged(db.offer(id).revision, changed_elsewhere)
+  if terms.rent > asking_rent {
+    fail calls.invalid("An offer can't be above the asking rent of {dollars(asking_rent)}.")
+  }
+
+  if terms.fixes.first_where(fix => not is_fixable(fix)) is some(fix) {
+    fail calls.invalid("“{fix}” isn't something that an offer can fix.")
+  }
+
+  revise(edit db, id, matching.tidied(terms), tx.now)
+}
+
+export mutation withdraw(_: User, edit db: State, edit tx: Tx, id: Text, seen_revision: Seen<Int>) {
+  _ = access.own_apartment(db, tx, id)
+  seen_revision.check_unchanged(db.offer(id).revision, changed_elsewhere)
+  revise(edit db, id, none, tx.now)
+}
+
+// A new revision stops the calls that agents are making, so saving the same terms mustn't make one.
+fn revise(edit db: State, id: Str, terms: Terms?, now: Moment) {
+  offer = db.offer(id)
+  if terms == offer.terms { return }
+  db.offers.put(id, Offer { revision: offer.revision + 1, terms, saved_at: now })
+}
