@@ -43,6 +43,14 @@ pub fn own_apartment(db: State, tx: Tx, id: Str) -> Apartment {
   fail calls.not_found(no_apartment)
 }
 
+pub fn check_vacant(db: State, id: Str) {
+  if db.leases.has(id) {
+    fail calls.invalid("This apartment has already been leased.")
+  }
+}
+
+pub fn makes_calls(user: User) -> Bool { is_agent(user.role) }
+
 // Contacts belong to the whole agency, and not to the agent who wrote them down.
 const agency = "agency"
 

@@ -6,8 +6,10 @@ import ./account { joined, signed_in }
 import ./apartments { Listing }
 import ./main { play }
 import ./offers { make_offer }
+import ./outcomes { closing }
 import ./people { invited }
 import ./viewings { report }
+import ./callbacks
 
 // This fails if a user can see or change what's another's, or use what's only for staff. It finds
 // each export by itself.
@@ -52,7 +54,13 @@ fn set_up_users(name: Str) -> Customer {
   Customer {
     people: [user],
     staff: [copy admin, copy clerk],  // They may see every user's data.
-    staff_only: ["/_calls/people/*", "/_calls/apartments/*", "/_calls/viewings/*"],
+    staff_only: [
+      "/_calls/people/*",
+      "/_calls/apartments/*",
+      "/_calls/viewings/*",
+      "/_calls/outcomes/*",
+      "/_calls/callbacks/* except /_calls/callbacks/count",
+    ],
     refused: [(signed_out, "/_calls/account/my_name"), (clerk, only_for_admins)],
     leavers: [(leaver, admin.new_call(Server.people.set_disabled(leaver_id, true)))],
   }
@@ -71,4 +79,8 @@ fn fill_apartment(name: Str, agent: TestClient, landlord: TestClient, landlord_i
   make_offer(landlord, id, 1950, [])
   landlord.send(Server.offers.withdraw(id, Seen.of(1)))
   make_offer(landlord, id, 1900, visitor.needs.objections)
+  agent.send(closing(id, 1, :declined, revision: 3))
+  agent.send(
+    Server.outcomes.reopen(id, Seen.of(agent.send(Server.callbacks.for_apartment(id)).closed[0]))
+  )
 }

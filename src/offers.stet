@@ -40,6 +40,7 @@ export mutation withdraw(_: User, edit db: State, edit tx: Tx, id: Text, seen_re
 
 // A new revision stops the calls that agents are making, so saving the same terms mustn't make one.
 fn revise(edit db: State, id: Str, terms: Terms?, now: Moment) {
+  access.check_vacant(db, id)
   offer = db.offer(id)
   if terms == offer.terms { return }
   db.offers.put(id, Offer { revision: offer.revision + 1, terms, saved_at: now })

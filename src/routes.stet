@@ -4,7 +4,9 @@ import server/http
 import ./account
 import ./account_mail
 import ./apartments
+import ./callbacks
 import ./offers
+import ./outcomes
 import ./overviews
 import ./people
 import ./reset
@@ -22,7 +24,9 @@ pub fn config() -> http.Config {
 pub fn add(edit router: backend.Router) {
   account.add_routes(edit router)
   apartments.add_routes(edit router)
+  callbacks.add_routes(edit router)
   offers.add_routes(edit router)
+  outcomes.add_routes(edit router)
   overviews.add_routes(edit router)
   people.add_routes(edit router)
   reset.add_routes(edit router)

@@ -46,3 +46,14 @@ pub data Contact { name: Name, reach: Reach, note: Note }
 // `terms` is none while nothing is on offer. `revision` goes up with each change, so an offer that
 // was changed and changed back still counts as changed.
 pub data Offer { revision: Int = 0, terms: Terms? = none, saved_at: Moment = Moment.epoch() }
+
+// ## Callbacks
+
+// A signed lease or a final no, with the offer that it answered.
+pub data Closing {
+  visitor: Int,
+  offer_revision: Int,
+  terms: Terms,
+  agent_id: Text,
+  closed_at: Moment,
+}

@@ -4,20 +4,49 @@ import server/members
 import server/private_rows { Private }
 import server/saved_state
 import server/store
+import ../share/matching
 import ./roles { Role, is_agent }
-import ./rows { Apartment, ApartmentIndexes, Contact, Name, Offer, Viewing, VisitorKey }
+import ./rows { Apartment, ApartmentIndexes, Closing, Contact, Name, Offer, Viewing, VisitorKey }
 
 pub type State {
   pub names: store.Table<Text, Name> = store.Table(),  // by user id
   pub apartments: store.Table<Text, Apartment, store.InMemory, ApartmentIndexes> = store.Table(),
   pub viewings: store.Table<VisitorKey, Viewing> = store.Table(),
   pub contacts: store.Table<VisitorKey, Private<Contact>> = store.Table(),
-  pub offers: store.Table<Text, Offer> = store.Table(),  // by apartment id
+  pub offers: store.Table<Text, Offer> = store.Table(),    // by apartment id
+  pub leases: store.Table<Text, Closing> = store.Table(),  // by apartment id
+  pub refusals: store.Table<VisitorKey, Closing> = store.Table(),
 }
 
 pub State is store.Tables
 
 pub fn State.offer(self, id: Str) -> Offer { @offers.get(id) else Offer {} }
+
+pub fn State.visitor_numbers(self, id: Str) -> List<Int> {
+  @viewings.all().under(id).keys().map(key => key.1)
+}
+
+// The lease that a visitor signed, or their final no.
+pub fn State.closing(self, id: Str, number: Int) -> Closing? {
+  if @leases.get(id) is some(lease) and lease.visitor == number { return lease }
+  @refusals.get((id, number))
+}
+
+// Whether a visitor is on the apartment's callback list.
+pub fn State.is_listed(self, id: Str, number: Int) -> Bool {
+  claim result
+    == (@viewings.row((id, number)) is some(visit)
+      and @offers.row(id) is some(saved)
+      and saved.terms is some(offered)
+      and offered.rent <= visit.needs.limit
+      and every objection in visit.needs.objections { offered.fixes.has(objection) }
+      and @leases.row(id) is none
+      and @refusals.row((id, number)) is none)
+
+  if @leases.has(id) or @refusals.has((id, number)) { return false }
+  viewing = @viewings.get((id, number)) else return false
+  @offer(id).terms is some(terms) and matching.wins(terms, viewing.needs)
+}
 
 pub const database = saved_state.Database<State>.new()
 
@@ -40,7 +69,7 @@ pub State is saved_state.Stored {
   // This runs after every change, whichever mutation, job or sign-up made it. If a rule is broken,
   // nothing is saved. `proved require` has `stet prove` show that no mutation can break it.
   fn rules(before: State, after: State, edit tx: saved_state.Tx) {
-    State { names, apartments, viewings, contacts, offers } = after
+    State { names, apartments, viewings, contacts, offers, leases, refusals } = after
     by_agent = is_agent(tx.role)
 
     only_own_name = names.all_changes(before.names, (id, _, _) => id == tx.user_id)
@@ -49,6 +78,8 @@ pub State is saved_state.Stored {
     agents_keep_records = apartments.all_changes(before.apartments, (_, _, _) => by_agent)
       and viewings.all_changes(before.viewings, (_, _, _) => by_agent)
       and contacts.all_changes(before.contacts, (_, _, _) => by_agent)
+      and leases.all_changes(before.leases, (_, _, _) => by_agent)
+      and refusals.all_changes(before.refusals, (_, _, _) => by_agent)
     kept_records = tx.keeps_rule("only an agent changes the records", agents_keep_records)
     proved require kept_records
 
@@ -70,6 +101,27 @@ pub State is saved_state.Stored {
     )
     kept_revised = tx.keeps_rule("each change to an offer makes a new revision", is_revised)
     proved require kept_revised
+
+    is_current = leases.all_changes(before.leases, (id, _, now) => after.answers_offer(id, now))
+      and refusals.all_changes(before.refusals, (key, _, now) => after.answers_offer(key.0, now))
+    kept_current = tx.keeps_rule("a callback is only closed against the current offer", is_current)
+    proved require kept_current
+
+    was_listed = leases.all_changes(before.leases, (id, _, now) => {
+      lease = now else return true
+      before.is_listed(id, lease.visitor)
+    })
+      and refusals.all_changes(
+        before.refusals,
+        (key, _, now) => now is none or before.is_listed(key.0, key.1),
+      )
+    kept_listed = tx.keeps_rule("only a listed visitor signs or says no", was_listed)
+    proved require kept_listed
+
+    is_settled = leases.all_changes(before.leases, (_, was, now) => was is none or now is none)
+      and offers.all_changes(before.offers, (id, _, _) => not leases.has(id))
+    kept_settled = tx.keeps_rule("a leased apartment gets no other lease or offer", is_settled)
+    proved require kept_settled
   }
 
   // These are about all the rows, so a new release also tests them on those that it starts with.
@@ -92,4 +144,10 @@ pub State is saved_state.Stored {
 fn State.is_within_asking(self, id: Str) -> Bool {
   terms = @offer(id).terms else return true
   @apartments.get(id) is some(apartment) and terms.rent <= apartment.listing.asking_rent
+}
+
+fn State.answers_offer(self, id: Str, answer: Closing?) -> Bool {
+  closing = answer else return true
+  offer = @offer(id)
+  offer.revision == closing.offer_revision and offer.terms == closing.terms
 }

@@ -95,3 +95,40 @@ test "an offer is never above the asking rent" {
   expect broken_by("ana", offered(), db => db.apartments.put("elm", apartment_of("lou", 1899)))
     .contains("asking rent")
 }
+
+fn answer(visitor: Int, offer_revision: Int = 2, rent: Int = 1900) -> Closing {
+  Closing {
+    visitor,
+    offer_revision,
+    terms: Terms { rent, fixes: ["No pets"] },
+    agent_id: "ana",
+    closed_at: Moment.epoch(),
+  }
+}
+
+fn broken_by_closing(user_id: Str, closing: Closing, is_lease: Bool) -> Text {
+  broken_by(user_id, offered(), db => {
+    if is_lease {
+      db.leases.put("elm", closing)
+    } else {
+      db.refusals.put(("elm", closing.visitor), closing)
+    }
+  })
+}
+
+test "a callback is closed by an agent, against the current offer, for a listed visitor" {
+  is_lease = each(true, false)
+  expect broken_by_closing("ana", answer(1), is_lease) == ""
+  expect broken_by_closing("lou", answer(1), is_lease).contains("only an agent")
+  expect broken_by_closing("ana", answer(1, offer_revision: 1), is_lease).contains("current offer")
+  expect broken_by_closing("ana", answer(1, rent: 1800), is_lease).contains("current offer")
+  expect broken_by_closing("ana", answer(3), is_lease).contains("listed visitor")
+}
+
+test "a leased apartment gets no other lease or offer" {
+  var leased = offered()
+  leased.leases.put("elm", answer(1))
+  expect broken_by("ana", leased, db => db.leases.put("elm", answer(2))) != ""
+  expect broken_by("lou", leased, db => db.offers.put("elm", pets_for(2000, 3)))
+    .contains("leased apartment")
+}

@@ -20,7 +20,7 @@ pub data Entry { key number: Int, report: Report, agent: Text }
 export query list(agent: Staff, db: State, id: Text) -> List<Entry> {
   user = User.of_staff(agent)
   _ = access.apartment(db, user, id)
-  db.viewings.all().under(id).keys().map(key => entry(db, user, id, key.1))
+  db.visitor_numbers(id).map(number => entry(db, user, id, number))
 }
 
 export query one(agent: Staff, db: State, id: Text, number: Int) -> Entry {
@@ -41,6 +41,7 @@ export mutation log(agent: Staff, edit db: State, edit tx: Tx, id: Text, report:
   user = User.of_staff(agent)
   var apartment = access.apartment(db, user, id)
   number = apartment.last_visitor + 1
+  access.check_vacant(db, id)
   check_date(report.viewed_on, tx.now)
   check_not_logged(db, user, id, number, report.contact())
 
@@ -63,6 +64,9 @@ export mutation correct(
   report = change.over(entry(db, user, id, number).report)
   check_date(report.viewed_on, tx.now)
   check_not_logged(db, user, id, number, report.contact())
+  if report.needs != viewing.needs and db.closing(id, number) is not none {
+    fail calls.invalid("Their callback is closed. Reopen it before you change what they need.")
+  }
 
   save(edit db, id, number, report, viewing.agent_id)
   entry(db, user, id, number).report
@@ -71,6 +75,11 @@ export mutation correct(
 export mutation delete(agent: Staff, edit db: State, id: Text, seen: Seen<Entry>) {
   number = seen.value.number
   seen.check_unchanged(entry(db, User.of_staff(agent), id, number))
+  if db.leases.get(id)?.visitor == number {
+    fail calls.invalid("They signed the lease. Reopen their callback before you delete this.")
+  }
+
+  db.refusals.remove((id, number))
   db.viewings.remove((id, number))
   db.contacts.remove((id, number))
 }
@@ -91,7 +100,7 @@ fn check_date(viewed_on: time.Date, now: Moment) {
 
 // Someone who was logged twice would look to the landlord like two people.
 fn check_not_logged(db: State, user: User, id: Str, number: Int, contact: Contact) {
-  for (_, other_number) in db.viewings.all().under(id).keys() {
+  for other_number in db.visitor_numbers(id) {
     (_, other) = access.viewing(db, user, id, other_number)
     if other_number != number and identity(other) == identity(contact) {
       fail calls.invalid(

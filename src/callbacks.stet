@@ -1,0 +1,81 @@
+// The agents' callback lists. A list isn't saved, but worked out from the offer and the log each
+// time, so it follows every change to either.
+import server/backend { Staff, User }
+import ../share/matching { Terms }
+import ./access
+import ./account
+import ./overviews { Offer }
+import ./rows { Closing }
+import ./state { State }
+import ./viewings { Entry }
+
+pub type Outcome = signed | declined
+
+pub data ClosedCall {
+  key number: Int,
+  name: Text,
+  outcome: Outcome,
+  terms: Terms,
+  agent: Text,
+  closed_at: Moment,
+}
+
+pub data CallList {
+  key id: Text,
+  address: Text,
+  offer: Offer,
+  waiting: List<Entry>,
+  closed: List<ClosedCall>,
+}
+
+export query for_apartment(agent: Staff, db: State, id: Text) -> CallList {
+  call_list(db, User.of_staff(agent), id)
+}
+
+// Each list that has someone to call, beginning with the offer that has waited longest.
+export query all_waiting(agent: Staff, db: State) -> List<CallList> {
+  db.offers.all()
+    .keys()
+    .filter(id => not listed(db, id).is_empty())
+    .map(id => call_list(db, User.of_staff(agent), id))
+    .sorted_by(list => list.offer.saved_at)
+}
+
+// A landlord has no calls to make.
+export query count(user: User, db: State) -> Int {
+  if not access.makes_calls(user) { return 0 }
+  db.offers.all().keys().sum(id => listed(db, id).size)
+}
+
+// The numbers of the visitors to call, in the order that they were logged.
+fn listed(db: State, id: Str) -> List<Int> {
+  claim every number in result { db.is_listed(id, number) }
+
+  db.visitor_numbers(id).filter(number => db.is_listed(id, number))
+}
+
+fn call_list(db: State, user: User, id: Str) -> CallList {
+  claim if succeeds {
+    every entry in result.waiting { db.is_listed(id, entry.number) }
+  }
+
+  CallList {
+    id,
+    address: access.apartment(db, user, id).listing.address,
+    offer: overviews.offer(db, id),
+    waiting: listed(db, id).map(number => viewings.entry(db, user, id, number)),
+    closed: db.visitor_numbers(id).filter_map(number => closed_call(db, user, id, number)),
+  }
+}
+
+pub fn closed_call(db: State, user: User, id: Str, number: Int) -> ClosedCall? {
+  closing = try db.closing(id, number)
+  ClosedCall {
+    number,
+    name: access.viewing(db, user, id, number).1.name,
+    outcome: if db.refusals.has((id, number)) { :declined } else { :signed },
+    terms: closing.terms,
+    agent: account.name_of(db, closing.agent_id),
+    closed_at: closing.closed_at,
+  }
+}

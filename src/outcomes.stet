@@ -1,0 +1,68 @@
+// Closing a callback with a signed lease or a final no, and taking that back.
+import calls { Seen }
+import server/backend { Staff, Tx, User }
+import ./access
+import ./account
+import ./callbacks { ClosedCall, Outcome }
+import ./rows { Closing }
+import ./state { State }
+
+const offer_changed = "The landlord has changed the offer since you saw it, so nothing was recorded. Go over the new terms with the visitor first."
+
+export mutation close(
+  agent: Staff,
+  edit db: State,
+  edit tx: Tx,
+  id: Text,
+  number: Int,
+  seen_revision: Seen<Int>,
+  outcome: Outcome,
+) {
+  // `State.rules` can't see what the agent was shown, so this ties that to the saved offer.
+  claim if succeeds { (old db).offers.row(id)?.revision == seen_revision.value }
+
+  _ = access.viewing(db, User.of_staff(agent), id, number)
+  check_open(db, id, number)
+  offer = db.offer(id)
+  terms = offer.terms
+    else fail calls.invalid("The landlord has no offer out now, so nothing was recorded.")
+  seen_revision.check_unchanged(offer.revision, offer_changed)
+  if not db.is_listed(id, number) {
+    fail calls.invalid(
+      "The offer doesn't meet all that this visitor needs, so nothing was recorded."
+    )
+  }
+
+  closing = Closing {
+    visitor: number,
+    offer_revision: seen_revision.value,
+    terms,
+    agent_id: tx.user_id,
+    closed_at: tx.now,
+  }
+
+  match outcome {
+    :signed => db.leases.insert(id, closing)
+    :declined => db.refusals.insert((id, number), closing)
+  }
+}
+
+fn check_open(db: State, id: Str, number: Int) {
+  if db.closing(id, number) is some(earlier) {
+    fail calls.invalid("{account.name_of(db, earlier.agent_id)} has already closed this callback.")
+  }
+
+  access.check_vacant(db, id)
+}
+
+// For a slip of the finger, or a lease that fell through.
+export mutation reopen(agent: Staff, edit db: State, id: Text, seen: Seen<ClosedCall>) {
+  number = seen.value.number
+  closed = callbacks.closed_call(db, User.of_staff(agent), id, number)
+    else fail calls.not_found("That callback has already been reopened.")
+  seen.check_unchanged(closed)
+  match closed.outcome {
+    :signed => db.leases.remove(id)
+    :declined => db.refusals.remove((id, number))
+  }
+}

@@ -1,0 +1,123 @@
+import calls { Edit, ExportCall }
+import tasks
+import server/scenarios
+import ../share/matching { Terms }
+import ./apartments { Agency }
+import ./callbacks { after_offer, to_call }
+import ./main { play }
+import ./offers { make_offer }
+import ./people { invited }
+import ./viewings { report }
+
+pub fn closing(id: Str, number: Int, outcome: Outcome, revision: Int = 1) -> ExportCall<()> {
+  Server.outcomes.close(id, number, Seen.of(revision), outcome)
+}
+
+test "a callback isn't closed against an offer that has changed, even if it changed back"
+    with scenarios {
+  outcome = each(Outcome.signed, Outcome.declined)
+  play(() => {
+    Agency { ana, lou, id, .. } = after_offer()
+    for rent in [1800, 1850] {
+      make_offer(lou, id, rent, ["No pets", "Old carpet"])
+      expect ana.send(closing(id, 1, outcome)) fails e and e.message == offer_changed
+    }
+
+    ana.send(closing(id, 2, :declined, revision: 3))
+    lou.send(Server.offers.withdraw(id, Seen.of(3)))
+    for revision in [3, 4] {
+      expect ana.send(closing(id, 1, outcome, revision)) fails e
+        and e.message.contains("no offer out")
+    }
+  })
+}
+
+test "only an agent closes a callback, and only for someone who is listed" with scenarios {
+  play(() => {
+    Agency { ana, lou, id, .. } = after_offer()
+    expect lou.send(closing(id, 1, :signed)) fails e and e.kind is :forbidden
+    expect ana.send(closing(id, 4, :signed)) fails e and e.message.contains("doesn't meet")
+    expect ana.send(closing(id, 9, :signed)) fails e and e.kind is :not_found
+  })
+}
+
+test "a final no outlasts a better offer, until an agent reopens it" with scenarios {
+  play(() => {
+    Agency { ana, lou, id, .. } = after_offer()
+    ana.send(closing(id, 2, :declined))
+    expect ana.send(closing(id, 2, :signed)) fails e
+      and e.message == "ana has already closed this callback."
+    make_offer(lou, id, 1800, ["No pets", "Old carpet"])
+    expect to_call(ana, id) == ["Priya", "Wen"]
+
+    tom = ana.send(Server.callbacks.for_apartment(id)).closed[0]
+    expect tom.terms.rent == 1850
+    reopening = Server.outcomes.reopen(id, Seen.of(tom))
+    expect lou.send(reopening) fails e and e.kind is :forbidden
+    ana.send(reopening)
+    expect to_call(ana, id) == ["Priya", "Tom", "Wen"]
+
+    // A screen that still shows his no mustn't undo the lease that he has signed since.
+    ana.send(closing(id, 2, :signed, revision: 2))
+    expect ana.send(reopening) fails e and e.code == "changed_elsewhere"
+  })
+}
+
+test "a lease ends the calls, the viewings and the offers" with scenarios {
+  play(() => {
+    Agency { ana, lou, id, .. } = after_offer()
+    ana.send(closing(id, 3, :signed))
+    expect to_call(ana, id).is_empty()
+    expect make_offer(lou, id, 2000, []) fails e and e.message.contains("been leased")
+    expect lou.send(Server.offers.withdraw(id, Seen.of(1))) fails e
+      and e.message.contains("been leased")
+    expect ana.send(Server.viewings.log(id, report("Kit", 1900, []))) fails e
+      and e.message.contains("been leased")
+
+    wen = ana.send(Server.viewings.one(id, 3))
+    expect ana.send(Server.viewings.delete(id, Seen.of(wen))) fails e
+      and e.message.contains("Reopen")
+    expect ana.send(
+      Server.viewings.correct(id, 3, Edit.of(wen.report, report("Wen", 1, [])))
+    ) fails e and e.message.contains("Reopen")
+    _ = ana.send(Server.viewings.correct(id, 3, Edit.of(wen.report, report("Wen Li", 1850, []))))
+  })
+}
+
+test "of three agents who record a lease at once, just one succeeds" with scenarios {
+  play(() => {
+    Agency { ana, id, .. } = after_offer()
+    agents = [copy ana, invited("bo", :agent).0, invited("cy", :agent).0]
+    replies = simulate(
+      only: [],
+      () => tasks.map_index(3, i => agents[i].post_call(closing(id, i + 1, :signed))),
+    )
+    expect replies.count(reply => reply.status() == 200) == 1
+    expect replies.count(reply => reply.contains("been leased")) == 2
+  })
+}
+
+test "when a lease races a new offer, just one of them is saved" with scenarios {
+  play(() => {
+    Agency { ana, lou, id, .. } = after_offer()
+    attempts = [
+      (copy ana, closing(id, 1, :signed)),
+      (lou, Server.offers.save(id, Seen.of(1), Terms { rent: 2000, fixes: ["No pets"] })),
+    ]
+    replies =
+      simulate(only: [], () => tasks.map_index(2, i => attempts[i].0.post_call(attempts[i].1)))
+    expect replies.count(reply => reply.status() == 200) == 1
+    list = ana.send(Server.callbacks.for_apartment(id))
+    expect list.closed.all(call => call.terms.rent == 1850 and list.offer.terms == call.terms)
+  })
+}
+
+test "a lease is recorded once, even if the server crashes or its disk fails" with scenarios {
+  play(() => {
+    Agency { ana, id, .. } = after_offer()
+    same_call = ana.with_header("idempotency-key", "toms-lease")
+    _ = simulate(() => same_call.post_call(closing(id, 2, :signed)))
+    same_call.send(closing(id, 2, :signed))
+    expect ana.send(Server.callbacks.for_apartment(id)).closed.map(it => it.name) == ["Tom"]
+  })
+}
