@@ -1,5 +1,6 @@
 import calls { Edit, Seen }
-import server/scenarios { TestClient }
+import test_tabs { css }
+import server/scenarios { TestClient, becomes_true, wait }
 import ./apartments { Agency }
 import ./main { play }
 import ./offers { make_offer }
@@ -48,5 +49,82 @@ test "a landlord isn't given a callback list" with scenarios {
     expect lou.send(Server.callbacks.for_apartment(id)) fails e and e.kind is :forbidden
     expect lou.send(Server.callbacks.all_waiting()) fails e and e.kind is :forbidden
     expect lou.send(Server.callbacks.count()) == 0 and ana.send(Server.callbacks.count()) == 3
+  })
+}
+
+// ## Through the page
+
+test "an agent works down the list to a lease, and then takes it back" with scenarios, test_tabs {
+  play(() => {
+    Agency { ana, id, .. } = after_offer()
+    tab = ana.open_tab("/callbacks")
+    expect tab.is_visible("$1,850 a month · Allow pets · Replace the carpet")
+    expect tab.texts(css(".waiting strong")) == ["Priya", "Tom", "Wen"]
+    expect tab.texts(css(".needs span")) == [
+      "Would pay $2,000", "Objected to: No pets",
+      "Would pay $1,900", "Objected to: No pets, Old carpet",
+      "Would pay $1,850", "Had no objections",
+    ]
+    expect tab.count(css(".waiting a[href^='tel:555']")) == 3
+
+    tab.click("Final no from Priya")
+    tab.click("Record the no")
+    expect tab.texts(css(".waiting strong")) == ["Tom", "Wen"]
+      and tab.texts(css("nav .badge")) == ["2"]
+    tab.click("Signed by Tom")
+    tab.click("Record the lease")
+    expect tab.is_visible("Leased to Tom.") and tab.has_text(css(".empty"), "nobody to call")
+
+    tab.visit("/apartments/{id}?tab=callbacks")
+    expect tab.is_visible("Leased to visitor 2 on Mar 1, 2027")
+      and not tab.is_visible("Log a viewing")
+    expect tab.texts(css(".closed p:first-child")) == ["Priya Final no", "Tom Signed"]
+    tab.click("Reopen Tom")
+    tab.click("Reopen it")
+    expect tab.texts(css(".waiting strong")) == ["Tom", "Wen"]
+  })
+}
+
+test "an agent is stopped if the offer changes while they're confirming" with scenarios, test_tabs {
+  play(() => {
+    Agency { ana, lou, id, .. } = after_offer()
+    tab = ana.open_tab("/callbacks")
+    tab.click("Signed by Priya")
+    make_offer(lou, id, 2000, ["No pets"])
+    wait(15s)
+    tab.click("Record the lease")
+    expect tab.has_text(css("body"), "changed") and to_call(ana, id) == ["Priya"]
+
+    tab.click("Signed by Priya")
+    expect tab.is_visible("The offer: $2,000 a month · Allow pets")
+    tab.click("Record the lease")
+    expect ana.send(Server.callbacks.for_apartment(id)).closed.map(it => it.terms.rent) == [2000]
+  })
+}
+
+test "an agent is told if a new offer overtakes their answer" with scenarios, test_tabs {
+  play(() => {
+    Agency { ana, lou, id, .. } = after_offer()
+    tab = ana.open_tab("/callbacks")
+    tab.click("Signed by Tom")
+    tab.set_network(:late_request(2s))
+    tab.click("Record the lease")
+    make_offer(lou, id, 2000, ["No pets"])
+    expect becomes_true(15s, () => tab.has_text(css("body"), "The landlord has changed the offer"))
+    expect ana.send(Server.callbacks.for_apartment(id)).closed.is_empty()
+  })
+}
+
+test "an agent is told if the visitor leaves the list while they're confirming"
+    with scenarios, test_tabs {
+  play(() => {
+    Agency { ana, lou, id, .. } = after_offer()
+    tab = ana.open_tab("/callbacks")
+    tab.click("Signed by Tom")
+    make_offer(lou, id, 2000, ["No pets"])
+    wait(15s)
+    expect tab.has_text(css("body"), "This page changed before you could answer")
+    expect not tab.is_visible("Record the lease")
+    expect ana.send(Server.callbacks.for_apartment(id)).closed.is_empty()
   })
 }

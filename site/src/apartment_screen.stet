@@ -1,14 +1,23 @@
 // One apartment.
 import icons { Icon }
+import locale
 import widgets/menus
+import widgets/tabs
 import ../../share/money { dollars }
 import ../../src/account
-import ../../src/overviews { Overview }
+import ../../src/overviews { Lease, Overview }
 import ./apartment_forms { ListingDialog }
+import ./callbacks_screen { ApartmentCallbacks }
 import ./layout { Shell }
 import ./viewing_log { ViewingLog }
+import ./wording { terms_text }
 
-view ApartmentScreen(id: Text) at "/apartments/{id}" in Shell {
+table Tab   | title: Str {
+  viewings  | "Viewings"
+  callbacks | "Callback list"
+}
+
+view ApartmentScreen(id: Text, edit tab: Tab = :viewings) at "/apartments/{id}" in Shell {
   live apartment = await Server.overviews.one(id)
   live is_agent = await Server.account.is_agent()
   live listing = @apartment.listing
@@ -25,16 +34,45 @@ view ApartmentScreen(id: Text) at "/apartments/{id}" in Shell {
     </hgroup>
     if @is_agent { <AgentButtons apartment={@apartment}/> }
   </header>
-  if @is_agent { <ViewingLog id={id}/> }
+  if @apartment.lease is some(lease) { <LeaseNotice lease={lease}/> }
+  if @is_agent {
+    <tabs.Tabs
+      id="parts"
+      aria-label="This apartment"
+      items={Tab.all}
+      selected={@tab}
+      on.select={@tab = value}
+    >
+      view label(item) { "{item.title}" }
+    </tabs.Tabs>
+    <tabs.Panel id="parts" class="stack">
+      match @tab {
+        :viewings => <ViewingLog id={id}/>
+        :callbacks => <ApartmentCallbacks apartment={@apartment}/>
+      }
+    </tabs.Panel>
+  }
+}
+
+view LeaseNotice(lease: Lease) {
+  <div class="alert success">
+    <Icon name={icons.key_round}/>
+    <div>
+      <strong>"Leased to visitor {lease.visitor} on {locale.moment_date(lease.signed_at)}"</strong>
+      <p>{terms_text(lease.terms)}</p>
+    </div>
+  </div>
 }
 
 view AgentButtons(apartment: Overview) {
   var is_editing = false
 
   <div class="row">
-    <a class="button primary" href="/apartments/{apartment.id}/log">
-      <Icon name={icons.plus}/>"Log a viewing"
-    </a>
+    if apartment.lease is none {
+      <a class="button primary" href="/apartments/{apartment.id}/log">
+        <Icon name={icons.plus}/>"Log a viewing"
+      </a>
+    }
     <menus.Menu class="icon" aria-label="More">
       view label() { <Icon name={icons.ellipsis}/> }
       <menus.MenuItem on.click={@is_editing = true}>"Edit listing"</menus.MenuItem>

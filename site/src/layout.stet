@@ -6,6 +6,7 @@ import widgets/dialog
 import widgets/menus
 import widgets/toasts
 import ../../src/account
+import ../../src/callbacks
 import ./sign_in { SignInAgain }
 
 // Goes around every screen.
@@ -29,6 +30,7 @@ pub view Narrow(children: view()) in Layout { <main class="flow narrow">children
 pub view Shell(children: view()) in Layout {
   live name = await Server.account.my_name()
   live is_agent = await Server.account.is_agent()
+  live to_call = await Server.callbacks.count()
   live section = router.segments().first() else "apartments"
 
   task live { await Server.follow_changes() }
@@ -41,6 +43,12 @@ pub view Shell(children: view()) in Layout {
           <Icon name={icons.building}/>"Apartments"
         </a>
         if @is_agent {
+          <a href="/callbacks" aria-current={if @section == "callbacks" { "page" }}>
+            <Icon name={icons.phone}/>
+            <span>
+              "Callbacks " if @to_call > 0 { <span class="badge primary">"{@to_call}"</span> }
+            </span>
+          </a>
           <a href="/people" aria-current={if @section == "people" { "page" }}>
             <Icon name={icons.users}/>"People"
           </a>

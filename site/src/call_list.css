@@ -1,0 +1,17 @@
+.offer-line {
+  display: flex;
+  flex-wrap: wrap;
+  align-items: baseline;
+  justify-content: space-between;
+  gap: .25rem 1rem;
+  max-width: none;
+  padding: .625rem .875rem;
+  border-radius: var(--radius);
+  background: var(--tint);
+}
+
+li { flex-wrap: wrap }
+.briefing { flex: 1 1 16rem; display: grid; gap: .125rem; overflow-wrap: anywhere }
+.note { font-style: italic; white-space: pre-line }
+.buttons { flex: none; --gap: .5rem }
+.sign { border-color: var(--primary); color: var(--primary-text) }

@@ -1,0 +1,136 @@
+// One apartment's callback list: what to offer, whom to call, and how earlier calls ended.
+import avatar { Avatar }
+import calls
+import icons { Icon }
+import locale
+import widgets/dialog
+import widgets/relative_time { RelativeTime }
+import widgets/toasts
+import ../../share/matching { Terms }
+import ../../share/money { dollars }
+import ../../src/callbacks { CallList, ClosedCall, Outcome }
+import ../../src/outcomes
+import ../../src/viewings { Entry, Report }
+import ./wording { terms_text }
+
+pub view WaitingCalls(list: CallList) {
+  terms = list.offer.terms else return
+
+  <p class="offer-line">
+    <strong>{terms_text(terms)}</strong>
+    <small>"Offered " <RelativeTime at={list.offer.saved_at} is_past={true}/></small>
+  </p>
+  <ul class="list waiting">
+    for entry in list.waiting {
+      <WaitingCall id={list.id} revision={list.offer.revision} terms={terms} entry={entry}/>
+    }
+  </ul>
+}
+
+view WaitingCall(id: Text, revision: Int, terms: Terms, entry: Entry) {
+  live decision = calls.deciding_on(revision)
+  live name = entry.report.name
+
+  fn close(outcome: Outcome) {
+    // This is read before asking, so that it's the revision whose terms the question quotes.
+    seen = copy @decision.seen
+    (question, accept, done) = match outcome {
+      :signed => ("Has {@name} signed the lease?", "Record the lease", "Leased to {@name}.")
+      :declined =>
+        ("Is this a final no from {@name}?", "Record the no", "{@name} won't be listed again.")
+    }
+
+    if await dialog.confirm(question, "The offer: {terms_text(terms)}", accept) {
+      await Server.outcomes.close(id, entry.number, seen, outcome)
+      toasts.show(done, kind: :success)
+    }
+  }
+
+  <li>
+    <Avatar name={@name} class="wide-only"/>
+    <Briefing report={entry.report} agent={entry.agent}/>
+    <div class="row buttons">
+      <button aria-label="Final no from {@name}" on.click={await close(:declined)}>
+        <Icon name={icons.x}/>"Final no"
+      </button>
+      <button class="sign" aria-label="Signed by {@name}" on.click={await close(:signed)}>
+        <Icon name={icons.key_round}/>"Signed"
+      </button>
+    </div>
+  </li>
+}
+
+// What an agent needs in front of them during the call.
+view Briefing(report: Report, agent: Str) {
+  live raised = report.needs.objections
+
+  <div class="briefing">
+    <p class="facts">
+      <strong>{report.name}</strong>
+      <span>
+        if link_to(report.reach) is some(link) {
+          <a href={link}>{report.reach}</a>
+        } else {
+          "{report.reach}"
+        }
+      </span>
+    </p>
+    <p class="facts needs">
+      <span>"Would pay {dollars(report.needs.limit)}"</span>
+      <span>
+        if @raised.is_empty() { "Had no objections" } else { "Objected to: {@raised.join(", ")}" }
+      </span>
+    </p>
+    if not report.note.is_blank() { <p class="note">{report.note}</p> }
+    <small>"Viewed {locale.date(report.viewed_on)} with {agent}"</small>
+  </div>
+}
+
+fn link_to(reach: Str) -> Href? {
+  if reach.has('@') and not reach.trim().has(' ') { return safe_href("mailto:{reach.trim()}") }
+  Href.tel(reach)
+}
+
+pub view ClosedCalls(list: CallList) {
+  <ul class="list closed">
+    for call in list.closed { <ClosedCallRow id={list.id} call={call}/> }
+  </ul>
+}
+
+view ClosedCallRow(id: Text, call: ClosedCall) {
+  live decision = calls.deciding_on(call)
+  live is_signed = call.outcome is :signed
+
+  fn reopen() {
+    detail = if @is_signed {
+      "Their lease will be removed, and the apartment will be vacant again."
+    } else {
+      "Their no will be removed, and they'll be listed whenever an offer suits them."
+    }
+
+    if await dialog.confirm(
+      "Reopen {call.name}'s callback?",
+      detail,
+      accept: "Reopen it",
+      is_destructive: true,
+    ) {
+      await Server.outcomes.reopen(id, @decision.seen)
+    }
+  }
+
+  <li>
+    <div class="briefing">
+      <p>
+        <strong>"{call.name} "</strong>
+        <span class="badge" class.success={@is_signed}>
+          if @is_signed { "Signed" } else { "Final no" }
+        </span>
+      </p>
+      <p class="answered">{terms_text(call.terms)}</p>
+      <small>"Recorded {locale.moment_date(call.closed_at)} by {call.agent}"</small>
+    </div>
+    <button class="ghost" aria-label="Reopen {call.name}" on.click={await reopen()}>
+      "Reopen"
+    </button>
+  </li>
+}
