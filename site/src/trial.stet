@@ -1,0 +1,77 @@
+// The sums behind trying out an offer. Each takes the needs of the visitors who may still sign.
+import ../../share/matching { Needs, Terms, stretched, tidied, wins }
+import ../../share/money { Rent }
+import ../../share/objections { Objection, is_fixable }
+import ../../src/overviews { Visitor }
+
+// No offer wins back someone who has given a final no.
+pub fn prospects(visitors: [Visitor]) -> List<Needs> {
+  visitors.filter(visitor => not visitor.said_no).map(visitor => visitor.needs)
+}
+
+pub fn won(terms: Terms, everyone: [Needs]) -> Int { everyone.count(needs => wins(terms, needs)) }
+
+pub fn is_winnable(needs: Needs) -> Bool { needs.objections.all(it => is_fixable(it)) }
+
+// `gain` is how many more visitors the offer would win if it fixed this too.
+pub data Hurdle { key objection: Objection, raised_by: Int, gain: Int }
+
+// Gives the most common first. `also` has any to list even if nobody who's left has raised them.
+pub fn hurdles(terms: Terms, everyone: [Needs], also: [Objection] = []) -> List<Hurdle> {
+  var found = List<Hurdle>()
+  for objection in Set.of(everyone.flat_map(needs => needs.objections) + also) {
+    found.push(Hurdle {
+      objection,
+      raised_by: everyone.count(needs => needs.objections.has(objection)),
+      gain: gain(terms, everyone, objection),
+    })
+  }
+
+  found.sorted_by(hurdle => (-hurdle.raised_by, hurdle.objection[..]))
+}
+
+fn gain(terms: Terms, everyone: [Needs], objection: Objection) -> Int {
+  if not is_fixable(objection) { return 0 }
+  with_fix = Terms { rent: terms.rent, fixes: terms.fixes + [objection] }
+  won(with_fix, everyone) - won(terms, everyone)
+}
+
+pub data Suggestion { key title: Text, terms: Terms }
+
+// Up to three offers to start from, each of which wins someone.
+pub fn suggestions(asking_rent: Rent, everyone: [Needs]) -> List<Suggestion> {
+  as_listed = Terms { rent: asking_rent, fixes: [] }
+  winnable = everyone.filter(is_winnable)
+  if winnable.is_empty() { return [] }
+
+  for_one = winnable.map(needs => stretched(as_listed, needs))
+  var for_all = copy as_listed
+  for needs in winnable { for_all = stretched(for_all, needs) }
+
+  var found = List<Suggestion>()
+  suggest(
+    edit found,
+    "Highest rent",
+    for_one.min_by(it => (-it.rent, it.fixes.size, -won(it, everyone))),
+  )
+  suggest(
+    edit found,
+    "Least work",
+    for_one.min_by(it => (it.fixes.size, -it.rent, -won(it, everyone))),
+  )
+  suggest(edit found, "Most visitors", for_all)
+  found
+}
+
+fn suggest(edit found: List<Suggestion>, title: Str, best: read Terms?) {
+  terms = tidied(best else return)
+  if not found.any(it => it.terms == terms) { found.push(Suggestion { title, terms }) }
+}
+
+// What a lower rent costs over twelve months.
+pub fn yearly_cut(asking_rent: Rent, rent: Rent) -> Int { 12 * (asking_rent - rent) }
+
+// How many days of standing empty would cost as much, to the nearest day.
+pub fn days_empty(asking_rent: Rent, rent: Rent) -> Int {
+  (365 * (asking_rent - rent) + asking_rent / 2) / asking_rent
+}
