@@ -6,6 +6,8 @@
 :root {
   --font-heading: "Iowan Old Style", "Palatino Linotype", Palatino, Charter, Georgia, serif;
   --radius: 10px;
+  --night: #16352b;
+  --lamp: #ffcf6b;
   --tint: color-mix(in oklab, var(--primary) 10%, transparent);
 }
 

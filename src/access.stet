@@ -32,6 +32,8 @@ pub fn apartment(db: State, user: User, id: Str) -> Apartment {
   fail calls.not_found(no_apartment)
 }
 
+pub fn owns(user: User, listed: Apartment) -> Bool { listed.landlord_id == user.id }
+
 // The apartment, for someone who is about to change its offer.
 pub fn own_apartment(db: State, tx: Tx, id: Str) -> Apartment {
   found = db.apartments.get(id) else fail calls.not_found(no_apartment)

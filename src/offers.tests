@@ -1,10 +1,14 @@
 import calls { Edit }
-import server/scenarios { TestClient }
+import test_tabs { BrowserTab, css }
+import server/scenarios { TestClient, becomes_true }
 import ../share/objections { Objection }
 import ./apartments { Agency, Listing, agency, elm_street }
+import ./callbacks { after_offer, to_call }
 import ./main { play }
+import ./outcomes { closing }
 import ./overviews
 import ./people { invited }
+import ./viewings { after_viewings }
 
 // Saves an offer from a screen that's up to date.
 pub fn make_offer(landlord: TestClient, id: Str, rent: Int, fixes: List<Objection>) {
@@ -66,5 +70,115 @@ test "an offer stays within the asking rent, whichever of them moves" with scena
     make_offer(lou, id, 2000, [])
     cheaper = Edit.of(elm_street, Listing { ..elm_street, asking_rent: 1999 })
     expect ana.send(Server.apartments.update(id, cheaper)) fails e and e.field == "asking_rent"
+  })
+}
+
+// ## Through the page
+
+// The numbers of the visitors who are won back. The count, the windows and the chart have to agree.
+fn won_back(tab: BrowserTab) -> List<Text> {
+  numbers = tab.texts(css(".window.lit"))
+  expect tab.texts(css(".count strong")) == ["{numbers.size}"]
+  expect tab.texts(css(".won strong")).sorted() == numbers.map(number => "Visitor {number}")
+  numbers
+}
+
+test "a landlord tries out an offer, and saving it gives the agent those visitors"
+    with scenarios, test_tabs {
+  play(() => {
+    Agency { ana, lou, id, .. } = after_viewings()
+    tab = lou.open_tab("/apartments/{id}")
+    expect tab.is_visible("0 of 5 visitors would have no objection left")
+    expect tab.texts(css(".fix-name, .fix small, .fix .badge")) == [
+      "Allow pets",
+      "Raised by 3",
+      "Wins 1",
+      "Replace the carpet",
+      "Raised by 2",
+      "Fix “Broken buzzer”",
+      "Raised by 1",
+    ]
+
+    tab.click("Allow pets")
+    tab.click("Replace the carpet")
+    tab.type("Rent", "1901")
+    expect won_back(tab) == ["1"]
+    for rent in ["1895", "1900"] { tab.type("Slide the rent", rent) }
+    expect won_back(tab) == ["1", "2"] and tab.value("Rent") == "1900"
+    expect tab.is_visible(
+      "The lower rent costs $1,200 a year, as much as 18 days of standing empty."
+    )
+    expect to_call(ana, id).is_empty()
+
+    tab.click("Save this offer")
+    expect tab.is_visible("Offer saved. Your agent has 2 visitors to call.")
+    expect to_call(ana, id) == ["Priya", "Tom"] and tab.is_disabled("Save this offer")
+    expect not tab.received_text().contains("Priya")
+  })
+}
+
+test "the chart shows each limit against the rent, and what's left in the way"
+    with scenarios, test_tabs {
+  play(() => {
+    Agency { lou, id, .. } = after_offer()
+    tab = lou.open_tab("/apartments/{id}")
+    expect tab.texts(css(".limit")) == ["$2,100", "$2,000", "$1,900", "$1,850", "$1,700"]
+    expect tab.texts(css(".visitor .warning, .visitor .danger"))
+      == ["Too small", "$150 too high", "Broken buzzer"]
+    expect tab.texts(css(".standing"))
+      == ["Can't be won", "Won back", "Won back", "Won back", "Meet needs"]
+
+    // The scale runs from $1,625 to $2,125.
+    for i, percent in [95, 75, 55, 45, 15] {
+      row = ".visitor:nth-child({i + 1})"
+      expect (tab.attribute(css("{row} .reach"), "style") else "").contains("{percent}%")
+      expect (tab.attribute(css("{row} .rent-line"), "style") else "").contains("45%")
+    }
+  })
+}
+
+test "a landlord starts from a suggestion, or from one visitor's needs" with scenarios, test_tabs {
+  play(() => {
+    Agency { lou, id, .. } = after_viewings()
+    tab = lou.open_tab("/apartments/{id}")
+    expect tab.texts(css(".suggestions strong, .suggestions span")) == [
+      "$2,000, 1 fix", "Wins back 1", "$1,850, no fixes", "Wins back 1", "$1,700, 3 fixes",
+      "Wins back 4",
+    ]
+    tab.click(css(".suggestions button:last-child"))
+    expect won_back(tab) == ["1", "2", "3", "5"]
+    tab.click("Start over")
+    tab.click("Meet needs of visitor 5")
+    expect won_back(tab) == ["3", "5"] and not tab.is_checked("Allow pets")
+
+    for mistake in ["2001", "", "18oo", "0"] {
+      tab.type("Rent", mistake)
+      expect tab.is_disabled("Save this offer")
+      expect tab.is_visible("Enter a whole number of dollars, up to $2,000.")
+    }
+  })
+}
+
+test "a landlord's count drops at a final no, and they can withdraw" with scenarios, test_tabs {
+  play(() => {
+    Agency { ana, lou, id, .. } = after_offer()
+    tab = lou.open_tab("/apartments/{id}")
+    ana.send(closing(id, 1, :declined))
+    expect becomes_true(15s, () => tab.is_visible("2 of 4 visitors would have no objection left"))
+    expect won_back(tab) == ["2", "3"]
+    tab.click("Withdraw")
+    tab.click("Withdraw it")
+    expect to_call(ana, id).is_empty() and tab.value("Rent") == "2000"
+  })
+}
+
+test "an agent can try out an offer, but has no way to save it" with scenarios, test_tabs {
+  play(() => {
+    Agency { ana, id, .. } = after_offer()
+    tab = ana.open_tab("/apartments/{id}")
+    tab.click("What would fill it")
+    tab.click("Allow pets")
+    expect won_back(tab) == ["3"]
+    expect not tab.is_visible("Save this offer") and not tab.is_visible("Withdraw")
   })
 }

@@ -18,6 +18,7 @@ pub data Overview {
   key id: Text,
   listing: Listing,
   landlord: Text,
+  is_own: Bool,
   visitors: List<Visitor>,
   offer: Offer,
   lease: Lease?,
@@ -36,6 +37,7 @@ fn overview(db: State, user: User, id: Str) -> Overview {
     id,
     listing: apartment.listing,
     landlord: account.name_of(db, apartment.landlord_id),
+    is_own: access.owns(user, apartment),
     visitors: visitors(db, id),
     offer: offer(db, id),
     lease: db.leases.get(id)

@@ -1,4 +1,4 @@
-// One apartment.
+// One apartment. Its landlord gets the workbench, and an agent gets the log and the calls too.
 import icons { Icon }
 import locale
 import widgets/menus
@@ -10,11 +10,14 @@ import ./apartment_forms { ListingDialog }
 import ./callbacks_screen { ApartmentCallbacks }
 import ./layout { Shell }
 import ./viewing_log { ViewingLog }
+import ./visitor_chart { VisitorChart }
 import ./wording { terms_text }
+import ./workbench { Workbench }
 
 table Tab   | title: Str {
   viewings  | "Viewings"
   callbacks | "Callback list"
+  offer     | "What would fill it"
 }
 
 view ApartmentScreen(id: Text, edit tab: Tab = :viewings) at "/apartments/{id}" in Shell {
@@ -49,8 +52,19 @@ view ApartmentScreen(id: Text, edit tab: Tab = :viewings) at "/apartments/{id}" 
       match @tab {
         :viewings => <ViewingLog id={id}/>
         :callbacks => <ApartmentCallbacks apartment={@apartment}/>
+        :offer => <OfferPart apartment={@apartment}/>
       }
     </tabs.Panel>
+  } else {
+    <OfferPart apartment={@apartment}/>
+  }
+}
+
+view OfferPart(apartment: Overview) {
+  if apartment.lease is some(lease) {
+    <VisitorChart apartment={apartment} terms={lease.terms}/>
+  } else {
+    <Workbench apartment={apartment} key={apartment.offer.revision}/>
   }
 }
 

@@ -1,0 +1,21 @@
+.rent { display: grid; gap: .25rem }
+input[type=range] { width: 100% }
+.ends { display: flex; justify-content: space-between; color: var(--muted-foreground) }
+
+fieldset { display: grid; gap: .125rem; margin: 0; padding: 0; border: 0 }
+legend { margin-bottom: .25rem; padding: 0; font-size: inherit; font-weight: 500 }
+
+.fix {
+  display: flex;
+  align-items: center;
+  gap: .625rem;
+  width: auto;
+  margin-inline: -.5rem;
+  padding: .3rem .5rem;
+  border-radius: var(--radius);
+  cursor: pointer;
+}
+
+.fix:hover { background: var(--muted) }
+.fix:has(:checked) { background: var(--tint) }
+.two-lines { flex: 1; line-height: 1.3; overflow-wrap: anywhere }

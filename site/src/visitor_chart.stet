@@ -1,0 +1,113 @@
+// A row for each visitor, with a dot at their limit, a line at the rent, and their objections.
+import icons { Icon }
+import locale
+import ../../share/matching { Terms, stretched, wins }
+import ../../share/money { dollars }
+import ../../share/objections { is_fixable }
+import ../../src/overviews { Lease, Overview, Visitor }
+import ./trial
+
+// Limits are close together, so the scale spans just those and the asking rent, with a margin.
+data Scale { low: Int, high: Int }
+
+fn Scale.new(apartment: Overview) -> Scale {
+  var scale = Scale { low: apartment.listing.asking_rent, high: apartment.listing.asking_rent }
+  for visitor in apartment.visitors {
+    scale.low = min(scale.low, visitor.needs.limit)
+    scale.high = max(scale.high, visitor.needs.limit)
+  }
+
+  Scale { low: scale.low - 75, high: scale.high + 25 }
+}
+
+fn Scale.percent(self, amount: Int) -> Int {
+  (100 * (amount - @low) / (@high - @low)).clamp(0, 100)
+}
+
+pub view VisitorChart(apartment: Overview, terms: Terms, on.pick: Terms) {
+  live scale = Scale(apartment)
+
+  <div>
+    <hgroup>
+      <h2>"What stands in each visitor's way"</h2>
+      <p>"A dot is the most they'd pay, and the line is a rent of {dollars(terms.rent)}."</p>
+    </hgroup>
+    if apartment.visitors.is_empty() {
+      <p class="empty">"Visitors will appear here as their viewings are logged."</p>
+    }
+    <ul>
+      for visitor in apartment.visitors.sorted_by(it => -it.needs.limit) {
+        is_open = apartment.lease is none and not visitor.said_no
+        is_won = wins(terms, visitor.needs)
+        <li
+          class="visitor"
+          class.won={(is_open and is_won) or apartment.lease?.visitor == visitor.number}
+        >
+          <div class="two-lines">
+            <strong>"Visitor {visitor.number}"</strong>
+            <small>{locale.date(visitor.viewed_on)}</small>
+          </div>
+          <Limit limit={visitor.needs.limit} rent={terms.rent} scale={@scale}/>
+          <Obstacles visitor={visitor} terms={terms}/>
+          <div class="standing">
+            <Standing
+              visitor={visitor}
+              lease={apartment.lease}
+              is_won={is_won}
+              on.stretch={on.pick(stretched(terms, visitor.needs))}
+            />
+          </div>
+        </li>
+      }
+    </ul>
+  </div>
+}
+
+view Limit(limit: Int, rent: Int, scale: Scale) {
+  <div class="limit" class.is-within={rent <= limit}>
+    <span class="number">{dollars(limit)}</span>
+    <div class="track">
+      <div class="reach" style.width="{scale.percent(limit)}%"></div>
+      <div class="rent-line" style.left="{scale.percent(rent)}%"></div>
+    </div>
+  </div>
+}
+
+view Obstacles(visitor: Visitor, terms: Terms) {
+  <div class="tags">
+    if terms.rent > visitor.needs.limit {
+      <span class="badge warning">"{dollars(terms.rent - visitor.needs.limit)} too high"</span>
+    }
+    for objection in visitor.needs.objections {
+      if terms.fixes.has(objection) {
+        <span class="badge"><s>{objection}</s><span class="sr-only">" (fixed)"</span></span>
+      } else {
+        <span class={if is_fixable(objection) { "badge warning" } else { "badge danger" }}>
+          {objection}
+        </span>
+      }
+    }
+  </div>
+}
+
+view Standing(visitor: Visitor, lease: Lease?, is_won: Bool, on.stretch) {
+  if lease?.visitor == visitor.number {
+    <span class="yes"><Icon name={icons.key_round}/>"Signed"</span>
+  } else if visitor.said_no {
+    <span class="muted">"Final no"</span>
+  } else if lease is none {
+    if is_won {
+      <span class="yes"><Icon name={icons.check}/>"Won back"</span>
+    } else if trial.is_winnable(visitor.needs) {
+      <button
+        class="small"
+        aria-label="Meet needs of visitor {visitor.number}"
+        on.click={on.stretch()}
+      >
+        "Meet needs"
+      </button>
+    } else {
+      <span class="muted">"Can't be won"</span>
+    }
+  }
+}

@@ -1,0 +1,112 @@
+// Where a landlord tries out an offer and saves it. An agent can try one too, but not save it.
+import calls { Seen }
+import widgets/dialog
+import widgets/relative_time { RelativeTime }
+import widgets/toasts
+import ../../share/matching { Terms, tidied }
+import ../../share/money { Rent }
+import ../../src/offers
+import ../../src/overviews { Overview }
+import ./offer_controls { FixPicker, RentPicker }
+import ./trial
+import ./trial_result { Suggestions, Verdict }
+import ./visitor_chart { VisitorChart }
+import ./wording { terms_text, visitor_count }
+
+// Give this the offer's revision as its key, so that it starts again from each offer that's saved.
+pub view Workbench(apartment: Overview) {
+  live asking_rent = apartment.listing.asking_rent
+  live saved = apartment.offer.terms else Terms { rent: @asking_rent, fixes: [] }
+  var rent: Rent? = @saved.rent
+  var fixes = @saved.fixes
+  live is_valid = @rent is some(rent) and rent <= @asking_rent
+  live terms = tidied(Terms { rent: min(@rent else @asking_rent, @asking_rent), fixes: @fixes })
+  live everyone = trial.prospects(apartment.visitors)
+
+  fn try_out(chosen: Terms) {
+    @rent = chosen.rent
+    @fixes = chosen.fixes
+  }
+
+  <div class="workbench">
+    <div class="verdict"><Verdict apartment={apartment} terms={@terms}/></div>
+    <div class="card stack controls">
+      <div class="row">
+        <h2>"Try an offer"</h2>
+        <button
+          class="link end"
+          disabled={@is_valid and @terms == @saved}
+          on.click={try_out(@saved)}
+        >
+          "Start over"
+        </button>
+      </div>
+      <RentPicker rent={edit @rent} asking_rent={@asking_rent} everyone={@everyone}/>
+      <FixPicker
+        fixes={edit @fixes}
+        hurdles={trial.hurdles(@terms, @everyone, also: @saved.fixes + @fixes)}
+      />
+      <OfferButtons apartment={apartment} terms={@terms} is_valid={@is_valid}/>
+    </div>
+    <div class="stack details">
+      <Suggestions
+        asking_rent={@asking_rent}
+        everyone={@everyone}
+        terms={@terms}
+        on.pick={try_out(value)}
+      />
+      <VisitorChart apartment={apartment} terms={@terms} on.pick={try_out(value)}/>
+    </div>
+  </div>
+}
+
+view OfferButtons(apartment: Overview, terms: Terms, is_valid: Bool) {
+  live offer = apartment.offer
+  live won = trial.won(terms, trial.prospects(apartment.visitors))
+
+  fn save() {
+    news = if @won == 0 {
+      "Offer saved. It gives your agent nobody to call yet."
+    } else {
+      "Offer saved. Your agent has {visitor_count(@won)} to call."
+    }
+
+    await Server.offers.save(apartment.id, Seen.of(@offer.revision), terms)
+    toasts.show(news, kind: :success)
+  }
+
+  fn withdraw() {
+    detail = "Your agent won't be able to record a lease on these terms."
+    if await dialog.confirm(
+      "Withdraw your offer?",
+      detail,
+      accept: "Withdraw it",
+      is_destructive: true,
+    ) {
+      await Server.offers.withdraw(apartment.id, Seen.of(@offer.revision))
+    }
+  }
+
+  if apartment.is_own {
+    <button
+      class="primary"
+      disabled={not is_valid or @offer.terms == terms}
+      on.click={await save()}
+    >
+      "Save this offer"
+    </button>
+  } else {
+    <p class="muted">"Only {apartment.landlord} can save an offer."</p>
+  }
+  <div class="saved-offer">
+    if @offer.terms is some(offered) {
+      <small>"Offered " <RelativeTime at={@offer.saved_at} is_past={true}/></small>
+      <p>{terms_text(offered)}</p>
+      if apartment.is_own {
+        <button class="link" on.click={await withdraw()}>"Withdraw"</button>
+      }
+    } else {
+      <small>"Nobody is called until an offer is saved."</small>
+    }
+  </div>
+}
