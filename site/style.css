@@ -11,6 +11,7 @@
   --tint: color-mix(in oklab, var(--primary) 10%, transparent);
 }
 
+.shell nav .badge { background: var(--lamp); color: var(--night); font-weight: 600 }
 .short-form { max-width: 28rem }
 .long-form { width: 100%; max-width: 48rem; margin-inline: auto }
 .tags { display: flex; flex-wrap: wrap; gap: .25rem }

@@ -50,7 +50,7 @@ view ApartmentScreen(id: Text, edit tab: Tab = :viewings) at "/apartments/{id}" 
     </tabs.Tabs>
     <tabs.Panel id="parts" class="stack">
       match @tab {
-        :viewings => <ViewingLog id={id}/>
+        :viewings => <ViewingLog apartment={@apartment}/>
         :callbacks => <ApartmentCallbacks apartment={@apartment}/>
         :offer => <OfferPart apartment={@apartment}/>
       }

@@ -1,9 +1,9 @@
 // The first screen has a card for each apartment that the user may see.
 import icons { Icon }
 import text_search
-import ../../share/money { dollars }
 import ../../src/account
-import ../../src/overviews { Overview }
+import ../../src/overviews
+import ./apartment_card { ApartmentCard }
 import ./apartment_forms { NewApartmentDialog }
 import ./layout { Shell }
 
@@ -48,19 +48,7 @@ view HomeScreen(edit search: Text = "") at "/" in Shell {
   }
   <ul class="apartments">
     for apartment in @found {
-      <ApartmentCard apartment={apartment} is_agent={@is_agent}/>
+      <ApartmentCard apartment={apartment}/>
     }
   </ul>
-}
-
-view ApartmentCard(apartment: Overview, is_agent: Bool) {
-  <li class="card">
-    <hgroup>
-      <h2><a href="/apartments/{apartment.id}">{apartment.listing.address}</a></h2>
-      <p class="facts">
-        <span>"Asking {dollars(apartment.listing.asking_rent)}"</span>
-        if is_agent { <span>{apartment.landlord}</span> }
-      </p>
-    </hgroup>
-  </li>
 }

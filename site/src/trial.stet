@@ -36,6 +36,14 @@ fn gain(terms: Terms, everyone: [Needs], objection: Objection) -> Int {
   won(with_fix, everyone) - won(terms, everyone)
 }
 
+// What stops the most visitors from taking the apartment as it's listed, which may be its rent.
+pub fn main_obstacle(asking_rent: Rent, everyone: [Needs]) -> Hurdle? {
+  top = copy hurdles(Terms { rent: asking_rent, fixes: [] }, everyone).first()
+  priced_out = everyone.count(needs => needs.limit < asking_rent)
+  if priced_out <= (top?.raised_by else 0) { return top }
+  Hurdle { objection: "The rent", raised_by: priced_out, gain: 0 }
+}
+
 pub data Suggestion { key title: Text, terms: Terms }
 
 // Up to three offers to start from, each of which wins someone.

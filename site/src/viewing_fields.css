@@ -10,7 +10,7 @@ legend { margin-bottom: .375rem; padding: 0; font-size: inherit; font-weight: 50
 .ticks label {
   width: auto;
   min-height: 2.75rem;
-  align-items: center;
+  align-content: center;
   padding: .375rem .625rem;
   border: 1px solid var(--border);
   border-radius: var(--radius);

@@ -3,8 +3,26 @@ import fields
 import locale
 import time
 import extra/data_table { DataTable, column }
+import ../../share/matching { wins }
 import ../../share/money { dollars }
+import ../../src/overviews { Overview }
 import ../../src/viewings { Entry }
+
+table Callback | label: Str | tone: Literal {
+  signed       | "Signed"   | "success"
+  to_call      | "To call"  | "warning"
+  said_no      | "Final no" | "muted"
+}
+
+fn callback_for(apartment: Overview, number: Int) -> Callback? {
+  visitor = try apartment.visitors.first_where(it => it.number == number)
+  if visitor.said_no { return :said_no }
+  if apartment.lease is some(lease) {
+    return if lease.visitor == number { :signed } else { none }
+  }
+
+  if wins(try apartment.offer.terms, visitor.needs) { :to_call } else { none }
+}
 
 data Row {
   number: Int,
@@ -14,11 +32,12 @@ data Row {
   agent: Text,
   limit: Int,
   objections: List<Text>,
+  callback: Callback?,
 }
 
 Row is fields.Fields
 
-fn Row.new(entry: Entry) -> Row {
+fn Row.new(entry: Entry, apartment: Overview) -> Row {
   report = entry.report
   Row {
     number: entry.number,
@@ -28,18 +47,20 @@ fn Row.new(entry: Entry) -> Row {
     agent: entry.agent,
     limit: report.needs.limit,
     objections: report.needs.objections.map(it => Text(it)),
+    callback: callback_for(apartment, entry.number),
   }
 }
 
-pub view ViewingLog(id: Text) {
-  live entries = Server.viewings.list(id)
-  live rows = @entries.map(list => list.map(entry => Row(entry)))
+pub view ViewingLog(apartment: Overview) {
+  live entries = Server.viewings.list(apartment.id)
+  live rows = @entries.map(list => list.map(entry => Row(entry, apartment)))
   live columns = [
     column("name", "Visitor", also_shows: ["reach"]),
     column("number", "No."),
     column("viewed_on", "Viewed", also_shows: ["agent"]),
     column("limit", "Would pay"),
     column("objections", "Objections", sortable: false, cell_class: "wrap"),
+    column("callback", "Callback", cell_class: "card-top", searchable: false),
   ]
   live table = data_table.table(@rows, row => "{row.number}", @columns, default_sort: "-number")
 
@@ -47,7 +68,7 @@ pub view ViewingLog(id: Text) {
     view cell(row, field) {
       match field {
         "name" => <div class="two-lines">
-          <a class="row-link" href="/apartments/{id}/visitors/{row.number}">{row.name}</a>
+          <a class="row-link" href="/apartments/{apartment.id}/visitors/{row.number}">{row.name}</a>
           <small>{row.reach}</small>
         </div>
         "viewed_on" => <div class="two-lines">
@@ -55,6 +76,9 @@ pub view ViewingLog(id: Text) {
         </div>
         "limit" => "{dollars(row.limit)}"
         "objections" => <ObjectionTags objections={row.objections}/>
+        "callback" => if row.callback is some(callback) {
+          <span class="status {callback.tone}">{callback.label}</span>
+        }
         else => "{@table.cell_text(row, field)}"
       }
     }
