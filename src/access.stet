@@ -45,6 +45,13 @@ pub fn own_apartment(db: State, tx: Tx, id: Str) -> Apartment {
   fail calls.not_found(no_apartment)
 }
 
+// An apartment's viewings go with it, and they may be other agents' work.
+pub fn check_may_delete(db: State, user: User, id: Str) {
+  if user.role < Role.admin.rank() and db.viewings.count_under(id) > 0 {
+    fail calls.forbidden("Only an admin can delete an apartment that has viewings.")
+  }
+}
+
 pub fn check_vacant(db: State, id: Str) {
   if db.leases.has(id) {
     fail calls.invalid("This apartment has already been leased.")

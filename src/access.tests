@@ -10,6 +10,7 @@ import ./outcomes { closing }
 import ./people { invited }
 import ./viewings { report }
 import ./callbacks
+import ./overviews
 
 // This fails if a user can see or change what's another's, or use what's only for staff. It finds
 // each export by itself.
@@ -71,11 +72,16 @@ fn fill_apartment(name: Str, agent: TestClient, landlord: TestClient, landlord_i
   listing = Listing { address: "1 {name} Street", description: "{name}'s", asking_rent: 2000 }
   id = agent.send(Server.apartments.add(listing, landlord_id))
   _ = agent.send(Server.apartments.update(id, Edit.of(listing, listing)))
+  agent.send(Server.apartments.reassign(id, landlord_id))
+  mistake = agent.send(Server.apartments.add(listing, landlord_id))
+  agent.send(Server.apartments.delete(Seen.of(agent.send(Server.overviews.one(mistake)))))
+
   visitor = report("{name}'s visitor", 1900, ["{name}'s buzzer", "No pets"])
   _ = agent.send(Server.viewings.log(id, visitor))
   _ = agent.send(Server.viewings.correct(id, 1, Edit.of(visitor, visitor)))
   _ = agent.send(Server.viewings.log(id, report("{name}'s mistake", 1900, [])))
   agent.send(Server.viewings.delete(id, Seen.of(agent.send(Server.viewings.one(id, 2)))))
+
   make_offer(landlord, id, 1950, [])
   landlord.send(Server.offers.withdraw(id, Seen.of(1)))
   make_offer(landlord, id, 1900, visitor.needs.objections)

@@ -1,8 +1,9 @@
 // Adding apartments and looking after their listings, which is the agents' job.
-import calls { Edit }
+import calls { Edit, Seen }
 import server/backend { Staff, Tx, User }
 import ../share/money { dollars }
 import ./access
+import ./overviews { Overview }
 import ./roles { is_agent }
 import ./rows { Apartment }
 import ./state { State }
@@ -17,13 +18,7 @@ export mutation add(
   listing: Listing,
   landlord_id: Text,
 ) -> Text {
-  is_landlord = tx.members.get(landlord_id) is some(member)
-    and not is_agent(member.role)
-    and not member.disabled
-  if not is_landlord {
-    fail calls.invalid("Choose one of the landlords.", field: "landlord_id")
-  }
-
+  check_is_landlord(tx, landlord_id)
   id = tx.new_id()
   db.apartments.insert(id, Apartment { landlord_id, listing })
   id
@@ -41,4 +36,34 @@ export mutation update(agent: Staff, edit db: State, id: Text, change: Edit<List
 
   db.apartments.put(id, apartment)
   apartment.listing
+}
+
+// For an apartment that was given to the wrong account.
+export mutation reassign(agent: Staff, edit db: State, edit tx: Tx, id: Text, landlord_id: Text) {
+  var apartment = access.apartment(db, User.of_staff(agent), id)
+  check_is_landlord(tx, landlord_id)
+  if db.offer(id).terms is not none {
+    fail calls.invalid("The landlord can't be changed while there's an offer or a lease.")
+  }
+
+  apartment.landlord_id = landlord_id
+  db.apartments.put(id, apartment)
+}
+
+export mutation delete(agent: Staff, edit db: State, seen: Seen<Overview>) {
+  (user, id) = (User.of_staff(agent), seen.value.id)
+  seen.check_unchanged(overviews.overview(db, user, id))
+  access.check_may_delete(db, user, id)
+  for number in db.visitor_numbers(id) { db.forget_visitor(id, number) }
+  db.leases.remove(id)
+  db.offers.remove(id)
+  db.apartments.remove(id)
+}
+
+fn check_is_landlord(tx: Tx, id: Str) {
+  if tx.members.get(id) is some(member) and not is_agent(member.role) and not member.disabled {
+    return
+  }
+
+  fail calls.invalid("Choose one of the landlords.", field: "landlord_id")
 }

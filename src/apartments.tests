@@ -1,7 +1,11 @@
 import test_tabs { css, role }
 import server/scenarios { TestClient, anonymous, becomes_true }
+import ./account { signed_in }
+import ./callbacks { after_offer }
 import ./main { play }
+import ./outcomes { closing }
 import ./people { invited }
+import ./viewings { after_viewings }
 import ./overviews
 
 // Ana is an agent. Lou is the landlord of the apartment `id`, which asks $2,000.
@@ -45,6 +49,31 @@ test "only an agent adds an apartment, and only for a landlord" with scenarios {
   })
 }
 
+test "a landlord can't delete or reassign an apartment, and an offer isn't passed on"
+    with scenarios {
+  play(() => {
+    Agency { ana, lou, id, .. } = after_offer()
+    to_max = Server.apartments.reassign(id, invited("max").1)
+    deleting = Server.apartments.delete(Seen.of(ana.send(Server.overviews.one(id))))
+    expect lou.send(to_max) fails e and e.kind is :forbidden
+    expect lou.send(deleting) fails e and e.kind is :forbidden
+    expect ana.send(to_max) fails e and e.message.contains("while there's an offer")
+    expect ana.send(deleting) fails e and e.message.contains("Only an admin")
+  })
+}
+
+test "an invitation isn't withdrawn while that landlord has an apartment" with scenarios {
+  play(() => {
+    admin = signed_in("admin")
+    admin.send(Server.people.invite("Max", "max@example.com", :landlord))
+    max_id = copy admin.send(Server.people.list())[1].id
+    id = admin.send(Server.apartments.add(elm_street, max_id))
+    expect admin.send(Server.people.withdraw(max_id)) fails e and e.message.contains("an apartment")
+    admin.send(Server.apartments.delete(Seen.of(admin.send(Server.overviews.one(id)))))
+    admin.send(Server.people.withdraw(max_id))
+  })
+}
+
 // ## Through the page
 
 test "an agent adds an apartment, and it appears for its landlord" with scenarios, test_tabs {
@@ -83,5 +112,35 @@ test "an agent searches for an apartment and edits its listing" with scenarios, 
     stale = Server.apartments.update(id, Edit.of(elm_street, elm_street))
     expect ana.send(stale) fails e and e.code == "changed_elsewhere"
     expect lou.send(stale) fails e and e.kind is :forbidden
+  })
+}
+
+test "an apartment moves to the right landlord, and the wrong one loses sight of it"
+    with scenarios, test_tabs {
+  play(() => {
+    Agency { ana, lou, id, .. } = after_viewings()
+    (max, _) = invited("max")
+    (office, home) = (ana.open_tab("/apartments/{id}"), lou.open_tab("/apartments/{id}"))
+    office.click("More")
+    office.click("Change landlord")
+    office.type("Landlord", "max")
+    office.click(role(:option, "max (max@example.com)"))
+    office.click("Save")
+    expect max.send(Server.overviews.one(id)).visitors.size == 5
+    expect becomes_true(15s, () => home.is_visible("We can't find that apartment."))
+  })
+}
+
+test "an admin deletes an apartment with all that's in it" with scenarios, test_tabs {
+  play(() => {
+    Agency { ana, lou, id, .. } = after_offer()
+    ana.send(closing(id, 1, :declined))
+    ana.send(closing(id, 2, :signed))
+    tab = signed_in("admin").open_tab("/apartments/{id}")
+    tab.click("More")
+    tab.click("Delete apartment")
+    tab.click("Delete")
+    expect tab.address() == "/" and lou.send(Server.overviews.list()).is_empty()
+    expect ana.send(Server.viewings.one(id, 2)) fails e and e.kind is :not_found
   })
 }

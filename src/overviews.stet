@@ -31,7 +31,7 @@ export query list(user: User, db: State) -> List<Overview> {
 
 export query one(user: User, db: State, id: Text) -> Overview { overview(db, user, id) }
 
-fn overview(db: State, user: User, id: Str) -> Overview {
+pub fn overview(db: State, user: User, id: Str) -> Overview {
   apartment = access.apartment(db, user, id)
   Overview {
     id,

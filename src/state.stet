@@ -26,6 +26,12 @@ pub fn State.visitor_numbers(self, id: Str) -> List<Int> {
   @viewings.all().under(id).keys().map(key => key.1)
 }
 
+pub fn State.forget_visitor(edit self, id: Str, number: Int) {
+  @viewings.remove((id, number))
+  @contacts.remove((id, number))
+  @refusals.remove((id, number))
+}
+
 // The lease that a visitor signed, or their final no.
 pub fn State.closing(self, id: Str, number: Int) -> Closing? {
   if @leases.get(id) is some(lease) and lease.visitor == number { return lease }
@@ -83,21 +89,26 @@ pub State is saved_state.Stored {
     kept_records = tx.keeps_rule("only an agent changes the records", agents_keep_records)
     proved require kept_records
 
-    same_landlord = apartments.all_changes(before.apartments, (_, was, now) => {
-      was is none or now is none or was?.landlord_id == now?.landlord_id
+    same_landlord = apartments.all_changes(before.apartments, (id, was, now) => {
+      was is none
+        or now is none
+        or was?.landlord_id == now?.landlord_id
+        or after.offer(id).terms is none
     })
 
-    kept_landlord = tx.keeps_rule("an apartment keeps its landlord", same_landlord)
+    kept_landlord = tx.keeps_rule("no landlord inherits another's offer", same_landlord)
     proved require kept_landlord
 
-    by_landlord =
-      offers.all_changes(before.offers, (id, _, _) => apartments.get(id)?.landlord_id == tx.user_id)
+    by_landlord = offers.all_changes(
+      before.offers,
+      (id, _, _) => after.is_deleted(id) or apartments.get(id)?.landlord_id == tx.user_id,
+    )
     kept_own_offer = tx.keeps_rule("only the landlord changes an offer", by_landlord)
     proved require kept_own_offer
 
     is_revised = offers.all_changes(
       before.offers,
-      (id, _, _) => after.offer(id).revision > before.offer(id).revision,
+      (id, _, _) => after.is_deleted(id) or after.offer(id).revision > before.offer(id).revision,
     )
     kept_revised = tx.keeps_rule("each change to an offer makes a new revision", is_revised)
     proved require kept_revised
@@ -138,6 +149,14 @@ pub State is saved_state.Stored {
 
     kept_asking = checks.keeps_rule("an offer is never above the asking rent", within_asking)
     proved require kept_asking
+
+    is_whole = after.viewings.all_changes(before.viewings, (key, _, _) => after.is_whole(key))
+      and after.contacts.all_changes(before.contacts, (key, _, _) => after.is_whole(key))
+      and after.apartments.all_changes(
+        before.apartments,
+        (id, _, now) => now is not none or after.viewings.count_under(id) == 0,
+      )
+    checks.guard_rule("a visitor's name is kept just as long as their viewing", is_whole)
   }
 }
 
@@ -150,4 +169,14 @@ fn State.answers_offer(self, id: Str, answer: Closing?) -> Bool {
   closing = answer else return true
   offer = @offer(id)
   offer.revision == closing.offer_revision and offer.terms == closing.terms
+}
+
+fn State.is_deleted(self, id: Str) -> Bool { not @apartments.has(id) and not @offers.has(id) }
+
+fn State.is_whole(self, key: VisitorKey) -> Bool {
+  if @viewings.has(key) {
+    @contacts.has(key) and @apartments.has(key.0)
+  } else {
+    not @contacts.has(key)
+  }
 }

@@ -62,12 +62,12 @@ test "only an agent can set someone else's name" {
   expect broken_by("max", listed(), db => db.names.put("lou", "Lou")).contains("else's name")
 }
 
-test "only an agent changes an apartment, and never who owns it" {
+test "only an agent changes an apartment, and not its landlord while there's an offer" {
   expect broken_by("ana", listed(), db => db.apartments.put("elm", apartment_of("lou", 1900))) == ""
   expect broken_by("lou", listed(), db => db.apartments.put("elm", apartment_of("lou", 1900)))
     .contains("only an agent")
-  expect broken_by("ana", listed(), db => db.apartments.put("elm", apartment_of("max")))
-    .contains("keeps its landlord")
+  expect broken_by("ana", offered(), db => db.apartments.put("elm", apartment_of("max")))
+    .contains("inherits")
 }
 
 test "only an agent changes the log" {
@@ -131,4 +131,10 @@ test "a leased apartment gets no other lease or offer" {
   expect broken_by("ana", leased, db => db.leases.put("elm", answer(2))) != ""
   expect broken_by("lou", leased, db => db.offers.put("elm", pets_for(2000, 3)))
     .contains("leased apartment")
+}
+
+test "a visitor's name is kept just as long as their viewing" {
+  expect broken_by("ana", listed(), db => db.viewings.remove(("elm", 1))).contains("name is kept")
+  expect broken_by("ana", listed(), db => db.contacts.remove(("elm", 1))).contains("name is kept")
+  expect broken_by("ana", listed(), db => db.apartments.remove("elm")).contains("name is kept")
 }

@@ -79,9 +79,7 @@ export mutation delete(agent: Staff, edit db: State, id: Text, seen: Seen<Entry>
     fail calls.invalid("They signed the lease. Reopen their callback before you delete this.")
   }
 
-  db.refusals.remove((id, number))
-  db.viewings.remove((id, number))
-  db.contacts.remove((id, number))
+  db.forget_visitor(id, number)
 }
 
 fn save(edit db: State, id: Str, number: Int, report: Report, agent_id: Str) {

@@ -1,4 +1,4 @@
-// The dialogs in which an agent adds an apartment and edits its listing.
+// The dialogs in which an agent adds an apartment or changes one.
 import editing { Draft }
 import router
 import text_search
@@ -53,6 +53,24 @@ pub view ListingDialog(id: Text, listing: Listing, on.close) {
   </dialog.Dialog>
 }
 
+pub view LandlordDialog(id: Text, on.close) {
+  <dialog.Dialog aria-label="Change the landlord" on.close={on.close()}>
+    <h2>"Change the landlord"</h2>
+    <form
+      on.submit={
+        await Server.apartments.reassign(id, form)
+        on.close()
+      }
+    >
+      <LandlordField/>
+      <footer>
+        <button class="primary">"Save"</button>
+        <button type="button" on.click={on.close()}>"Cancel"</button>
+      </footer>
+    </form>
+  </dialog.Dialog>
+}
+
 view ListingFields(edit listing: Draft<Listing>) {
   <Field label="Address" value={edit @listing.address} required autocomplete="off"/>
   <Field
@@ -85,7 +103,7 @@ view LandlordField() {
         on.search={@typed = value}
         required
       />
-      <small>"Only they can make offers on it. This can't be changed later."</small>
+      <small>"They'll see its viewings, without names, and make its offers."</small>
     </label>
   </div>
 }

@@ -1,12 +1,11 @@
 // One apartment. Its landlord gets the workbench, and an agent gets the log and the calls too.
 import icons { Icon }
 import locale
-import widgets/menus
 import widgets/tabs
 import ../../share/money { dollars }
 import ../../src/account
 import ../../src/overviews { Lease, Overview }
-import ./apartment_forms { ListingDialog }
+import ./agent_buttons { AgentButtons }
 import ./callbacks_screen { ApartmentCallbacks }
 import ./layout { Shell }
 import ./viewing_log { ViewingLog }
@@ -76,23 +75,4 @@ view LeaseNotice(lease: Lease) {
       <p>{terms_text(lease.terms)}</p>
     </div>
   </div>
-}
-
-view AgentButtons(apartment: Overview) {
-  var is_editing = false
-
-  <div class="row">
-    if apartment.lease is none {
-      <a class="button primary" href="/apartments/{apartment.id}/log">
-        <Icon name={icons.plus}/>"Log a viewing"
-      </a>
-    }
-    <menus.Menu class="icon" aria-label="More">
-      view label() { <Icon name={icons.ellipsis}/> }
-      <menus.MenuItem on.click={@is_editing = true}>"Edit listing"</menus.MenuItem>
-    </menus.Menu>
-  </div>
-  if @is_editing {
-    <ListingDialog id={apartment.id} listing={apartment.listing} on.close={@is_editing = false}/>
-  }
 }
