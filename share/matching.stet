@@ -33,7 +33,7 @@ pub fn stretched(terms: Terms, needs: Needs) -> Terms {
   claim every fix in result.fixes { terms.fixes.has(fix) or needs.objections.has(fix) }
 
   missing = needs.objections.filter(objection => not terms.fixes.has(objection))
-  Terms { rent: min(terms.rent, needs.limit), fixes: terms.fixes + missing }
+  Terms { rent: min(terms.rent, needs.limit), fixes: copy terms.fixes + missing }
 }
 
 // Sorts the fixes and drops repeats, so that two offers that concede the same are equal.

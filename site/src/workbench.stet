@@ -1,5 +1,5 @@
 // Where a landlord tries out an offer and saves it. An agent can try one too, but not save it.
-import calls { Seen }
+import calls
 import widgets/dialog
 import widgets/relative_time { RelativeTime }
 import widgets/toasts
@@ -62,6 +62,7 @@ pub view Workbench(apartment: Overview) {
 
 view OfferButtons(apartment: Overview, terms: Terms, is_valid: Bool) {
   live offer = apartment.offer
+  live decision = calls.deciding_on(@offer.revision)
   live won = trial.won(terms, trial.prospects(apartment.visitors))
 
   fn save() {
@@ -71,7 +72,7 @@ view OfferButtons(apartment: Overview, terms: Terms, is_valid: Bool) {
       "Offer saved. Your agent has {visitor_count(@won)} to call."
     }
 
-    await Server.offers.save(apartment.id, Seen.of(@offer.revision), terms)
+    await Server.offers.save(apartment.id, @decision.seen, terms)
     toasts.show(news, kind: :success)
   }
 
@@ -83,7 +84,7 @@ view OfferButtons(apartment: Overview, terms: Terms, is_valid: Bool) {
       accept: "Withdraw it",
       is_destructive: true,
     ) {
-      await Server.offers.withdraw(apartment.id, Seen.of(@offer.revision))
+      await Server.offers.withdraw(apartment.id, @decision.seen)
     }
   }
 
