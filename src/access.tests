@@ -85,6 +85,7 @@ fn fill_apartment(name: Str, agent: TestClient, landlord: TestClient, landlord_i
   make_offer(landlord, id, 1950, [])
   landlord.send(Server.offers.withdraw(id, Seen.of(1)))
   make_offer(landlord, id, 1900, visitor.needs.objections)
+  agent.send(Server.outcomes.no_answer(id, 1))
   agent.send(closing(id, 1, :declined, revision: 3))
   agent.send(
     Server.outcomes.reopen(id, Seen.of(agent.send(Server.callbacks.for_apartment(id)).closed[0]))

@@ -20,11 +20,14 @@ pub data ClosedCall {
   closed_at: Moment,
 }
 
+pub data Attempt { number: Int, agent: Text, called_at: Moment }
+
 pub data CallList {
   key id: Text,
   address: Text,
   offer: Offer,
   waiting: List<Entry>,
+  attempts: List<Attempt>,
   closed: List<ClosedCall>,
 }
 
@@ -64,8 +67,16 @@ fn call_list(db: State, user: User, id: Str) -> CallList {
     address: access.apartment(db, user, id).listing.address,
     offer: overviews.offer(db, id),
     waiting: listed(db, id).map(number => viewings.entry(db, user, id, number)),
+    attempts: listed(db, id).filter_map(number => attempt(db, id, number)),
     closed: db.visitor_numbers(id).filter_map(number => closed_call(db, user, id, number)),
   }
+}
+
+// A new offer is worth a new call, so an attempt about an older one isn't shown.
+fn attempt(db: State, id: Str, number: Int) -> Attempt? {
+  call = try db.missed_calls.get((id, number))
+  if call.offer_revision != db.offer(id).revision { return none }
+  Attempt { number, agent: account.name_of(db, call.agent_id), called_at: call.called_at }
 }
 
 pub fn closed_call(db: State, user: User, id: Str, number: Int) -> ClosedCall? {

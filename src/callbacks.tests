@@ -4,6 +4,7 @@ import server/scenarios { TestClient, becomes_true, wait }
 import ./apartments { Agency }
 import ./main { play }
 import ./offers { make_offer }
+import ./people { invited }
 import ./viewings { after_viewings, report }
 
 // Lou's first offer wins back Priya, Tom and Wen, who are visitors 1 to 3.
@@ -126,5 +127,19 @@ test "an agent is told if the visitor leaves the list while they're confirming"
     expect tab.has_text(css("body"), "This page changed before you could answer")
     expect not tab.is_visible("Record the lease")
     expect ana.send(Server.callbacks.for_apartment(id)).closed.is_empty()
+  })
+}
+
+test "other agents see that a call wasn't answered, until the offer changes"
+    with scenarios, test_tabs {
+  play(() => {
+    Agency { ana, lou, id, .. } = after_offer()
+    ana.open_tab("/callbacks").click("No answer from Tom")
+    wait(2m)
+    tab = invited("bo", :agent).0.open_tab("/callbacks")
+    expect tab.texts(css("li:has(.attempt) strong, .attempt"))
+      == ["Tom", "ana tried 2 minutes ago, with no answer"]
+    make_offer(lou, id, 1800, ["No pets", "Old carpet"])
+    expect becomes_true(15s, () => tab.count(css(".attempt")) == 0)
   })
 }

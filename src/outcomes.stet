@@ -1,10 +1,10 @@
-// Closing a callback with a signed lease or a final no, and taking that back.
+// How a call ends: with a signed lease, a final no or no answer.
 import calls { Seen }
 import server/backend { Staff, Tx, User }
 import ./access
 import ./account
 import ./callbacks { ClosedCall, Outcome }
-import ./rows { Closing }
+import ./rows { Closing, MissedCall }
 import ./state { State }
 
 const offer_changed = "The landlord has changed the offer since you saw it, so nothing was recorded. Go over the new terms with the visitor first."
@@ -53,6 +53,21 @@ fn check_open(db: State, id: Str, number: Int) {
   }
 
   access.check_vacant(db, id)
+}
+
+// The callback stays open. This only tells the other agents that someone has just tried.
+export mutation no_answer(_: Staff, edit db: State, edit tx: Tx, id: Text, number: Int) {
+  if not db.is_listed(id, number) {
+    fail calls.invalid("They're no longer on the callback list.")
+  }
+
+  call = MissedCall {
+    offer_revision: db.offer(id).revision,
+    agent_id: tx.user_id,
+    called_at: tx.now,
+  }
+
+  db.missed_calls.put((id, number), call)
 }
 
 // For a slip of the finger, or a lease that fell through.

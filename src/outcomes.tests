@@ -37,6 +37,8 @@ test "only an agent closes a callback, and only for someone who is listed" with 
     Agency { ana, lou, id, .. } = after_offer()
     expect lou.send(closing(id, 1, :signed)) fails e and e.kind is :forbidden
     expect ana.send(closing(id, 4, :signed)) fails e and e.message.contains("doesn't meet")
+    expect lou.send(Server.outcomes.no_answer(id, 1)) fails e and e.kind is :forbidden
+    expect ana.send(Server.outcomes.no_answer(id, 4)) fails e and e.kind is :invalid
     expect ana.send(closing(id, 9, :signed)) fails e and e.kind is :not_found
   })
 }

@@ -57,3 +57,6 @@ pub data Closing {
   agent_id: Text,
   closed_at: Moment,
 }
+
+// The latest call that a visitor didn't answer.
+pub data MissedCall { offer_revision: Int, agent_id: Text, called_at: Moment }

@@ -6,7 +6,9 @@ import server/saved_state
 import server/store
 import ../share/matching
 import ./roles { Role, is_agent }
-import ./rows { Apartment, ApartmentIndexes, Closing, Contact, Name, Offer, Viewing, VisitorKey }
+import ./rows {
+  Apartment, ApartmentIndexes, Closing, Contact, MissedCall, Name, Offer, Viewing, VisitorKey,
+}
 
 pub type State {
   pub names: store.Table<Text, Name> = store.Table(),  // by user id
@@ -16,6 +18,7 @@ pub type State {
   pub offers: store.Table<Text, Offer> = store.Table(),    // by apartment id
   pub leases: store.Table<Text, Closing> = store.Table(),  // by apartment id
   pub refusals: store.Table<VisitorKey, Closing> = store.Table(),
+  pub missed_calls: store.Table<VisitorKey, MissedCall> = store.Table(),
 }
 
 pub State is store.Tables
@@ -30,6 +33,7 @@ pub fn State.forget_visitor(edit self, id: Str, number: Int) {
   @viewings.remove((id, number))
   @contacts.remove((id, number))
   @refusals.remove((id, number))
+  @missed_calls.remove((id, number))
 }
 
 // The lease that a visitor signed, or their final no.
@@ -75,7 +79,7 @@ pub State is saved_state.Stored {
   // This runs after every change, whichever mutation, job or sign-up made it. If a rule is broken,
   // nothing is saved. `proved require` has `stet prove` show that no mutation can break it.
   fn rules(before: State, after: State, edit tx: saved_state.Tx) {
-    State { names, apartments, viewings, contacts, offers, leases, refusals } = after
+    State { names, apartments, viewings, contacts, offers, leases, refusals, missed_calls } = after
     by_agent = is_agent(tx.role)
 
     only_own_name = names.all_changes(before.names, (id, _, _) => id == tx.user_id)
@@ -86,6 +90,7 @@ pub State is saved_state.Stored {
       and contacts.all_changes(before.contacts, (_, _, _) => by_agent)
       and leases.all_changes(before.leases, (_, _, _) => by_agent)
       and refusals.all_changes(before.refusals, (_, _, _) => by_agent)
+      and missed_calls.all_changes(before.missed_calls, (_, _, _) => by_agent)
     kept_records = tx.keeps_rule("only an agent changes the records", agents_keep_records)
     proved require kept_records
 

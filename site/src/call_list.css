@@ -14,4 +14,5 @@ li { flex-wrap: wrap }
 .briefing { flex: 1 1 16rem; display: grid; gap: .125rem; overflow-wrap: anywhere }
 .note { font-style: italic; white-space: pre-line }
 .buttons { flex: none; --gap: .5rem }
-.sign { border-color: var(--primary); color: var(--primary-text) }
+.attempt { color: light-dark(#8a5a00, var(--lamp)); font-weight: 600 }
+.sign { background: var(--tint); color: var(--primary-text) }

@@ -8,7 +8,7 @@ import widgets/relative_time { RelativeTime }
 import widgets/toasts
 import ../../share/matching { Terms }
 import ../../share/money { dollars }
-import ../../src/callbacks { CallList, ClosedCall, Outcome }
+import ../../src/callbacks { Attempt, CallList, ClosedCall, Outcome }
 import ../../src/outcomes
 import ../../src/viewings { Entry, Report }
 import ./wording { terms_text }
@@ -22,13 +22,14 @@ pub view WaitingCalls(list: CallList) {
   </p>
   <ul class="list waiting">
     for entry in list.waiting {
-      <WaitingCall id={list.id} revision={list.offer.revision} terms={terms} entry={entry}/>
+      <WaitingCall list={list} terms={terms} entry={entry}/>
     }
   </ul>
 }
 
-view WaitingCall(id: Text, revision: Int, terms: Terms, entry: Entry) {
-  live decision = calls.deciding_on(revision)
+view WaitingCall(list: CallList, terms: Terms, entry: Entry) {
+  live decision = calls.deciding_on(list.offer.revision)
+  live attempt = list.attempts.first_where(it => it.number == entry.number)
   live name = entry.report.name
 
   fn close(outcome: Outcome) {
@@ -41,15 +42,22 @@ view WaitingCall(id: Text, revision: Int, terms: Terms, entry: Entry) {
     }
 
     if await dialog.confirm(question, "The offer: {terms_text(terms)}", accept) {
-      await Server.outcomes.close(id, entry.number, seen, outcome)
+      await Server.outcomes.close(list.id, entry.number, seen, outcome)
       toasts.show(done, kind: :success)
     }
   }
 
   <li>
     <Avatar name={@name} class="wide-only"/>
-    <Briefing report={entry.report} agent={entry.agent}/>
+    <Briefing report={entry.report} agent={entry.agent} attempt={@attempt}/>
     <div class="row buttons">
+      <button
+        class="ghost"
+        aria-label="No answer from {@name}"
+        on.click={await Server.outcomes.no_answer(list.id, entry.number)}
+      >
+        <Icon name={icons.phone_missed}/>"No answer"
+      </button>
       <button aria-label="Final no from {@name}" on.click={await close(:declined)}>
         <Icon name={icons.x}/>"Final no"
       </button>
@@ -61,7 +69,7 @@ view WaitingCall(id: Text, revision: Int, terms: Terms, entry: Entry) {
 }
 
 // What an agent needs in front of them during the call.
-view Briefing(report: Report, agent: Str) {
+view Briefing(report: Report, agent: Str, attempt: Attempt?) {
   live raised = report.needs.objections
 
   <div class="briefing">
@@ -83,6 +91,13 @@ view Briefing(report: Report, agent: Str) {
     </p>
     if not report.note.is_blank() { <p class="note">{report.note}</p> }
     <small>"Viewed {locale.date(report.viewed_on)} with {agent}"</small>
+    if attempt is some(tried) {
+      <small class="attempt">
+        "{tried.agent} tried "
+        <RelativeTime at={tried.called_at} is_past={true}/>
+        ", with no answer"
+      </small>
+    }
   </div>
 }
 
