@@ -3,13 +3,13 @@ import server/access_test { Customer }
 import server/scenarios { TestClient, anonymous }
 import server/two_worlds
 import ./account { joined, signed_in }
-import ./apartments { Listing }
+import ./apartments { Agency, Listing }
 import ./main { play }
 import ./offers { make_offer }
 import ./outcomes { closing }
 import ./people { invited }
-import ./viewings { report }
-import ./callbacks
+import ./viewings { Report, report }
+import ./callbacks { after_offer }
 import ./overviews
 
 // This fails if a user can see or change what's another's, or use what's only for staff. It finds
@@ -23,8 +23,7 @@ test "each route keeps users apart" with scenarios {
 }
 
 // The test above lets a `:shared` route send anything. This one plays a scene twice, changing only
-// a secret, and fails if any route then sends an outsider something different. Copy it for each
-// thing that your app hides, such as a private title or a bid.
+// a secret, and fails if any route then sends an outsider something different. So do the next two.
 test "only agents can tell what a member's email address is" with scenarios {
   set_time_limit(5m)
   two_worlds.run(play, worlds => {
@@ -35,6 +34,45 @@ test "only agents can tell what a member's email address is" with scenarios {
       () => admin.post_call(Server.people.invite("Ann", "ann@example.com", :landlord)),
       () => admin.post_call(Server.people.invite("Ann", "amy@example.com", :landlord)),
     )
+  })
+}
+
+test "a landlord can't tell who a visitor is, even one who signs" with scenarios {
+  set_time_limit(5m)
+  two_worlds.run(play, worlds => {
+    Agency { ana, lou, id, .. } = after_offer()
+    kit = report("Kit", 1900, ["No pets"])
+    other = Report { ..kit, name: "Rosalind", reach: "ros@example.com", note: "Has a beagle." }
+    _ = worlds.secretly_either(
+      owner: ana,
+      outsiders: [copy lou, anonymous()],
+      () => ana.post_call(Server.viewings.log(id, kit)),
+      () => ana.post_call(Server.viewings.log(id, other)),
+    )
+
+    // A refusal mustn't confirm a guess.
+    _ = lou.post_call(Server.viewings.log(id, kit))
+    _ = lou.post_call(Server.viewings.correct(id, 6, Edit.of(kit, kit)))
+    _ = lou.post_call(Server.outcomes.no_answer(id, 6))
+    _ = lou.post_call(Server.apartments.delete(Seen.of(lou.send(Server.overviews.one(id)))))
+
+    make_offer(lou, id, 1900, ["No pets"])
+    ana.send(closing(id, 6, :signed, revision: 2))
+  })
+}
+
+test "a landlord can't tell what's offered on another's apartment" with scenarios {
+  set_time_limit(5m)
+  two_worlds.run(play, worlds => {
+    Agency { lou, id, .. } = after_offer()
+    (max, _) = invited("max")
+    withdrawing = Server.offers.withdraw(id, Seen.of(1))
+    _ = worlds.secretly(
+      owner: lou,
+      outsiders: [copy max, anonymous()],
+      () => lou.post_call(withdrawing),
+    )
+    _ = max.post_call(withdrawing)
   })
 }
 
