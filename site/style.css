@@ -18,6 +18,7 @@
 .tags .badge { white-space: normal; overflow-wrap: anywhere }
 .two-lines { display: grid }
 .two-lines small { color: var(--muted-foreground); font-weight: 400 }
+dialog [role=combobox] { width: 100% }
 .rent-field { white-space: nowrap }
 
 /* A line of short facts, with dots between them. */

@@ -182,3 +182,15 @@ test "an agent can try out an offer, but has no way to save it" with scenarios, 
     expect not tab.is_visible("Save this offer") and not tab.is_visible("Withdraw")
   })
 }
+
+test "an offer can be saved before anyone has come" with scenarios, test_tabs {
+  play(() => {
+    Agency { lou, id, .. } = agency()
+    tab = lou.open_tab("/apartments/{id}")
+    expect tab.is_visible("Nobody has seen this apartment yet")
+    tab.set_network(each(:ok, :lost_reply(1)))
+    tab.click("Save this offer")
+    expect becomes_true(45s, () => tab.is_visible("Withdraw")) and revision(lou, id) == 1
+    expect not tab.has_text(css("body"), "changed")
+  })
+}

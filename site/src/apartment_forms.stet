@@ -98,6 +98,7 @@ view LandlordField() {
       <combobox.SearchableSelect
         name="landlord_id"
         aria-label="Landlord"
+        placeholder="Search by name or email"
         options={@options}
         no_options="Nobody matches. Invite them from People."
         on.search={@typed = value}

@@ -5,11 +5,13 @@
   justify-content: space-between;
   gap: .25rem 1rem;
   max-width: none;
+  margin: 0;
   padding: .625rem .875rem;
   border-radius: var(--radius);
   background: var(--tint);
 }
 
+ul { margin-block: 0 }
 li { flex-wrap: wrap }
 .briefing { flex: 1 1 16rem; display: grid; gap: .125rem; overflow-wrap: anywhere }
 .note { font-style: italic; white-space: pre-line }

@@ -14,8 +14,12 @@ pub view Verdict(apartment: Overview, terms: Terms) {
   <div class="night">
     <div class="words">
       <p class="count" role="status">
-        <strong>"{trial.won(terms, @everyone)}"</strong>
-        " of {visitor_count(@everyone.size)} would have no objection left"
+        if apartment.visitors.is_empty() {
+          "Nobody has seen this apartment yet"
+        } else {
+          <strong>"{trial.won(terms, @everyone)}"</strong>
+          " of {visitor_count(@everyone.size)} would have no objection left"
+        }
       </p>
       <p class="cost">
         if terms.rent < @asking_rent {
@@ -27,7 +31,7 @@ pub view Verdict(apartment: Overview, terms: Terms) {
             "."
           }
         } else {
-          "That's at the full asking rent."
+          "This offer keeps the full asking rent."
         }
       </p>
       if @said_no > 0 {

@@ -14,9 +14,23 @@ ul { margin: 0; padding: 0; list-style: none }
 
 .won { background: var(--tint) }
 .standing { justify-self: end; white-space: nowrap }
-.yes { display: flex; align-items: center; gap: .25rem; color: var(--primary-text); font-weight: 600 }
 
-.limit { display: flex; align-items: center; align-self: stretch; gap: .625rem; --ink: var(--muted-foreground) }
+.yes {
+  display: flex;
+  align-items: center;
+  gap: .25rem;
+  color: var(--primary-text);
+  font-weight: 600;
+}
+
+.limit {
+  display: flex;
+  align-items: center;
+  align-self: stretch;
+  gap: .625rem;
+  --ink: var(--muted-foreground);
+}
+
 .is-within { --ink: var(--primary-text) }
 .number { min-width: 3.25rem }
 .track { position: relative; display: flex; flex: 1; align-items: center; align-self: stretch }
@@ -33,7 +47,13 @@ ul { margin: 0; padding: 0; list-style: none }
 }
 
 /* It reaches into the row's padding, so that the rows' lines join into one. */
-.rent-line { position: absolute; inset-block: calc(-.5rem - 1px); width: 2px; margin-left: -1px; background: #d99a1c }
+.rent-line {
+  position: absolute;
+  inset-block: calc(-.5rem - 1px);
+  width: 2px;
+  margin-left: -1px;
+  background: #d99a1c;
+}
 
 @media (max-width: 40rem) {
   .visitor { grid-template-columns: 6.5rem minmax(0, 1fr) }

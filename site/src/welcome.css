@@ -1,6 +1,16 @@
-main { display: grid; grid-template-columns: repeat(auto-fit, minmax(min(26rem, 100%), 1fr)); min-height: 100dvh }
+main {
+  display: grid;
+  grid-template-columns: repeat(auto-fit, minmax(min(26rem, 100%), 1fr));
+  min-height: 100dvh;
+}
 
-.pitch, .door { display: grid; align-content: center; gap: 1rem; padding: clamp(1.25rem, 6vw, 5rem) }
+.pitch, .door {
+  display: grid;
+  align-content: center;
+  gap: 1rem;
+  padding: clamp(1.25rem, 6vw, 5rem);
+}
+
 .pitch { background: var(--night); color: #f6f3ea }
 p { margin: 0 }
 .name { font: 600 clamp(1.9rem, 4vw, 3.25rem)/1.1 var(--font-heading) }

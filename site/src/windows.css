@@ -12,5 +12,14 @@
   transition: background-color .25s, box-shadow .25s;
 }
 
-.lit { background: var(--lamp); box-shadow: 0 0 .75rem #ffcf6b80; color: var(--night); font-weight: 600 }
-.shuttered { background: repeating-linear-gradient(#ffffff24 0 2px, transparent 2px 5px); color: transparent }
+.lit {
+  background: var(--lamp);
+  box-shadow: 0 0 .75rem #ffcf6b80;
+  color: var(--night);
+  font-weight: 600;
+}
+
+.shuttered {
+  background: repeating-linear-gradient(#ffffff24 0 2px, transparent 2px 5px);
+  color: transparent;
+}

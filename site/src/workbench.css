@@ -12,8 +12,8 @@
 .saved-offer { display: grid; justify-items: start; gap: .125rem }
 .saved-offer small { color: var(--muted-foreground) }
 
-/* On a phone the count stays in view, so that each tick shows what it does. */
-@media (max-width: 56rem) {
+/* On a narrow screen the count stays in view under the top bar, to show what each tick does. */
+@media (max-width: 66rem) {
   .workbench { display: flex; flex-direction: column; align-items: stretch }
-  .verdict { position: sticky; top: .25rem; z-index: 2 }
+  .verdict { position: sticky; top: 3.25rem; z-index: 2 }
 }
