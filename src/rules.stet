@@ -1,0 +1,110 @@
+// What each rule in `State.rules` and `State.invariants` tests. In `all_changes`, a row's `was` is
+// none if it has just been added, and its `now` is none if it has been removed.
+part of state
+
+fn records_are_untouched(before: State, after: State) -> Bool {
+  // A new table won't compile until it's listed here.
+  State { apartments, viewings, contacts, leases, refusals, missed_calls, names: _, offers: _ } =
+    after
+
+  apartments.all_changes(before.apartments, (_, _, _) => false)
+    and viewings.all_changes(before.viewings, (_, _, _) => false)
+    and contacts.all_changes(before.contacts, (_, _, _) => false)
+    and leases.all_changes(before.leases, (_, _, _) => false)
+    and refusals.all_changes(before.refusals, (_, _, _) => false)
+    and missed_calls.all_changes(before.missed_calls, (_, _, _) => false)
+}
+
+// ## Offers
+
+fn no_offer_is_inherited(before: State, after: State) -> Bool {
+  after.apartments.all_changes(before.apartments, (id, was, now) => {
+    if was is none or now is none { return true }
+    was?.landlord_id == now?.landlord_id or after.offer(id).terms is none
+  })
+}
+
+fn changed_offers_belong_to(user_id: Str, before: State, after: State) -> Bool {
+  after.offers.all_changes(before.offers, (id, _, _) => {
+    after.is_deleted(id) or after.apartments.get(id)?.landlord_id == user_id
+  })
+}
+
+fn changed_offers_are_revised(before: State, after: State) -> Bool {
+  after.offers.all_changes(before.offers, (id, _, _) => {
+    after.is_deleted(id) or after.offer(id).revision > before.offer(id).revision
+  })
+}
+
+fn State.is_deleted(self, id: Str) -> Bool { not @apartments.has(id) and not @offers.has(id) }
+
+fn offers_are_within_asking(before: State, after: State) -> Bool {
+  listings_allow_them = after.apartments.all_changes(before.apartments, (id, was, now) => {
+    if was is none or was?.listing.asking_rent == now?.listing.asking_rent { return true }
+    after.is_within_asking(id)
+  })
+
+  listings_allow_them
+    and after.offers.all_changes(before.offers, (id, _, _) => after.is_within_asking(id))
+}
+
+fn State.is_within_asking(self, id: Str) -> Bool {
+  terms = @offer(id).terms else return true
+  @apartments.get(id) is some(apartment) and terms.rent <= apartment.listing.asking_rent
+}
+
+// ## Callbacks
+
+fn closings_answer_the_offer(before: State, after: State) -> Bool {
+  leases_do = after.leases.all_changes(before.leases, (id, _, now) => {
+    lease = now else return true
+    before.answers_offer(id, lease)
+  })
+
+  refusals_do = after.refusals.all_changes(before.refusals, (key, _, now) => {
+    refusal = now else return true
+    before.answers_offer(key.0, refusal)
+  })
+
+  leases_do and refusals_do
+}
+
+fn State.answers_offer(self, id: Str, closing: Closing) -> Bool {
+  offer = @offer(id)
+  offer.revision == closing.offer_revision and offer.terms == closing.terms
+}
+
+fn closings_were_listed(before: State, after: State) -> Bool {
+  tenants_were = after.leases.all_changes(before.leases, (id, _, now) => {
+    lease = now else return true
+    before.is_listed(id, lease.visitor)
+  })
+
+  refusers_were = after.refusals.all_changes(before.refusals, (key, _, now) => {
+    now is none or before.is_listed(key.0, key.1)
+  })
+
+  tenants_were and refusers_were
+}
+
+fn leases_are_settled(before: State, after: State) -> Bool {
+  after.leases.all_changes(before.leases, (_, was, now) => was is none or now is none)
+    and after.offers.all_changes(before.offers, (id, _, _) => not after.leases.has(id))
+}
+
+// ## Visitors
+
+fn visitors_are_whole(before: State, after: State) -> Bool {
+  none_left_behind = after.apartments.all_changes(before.apartments, (id, _, now) => {
+    now is not none or after.viewings.count_under(id) == 0
+  })
+
+  none_left_behind
+    and after.viewings.all_changes(before.viewings, (key, _, _) => after.is_whole(key))
+    and after.contacts.all_changes(before.contacts, (key, _, _) => after.is_whole(key))
+}
+
+fn State.is_whole(self, key: VisitorKey) -> Bool {
+  if not @viewings.has(key) { return not @contacts.has(key) }
+  @contacts.has(key) and @apartments.has(key.0)
+}
