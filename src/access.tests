@@ -3,7 +3,7 @@ import server/access_test { Customer }
 import server/scenarios { TestClient, anonymous }
 import server/two_worlds
 import ./account { joined, signed_in }
-import ./apartments { Agency, Listing }
+import ./apartments { Agency, Listing, elm_street }
 import ./main { play }
 import ./offers { make_offer }
 import ./outcomes { closing }
@@ -34,6 +34,10 @@ test "only agents can tell what a member's email address is" with scenarios {
       () => admin.post_call(Server.people.invite("Ann", "ann@example.com", :landlord)),
       () => admin.post_call(Server.people.invite("Ann", "amy@example.com", :landlord)),
     )
+
+    // The test can't make up these calls by itself.
+    _ = bo.post_call(Server.apartments.add(elm_street, "ann@example.com"))
+    _ = bo.post_call(Server.outcomes.no_answer("ann@example.com", 1))
   })
 }
 
