@@ -12,6 +12,7 @@ The brief is silent on these. Each says what the app does today.
   but no offer can claim to fix them, so a visitor who raised one is never listed.
 - **What if an agent types a visitor's name as an objection?** The landlord would read it. The form
   says which fields the landlord sees, and has a private note for anything personal.
+- **What happens when a tenant moves out?** An agent adds the apartment again, with an empty log.
 - **Which currency?** Rents are whole dollars a month.
 
 ## Rules that always hold
@@ -32,10 +33,26 @@ Offers and callbacks:
 - A callback can't be closed against an offer that has since changed or been withdrawn, even if it
   was then changed back.
 - Only a visitor who is listed can sign or give a final no.
-- An apartment is never leased twice. Once it's leased, nobody else is called back.
+- An apartment never has two leases. While it's leased, nobody else is called back, and it takes no
+  new viewings or offers.
 - What a lease or a final no was agreed on is never rewritten.
 - An offer's rent is never above the asking rent.
 
 ## Other rules
 - Anyone can create an account. They start as a landlord, with nothing to see until an agent adds
   an apartment for them.
+- A callback list follows the log, so a visitor who is logged after an offer is saved can join it.
+- Saving the same terms again isn't a change, and stops no callback.
+- The landlord's count and suggestions leave out visitors who gave a final no.
+- "No answer" leaves a callback open. Other agents see it until the offer changes.
+- Any agent can reopen a closed callback. Reopening a signed one removes the lease.
+- A visitor's limit and objections can't be edited while their callback is closed, and the viewing
+  of one who signed can't be deleted.
+- A viewing can't be dated on a day that hasn't begun anywhere.
+- One name with one phone number or email can be logged only once for an apartment.
+- A visitor keeps their number, and a deleted visitor's isn't given again.
+- Typed objections that differ only in capitals, or in spaces around them, count as the same.
+- An agent can change an apartment's landlord while it has no offer out.
+- An agent can delete an apartment that has no viewings. Only an admin can delete any other, and its
+  viewings, offer and lease go with it.
+- A landlord's invitation can't be withdrawn while they have an apartment.
