@@ -1,7 +1,7 @@
 import calls { Edit, Seen }
 import test_tabs { css }
 import server/scenarios { TestClient, becomes_true, wait }
-import ./apartments { Agency }
+import ./apartments { Agency, Listing, elm_street }
 import ./main { play }
 import ./offers { make_offer }
 import ./people { invited }
@@ -80,6 +80,8 @@ test "an agent works down the list to a lease, and then takes it back" with scen
     expect tab.is_visible("Leased to visitor 2 on Mar 1, 2027")
       and not tab.is_visible("Log a viewing")
     expect tab.texts(css(".closed p:first-child")) == ["Priya Final no", "Tom Signed"]
+    expect tab.count(css(".answered", text: "$1,850 a month · Allow pets · Replace the carpet"))
+      == 2
     tab.click("Reopen Tom")
     tab.click("Reopen it")
     expect tab.texts(css(".waiting strong")) == ["Tom", "Wen"]
@@ -141,5 +143,23 @@ test "other agents see that a call wasn't answered, until the offer changes"
       == ["Tom", "ana tried 2 minutes ago, with no answer"]
     make_offer(lou, id, 1800, ["No pets", "Old carpet"])
     expect becomes_true(15s, () => tab.count(css(".attempt")) == 0)
+  })
+}
+
+test "each apartment has its own list, and the oldest offer comes first" with scenarios, test_tabs {
+  play(() => {
+    Agency { ana, lou, lou_id, id } = after_offer()
+    oak = ana.send(Server.apartments.add(Listing { ..elm_street, address: "3 Oak Lane" }, lou_id))
+    _ = ana.send(Server.viewings.log(oak, report("Kit", 2000, [])))
+    for rent in [2000, 1950] { make_offer(lou, oak, rent, []) }
+    wait(1m)
+    make_offer(lou, id, 2000, ["No pets"])
+
+    tab = ana.open_tab("/callbacks")
+    expect tab.texts(css("article h2, .waiting strong"))
+      == ["3 Oak Lane", "Kit", "12 Elm Street", "Priya"]
+    tab.click("Signed by Kit")
+    tab.click("Record the lease")
+    expect tab.texts(css("article h2, .waiting strong")) == ["12 Elm Street", "Priya"]
   })
 }

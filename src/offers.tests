@@ -128,6 +128,8 @@ test "the chart shows each limit against the rent, and what's left in the way"
     expect tab.texts(css(".standing"))
       == ["Can't be won", "Won back", "Won back", "Won back", "Meet needs"]
 
+    expect tab.texts(css(".is-within")) == ["$2,100", "$2,000", "$1,900", "$1,850"]
+
     // The scale runs from $1,625 to $2,125.
     for i, percent in [95, 75, 55, 45, 15] {
       row = ".visitor:nth-child({i + 1})"
