@@ -28,6 +28,8 @@ export query one(agent: Staff, db: State, id: Text, number: Int) -> Entry {
 }
 
 pub fn entry(db: State, user: User, id: Str, number: Int) -> Entry {
+  claim if succeeds { result.number == number }
+
   (viewing, Contact { name, reach, note }) = access.viewing(db, user, id, number)
   Entry {
     number,
