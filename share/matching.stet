@@ -38,10 +38,35 @@ pub fn stretched(terms: Terms, needs: Needs) -> Terms {
 
 // Sorts the fixes and drops repeats, so that two offers that concede the same are equal.
 pub fn tidied(terms: Terms) -> Terms {
+  claim concede_the_same(result, terms)
+  claim result.fixes.strictly_sorted((a, b) => a < b)
+
   var fixes = List<Objection>()
-  for fix in terms.fixes.sorted() {
+  in_order = terms.fixes.sorted()
+  for at, fix in in_order {
+    invariant fixes.strictly_sorted((a, b) => a < b) and fixes.last() == in_order[..at].last()
+
     if fixes.last() != fix { fixes.push(fix) }
   }
 
   Terms { rent: terms.rent, fixes }
+}
+
+pub spec fn concede_the_same(a: Terms, b: Terms) -> Bool {
+  a.rent == b.rent
+    and every fix in a.fixes { b.fixes.has(fix) }
+    and every fix in b.fixes { a.fixes.has(fix) }
+}
+
+pub proof fn tidying_wins_the_same_visitors(terms: Terms, needs: Needs) {
+  claim wins(tidied(terms), needs) == wins(terms, needs)
+}
+
+// Otherwise, ticking the same fixes in another order would stop the calls that agents are making.
+pub proof fn same_concessions_tidy_alike(a: Terms, b: Terms) {
+  claim (tidied(a) == tidied(b)) == concede_the_same(a, b)
+
+  if concede_the_same(a, b) {
+    same_members_sorted(tidied(a).fixes, tidied(b).fixes, (x, y) => x < y)
+  }
 }
