@@ -86,6 +86,19 @@ test "a lease ends the calls, the viewings and the offers" with scenarios {
   })
 }
 
+test "correcting a closed visitor's name doesn't respell their objections" with scenarios {
+  play(() => {
+    Agency { ana, lou, id, .. } = after_offer()
+    make_offer(lou, id, 1700, ["Broken buzzer", "Old carpet"])
+    ana.send(closing(id, 5, :declined, revision: 2))
+    make_offer(lou, id, 1700, ["BROKEN BUZZER"])
+
+    eve = ana.send(Server.viewings.one(id, 5)).report
+    eva = report("Eva", 1700, ["Broken buzzer", "Old carpet"])
+    expect ana.send(Server.viewings.correct(id, 5, Edit.of(eve, eva))) == eva
+  })
+}
+
 test "of three agents who record a lease at once, just one succeeds" with scenarios {
   play(() => {
     Agency { ana, id, .. } = after_offer()

@@ -49,7 +49,7 @@ export mutation log(agent: Staff, edit db: State, edit tx: Tx, id: Text, report:
 
   apartment.last_visitor = number
   db.apartments.put(id, apartment)
-  save(edit db, id, number, report, tx.user_id)
+  save(edit db, id, number, respelled(db, id, number, report), tx.user_id)
   number
 }
 
@@ -63,10 +63,12 @@ export mutation correct(
 ) -> Report {
   user = User.of_staff(agent)
   (viewing, _) = access.viewing(db, user, id, number)
-  report = change.over(entry(db, user, id, number).report)
+  var report = change.over(entry(db, user, id, number).report)
   check_date(report.viewed_on, tx.now)
   check_not_logged(db, user, id, number, report.contact())
-  if report.needs != viewing.needs and db.closing(id, number) is not none {
+  if db.closing(id, number) is none {
+    report = respelled(db, id, number, report)
+  } else if report.needs != viewing.needs {
     fail calls.invalid("Their callback is closed. Reopen it before you change what they need.")
   }
 
@@ -84,10 +86,14 @@ export mutation delete(agent: Staff, edit db: State, id: Text, seen: Seen<Entry>
   db.forget_visitor(id, number)
 }
 
-fn save(edit db: State, id: Str, number: Int, report: Report, agent_id: Str) {
+fn respelled(db: State, id: Str, number: Int, report: Report) -> Report {
   objections = spelling.respelled(report.needs.objections, spelling.in_use(db, id, number))
-  needs = Needs { limit: report.needs.limit, objections }
-  db.viewings.put((id, number), Viewing { agent_id, viewed_on: report.viewed_on, needs })
+  Report { ..report, needs: Needs { limit: report.needs.limit, objections } }
+}
+
+fn save(edit db: State, id: Str, number: Int, report: Report, agent_id: Str) {
+  viewing = Viewing { agent_id, viewed_on: report.viewed_on, needs: report.needs }
+  db.viewings.put((id, number), viewing)
   db.contacts.put((id, number), access.for_agents(report.contact()))
 }
 
