@@ -54,8 +54,8 @@ export mutation delete(agent: Staff, edit db: State, seen: Seen<Overview>) {
   (user, id) = (User.of_staff(agent), seen.value.id)
   seen.check_unchanged(overviews.overview(db, user, id))
   access.check_may_delete(db, user, id)
-  for number in db.visitor_numbers(id) { db.forget_visitor(id, number) }
   db.leases.remove(id)
+  for number in db.visitor_numbers(id) { db.forget_visitor(id, number) }
   db.offers.remove(id)
   db.apartments.remove(id)
 }

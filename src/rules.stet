@@ -38,6 +38,14 @@ fn changed_offers_are_revised(before: State, after: State) -> Bool {
 
 fn State.is_deleted(self, id: Str) -> Bool { not @apartments.has(id) and not @offers.has(id) }
 
+// This isn't an invariant, since the checklist may come to rule out a fix that an old offer has.
+fn new_fixes_are_possible(before: State, after: State) -> Bool {
+  after.offers.all_changes(before.offers, (id, _, _) => {
+    terms = after.offer(id).terms else return true
+    terms.fixes.all(fix => is_fixable(fix))
+  })
+}
+
 fn offers_are_within_asking(before: State, after: State) -> Bool {
   listings_allow_them = after.apartments.all_changes(before.apartments, (id, was, now) => {
     if was is none or was?.listing.asking_rent == now?.listing.asking_rent { return true }
@@ -92,7 +100,48 @@ fn leases_are_settled(before: State, after: State) -> Bool {
     and after.offers.all_changes(before.offers, (id, _, _) => not after.leases.has(id))
 }
 
+fn tenants_are_logged(before: State, after: State) -> Bool {
+  none_removed = after.viewings.all_changes(before.viewings, (key, _, now) => {
+    now is not none or after.leases.get(key.0)?.visitor != key.1
+  })
+
+  none_unknown = after.leases.all_changes(before.leases, (id, _, now) => {
+    lease = now else return true
+    after.viewings.has((id, lease.visitor))
+  })
+
+  none_removed and none_unknown
+}
+
 // ## Visitors
+
+fn only_vacancies_are_viewed(before: State, after: State) -> Bool {
+  after.viewings.all_changes(before.viewings, (key, was, _) => {
+    was is not none or not before.leases.has(key.0)
+  })
+}
+
+fn closed_needs_are_settled(before: State, after: State) -> Bool {
+  after.viewings.all_changes(before.viewings, (key, was, now) => {
+    if was is none or now is none or was?.needs == now?.needs { return true }
+    not before.refusals.has(key) and before.leases.get(key.0)?.visitor != key.1
+  })
+}
+
+// An apartment's counter never goes back, and it passes each number as that's given out.
+fn numbers_are_fresh(before: State, after: State) -> Bool {
+  counters_rise = after.apartments.all_changes(before.apartments, (id, _, now) => {
+    now is none or before.last_visitor(id) <= after.last_visitor(id)
+  })
+
+  counters_pass_them = after.viewings.all_changes(before.viewings, (key, was, _) => {
+    was is not none or before.last_visitor(key.0) < key.1 <= after.last_visitor(key.0)
+  })
+
+  counters_rise and counters_pass_them
+}
+
+fn State.last_visitor(self, id: Str) -> Int { @apartments.get(id)?.last_visitor else 0 }
 
 fn visitors_are_whole(before: State, after: State) -> Bool {
   none_left_behind = after.apartments.all_changes(before.apartments, (id, _, now) => {

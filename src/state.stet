@@ -7,6 +7,7 @@ import server/private_rows { Private }
 import server/saved_state
 import server/store
 import ../share/matching
+import ../share/objections { is_fixable }
 import ./roles { Role, is_agent }
 import ./rows {
   Apartment, ApartmentIndexes, Closing, Contact, MissedCall, Name, Offer, Viewing, VisitorKey,
@@ -106,6 +107,10 @@ pub State is saved_state.Stored {
     )
     proved require kept_revised
 
+    kept_fixable =
+      tx.keeps_rule("no offer fixes what can't be fixed", new_fixes_are_possible(before, after))
+    proved require kept_fixable
+
     kept_current = tx.keeps_rule(
       "a callback is only closed against the current offer",
       closings_answer_the_offer(before, after),
@@ -121,6 +126,22 @@ pub State is saved_state.Stored {
       leases_are_settled(before, after),
     )
     proved require kept_settled
+
+    kept_log_shut = tx.keeps_rule(
+      "a leased apartment takes no new viewing",
+      only_vacancies_are_viewed(before, after),
+    )
+    proved require kept_log_shut
+
+    kept_needs = tx.keeps_rule(
+      "a closed visitor's limit and objections don't change",
+      closed_needs_are_settled(before, after),
+    )
+    proved require kept_needs
+
+    kept_numbers =
+      tx.keeps_rule("a visitor's number is never given again", numbers_are_fresh(before, after))
+    proved require kept_numbers
   }
 
   // These are about all the rows, so a new release also tests them on those that it starts with.
@@ -130,6 +151,10 @@ pub State is saved_state.Stored {
       offers_are_within_asking(before, after),
     )
     proved require kept_asking
+
+    kept_tenant =
+      checks.keeps_rule("the viewing of one who signed stays", tenants_are_logged(before, after))
+    proved require kept_tenant
 
     checks.guard_rule(
       "a visitor's name is kept just as long as their viewing",

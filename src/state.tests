@@ -9,6 +9,7 @@ fn apartment_of(landlord_id: Str, asking_rent: Int = 2000) -> Apartment {
   Apartment {
     landlord_id,
     listing: Listing { address: "12 Elm Street", description: "", asking_rent },
+    last_visitor: 3,
   }
 }
 
@@ -20,7 +21,12 @@ fn dog_owner(limit: Int) -> Viewing {
   }
 }
 
+fn set_counter(edit db: State, number: Int) {
+  _ = db.apartments.update("elm", apartment => { apartment.last_visitor = number })
+}
+
 fn add_visitor(edit db: State, number: Int, limit: Int) {
+  set_counter(edit db, max(number, db.last_visitor("elm")))
   db.viewings.put(("elm", number), dog_owner(limit))
   db.contacts.put(("elm", number), access.for_agents(Contact {
     name: "Tom",
@@ -96,6 +102,12 @@ test "an offer is never above the asking rent" {
     .contains("asking rent")
 }
 
+test "no offer fixes what can't be fixed" {
+  terms = Terms { rent: 1900, fixes: ["Damp", each("Too small", "Location", "No elevator")] }
+  expect broken_by("lou", offered(), db => db.offers.put("elm", Offer { revision: 3, terms }))
+    .contains("can't be fixed")
+}
+
 fn answer(visitor: Int, offer_revision: Int = 2, rent: Int = 1900) -> Closing {
   Closing {
     visitor,
@@ -131,6 +143,65 @@ test "a leased apartment gets no other lease or offer" {
   expect broken_by("ana", leased, db => db.leases.put("elm", answer(2))) != ""
   expect broken_by("lou", leased, db => db.offers.put("elm", pets_for(2000, 3)))
     .contains("leased apartment")
+}
+
+// Visitor 1 has signed, after visitor 2 gave a final no.
+fn settled() -> State {
+  var db = offered()
+  db.refusals.put(("elm", 2), answer(2))
+  db.leases.put("elm", answer(1))
+  db
+}
+
+test "a final no isn't rewritten to a later offer" {
+  var declined = offered()
+  declined.refusals.put(("elm", 2), answer(2, offer_revision: 1, rent: 1800))
+  expect broken_by("ana", declined, db => db.refusals.put(("elm", 2), answer(2)))
+    .contains("listed visitor")
+}
+
+test "only an agent reopens a callback, or notes a missed call" {
+  call = MissedCall { offer_revision: 2, agent_id: "lou", called_at: Moment.epoch() }
+  expect broken_by("lou", offered(), db => db.missed_calls.put(("elm", 1), call))
+    .contains("only an agent")
+  expect broken_by("lou", settled(), db => db.leases.remove("elm")).contains("only an agent")
+  expect broken_by("lou", settled(), db => db.refusals.remove(("elm", 2))).contains("only an agent")
+}
+
+test "a leased apartment takes no new viewing" {
+  expect broken_by("ana", settled(), db => add_visitor(edit db, 4, 1800)).contains("no new viewing")
+}
+
+test "a closed visitor's limit and objections don't change" {
+  changed = each(dog_owner(1950), Viewing {
+    ..dog_owner(1900),
+    needs: Needs { limit: 1900, objections: [] },
+  })
+
+  expect broken_by("ana", settled(), db => db.viewings.put(("elm", 3), changed)) == ""
+  for number in [1, 2] {
+    expect broken_by("ana", settled(), db => db.viewings.put(("elm", number), changed))
+      .contains("closed visitor")
+  }
+}
+
+test "the viewing of one who signed stays" {
+  expect broken_by("ana", settled(), db => db.forget_visitor("elm", 2)) == ""
+  expect broken_by("ana", settled(), db => db.forget_visitor("elm", 1)).contains("one who signed")
+}
+
+test "a visitor's number is never given again" {
+  var without_3 = listed()
+  without_3.forget_visitor("elm", 3)
+  expect broken_by("ana", without_3, db => add_visitor(edit db, 3, 1800)).contains("given again")
+  expect broken_by("ana", without_3, db => set_counter(edit db, 2)).contains("given again")
+
+  uncounted = broken_by("ana", without_3, db => {
+    add_visitor(edit db, 4, 1800)
+    set_counter(edit db, 3)
+  })
+
+  expect uncounted.contains("given again")
 }
 
 test "a visitor's name is kept just as long as their viewing" {

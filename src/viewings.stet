@@ -15,6 +15,10 @@ pub data Report { name: Name, reach: Reach, note: Note, viewed_on: time.Date, ne
 
 fn Report.contact(self) -> Contact { Contact { name: @name, reach: @reach, note: @note } }
 
+fn Report.viewing(self, agent_id: Str) -> Viewing {
+  Viewing { agent_id, viewed_on: @viewed_on, needs: @needs }
+}
+
 pub data Entry { key number: Int, report: Report, agent: Text }
 
 export query list(agent: Staff, db: State, id: Text) -> List<Entry> {
@@ -49,7 +53,8 @@ export mutation log(agent: Staff, edit db: State, edit tx: Tx, id: Text, report:
 
   apartment.last_visitor = number
   db.apartments.put(id, apartment)
-  save(edit db, id, number, respelled(db, id, number, report), tx.user_id)
+  db.viewings.insert((id, number), respelled(db, id, number, report).viewing(tx.user_id))
+  db.contacts.insert((id, number), access.for_agents(report.contact()))
   number
 }
 
@@ -72,7 +77,8 @@ export mutation correct(
     fail calls.invalid("Their callback is closed. Reopen it before you change what they need.")
   }
 
-  save(edit db, id, number, report, viewing.agent_id)
+  db.viewings.put((id, number), report.viewing(viewing.agent_id))
+  db.contacts.put((id, number), access.for_agents(report.contact()))
   entry(db, user, id, number).report
 }
 
@@ -89,12 +95,6 @@ export mutation delete(agent: Staff, edit db: State, id: Text, seen: Seen<Entry>
 fn respelled(db: State, id: Str, number: Int, report: Report) -> Report {
   objections = spelling.respelled(report.needs.objections, spelling.in_use(db, id, number))
   Report { ..report, needs: Needs { limit: report.needs.limit, objections } }
-}
-
-fn save(edit db: State, id: Str, number: Int, report: Report, agent_id: Str) {
-  viewing = Viewing { agent_id, viewed_on: report.viewed_on, needs: report.needs }
-  db.viewings.put((id, number), viewing)
-  db.contacts.put((id, number), access.for_agents(report.contact()))
 }
 
 // The server doesn't know the agent's time zone, so it goes by the one that's furthest ahead.
