@@ -55,7 +55,15 @@ export mutation delete(agent: Staff, edit db: State, seen: Seen<Overview>) {
   seen.check_unchanged(overviews.overview(db, user, id))
   access.check_may_delete(db, user, id)
   db.leases.remove(id)
-  for number in db.visitor_numbers(id) { db.forget_visitor(id, number) }
+  numbers = db.visitor_numbers(id)
+  for done, number in numbers {
+    invariant every left: Int {
+      db.viewings.row((id, left)) is none or numbers[done..].has(left)
+    }
+
+    db.forget_visitor(id, number)
+  }
+
   db.offers.remove(id)
   db.apartments.remove(id)
 }

@@ -148,12 +148,14 @@ fn visitors_are_whole(before: State, after: State) -> Bool {
     now is not none or after.viewings.count_under(id) == 0
   })
 
+  none_astray = after.viewings.all_changes(before.viewings, (key, was, _) => {
+    was is not none or after.apartments.has(key.0)
+  })
+
   none_left_behind
+    and none_astray
     and after.viewings.all_changes(before.viewings, (key, _, _) => after.is_whole(key))
     and after.contacts.all_changes(before.contacts, (key, _, _) => after.is_whole(key))
 }
 
-fn State.is_whole(self, key: VisitorKey) -> Bool {
-  if not @viewings.has(key) { return not @contacts.has(key) }
-  @contacts.has(key) and @apartments.has(key.0)
-}
+fn State.is_whole(self, key: VisitorKey) -> Bool { @viewings.has(key) == @contacts.has(key) }

@@ -29,6 +29,10 @@ pub State is store.Tables
 pub fn State.offer(self, id: Str) -> Offer { @offers.get(id) else Offer {} }
 
 pub fn State.visitor_numbers(self, id: Str) -> List<Int> {
+  claim every number: Int {
+    result.has(number) == (@viewings.row((id, number)) is not none)
+  }
+
   @viewings.all().under(id).keys().map(key => key.1)
 }
 
@@ -156,9 +160,10 @@ pub State is saved_state.Stored {
       checks.keeps_rule("the viewing of one who signed stays", tenants_are_logged(before, after))
     proved require kept_tenant
 
-    checks.guard_rule(
+    kept_whole = checks.keeps_rule(
       "a visitor's name is kept just as long as their viewing",
       visitors_are_whole(before, after),
     )
+    proved require kept_whole
   }
 }
