@@ -5,6 +5,7 @@ import ../share/matching { Terms }
 import ./access
 import ./account
 import ./overviews { Offer }
+import ./roles { is_agent }
 import ./rows { Closing }
 import ./state { State }
 import ./viewings { Entry }
@@ -31,17 +32,59 @@ pub data CallList {
   closed: List<ClosedCall>,
 }
 
+// The list shows the saved offer and everyone whom that wins, once each, with their own details.
+pub spec fn CallList.is_true_to(self, db: State) -> Bool {
+  @offer.revision == (db.offers.row(@id)?.revision else 0)
+    and @offer.terms == db.offers.row(@id)?.terms
+    and every number: Int {
+      @waiting.any(entry => entry.number == number) == db.is_listed(@id, number)
+    }
+    and @waiting.strictly_sorted((a, b) => a.number < b.number)
+    and every entry in @waiting { entry.is_as_saved(db, @id) }
+}
+
 export query for_apartment(agent: Staff, db: State, id: Text) -> CallList {
+  claim if is_agent(agent.role) { succeeds == (db.apartments.row(id) is not none) }
+  claim if succeeds { result.id == id and result.is_true_to(db) }
+
   call_list(db, User.of_staff(agent), id)
 }
 
 // Each list that has someone to call, beginning with the offer that has waited longest.
 export query all_waiting(agent: Staff, db: State) -> List<CallList> {
-  db.offers.all()
-    .keys()
-    .filter(id => not listed(db, id).is_empty())
+  // This only fails for an offer that has no apartment, which `State.invariants` rules out.
+  claim if is_agent(agent.role) and fails {
+    any id: Text {
+      db.offers.row(id)?.terms is not none and db.apartments.row(id) is none
+    }
+  }
+
+  claim if succeeds {
+    every list in result { list.is_true_to(db) }
+  }
+
+  claim if succeeds {
+    every id: Text {
+      every number: Int {
+        if db.is_listed(id, number) { result.any(list => list.id == id) }
+      }
+    }
+  }
+
+  ids_with_calls(db)
     .map(id => call_list(db, User.of_staff(agent), id))
     .sorted_by(list => list.offer.saved_at)
+}
+
+fn ids_with_calls(db: State) -> List<Text> {
+  claim every id in result { db.offers.row(id)?.terms is not none }
+  claim every id: Text {
+    every number: Int {
+      if db.is_listed(id, number) { result.has(id) }
+    }
+  }
+
+  db.offers.all().keys().filter(id => not listed(db, id).is_empty())
 }
 
 // A landlord has no calls to make.
@@ -52,15 +95,15 @@ export query count(user: User, db: State) -> Int {
 
 // The numbers of the visitors to call, in the order that they were logged.
 fn listed(db: State, id: Str) -> List<Int> {
-  claim every number in result { db.is_listed(id, number) }
+  claim every number: Int { result.has(number) == db.is_listed(id, number) }
+  claim result.strictly_sorted((a, b) => a < b)
 
   db.visitor_numbers(id).filter(number => db.is_listed(id, number))
 }
 
 fn call_list(db: State, user: User, id: Str) -> CallList {
-  claim if succeeds {
-    every entry in result.waiting { db.is_listed(id, entry.number) }
-  }
+  claim if is_agent(user.role) { succeeds == (db.apartments.row(id) is not none) }
+  claim if succeeds { result.id == id and result.is_true_to(db) }
 
   CallList {
     id,

@@ -6,6 +6,7 @@ import server/backend { Staff, Tx, User }
 import ../share/matching { Needs }
 import ./access
 import ./account
+import ./roles { is_agent }
 import ./rows { Contact, Name, Note, Reach, Viewing }
 import ./spelling
 import ./state { State }
@@ -21,6 +22,16 @@ fn Report.viewing(self, agent_id: Str) -> Viewing {
 
 pub data Entry { key number: Int, report: Report, agent: Text }
 
+// All of the entry comes from the rows that are saved under its number.
+pub spec fn Entry.is_as_saved(self, db: State, id: Str) -> Bool {
+  Report { name, reach, note, viewed_on, needs } = @report
+  db.viewings.row((id, @number)) is some(viewing)
+    and viewing.viewed_on == viewed_on
+    and viewing.needs == needs
+    and @agent == (db.names.row(viewing.agent_id) else "")
+    and db.contacts.row((id, @number)) == access.for_agents(Contact { name, reach, note })
+}
+
 export query list(agent: Staff, db: State, id: Text) -> List<Entry> {
   user = User.of_staff(agent)
   _ = access.apartment(db, user, id)
@@ -32,7 +43,8 @@ export query one(agent: Staff, db: State, id: Text, number: Int) -> Entry {
 }
 
 pub fn entry(db: State, user: User, id: Str, number: Int) -> Entry {
-  claim if succeeds { result.number == number }
+  claim succeeds == (is_agent(user.role) and db.viewings.row((id, number)) is not none)
+  claim if succeeds { result.number == number and result.is_as_saved(db, id) }
 
   (viewing, Contact { name, reach, note }) = access.viewing(db, user, id, number)
   Entry {
