@@ -2,7 +2,7 @@
 // can't replace a newer offer unseen.
 import calls { Seen }
 import server/backend { Tx, User }
-import ../share/matching { Terms }
+import ../share/matching { Terms, concede_the_same }
 import ../share/money { dollars }
 import ../share/objections { is_fixable }
 import ./access
@@ -19,6 +19,14 @@ export mutation save(
   seen_revision: Seen<Int>,
   terms: Terms,
 ) {
+  claim succeeds
+    == (may_revise(old db, tx.user_id, id, seen_revision.value)
+      and terms.rent <= ((old db).apartments.row(id)?.listing.asking_rent else 0)
+      and every fix in terms.fixes { is_fixable(fix) })
+  claim if succeeds {
+    db.offers.row(id)?.terms is some(saved) and concede_the_same(saved, terms)
+  }
+
   asking_rent = access.own_apartment(db, tx, id).listing.asking_rent
   seen_revision.check_unchanged(db.offer(id).revision, changed_elsewhere)
   if terms.rent > asking_rent {
@@ -33,13 +41,25 @@ export mutation save(
 }
 
 export mutation withdraw(_: User, edit db: State, edit tx: Tx, id: Text, seen_revision: Seen<Int>) {
+  claim succeeds == may_revise(old db, tx.user_id, id, seen_revision.value)
+  claim if succeeds { db.offers.row(id)?.terms is none }
+
   _ = access.own_apartment(db, tx, id)
   seen_revision.check_unchanged(db.offer(id).revision, changed_elsewhere)
   revise(edit db, id, none, tx.now)
 }
 
+// The apartment is theirs and is vacant, and their screen is up to date.
+spec fn may_revise(db: State, user_id: Str, id: Str, seen_revision: Int) -> Bool {
+  db.apartments.row(id)?.landlord_id == user_id
+    and db.leases.row(id) is none
+    and seen_revision == (db.offers.row(id)?.revision else 0)
+}
+
 // A new revision stops the calls that agents are making, so saving the same terms mustn't make one.
 fn revise(edit db: State, id: Str, terms: Terms?, now: Moment) {
+  claim if terms == (old db).offers.row(id)?.terms { identical(db, old db) }
+
   access.check_vacant(db, id)
   offer = db.offer(id)
   if terms == offer.terms { return }

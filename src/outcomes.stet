@@ -4,6 +4,7 @@ import server/backend { Staff, Tx, User }
 import ./access
 import ./account
 import ./callbacks { ClosedCall, Outcome }
+import ./roles { is_agent }
 import ./rows { Closing, MissedCall }
 import ./state { State }
 
@@ -20,6 +21,24 @@ export mutation close(
 ) {
   // `State.rules` can't see what the agent was shown, so this ties that to the saved offer.
   claim if succeeds { (old db).offers.row(id)?.revision == seen_revision.value }
+  claim if is_agent(agent.role) {
+    succeeds
+      == ((old db).is_listed(id, number)
+        and (old db).offers.row(id)?.revision == seen_revision.value)
+  }
+
+  // It saves the answer that was given, for this visitor, and nothing else.
+  claim if succeeds and outcome is :signed {
+    db.leases.row(id)?.visitor == number
+      and db.leases.differs_only_at((old db).leases, id)
+      and identical(db, State { ..old db, leases: db.leases })
+  }
+
+  claim if succeeds and outcome is :declined {
+    db.refusals.row((id, number))?.visitor == number
+      and db.refusals.differs_only_at((old db).refusals, (id, number))
+      and identical(db, State { ..old db, refusals: db.refusals })
+  }
 
   _ = access.viewing(db, User.of_staff(agent), id, number)
   check_open(db, id, number)

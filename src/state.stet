@@ -32,6 +32,7 @@ pub fn State.visitor_numbers(self, id: Str) -> List<Int> {
   claim every number: Int {
     result.has(number) == (@viewings.row((id, number)) is not none)
   }
+
   claim result.strictly_sorted((a, b) => a < b)
 
   @viewings.all().under(id).keys().map(key => key.1)
