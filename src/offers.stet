@@ -27,6 +27,8 @@ export mutation save(
     db.offers.row(id)?.terms is some(saved) and concede_the_same(saved, terms)
   }
 
+  claim identical(db, State { ..old db, offers: db.offers })
+
   asking_rent = access.own_apartment(db, tx, id).listing.asking_rent
   seen_revision.check_unchanged(db.offer(id).revision, changed_elsewhere)
   if terms.rent > asking_rent {

@@ -1,13 +1,11 @@
 // What both a landlord and an agent are shown of an apartment. Nothing here reads a contact.
-import time
 import server/backend { User }
-import ../share/matching { Needs, Terms }
+import ../share/matching { Terms }
+import ../share/visitors { Visitor }
 import ./access
 import ./account
 import ./rows { Listing }
 import ./state { State }
-
-pub data Visitor { key number: Int, viewed_on: time.Date, needs: Needs, said_no: Bool }
 
 // `terms` is none while nothing is on offer.
 pub data Offer { revision: Int, terms: Terms?, saved_at: Moment }
@@ -38,7 +36,7 @@ pub fn overview(db: State, user: User, id: Str) -> Overview {
     listing: apartment.listing,
     landlord: account.name_of(db, apartment.landlord_id),
     is_own: access.owns(user, apartment),
-    visitors: visitors(db, id),
+    visitors: visitors_of(db, id),
     offer: offer(db, id),
     lease: db.leases.get(id)
       .map(it => Lease { visitor: it.visitor, terms: it.terms, signed_at: it.closed_at }),
@@ -50,9 +48,22 @@ pub fn offer(db: State, id: Str) -> Offer {
   Offer { revision: saved.revision, terms: saved.terms, saved_at: saved.saved_at }
 }
 
-fn visitors(db: State, id: Str) -> List<Visitor> {
-  db.viewings.all().under(id).map(row => {
-    (number, viewing) = (row.key().1, row.value())
+// Each of the apartment's visitors comes once, with their own needs and any final no.
+pub spec fn are_as_logged(shown: [Visitor], db: State, id: Str) -> Bool {
+  shown.strictly_sorted((a, b) => a.number < b.number)
+    and every number: Int {
+      if db.viewings.row((id, number)) is not none { shown.any(it => it.number == number) }
+    }
+    and every visitor in shown {
+      db.viewings.row((id, visitor.number))?.needs == visitor.needs
+        and visitor.said_no == (db.refusals.row((id, visitor.number)) is not none)
+    }
+}
+
+fn visitors_of(db: State, id: Str) -> List<Visitor> {
+  claim are_as_logged(result, db, id)
+
+  db.viewings.all().under(id).to_list().map((((_, number), viewing)) => {
     Visitor {
       number,
       viewed_on: viewing.viewed_on,

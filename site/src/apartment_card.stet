@@ -1,5 +1,6 @@
 // An apartment at a glance: how far along it is, and what most stands in the way.
 import ../../share/money { dollars }
+import ../../share/visitors
 import ../../src/overviews { Overview }
 import ./trial
 import ./windows { Windows }
@@ -26,13 +27,13 @@ pub view ApartmentCard(apartment: Overview) {
 }
 
 view Progress(apartment: Overview) {
-  live everyone = trial.prospects(apartment.visitors)
+  live everyone = visitors.prospects(apartment.visitors)
 
   if apartment.lease is some(lease) {
     <span class="badge success">"Leased"</span>
     <p>{terms_text(lease.terms)}</p>
   } else if apartment.offer.terms is some(terms) {
-    <span class="badge warning">"Offer out, {trial.won(terms, @everyone)} to call"</span>
+    <span class="badge warning">"Offer out, {visitors.won(terms, @everyone)} to call"</span>
     <p>{terms_text(terms)}</p>
   } else {
     <span class="badge">"No offer"</span>

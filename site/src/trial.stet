@@ -2,14 +2,7 @@
 import ../../share/matching { Needs, Terms, stretched, tidied, wins }
 import ../../share/money { Rent }
 import ../../share/objections { Objection, is_fixable }
-import ../../src/overviews { Visitor }
-
-// No offer wins back someone who has given a final no.
-pub fn prospects(visitors: [Visitor]) -> List<Needs> {
-  visitors.filter(visitor => not visitor.said_no).map(visitor => visitor.needs)
-}
-
-pub fn won(terms: Terms, everyone: [Needs]) -> Int { everyone.count(needs => wins(terms, needs)) }
+import ../../share/visitors { won }
 
 pub fn is_winnable(needs: Needs) -> Bool { needs.objections.all(it => is_fixable(it)) }
 

@@ -1,13 +1,14 @@
 // How many visitors an offer wins and what it costs, and other offers to try.
 import ../../share/matching { Needs, Terms }
 import ../../share/money { Rent, dollars }
+import ../../share/visitors
 import ../../src/overviews { Overview }
 import ./trial
 import ./windows { Windows }
 import ./wording { visitor_count }
 
 pub view Verdict(apartment: Overview, terms: Terms) {
-  live everyone = trial.prospects(apartment.visitors)
+  live everyone = visitors.prospects(apartment.visitors)
   live said_no = apartment.visitors.size - @everyone.size
   live asking_rent = apartment.listing.asking_rent
 
@@ -17,7 +18,7 @@ pub view Verdict(apartment: Overview, terms: Terms) {
         if apartment.visitors.is_empty() {
           "Nobody has seen this apartment yet"
         } else {
-          <strong>"{trial.won(terms, @everyone)}"</strong>
+          <strong>"{visitors.won(terms, @everyone)}"</strong>
           " of {visitor_count(@everyone.size)} would have no objection left"
         }
       </p>
@@ -59,7 +60,7 @@ pub view Suggestions(asking_rent: Rent, everyone: [Needs], terms: Terms, on.pick
             "{offered.fixes.size.with_noun("fix", "fixes")}"
           }
         </strong>
-        <span>"Wins back {trial.won(offered, everyone)}"</span>
+        <span>"Wins back {visitors.won(offered, everyone)}"</span>
       </button>
     }
   </div>

@@ -4,7 +4,7 @@ import icons { Icon }
 import text_search
 import widgets/combobox { MultiSelect, Option }
 import ../../share/objections { checklist, on_checklist }
-import ../../src/overviews { Visitor }
+import ../../share/visitors { Visitor }
 import ../../src/viewings { Report }
 import ./layout { Field, RentField }
 

@@ -4,7 +4,8 @@ import locale
 import ../../share/matching { Terms, stretched, wins }
 import ../../share/money { dollars }
 import ../../share/objections { is_fixable }
-import ../../src/overviews { Lease, Overview, Visitor }
+import ../../share/visitors { Visitor }
+import ../../src/overviews { Lease, Overview }
 import ./trial
 
 // Limits are close together, so the scale spans just those and the asking rent, with a margin.

@@ -1,6 +1,7 @@
 // A window for each visitor, which is lit if the terms win them, and shuttered if they've said no.
 import ../../share/matching { Terms, wins }
-import ../../src/overviews { Overview, Visitor }
+import ../../share/visitors { Visitor }
+import ../../src/overviews { Overview }
 
 // It repeats the words beside it, so screen readers skip it.
 pub view Windows(apartment: Overview, terms: Terms?) {

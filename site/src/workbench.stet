@@ -5,6 +5,7 @@ import widgets/relative_time { RelativeTime }
 import widgets/toasts
 import ../../share/matching { Terms, tidied }
 import ../../share/money { Rent }
+import ../../share/visitors
 import ../../src/offers
 import ../../src/overviews { Overview }
 import ./offer_controls { FixPicker, RentPicker }
@@ -21,7 +22,7 @@ pub view Workbench(apartment: Overview) {
   var fixes = @saved.fixes
   live is_valid = @rent is some(rent) and rent <= @asking_rent
   live terms = tidied(Terms { rent: min(@rent else @asking_rent, @asking_rent), fixes: @fixes })
-  live everyone = trial.prospects(apartment.visitors)
+  live everyone = visitors.prospects(apartment.visitors)
 
   fn try_out(chosen: Terms) {
     @rent = chosen.rent
@@ -63,7 +64,7 @@ pub view Workbench(apartment: Overview) {
 view OfferButtons(apartment: Overview, terms: Terms, is_valid: Bool) {
   live offer = apartment.offer
   live decision = calls.deciding_on(@offer.revision)
-  live won = trial.won(terms, trial.prospects(apartment.visitors))
+  live won = visitors.won(terms, visitors.prospects(apartment.visitors))
 
   fn save() {
     news = if @won == 0 {
