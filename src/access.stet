@@ -9,8 +9,16 @@ import ./state { State }
 
 const no_apartment = "We can't find that apartment."
 
+pub spec fn may_see(db: State, user: User, id: Str) -> Bool {
+  db.apartments.row(id) is some(row)
+    and (user.role >= Role.agent.rank() or row.landlord_id == user.id)
+}
+
 // The ids of the apartments that `user` may see, oldest first.
 pub fn apartment_ids(db: State, user: User) -> List<Text> {
+  claim every id: Text { result.has(id) == may_see(db, user, id) }
+  claim result.strictly_sorted((a, b) => a < b)
+
   if is_agent(user.role) {
     db.apartments.all().keys()
   } else {
@@ -20,9 +28,7 @@ pub fn apartment_ids(db: State, user: User) -> List<Text> {
 
 // Someone else's apartment gets the same answer as one that doesn't exist.
 pub fn apartment(db: State, user: User, id: Str) -> Apartment {
-  claim succeeds
-    == (db.apartments.row(id) is some(row)
-      and (user.role >= Role.agent.rank() or row.landlord_id == user.id))
+  claim succeeds == may_see(db, user, id)
 
   if db.apartments.get(id) is some(found)
       and (is_agent(user.role) or found.landlord_id == user.id) {

@@ -34,8 +34,7 @@ pub data CallList {
 
 // The list shows the saved offer and everyone whom that wins, once each, with their own details.
 pub spec fn CallList.is_true_to(self, db: State) -> Bool {
-  @offer.revision == (db.offers.row(@id)?.revision else 0)
-    and @offer.terms == db.offers.row(@id)?.terms
+  @offer.is_as_saved(db, @id)
     and every number: Int {
       @waiting.any(entry => entry.number == number) == db.is_listed(@id, number)
     }

@@ -22,14 +22,58 @@ pub data Overview {
   lease: Lease?,
 }
 
+// All of the overview comes from the rows that are saved under its id.
+pub spec fn Overview.is_as_saved(self, db: State, user_id: Str) -> Bool {
+  lease = db.leases.row(@id)
+  db.apartments.row(@id) is some(apartment)
+    and @listing == apartment.listing
+    and @landlord == (db.names.row(apartment.landlord_id) else "")
+    and @is_own == (apartment.landlord_id == user_id)
+    and are_as_logged(@visitors, db, @id)
+    and @offer.is_as_saved(db, @id)
+    and @lease?.visitor == lease?.visitor
+    and @lease?.terms == lease?.terms
+    and @lease?.signed_at == lease?.closed_at
+}
+
+pub spec fn Offer.is_as_saved(self, db: State, id: Str) -> Bool {
+  saved = db.offers.row(id) else rows.Offer {}
+  @revision == saved.revision and @terms == saved.terms and @saved_at == saved.saved_at
+}
+
+// Each of the apartment's visitors comes once, with their own needs and any final no.
+pub spec fn are_as_logged(shown: [Visitor], db: State, id: Str) -> Bool {
+  shown.strictly_sorted((a, b) => a.number < b.number)
+    and every number: Int {
+      if db.viewings.row((id, number)) is not none { shown.any(it => it.number == number) }
+    }
+    and every visitor in shown {
+      db.viewings.row((id, visitor.number)) is some(viewing)
+        and visitor.viewed_on == viewing.viewed_on
+        and visitor.needs == viewing.needs
+        and visitor.said_no == (db.refusals.row((id, visitor.number)) is not none)
+    }
+}
+
+pub spec fn are_all_they_may_see(shown: [Overview], db: State, user: User) -> Bool {
+  shown.strictly_sorted((a, b) => a.id > b.id)
+    and every id: Text { shown.any(it => it.id == id) == access.may_see(db, user, id) }
+    and every apartment in shown { apartment.is_as_saved(db, user.id) }
+}
+
 // Gives the newest apartment first.
 export query list(user: User, db: State) -> List<Overview> {
+  claim succeeds and are_all_they_may_see(result, db, user)
+
   access.apartment_ids(db, user).reversed().map(id => overview(db, user, id))
 }
 
 export query one(user: User, db: State, id: Text) -> Overview { overview(db, user, id) }
 
 pub fn overview(db: State, user: User, id: Str) -> Overview {
+  claim succeeds == access.may_see(db, user, id)
+  claim if succeeds { result.id == id and result.is_as_saved(db, user.id) }
+
   apartment = access.apartment(db, user, id)
   Overview {
     id,
@@ -46,18 +90,6 @@ pub fn overview(db: State, user: User, id: Str) -> Overview {
 pub fn offer(db: State, id: Str) -> Offer {
   saved = db.offer(id)
   Offer { revision: saved.revision, terms: saved.terms, saved_at: saved.saved_at }
-}
-
-// Each of the apartment's visitors comes once, with their own needs and any final no.
-pub spec fn are_as_logged(shown: [Visitor], db: State, id: Str) -> Bool {
-  shown.strictly_sorted((a, b) => a.number < b.number)
-    and every number: Int {
-      if db.viewings.row((id, number)) is not none { shown.any(it => it.number == number) }
-    }
-    and every visitor in shown {
-      db.viewings.row((id, visitor.number))?.needs == visitor.needs
-        and visitor.said_no == (db.refusals.row((id, visitor.number)) is not none)
-    }
 }
 
 fn visitors_of(db: State, id: Str) -> List<Visitor> {

@@ -1,0 +1,142 @@
+// Proves that no reply to a landlord depends on who a visitor is, or on anyone else's apartment.
+// Nothing calls this code.
+import calls { Seen }
+import server/backend { Staff, Tx, User }
+import ../share/matching { Terms }
+import ./account
+import ./callbacks
+import ./offers
+import ./overviews { Overview, are_all_they_may_see }
+import ./roles { Role }
+import ./state { State }
+
+// The two states agree on this landlord's name and apartments. They may differ in all else, such as
+// each visitor's contact, and which other apartments there are. This doesn't use access.stet, or a
+// mistake there would change the rule along with the code.
+spec fn differ_only_in_secrets(a: State, b: State, landlord_id: Str) -> Bool {
+  a.names.row(landlord_id) == b.names.row(landlord_id) and every id: Text {
+    if is_theirs(a, landlord_id, id) or is_theirs(b, landlord_id, id) { agree_on(a, b, id) }
+  }
+}
+
+spec fn is_theirs(db: State, landlord_id: Str, id: Str) -> Bool {
+  db.apartments.row(id)?.landlord_id == landlord_id
+}
+
+spec fn agree_on(a: State, b: State, id: Str) -> Bool {
+  a.apartments.row(id) == b.apartments.row(id)
+    and a.offers.row(id) == b.offers.row(id)
+    and a.leases.row(id) == b.leases.row(id)
+    and every number: Int {
+      a.viewings.row((id, number)) == b.viewings.row((id, number))
+        and a.refusals.row((id, number)) == b.refusals.row((id, number))
+    }
+}
+
+// A refusal can give a secret away too, so each proof catches it and compares it.
+type Reply<T, E> = answered(T) | refused(E)
+
+fn reply<T, E>(call: fn() -> T fails E) -> Reply<T, E> {
+  :answered(call() catch refusal { return :refused(refusal) })
+}
+
+// ## Queries
+
+pub fn an_overview_keeps_secrets(a: State, b: State, user: User, id: Text) -> ProofOnly<Bool>
+    fails nothing {
+  proved require user.role == Role.landlord.rank() and differ_only_in_secrets(a, b, user.id)
+  claim result
+
+  first = reply(() => overviews.one(user, a, id))
+  second = reply(() => overviews.one(user, b, id))
+  if first is :answered(in_a) and second is :answered(in_b) {
+    proof overviews_agree(a, b, user.id, in_a, in_b)
+  }
+
+  proof_only(identical(first, second))
+}
+
+pub fn the_list_keeps_secrets(a: State, b: State, user: User) -> ProofOnly<Bool> fails nothing {
+  proved require user.role == Role.landlord.rank() and differ_only_in_secrets(a, b, user.id)
+  claim result
+
+  first = reply(() => overviews.list(user, a))
+  second = reply(() => overviews.list(user, b))
+  if first is :answered(in_a) and second is :answered(in_b) {
+    proof lists_agree(a, b, user, in_a, in_b)
+  }
+
+  proof_only(identical(first, second))
+}
+
+pub fn the_header_keeps_secrets(a: State, b: State, user: User) -> ProofOnly<Bool> fails nothing {
+  proved require user.role == Role.landlord.rank() and differ_only_in_secrets(a, b, user.id)
+  claim result
+
+  first = reply(() => (account.my_name(user, a), callbacks.count(user, a)))
+  second = reply(() => (account.my_name(user, b), callbacks.count(user, b)))
+  proof_only(identical(first, second))
+}
+
+proof fn overviews_agree(a: State, b: State, landlord_id: Str, in_a: Overview, in_b: Overview) {
+  require differ_only_in_secrets(a, b, landlord_id) and is_theirs(a, landlord_id, in_a.id)
+  require in_a.is_as_saved(a, landlord_id) and in_b.is_as_saved(b, landlord_id)
+  claim if in_a.id == in_b.id { identical(in_a, in_b) }
+
+  if in_a.id == in_b.id {
+    same_members_sorted(in_a.visitors, in_b.visitors, (x, y) => x.number < y.number)
+  }
+}
+
+proof fn lists_agree(a: State, b: State, user: User, in_a: [Overview], in_b: [Overview]) {
+  require user.role == Role.landlord.rank() and differ_only_in_secrets(a, b, user.id)
+  require are_all_they_may_see(in_a, a, user) and are_all_they_may_see(in_b, b, user)
+  claim identical(in_a, in_b)
+
+  prove every x in in_a {
+    every y in in_b {
+      if x.id == y.id { identical(x, y) }
+    }
+  } by {
+    overviews_agree(a, b, user.id, x, y)
+  }
+
+  same_members_sorted(in_a, in_b, (x, y) => x.id > y.id)
+}
+
+// ## Mutations
+
+pub fn saving_keeps_secrets(
+  edit a: State,
+  edit b: State,
+  user: User,
+  edit tx: Tx,
+  id: Text,
+  seen: Seen<Int>,
+  terms: Terms,
+) -> ProofOnly<Bool> fails nothing {
+  proved require tx.role == Role.landlord.rank() and differ_only_in_secrets(a, b, tx.user_id)
+  claim result
+  claim differ_only_in_secrets(a, b, tx.user_id)
+
+  first = reply(() => offers.save(user, edit a, edit tx, id, seen, terms))
+  second = reply(() => offers.save(user, edit b, edit tx, id, seen, terms))
+  proof_only(identical(first, second))
+}
+
+pub fn withdrawing_keeps_secrets(
+  edit a: State,
+  edit b: State,
+  user: User,
+  edit tx: Tx,
+  id: Text,
+  seen: Seen<Int>,
+) -> ProofOnly<Bool> fails nothing {
+  proved require tx.role == Role.landlord.rank() and differ_only_in_secrets(a, b, tx.user_id)
+  claim result
+  claim differ_only_in_secrets(a, b, tx.user_id)
+
+  first = reply(() => offers.withdraw(user, edit a, edit tx, id, seen))
+  second = reply(() => offers.withdraw(user, edit b, edit tx, id, seen))
+  proof_only(identical(first, second))
+}
