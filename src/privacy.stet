@@ -1,6 +1,6 @@
 // Proves that no reply to a landlord depends on who a visitor is, or on anyone else's apartment.
 // Nothing calls this code.
-import calls { Seen }
+import calls { Edit, Seen }
 import server/backend { Staff, Tx, User }
 import ../share/matching { Terms }
 import ./account
@@ -9,6 +9,7 @@ import ./offers
 import ./overviews { Overview, are_all_they_may_see }
 import ./roles { Role }
 import ./state { State }
+import ./viewings { Report }
 
 // The two states agree on this landlord's name and apartments. They may differ in all else, such as
 // each visitor's contact, and which other apartments there are. This doesn't use access.stet, or a
@@ -40,7 +41,7 @@ fn reply<T, E>(call: fn() -> T fails E) -> Reply<T, E> {
   :answered(call() catch refusal { return :refused(refusal) })
 }
 
-// ## Queries
+// ## A landlord's queries
 
 pub fn an_overview_keeps_secrets(a: State, b: State, user: User, id: Text) -> ProofOnly<Bool>
     fails nothing {
@@ -104,7 +105,7 @@ proof fn lists_agree(a: State, b: State, user: User, in_a: [Overview], in_b: [Ov
   same_members_sorted(in_a, in_b, (x, y) => x.id > y.id)
 }
 
-// ## Mutations
+// ## A landlord's mutations
 
 pub fn saving_keeps_secrets(
   edit a: State,
@@ -139,4 +140,48 @@ pub fn withdrawing_keeps_secrets(
   first = reply(() => offers.withdraw(user, edit a, edit tx, id, seen))
   second = reply(() => offers.withdraw(user, edit b, edit tx, id, seen))
   proof_only(identical(first, second))
+}
+
+// ## The two mutations that are given a name
+
+// The proofs above let the contacts differ, and these show that a name is saved nowhere else. Only
+// an agent would see a refusal here.
+pub fn logging_saves_a_name_only_as_a_contact(
+  edit a: State,
+  edit b: State,
+  agent: Staff,
+  edit tx: Tx,
+  id: Text,
+  report: Report,
+  other: Report,
+) -> ProofOnly<Bool> {
+  proved require identical(a, b) and differ_only_in_who(report, other)
+  claim if succeeds { result }
+
+  _ = viewings.log(agent, edit a, edit tx, id, report)
+  _ = viewings.log(agent, edit b, edit tx, id, other)
+  proof_only(identical(a, State { ..b, contacts: a.contacts }))
+}
+
+pub fn correcting_saves_a_name_only_as_a_contact(
+  edit a: State,
+  edit b: State,
+  agent: Staff,
+  edit tx: Tx,
+  id: Text,
+  number: Int,
+  was: Report,
+  report: Report,
+  other: Report,
+) -> ProofOnly<Bool> {
+  proved require identical(a, b) and differ_only_in_who(report, other)
+  claim if succeeds { result }
+
+  _ = viewings.correct(agent, edit a, edit tx, id, number, Edit.of(was, report))
+  _ = viewings.correct(agent, edit b, edit tx, id, number, Edit.of(was, other))
+  proof_only(identical(a, State { ..b, contacts: a.contacts }))
+}
+
+spec fn differ_only_in_who(a: Report, b: Report) -> Bool {
+  a.viewed_on == b.viewed_on and a.needs == b.needs
 }
