@@ -1,0 +1,212 @@
+// Takes generated steps on the real server and on a plain model of NOTES.md, and compares them
+// after each. The model uses none of the app's functions, so that it doesn't share their mistakes.
+import calls { Edit, Seen }
+import sim
+import server/scenarios { TestClient, kill, start }
+import ../share/matching { Terms }
+import ../share/objections { Objection }
+import ./apartments { agency, elm_street }
+import ./callbacks { Outcome }
+import ./main { play }
+import ./offers
+import ./outcomes { closing }
+import ./overviews
+import ./people { invited }
+import ./viewings { Report, report }
+
+// ## The model
+
+// A visitor's limit and objections, or an offer's rent and fixes.
+data Stance { rent: Int, issues: List<Objection> }
+
+data Answer { outcome: Outcome, offer: Stance }
+
+data Guest {
+  number: Int,
+  name: Text,
+  wants: Stance,
+  answer: Answer? = none,
+  was_missed: Bool = false,
+}
+
+data Flat {
+  id: Text,
+  landlord: TestClient,
+  guests: List<Guest> = [],
+  ever_logged: Int = 0,
+  offer: Stance? = none,
+  revision: Int = 0,
+}
+
+fn Guest.has_signed(self) -> Bool { @answer?.outcome is some(:signed) }
+fn Flat.is_vacant(self) -> Bool { not @guests.any(guest => guest.has_signed()) }
+
+fn Flat.lists(self, guest: Guest) -> Bool {
+  offer = @offer else return false
+  @is_vacant()
+    and guest.answer is none
+    and offer.rent <= guest.wants.rent
+    and guest.wants.issues.all(issue => offer.issues.has(issue))
+}
+
+// ## Steps
+
+// With so few values, an offer often just meets a visitor's needs, or just misses them.
+fn any_stance() -> Stance {
+  choices: List<List<Objection>> = [[], ["Damp"], ["No pets"], ["Damp", "No pets"]]
+  Stance { rent: sim.one_of([1899, 1900]), issues: sim.one_of(choices) }
+}
+
+fn Stance.terms(self) -> Terms { Terms { rent: @rent, fixes: @issues } }
+
+fn Guest.report(self) -> Report {
+  Report { ..report(@name, @wants.rent, @wants.issues), reach: "555-{@number}", note: "On {@name}" }
+}
+
+// A refusal has to be the handler's own, and not the 500 of a broken rule.
+fn attempt<T: Owned>(client: TestClient, call: calls.ExportCall<T>, is_allowed: Bool) -> Bool {
+  status = client.post_call(call).status()
+  expect if is_allowed { status == 200 } else { 400 <= status < 500 }
+  is_allowed
+}
+
+fn Flat.log(edit self, agent: TestClient) {
+  number = @ever_logged + 1
+  guest = Guest { number, name: "Guest {number} of {@id}", wants: any_stance() }
+  if attempt(agent, Server.viewings.log(@id, guest.report()), @is_vacant()) {
+    @ever_logged = number
+    @guests.push(guest)
+  }
+}
+
+// One time in four, the screen is a revision behind.
+fn Flat.any_seen_revision(self) -> Int { @revision - sim.one_of([0, 0, 0, 1]) }
+
+fn Flat.set_offer(edit self, offer: Stance?) {
+  seen = @any_seen_revision()
+  call = if offer is some(Stance { rent, issues }) {
+    Server.offers.save(@id, Seen.of(seen), Terms { rent, fixes: issues.reversed() + issues })
+  } else {
+    Server.offers.withdraw(@id, Seen.of(seen))
+  }
+
+  if attempt(@landlord, call, @is_vacant() and seen == @revision) and offer != @offer {
+    @offer = offer
+    @revision += 1
+    for edit guest in @guests { guest.was_missed = false }
+  }
+}
+
+fn Flat.close(edit self, agent: TestClient, at: Int) {
+  (outcome, seen) = (sim.one_of(Outcome.all), @any_seen_revision())
+  call = closing(@id, @guests[at].number, outcome, seen)
+  if attempt(agent, call, @lists(@guests[at]) and seen == @revision) {
+    @guests[at].answer = @offer.map(offer => Answer { outcome, offer })
+  }
+}
+
+fn Flat.miss(edit self, agent: TestClient, at: Int) {
+  if attempt(agent, Server.outcomes.no_answer(@id, @guests[at].number), @lists(@guests[at])) {
+    @guests[at].was_missed = true
+  }
+}
+
+fn Flat.reopen(edit self, agent: TestClient, at: Int) {
+  closed = agent.send(Server.callbacks.for_apartment(@id)).closed
+  call = closed.first_where(it => it.number == @guests[at].number) else return
+  agent.send(Server.outcomes.reopen(@id, Seen.of(call)))
+  @guests[at].answer = none
+}
+
+fn Flat.correct(edit self, agent: TestClient, at: Int) {
+  was = copy @guests[at]
+  now = Guest {
+    ..was,
+    name: "Renamed {Sim.below(9)}",
+    wants: sim.one_of([was.wants, any_stance()]),
+  }
+
+  call = Server.viewings.correct(@id, was.number, Edit.of(was.report(), now.report()))
+  if attempt(agent, call, was.answer is none or now.wants == was.wants) { @guests[at] = now }
+}
+
+fn Flat.delete(edit self, agent: TestClient, at: Int) {
+  entry = agent.send(Server.viewings.one(@id, @guests[at].number))
+  if attempt(agent, Server.viewings.delete(@id, Seen.of(entry)), not @guests[at].has_signed()) {
+    @guests.remove(at)
+  }
+}
+
+fn Flat.take_any_step(edit self, agent: TestClient) {
+  if @guests.is_empty() { return @log(agent) }
+
+  at = Sim.below(@guests.size)
+  match Sim.below(14) {
+    0..=1 => @log(agent)
+    2 => @set_offer(any_stance())
+    3..=4 => @set_offer(copy @guests[at].wants)
+    5 => @set_offer(none)
+    6..=9 => @close(agent, at)
+    10 => @miss(agent, at)
+    11 => @reopen(agent, at)
+    12 => @correct(agent, at)
+    else => @delete(agent, at)
+  }
+}
+
+// ## Comparing
+
+fn Flat.check_agents_view(self, agent: TestClient) {
+  expect agent.send(Server.viewings.list(@id)).map(it => (it.number, it.report))
+    == @guests.map(it => (it.number, it.report()))
+
+  list = agent.send(Server.callbacks.for_apartment(@id))
+  listed = @guests.filter(it => @lists(it))
+  expect list.offer.revision == @revision and list.offer.terms == @offer.map(it => it.terms())
+  expect list.waiting.map(it => it.report) == listed.map(it => it.report())
+  expect list.attempts.map(it => it.number)
+    == listed.filter(it => it.was_missed).map(it => it.number)
+  expect list.closed.map(it => (it.name, it.outcome, it.terms)) == @guests.filter_map(
+    guest => guest.answer.map(it => (guest.name, it.outcome, it.offer.terms()))
+  )
+}
+
+fn Flat.check_landlords_view(self) {
+  shown = @landlord.send(Server.overviews.list())
+  expect shown.map(it => it.id) == [@id]
+  expect shown[0].lease?.visitor == @guests.first_where(it => it.has_signed())?.number
+  expect shown[0].visitors.map(it => (it.number, it.needs, it.said_no))
+    == @guests.map(it => (it.number, it.report().needs, it.answer?.outcome is some(:declined)))
+}
+
+type StepCount = Int where 40 <= it <= 80
+
+test "the server agrees with a plain model of two apartments" (steps: StepCount) with scenarios {
+  set_time_limit(5m)
+  play(() => {
+    (office, (max, max_id)) = (agency(), invited("max"))
+    ana = office.ana
+    var flats = [
+      Flat { id: office.id, landlord: office.lou },
+      Flat { id: ana.send(Server.apartments.add(elm_street, max_id)), landlord: max },
+    ]
+
+    for _ in 0..steps {
+      flats[Sim.below(2)].take_any_step(ana)
+      if Sim.below(30) == 1 {
+        kill()
+        start([])
+      }
+
+      for flat in flats {
+        flat.check_agents_view(ana)
+        flat.check_landlords_view()
+      }
+
+      expect ana.send(Server.callbacks.count())
+        == flats.sum(flat => flat.guests.count(it => flat.lists(it)))
+      expect ana.send(Server.callbacks.all_waiting()).map(it => it.id).sorted()
+        == flats.filter(flat => flat.guests.any(it => flat.lists(it))).map(flat => flat.id)
+    }
+  })
+}
