@@ -1,7 +1,7 @@
 import calls { Edit, Seen }
 import test_tabs { css }
 import server/scenarios { TestClient, becomes_true, wait }
-import ./apartments { Agency, Listing, elm_street }
+import ./apartments { Agency, Listing, agency, elm_street }
 import ./main { play }
 import ./offers { make_offer }
 import ./people { invited }
@@ -41,6 +41,15 @@ test "the list follows viewings that are logged or corrected after the offer" wi
       Server.viewings.correct(id, 3, Edit.of(report("Wen", 1850, []), report("Wen", 1849, [])))
     )
     expect to_call(ana, id) == ["Priya", "Tom", "Kit"]
+  })
+}
+
+test "no spelling of what can't be fixed gets a visitor listed" with scenarios {
+  play(() => {
+    Agency { ana, lou, id, .. } = agency()
+    make_offer(lou, id, 1800, ["too small"])
+    _ = ana.send(Server.viewings.log(id, report("Kit", 1900, ["too small"])))
+    expect to_call(ana, id).is_empty()
   })
 }
 
