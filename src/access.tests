@@ -80,6 +80,26 @@ test "a landlord can't tell what's offered on another's apartment" with scenario
   })
 }
 
+// privacy.stet takes a landlord's own ids as given, so it would miss an id that counted the others.
+test "a landlord can't tell that another's apartment was added before theirs" with scenarios {
+  set_time_limit(5m)
+  two_worlds.run(play, worlds => {
+    Agency { ana, lou_id, id, .. } = after_offer()
+    (max, max_id) = invited("max")
+    _ = worlds.secretly(
+      owner: ana,
+      outsiders: [copy max, anonymous()],
+      () => ana.post_call(
+        Server.apartments.add(Listing { ..elm_street, address: "3 Oak Lane" }, lou_id)
+      ),
+    )
+    _ = ana.send(Server.apartments.add(elm_street, max_id))
+
+    _ = max.post_call(Server.outcomes.no_answer(id, 1))
+    _ = max.post_call(Server.apartments.delete(Seen.of(ana.send(Server.overviews.one(id)))))
+  })
+}
+
 // List what a lower role may use after `except`, so that a route that's added later is refused too.
 const only_for_admins = """
   /_calls/people/* except /_calls/people/list /_calls/people/invite /_calls/people/withdraw
