@@ -4,8 +4,9 @@ import server/scenarios { TestClient, becomes_true, wait }
 import ./apartments { Agency, Listing, agency, elm_street }
 import ./main { play }
 import ./offers { make_offer }
+import ./outcomes { closing }
 import ./people { invited }
-import ./viewings { after_viewings, report }
+import ./viewings { Report, after_viewings, report }
 
 // Lou's first offer wins back Priya, Tom and Wen, who are visitors 1 to 3.
 pub fn after_offer() -> Agency {
@@ -167,8 +168,55 @@ test "each apartment has its own list, and the oldest offer comes first" with sc
     tab = ana.open_tab("/callbacks")
     expect tab.texts(css("article h2, .waiting strong"))
       == ["3 Oak Lane", "Kit", "12 Elm Street", "Priya"]
+    expect tab.attribute("12 Elm Street", "href") == "/apartments/{id}?tab=callbacks"
     tab.click("Signed by Kit")
     tab.click("Record the lease")
     expect tab.texts(css("article h2, .waiting strong")) == ["12 Elm Street", "Priya"]
+  })
+}
+
+test "each visitor is shown with their own details" with scenarios, test_tabs {
+  play(() => {
+    Agency { ana, lou, id, .. } = agency()
+    kit = Report { ..report("Kit", 1900, []), note: "Call after six." }
+    ros = Report { ..report("Ros", 1950, [], day: "2027-02-28"), reach: "ros@example.com" }
+    _ = ana.send(Server.viewings.log(id, kit))
+    _ = invited("bo", :agent).0.send(Server.viewings.log(id, ros))
+    make_offer(lou, id, 1900, [])
+
+    tab = ana.open_tab("/callbacks")
+    expect tab.texts(css(".offer-line strong")) == ["$1,900 a month · No fixes"]
+    expect tab.texts(css(".briefing strong, .briefing a, .briefing .note, .briefing small")) == [
+      "Kit", "555-0100", "Call after six.", "Viewed Feb 26, 2027 with ana",
+      "Ros", "ros@example.com", "Viewed Feb 28, 2027 with bo",
+    ]
+    expect tab.attribute("ros@example.com", "href") == "mailto:ros@example.com"
+
+    tab.visit("/apartments/{id}")
+    expect tab.texts(css("tbody a, tbody small"))
+      == ["Ros", "ros@example.com", "with bo", "Kit", "555-0100", "with ana"]
+  })
+}
+
+test "a closed callback shows the offer that it answered, and not today's"
+    with scenarios, test_tabs {
+  play(() => {
+    Agency { ana, lou, id, .. } = after_offer()
+    ana.send(closing(id, 1, :declined))
+    wait(24h)
+    make_offer(lou, id, 1800, [])
+    invited("bo", :agent).0.send(closing(id, 3, :signed, revision: 2))
+
+    tab = ana.open_tab("/apartments/{id}?tab=callbacks")
+    expect tab.texts(css(".closed .briefing > *")) == [
+      "Priya Final no",
+      "$1,850 a month · Allow pets · Replace the carpet",
+      "Recorded Mar 1, 2027 by ana",
+      "Wen Signed",
+      "$1,800 a month · No fixes",
+      "Recorded Mar 2, 2027 by bo",
+    ]
+    expect tab.texts(css(".alert strong, .alert p"))
+      == ["Leased to visitor 3 on Mar 2, 2027", "$1,800 a month · No fixes"]
   })
 }
