@@ -149,6 +149,8 @@ test "a landlord starts from a suggestion, or from one visitor's needs" with sce
     ]
     tab.click(css(".suggestions button:last-child"))
     expect won_back(tab) == ["1", "2", "3", "5"]
+    expect tab.texts(css(".suggestions [aria-pressed=true] small")) == ["Most visitors"]
+    expect tab.attribute("Slide the rent", "min") == "1600"
     tab.click("Start over")
     tab.click("Meet needs of visitor 5")
     expect won_back(tab) == ["3", "5"] and not tab.is_checked("Allow pets")
@@ -171,6 +173,39 @@ test "a landlord's count drops at a final no, and they can withdraw" with scenar
     tab.click("Withdraw")
     tab.click("Withdraw it")
     expect to_call(ana, id).is_empty() and tab.value("Rent") == "2000"
+  })
+}
+
+test "every figure on the workbench leaves out a final no" with scenarios, test_tabs {
+  play(() => {
+    Agency { ana, lou, id, .. } = after_offer()
+    ana.send(closing(id, 1, :declined))
+    tab = lou.open_tab("/apartments/{id}")
+    expect tab.is_visible("The count leaves out 1 who gave a final no.")
+    expect tab.texts(css(".fix small")) == ["Raised by 2", "Raised by 2", "Raised by 1"]
+    expect tab.texts(css(".suggestions strong, .suggestions span")) == [
+      "$1,900, 2 fixes", "Wins back 1", "$1,850, no fixes", "Wins back 1", "$1,700, 3 fixes",
+      "Wins back 3",
+    ]
+    expect tab.texts(css(".standing"))
+      == ["Can't be won", "Final no", "Won back", "Won back", "Meet needs"]
+
+    tab.type("Rent", "1800")
+    tab.click("Save this offer")
+    expect tab.is_visible("Offer saved. Your agent has 2 visitors to call.")
+    expect to_call(ana, id) == ["Tom", "Wen"]
+  })
+}
+
+test "a landlord can take back a fix that nobody raises any more" with scenarios, test_tabs {
+  play(() => {
+    Agency { lou, id, .. } = after_viewings()
+    make_offer(lou, id, 2000, ["No washer"])
+    tab = lou.open_tab("/apartments/{id}")
+    tab.click("Install a washer")
+    tab.click("Save this offer")
+    expect tab.texts(css(".saved-offer p")) == ["$2,000 a month · No fixes"]
+    expect tab.is_visible("This offer keeps the full asking rent.")
   })
 }
 
