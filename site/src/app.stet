@@ -2,6 +2,11 @@
 // import that file here.
 import calls { CallError }
 import site
+import widgets/dialog
+import ../../src/apartments
+import ../../src/offers
+import ../../src/outcomes
+import ../../src/viewings
 import ./layout { Layout }
 import ./account_screen
 import ./apartment_screen
@@ -11,6 +16,13 @@ import ./people_screen
 import ./reset_screens
 import ./viewing_screens
 import ./welcome { Welcome }
+
+// No screen makes any of these calls without asking first.
+claim before Server.outcomes.close { dialog.confirm returned true }
+claim before Server.outcomes.reopen { dialog.confirm returned true }
+claim before Server.offers.withdraw { dialog.confirm returned true }
+claim before Server.viewings.delete { dialog.confirm returned true }
+claim before Server.apartments.delete { dialog.confirm returned true }
 
 // The page's settings, which an ordinary app leaves as they are.
 const config = site.Config {}
