@@ -52,8 +52,8 @@ pub fn own_apartment(db: State, tx: Tx, id: Str) -> Apartment {
 }
 
 // An apartment's viewings go with it, and they may be other agents' work.
-pub fn check_may_delete(db: State, user: User, id: Str) {
-  if user.role < Role.admin.rank() and db.viewings.count_under(id) > 0 {
+pub fn check_may_delete(db: State, tx: Tx, id: Str) {
+  if tx.role < Role.admin.rank() and db.viewings.count_under(id) > 0 {
     fail calls.forbidden("Only an admin can delete an apartment that has viewings.")
   }
 }

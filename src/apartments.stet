@@ -50,10 +50,10 @@ export mutation reassign(agent: Staff, edit db: State, edit tx: Tx, id: Text, la
   db.apartments.put(id, apartment)
 }
 
-export mutation delete(agent: Staff, edit db: State, seen: Seen<Overview>) {
+export mutation delete(agent: Staff, edit db: State, edit tx: Tx, seen: Seen<Overview>) {
   (user, id) = (User.of_staff(agent), seen.value.id)
   seen.check_unchanged(overviews.overview(db, user, id))
-  access.check_may_delete(db, user, id)
+  access.check_may_delete(db, tx, id)
   db.leases.remove(id)
   numbers = db.visitor_numbers(id)
   for done, number in numbers {

@@ -15,6 +15,12 @@ fn records_are_untouched(before: State, after: State) -> Bool {
     and missed_calls.all_changes(before.missed_calls, (_, _, _) => false)
 }
 
+fn deleted_apartments_were_unseen(before: State, after: State) -> Bool {
+  after.apartments.all_changes(before.apartments, (id, _, now) => {
+    now is not none or before.viewings.count_under(id) == 0
+  })
+}
+
 // ## Offers
 
 fn no_offer_is_inherited(before: State, after: State) -> Bool {

@@ -97,6 +97,12 @@ pub State is saved_state.Stored {
     )
     proved require kept_records
 
+    kept_logs = tx.keeps_rule(
+      "only an admin deletes an apartment that has viewings",
+      tx.role >= Role.admin.rank() or deleted_apartments_were_unseen(before, after),
+    )
+    proved require kept_logs
+
     kept_landlord =
       tx.keeps_rule("no landlord inherits another's offer", no_offer_is_inherited(before, after))
     proved require kept_landlord

@@ -54,9 +54,14 @@ fn offered() -> State {
   db
 }
 
-// Returns the name of the rule that an edit breaks, or "". Ana is the only agent.
+// Returns the name of the rule that an edit breaks, or "". Ana is an agent.
 fn broken_by(user_id: Str, before: State, make_edit: fn(edit State)) -> Text {
-  role = if user_id == "ana" { Role.agent } else { Role.landlord }
+  role = match user_id {
+    "admin" => Role.admin
+    "ana" => Role.agent
+    else => Role.landlord
+  }
+
   var after = copy before, tx = saved_state.fake_tx(user_id, Moment.epoch(), role.rank())
   make_edit(edit after)
   saved_state.run_rules(before, after, edit tx)
@@ -74,6 +79,20 @@ test "only an agent changes an apartment, and not its landlord while there's an 
     .contains("only an agent")
   expect broken_by("ana", offered(), db => db.apartments.put("elm", apartment_of("max")))
     .contains("inherits")
+}
+
+test "only an admin deletes an apartment that has viewings" {
+  var unseen = listed()
+  for number in 1..=3 { unseen.forget_visitor("elm", number) }
+  expect broken_by("ana", unseen, db => db.apartments.remove("elm")) == ""
+
+  user_id = each("ana", "admin")
+  broken = broken_by(user_id, listed(), db => {
+    for number in 1..=3 { db.forget_visitor("elm", number) }
+    db.apartments.remove("elm")
+  })
+
+  expect if user_id == "admin" { broken == "" } else { broken.contains("only an admin") }
 }
 
 test "only an agent changes the log" {
@@ -207,5 +226,5 @@ test "a visitor's number is never given again" {
 test "a visitor's name is kept just as long as their viewing" {
   expect broken_by("ana", listed(), db => db.viewings.remove(("elm", 1))).contains("name is kept")
   expect broken_by("ana", listed(), db => db.contacts.remove(("elm", 1))).contains("name is kept")
-  expect broken_by("ana", listed(), db => db.apartments.remove("elm")).contains("name is kept")
+  expect broken_by("admin", listed(), db => db.apartments.remove("elm")).contains("name is kept")
 }
