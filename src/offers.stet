@@ -2,7 +2,7 @@
 // can't replace a newer offer unseen.
 import calls { Seen }
 import server/backend { Tx, User }
-import ../share/matching { Terms, concede_the_same }
+import ../share/matching { Terms }
 import ../share/money { dollars }
 import ../share/objections { is_fixable }
 import ./access
@@ -23,11 +23,9 @@ export mutation save(
     == (may_revise(old db, tx.user_id, id, seen_revision.value)
       and terms.rent <= ((old db).apartments.row(id)?.listing.asking_rent else 0)
       and every fix in terms.fixes { is_fixable(fix) })
-  claim if succeeds {
-    db.offers.row(id)?.terms is some(saved) and concede_the_same(saved, terms)
-  }
-
-  claim identical(db, State { ..old db, offers: db.offers })
+  claim if succeeds { db.offers.row(id)?.terms == matching.tidied(terms) }
+  claim differs_only_in_offer(db, old db, id)
+  claim if (old db).offers.row(id)?.terms == matching.tidied(terms) { identical(db, old db) }
 
   asking_rent = access.own_apartment(db, tx, id).listing.asking_rent
   seen_revision.check_unchanged(db.offer(id).revision, changed_elsewhere)
@@ -45,6 +43,7 @@ export mutation save(
 export mutation withdraw(_: User, edit db: State, edit tx: Tx, id: Text, seen_revision: Seen<Int>) {
   claim succeeds == may_revise(old db, tx.user_id, id, seen_revision.value)
   claim if succeeds { db.offers.row(id)?.terms is none }
+  claim differs_only_in_offer(db, old db, id)
 
   _ = access.own_apartment(db, tx, id)
   seen_revision.check_unchanged(db.offer(id).revision, changed_elsewhere)
@@ -56,6 +55,10 @@ spec fn may_revise(db: State, user_id: Str, id: Str, seen_revision: Int) -> Bool
   db.apartments.row(id)?.landlord_id == user_id
     and db.leases.row(id) is none
     and seen_revision == (db.offers.row(id)?.revision else 0)
+}
+
+spec fn differs_only_in_offer(db: State, was: State, id: Str) -> Bool {
+  db.offers.differs_only_at(was.offers, id) and identical(db, State { ..was, offers: db.offers })
 }
 
 // A new revision stops the calls that agents are making, so saving the same terms mustn't make one.
