@@ -46,8 +46,8 @@ Offers and callbacks:
 - The landlord's count and suggestions leave out visitors who gave a final no.
 - "No answer" leaves a callback open. Other agents see it until the offer changes.
 - Any agent can reopen a closed callback. Reopening a signed one removes the lease.
-- A visitor's limit and objections can't be edited while their callback is closed, and the viewing
-  of one who signed can't be deleted.
+- A visitor's limit and objections can't be edited or respelled while their callback is closed, and
+  the viewing of one who signed can't be deleted.
 - A viewing can't be dated on a day that hasn't begun anywhere.
 - One name with one phone number or email can be logged only once for an apartment.
 - A visitor keeps their number, and a deleted visitor's isn't given again.

@@ -12,26 +12,38 @@ To check a change, run `stet prove --thorough` and `stet test --thorough --scrip
 
 ## What's proved and what's tested
 
-Proved, for every mutation (src/state.stet and src/rules.stet):
-- A lease or a final no is only saved for a visitor who is listed, and with the offer's current revision and terms. Each change to an offer makes a new revision.
-- A lease is never overwritten, and while it stands, the offer doesn't change.
+The proofs are about calls that return, and not about one that panics or that the disk fails. They trust Stet's store and its sign-in.
+
+**Proved of every change to the saved data,** and checked again as each is made (src/state.stet and src/rules.stet):
+- A lease or a final no is only saved for a visitor who is listed, and with the offer's current revision and terms. Neither is ever overwritten. Each change to an offer makes a new revision.
+- While an apartment is leased, its offer doesn't change, it takes no new viewing, and the tenant's viewing stays.
+- A visitor's limit and objections don't change while their callback is closed.
+- A new visitor gets a higher number than that apartment has given before.
+- A visitor's name is removed along with their viewing or its apartment.
 - Only its landlord changes an offer, unless the whole apartment is deleted. An apartment that has an offer out keeps its landlord.
-- Only agents change apartments, viewings and callbacks.
-- No change puts an offer above the asking rent.
+- No change puts an offer above the asking rent, or has it fix what can't be fixed. Which objections those are is only tested.
+- Only agents change apartments, viewings and callbacks, and only an admin deletes an apartment that has viewings.
 
-Proved, of one function each:
-- Everyone on a callback list has a limit that covers the saved offer's rent, has every objection fixed by it, and hasn't given a final no, and their apartment isn't leased (`call_list`, `is_listed`). That nobody is left off a list is only tested.
-- Closing a callback only succeeds if the revision that the agent sent is the saved one (`close`). That the page sends the one that it showed is only tested.
+Rows that an earlier release saved are checked at the start for three of these: the asking rent, the tenant's viewing and the names.
+
+**Proved of offers and callbacks:**
+- A callback list has everyone whose limit covers the saved offer's rent, whose every objection it fixes and who hasn't given a final no, once each, and nobody else. It's empty if the apartment is leased. It comes with the saved offer's revision and terms, and each entry has that visitor's own details. The list of all callbacks misses no apartment that has someone to call (src/callbacks.stet). Its order, the closed and missed calls, and the header's total are only tested.
+- An agent can close a callback if, and only if, the visitor is listed and the revision that was sent is the saved one. That saves their answer, and nothing else (src/outcomes.stet). That the page sends the revision that it showed is only tested.
+- A landlord can withdraw, or save any offer that the rules above allow, if the apartment is vacant and their screen is up to date. What's saved has the rent and the fixes that were sent, and sending them again, in any order, changes nothing (src/offers.stet and share/matching.stet).
+- The count for an offer that's being tried is the length of the list that saving it would give, if nothing else changes meanwhile (src/counts.stet). That the page shows this count, and saves those terms, is only tested.
 - Lowering the rent or fixing more never loses a visitor, and the terms behind "Meet needs" add just what that visitor needs (share/matching.stet).
-- One function can read a visitor's saved name, contact and note, and it refuses a landlord (`access.viewing`). The function that fetches an apartment refuses anyone but agents and its landlord (`access.apartment`). That no route gives either away by other means is only tested (src/access.tests).
+- The page gets a yes before it closes or reopens a callback, withdraws an offer, or deletes a viewing or an apartment (site/src/app.stet). The proof doesn't cover the question's words.
 
-Checked on every change, but not proved: a visitor's name is removed along with their viewing or its apartment.
+**Proved of what a landlord is sent:**
+- They get all their own apartments and no others, with the saved visitors, offer and lease (src/overviews.stet).
+- No answer or refusal of theirs depends on any visitor's name, contact or note, or on anything about another's apartment, even whether it exists. Logging or correcting a viewing saves the name, contact and note nowhere else (src/privacy.stet). Just one function can read those, and it refuses a landlord (`access.viewing`).
+- That covers the six calls by which a landlord reaches the agency's data: `overviews.list`, `overviews.one`, `callbacks.count`, `account.my_name`, `offers.save` and `offers.withdraw`. That no other route lets them in or leaks is only tested (src/access.tests). Nothing checks how long a reply takes, or for a name that an agent types as an objection.
 
-Only tested: everything that the page shows, including its counts, suggestions and chart; that what's saved is what was typed; who may delete an apartment; accounts; and races, lost replies and crashes.
+**Only tested:** what the page shows, including its suggestions and chart; that a viewing is saved as it was typed, and how objections are respelled; dates and repeated visitors; reopening; accounts; and races, lost replies and crashes. src/model.tests compares the server with a plain model of the log, offers and callbacks, over generated steps and restarts.
 
 ## Reading the code
 
-Start with share/matching.stet, which says whom an offer wins. src/rows.stet and src/state.stet have the data, and src/access.stet says who may see it. The page starts in site/src/app.stet, and the landlord's screen is site/src/workbench.stet.
+Start with share/matching.stet, which says whom an offer wins. src/rows.stet and src/state.stet have the data, and src/access.stet says who may see it. src/counts.stet and src/privacy.stet are only proofs. The page starts in site/src/app.stet, and the landlord's screen is site/src/workbench.stet.
 
 The page uses Stet's look, data table, icons, dialogs, menus, tabs, toasts and comboboxes. The landlord's rows of visitors don't use the data table, since they're a chart, with a fixed order and a rent line that runs through them. There are no tooltips or shortcuts, since agents mostly work on a phone, so each hint is written on the screen.
 
