@@ -142,6 +142,22 @@ test "an agent is told if the visitor leaves the list while they're confirming"
   })
 }
 
+test "an agent is stopped if the offer is withdrawn and replaced during their call"
+    with scenarios, test_tabs {
+  play(() => {
+    Agency { ana, lou, id, .. } = after_offer()
+    tab = ana.open_tab("/callbacks")
+    lou.send(Server.offers.withdraw(id, Seen.of(1)))
+    wait(15s)
+    make_offer(lou, id, 2000, ["No pets"])
+    wait(15s)
+    tab.click("Signed by Priya")
+    tab.click("Record the lease")
+    expect ana.send(Server.callbacks.for_apartment(id)).closed.map(it => it.terms.rent) == []
+    expect tab.has_text(css("body"), "The landlord has changed the offer")
+  })
+}
+
 test "other agents see that a call wasn't answered, until the offer changes"
     with scenarios, test_tabs {
   play(() => {
