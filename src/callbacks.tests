@@ -3,7 +3,7 @@ import test_tabs { css }
 import server/scenarios { TestClient, becomes_true, wait }
 import ./apartments { Agency, Listing, agency, elm_street }
 import ./main { play }
-import ./offers { make_offer }
+import ./offers { make_offer, revision }
 import ./outcomes { closing }
 import ./people { invited }
 import ./viewings { Report, after_viewings, report }
@@ -155,6 +155,47 @@ test "an agent is stopped if the offer is withdrawn and replaced during their ca
     tab.click("Record the lease")
     expect ana.send(Server.callbacks.for_apartment(id)).closed.map(it => it.terms.rent) == []
     expect tab.has_text(css("body"), "The landlord has changed the offer")
+  })
+}
+
+// What can happen while an agent has Priya on the phone.
+type Interruption = withdrawal | offer_without_her | dearer_offer | first_offer | change_of_screen
+
+test "an agent is stopped once if the offer has changed, whatever their screen showed meanwhile"
+    with scenarios, test_tabs {
+  set_time_limit(5m)
+  kinds = Interruption.all
+  interruptions = [kinds[each(0..5)], kinds[each(0..5)], Interruption.first_offer]
+  (button, accept) =
+    each(("Signed by Priya", "Record the lease"), ("Final no from Priya", "Record the no"))
+  play(() => {
+    Agency { ana, lou, id, .. } = after_offer()
+    tab = ana.open_tab("/callbacks")
+    for interruption in interruptions {
+      match interruption {
+        :withdrawal => lou.send(Server.offers.withdraw(id, Seen.of(revision(lou, id))))
+        :offer_without_her => make_offer(lou, id, 1850, [])
+        :dearer_offer => make_offer(lou, id, 2000, ["No pets"])
+        :first_offer => make_offer(lou, id, 1850, ["No pets", "Old carpet"])
+        :change_of_screen => {
+          tab.click("Apartments")
+          tab.click("12 Elm Street")
+          tab.click("Callback list")
+        }
+      }
+
+      wait(5s)
+    }
+
+    if revision(lou, id) != 1 {
+      tab.click(button)
+      tab.click(accept)
+      expect to_call(ana, id).has("Priya") and tab.has_text(css("body"), "changed")
+    }
+
+    tab.click(button)
+    tab.click(accept)
+    expect ana.send(Server.callbacks.for_apartment(id)).closed.map(it => it.name) == ["Priya"]
   })
 }
 
