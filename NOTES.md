@@ -42,6 +42,9 @@ Offers and callbacks:
 - Anyone can create an account. They start as a landlord, with nothing to see until an agent adds
   an apartment for them.
 - A callback list follows the log, so a visitor who is logged after an offer is saved can join it.
+- If the offer has changed since an agent's page first listed a visitor, the agent is stopped once,
+  and told to go over the new terms with them. A page that's reloaded starts from the offer that it
+  then shows.
 - Saving the same terms again isn't a change, and stops no callback.
 - The landlord's count and suggestions leave out visitors who gave a final no.
 - "No answer" leaves a callback open. Other agents see it until the offer changes.

@@ -28,7 +28,7 @@ Rows that an earlier release saved are checked at the start for three of these: 
 
 **Proved of offers and callbacks:**
 - A callback list has everyone whose limit covers the saved offer's rent, whose every objection it fixes and who hasn't given a final no, once each, and nobody else. It's empty if the apartment is leased. It comes with the saved offer's revision and terms, and each entry has that visitor's own details. The list of all callbacks misses no apartment that has someone to call (src/callbacks.stet). Its order, the closed and missed calls, and the header's total are only tested.
-- An agent can close a callback if, and only if, the visitor is listed and the revision that was sent is the saved one. That saves their answer, and nothing else (src/outcomes.stet). That the page sends the revision that it showed is only tested.
+- An agent can close a callback if, and only if, the visitor is listed and the revision that was sent is the saved one. That saves their answer, and nothing else (src/outcomes.stet). That the page sends the revision under which it first listed the visitor is only tested.
 - A landlord can withdraw, or save any offer that the rules above allow, if the apartment is vacant and their screen is up to date. What's saved has the rent and the fixes that were sent, and sending them again, in any order, changes nothing (src/offers.stet and share/matching.stet).
 - The count for an offer that's being tried is the length of the list that saving it would give, if nothing else changes meanwhile (src/counts.stet). That the page shows this count, and saves those terms, is only tested.
 - Lowering the rent or fixing more never loses a visitor, and the terms behind "Meet needs" add just what that visitor needs (share/matching.stet).

@@ -128,6 +128,27 @@ test "an agent is told if a new offer overtakes their answer" with scenarios, te
   })
 }
 
+test "an agent who has been stopped is stopped again only by another change"
+    with scenarios, test_tabs {
+  play(() => {
+    Agency { ana, lou, id, .. } = after_offer()
+    tab = ana.open_tab("/callbacks")
+    tab.click("Signed by Priya")
+    tab.set_network(:late_request(2s))
+    tab.click("Record the lease")
+    make_offer(lou, id, 1950, ["No pets"])
+    expect becomes_true(15s, () => tab.has_text(css("body"), "The landlord has changed the offer"))
+    tab.set_network(:ok)
+
+    rent = each(1950, 2000)
+    make_offer(lou, id, rent, ["No pets"])
+    wait(15s)
+    tab.click("Signed by Priya")
+    tab.click("Record the lease")
+    expect to_call(ana, id).has("Priya") == (rent == 2000)
+  })
+}
+
 test "an agent is told if the visitor leaves the list while they're confirming"
     with scenarios, test_tabs {
   play(() => {

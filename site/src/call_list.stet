@@ -1,6 +1,6 @@
 // One apartment's callback list: what to offer, whom to call, and how earlier calls ended.
 import avatar { Avatar }
-import calls
+import calls { Seen }
 import icons { Icon }
 import locale
 import widgets/dialog
@@ -27,14 +27,27 @@ pub view WaitingCalls(list: CallList) {
   </ul>
 }
 
+// For each apartment and visitor, the oldest revision that this agent may have quoted to them. A row
+// can't keep it, since a change of offer can take the row away and bring it back during one call.
+var quoted = Map<(Text, Int), Int>()
+
 view WaitingCall(list: CallList, terms: Terms, entry: Entry) {
-  live decision = calls.deciding_on(list.offer.revision)
+  live revision = list.offer.revision
+  live visitor = (copy list.id, entry.number)
   live attempt = list.attempts.first_where(it => it.number == entry.number)
   live name = entry.report.name
+  var refused_revision: Int? = none
+
+  // A refusal tells the agent to go over the new terms, which the page may not have drawn yet.
+  task note_revision {
+    restart on @revision, @refused_revision
+
+    noted = copy @quoted.get(@visitor)
+    if noted is none or noted == @refused_revision { @quoted[@visitor] = @revision }
+  }
 
   fn close(outcome: Outcome) {
-    // This is read before asking, so that it's the revision whose terms the question quotes.
-    seen = copy @decision.seen
+    seen = Seen.of(@quoted.get(@visitor) else panic("each row notes its revision as it appears"))
     (question, accept, done) = match outcome {
       :signed => ("Has {@name} signed the lease?", "Record the lease", "Leased to {@name}.")
       :declined =>
@@ -42,7 +55,11 @@ view WaitingCall(list: CallList, terms: Terms, entry: Entry) {
     }
 
     if await dialog.confirm(question, "The offer: {terms_text(terms)}", accept) {
-      await Server.outcomes.close(list.id, entry.number, seen, outcome)
+      await Server.outcomes.close(list.id, entry.number, seen, outcome) catch error {
+        if error.code == "changed_elsewhere" { @refused_revision = seen.value }
+        fail error
+      }
+
       toasts.show(done, kind: :success)
     }
   }
