@@ -1,10 +1,13 @@
 import test_tabs { open_tab }
 import server/scenarios { TestClient, anonymous, checkpoint }
 import ./account { mailed_code, signed_in }
+import ./apartments { Agency }
+import ./callbacks { after_offer }
 import ./main { play }
 import ./people
 import ./reset
 import ./roles { Role }
+import ./viewings
 
 // Returns someone whom the admin has invited, and their account's id.
 pub fn invited(name: Str, role: Role = :landlord) -> (TestClient, Text) {
@@ -59,5 +62,13 @@ test "an admin can disable another, even the first, but not themselves" with sce
     ann.send(Server.people.set_disabled(id_of(ann, "admin"), true))
     expect first.send(Server.people.list()) fails e and e.kind is :signed_out
     expect ann.send(Server.people.set_disabled(ann_id, true)) fails e and e.kind is :forbidden
+  })
+}
+
+test "a new role doesn't show a landlord their visitors' names" with scenarios {
+  play(() => {
+    Agency { lou, lou_id, id, .. } = after_offer()
+    _ = signed_in("admin").post_call(Server.people.set_role(lou_id, :agent))
+    expect lou.send(Server.viewings.list(id)) fails e and e.kind is :forbidden
   })
 }
