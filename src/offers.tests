@@ -15,7 +15,9 @@ pub fn make_offer(landlord: TestClient, id: Str, rent: Int, fixes: List<Objectio
   landlord.send(Server.offers.save(id, Seen.of(revision(landlord, id)), Terms { rent, fixes }))
 }
 
-pub fn revision(user: TestClient, id: Str) -> Int { user.send(Server.overviews.one(id)).offer.revision }
+pub fn revision(user: TestClient, id: Str) -> Int {
+  user.send(Server.overviews.one(id)).offer.revision
+}
 
 test "only an apartment's landlord saves or withdraws its offer" with scenarios {
   play(() => {

@@ -27,8 +27,9 @@ pub view WaitingCalls(list: CallList) {
   </ul>
 }
 
-// For each apartment and visitor, the oldest revision that this agent may have quoted to them. A row
-// can't keep it, since a change of offer can take the row away and bring it back during one call.
+// For each apartment and visitor, the oldest revision that this agent may have quoted to them. A
+// row can't keep it, since a change of offer can take the row away and bring it back during one
+// call.
 var quoted = Map<(Text, Int), Int>()
 
 view WaitingCall(list: CallList, terms: Terms, entry: Entry) {
@@ -47,6 +48,7 @@ view WaitingCall(list: CallList, terms: Terms, entry: Entry) {
   }
 
   fn close(outcome: Outcome) {
+    // allow(unchecked-edit): a refresh doesn't change `quoted` until the agent has been refused.
     seen = Seen.of(@quoted.get(@visitor) else panic("each row notes its revision as it appears"))
     (question, accept, done) = match outcome {
       :signed => ("Has {@name} signed the lease?", "Record the lease", "Leased to {@name}.")
