@@ -1,7 +1,7 @@
 import test_tabs { open_tab }
 import server/scenarios { TestClient, anonymous, checkpoint }
 import ./account { mailed_code, signed_in }
-import ./apartments { Agency }
+import ./apartments { Agency, agency }
 import ./callbacks { after_offer }
 import ./main { play }
 import ./people
@@ -70,5 +70,27 @@ test "a new role doesn't show a landlord their visitors' names" with scenarios {
     Agency { lou, lou_id, id, .. } = after_offer()
     _ = signed_in("admin").post_call(Server.people.set_role(lou_id, :agent))
     expect lou.send(Server.viewings.list(id)) fails e and e.kind is :forbidden
+  })
+}
+
+test "by either route, a landlord is only promoted once they have no apartment" with scenarios {
+  (role, is_by_invitation) = (each(Role.agent, Role.admin), each(false, true))
+  play(() => {
+    (Agency { lou_id, id, .. }, admin) = (agency(), signed_in("admin"))
+    admin.send(Server.people.invite("max", "max@example.com", :landlord))
+    max_id = id_of(admin, "max")
+    promotion = if is_by_invitation {
+      Server.people.invite("max", "max@example.com", role)
+    } else {
+      Server.people.set_role(max_id, role)
+    }
+
+    admin.send(Server.apartments.reassign(id, max_id))
+    expect admin.send(promotion) fails e and e.message.contains("They have an apartment here")
+    admin.send(Server.people.invite("max", "max@example.com", :landlord))
+
+    admin.send(Server.apartments.reassign(id, lou_id))
+    admin.send(promotion)
+    expect admin.send(Server.apartments.reassign(id, max_id)) fails e and e.field == "landlord_id"
   })
 }

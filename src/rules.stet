@@ -21,6 +21,23 @@ fn deleted_apartments_were_unseen(before: State, after: State) -> Bool {
   })
 }
 
+// An agent reads visitors' names. This can be broken by a new role, or by a new landlord.
+fn landlords_are_not_agents(before: State, after: State, everyone: members.Members) -> Bool {
+  none_promoted = everyone.new_roles().all(given => {
+    not is_agent(given.role) or after.apartments.count_by(it => it.landlord, given.id) == 0
+  })
+
+  none_chosen = after.apartments.all_new_values(
+    before.apartments,
+    it => it.landlord_id,
+    id => {
+      not (everyone.get(id) is some(member) and is_agent(member.role))
+    },
+  )
+
+  none_promoted and none_chosen
+}
+
 // ## Offers
 
 fn no_offer_is_inherited(before: State, after: State) -> Bool {

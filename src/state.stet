@@ -103,6 +103,12 @@ pub State is saved_state.Stored {
     )
     proved require kept_logs
 
+    // This is only guarded, since the prover doesn't know which roles a change sets.
+    tx.guard_rule(
+      "no apartment's landlord is an agent",
+      landlords_are_not_agents(before, after, tx.members),
+    )
+
     kept_landlord =
       tx.keeps_rule("no landlord inherits another's offer", no_offer_is_inherited(before, after))
     proved require kept_landlord
