@@ -24,6 +24,7 @@ Who may see and do what:
 - An **agent** sees every apartment and visitor. Only agents add apartments, log viewings and close
   callbacks. They may try out an offer, and invite landlords.
 - An **admin** is an agent who also gives out roles.
+- Someone who has an apartment can't be made an agent or an admin, and an agent can't be given one.
 - Someone who isn't signed in sees nothing.
 
 Offers and callbacks:

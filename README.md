@@ -26,6 +26,8 @@ The proofs are about calls that return, and not about one that panics or that th
 
 Rows that an earlier release saved are checked at the start for three of these: the asking rent, the tenant's viewing and the names.
 
+**Checked on every change, but not proved:** no change makes an apartment's landlord an agent. Roles that an earlier release gave aren't checked.
+
 **Proved of offers and callbacks:**
 - A callback list has everyone whose limit covers the saved offer's rent, whose every objection it fixes and who hasn't given a final no, once each, and nobody else. It's empty if the apartment is leased. It comes with the saved offer's revision and terms, and each entry has that visitor's own details. The list of all callbacks misses no apartment that has someone to call (src/callbacks.stet). Its order, the closed and missed calls, and the header's total are only tested.
 - An agent can close a callback if, and only if, the visitor is listed and the revision that was sent is the saved one. That saves their answer, and nothing else (src/outcomes.stet). That the page sends the revision under which it first listed the visitor is only tested.
@@ -34,7 +36,7 @@ Rows that an earlier release saved are checked at the start for three of these: 
 - Lowering the rent or fixing more never loses a visitor, and the terms behind "Meet needs" add just what that visitor needs (share/matching.stet).
 - The page gets a yes before it closes or reopens a callback, withdraws an offer, or deletes a viewing or an apartment (site/src/app.stet). The proof doesn't cover the question's words.
 
-**Proved of what a landlord is sent:**
+**Proved of what someone with a landlord's role is sent:**
 - They get all their own apartments and no others, with the saved visitors, offer and lease (src/overviews.stet).
 - No answer or refusal of theirs depends on any visitor's name, contact or note, or on anything about another's apartment, even whether it exists. Logging or correcting a viewing saves the name, contact and note nowhere else (src/privacy.stet). Just one function can read those, and it refuses a landlord (`access.viewing`).
 - That covers the six calls by which a landlord reaches the agency's data: `overviews.list`, `overviews.one`, `callbacks.count`, `account.my_name`, `offers.save` and `offers.withdraw`. That no other route lets them in or leaks is only tested (src/access.tests). Nothing checks how long a reply takes, or for a name that an agent types as an objection.

@@ -64,24 +64,33 @@ Invitation is backend.Change {
   fn save(self, staff: Staff, edit db: State, edit tx: Tx) {
     if @role is not :landlord { roles.check_at_least(staff.role, :admin) }
     member = password_reset.invite(edit tx, @email, members.as_staff(staff), database)
-    members.set_role(edit tx, member.id, @role.rank(), members.as_staff(staff), database)
+    give_role(staff, db, edit tx, member.id, @role)
     db.names.put(member.id, @name)
   }
 }
 
 // Removes someone who hasn't accepted, which ends their link and frees their address.
 export mutation withdraw(staff: Staff, edit db: State, edit tx: Tx, id: Text) {
-  if db.apartments.count_by(it => it.landlord, id) > 0 {
-    fail calls.invalid("They have an apartment here. Change its landlord or delete it first.")
-  }
-
+  check_has_no_apartment(db, id)
   members.withdraw_invitation(edit tx, id, members.as_staff(staff), database)
   db.names.remove(id)
 }
 
-export mutation set_role(staff: Staff, edit _db: State, edit tx: Tx, id: Text, role: Role) {
+export mutation set_role(staff: Staff, edit db: State, edit tx: Tx, id: Text, role: Role) {
   roles.check_at_least(staff.role, :admin)
+  give_role(staff, db, edit tx, id, role)
+}
+
+// As an agent, an apartment's landlord would read its visitors' names.
+fn give_role(staff: Staff, db: State, edit tx: Tx, id: Str, role: Role) {
+  if role is not :landlord { check_has_no_apartment(db, id) }
   members.set_role(edit tx, id, role.rank(), members.as_staff(staff), database)
+}
+
+fn check_has_no_apartment(db: State, id: Str) {
+  if db.apartments.count_by(it => it.landlord, id) > 0 {
+    fail calls.invalid("They have an apartment here. Change its landlord or delete it first.")
+  }
 }
 
 // For someone who has left. They're signed out and can't sign in, and their rows stay.
