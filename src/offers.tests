@@ -1,14 +1,15 @@
 import calls { Edit }
 import test_tabs { BrowserTab, css }
-import server/scenarios { TestClient, becomes_true }
+import server/scenarios { TestClient, becomes_true, wait }
 import ../share/objections { Objection }
+import ./account { signed_in }
 import ./apartments { Agency, Listing, agency, elm_street }
 import ./callbacks { after_offer, to_call }
 import ./main { play }
 import ./outcomes { closing }
 import ./overviews
 import ./people { invited }
-import ./viewings { after_viewings }
+import ./viewings { after_viewings, report }
 
 // Saves an offer from a screen that's up to date.
 pub fn make_offer(landlord: TestClient, id: Str, rent: Int, fixes: List<Objection>) {
@@ -62,6 +63,18 @@ test "an offer can't promise what can't be fixed" with scenarios {
     Agency { lou, id, .. } = agency()
     expect make_offer(lou, id, 1900, ["No pets", "Too small"]) fails e
       and e.message.contains("Too small")
+  })
+}
+
+test "a landlord can't make their apartment too large to delete" with scenarios {
+  set_time_limit(2m)
+  play(() => {
+    (Agency { lou, id, .. }, admin) = (after_viewings(), signed_in("admin"))
+
+    // These just fit in one request.
+    fixes = List.filled_by(31_743, i => Objection(i.zero_pad(60)))
+    _ = lou.post_call(Server.offers.save(id, Seen.of(0), Terms { rent: 1900, fixes }))
+    admin.send(Server.apartments.delete(Seen.of(admin.send(Server.overviews.one(id)))))
   })
 }
 
@@ -208,6 +221,22 @@ test "a landlord can take back a fix that nobody raises any more" with scenarios
     tab.click("Save this offer")
     expect tab.texts(css(".saved-offer p")) == ["$2,000 a month · No fixes"]
     expect tab.is_visible("This offer keeps the full asking rent.")
+  })
+}
+
+test "two visitors with the same objection are listed together, even after it's respelled"
+    with scenarios, test_tabs {
+  play(() => {
+    Agency { ana, lou, id, .. } = agency()
+    (typed, corrected) = (report("Kit", 2000, ["damp"]), report("Kit", 2000, ["Damp"]))
+    _ = ana.send(Server.viewings.log(id, typed))
+    tab = lou.open_tab("/apartments/{id}")
+    tab.click("Fix “damp”")
+    _ = ana.send(Server.viewings.correct(id, 1, Edit.of(typed, corrected)))
+    wait(15s)
+    tab.click("Save this offer")
+    _ = ana.send(Server.viewings.log(id, report("Ros", 2000, ["Damp"])))
+    expect to_call(ana, id).has("Kit") == to_call(ana, id).has("Ros")
   })
 }
 
