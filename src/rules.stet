@@ -69,6 +69,15 @@ fn new_fixes_are_possible(before: State, after: State) -> Bool {
   })
 }
 
+// So a landlord can't make an offer outgrow the log, or give an objection a second spelling.
+fn new_fixes_were_known(before: State, after: State) -> Bool {
+  after.offers.all_changes(before.offers, (id, _, _) => {
+    terms = after.offer(id).terms else return true
+    known = before.known_objections(id)
+    terms.fixes.all(fix => known.has(fix))
+  })
+}
+
 fn offers_are_within_asking(before: State, after: State) -> Bool {
   listings_allow_them = after.apartments.all_changes(before.apartments, (id, was, now) => {
     if was is none or was?.listing.asking_rent == now?.listing.asking_rent { return true }

@@ -7,7 +7,7 @@ import server/private_rows { Private }
 import server/saved_state
 import server/store
 import ../share/matching
-import ../share/objections { is_fixable }
+import ../share/objections { Objection, is_fixable, on_checklist }
 import ./roles { Role, is_agent }
 import ./rows {
   Apartment, ApartmentIndexes, Closing, Contact, MissedCall, Name, Offer, Viewing, VisitorKey,
@@ -36,6 +36,38 @@ pub fn State.visitor_numbers(self, id: Str) -> List<Int> {
   claim result.strictly_sorted((a, b) => a < b)
 
   @viewings.all().under(id).keys().map(key => key.1)
+}
+
+// Whether an objection, spelled just so, is on the checklist or in the apartment's offer or log.
+pub spec fn State.knows(self, id: Str, objection: Objection) -> Bool {
+  on_checklist.has(objection)
+    or (@offers.row(id)?.terms is some(offered) and offered.fixes.has(objection))
+    or any number: Int { @has_raised((id, number), objection) }
+}
+
+pub fn State.known_objections(self, id: Str) -> Set<Objection> {
+  claim every objection: Objection { result.has(objection) == @knows(id, objection) }
+
+  var known = Set.of(on_checklist)
+  if @offer(id).terms is some(terms) { known.extend(terms.fixes) }
+  numbers = @visitor_numbers(id)
+  spec at_first = known
+  for done, number in numbers {
+    invariant every objection: Objection {
+      known.has(objection)
+        == (at_first.has(objection)
+          or any earlier in numbers[..done] { @has_raised((id, earlier), objection) })
+    }
+
+    viewing = @viewings.get((id, number)) else panic("each number has a viewing")
+    known.extend(viewing.needs.objections)
+  }
+
+  known
+}
+
+spec fn State.has_raised(self, key: VisitorKey, objection: Objection) -> Bool {
+  @viewings.row(key) is some(visit) and visit.needs.objections.has(objection)
 }
 
 pub fn State.forget_visitor(edit self, id: Str, number: Int) {
@@ -128,6 +160,10 @@ pub State is saved_state.Stored {
     kept_fixable =
       tx.keeps_rule("no offer fixes what can't be fixed", new_fixes_are_possible(before, after))
     proved require kept_fixable
+
+    kept_known =
+      tx.keeps_rule("no offer makes up an objection", new_fixes_were_known(before, after))
+    proved require kept_known
 
     kept_current = tx.keeps_rule(
       "a callback is only closed against the current offer",

@@ -127,6 +127,23 @@ test "no offer fixes what can't be fixed" {
     .contains("can't be fixed")
 }
 
+test "no offer makes up an objection" {
+  var logged = listed()
+  logged.offers.put("elm", Offer { revision: 2, terms: Terms { rent: 1900, fixes: ["Mice"] } })
+  for (key, objection) in [(("elm", 3), "Damp"), (("oak", 1), "Mold")] {
+    logged.viewings.put(key, Viewing {
+      ..dog_owner(1900),
+      needs: Needs { limit: 1900, objections: [objection] },
+    })
+  }
+
+  for fix in ["No washer", "Mice", "Damp", "damp", "Mold"] {
+    offer = Offer { revision: 3, terms: Terms { rent: 1800, fixes: ["No pets", fix] } }
+    expect broken_by("lou", logged, db => db.offers.put("elm", offer))
+      == if fix is "damp" | "Mold" { "no offer makes up an objection" } else { "" }
+  }
+}
+
 fn answer(visitor: Int, offer_revision: Int = 2, rent: Int = 1900) -> Closing {
   Closing {
     visitor,
