@@ -38,6 +38,8 @@ Offers and callbacks:
   new viewings or offers.
 - What a lease or a final no was agreed on is never rewritten.
 - An offer's rent is never above the asking rent.
+- A fix can only be added to an offer if its objection is on the checklist or in that apartment's
+  log.
 
 ## Other rules
 - Anyone can create an account. They start as a landlord, with nothing to see until an agent adds

@@ -48,8 +48,9 @@ test "the list follows viewings that are logged or corrected after the offer" wi
 test "no spelling of what can't be fixed gets a visitor listed" with scenarios {
   play(() => {
     Agency { ana, lou, id, .. } = agency()
-    make_offer(lou, id, 1800, ["too small"])
+    expect make_offer(lou, id, 1800, ["too small"]) fails e and e.message.contains("Untick it")
     _ = ana.send(Server.viewings.log(id, report("Kit", 1900, ["too small"])))
+    expect make_offer(lou, id, 1800, ["too small"]) fails e and e.message.contains("Untick it")
     expect to_call(ana, id).is_empty()
   })
 }

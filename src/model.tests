@@ -49,6 +49,12 @@ fn Flat.lists(self, guest: Guest) -> Bool {
     and guest.wants.issues.all(issue => offer.issues.has(issue))
 }
 
+fn Flat.may_fix(self, issue: Objection) -> Bool {
+  issue == "No pets"
+    or (@offer is some(offer) and offer.issues.has(issue))
+    or @guests.any(guest => guest.wants.issues.has(issue))
+}
+
 // ## Steps
 
 // With so few values, an offer often just meets a visitor's needs, or just misses them.
@@ -90,7 +96,9 @@ fn Flat.set_offer(edit self, offer: Stance?) {
     Server.offers.withdraw(@id, Seen.of(seen))
   }
 
-  if attempt(@landlord, call, @is_vacant() and seen == @revision) and offer != @offer {
+  is_made_up = offer is some(stance) and stance.issues.any(issue => not @may_fix(issue))
+  is_allowed = @is_vacant() and seen == @revision and not is_made_up
+  if attempt(@landlord, call, is_allowed) and offer != @offer {
     @offer = offer
     @revision += 1
     for edit guest in @guests { guest.was_missed = false }

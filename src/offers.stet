@@ -22,7 +22,7 @@ export mutation save(
   claim succeeds
     == (may_revise(old db, tx.user_id, id, seen_revision.value)
       and terms.rent <= ((old db).apartments.row(id)?.listing.asking_rent else 0)
-      and every fix in terms.fixes { is_fixable(fix) })
+      and every fix in terms.fixes { is_fixable(fix) and (old db).knows(id, fix) })
   claim if succeeds { db.offers.row(id)?.terms == matching.tidied(terms) }
   claim differs_only_in_offer(db, old db, id)
   claim if (old db).offers.row(id)?.terms == matching.tidied(terms) { identical(db, old db) }
@@ -35,6 +35,11 @@ export mutation save(
 
   if terms.fixes.first_where(fix => not is_fixable(fix)) is some(fix) {
     fail calls.invalid("“{fix}” isn't something that an offer can fix.")
+  }
+
+  known = db.known_objections(id)
+  if terms.fixes.first_where(fix => not known.has(fix)) is some(fix) {
+    fail calls.invalid("No viewing has the objection “{fix}” now. Untick it, and save again.")
   }
 
   revise(edit db, id, matching.tidied(terms), tx.now)

@@ -237,6 +237,11 @@ test "two visitors with the same objection are listed together, even after it's 
     tab.click("Save this offer")
     _ = ana.send(Server.viewings.log(id, report("Ros", 2000, ["Damp"])))
     expect to_call(ana, id).has("Kit") == to_call(ana, id).has("Ros")
+
+    expect tab.has_text(css("body"), "No viewing has the objection “damp” now.")
+    wait(15s)
+    for label in ["Fix “damp”", "Fix “Damp”", "Save this offer"] { tab.click(label) }
+    expect to_call(ana, id) == ["Kit", "Ros"]
   })
 }
 

@@ -91,7 +91,7 @@ test "correcting a closed visitor's name doesn't respell their objections" with 
     Agency { ana, lou, id, .. } = after_offer()
     make_offer(lou, id, 1700, ["Broken buzzer", "Old carpet"])
     ana.send(closing(id, 5, :declined, revision: 2))
-    make_offer(lou, id, 1700, ["BROKEN BUZZER"])
+    expect make_offer(lou, id, 1700, ["BROKEN BUZZER"]) fails e and e.message.contains("Untick it")
 
     eve = ana.send(Server.viewings.one(id, 5)).report
     eva = report("Eva", 1700, ["Broken buzzer", "Old carpet"])
