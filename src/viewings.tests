@@ -71,6 +71,15 @@ test "a visitor whom two agents log at once is counted once" with scenarios {
   })
 }
 
+test "a visitor isn't logged again when their number is pasted from an address book"
+    with scenarios {
+  play(() => {
+    Agency { ana, id, .. } = after_viewings()
+    pasted = Report { ..report("Tom", 1900, []), reach: "\u{202A}555\u{2011}0100\u{202C}" }
+    expect ana.send(Server.viewings.log(id, pasted)) fails e and e.message.contains("as visitor 2")
+  })
+}
+
 test "an objection takes the spelling that's already in use" with scenarios {
   play(() => {
     Agency { ana, id, .. } = after_viewings()
