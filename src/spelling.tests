@@ -1,13 +1,13 @@
 // Each row has the ways in which an agent might type one objection.
 const variants: List<List<Objection>> = [
-  ["No pets", "no PETS", " No pets "],
-  ["Damp", "damp", "DAMP\u{A0}"],
-  ["Café below", "CAFÉ BELOW", "cafe\u{301} below"],
-  ["Cafe below", "cafe below ", "\tCafe Below"],
+  ["No pets", "no PETS", " No pets ", "No  pets"],
+  ["Damp", "damp", "DAMP\u{A0}", "Damp\u{200B}"],
+  ["Café below", "CAFÉ BELOW", "cafe\u{301} below", "Café\u{A0}below"],
+  ["Cafe below", "cafe below ", "\tCafe Below", "Cafe\tbelow"],
 ]
 
 type Row = Int where 0 <= it < 4
-type Column = Int where 0 <= it < 3
+type Column = Int where 0 <= it < 4
 
 fn words(picks: [(Row, Column)]) -> List<Objection> {
   picks.map(((row, column)) => variants[row][column])

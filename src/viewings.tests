@@ -80,6 +80,46 @@ test "a visitor isn't logged again when their number is pasted from an address b
   })
 }
 
+// Each row has the ways in which an agent might type or paste one name, or one way to reach them.
+const names: List<List<Name>> = [
+  ["Ann Lee", " ann LEE", "Ann  Lee", "\u{202A}Ann\u{A0}Lee\u{202C}"],
+  ["Anne Lee"],
+]
+
+const reaches: List<List<Reach>> = [
+  ["555-0100", "(555) 0100\t", "555/0100", "555\u{A0}0100", "\u{202A}555\u{2011}0100\u{202C}"],
+  ["+1 555.0101", "1 555 0101"],
+  ["ann-lee@example.com", " Ann-Lee@Example.com\u{200E}"],
+  ["ann.lee@example.com"],
+  ["annlee@example.com"],
+  ["555-0100 or zoë@example.com", "555 0100, or ZOË@example.com"],
+]
+
+// Each contact comes with the rows that it was made from.
+fn contacts() -> List<((Int, Int), Contact)> {
+  var made = List<((Int, Int), Contact)>()
+  for name_row, spellings in names {
+    for reach_row, ways in reaches {
+      for name in spellings {
+        for reach in ways {
+          made.push(((name_row, reach_row), Contact { name, reach, note: "" }))
+        }
+      }
+    }
+  }
+
+  made
+}
+
+test "two contacts are one visitor just when they differ only in how they were typed" {
+  everyone = contacts()
+  for (person, contact) in everyone {
+    for (other_person, other) in everyone {
+      expect (identity(contact) == identity(other)) == (person == other_person)
+    }
+  }
+}
+
 test "an objection takes the spelling that's already in use" with scenarios {
   play(() => {
     Agency { ana, id, .. } = after_viewings()
