@@ -55,9 +55,10 @@ Offers and callbacks:
 - A visitor's limit and objections can't be edited or respelled while their callback is closed, and
   the viewing of one who signed can't be deleted.
 - A viewing can't be dated on a day that hasn't begun anywhere.
-- One name with one phone number or email can be logged only once for an apartment.
+- One name with one phone number or email can be logged only once for an apartment. Capitals,
+  spacing and a number's punctuation don't count, but a country code does.
 - A visitor keeps their number, and a deleted visitor's isn't given again.
-- Typed objections that differ only in capitals, or in spaces around them, count as the same.
+- Typed objections that differ only in capitals, spacing or unseen marks count as the same.
 - An agent can change an apartment's landlord while it has no offer out.
 - An agent can delete an apartment that has no viewings. Only an admin can delete any other, and its
   viewings, offer and lease go with it.

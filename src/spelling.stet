@@ -4,6 +4,20 @@ import unicode
 import ../share/objections { Objection, on_checklist }
 import ./state { State }
 
+// What's left of typed or pasted text without its capitals, extra spaces and unseen marks.
+pub fn plain(text: Str) -> Text {
+  visible = unicode.split_where(text, unicode.is_default_ignorable).join("")
+  unicode.words(unicode.name_key(visible)).join(" ")
+}
+
+// The runs of letters and digits in the plain text.
+pub fn words_in(text: Str) -> List<Text> {
+  unicode
+    .split_where(plain(text), c => not unicode.is_word_char(c))
+    .filter(word => not word.is_empty())
+    .map(word => Text(word))
+}
+
 // The spellings that an apartment has, apart from one visitor's, who may be having theirs
 // corrected.
 pub fn in_use(db: State, id: Str, except_number: Int) -> List<Objection> {
@@ -19,12 +33,10 @@ pub fn in_use(db: State, id: Str, except_number: Int) -> List<Objection> {
 // Gives each objection once, spelled as it first is in `known`.
 pub fn respelled(typed: [Objection], known: [Objection]) -> List<Objection> {
   var spellings = Map<Text, Objection>(), result = List<Objection>()
-  for objection in known {
-    _ = spellings.get_or_insert(unicode.name_key(objection), objection)
-  }
+  for objection in known { _ = spellings.get_or_insert(plain(objection), objection) }
 
   for objection in typed {
-    spelled = spellings.get_or_insert(unicode.name_key(objection), objection.trim())
+    spelled = spellings.get_or_insert(plain(objection), objection.trim())
     if not result.has(spelled) { result.push(spelled) }
   }
 

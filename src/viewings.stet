@@ -128,11 +128,12 @@ fn check_not_logged(db: State, user: User, id: Str, number: Int, contact: Contac
   }
 }
 
-// This ignores capitals, and the punctuation in a phone number.
-fn identity(contact: Contact) -> (Text, List<u8>) {
-  reach = contact.reach.lower_ascii()
-  (
-    unicode.name_key(contact.name),
-    reach.bytes.filter(byte => byte is not ' ' | '-' | '.' | '(' | ')'),
-  )
+// Punctuation counts in an email address, but not in a phone number.
+fn identity(contact: Contact) -> (Text, Text) {
+  var reach = ""
+  for piece in unicode.words(spelling.plain(contact.reach)) {
+    reach += if piece.has('@') { Text(piece) } else { spelling.words_in(piece).join("") }
+  }
+
+  (spelling.plain(contact.name), reach)
 }
