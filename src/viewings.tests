@@ -129,6 +129,16 @@ test "an objection takes the spelling that's already in use" with scenarios {
   })
 }
 
+test "a visitor's name doesn't reach the landlord in their objection" with scenarios {
+  play(() => {
+    Agency { ana, lou, id, .. } = agency()
+    _ = ana.post_call(Server.viewings.log(id, report("Priya Shah", 1900, [
+      "No yard for Priya's dog",
+    ])))
+    expect not lou.post_call(Server.overviews.one(id)).contains("Priya")
+  })
+}
+
 test "a deleted visitor's number isn't given again, even after a restart" with scenarios {
   play(() => {
     Agency { ana, id, .. } = after_viewings()
