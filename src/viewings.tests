@@ -6,6 +6,7 @@ import ./apartments { Agency, agency }
 import ./main { play }
 import ./overviews
 import ./people { invited }
+import ../share/objections
 
 pub fn report(name: Str, limit: Int, objections: Objections, day: Str = "2027-02-26") -> Report {
   Report {
@@ -136,6 +137,44 @@ test "a visitor's name doesn't reach the landlord in their objection" with scena
       "No yard for Priya's dog",
     ])))
     expect not lou.post_call(Server.overviews.one(id)).contains("Priya")
+  })
+}
+
+test "no part of their name is saved in a new objection, by logging or by correcting"
+    with scenarios {
+  play(() => {
+    Agency { ana, lou, id, .. } = agency()
+    name = "Zoë Smith-Li and Bo"
+    first = Report { ..report(name, 1900, []), reach: "555-0199" }
+    _ = ana.send(Server.viewings.log(id, first))
+    for word in ["Zoë", "zoe\u{308}", "SMITH", "Li", "bo", name] {
+      for typed in [
+        "{word}",
+        "Too dark for {word}.",
+        "{word}’s piano won't fit",
+        "Stairs ({word})",
+      ] {
+        named = report(name, 1900, ["No pets", "Damp", objections.Objection(typed)])
+        expect ana.send(Server.viewings.log(id, named)) fails e and e.message.contains("their name")
+        expect ana.send(Server.viewings.correct(id, 1, Edit.of(first, named))) fails e
+          and e.message.contains("their name")
+      }
+    }
+
+    expect lou.send(Server.overviews.one(id)).visitors.map(it => it.needs) == [first.needs]
+  })
+}
+
+test "a name doesn't rule out a known objection, or one that only looks like it" with scenarios {
+  play(() => {
+    Agency { ana, id, .. } = agency()
+    for visitor in [
+      report("Al Small", 1900, ["too small", "Dark hall"]),
+      report("Jo Hall", 1900, ["dark hall", "Narrow hallway"]),
+      report("A. Wen and the kids", 1900, ["Mold and a leak in the roof"]),
+    ] {
+      _ = ana.send(Server.viewings.log(id, visitor))
+    }
   })
 }
 
