@@ -10,8 +10,9 @@ The brief is silent on these. Each says what the app does today.
 - **May an agent save an offer for a landlord who phones it in?** No. It's the landlord's money.
 - **Can every objection be fixed?** No. "Too small", "Location" and "No elevator" can be recorded,
   but no offer can claim to fix them, so a visitor who raised one is never listed.
-- **What if an agent types a visitor's name as an objection?** The landlord would read it. The form
-  says which fields the landlord sees, and has a private note for anything personal.
+- **May agents type their own objections, which the landlord reads?** Yes. A new one is refused if
+  it has a word of that visitor's name. But a nickname, someone else's name, a phone number or a
+  name that's run into other words gets through. Only keeping to the checklist would stop those.
 - **What happens when a tenant moves out?** An agent adds the apartment again, with an empty log.
 - **Which currency?** Rents are whole dollars a month.
 

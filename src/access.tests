@@ -139,8 +139,9 @@ fn fill_apartment(name: Str, agent: TestClient, landlord: TestClient, landlord_i
   agent.send(Server.apartments.delete(Seen.of(agent.send(Server.overviews.one(mistake)))))
 
   visitor = report("{name}'s visitor", 1900, ["{name}'s buzzer", "No pets"])
-  _ = agent.send(Server.viewings.log(id, visitor))
-  _ = agent.send(Server.viewings.correct(id, 1, Edit.of(visitor, visitor)))
+  unnamed = Report { ..visitor, name: "Someone" }
+  _ = agent.send(Server.viewings.log(id, unnamed))
+  _ = agent.send(Server.viewings.correct(id, 1, Edit.of(unnamed, visitor)))
   _ = agent.send(Server.viewings.log(id, report("{name}'s mistake", 1900, [])))
   agent.send(Server.viewings.delete(id, Seen.of(agent.send(Server.viewings.one(id, 2)))))
 

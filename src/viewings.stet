@@ -62,6 +62,7 @@ export mutation log(agent: Staff, edit db: State, edit tx: Tx, id: Text, report:
   access.check_vacant(db, id)
   check_date(report.viewed_on, tx.now)
   check_not_logged(db, user, id, number, report.contact())
+  check_name_is_left_out(db, id, report)
 
   apartment.last_visitor = number
   db.apartments.put(id, apartment)
@@ -84,6 +85,7 @@ export mutation correct(
   check_date(report.viewed_on, tx.now)
   check_not_logged(db, user, id, number, report.contact())
   if db.closing(id, number) is none {
+    check_name_is_left_out(db, id, report)
     report = respelled(db, id, number, report)
   } else if report.needs != viewing.needs {
     fail calls.invalid("Their callback is closed. Reopen it before you change what they need.")
@@ -113,6 +115,25 @@ fn respelled(db: State, id: Str, number: Int, report: Report) -> Report {
 fn check_date(viewed_on: time.Date, now: Moment) {
   if viewed_on > time.date(now + 14h) {
     fail calls.invalid("That day hasn't come yet. Log a viewing after it.", field: "viewed_on")
+  }
+}
+
+// These give nobody away, as in "Tom and Ann" or "The Smiths".
+const joining_words: List<Text> = ["and", "of", "the", "with"]
+
+// The landlord reads objections. One that they can already read tells them nothing new, so Al Small
+// may find the apartment "Too small".
+fn check_name_is_left_out(db: State, id: Str, report: Report) {
+  name =
+    spelling.words_in(report.name).filter(word => word.size > 1 and not joining_words.has(word))
+  known = Set.of(db.known_objections(id).map(objection => spelling.plain(objection)))
+  for objection in report.needs.objections {
+    if known.has(spelling.plain(objection)) { continue }
+    if spelling.words_in(objection).first_where(word => name.has(word)) is some(word) {
+      fail calls.invalid(
+        "The landlord would read “{objection}”, and “{word}” is in this visitor's name. Reword it."
+      )
+    }
   }
 }
 

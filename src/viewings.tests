@@ -155,9 +155,10 @@ test "no part of their name is saved in a new objection, by logging or by correc
         "Stairs ({word})",
       ] {
         named = report(name, 1900, ["No pets", "Damp", objections.Objection(typed)])
-        expect ana.send(Server.viewings.log(id, named)) fails e and e.message.contains("their name")
+        expect ana.send(Server.viewings.log(id, named)) fails e
+          and e.message.contains("visitor's name")
         expect ana.send(Server.viewings.correct(id, 1, Edit.of(first, named))) fails e
-          and e.message.contains("their name")
+          and e.message.contains("visitor's name")
       }
     }
 
