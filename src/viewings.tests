@@ -1,5 +1,5 @@
 import tasks
-import test_tabs { css, role }
+import test_tabs { BrowserTab, css, role }
 import server/scenarios { kill, start, wait }
 import ../share/matching { Objections }
 import ./apartments { Agency, agency }
@@ -219,6 +219,29 @@ test "a viewing is logged once, whatever the network does" with scenarios, test_
     expect tab.texts(css("tbody td:nth-child(4)"))
       == ["$1,925", "$1,700", "$2,100", "$1,850", "$1,900", "$2,000"]
   })
+}
+
+test "a half-written viewing with a typed objection outlasts a reload" with scenarios, test_tabs {
+  play(() => {
+    Agency { ana, id, .. } = agency()
+    tab = ana.open_tab("/apartments/{id}/log")
+    fill_in(tab)
+    tab.reload()
+    expect tab.value("Name") == "Kit"
+      and tab.is_checked("No parking")
+      and tab.is_visible("Damp closet")
+  })
+}
+
+fn fill_in(tab: BrowserTab) {
+  tab.type("Name", "Kit")
+  tab.type("Phone or email", "555-0199")
+  tab.type("Private note", "Call after six.")
+  tab.type("The most they'd pay", "1925")
+  tab.type("Viewed on", "2027-02-27")
+  tab.click("No parking")
+  tab.type("Anything else", "Damp closet")
+  tab.press("enter")
 }
 
 test "each mistake in a viewing is explained" with scenarios, test_tabs {
