@@ -2,6 +2,7 @@ import tasks
 import test_tabs { BrowserTab, css, role }
 import server/scenarios { kill, start, wait }
 import ../share/matching { Objections }
+import ./account { sign_in_by_form }
 import ./apartments { Agency, agency }
 import ./main { play }
 import ./overviews
@@ -230,6 +231,52 @@ test "a half-written viewing with a typed objection outlasts a reload" with scen
     expect tab.value("Name") == "Kit"
       and tab.is_checked("No parking")
       and tab.is_visible("Damp closet")
+  })
+}
+
+type Interruption = reload | link_and_back | closed_tab
+
+test "all of a viewing is saved, whatever interrupts logging or correcting it"
+    with scenarios, test_tabs {
+  (screen, number) = each(("log", 6), ("visitors/3", 3))
+  interruption = each(Interruption.reload, Interruption.link_and_back, Interruption.closed_tab)
+  play(() => {
+    Agency { ana, id, .. } = after_viewings()
+    path: Text = "/apartments/{id}/{screen}"
+    var tab = ana.open_tab(path)
+    fill_in(tab)
+    match interruption {
+      :reload => tab.reload()
+      :link_and_back => {
+        tab.click("People")
+        tab.back()
+      }
+      :closed_tab => {
+        tab.close()
+        tab = ana.open_tab(path)
+      }
+    }
+
+    tab.click("Save viewing")
+    expect ana.send(Server.viewings.one(id, number)).report == Report {
+      ..report("Kit", 1925, ["No parking", "Damp closet"], day: "2027-02-27"),
+      reach: "555-0199",
+      note: "Call after six.",
+    }
+  })
+}
+
+test "a viewing doesn't come back after Save, Cancel or signing out" with scenarios, test_tabs {
+  button = each("Save viewing", "Cancel", "Sign out")
+  play(() => {
+    Agency { ana, id, .. } = agency()
+    tab = ana.open_tab("/apartments/{id}/log")
+    fill_in(tab)
+    if button == "Sign out" { tab.click("Account menu") }
+    tab.click(button)
+    if button == "Sign out" { sign_in_by_form(tab, "ana", "a-password") }
+    tab.visit("/apartments/{id}/log")
+    expect tab.value("Name") == "" and not tab.screen().contains("Kit")
   })
 }
 
