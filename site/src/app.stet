@@ -24,8 +24,8 @@ claim before Server.offers.withdraw { dialog.confirm returned true }
 claim before Server.viewings.delete { dialog.confirm returned true }
 claim before Server.apartments.delete { dialog.confirm returned true }
 
-// The page's settings, which an ordinary app leaves as they are.
-const config = site.Config {}
+// A viewing's draft has a visitor's name, so it doesn't stay on the device after a sign-out.
+const config = site.Config { erase_unsent_at_sign_out: true }
 
 // This takes a screen's place if there's no such address, or if a query that the screen awaits is
 // refused.

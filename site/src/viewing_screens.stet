@@ -1,5 +1,6 @@
 // Where an agent logs a viewing, often on a phone at the door, and where they correct one.
 import calls
+import drafts
 import editing { Draft }
 import locale
 import router
@@ -29,10 +30,11 @@ view LogViewing(id: Text) at "/apartments/{id}/log" in Shell {
     }
   >
     <hgroup><h1>"Log a viewing"</h1><p>{@apartment.listing.address}</p></hgroup>
+    <drafts.Autosave name="viewing"/>
     <ViewingFields report={edit @draft} visitors={@apartment.visitors}/>
     <footer>
       <button class="primary">"Save viewing"</button>
-      <button type="button" on.click={router.push("/apartments/{id}")}>"Cancel"</button>
+      <button type="button" on.click={form.reset(); router.push("/apartments/{id}")}>"Cancel"</button>
     </footer>
   </form>
 }
@@ -74,10 +76,11 @@ view CorrectViewing(id: Text, number: Int) at "/apartments/{id}/visitors/{number
         <span>{@apartment.listing.address}</span><span>"Shown by {@entry.agent}"</span>
       </p>
     </hgroup>
+    <drafts.Autosave name="viewing"/>
     <ViewingFields report={edit @draft} visitors={@apartment.visitors}/>
     <footer>
       <button class="primary">"Save viewing"</button>
-      <button type="button" on.click={router.push("/apartments/{id}")}>"Cancel"</button>
+      <button type="button" on.click={form.reset(); router.push("/apartments/{id}")}>"Cancel"</button>
       <button type="button" class="ghost end" on.click={delete()}>"Delete viewing"</button>
     </footer>
   </form>
