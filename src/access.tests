@@ -8,6 +8,7 @@ import ./main { play }
 import ./offers { make_offer }
 import ./outcomes { closing }
 import ./people { invited }
+import ./roles { Role }
 import ./viewings { Report, report }
 import ./callbacks { after_offer }
 import ./overviews
@@ -113,6 +114,11 @@ fn set_up_users(name: Str) -> Customer {
   expect signed_out.post("/_calls/sign_out", "").status() == 204
   ((clerk, _), (leaver, leaver_id)) =
     (invited("clerk-{name}", :agent), invited("left-{name}", :agent))
+
+  // `user` has an apartment, so the test can't promote them by itself.
+  (_, recruit_id) = invited("recruit-{name}")
+  for role in [Role.agent, Role.admin] { admin.send(Server.people.set_role(recruit_id, role)) }
+
   fill_apartment(name, clerk, user, user_id)
   Customer {
     people: [user],
