@@ -80,7 +80,7 @@ view OtherObjections(edit report: Draft<Report>, visitors: [Visitor]) {
       on.change={choose(value)}
     />
     <small class="muted">
-      "Type an objection and press Enter. Before you save, ask: “If all of this were fixed, would you sign?”"
+      "Enter or a comma ends each objection. Before you save, ask: “If all of this were fixed, would you sign?”"
     </small>
   </div>
 }
