@@ -16,6 +16,7 @@ The proofs are about calls that return, and not about one that panics or that th
 
 **Proved of every change to the saved data,** and checked again as each is made (src/state.stet and src/rules.stet):
 - A lease or a final no is only saved for a visitor who is listed, and with the offer's current revision and terms. Neither is ever overwritten. Each change to an offer makes a new revision.
+- No change to an apartment, a viewing, an offer or a missed call removes a lease or a final no, except that a lease goes with its apartment, and a final no with its viewing.
 - While an apartment is leased, its offer doesn't change, it takes no new viewing, and the tenant's viewing stays.
 - A visitor's limit and objections don't change while their callback is closed.
 - A new visitor gets a higher number than that apartment has given before.
@@ -32,6 +33,7 @@ Rows that an earlier release saved are checked at the start for three of these: 
 **Proved of offers and callbacks:**
 - A callback list has everyone whose limit covers the saved offer's rent, whose every objection it fixes and who hasn't given a final no, once each, and nobody else. It's empty if the apartment is leased. It comes with the saved offer's revision and terms, and each entry has that visitor's own details. The list of all callbacks misses no apartment that has someone to call (src/callbacks.stet). Its order, the closed and missed calls, and the header's total are only tested.
 - An agent can close a callback if, and only if, the visitor is listed and the revision that was sent is the saved one. That saves their answer, and nothing else (src/outcomes.stet). That the page sends the revision under which it first listed the visitor is only tested.
+- Reopening a callback removes that visitor's lease or final no, whichever the agent was shown, and nothing else (src/outcomes.stet). When it's allowed is only tested.
 - A landlord can withdraw, or save any offer that the rules above allow, if the apartment is vacant and their screen is up to date. What's saved has the rent and the fixes that were sent, and sending them again, in any order, changes nothing (src/offers.stet and share/matching.stet).
 - The count for an offer that's being tried is the length of the list that saving it would give, if nothing else changes meanwhile (src/counts.stet). That the page shows this count, and saves those terms, is only tested.
 - Lowering the rent or fixing more never loses a visitor, and the terms behind "Meet needs" add just what that visitor needs (share/matching.stet).
@@ -43,7 +45,7 @@ Rows that an earlier release saved are checked at the start for three of these: 
 - That covers the six calls by which a landlord reaches the agency's data: `overviews.list`, `overviews.one`, `callbacks.count`, `account.my_name`, `offers.save` and `offers.withdraw`. That no other route lets them in or leaks is only tested (src/access.tests). Nothing checks how long a reply takes.
 - The proofs take objections to be public, whatever they say. That a new one is refused if it has a word of that visitor's name is only tested, and NOTES.md says what still gets through.
 
-**Only tested:** what the page shows, including its suggestions and chart; that a viewing is saved as it was typed, and how objections are respelled; dates and repeated visitors; reopening; accounts; and races, lost replies and crashes. src/model.tests compares the server with a plain model of the log, offers and callbacks, over generated steps and restarts.
+**Only tested:** what the page shows, including its suggestions and chart; that a viewing is saved as it was typed, and how objections are respelled; dates and repeated visitors; accounts; and races, lost replies and crashes. src/model.tests compares the server with a plain model of the log, offers and callbacks, over generated steps and restarts.
 
 ## Reading the code
 

@@ -91,6 +91,20 @@ export mutation no_answer(_: Staff, edit db: State, edit tx: Tx, id: Text, numbe
 
 // For a slip of the finger, or a lease that fell through.
 export mutation reopen(agent: Staff, edit db: State, id: Text, seen: Seen<ClosedCall>) {
+  // It removes the answer that the agent was shown, and nothing else.
+  claim if succeeds and seen.value.outcome is :signed {
+    (old db).leases.row(id)?.visitor == seen.value.number
+      and db.leases.row(id) is none
+      and db.leases.differs_only_at((old db).leases, id)
+      and identical(db, State { ..old db, leases: db.leases })
+  }
+
+  claim if succeeds and seen.value.outcome is :declined {
+    db.refusals.row((id, seen.value.number)) is none
+      and db.refusals.differs_only_at((old db).refusals, (id, seen.value.number))
+      and identical(db, State { ..old db, refusals: db.refusals })
+  }
+
   number = seen.value.number
   closed = callbacks.closed_call(db, User.of_staff(agent), id, number)
     else fail calls.not_found("That callback has already been reopened.")

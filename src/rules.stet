@@ -132,6 +132,23 @@ fn leases_are_settled(before: State, after: State) -> Bool {
     and after.offers.all_changes(before.offers, (id, _, _) => not after.leases.has(id))
 }
 
+// A lease may go with its apartment, and a final no with its viewing.
+fn reopenings_stand_alone(before: State, after: State) -> Bool {
+  leases_stay =
+    after.leases.all_changes(before.leases, (id, _, now) => now is not none or after.is_deleted(id))
+  refusals_stay = after.refusals.all_changes(
+    before.refusals,
+    (key, _, now) => now is not none or not after.viewings.has(key),
+  )
+  if leases_stay and refusals_stay { return true }
+
+  after.apartments.all_changes(before.apartments, (_, _, _) => false)
+    and after.viewings.all_changes(before.viewings, (_, _, _) => false)
+    and after.contacts.all_changes(before.contacts, (_, _, _) => false)
+    and after.offers.all_changes(before.offers, (_, _, _) => false)
+    and after.missed_calls.all_changes(before.missed_calls, (_, _, _) => false)
+}
+
 fn tenants_are_logged(before: State, after: State) -> Bool {
   none_removed = after.viewings.all_changes(before.viewings, (key, _, now) => {
     now is not none or after.leases.get(key.0)?.visitor != key.1

@@ -181,6 +181,10 @@ pub State is saved_state.Stored {
     )
     proved require kept_settled
 
+    kept_closed =
+      tx.keeps_rule("no other work reopens a callback", reopenings_stand_alone(before, after))
+    proved require kept_closed
+
     kept_log_shut = tx.keeps_rule(
       "a leased apartment takes no new viewing",
       only_vacancies_are_viewed(before, after),

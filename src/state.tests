@@ -204,6 +204,19 @@ test "only an agent reopens a callback, or notes a missed call" {
   expect broken_by("lou", settled(), db => db.refusals.remove(("elm", 2))).contains("only an agent")
 }
 
+test "no other work reopens a callback" {
+  (is_lease, work) = (each(true, false), each("none", "listing", "viewing", "missed call"))
+  call = MissedCall { offer_revision: 2, agent_id: "ana", called_at: Moment.epoch() }
+  broken = broken_by("ana", settled(), db => {
+    if is_lease { db.leases.remove("elm") } else { db.refusals.remove(("elm", 2)) }
+    if work == "listing" { db.apartments.put("elm", apartment_of("lou", 2100)) }
+    if work == "viewing" { db.forget_visitor("elm", 3) }
+    if work == "missed call" { db.missed_calls.put(("elm", 3), call) }
+  })
+
+  expect broken == if work == "none" { "" } else { "no other work reopens a callback" }
+}
+
 test "a leased apartment takes no new viewing" {
   expect broken_by("ana", settled(), db => add_visitor(edit db, 4, 1800)).contains("no new viewing")
 }
