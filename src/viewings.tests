@@ -306,6 +306,16 @@ test "each mistake in a viewing is explained" with scenarios, test_tabs {
   })
 }
 
+test "an agent is told which word of an objection names the visitor" with scenarios, test_tabs {
+  play(() => {
+    Agency { ana, id, .. } = after_viewings()
+    tab = ana.open_tab("/apartments/{id}/visitors/2")
+    tab.type("Anything else", "No room for Tom's piano")
+    tab.click("Save viewing")
+    expect tab.has_text(css("form"), "“tom” is in this visitor's name. Reword it.")
+  })
+}
+
 test "an agent corrects a viewing, and then deletes it" with scenarios, test_tabs {
   play(() => {
     Agency { ana, id, .. } = after_viewings()
