@@ -3,11 +3,21 @@
 ## Open questions
 The brief is silent on these. Each says what the app does today.
 
+- **May an admin withdraw a landlord's offer?** No. So a disabled landlord's offer can still be
+  signed. And if an apartment goes to the wrong account, which then saves an offer, the agency can
+  only get it back by deleting it, log and all.
+- **Should a closed callback fix who the visitor is?** It doesn't. Any agent can change a tenant's
+  name and contact to anyone's, or delete the viewing behind a final no and log that visitor again.
+  Nothing on the screen shows that it was done, or that a callback was reopened.
+- **May a leased apartment's asking rent go below its lease?** No. The agent is told to have the
+  landlord lower the offer, which needs the lease to be reopened first.
 - **Is a final no still final when the offer gets better?** Yes. That visitor is never listed again
   for that apartment, unless an agent reopens their callback to correct a mistake.
 - **Does an apartment belong to one agent?** No. The app serves one agency, whose agents cover for
   each other, so every agent works on every apartment.
-- **May an agent save an offer for a landlord who phones it in?** No. It's the landlord's money.
+- **May an agent save an offer for a landlord who phones it in?** No. It's the landlord's money. But
+  nothing stops an agent from joining under a second address, and moving an apartment that has no
+  offer to that account. Leaving changes of landlord to admins would.
 - **Can every objection be fixed?** No. "Too small", "Location" and "No elevator" can be recorded,
   but no offer can claim to fix them, so a visitor who raised one is never listed.
 - **May agents type their own objections, which the landlord reads?** Yes. A new one is refused if
@@ -64,4 +74,5 @@ Offers and callbacks:
 - An agent can change an apartment's landlord while it has no offer out.
 - An agent can delete an apartment that has no viewings. Only an admin can delete any other, and its
   viewings, offer and lease go with it.
+- Any agent can disable a landlord's account, or enable one, even if an admin disabled it.
 - A landlord's invitation can't be withdrawn while they have an apartment.
