@@ -63,6 +63,9 @@ test "a landlord can't tell who a visitor is, even one who signs" with scenarios
 
     make_offer(lou, id, 1900, ["No pets"])
     ana.send(closing(id, 6, :signed, revision: 2))
+    var guess = copy ana.send(Server.callbacks.for_apartment(id)).closed[0]
+    guess.name = kit.name
+    _ = lou.post_call(Server.outcomes.reopen(id, Seen.of(guess)))
   })
 }
 

@@ -95,6 +95,19 @@ test "only an admin deletes an apartment that has viewings" {
   expect if user_id == "admin" { broken == "" } else { broken.contains("only an admin") }
 }
 
+test "no apartment's landlord is an agent" {
+  role = each(Role.landlord, Role.agent, Role.admin)
+  var tx = saved_state.fake_tx("admin", Moment.epoch(), Role.admin.rank())
+  lou = members.add_account(edit tx, "lou@example.com", members.no_password(), database)
+  members.set_role(edit tx, lou.id, role.rank(), members.allowed_by_app(), database)
+
+  var db = State {}
+  db.apartments.insert("elm", apartment_of(lou.id))
+  saved_state.run_rules(db, db, edit tx)
+  broken = if tx.broken_rule is some(rule) { "{rule.text()}" } else { "" }
+  expect broken == if role is :landlord { "" } else { "no apartment's landlord is an agent" }
+}
+
 test "only an agent changes the log" {
   expect broken_by("ana", listed(), db => add_visitor(edit db, 4, 1800)) == ""
   expect broken_by("lou", listed(), db => db.viewings.put(("elm", 1), dog_owner(1800)))
