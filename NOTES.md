@@ -65,7 +65,8 @@ Offers and callbacks:
 - Any agent can reopen a closed callback. Reopening a signed one removes the lease.
 - A visitor's limit and objections can't be edited or respelled while their callback is closed, and
   the viewing of one who signed can't be deleted.
-- A half-written viewing is kept on the agent's device until they save it, cancel or sign out.
+- A half-written viewing is kept on the agent's device until it's saved or canceled, or their
+  session ends.
 - A viewing can't be dated on a day that hasn't begun anywhere.
 - One name with one phone number or email can be logged only once for an apartment. Capitals,
   spacing and a number's punctuation don't count, but a country code does.

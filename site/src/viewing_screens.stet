@@ -34,7 +34,15 @@ view LogViewing(id: Text) at "/apartments/{id}/log" in Shell {
     <ViewingFields report={edit @draft} visitors={@apartment.visitors}/>
     <footer>
       <button class="primary">"Save viewing"</button>
-      <button type="button" on.click={form.reset(); router.push("/apartments/{id}")}>"Cancel"</button>
+      <button
+        type="button"
+        on.click={
+          form.reset()
+          router.push("/apartments/{id}")
+        }
+      >
+        "Cancel"
+      </button>
     </footer>
   </form>
 }
@@ -80,7 +88,15 @@ view CorrectViewing(id: Text, number: Int) at "/apartments/{id}/visitors/{number
     <ViewingFields report={edit @draft} visitors={@apartment.visitors}/>
     <footer>
       <button class="primary">"Save viewing"</button>
-      <button type="button" on.click={form.reset(); router.push("/apartments/{id}")}>"Cancel"</button>
+      <button
+        type="button"
+        on.click={
+          form.reset()
+          router.push("/apartments/{id}")
+        }
+      >
+        "Cancel"
+      </button>
       <button type="button" class="ghost end" on.click={delete()}>"Delete viewing"</button>
     </footer>
   </form>
