@@ -43,9 +43,17 @@ Rows that an earlier release saved are checked at the start for three of these: 
 - They get all their own apartments and no others, with the saved visitors, offer and lease (src/overviews.stet).
 - No answer or refusal of theirs depends on any visitor's name, contact or note, or on anything about another's apartment, even whether it exists. Logging or correcting a viewing saves the name, contact and note nowhere else (src/privacy.stet). Just one function can read those, and it refuses a landlord (`access.viewing`).
 - That covers the six calls by which a landlord reaches the agency's data: `overviews.list`, `overviews.one`, `callbacks.count`, `account.my_name`, `offers.save` and `offers.withdraw`. That no other route lets them in or leaks is only tested (src/access.tests). Nothing checks how long a reply takes.
-- The proofs take objections to be public, whatever they say. That a new one is refused if it has a word of that visitor's name is only tested, and NOTES.md says what still gets through.
+- The proofs take objections to be public, whatever they say. That a new one is refused if it has a word of that visitor's name is only tested, and the next section says what gets past that.
 
 **Only tested:** what the page shows, including its suggestions and chart; that a viewing is saved as it was typed, and how objections are respelled; dates and repeated visitors; that a half-written viewing is kept; accounts; and races, lost replies and crashes. src/model.tests compares the server with a plain model of the log, offers and callbacks, over generated steps and restarts.
+
+## What a typed objection can give away
+
+The landlord reads each objection that an agent types. A new one is refused if it has a word of that visitor's name, but these get past the check, so agents have to leave them out:
+- A nickname, initials, a misspelling, or a name that's run into other letters, as in "Priyas dog".
+- Anyone else's name, even another visitor's.
+- A phone number, an email address that doesn't spell out the name, or any other telling detail.
+- An objection that's already on the checklist, or in that apartment's log or offer. So one stays if the visitor's name is later corrected to a word of it.
 
 ## Reading the code
 
