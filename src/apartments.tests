@@ -5,7 +5,7 @@ import ./callbacks { after_offer }
 import ./main { play }
 import ./outcomes { closing }
 import ./people { invited }
-import ./viewings { after_viewings }
+import ./viewings { after_two_viewings, after_viewings }
 import ./overviews
 
 // Ana is an agent. Lou is the landlord of the apartment `id`, which asks $2,000.
@@ -128,6 +128,25 @@ test "an apartment moves to the right landlord, and the wrong one loses sight of
     office.click("Save")
     expect max.send(Server.overviews.one(id)).visitors.size == 5
     expect becomes_true(15s, () => home.is_visible("We can't find that apartment."))
+  })
+}
+
+test "only an admin changes a landlord, whether or not there are viewings"
+    with scenarios, test_tabs {
+  play(() => {
+    (Agency { ana, lou_id, id, .. }, (max, max_id)) = (after_two_viewings(), invited("max"))
+    unseen_id = ana.send(Server.apartments.add(elm_street, lou_id))
+    for moved_id in [id, unseen_id] {
+      to_max = Server.apartments.reassign(moved_id, max_id)
+      expect ana.send(to_max) fails e and e.kind is :forbidden
+      expect max.send(Server.overviews.one(moved_id)) fails e and e.kind is :not_found
+      signed_in("admin").send(to_max)
+      expect max.send(Server.overviews.one(moved_id)).is_own
+    }
+
+    tab = ana.open_tab("/apartments/{id}")
+    tab.click("More")
+    expect tab.is_visible("Edit listing") and not tab.is_visible("Change landlord")
   })
 }
 

@@ -35,6 +35,16 @@ pub fn after_viewings() -> Agency {
   office
 }
 
+// Priya would pay $1,900 and Tom $1,850. They're visitors 1 and 2, and neither has an objection.
+pub fn after_two_viewings() -> Agency {
+  office = agency()
+  for visitor in [report("Priya", 1900, []), report("Tom", 1850, [])] {
+    _ = office.ana.send(Server.viewings.log(office.id, visitor))
+  }
+
+  office
+}
+
 test "a landlord sees what each visitor needs, but can't read or write the log" with scenarios {
   play(() => {
     Agency { ana, lou, id, .. } = after_viewings()
