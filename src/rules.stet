@@ -21,6 +21,12 @@ fn deleted_apartments_were_unseen(before: State, after: State) -> Bool {
   })
 }
 
+fn landlords_are_unchanged(before: State, after: State) -> Bool {
+  after.apartments.all_changes(before.apartments, (_, was, now) => {
+    was is none or now is none or was?.landlord_id == now?.landlord_id
+  })
+}
+
 // An agent reads visitors' names. This can be broken by a new role, or by a new landlord.
 fn landlords_are_not_agents(before: State, after: State, everyone: members.Members) -> Bool {
   none_promoted = everyone.new_roles().all(given => {

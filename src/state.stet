@@ -135,6 +135,12 @@ pub State is saved_state.Stored {
     )
     proved require kept_logs
 
+    kept_owner = tx.keeps_rule(
+      "only an admin changes an apartment's landlord",
+      tx.role >= Role.admin.rank() or landlords_are_unchanged(before, after),
+    )
+    proved require kept_owner
+
     // This is only guarded, since the prover doesn't know which roles a change sets.
     tx.guard_rule(
       "no apartment's landlord is an agent",

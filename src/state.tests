@@ -77,8 +77,14 @@ test "only an agent changes an apartment, and not its landlord while there's an 
   expect broken_by("ana", listed(), db => db.apartments.put("elm", apartment_of("lou", 1900))) == ""
   expect broken_by("lou", listed(), db => db.apartments.put("elm", apartment_of("lou", 1900)))
     .contains("only an agent")
-  expect broken_by("ana", offered(), db => db.apartments.put("elm", apartment_of("max")))
+  expect broken_by("admin", offered(), db => db.apartments.put("elm", apartment_of("max")))
     .contains("inherits")
+}
+
+test "only an admin changes an apartment's landlord" {
+  expect broken_by("admin", listed(), db => db.apartments.put("elm", apartment_of("max"))) == ""
+  expect broken_by("ana", listed(), db => db.apartments.put("elm", apartment_of("max")))
+    == "only an admin changes an apartment's landlord"
 }
 
 test "only an admin deletes an apartment that has viewings" {
