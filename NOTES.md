@@ -19,6 +19,7 @@ Who may see and do what:
 - **Agents** are trusted staff, who share every apartment and visitor. Only agents add apartments,
   log viewings and close callbacks. They may try out an offer, and invite landlords.
 - An **admin** is an agent who also gives out roles.
+- Only an admin changes an apartment's landlord, and only while it has no offer out.
 - Someone who has an apartment can't be made an agent or an admin, and an agent can't be given one.
 - Someone who isn't signed in sees nothing.
 
@@ -64,7 +65,6 @@ Offers and callbacks:
 - Agents may type their own objections, which the landlord reads. A new one is refused if it has a
   word of that visitor's name, and README.md says what gets past that.
 - Typed objections that differ only in capitals, spacing or unseen marks count as the same.
-- An agent can change an apartment's landlord while it has no offer out.
 - An agent can delete an apartment that has no viewings. Only an admin can delete any other, and its
   viewings, offer and lease go with it.
 - Any agent can disable a landlord's account, or enable one, even if an admin disabled it.

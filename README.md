@@ -24,7 +24,7 @@ The proofs are about calls that return, and not about one that panics or that th
 - Only its landlord changes an offer, unless the whole apartment is deleted. An apartment that has an offer out keeps its landlord.
 - No change puts an offer above the asking rent, or has it fix what can't be fixed. Which objections those are is only tested.
 - A fix is only added to an offer if its objection, spelled just so, is on the checklist or in that apartment's log.
-- Only agents change apartments, viewings and callbacks, and only an admin deletes an apartment that has viewings.
+- Only agents change apartments, viewings and callbacks, and only an admin changes an apartment's landlord, or deletes an apartment that has viewings.
 
 Rows that an earlier release saved are checked at the start for three of these: the asking rent, the tenant's viewing and the names.
 

@@ -51,6 +51,13 @@ pub fn own_apartment(db: State, tx: Tx, id: Str) -> Apartment {
   fail calls.not_found(no_apartment)
 }
 
+// Otherwise an agent could move an apartment to an account of their own, and make its offer.
+pub fn check_may_reassign(tx: Tx) {
+  if tx.role < Role.admin.rank() {
+    fail calls.forbidden("Only an admin can change an apartment's landlord.")
+  }
+}
+
 // An apartment's viewings go with it, and they may be other agents' work.
 pub fn check_may_delete(db: State, tx: Tx, id: Str) {
   if tx.role < Role.admin.rank() and db.viewings.count_under(id) > 0 {

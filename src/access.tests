@@ -133,7 +133,11 @@ fn set_up_users(name: Str) -> Customer {
       "/_calls/outcomes/*",
       "/_calls/callbacks/* except /_calls/callbacks/count",
     ],
-    refused: [(signed_out, "/_calls/account/my_name"), (clerk, only_for_admins)],
+    refused: [
+      (signed_out, "/_calls/account/my_name"),
+      (clerk, only_for_admins),
+      (clerk, "/_calls/apartments/reassign"),
+    ],
     leavers: [(leaver, admin.new_call(Server.people.set_disabled(leaver_id, true)))],
   }
 }
@@ -143,7 +147,7 @@ fn fill_apartment(name: Str, agent: TestClient, landlord: TestClient, landlord_i
   listing = Listing { address: "1 {name} Street", description: "{name}'s", asking_rent: 2000 }
   id = agent.send(Server.apartments.add(listing, landlord_id))
   _ = agent.send(Server.apartments.update(id, Edit.of(listing, listing)))
-  agent.send(Server.apartments.reassign(id, landlord_id))
+  signed_in("admin").send(Server.apartments.reassign(id, landlord_id))
   mistake = agent.send(Server.apartments.add(listing, landlord_id))
   agent.send(Server.apartments.delete(Seen.of(agent.send(Server.overviews.one(mistake)))))
 

@@ -41,6 +41,7 @@ export mutation update(agent: Staff, edit db: State, id: Text, change: Edit<List
 // For an apartment that was given to the wrong account.
 export mutation reassign(agent: Staff, edit db: State, edit tx: Tx, id: Text, landlord_id: Text) {
   var apartment = access.apartment(db, User.of_staff(agent), id)
+  access.check_may_reassign(tx)
   check_is_landlord(tx, landlord_id)
   if db.offer(id).terms is not none {
     fail calls.invalid("The landlord can't be changed while there's an offer or a lease.")

@@ -57,7 +57,7 @@ test "a landlord can't delete or reassign an apartment, and an offer isn't passe
     deleting = Server.apartments.delete(Seen.of(ana.send(Server.overviews.one(id))))
     expect lou.send(to_max) fails e and e.kind is :forbidden
     expect lou.send(deleting) fails e and e.kind is :forbidden
-    expect ana.send(to_max) fails e and e.message.contains("while there's an offer")
+    expect signed_in("admin").send(to_max) fails e and e.message.contains("while there's an offer")
     expect ana.send(deleting) fails e and e.message.contains("Only an admin")
   })
 }
@@ -69,6 +69,8 @@ test "an invitation isn't withdrawn while that landlord has an apartment" with s
     max_id = copy admin.send(Server.people.list())[1].id
     id = admin.send(Server.apartments.add(elm_street, max_id))
     expect admin.send(Server.people.withdraw(max_id)) fails e and e.message.contains("an apartment")
+    expect invited("ana", :agent).0.send(Server.people.withdraw(max_id)) fails e
+      and e.message.contains("An admin can change its landlord")
     admin.send(Server.apartments.delete(Seen.of(admin.send(Server.overviews.one(id)))))
     admin.send(Server.people.withdraw(max_id))
   })
@@ -118,9 +120,9 @@ test "an agent searches for an apartment and edits its listing" with scenarios, 
 test "an apartment moves to the right landlord, and the wrong one loses sight of it"
     with scenarios, test_tabs {
   play(() => {
-    Agency { ana, lou, id, .. } = after_viewings()
-    (max, _) = invited("max")
-    (office, home) = (ana.open_tab("/apartments/{id}"), lou.open_tab("/apartments/{id}"))
+    Agency { lou, id, .. } = after_viewings()
+    ((max, _), admin) = (invited("max"), signed_in("admin"))
+    (office, home) = (admin.open_tab("/apartments/{id}"), lou.open_tab("/apartments/{id}"))
     office.click("More")
     office.click("Change landlord")
     office.type("Landlord", "max")

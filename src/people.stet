@@ -89,7 +89,9 @@ fn give_role(staff: Staff, db: State, edit tx: Tx, id: Str, role: Role) {
 
 fn check_has_no_apartment(db: State, id: Str) {
   if db.apartments.count_by(it => it.landlord, id) > 0 {
-    fail calls.invalid("They have an apartment here. Change its landlord or delete it first.")
+    fail calls.invalid(
+      "They have an apartment here. An admin can change its landlord or delete it."
+    )
   }
 }
 

@@ -10,7 +10,7 @@ import ./apartment_forms { LandlordDialog, ListingDialog }
 
 type Editing = listing | landlord
 
-pub view AgentButtons(apartment: Overview) {
+pub view AgentButtons(apartment: Overview, is_admin: Bool) {
   live decision = calls.deciding_on(apartment)
   var editing: Editing? = none
 
@@ -38,7 +38,9 @@ pub view AgentButtons(apartment: Overview) {
     <menus.Menu class="icon" aria-label="More">
       view label() { <Icon name={icons.ellipsis}/> }
       <menus.MenuItem on.click={@editing = :listing}>"Edit listing"</menus.MenuItem>
-      <menus.MenuItem on.click={@editing = :landlord}>"Change landlord"</menus.MenuItem>
+      if is_admin {
+        <menus.MenuItem on.click={@editing = :landlord}>"Change landlord"</menus.MenuItem>
+      }
       <menus.MenuItem on.click={delete()}>"Delete apartment"</menus.MenuItem>
     </menus.Menu>
   </div>

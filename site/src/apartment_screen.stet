@@ -22,6 +22,7 @@ table Tab   | title: Str {
 view ApartmentScreen(id: Text, edit tab: Tab = :viewings) at "/apartments/{id}" in Shell {
   live apartment = await Server.overviews.one(id)
   live is_agent = await Server.account.is_agent()
+  live is_admin = await Server.account.is_admin()
   live listing = @apartment.listing
 
   <title>{@listing.address}</title>
@@ -34,7 +35,9 @@ view ApartmentScreen(id: Text, edit tab: Tab = :viewings) at "/apartments/{id}" 
         if @is_agent { <span>"Landlord: {@apartment.landlord}"</span> }
       </p>
     </hgroup>
-    if @is_agent { <AgentButtons apartment={@apartment}/> }
+    if @is_agent {
+      <AgentButtons apartment={@apartment} is_admin={@is_admin}/>
+    }
   </header>
   if @apartment.lease is some(lease) { <LeaseNotice lease={lease}/> }
   if @is_agent {
