@@ -9,7 +9,7 @@ import ./main { play }
 import ./outcomes { closing }
 import ./overviews
 import ./people { invited }
-import ./viewings { after_viewings, report }
+import ./viewings { after_two_viewings, after_viewings, report }
 
 // Saves an offer from a screen that's up to date.
 pub fn make_offer(landlord: TestClient, id: Str, rent: Int, fixes: List<Objection>) {
@@ -85,6 +85,27 @@ test "an offer stays within the asking rent, whichever of them moves" with scena
     make_offer(lou, id, 2000, [])
     cheaper = Edit.of(elm_street, Listing { ..elm_street, asking_rent: 1999 })
     expect ana.send(Server.apartments.update(id, cheaper)) fails e and e.field == "asking_rent"
+  })
+}
+
+test "the agency takes an apartment back from the wrong account, with its log" with scenarios {
+  play(() => {
+    Agency { ana, lou, lou_id, id } = after_two_viewings()
+    ((max, max_id), admin) = (invited("max"), signed_in("admin"))
+    admin.send(Server.apartments.reassign(id, max_id))
+    make_offer(max, id, 1850, [])
+    ana.send(closing(id, 2, :declined))
+
+    admin.send(Server.offers.withdraw(id, Seen.of(1)))
+    expect to_call(ana, id).is_empty() and ana.send(Server.callbacks.count()) == 0
+    expect ana.send(closing(id, 1, :signed)) fails e and e.message.contains("no offer out")
+
+    admin.send(Server.apartments.reassign(id, lou_id))
+    expect max.send(Server.overviews.one(id)) fails e and e.kind is :not_found
+    shown = lou.send(Server.overviews.one(id))
+    expect shown.visitors.map(it => it.said_no) == [false, true] and shown.offer.terms is none
+    closed = ana.send(Server.callbacks.for_apartment(id)).closed
+    expect closed.map(it => (it.name, it.outcome, it.terms.rent)) == [("Tom", :declined, 1850)]
   })
 }
 
