@@ -5,7 +5,8 @@ import sim
 import server/scenarios { TestClient, kill, start }
 import ../share/matching { Terms }
 import ../share/objections { Objection }
-import ./apartments { agency, elm_street }
+import ./account { signed_in }
+import ./apartments { elm_street }
 import ./callbacks { Outcome }
 import ./main { play }
 import ./offers
@@ -29,9 +30,13 @@ data Guest {
   was_missed: Bool = false,
 }
 
+data Account { client: TestClient, id: Text }
+
+// Each change of landlord swaps `landlord` with `outsider`.
 data Flat {
   id: Text,
-  landlord: TestClient,
+  landlord: Account,
+  outsider: Account,
   guests: List<Guest> = [],
   ever_logged: Int = 0,
   offer: Stance? = none,
@@ -98,10 +103,28 @@ fn Flat.set_offer(edit self, offer: Stance?) {
 
   is_made_up = offer is some(stance) and stance.issues.any(issue => not @may_fix(issue))
   is_allowed = @is_vacant() and seen == @revision and not is_made_up
-  if attempt(@landlord, call, is_allowed) and offer != @offer {
-    @offer = offer
-    @revision += 1
-    for edit guest in @guests { guest.was_missed = false }
+  if attempt(@landlord.client, call, is_allowed) and offer != @offer { @revise(offer) }
+}
+
+fn Flat.revise(edit self, offer: Stance?) {
+  @offer = offer
+  @revision += 1
+  for edit guest in @guests { guest.was_missed = false }
+}
+
+fn Flat.withdraw_for_agency(edit self, staff: TestClient, is_admin: Bool) {
+  seen = @any_seen_revision()
+  is_allowed = is_admin and @is_vacant() and seen == @revision
+  if attempt(staff, Server.offers.withdraw(@id, Seen.of(seen)), is_allowed) and @offer is not none {
+    @revise(none)
+  }
+}
+
+fn Flat.reassign(edit self, staff: TestClient, is_admin: Bool) {
+  chosen = sim.one_of([@landlord, @outsider, @outsider])
+  call = Server.apartments.reassign(@id, chosen.id)
+  if attempt(staff, call, is_admin and @offer is none) and chosen.id != @landlord.id {
+    @outsider = replace(edit @landlord, chosen)
   }
 }
 
@@ -145,11 +168,13 @@ fn Flat.delete(edit self, agent: TestClient, at: Int) {
   }
 }
 
-fn Flat.take_any_step(edit self, agent: TestClient) {
+fn Flat.take_any_step(edit self, agent: TestClient, admin: TestClient) {
   if @guests.is_empty() { return @log(agent) }
 
   at = Sim.below(@guests.size)
-  match Sim.below(14) {
+  is_admin = sim.one_of([true, true, true, false])
+  staff = if is_admin { admin } else { agent }
+  match Sim.below(16) {
     0..=1 => @log(agent)
     2 => @set_offer(any_stance())
     3..=4 => @set_offer(copy @guests[at].wants)
@@ -158,6 +183,8 @@ fn Flat.take_any_step(edit self, agent: TestClient) {
     10 => @miss(agent, at)
     11 => @reopen(agent, at)
     12 => @correct(agent, at)
+    13 => @withdraw_for_agency(staff, is_admin)
+    14 => @reassign(staff, is_admin)
     else => @delete(agent, at)
   }
 }
@@ -180,11 +207,21 @@ fn Flat.check_agents_view(self, agent: TestClient) {
 }
 
 fn Flat.check_landlords_view(self) {
-  shown = @landlord.send(Server.overviews.list())
+  expect @outsider.client.send(Server.overviews.list()).is_empty()
+  shown = @landlord.client.send(Server.overviews.list())
   expect shown.map(it => it.id) == [@id]
   expect shown[0].lease?.visitor == @guests.first_where(it => it.has_signed())?.number
   expect shown[0].visitors.map(it => (it.number, it.needs, it.said_no))
     == @guests.map(it => (it.number, it.report().needs, it.answer?.outcome is some(:declined)))
+}
+
+fn new_landlord(name: Str) -> Account {
+  (client, id) = invited(name)
+  Account { client, id }
+}
+
+fn new_flat(agent: TestClient, landlord: Account, outsider: Account) -> Flat {
+  Flat { id: agent.send(Server.apartments.add(elm_street, landlord.id)), landlord, outsider }
 }
 
 type StepCount = Int where 40 <= it <= 80
@@ -192,15 +229,14 @@ type StepCount = Int where 40 <= it <= 80
 test "the server agrees with a plain model of two apartments" (steps: StepCount) with scenarios {
   set_time_limit(5m)
   play(() => {
-    (office, (max, max_id)) = (agency(), invited("max"))
-    ana = office.ana
+    ((ana, _), admin) = (invited("ana", :agent), signed_in("admin"))
     var flats = [
-      Flat { id: office.id, landlord: office.lou },
-      Flat { id: ana.send(Server.apartments.add(elm_street, max_id)), landlord: max },
+      new_flat(ana, new_landlord("lou"), new_landlord("liv")),
+      new_flat(ana, new_landlord("max"), new_landlord("mia")),
     ]
 
     for _ in 0..steps {
-      flats[Sim.below(2)].take_any_step(ana)
+      flats[Sim.below(2)].take_any_step(ana, admin)
       if Sim.below(30) == 1 {
         kill()
         start([])

@@ -6,6 +6,7 @@ import ../share/matching { Terms }
 import ../share/money { dollars }
 import ../share/objections { is_fixable }
 import ./access
+import ./roles { Role }
 import ./rows { Offer }
 import ./state { State }
 
@@ -20,7 +21,8 @@ export mutation save(
   terms: Terms,
 ) {
   claim succeeds
-    == (may_revise(old db, tx.user_id, id, seen_revision.value)
+    == (is_theirs(old db, tx.user_id, id)
+      and may_revise(old db, id, seen_revision.value)
       and terms.rent <= ((old db).apartments.row(id)?.listing.asking_rent else 0)
       and every fix in terms.fixes { is_fixable(fix) and (old db).knows(id, fix) })
   claim if succeeds { db.offers.row(id)?.terms == matching.tidied(terms) }
@@ -46,7 +48,9 @@ export mutation save(
 }
 
 export mutation withdraw(_: User, edit db: State, edit tx: Tx, id: Text, seen_revision: Seen<Int>) {
-  claim succeeds == may_revise(old db, tx.user_id, id, seen_revision.value)
+  claim succeeds
+    == ((is_theirs(old db, tx.user_id, id) or tx.role >= Role.admin.rank())
+      and may_revise(old db, id, seen_revision.value))
   claim if succeeds { db.offers.row(id)?.terms is none }
   claim differs_only_in_offer(db, old db, id)
 
@@ -55,9 +59,13 @@ export mutation withdraw(_: User, edit db: State, edit tx: Tx, id: Text, seen_re
   revise(edit db, id, none, tx.now)
 }
 
-// The apartment is theirs and is vacant, and their screen is up to date.
-spec fn may_revise(db: State, user_id: Str, id: Str, seen_revision: Int) -> Bool {
+spec fn is_theirs(db: State, user_id: Str, id: Str) -> Bool {
   db.apartments.row(id)?.landlord_id == user_id
+}
+
+// The apartment is vacant, and the caller's screen is up to date.
+spec fn may_revise(db: State, id: Str, seen_revision: Int) -> Bool {
+  db.apartments.row(id) is not none
     and db.leases.row(id) is none
     and seen_revision == (db.offers.row(id)?.revision else 0)
 }
