@@ -3,9 +3,6 @@
 ## Open questions
 The brief is silent on these. Each says what the app does today.
 
-- **May an admin withdraw a landlord's offer?** No. So a disabled landlord's offer can still be
-  signed. And if an apartment goes to the wrong account, which then saves an offer, the agency can
-  only get it back by deleting it, log and all.
 - **May a leased apartment's asking rent go below its lease?** No. The agent is told to have the
   landlord lower the offer, which needs the lease to be reopened first.
 
@@ -14,8 +11,10 @@ Who may see and do what:
 
 - A **landlord** sees only their own apartments. They see each visitor as a number, with a date, a
   limit and objections, and never a name, a way to reach them or an agent's note.
-- Only an apartment's landlord saves or withdraws its offer.
-- Nobody saves an offer on a landlord's behalf, even if they phone it in.
+- Every offer that's out was saved by that apartment's present landlord. Nobody saves one on their
+  behalf, even if they phone it in.
+- Only its landlord or an admin withdraws an offer, and not if it has changed since they saw it.
+  Viewings and final noes stay.
 - **Agents** are trusted staff, who share every apartment and visitor. Only agents add apartments,
   log viewings and close callbacks. They may try out an offer, and invite landlords.
 - An **admin** is an agent who also gives out roles.
@@ -27,13 +26,13 @@ Offers and callbacks:
 
 - A visitor is listed only when the rent is within their limit and every objection of theirs is
   fixed. A rent that equals their limit is within it.
-- A callback can't be closed against an offer that has since changed or been withdrawn, even if it
-  was then changed back.
+- A callback can't be closed against an offer that has since changed or been withdrawn, whoever
+  withdrew it, even if the same terms were then saved again.
 - Only a visitor who is listed can sign or give a final no.
 - A final no outlasts a better offer. That visitor isn't listed again for that apartment, unless an
   agent reopens their callback.
-- An apartment never has two leases. While it's leased, nobody else is called back, and it takes no
-  new viewings or offers.
+- An apartment never has two leases. While it's leased, nobody else is called back, it takes no new
+  viewings or offers, and its offer can't be withdrawn.
 - What a lease or a final no was agreed on is never rewritten.
 - An offer's rent is never above the asking rent.
 - No offer fixes "Too small", "Location" or "No elevator", so a visitor who raised one is never

@@ -40,12 +40,26 @@ pub fn apartment(db: State, user: User, id: Str) -> Apartment {
 
 pub fn owns(user: User, listed: Apartment) -> Bool { listed.landlord_id == user.id }
 
-// The apartment, for someone who is about to change its offer.
+// The apartment, for someone who is about to save its offer.
 pub fn own_apartment(db: State, tx: Tx, id: Str) -> Apartment {
   found = db.apartments.get(id) else fail calls.not_found(no_apartment)
   if found.landlord_id == tx.user_id { return found }
   if is_agent(tx.role) {
     fail calls.forbidden("Only the landlord can change the offer.")
+  }
+
+  fail calls.not_found(no_apartment)
+}
+
+pub type Withdrawer = landlord | agency
+
+// Who is about to withdraw the apartment's offer. Only an admin does that for the agency.
+pub fn withdrawer(db: State, tx: Tx, id: Str) -> Withdrawer {
+  found = db.apartments.get(id) else fail calls.not_found(no_apartment)
+  if found.landlord_id == tx.user_id { return :landlord }
+  if tx.role >= Role.admin.rank() { return :agency }
+  if is_agent(tx.role) {
+    fail calls.forbidden("Only the landlord or an admin can withdraw the offer.")
   }
 
   fail calls.not_found(no_apartment)

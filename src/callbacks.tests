@@ -1,12 +1,13 @@
 import calls { Edit, Seen }
 import test_tabs { css }
 import server/scenarios { TestClient, becomes_true, wait }
+import ./account { signed_in }
 import ./apartments { Agency, Listing, agency, elm_street }
 import ./main { play }
 import ./offers { make_offer, revision }
 import ./outcomes { closing }
 import ./people { invited }
-import ./viewings { Report, after_viewings, report }
+import ./viewings { Report, after_two_viewings, after_viewings, report }
 
 // Lou's first offer wins back Priya, Tom and Wen, who are visitors 1 to 3.
 pub fn after_offer() -> Agency {
@@ -177,6 +178,27 @@ test "an agent is stopped if the offer is withdrawn and replaced during their ca
     tab.click("Record the lease")
     expect ana.send(Server.callbacks.for_apartment(id)).closed.map(it => it.terms.rent) == []
     expect tab.has_text(css("body"), "The landlord has changed the offer")
+  })
+}
+
+test "an agent is stopped once if an admin withdraws the offer, and the same one is saved again"
+    with scenarios, test_tabs {
+  play(() => {
+    Agency { ana, lou, id, .. } = after_two_viewings()
+    make_offer(lou, id, 1850, [])
+    tab = ana.open_tab("/callbacks")
+    signed_in("admin").send(Server.offers.withdraw(id, Seen.of(1)))
+    wait(each(0s, 15s))
+    make_offer(lou, id, 1850, [])
+    wait(15s)
+
+    for label in ["Signed by Priya", "Record the lease"] { tab.click(label) }
+    expect tab.has_text(css("body"), "changed the offer since you saw it")
+    expect ana.send(Server.callbacks.for_apartment(id)).closed.is_empty()
+
+    for label in ["Signed by Priya", "Record the lease"] { tab.click(label) }
+    expect lou.send(Server.overviews.one(id)).lease.map(it => (it.visitor, it.terms.rent))
+      == (1, 1850)
   })
 }
 

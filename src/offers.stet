@@ -1,5 +1,5 @@
-// A landlord's offer. Each mutation takes the revision that their screen showed, so that an old tab
-// can't replace a newer offer unseen.
+// A landlord's offer, which an admin can withdraw too. Each mutation takes the revision that the
+// caller's screen showed, so that an old tab can't replace a newer offer unseen.
 import calls { Seen }
 import server/backend { Tx, User }
 import ../share/matching { Terms }
@@ -11,6 +11,7 @@ import ./rows { Offer }
 import ./state { State }
 
 const changed_elsewhere = "Your offer was changed in another window. Check it, and try again."
+const changed_since_seen = "The offer has changed since you saw it. Check it, and try again."
 
 export mutation save(
   _: User,
@@ -54,8 +55,9 @@ export mutation withdraw(_: User, edit db: State, edit tx: Tx, id: Text, seen_re
   claim if succeeds { db.offers.row(id)?.terms is none }
   claim differs_only_in_offer(db, old db, id)
 
-  _ = access.own_apartment(db, tx, id)
-  seen_revision.check_unchanged(db.offer(id).revision, changed_elsewhere)
+  is_by_agency = access.withdrawer(db, tx, id) is :agency
+  if_changed = if is_by_agency { changed_since_seen } else { changed_elsewhere }
+  seen_revision.check_unchanged(db.offer(id).revision, if_changed)
   revise(edit db, id, none, tx.now)
 }
 

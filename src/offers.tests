@@ -20,18 +20,21 @@ pub fn revision(user: TestClient, id: Str) -> Int {
   user.send(Server.overviews.one(id)).offer.revision
 }
 
-test "only an apartment's landlord saves or withdraws its offer" with scenarios {
+test "only an apartment's landlord saves its offer, and other agents can't withdraw it"
+    with scenarios {
   play(() => {
     Agency { ana, lou, id, .. } = agency()
     (max, _) = invited("max")
-    make_offer(lou, id, 1900, [])
-    for call in [
-      Server.offers.save(id, Seen.of(1), Terms { rent: 1, fixes: [] }),
-      Server.offers.withdraw(id, Seen.of(1)),
-    ] {
-      expect ana.send(call) fails e and e.message == "Only the landlord can change the offer."
-      expect max.send(call) fails e and e.kind is :not_found
+    make_offer(lou, id, 1850, [])
+    saving = Server.offers.save(id, Seen.of(1), Terms { rent: 1800, fixes: [] })
+    for agent in [copy ana, signed_in("admin")] {
+      expect agent.send(saving) fails e and e.message == "Only the landlord can change the offer."
     }
+
+    withdrawing = Server.offers.withdraw(id, Seen.of(1))
+    expect ana.send(withdrawing) fails e
+      and e.message == "Only the landlord or an admin can withdraw the offer."
+    for call in [saving, withdrawing] { expect max.send(call) fails e and e.kind is :not_found }
 
     lou.send(Server.offers.withdraw(id, Seen.of(1)))
     expect ana.send(Server.overviews.one(id)).offer.terms is none
@@ -55,6 +58,8 @@ test "an old tab can't replace or withdraw a newer offer" with scenarios {
       and e.message == changed_elsewhere
     expect lou.send(Server.offers.withdraw(id, Seen.of(0))) fails e
       and e.message == changed_elsewhere
+    expect signed_in("admin").send(Server.offers.withdraw(id, Seen.of(0))) fails e
+      and e.message == changed_since_seen
   })
 }
 
@@ -286,5 +291,71 @@ test "an offer can be saved before anyone has come" with scenarios, test_tabs {
     tab.click("Save this offer")
     expect becomes_true(45s, () => tab.is_visible("Withdraw")) and revision(lou, id) == 1
     expect not tab.has_text(css("body"), "changed")
+  })
+}
+
+fn can_withdraw(tab: BrowserTab) -> Bool {
+  tab.reload()
+  tab.click("More")
+  expect tab.is_visible("Edit listing")
+  tab.is_visible("Withdraw offer")
+}
+
+test "only an admin is shown the choice to withdraw, and only for an offer that's out"
+    with scenarios, test_tabs {
+  play(() => {
+    Agency { ana, lou, id, .. } = after_two_viewings()
+    tab = signed_in("admin").open_tab("/apartments/{id}")
+    expect not can_withdraw(tab)
+    make_offer(lou, id, 1850, [])
+    expect can_withdraw(tab) and not can_withdraw(ana.open_tab("/apartments/{id}"))
+    ana.send(closing(id, 1, :signed))
+    expect not can_withdraw(tab)
+  })
+}
+
+test "an admin withdraws an offer once they've confirmed" with scenarios, test_tabs {
+  play(() => {
+    Agency { ana, lou, id, .. } = after_two_viewings()
+    make_offer(lou, id, 1850, [])
+    tab = signed_in("admin").open_tab("/apartments/{id}?tab=callbacks")
+    for label in ["More", "Withdraw offer"] { tab.click(label) }
+    expect tab.is_visible("Withdraw lou's offer?")
+    expect tab.has_text(css("dialog"), "The offer: $1,850 a month · No fixes.")
+    tab.click("Cancel")
+    expect to_call(ana, id) == ["Priya", "Tom"]
+
+    for label in ["More", "Withdraw offer", "Withdraw it"] { tab.click(label) }
+    expect tab.is_visible("Offer withdrawn.") and to_call(ana, id).is_empty()
+    expect tab.is_visible("The landlord has no offer out, so there's nobody to call.")
+  })
+}
+
+test "an admin is stopped if the offer changes while they're confirming" with scenarios, test_tabs {
+  has_page_heard = each(true, false)
+  play(() => {
+    Agency { ana, lou, id, .. } = after_two_viewings()
+    tab = signed_in("admin").open_tab("/apartments/{id}")
+    make_offer(lou, id, 1850, [])
+    wait(15s)
+    if not has_page_heard { tab.reload() }
+    for label in ["More", "Withdraw offer"] { tab.click(label) }
+    if has_page_heard {
+      make_offer(lou, id, 1900, [])
+      wait(15s)
+      tab.click("Withdraw it")
+    } else {
+      tab.set_network(:late_request(2s))
+      tab.click("Withdraw it")
+      make_offer(lou, id, 1900, [])
+    }
+
+    expect becomes_true(15s, () => tab.has_text(css("body"), "changed"))
+    expect ana.send(Server.overviews.one(id)).offer.terms?.rent == 1900
+    expect to_call(ana, id) == ["Priya"]
+
+    wait(15s)
+    for label in ["More", "Withdraw offer", "Withdraw it"] { tab.click(label) }
+    expect to_call(ana, id).is_empty()
   })
 }

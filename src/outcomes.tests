@@ -2,6 +2,7 @@ import calls { Edit, ExportCall }
 import tasks
 import server/scenarios
 import ../share/matching { Terms }
+import ./account { signed_in }
 import ./apartments { Agency }
 import ./callbacks { after_offer, to_call }
 import ./main { play }
@@ -71,8 +72,11 @@ test "a lease ends the calls, the viewings and the offers" with scenarios {
     ana.send(closing(id, 3, :signed))
     expect to_call(ana, id).is_empty()
     expect make_offer(lou, id, 2000, []) fails e and e.message.contains("been leased")
-    expect lou.send(Server.offers.withdraw(id, Seen.of(1))) fails e
-      and e.message.contains("been leased")
+    for user in [copy lou, signed_in("admin")] {
+      expect user.send(Server.offers.withdraw(id, Seen.of(1))) fails e
+        and e.message.contains("been leased")
+    }
+
     expect ana.send(Server.viewings.log(id, report("Kit", 1900, []))) fails e
       and e.message.contains("been leased")
 
@@ -124,6 +128,25 @@ test "when a lease races a new offer, just one of them is saved" with scenarios 
     expect replies.count(reply => reply.status() == 200) == 1
     list = ana.send(Server.callbacks.for_apartment(id))
     expect list.closed.all(call => call.terms.rent == 1850 and list.offer.terms == call.terms)
+  })
+}
+
+test "when an admin's withdrawal races a lease and a new offer, just one of them is saved"
+    with scenarios {
+  play(() => {
+    Agency { ana, lou, id, .. } = after_offer()
+    attempts = [
+      (signed_in("admin"), Server.offers.withdraw(id, Seen.of(1))),
+      (copy ana, closing(id, 1, :signed)),
+      (lou, Server.offers.save(id, Seen.of(1), Terms { rent: 2000, fixes: ["No pets"] })),
+    ]
+    replies =
+      simulate(only: [], () => tasks.map_index(3, i => attempts[i].0.post_call(attempts[i].1)))
+    were_saved = replies.map(reply => reply.status() == 200)
+    expect were_saved.count(it => it) == 1
+    list = ana.send(Server.callbacks.for_apartment(id))
+    expect were_saved
+      == [list.offer.terms is none, not list.closed.is_empty(), list.offer.terms?.rent == 2000]
   })
 }
 

@@ -59,6 +59,13 @@ fn changed_offers_belong_to(user_id: Str, before: State, after: State) -> Bool {
   })
 }
 
+// With `no_offer_is_inherited`, this makes every offer that's out its present landlord's own.
+fn saved_offers_belong_to(user_id: Str, before: State, after: State) -> Bool {
+  after.offers.all_changes(before.offers, (id, _, _) => {
+    after.offer(id).terms is none or after.apartments.get(id)?.landlord_id == user_id
+  })
+}
+
 fn changed_offers_are_revised(before: State, after: State) -> Bool {
   after.offers.all_changes(before.offers, (id, _, _) => {
     after.is_deleted(id) or after.offer(id).revision > before.offer(id).revision

@@ -119,7 +119,7 @@ pub State is saved_state.Stored {
   // This runs after every change, whichever mutation, job or sign-up made it. If a rule is broken,
   // nothing is saved. `proved require` has `stet prove` show that no mutation can break it.
   fn rules(before: State, after: State, edit tx: saved_state.Tx) {
-    by_agent = is_agent(tx.role)
+    (by_agent, by_admin) = (is_agent(tx.role), tx.role >= Role.admin.rank())
     only_own_name = after.names.all_changes(before.names, (id, _, _) => id == tx.user_id)
     tx.guard_rule("only an agent can set someone else's name", only_own_name or by_agent)
 
@@ -131,13 +131,13 @@ pub State is saved_state.Stored {
 
     kept_logs = tx.keeps_rule(
       "only an admin deletes an apartment that has viewings",
-      tx.role >= Role.admin.rank() or deleted_apartments_were_unseen(before, after),
+      by_admin or deleted_apartments_were_unseen(before, after),
     )
     proved require kept_logs
 
     kept_owner = tx.keeps_rule(
       "only an admin changes an apartment's landlord",
-      tx.role >= Role.admin.rank() or landlords_are_unchanged(before, after),
+      by_admin or landlords_are_unchanged(before, after),
     )
     proved require kept_owner
 
@@ -152,10 +152,16 @@ pub State is saved_state.Stored {
     proved require kept_landlord
 
     kept_own_offer = tx.keeps_rule(
-      "only the landlord changes an offer",
-      changed_offers_belong_to(tx.user_id, before, after),
+      "only the landlord or an admin changes an offer",
+      by_admin or changed_offers_belong_to(tx.user_id, before, after),
     )
     proved require kept_own_offer
+
+    kept_own_terms = tx.keeps_rule(
+      "only the landlord saves an offer",
+      saved_offers_belong_to(tx.user_id, before, after),
+    )
+    proved require kept_own_terms
 
     kept_revised = tx.keeps_rule(
       "each change to an offer makes a new revision",

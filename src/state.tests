@@ -121,10 +121,25 @@ test "only an agent changes the log" {
   expect broken_by("lou", listed(), db => db.contacts.remove(("elm", 1))).contains("only an agent")
 }
 
-test "only the landlord changes an offer" {
+test "only the landlord saves an offer" {
   expect broken_by("lou", offered(), db => db.offers.put("elm", pets_for(1800, 3))) == ""
-  expect broken_by(each("ana", "max"), offered(), db => db.offers.put("elm", pets_for(1800, 3)))
+  user_id = each("admin", "ana", "max")
+  expect broken_by(user_id, offered(), db => db.offers.put("elm", pets_for(1800, 3)))
     .contains("only the landlord")
+}
+
+test "only the landlord or an admin withdraws an offer" {
+  user_id = each("lou", "admin", "ana", "max")
+  broken = broken_by(user_id, offered(), db => db.offers.put("elm", Offer { revision: 3 }))
+  expect if user_id is "lou" | "admin" { broken == "" } else { broken.contains("or an admin") }
+}
+
+test "an admin's withdrawal makes a new revision, and leaves a lease alone" {
+  expect broken_by("admin", offered(), db => db.offers.put("elm", Offer { revision: 2 }))
+    .contains("new revision")
+  expect broken_by("admin", offered(), db => db.offers.remove("elm")).contains("new revision")
+  expect broken_by("admin", settled(), db => db.offers.put("elm", Offer { revision: 3 }))
+    .contains("leased apartment")
 }
 
 test "each change to an offer makes a new revision" {

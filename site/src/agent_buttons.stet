@@ -4,15 +4,34 @@ import icons { Icon }
 import router
 import widgets/dialog
 import widgets/menus
+import widgets/toasts
 import ../../src/apartments
+import ../../src/offers
 import ../../src/overviews { Overview }
 import ./apartment_forms { LandlordDialog, ListingDialog }
+import ./wording { terms_text }
 
 type Editing = listing | landlord
 
 pub view AgentButtons(apartment: Overview, is_admin: Bool) {
   live decision = calls.deciding_on(apartment)
+  live offer_decision = calls.deciding_on(apartment.offer.revision)
   var editing: Editing? = none
+
+  action withdraw_offer() {
+    skip if running
+
+    terms = apartment.offer.terms else return
+    if await dialog.confirm(
+      "Withdraw {apartment.landlord}'s offer?",
+      "The offer: {terms_text(terms)}. Its callbacks will stop, and only the landlord can save another.",
+      accept: "Withdraw it",
+      is_destructive: true,
+    ) {
+      await Server.offers.withdraw(apartment.id, @offer_decision.seen)
+      toasts.show("Offer withdrawn.", kind: :success)
+    }
+  }
 
   action delete() {
     skip if running
@@ -39,6 +58,9 @@ pub view AgentButtons(apartment: Overview, is_admin: Bool) {
       view label() { <Icon name={icons.ellipsis}/> }
       <menus.MenuItem on.click={@editing = :listing}>"Edit listing"</menus.MenuItem>
       if is_admin {
+        if apartment.offer.terms is not none and apartment.lease is none {
+          <menus.MenuItem on.click={withdraw_offer()}>"Withdraw offer"</menus.MenuItem>
+        }
         <menus.MenuItem on.click={@editing = :landlord}>"Change landlord"</menus.MenuItem>
       }
       <menus.MenuItem on.click={delete()}>"Delete apartment"</menus.MenuItem>
