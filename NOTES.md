@@ -47,6 +47,9 @@ Offers and callbacks:
 - If the offer has changed since an agent's page first listed a visitor, the agent is stopped once,
   and told to go over the new terms with them. A page that's reloaded starts from the offer that it
   then shows.
+- After an admin withdraws an offer, its landlord's screen for that apartment says that the agency
+  did, and on what day, until they save another. The notice ends for good if the apartment moves to
+  another landlord. Withdrawing while no offer is out changes nothing.
 - Saving the same terms again isn't a change, and stops no callback.
 - The landlord's count and suggestions leave out visitors who gave a final no.
 - "No answer" leaves a callback open. Other agents see it until the offer changes.

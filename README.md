@@ -24,7 +24,7 @@ The proofs are about calls that return, and not about one that panics or that th
 - A new visitor gets a higher number than that apartment has given before.
 - A visitor's name is removed along with their viewing or its apartment.
 - Only its landlord saves an offer, and an apartment that has an offer out keeps its landlord. So every offer that's out was saved by its present landlord.
-- Only its landlord or an admin withdraws an offer, unless the whole apartment is deleted.
+- Only its landlord or an admin withdraws an offer, unless the whole apartment is deleted. A new landlord doesn't inherit the notice that the agency withdrew one.
 - No change puts an offer above the asking rent, or has it fix what can't be fixed. Which objections those are is only tested.
 - A fix is only added to an offer if its objection, spelled just so, is on the checklist or in that apartment's log.
 - Only agents change apartments, viewings and callbacks, and only an admin changes an apartment's landlord, or deletes an apartment that has viewings.
@@ -38,7 +38,7 @@ Rows that an earlier release saved are checked at the start for three of these: 
 - An agent can close a callback if, and only if, the visitor is listed and the revision that was sent is the saved one. That saves their answer, and nothing else (src/outcomes.stet). That the page sends the revision under which it first listed the visitor is only tested.
 - Reopening a callback removes that visitor's lease or final no, whichever the agent was shown, and nothing else (src/outcomes.stet). When it's allowed is only tested.
 - A landlord can withdraw, or save any offer that the rules above allow, if the apartment is vacant and their screen is up to date. What's saved has the rent and the fixes that were sent, and sending them again, in any order, changes nothing (src/offers.stet and share/matching.stet).
-- An admin can withdraw any apartment's offer if, and only if, it's vacant and the revision that was sent is the saved one. That changes nothing but the offer (src/offers.stet).
+- An admin can withdraw any apartment's offer if, and only if, it's vacant and the revision that was sent is the saved one. That changes nothing but the offer, which records when it was withdrawn, and whether by the agency (src/offers.stet). That the landlord's screen says so, until they save another, is only tested.
 - The count for an offer that's being tried is the length of the list that saving it would give, if nothing else changes meanwhile (src/counts.stet). That the page shows this count, and saves those terms, is only tested.
 - Lowering the rent or fixing more never loses a visitor, and the terms behind "Meet needs" add just what that visitor needs (share/matching.stet).
 - The page gets a yes before it closes or reopens a callback, withdraws an offer, or deletes a viewing or an apartment (site/src/app.stet). The proof doesn't cover the question's words.

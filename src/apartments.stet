@@ -5,7 +5,7 @@ import ../share/money { dollars }
 import ./access
 import ./overviews { Overview }
 import ./roles { is_agent }
-import ./rows { Apartment }
+import ./rows { Apartment, Offer }
 import ./state { State }
 
 pub type Listing = rows.Listing
@@ -43,8 +43,14 @@ export mutation reassign(agent: Staff, edit db: State, edit tx: Tx, id: Text, la
   var apartment = access.apartment(db, User.of_staff(agent), id)
   access.check_may_reassign(tx)
   check_is_landlord(tx, landlord_id)
-  if db.offer(id).terms is not none {
+  offer = db.offer(id)
+  if offer.terms is not none {
     fail calls.invalid("The landlord can't be changed while there's an offer or a lease.")
+  }
+
+  // The notice of a withdrawal is only for the landlord whose offer it was.
+  if offer.is_withdrawn_by_agency and landlord_id != apartment.landlord_id {
+    db.offers.put(id, Offer { revision: offer.revision + 1, is_withdrawn_by_agency: false })
   }
 
   apartment.landlord_id = landlord_id

@@ -41,6 +41,7 @@ data Flat {
   ever_logged: Int = 0,
   offer: Stance? = none,
   revision: Int = 0,
+  has_notice: Bool = false,
 }
 
 fn Guest.has_signed(self) -> Bool { @answer?.outcome is some(:signed) }
@@ -109,6 +110,7 @@ fn Flat.set_offer(edit self, offer: Stance?) {
 fn Flat.revise(edit self, offer: Stance?) {
   @offer = offer
   @revision += 1
+  @has_notice = false
   for edit guest in @guests { guest.was_missed = false }
 }
 
@@ -117,6 +119,7 @@ fn Flat.withdraw_for_agency(edit self, staff: TestClient, is_admin: Bool) {
   is_allowed = is_admin and @is_vacant() and seen == @revision
   if attempt(staff, Server.offers.withdraw(@id, Seen.of(seen)), is_allowed) and @offer is not none {
     @revise(none)
+    @has_notice = true
   }
 }
 
@@ -125,6 +128,7 @@ fn Flat.reassign(edit self, staff: TestClient, is_admin: Bool) {
   call = Server.apartments.reassign(@id, chosen.id)
   if attempt(staff, call, is_admin and @offer is none) and chosen.id != @landlord.id {
     @outsider = replace(edit @landlord, chosen)
+    if @has_notice { @revise(none) }
   }
 }
 
@@ -210,6 +214,7 @@ fn Flat.check_landlords_view(self) {
   expect @outsider.client.send(Server.overviews.list()).is_empty()
   shown = @landlord.client.send(Server.overviews.list())
   expect shown.map(it => it.id) == [@id]
+  expect shown[0].offer.is_withdrawn_by_agency == @has_notice
   expect shown[0].lease?.visitor == @guests.first_where(it => it.has_signed())?.number
   expect shown[0].visitors.map(it => (it.number, it.needs, it.said_no))
     == @guests.map(it => (it.number, it.report().needs, it.answer?.outcome is some(:declined)))

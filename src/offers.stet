@@ -54,11 +54,19 @@ export mutation withdraw(_: User, edit db: State, edit tx: Tx, id: Text, seen_re
       and may_revise(old db, id, seen_revision.value))
   claim if succeeds { db.offers.row(id)?.terms is none }
   claim differs_only_in_offer(db, old db, id)
+  claim if (old db).offers.row(id)?.terms is none { identical(db, old db) }
+
+  // The landlord's notice comes from these.
+  claim if succeeds and (old db).offers.row(id)?.terms is not none {
+    db.offers.row(id) is some(saved)
+      and saved.is_withdrawn_by_agency != is_theirs(old db, tx.user_id, id)
+      and saved.saved_at == tx.now
+  }
 
   is_by_agency = access.withdrawer(db, tx, id) is :agency
   if_changed = if is_by_agency { changed_since_seen } else { changed_elsewhere }
   seen_revision.check_unchanged(db.offer(id).revision, if_changed)
-  revise(edit db, id, none, tx.now)
+  revise(edit db, id, none, tx.now, is_withdrawn_by_agency: is_by_agency)
 }
 
 spec fn is_theirs(db: State, user_id: Str, id: Str) -> Bool {
@@ -77,11 +85,22 @@ spec fn differs_only_in_offer(db: State, was: State, id: Str) -> Bool {
 }
 
 // A new revision stops the calls that agents are making, so saving the same terms mustn't make one.
-fn revise(edit db: State, id: Str, terms: Terms?, now: Moment) {
+fn revise(
+  edit db: State,
+  id: Str,
+  terms: Terms?,
+  now: Moment,
+  is_withdrawn_by_agency: Bool = false,
+) {
   claim if terms == (old db).offers.row(id)?.terms { identical(db, old db) }
 
   access.check_vacant(db, id)
   offer = db.offer(id)
   if terms == offer.terms { return }
-  db.offers.put(id, Offer { revision: offer.revision + 1, terms, saved_at: now })
+  db.offers.put(id, Offer {
+    revision: offer.revision + 1,
+    terms,
+    saved_at: now,
+    is_withdrawn_by_agency,
+  })
 }

@@ -1,6 +1,6 @@
 import calls { Edit }
 import test_tabs { BrowserTab, css }
-import server/scenarios { TestClient, becomes_true, wait }
+import server/scenarios { TestClient, becomes_true, move_clock, wait }
 import ../share/objections { Objection }
 import ./account { signed_in }
 import ./apartments { Agency, Listing, agency, elm_street }
@@ -357,5 +357,58 @@ test "an admin is stopped if the offer changes while they're confirming" with sc
     wait(15s)
     for label in ["More", "Withdraw offer", "Withdraw it"] { tab.click(label) }
     expect to_call(ana, id).is_empty()
+  })
+}
+
+fn notices(user: TestClient, id: Str) -> List<Text> {
+  tab = user.open_tab("/apartments/{id}")
+  expect tab.is_visible("12 Elm Street")
+  shown = tab.texts(css(".alert strong"))
+  tab.close()
+  shown
+}
+
+test "a landlord is told on what day the agency withdrew their offer, until they save another"
+    with scenarios, test_tabs {
+  play(() => {
+    (Agency { ana, lou, id, .. }, admin) = (after_two_viewings(), signed_in("admin"))
+    make_offer(lou, id, 1850, [])
+    move_clock(24h)
+    admin.send(Server.offers.withdraw(id, Seen.of(1)))
+    move_clock(24h)
+
+    // With no offer out, these change nothing.
+    for user in [copy admin, copy lou] { user.send(Server.offers.withdraw(id, Seen.of(2))) }
+    expect notices(lou, id) == ["The agency withdrew your offer on Mar 2, 2027"]
+    expect notices(ana, id).is_empty()
+
+    make_offer(lou, id, 1850, [])
+    expect notices(lou, id).is_empty()
+    lou.send(Server.offers.withdraw(id, Seen.of(3)))
+    admin.send(Server.offers.withdraw(id, Seen.of(4)))
+    expect notices(lou, id).is_empty()
+  })
+}
+
+test "a new landlord sees the log, with no offer and no notice" with scenarios, test_tabs {
+  play(() => {
+    Agency { ana, lou, lou_id, id } = after_two_viewings()
+    ((max, max_id), admin) = (invited("max"), signed_in("admin"))
+    to_max = Server.apartments.reassign(id, max_id)
+    admin.send(to_max)
+    make_offer(max, id, 1850, [])
+    ana.send(closing(id, 2, :declined))
+    admin.send(Server.offers.withdraw(id, Seen.of(1)))
+    admin.send(to_max)  // Choosing the same landlord isn't a move.
+    expect notices(max, id) == ["The agency withdrew your offer on Mar 1, 2027"]
+
+    admin.send(Server.apartments.reassign(id, lou_id))
+    tab = lou.open_tab("/apartments/{id}")
+    expect tab.texts(css(".standing")) == ["Meet needs", "Final no"]
+    expect tab.is_visible("Nobody is called until an offer is saved.")
+    expect notices(lou, id).is_empty()
+
+    admin.send(to_max)
+    expect notices(max, id).is_empty()
   })
 }

@@ -8,7 +8,7 @@ import ./rows { Listing }
 import ./state { State }
 
 // `terms` is none while nothing is on offer.
-pub data Offer { revision: Int, terms: Terms?, saved_at: Moment }
+pub data Offer { revision: Int, terms: Terms?, saved_at: Moment, is_withdrawn_by_agency: Bool }
 
 pub data Lease { visitor: Int, terms: Terms, signed_at: Moment }
 
@@ -38,7 +38,10 @@ pub spec fn Overview.is_as_saved(self, db: State, user_id: Str) -> Bool {
 
 pub spec fn Offer.is_as_saved(self, db: State, id: Str) -> Bool {
   saved = db.offers.row(id) else rows.Offer {}
-  @revision == saved.revision and @terms == saved.terms and @saved_at == saved.saved_at
+  @revision == saved.revision
+    and @terms == saved.terms
+    and @saved_at == saved.saved_at
+    and @is_withdrawn_by_agency == saved.is_withdrawn_by_agency
 }
 
 // Each of the apartment's visitors comes once, with their own needs and any final no.
@@ -88,8 +91,8 @@ pub fn overview(db: State, user: User, id: Str) -> Overview {
 }
 
 pub fn offer(db: State, id: Str) -> Offer {
-  saved = db.offer(id)
-  Offer { revision: saved.revision, terms: saved.terms, saved_at: saved.saved_at }
+  rows.Offer { revision, terms, saved_at, is_withdrawn_by_agency } = db.offer(id)
+  Offer { revision, terms, saved_at, is_withdrawn_by_agency }
 }
 
 fn visitors_of(db: State, id: Str) -> List<Visitor> {

@@ -44,8 +44,14 @@ pub data Contact { name: Name, reach: Reach, note: Note }
 // ## Offers
 
 // `terms` is none while nothing is on offer. `revision` goes up with each change, so an offer that
-// was changed and changed back still counts as changed.
-pub data Offer { revision: Int = 0, terms: Terms? = none, saved_at: Moment = Moment.epoch() }
+// was changed and changed back still counts as changed. `saved_at` is when it was saved or
+// withdrawn.
+pub data Offer {
+  revision: Int = 0,
+  terms: Terms? = none,
+  saved_at: Moment = Moment.epoch(),
+  is_withdrawn_by_agency: Bool = false,
+}
 
 // ## Callbacks
 

@@ -48,8 +48,8 @@ fn landlords_are_not_agents(before: State, after: State, everyone: members.Membe
 
 fn no_offer_is_inherited(before: State, after: State) -> Bool {
   after.apartments.all_changes(before.apartments, (id, was, now) => {
-    if was is none or now is none { return true }
-    was?.landlord_id == now?.landlord_id or after.offer(id).terms is none
+    if was is none or now is none or was?.landlord_id == now?.landlord_id { return true }
+    after.offer(id).terms is none and not after.offer(id).is_withdrawn_by_agency
   })
 }
 

@@ -147,8 +147,10 @@ pub State is saved_state.Stored {
       landlords_are_not_agents(before, after, tx.members),
     )
 
-    kept_landlord =
-      tx.keeps_rule("no landlord inherits another's offer", no_offer_is_inherited(before, after))
+    kept_landlord = tx.keeps_rule(
+      "no landlord inherits another's offer or notice",
+      no_offer_is_inherited(before, after),
+    )
     proved require kept_landlord
 
     kept_own_offer = tx.keeps_rule(

@@ -81,6 +81,13 @@ test "only an agent changes an apartment, and not its landlord while there's an 
     .contains("inherits")
 }
 
+test "no landlord inherits the notice that the agency withdrew another's offer" {
+  var withdrawn = listed()
+  withdrawn.offers.put("elm", Offer { revision: 3, is_withdrawn_by_agency: true })
+  expect broken_by("admin", withdrawn, db => db.apartments.put("elm", apartment_of("max")))
+    .contains("inherits")
+}
+
 test "only an admin changes an apartment's landlord" {
   expect broken_by("admin", listed(), db => db.apartments.put("elm", apartment_of("max"))) == ""
   expect broken_by("ana", listed(), db => db.apartments.put("elm", apartment_of("max")))

@@ -40,6 +40,9 @@ view ApartmentScreen(id: Text, edit tab: Tab = :viewings) at "/apartments/{id}" 
     }
   </header>
   if @apartment.lease is some(lease) { <LeaseNotice lease={lease}/> }
+  if @apartment.is_own and @apartment.offer.is_withdrawn_by_agency {
+    <WithdrawalNotice withdrawn_at={@apartment.offer.saved_at}/>
+  }
   if @is_agent {
     <tabs.Tabs
       id="parts"
@@ -76,6 +79,16 @@ view LeaseNotice(lease: Lease) {
     <div>
       <strong>"Leased to visitor {lease.visitor} on {locale.moment_date(lease.signed_at)}"</strong>
       <p>{terms_text(lease.terms)}</p>
+    </div>
+  </div>
+}
+
+view WithdrawalNotice(withdrawn_at: Moment) {
+  <div class="alert warning">
+    <Icon name={icons.info}/>
+    <div>
+      <strong>"The agency withdrew your offer on {locale.moment_date(withdrawn_at)}"</strong>
+      <p>"Nobody is called until you save another."</p>
     </div>
   </div>
 }
