@@ -1,5 +1,5 @@
 import calls { Edit, Seen }
-import test_tabs { css }
+import test_tabs { BrowserTab, css }
 import server/scenarios { TestClient, becomes_true, wait }
 import ./account { signed_in }
 import ./apartments { Agency, Listing, agency, elm_street }
@@ -319,5 +319,29 @@ test "a closed callback shows the offer that it answered, and not today's"
     ]
     expect tab.texts(css(".alert strong, .alert p"))
       == ["Leased to visitor 3 on Mar 2, 2027", "$1,800 a month · No fixes"]
+  })
+}
+
+// ## A disabled landlord's offer
+
+fn warns(tab: BrowserTab, within: Str = "main") -> Bool {
+  tab.texts(css("{within} .alert.warning :is(strong, p)")) == [
+    "The landlord's account is disabled",
+    "Their offer is still out, and can be signed. An admin can withdraw it.",
+  ]
+}
+
+test "agents are warned of a disabled landlord's offer, until the account is enabled"
+    with scenarios, test_tabs {
+  play(() => {
+    (Agency { ana, lou, lou_id, id }, admin) = (after_two_viewings(), signed_in("admin"))
+    make_offer(lou, id, 1850, [])
+    admin.send(Server.people.set_disabled(lou_id, true))
+    expect to_call(ana, id) == ["Priya", "Tom"]
+    (one, all) = (ana.open_tab("/apartments/{id}"), ana.open_tab("/callbacks"))
+    expect warns(one) and warns(all)
+
+    admin.send(Server.people.set_disabled(lou_id, false))
+    expect becomes_true(15s, () => not warns(one) and not warns(all))
   })
 }
