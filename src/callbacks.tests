@@ -345,3 +345,57 @@ test "agents are warned of a disabled landlord's offer, until the account is ena
     expect becomes_true(15s, () => not warns(one) and not warns(all))
   })
 }
+
+// What can follow once Lou has made an offer and been disabled.
+table Sequel           | is_warned_of: Bool {
+  nothing              | true
+  everyone_says_no     | true
+  lease_is_reopened    | true
+  enabled              | false
+  withdrawn            | false
+  signed               | false
+  next_landlord_offers | false
+}
+
+test "each screen warns just while a disabled landlord's offer is out on a vacant apartment"
+    with scenarios, test_tabs {
+  set_time_limit(2m)
+  sequel = Sequel.all[each(0..Sequel.all.size)]
+  play(() => {
+    Agency { ana, lou, lou_id, id } = after_two_viewings()
+    ((max, max_id), admin) = (invited("max"), signed_in("admin"))
+    make_offer(lou, id, 1850, [])
+    oak = ana.send(Server.apartments.add(Listing { ..elm_street, address: "3 Oak Lane" }, max_id))
+    _ = ana.send(Server.viewings.log(oak, report("Kit", 2000, [])))
+    make_offer(max, oak, 2000, [])
+    parts = ["viewings", "callbacks", "offer"].map(it => ana.open_tab("/apartments/{id}?tab={it}"))
+    (all, other) = (ana.open_tab("/callbacks"), ana.open_tab("/apartments/{oak}"))
+
+    ana.send(Server.people.set_disabled(lou_id, true))
+    match sequel {
+      :nothing => {}
+      :everyone_says_no => {
+        for number in [1, 2] { ana.send(closing(id, number, :declined)) }
+      }
+      :lease_is_reopened => {
+        ana.send(closing(id, 1, :signed))
+        lease = ana.send(Server.callbacks.for_apartment(id)).closed[0]
+        ana.send(Server.outcomes.reopen(id, Seen.of(lease)))
+      }
+      :enabled => ana.send(Server.people.set_disabled(lou_id, false))
+      :withdrawn => admin.send(Server.offers.withdraw(id, Seen.of(1)))
+      :signed => ana.send(closing(id, 1, :signed))
+      :next_landlord_offers => {
+        admin.send(Server.offers.withdraw(id, Seen.of(1)))
+        admin.send(Server.apartments.reassign(id, max_id))
+        make_offer(max, id, 1850, [])
+      }
+    }
+
+    wait(15s)
+    for part in parts { expect warns(part) == sequel.is_warned_of }
+    expect warns(all, within: "article:has([href*='{id}'])")
+      == (sequel.is_warned_of and not to_call(ana, id).is_empty())
+    expect not warns(other) and not warns(all, within: "article:has([href*='{oak}'])")
+  })
+}
