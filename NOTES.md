@@ -70,6 +70,9 @@ Offers and callbacks:
 - An agent can delete an apartment that has no viewings. Only an admin can delete any other, and its
   viewings, offer and lease go with it.
 - Any agent can disable a landlord's account, or enable one, even if an admin disabled it.
+- A disabled landlord's offers stay out, and can be signed. The apartment's screen and its callback
+  list tell agents that the account is disabled, and that an admin can withdraw the offer. That
+  warning goes when the account is enabled, or the offer is withdrawn or signed.
 - A landlord's invitation can't be withdrawn while they have an apartment.
 - A re-let is a new apartment, which an agent adds with an empty log.
 - Rents are whole dollars a month.

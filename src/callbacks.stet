@@ -7,7 +7,7 @@ import ./account
 import ./overviews { Offer }
 import ./roles { is_agent }
 import ./rows { Closing }
-import ./state { State }
+import ./state { database, State }
 import ./viewings { Entry }
 
 pub type Outcome = signed | declined
@@ -84,6 +84,17 @@ fn ids_with_calls(db: State) -> List<Text> {
   }
 
   db.offers.all().keys().filter(id => not listed(db, id).is_empty())
+}
+
+// The ids of the vacant apartments that have an offer out from a disabled account. This isn't part
+// of a CallList, since a query that takes `db` can't read the accounts.
+export query with_disabled_landlord(_: Staff) -> List<Text> {
+  db = database.state()
+  database.members()
+    .list().items
+    .filter(member => member.disabled)
+    .flat_map(member => db.apartments.all_with_key(it => it.landlord, member.id).keys())
+    .filter(id => db.offer(id).terms is not none and not db.leases.has(id))
 }
 
 // A landlord has no calls to make.

@@ -6,7 +6,7 @@ import ../../share/money { dollars }
 import ../../src/account
 import ../../src/overviews { Lease, Overview }
 import ./agent_buttons { AgentButtons }
-import ./callbacks_screen { ApartmentCallbacks }
+import ./callbacks_screen { ApartmentCallbacks, ApartmentWarning }
 import ./layout { Shell }
 import ./viewing_log { ViewingLog }
 import ./visitor_chart { VisitorChart }
@@ -44,6 +44,7 @@ view ApartmentScreen(id: Text, edit tab: Tab = :viewings) at "/apartments/{id}" 
     <WithdrawalNotice withdrawn_at={@apartment.offer.saved_at}/>
   }
   if @is_agent {
+    <ApartmentWarning id={id}/>
     <tabs.Tabs
       id="parts"
       aria-label="This apartment"

@@ -1,4 +1,5 @@
 // Everyone whom the agents should call, for all the apartments or for one.
+import icons { Icon }
 import ../../src/callbacks
 import ../../src/overviews { Overview }
 import ./call_list { ClosedCalls, WaitingCalls }
@@ -6,6 +7,7 @@ import ./layout { Shell }
 
 view CallbacksScreen() at "/callbacks" in Shell {
   live lists = await Server.callbacks.all_waiting()
+  live to_warn_of = await Server.callbacks.with_disabled_landlord()
 
   <title>"Callbacks"</title>
   <hgroup>
@@ -20,6 +22,7 @@ view CallbacksScreen() at "/callbacks" in Shell {
   for list in @lists {
     <article class="card stack">
       <h2><a href="/apartments/{list.id}?tab=callbacks">{list.address}</a></h2>
+      if @to_warn_of.has(list.id) { <DisabledLandlordWarning/> }
       <WaitingCalls list={list}/>
     </article>
   }
@@ -42,4 +45,21 @@ pub view ApartmentCallbacks(apartment: Overview) {
     <h2>"Closed"</h2>
     <ClosedCalls list={list}/>
   }
+}
+
+// This goes above the tabs of an apartment's screen, so it shows with the callback list too.
+pub view ApartmentWarning(id: Text) {
+  live to_warn_of = Server.callbacks.with_disabled_landlord()
+
+  if @to_warn_of is some(ids) and ids.has(id) { <DisabledLandlordWarning/> }
+}
+
+view DisabledLandlordWarning() {
+  <div class="alert warning">
+    <Icon name={icons.triangle_alert}/>
+    <div>
+      <strong>"The landlord's account is disabled"</strong>
+      <p>"Their offer is still out, and can be signed. An admin can withdraw it."</p>
+    </div>
+  </div>
 }
