@@ -93,6 +93,25 @@ test "an offer stays within the asking rent, whichever of them moves" with scena
   })
 }
 
+fn asking(id: Str, asking_rent: Int) -> calls.ExportCall<Listing> {
+  Server.apartments.update(id, Edit.of(elm_street, Listing { ..elm_street, asking_rent }))
+}
+
+test "an asking rent below the lease is refused in words that name the lease" with scenarios {
+  play(() => {
+    Agency { ana, lou, id, .. } = after_two_viewings()
+    make_offer(lou, id, 1850, [])
+    expect ana.send(asking(id, 1849)) fails e
+      and e.message == "That's below the landlord's offer of $1,850. Ask them to lower it first."
+
+    ana.send(closing(id, 1, :signed))
+    expect ana.send(asking(id, 1849)) fails e
+      and e.message == "This apartment is leased at $1,850. Its asking rent can't go below that."
+      and e.field == "asking_rent"
+    expect ana.send(asking(id, 1850)).asking_rent == 1850
+  })
+}
+
 test "the agency takes an apartment back from the wrong account, with its log" with scenarios {
   play(() => {
     Agency { ana, lou, lou_id, id } = after_two_viewings()
