@@ -112,6 +112,37 @@ test "an asking rent below the lease is refused in words that name the lease" wi
   })
 }
 
+// Any other reason would send someone off to mend it, only to be refused again.
+test "whatever a lease rules out is refused for the lease, even if more is wrong with it"
+    with scenarios {
+  play(() => {
+    (Agency { ana, lou, id, .. }, admin) = (after_two_viewings(), signed_in("admin"))
+    make_offer(lou, id, 1850, [])
+    ana.send(closing(id, 1, :signed))
+
+    var replies = [1, 1849].map(rent => ana.post_call(asking(id, rent)))
+    for visitor in [report("Tom", 1900, []), report("Kit", 1900, [], day: "2099-01-01")] {
+      replies.push(ana.post_call(Server.viewings.log(id, visitor)))
+    }
+
+    for seen in [Seen.of(1), Seen.of(0)] {
+      for user in [copy lou, copy admin] {
+        replies.push(user.post_call(Server.offers.withdraw(id, seen)))
+      }
+
+      for rent in [1800, 2001] {
+        for fix in ["No pets", "Too small", "Mice"] {
+          terms = Terms { rent, fixes: [fix] }
+          replies.push(lou.post_call(Server.offers.save(id, seen, terms)))
+        }
+      }
+    }
+
+    reasons = replies.map(reply => reply.text_at("message"))
+    expect reasons.filter(reason => not reason.contains("leased")) == []
+  })
+}
+
 test "the agency takes an apartment back from the wrong account, with its log" with scenarios {
   play(() => {
     Agency { ana, lou, lou_id, id } = after_two_viewings()
