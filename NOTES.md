@@ -1,10 +1,7 @@
 # Notes
 
 ## Open questions
-The brief is silent on these. Each says what the app does today.
-
-- **May a leased apartment's asking rent go below its lease?** No. The agent is told to have the
-  landlord lower the offer, which needs the lease to be reopened first.
+There are none.
 
 ## Rules that always hold
 Who may see and do what:
@@ -34,7 +31,7 @@ Offers and callbacks:
 - An apartment never has two leases. While it's leased, nobody else is called back, it takes no new
   viewings or offers, and its offer can't be withdrawn.
 - What a lease or a final no was agreed on is never rewritten.
-- An offer's rent is never above the asking rent.
+- An offer's rent is never above the asking rent, and nor is a lease's.
 - No offer fixes "Too small", "Location" or "No elevator", so a visitor who raised one is never
   listed.
 - A fix can only be added to an offer if its objection is on the checklist or in that apartment's
@@ -53,6 +50,8 @@ Offers and callbacks:
 - Saving the same terms again isn't a change, and stops no callback.
 - The landlord's count and suggestions leave out visitors who gave a final no.
 - "No answer" leaves a callback open. Other agents see it until the offer changes.
+- What a lease rules out is refused in words that name the lease. For an asking rent that's too low,
+  they give its rent.
 - Any agent can reopen a closed callback. Reopening a signed one removes the lease.
 - A visitor's limit and objections can't be edited or respelled while their callback is closed, and
   the viewing of one who signed can't be deleted.

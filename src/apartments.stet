@@ -27,6 +27,13 @@ export mutation add(
 export mutation update(agent: Staff, edit db: State, id: Text, change: Edit<Listing>) -> Listing {
   var apartment = access.apartment(db, User.of_staff(agent), id)
   apartment.listing = change.over(apartment.listing)
+  if db.leases.get(id)?.terms.rent is some(rent) and rent > apartment.listing.asking_rent {
+    fail calls.invalid(
+      "This apartment is leased at {dollars(rent)}. Its asking rent can't go below that.",
+      field: "asking_rent",
+    )
+  }
+
   if db.offer(id).terms is some(terms) and terms.rent > apartment.listing.asking_rent {
     fail calls.invalid(
       "That's below the landlord's offer of {dollars(terms.rent)}. Ask them to lower it first.",

@@ -31,6 +31,7 @@ export mutation save(
   claim if (old db).offers.row(id)?.terms == matching.tidied(terms) { identical(db, old db) }
 
   asking_rent = access.own_apartment(db, tx, id).listing.asking_rent
+  access.check_vacant(db, id)
   seen_revision.check_unchanged(db.offer(id).revision, changed_elsewhere)
   if terms.rent > asking_rent {
     fail calls.invalid("An offer can't be above the asking rent of {dollars(asking_rent)}.")
@@ -64,6 +65,7 @@ export mutation withdraw(_: User, edit db: State, edit tx: Tx, id: Text, seen_re
   }
 
   is_by_agency = access.withdrawer(db, tx, id) is :agency
+  access.check_vacant(db, id)
   if_changed = if is_by_agency { changed_since_seen } else { changed_elsewhere }
   seen_revision.check_unchanged(db.offer(id).revision, if_changed)
   revise(edit db, id, none, tx.now, is_withdrawn_by_agency: is_by_agency)
@@ -94,7 +96,6 @@ fn revise(
 ) {
   claim if terms == (old db).offers.row(id)?.terms { identical(db, old db) }
 
-  access.check_vacant(db, id)
   offer = db.offer(id)
   if terms == offer.terms { return }
   db.offers.put(id, Offer {
