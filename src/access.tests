@@ -3,7 +3,7 @@ import server/access_test { Customer }
 import server/scenarios { TestClient, anonymous }
 import server/two_worlds
 import ./account { joined, signed_in }
-import ./apartments { Agency, Listing, elm_street }
+import ./apartments { Agency, Listing, deletion, elm_street }
 import ./main { play }
 import ./offers { make_offer }
 import ./outcomes { closing }
@@ -59,7 +59,7 @@ test "a landlord can't tell who a visitor is, even one who signs" with scenarios
     _ = lou.post_call(Server.viewings.log(id, kit))
     _ = lou.post_call(Server.viewings.correct(id, 6, Edit.of(kit, kit)))
     _ = lou.post_call(Server.outcomes.no_answer(id, 6))
-    _ = lou.post_call(Server.apartments.delete(Seen.of(lou.send(Server.overviews.one(id)))))
+    _ = lou.post_call(deletion(lou, id))
 
     make_offer(lou, id, 1900, ["No pets"])
     ana.send(closing(id, 6, :signed, revision: 2))
@@ -100,7 +100,7 @@ test "a landlord can't tell that another's apartment was added before theirs" wi
     _ = ana.send(Server.apartments.add(elm_street, max_id))
 
     _ = max.post_call(Server.outcomes.no_answer(id, 1))
-    _ = max.post_call(Server.apartments.delete(Seen.of(ana.send(Server.overviews.one(id)))))
+    _ = max.post_call(deletion(ana, id))
   })
 }
 
@@ -149,7 +149,7 @@ fn fill_apartment(name: Str, agent: TestClient, landlord: TestClient, landlord_i
   _ = agent.send(Server.apartments.update(id, Edit.of(listing, listing)))
   signed_in("admin").send(Server.apartments.reassign(id, landlord_id))
   mistake = agent.send(Server.apartments.add(listing, landlord_id))
-  agent.send(Server.apartments.delete(Seen.of(agent.send(Server.overviews.one(mistake)))))
+  agent.send(deletion(agent, mistake))
 
   visitor = report("{name}'s visitor", 1900, ["{name}'s buzzer", "No pets"])
   unnamed = Report { ..visitor, name: "Someone" }

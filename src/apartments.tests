@@ -1,11 +1,13 @@
 import test_tabs { css, role }
-import server/scenarios { TestClient, anonymous, becomes_true }
+import server/scenarios { TestClient, anonymous, becomes_true, wait }
+import ../share/matching { Objections }
 import ./account { signed_in }
 import ./callbacks { after_offer }
 import ./main { play }
+import ./offers { make_offer }
 import ./outcomes { closing }
 import ./people { invited }
-import ./viewings { after_two_viewings, after_viewings }
+import ./viewings { after_two_viewings, after_viewings, report }
 import ./overviews
 
 // Ana is an agent. Lou is the landlord of the apartment `id`, which asks $2,000.
@@ -21,6 +23,11 @@ pub fn agency() -> Agency {
   ((ana, _), (lou, lou_id)) = (invited("ana", :agent), invited("lou"))
   id = ana.send(Server.apartments.add(elm_street, lou_id))
   Agency { ana, lou, lou_id, id }
+}
+
+// Deletes the apartment as `viewer` now sees it.
+pub fn deletion(viewer: TestClient, id: Str) -> calls.ExportCall<()> {
+  Server.apartments.delete(Seen.of(viewer.send(Server.overviews.one(id))))
 }
 
 test "an apartment is seen by its landlord and the agents, and nobody else" with scenarios {
@@ -54,7 +61,7 @@ test "a landlord can't delete or reassign an apartment, and an offer isn't passe
   play(() => {
     Agency { ana, lou, id, .. } = after_offer()
     to_max = Server.apartments.reassign(id, invited("max").1)
-    deleting = Server.apartments.delete(Seen.of(ana.send(Server.overviews.one(id))))
+    deleting = deletion(ana, id)
     expect lou.send(to_max) fails e and e.kind is :forbidden
     expect lou.send(deleting) fails e and e.kind is :forbidden
     expect signed_in("admin").send(to_max) fails e and e.message.contains("while there's an offer")
@@ -71,8 +78,67 @@ test "an invitation isn't withdrawn while that landlord has an apartment" with s
     expect admin.send(Server.people.withdraw(max_id)) fails e and e.message.contains("an apartment")
     expect invited("ana", :agent).0.send(Server.people.withdraw(max_id)) fails e
       and e.message.contains("An admin can change its landlord")
-    admin.send(Server.apartments.delete(Seen.of(admin.send(Server.overviews.one(id)))))
+    admin.send(deletion(admin, id))
     admin.send(Server.people.withdraw(max_id))
+  })
+}
+
+type Log = List<Objections> where 1 <= it.size <= 5
+
+test "the request that deletes an apartment doesn't grow with its log or its offer" (log: Log)
+    with scenarios {
+  play(() => {
+    (Agency { ana, lou, id, .. }, admin) = (agency(), signed_in("admin"))
+    when_empty = deletion(admin, id).body.size
+    for i, objections in log {
+      _ = ana.send(Server.viewings.log(id, report("{i}", 1900, objections)))
+    }
+
+    make_offer(lou, id, 1900, ["No pets"])
+    expect deletion(admin, id).body.size == when_empty
+    admin.send(deletion(admin, id))
+  })
+}
+
+type Change =
+  | listing
+  | landlord
+  | new_viewing
+  | corrected_viewing
+  | deleted_viewing
+  | offer
+  | offer_and_back
+  | final_no
+  | lease
+
+test "an apartment isn't deleted if any part of it has changed since the admin saw it"
+    with scenarios {
+  change = Change.all[each(0..Change.all.size)]
+  play(() => {
+    (Agency { ana, lou, id, .. }, admin) = (after_two_viewings(), signed_in("admin"))
+    if change is not :landlord { make_offer(lou, id, 1850, []) }
+    (stale, tom) = (deletion(admin, id), ana.send(Server.viewings.one(id, 2)))
+    match change {
+      :listing => {
+        dearer = Listing { ..elm_street, asking_rent: 2001 }
+        _ = ana.send(Server.apartments.update(id, Edit.of(elm_street, dearer)))
+      }
+      :landlord => admin.send(Server.apartments.reassign(id, invited("max").1))
+      :new_viewing => _ = ana.send(Server.viewings.log(id, report("Kit", 1900, [])))
+      :corrected_viewing =>
+        _ = ana.send(Server.viewings.correct(id, 2, Edit.of(tom.report, report("Tom", 1851, []))))
+      :deleted_viewing => ana.send(Server.viewings.delete(id, Seen.of(tom)))
+      :offer => make_offer(lou, id, 1800, [])
+      :offer_and_back => {
+        for rent in [1800, 1850] { make_offer(lou, id, rent, []) }
+      }
+      :final_no => ana.send(closing(id, 2, :declined))
+      :lease => ana.send(closing(id, 2, :signed))
+    }
+
+    expect admin.send(stale) fails e and e.code == "changed_elsewhere"
+    admin.send(deletion(admin, id))
+    expect ana.send(Server.overviews.list()).is_empty()
   })
 }
 
@@ -163,5 +229,25 @@ test "an admin deletes an apartment with all that's in it" with scenarios, test_
     tab.click("Delete")
     expect tab.address() == "/" and lou.send(Server.overviews.list()).is_empty()
     expect ana.send(Server.viewings.one(id, 2)) fails e and e.kind is :not_found
+  })
+}
+
+test "an admin's deletion is stopped once by a viewing that's logged before they confirm"
+    with scenarios, test_tabs {
+  is_asking = each(true, false)
+  play(() => {
+    Agency { ana, lou, id, .. } = after_two_viewings()
+    tab = signed_in("admin").open_tab("/apartments/{id}")
+    tab.click("More")
+    if is_asking { tab.click("Delete apartment") }
+    _ = ana.send(Server.viewings.log(id, report("Kit", 1900, [])))
+    wait(15s)
+    if not is_asking { tab.click("Delete apartment") }
+    tab.click("Delete")
+    expect tab.has_text(css("body"), "changed")
+    expect lou.send(Server.overviews.one(id)).visitors.size == 3
+
+    for label in ["More", "Delete apartment", "Delete"] { tab.click(label) }
+    expect lou.send(Server.overviews.list()).is_empty()
   })
 }

@@ -3,7 +3,7 @@ import test_tabs { BrowserTab, css }
 import server/scenarios { TestClient, becomes_true, move_clock, wait }
 import ../share/objections { Objection }
 import ./account { signed_in }
-import ./apartments { Agency, Listing, agency, elm_street }
+import ./apartments { Agency, Listing, agency, deletion, elm_street }
 import ./callbacks { after_offer, to_call }
 import ./main { play }
 import ./outcomes { closing }
@@ -79,7 +79,7 @@ test "a landlord can't make their apartment too large to delete" with scenarios 
     // These just fit in one request.
     fixes = List.filled_by(31_743, i => Objection(i.zero_pad(60)))
     _ = lou.post_call(Server.offers.save(id, Seen.of(0), Terms { rent: 1900, fixes }))
-    admin.send(Server.apartments.delete(Seen.of(admin.send(Server.overviews.one(id)))))
+    admin.send(deletion(admin, id))
   })
 }
 
