@@ -67,7 +67,8 @@ Offers and callbacks:
   word of that visitor's name, and README.md says what gets past that.
 - Typed objections that differ only in capitals, spacing or unseen marks count as the same.
 - An agent can delete an apartment that has no viewings. Only an admin can delete any other, and its
-  viewings, offer and lease go with it.
+  viewings, offer and lease go with it, however large the log is. It's refused if the apartment has
+  changed since they saw it. A visitor's name, contact or note, or a missed call, doesn't count.
 - Any agent can disable a landlord's account, or enable one, even if an admin disabled it.
 - A disabled landlord's offers stay out, and can be signed. The apartment's screen and its callback
   list tell agents that the account is disabled, and that an admin can withdraw the offer. That

@@ -11,7 +11,6 @@ import ./people { invited }
 import ./roles { Role }
 import ./viewings { Report, report }
 import ./callbacks { after_offer }
-import ./overviews
 
 // This fails if a user can see or change what's another's, or use what's only for staff. It finds
 // each export by itself.

@@ -1,9 +1,10 @@
 // Adding apartments and looking after their listings, which is the agents' job.
 import calls { Edit, Seen }
 import server/backend { Staff, Tx, User }
+import ../share/fingerprints { fingerprint }
 import ../share/money { dollars }
 import ./access
-import ./overviews { Overview }
+import ./overviews
 import ./roles { is_agent }
 import ./rows { Apartment, Offer }
 import ./state { State }
@@ -64,9 +65,10 @@ export mutation reassign(agent: Staff, edit db: State, edit tx: Tx, id: Text, la
   db.apartments.put(id, apartment)
 }
 
-export mutation delete(agent: Staff, edit db: State, edit tx: Tx, seen: Seen<Overview>) {
-  (user, id) = (User.of_staff(agent), seen.value.id)
-  seen.check_unchanged(overviews.overview(db, user, id))
+// `seen` is the fingerprint of the overview that the agent was shown, which has the whole log in
+// it.
+export mutation delete(agent: Staff, edit db: State, edit tx: Tx, id: Text, seen: Seen<Text>) {
+  seen.check_unchanged(fingerprint(overviews.overview(db, User.of_staff(agent), id)))
   access.check_may_delete(db, tx, id)
   db.leases.remove(id)
   numbers = db.visitor_numbers(id)

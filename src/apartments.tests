@@ -27,7 +27,7 @@ pub fn agency() -> Agency {
 
 // Deletes the apartment as `viewer` now sees it.
 pub fn deletion(viewer: TestClient, id: Str) -> calls.ExportCall<()> {
-  Server.apartments.delete(Seen.of(viewer.send(Server.overviews.one(id))))
+  Server.apartments.delete(id, Seen.of(fingerprint(viewer.send(Server.overviews.one(id)))))
 }
 
 test "an apartment is seen by its landlord and the agents, and nobody else" with scenarios {

@@ -1,4 +1,5 @@
 // What both a landlord and an agent are shown of an apartment. Nothing here reads a contact.
+import json { Json }
 import server/backend { User }
 import ../share/matching { Terms }
 import ../share/visitors { Visitor }
@@ -21,6 +22,8 @@ pub data Overview {
   offer: Offer,
   lease: Lease?,
 }
+
+pub Overview is Json
 
 // All of the overview comes from the rows that are saved under its id.
 pub spec fn Overview.is_as_saved(self, db: State, user_id: Str) -> Bool {

@@ -3,6 +3,7 @@
 
 A scene takes a minute to log as many viewings.
 """
+import hashlib
 import json
 import os
 import subprocess
@@ -42,7 +43,8 @@ def log(id, name, limit, objections):
 
 def deleting(id):
     """What the page would send to delete the apartment as it is now."""
-    return {"seen": send("overviews/one", id=id)}
+    overview = json.dumps(send("overviews/one", id=id), separators=(",", ":"))
+    return {"id": id, "seen": hashlib.sha256(overview.encode()).hexdigest()}
 
 
 def delete_a_large_log():

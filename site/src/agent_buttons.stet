@@ -5,6 +5,7 @@ import router
 import widgets/dialog
 import widgets/menus
 import widgets/toasts
+import ../../share/fingerprints { fingerprint }
 import ../../src/apartments
 import ../../src/offers
 import ../../src/overviews { Overview }
@@ -14,7 +15,7 @@ import ./wording { terms_text }
 type Editing = listing | landlord
 
 pub view AgentButtons(apartment: Overview, is_admin: Bool) {
-  live decision = calls.deciding_on(apartment)
+  live decision = calls.deciding_on(fingerprint(apartment))
   live offer_decision = calls.deciding_on(apartment.offer.revision)
   var editing: Editing? = none
 
@@ -43,7 +44,7 @@ pub view AgentButtons(apartment: Overview, is_admin: Bool) {
       accept: "Delete",
       is_destructive: true,
     ) {
-      await Server.apartments.delete(@decision.seen)
+      await Server.apartments.delete(apartment.id, @decision.seen)
       router.replace("/")
     }
   }
