@@ -52,7 +52,7 @@ export mutation reassign(agent: Staff, edit db: State, edit tx: Tx, id: Text, la
   access.check_may_reassign(tx)
   check_is_landlord(tx, landlord_id)
   offer = db.offer(id)
-  if offer.terms is not none {
+  if offer.terms is not none or db.leases.has(id) {
     fail calls.invalid("The landlord can't be changed while there's an offer or a lease.")
   }
 
