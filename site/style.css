@@ -20,6 +20,7 @@
 .two-lines small { color: var(--muted-foreground); font-weight: 400 }
 dialog [role=combobox] { width: 100% }
 .rent-field { white-space: nowrap }
+.card > .alert { margin-block: 0 }
 
 /* A line of short facts, with dots between them. */
 .facts > * + *::before { content: " · "; color: var(--muted-foreground) }
