@@ -1,7 +1,10 @@
 # Notes
 
 ## Open questions
-There are none.
+- **Should an admin approve a new apartment's landlord?** Today any agent chooses it. So an agent
+  can still add a real address for a second account of their own, and make its offer. They can also
+  delete the real apartment while it has no viewings, even if it has an offer out. Neither gives
+  them an existing log.
 
 ## Rules that always hold
 Who may see and do what:
@@ -14,7 +17,7 @@ Who may see and do what:
   Viewings and final noes stay.
 - **Agents** are trusted staff, who share every apartment and visitor. Only agents add apartments,
   log viewings and close callbacks. They may try out an offer, and invite landlords.
-- An **admin** is an agent who also gives out roles.
+- An **admin** is an agent who also gives out roles, and can take an apartment back.
 - Only an admin changes an apartment's landlord, and only while it has no offer out.
 - Someone who has an apartment can't be made an agent or an admin, and an agent can't be given one.
 - Someone who isn't signed in sees nothing.

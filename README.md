@@ -8,7 +8,7 @@ A viewing log for a rental agency. After each viewing, an **agent** records the 
 
 Sign in at http://127.0.0.1:8081. Invite a landlord from People, add their apartment, and log a viewing. Until mail is set up, `stet run` prints each invitation's link. The server also starts with no settings, but then it has no admin, and so no agents. An admin is an agent who also gives out roles, and admins can demote or disable each other.
 
-If an apartment goes to the wrong account, an admin takes it back from the More menu on its screen, with "Withdraw offer" and then "Change landlord".
+If an apartment goes to the wrong account, an admin takes it back from the More menu on its screen, with "Withdraw offer" and then "Change landlord". That account can save another offer between the two, unless it's disabled first.
 
 To check a change, run `stet prove --thorough` and `stet test --thorough --scripts`, and `stet accept` if it changes a saved type. One script needs Python 3.
 
@@ -49,7 +49,7 @@ Rows that an earlier release saved are checked at the start for three of these: 
 - That covers the six calls by which a landlord reaches the agency's data: `overviews.list`, `overviews.one`, `callbacks.count`, `account.my_name`, `offers.save` and `offers.withdraw`. That no other route lets them in or leaks is only tested (src/access.tests). Nothing checks how long a reply takes.
 - The proofs take objections to be public, whatever they say. That a new one is refused if it has a word of that visitor's name is only tested, and the next section says what gets past that.
 
-**Only tested:** what the page shows, including its suggestions, its chart and its warning of a disabled landlord; that a viewing is saved as it was typed, and how objections are respelled; dates and repeated visitors; that a half-written viewing is kept; that an apartment isn't deleted if it has changed, and is whatever the size of its log (test/large_log.py has 700 full viewings); the words of each refusal; accounts; and races, lost replies and crashes. src/model.tests compares the server with a plain model of the log, offers, callbacks and changes of landlord, over generated steps and restarts.
+**Only tested:** what the page shows, including its suggestions, its chart and its warning of a disabled landlord; that a viewing is saved as it was typed, and how objections are respelled; dates and repeated visitors; that a half-written viewing is kept; that an apartment isn't deleted if it has changed; that a very large log can be deleted (test/large_log.py); the words of refusals; accounts; and races, lost replies and crashes. src/model.tests compares the server with a plain model of the log, offers, callbacks and changes of landlord, over generated steps and restarts.
 
 ## What a typed objection can give away
 

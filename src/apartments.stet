@@ -65,8 +65,7 @@ export mutation reassign(agent: Staff, edit db: State, edit tx: Tx, id: Text, la
   db.apartments.put(id, apartment)
 }
 
-// `seen` is the fingerprint of the overview that the agent was shown, which has the whole log in
-// it.
+// `seen` is the fingerprint of the overview that was shown, since that has the whole log in it.
 export mutation delete(agent: Staff, edit db: State, edit tx: Tx, id: Text, seen: Seen<Text>) {
   seen.check_unchanged(fingerprint(overviews.overview(db, User.of_staff(agent), id)))
   access.check_may_delete(db, tx, id)
