@@ -1,10 +1,7 @@
 # Notes
 
 ## Open questions
-- **Should an admin approve a new apartment's landlord?** Today any agent chooses it. So an agent
-  can still add a real address for a second account of their own, and make its offer. They can also
-  delete the real apartment while it has no viewings, even if it has an offer out. Neither gives
-  them an existing log.
+None.
 
 ## Rules that always hold
 Who may see and do what:
@@ -17,6 +14,7 @@ Who may see and do what:
   Viewings and final noes stay.
 - **Agents** are trusted staff, who share every apartment and visitor. Only agents add apartments,
   log viewings and close callbacks. They may try out an offer, and invite landlords.
+- A new apartment's landlord needs no approval, since agents are trusted. Any agent chooses it.
 - An **admin** is an agent who also gives out roles, and can take an apartment back.
 - Only an admin changes an apartment's landlord, and only while it has no offer out.
 - Someone who has an apartment can't be made an agent or an admin, and an agent can't be given one.
@@ -39,6 +37,17 @@ Offers and callbacks:
   listed.
 - A fix can only be added to an offer if its objection is on the checklist or in that apartment's
   log.
+
+Prices, and marks of "Won't do":
+
+- They're the landlord's alone. Nothing that anyone else is sent, even a refusal, depends on them.
+  Agents and admins can neither read nor set them, and try out offers without them.
+- Changing one doesn't change the offer, so it stops no callback, withdrawal or deletion.
+- An old tab can't overwrite a newer one unseen, and none changes while the apartment is leased.
+- They're erased for good when the apartment is deleted or moves to another landlord.
+- No offer that's out has a fix that its landlord won't do. An offer that has one is refused, and a
+  fix in the offer that's out can't be marked.
+- The cheapest offer wins as many as it says, and no offer of priced fixes wins enough for less.
 
 ## Other rules
 - Anyone can create an account. They start as a landlord, with nothing to see until an agent adds
@@ -79,3 +88,27 @@ Offers and callbacks:
 - A landlord's invitation can't be withdrawn while they have an apartment.
 - A re-let is a new apartment, which an agent adds with an empty log.
 - Rents are whole dollars a month.
+
+Prices and costs:
+
+- A fix has a one-off cost and a monthly cost, in whole dollars from 0 to 1,000,000. With one filled
+  in, the other counts as 0. With neither, it's unpriced, which isn't the same as free.
+- Only a fix that an offer could have can be priced or marked. Its price or mark outlasts its
+  objection's leaving the log, and applies if that's raised again, even in other capitals.
+- A marked fix keeps its price, which applies again if the mark is undone.
+- A marked fix can't be ticked, and marking one unticks it. In another window where it was already
+  ticked, the figures leave it out, and that offer can't be saved until it's unticked.
+- The landlord's suggestions and "Meet needs" never use a marked fix. Their chart says "Needs a fix
+  you won't do" of a visitor whom only that rules out, and who still counts in "of 7 visitors".
+- An offer's first-year cost is twelve months of the cut from the asking rent, plus each fix's
+  one-off cost and twelve of its monthly cost. With an unpriced fix it's "at least" that, and the
+  fix is named. Each suggestion names its fixes, and shows the landlord this cost.
+- The cheapest offer has the lowest first-year cost of those that win as many visitors as the
+  landlord picks. It uses only priced fixes that aren't marked, and leaves out final noes. Choosing
+  it saves nothing.
+- Its ties go to more visitors, then the higher rent, then fewer fixes, then the alphabetical order
+  of the objections. That ignores capitals and accents, and puts "Job 10" before "Job 2".
+- If no offer wins enough, the screen says the most that one can. Either way, it names each unpriced
+  fix of a visitor whom no offer can win until that's priced, unless something else rules them out.
+- A fix is in play if it's raised by someone whom priced fixes could win. Above 16 of those there's
+  no cheapest offer, and the landlord is asked to mark some.
