@@ -51,6 +51,17 @@ pub fn own_apartment(db: State, tx: Tx, id: Str) -> Apartment {
   fail calls.not_found(no_apartment)
 }
 
+// Only an apartment's landlord may read or set its prices and marks.
+pub fn check_may_price(db: State, user_id: Str, role: Int, id: Str) {
+  found = db.apartments.get(id) else fail calls.not_found(no_apartment)
+  if found.landlord_id == user_id { return }
+  if is_agent(role) {
+    fail calls.forbidden("Only the landlord can see or change their prices.")
+  }
+
+  fail calls.not_found(no_apartment)
+}
+
 pub type Withdrawer = landlord | agency
 
 // Who is about to withdraw the apartment's offer. Only an admin does that for the agency.

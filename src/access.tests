@@ -2,12 +2,15 @@ import calls { Edit, Seen }
 import server/access_test { Customer }
 import server/scenarios { TestClient, anonymous }
 import server/two_worlds
+import ../share/matching { Terms }
+import ../share/pricing { Price }
 import ./account { joined, signed_in }
 import ./apartments { Agency, Listing, deletion, elm_street }
 import ./main { play }
 import ./offers { make_offer }
 import ./outcomes { closing }
 import ./people { invited }
+import ./prices { after_pricing, set_price, wont_do }
 import ./roles { Role }
 import ./viewings { Report, report }
 import ./callbacks { after_offer }
@@ -80,6 +83,34 @@ test "a landlord can't tell what's offered on another's apartment" with scenario
       () => lou.post_call(withdrawing),
     )
     _ = max.post_call(withdrawing)
+  })
+}
+
+test "nobody else can tell what a landlord has priced or marked" with scenarios {
+  set_time_limit(5m)
+  two_worlds.run(play, worlds => {
+    Agency { ana, lou, id, .. } = after_pricing()
+    ((max, max_id), admin) = (invited("max"), signed_in("admin"))
+    make_offer(lou, id, 1850, ["No pets"])
+    others = [copy ana, copy admin, copy max, anonymous()]
+    repricing = Server.prices.set(id, "No pets", Edit.of(Price { monthly: 25 }, Price { once: 1 }))
+    _ = worlds.secretly(owner: lou, outsiders: others, () => {
+      set_price(lou, id, "Broken buzzer", wont_do)
+      lou.post_call(repricing)
+    })
+
+    // A refusal mustn't confirm a guess.
+    for other in others {
+      _ = other.post_call(repricing)
+      _ = other.post_call(Server.outcomes.no_answer(id, 1))
+      _ = other.post_call(Server.offers.save(id, Seen.of(0), Terms {
+        rent: 1700,
+        fixes: ["Broken buzzer"],
+      }))
+    }
+
+    _ = ana.post_call(Server.apartments.reassign(id, max_id))
+    _ = ana.post_call(deletion(ana, id))
   })
 }
 
@@ -157,6 +188,7 @@ fn fill_apartment(name: Str, agent: TestClient, landlord: TestClient, landlord_i
   _ = agent.send(Server.viewings.log(id, report("{name}'s mistake", 1900, [])))
   agent.send(Server.viewings.delete(id, Seen.of(agent.send(Server.viewings.one(id, 2)))))
 
+  set_price(landlord, id, "{name}'s buzzer", Price { once: 80, monthly: 5 })
   make_offer(landlord, id, 1950, [])
   landlord.send(Server.offers.withdraw(id, Seen.of(1)))
   make_offer(landlord, id, 1900, visitor.needs.objections)

@@ -61,6 +61,7 @@ export mutation reassign(agent: Staff, edit db: State, edit tx: Tx, id: Text, la
     db.offers.put(id, Offer { revision: offer.revision + 1, is_withdrawn_by_agency: false })
   }
 
+  if landlord_id != apartment.landlord_id { db.prices.erase(id) }
   apartment.landlord_id = landlord_id
   db.apartments.put(id, apartment)
 }
@@ -79,6 +80,7 @@ export mutation delete(agent: Staff, edit db: State, edit tx: Tx, id: Text, seen
     db.forget_visitor(id, number)
   }
 
+  db.prices.erase(id)
   db.offers.remove(id)
   db.apartments.remove(id)
 }

@@ -15,12 +15,19 @@ import server/saved_state
 import ./access
 import ./counts
 import ./people
+import ./price_book { PriceBook }
+import ./prices
 import ./privacy
 import ./routes
 import ./state { database }
 
 // Only access.viewing can look inside a visitor's contact details, and it refuses a landlord.
 claim never uses private_rows.read_as except [access.viewing]
+
+// Nothing else can read a price or a mark, or tell whether there is one.
+claim never uses PriceBook.get except [prices.list, prices.set, state.State.rules]
+claim never uses PriceBook.has_none except [state.State.rules]
+claim never uses PriceBook.all_changes except [state.State.rules]
 
 fn main() {
   system.private_file_modes()  // so that this machine's other users can't read what it saves

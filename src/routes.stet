@@ -9,6 +9,7 @@ import ./offers
 import ./outcomes
 import ./overviews
 import ./people
+import ./prices
 import ./reset
 import ./state { database }
 import ./viewings
@@ -29,6 +30,7 @@ pub fn add(edit router: backend.Router) {
   outcomes.add_routes(edit router)
   overviews.add_routes(edit router)
   people.add_routes(edit router)
+  prices.add_routes(edit router)
   reset.add_routes(edit router)
   viewings.add_routes(edit router)
   backend.add_sign_out(edit router, database)

@@ -4,8 +4,17 @@ part of state
 
 fn records_are_untouched(before: State, after: State) -> Bool {
   // A new table won't compile until it's listed here.
-  State { apartments, viewings, contacts, leases, refusals, missed_calls, names: _, offers: _ } =
-    after
+  State {
+    apartments,
+    viewings,
+    contacts,
+    leases,
+    refusals,
+    missed_calls,
+    names: _,
+    offers: _,
+    prices: _,
+  } = after
 
   apartments.all_changes(before.apartments, (_, _, _) => false)
     and viewings.all_changes(before.viewings, (_, _, _) => false)
@@ -104,6 +113,23 @@ fn offers_are_within_asking(before: State, after: State) -> Bool {
 fn State.is_within_asking(self, id: Str) -> Bool {
   terms = @offer(id).terms else return true
   @apartments.get(id) is some(apartment) and terms.rent <= apartment.listing.asking_rent
+}
+
+// ## Prices
+
+// `no_price_is_left_behind` covers an apartment that has left its landlord.
+fn changed_prices_belong_to(user_id: Str, before: State, after: State) -> Bool {
+  after.prices.all_changes(before.prices, id => {
+    landlord_id = before.apartments.get(id)?.landlord_id else return false
+    after.apartments.get(id)?.landlord_id != landlord_id
+      or (landlord_id == user_id and not before.leases.has(id))
+  })
+}
+
+fn no_price_is_left_behind(before: State, after: State) -> Bool {
+  after.apartments.all_changes(before.apartments, (id, was, now) => {
+    was is none or was?.landlord_id == now?.landlord_id or after.prices.has_none(id)
+  })
 }
 
 // ## Callbacks

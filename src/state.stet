@@ -8,6 +8,7 @@ import server/saved_state
 import server/store
 import ../share/matching
 import ../share/objections { Objection, is_fixable, on_checklist }
+import ./price_book { PriceBook }
 import ./roles { Role, is_agent }
 import ./rows {
   Apartment, ApartmentIndexes, Closing, Contact, MissedCall, Name, Offer, Viewing, VisitorKey,
@@ -22,6 +23,7 @@ pub type State {
   pub leases: store.Table<Text, Closing> = store.Table(),  // by apartment id
   pub refusals: store.Table<VisitorKey, Closing> = store.Table(),
   pub missed_calls: store.Table<VisitorKey, MissedCall> = store.Table(),
+  pub prices: PriceBook = PriceBook(),
 }
 
 pub State is store.Tables
@@ -214,6 +216,18 @@ pub State is saved_state.Stored {
     kept_numbers =
       tx.keeps_rule("a visitor's number is never given again", numbers_are_fresh(before, after))
     proved require kept_numbers
+
+    kept_own_prices = tx.keeps_rule(
+      "only the landlord changes a price or a mark, and not under a lease",
+      changed_prices_belong_to(tx.user_id, before, after),
+    )
+    proved require kept_own_prices
+
+    kept_erased = tx.keeps_rule(
+      "prices and marks go when their apartment moves or is deleted",
+      no_price_is_left_behind(before, after),
+    )
+    proved require kept_erased
   }
 
   // These are about all the rows, so a new release also tests them on those that it starts with.

@@ -2,6 +2,7 @@
 // rule were weakened or removed.
 import time
 import ../share/matching { Needs, Terms }
+import ../share/pricing { Price }
 import ./access
 import ./rows { Listing }
 
@@ -298,4 +299,37 @@ test "a visitor's name is kept just as long as their viewing" {
   expect broken_by("ana", listed(), db => db.viewings.remove(("elm", 1))).contains("name is kept")
   expect broken_by("ana", listed(), db => db.contacts.remove(("elm", 1))).contains("name is kept")
   expect broken_by("admin", listed(), db => db.apartments.remove("elm")).contains("name is kept")
+}
+
+test "only the landlord changes a price or a mark, and not under a lease" {
+  price = each(Price { once: 0 }, Price { wont_do: true }, Price {})
+  var vacant = listed(), leased = settled()
+  vacant.prices.set("elm", "Damp", Price { once: 80 })
+  leased.prices.set("elm", "Damp", Price { once: 80 })
+  expect broken_by("lou", vacant, db => db.prices.set("elm", "Damp", price)) == ""
+  expect broken_by("lou", leased, db => db.prices.set("elm", "Damp", price)).contains("a price")
+  for user_id in ["admin", "ana", "max"] {
+    expect broken_by(user_id, vacant, db => db.prices.set("elm", "Damp", price)).contains("a price")
+  }
+
+  expect broken_by("lou", vacant, db => db.prices.set("oak", "Damp", Price { once: 80 }))
+    .contains("a price")
+}
+
+test "prices and marks go when their apartment moves or is deleted" {
+  (is_moved, is_erased) = (each(true, false), each(true, false))
+  var priced = State {}
+  priced.apartments.insert("elm", apartment_of("lou"))
+  priced.prices.set("elm", "Damp", Price { once: 80 })
+  broken = broken_by("admin", priced, db => {
+    if is_moved {
+      db.apartments.put("elm", apartment_of("max"))
+    } else {
+      db.apartments.remove("elm")
+    }
+
+    if is_erased { db.prices.erase("elm") }
+  })
+
+  expect if is_erased { broken == "" } else { broken.contains("prices and marks go") }
 }

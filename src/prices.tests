@@ -1,0 +1,190 @@
+import calls { ExportCall, Seen }
+import tasks
+import server/scenarios { TestClient, kill, start }
+import ./account { signed_in }
+import ./apartments { Agency, deletion, elm_street }
+import ./main { play }
+import ./offers { make_offer, revision }
+import ./outcomes { closing }
+import ./people { invited }
+import ./viewings { after_viewings, report }
+
+pub const wont_do = Price { wont_do: true }
+
+// Sets a price from a screen that's up to date.
+pub fn pricing(landlord: TestClient, id: Str, fix: Objection, price: Price) -> ExportCall<Price> {
+  saved = landlord.send(Server.prices.list(id)).for_fix(fix)
+  Server.prices.set(id, fix, Edit.of(saved, price))
+}
+
+pub fn set_price(landlord: TestClient, id: Str, fix: Objection, price: Price) {
+  _ = landlord.send(pricing(landlord, id, fix, price))
+}
+
+const lous_prices: List<(Objection, Price)> = [
+  ("Dated kitchen", Price { once: 9000 }),
+  ("No pets", Price { monthly: 25 }),
+  ("Old carpet", Price { once: 2400 }),
+]
+
+// Kit and Jo are visitors 6 and 7. Lou has priced every fix but the buzzer.
+pub fn after_pricing() -> Agency {
+  office = after_viewings()
+  for visitor in [report("Kit", 2000, ["Dated kitchen"]), report("Jo", 2050, ["Dated kitchen"])] {
+    _ = office.ana.send(Server.viewings.log(office.id, visitor))
+  }
+
+  for (fix, price) in lous_prices { set_price(office.lou, office.id, fix, price) }
+  office
+}
+
+pub fn delete_viewing(agent: TestClient, id: Str, number: Int) {
+  agent.send(Server.viewings.delete(id, Seen.of(agent.send(Server.viewings.one(id, number)))))
+}
+
+fn saved(landlord: TestClient, id: Str) -> List<(Objection, Price)> {
+  landlord.send(Server.prices.list(id)).by_fix
+}
+
+test "prices outlast a restart, and belong to one apartment" with scenarios {
+  play(() => {
+    Agency { ana, lou, lou_id, id } = after_pricing()
+    other_id = ana.send(Server.apartments.add(elm_street, lou_id))
+    kill()
+    start([])
+    expect saved(lou, id) == lous_prices and saved(lou, other_id).is_empty()
+  })
+}
+
+test "a free fix is priced, and one with both boxes cleared isn't" with scenarios {
+  play(() => {
+    Agency { lou, id, .. } = after_viewings()
+    set_price(lou, id, "No pets", Price { once: 0 })
+    expect saved(lou, id) == [("No pets", Price { once: 0 })]
+    set_price(lou, id, "No pets", Price {})
+    expect saved(lou, id).is_empty()
+  })
+}
+
+test "a direct call can't set a cost that's out of range, or not whole" with scenarios {
+  play(() => {
+    Agency { lou, id, .. } = after_viewings()
+    for price in [Price { once: 777777 }, Price { monthly: 777777 }] {
+      for cost in ["-1", "12.50", "1000001", "1000000"] {
+        var call = pricing(lou, id, "No pets", price)
+        call.body = call.body.replace("777777", cost)
+        expect lou.post_call(call).status() == if cost == "1000000" { 200 } else { 400 }
+      }
+    }
+  })
+}
+
+test "only a fix that an offer could have can be priced" with scenarios {
+  play(() => {
+    Agency { lou, id, .. } = after_viewings()
+    expect set_price(lou, id, "Too small", Price { once: 1 }) fails e
+      and e.message == "“Too small” isn't something that an offer can fix."
+    expect set_price(lou, id, "Mice", wont_do) fails e
+      and e.message == "No viewing has the objection “Mice” now."
+  })
+}
+
+test "an old tab can't overwrite a newer price or mark" with scenarios {
+  newer = each(Price { once: 80 }, wont_do)
+  play(() => {
+    Agency { lou, id, .. } = after_viewings()
+    stale = pricing(lou, id, "Broken buzzer", Price { once: 90 })
+    set_price(lou, id, "Broken buzzer", newer)
+    expect lou.send(stale) fails e and e.message == changed_elsewhere
+    expect saved(lou, id) == [("Broken buzzer", newer)]
+  })
+}
+
+test "of two tabs that price a fix at once, one is refused" with scenarios {
+  play(() => {
+    Agency { lou, id, .. } = after_viewings()
+    attempts = [80, 90].map(once => pricing(lou, id, "Broken buzzer", Price { once }))
+    is_saved = tasks.map_index(2, i => lou.post_call(attempts[i]).status() == 200)
+    expect is_saved[0] != is_saved[1]
+    expect saved(lou, id) == [("Broken buzzer", Price { once: if is_saved[0] { 80 } else { 90 } })]
+  })
+}
+
+test "a price or a mark applies when its objection is raised again, in other capitals"
+    with scenarios {
+  price = each(Price { once: 80 }, wont_do)
+  play(() => {
+    Agency { ana, lou, id, .. } = after_viewings()
+    set_price(lou, id, "Broken buzzer", price)
+    delete_viewing(ana, id, 5)
+    _ = ana.send(Server.viewings.log(id, report("Raj", 2000, ["broken buzzer"])))
+    expect saved(lou, id) == [("broken buzzer", price)]
+  })
+}
+
+test "a change of price stops no callback, and a lease stops a change of price" with scenarios {
+  play(() => {
+    Agency { ana, lou, id, .. } = after_pricing()
+    make_offer(lou, id, 1850, ["No pets"])
+    set_price(lou, id, "No pets", Price { monthly: 30 })
+    ana.send(closing(id, 3, :declined, revision: 1))
+    ana.send(closing(id, 1, :signed, revision: 1))
+
+    // The lease is named, whatever else is wrong.
+    for fix in ["No pets", "Old carpet", "Broken buzzer", "Too small", "Mice"] {
+      for price in [Price { once: 1 }, wont_do] {
+        expect lou.send(Server.prices.set(id, fix, Edit.of(Price {}, price))) fails e
+          and e.message == "This apartment has already been leased."
+      }
+    }
+  })
+}
+
+test "a change of price stops no withdrawal or deletion" with scenarios {
+  play(() => {
+    (Agency { lou, id, .. }, admin) = (after_pricing(), signed_in("admin"))
+    make_offer(lou, id, 1850, ["No pets"])
+    withdrawing = Server.offers.withdraw(id, Seen.of(revision(admin, id)))
+    set_price(lou, id, "No pets", Price { monthly: 30 })
+    admin.send(withdrawing)
+
+    deleting = deletion(admin, id)
+    set_price(lou, id, "No pets", wont_do)
+    admin.send(deleting)
+  })
+}
+
+test "nobody but the landlord reads or sets their prices" with scenarios {
+  play(() => {
+    (Agency { ana, lou, id, .. }, (max, _)) = (after_pricing(), invited("max"))
+    setting = pricing(lou, id, "No pets", Price { monthly: 30 })
+    for agent in [copy ana, signed_in("admin")] {
+      expect agent.send(Server.prices.list(id)) fails e and e.kind is :forbidden
+      expect agent.send(setting) fails e and e.kind is :forbidden
+    }
+
+    expect max.send(Server.prices.list(id)) fails e and e.kind is :not_found
+    expect max.send(setting) fails e and e.kind is :not_found
+    expect saved(lou, id) == lous_prices
+  })
+}
+
+test "prices and marks are erased for good when the apartment moves" with scenarios {
+  play(() => {
+    Agency { ana, lou, lou_id, id } = after_pricing()
+    ((max, max_id), admin) = (invited("max"), signed_in("admin"))
+    other_id = ana.send(Server.apartments.add(elm_street, lou_id))
+    set_price(lou, other_id, "No pets", wont_do)
+    admin.send(Server.apartments.reassign(id, lou_id))  // Choosing the same landlord isn't a move.
+    expect saved(lou, id) == lous_prices
+
+    // This mark's objection is out of the log during the move.
+    set_price(lou, id, "Broken buzzer", wont_do)
+    delete_viewing(ana, id, 5)
+    admin.send(Server.apartments.reassign(id, max_id))
+    _ = ana.send(Server.viewings.log(id, report("Raj", 2000, ["Broken buzzer"])))
+    expect saved(max, id).is_empty()
+    admin.send(Server.apartments.reassign(id, lou_id))
+    expect saved(lou, id).is_empty() and saved(lou, other_id) == [("No pets", wont_do)]
+  })
+}
