@@ -103,7 +103,7 @@ test "nobody else can tell what a landlord has priced or marked" with scenarios 
     for other in others {
       _ = other.post_call(repricing)
       _ = other.post_call(Server.outcomes.no_answer(id, 1))
-      _ = other.post_call(Server.offers.save(id, Seen.of(0), Terms {
+      _ = other.post_call(Server.offers.save(id, Seen.of(1), Terms {
         rent: 1700,
         fixes: ["Broken buzzer"],
       }))

@@ -14,6 +14,7 @@ import server/private_rows
 import server/saved_state
 import ./access
 import ./counts
+import ./offers
 import ./people
 import ./price_book { PriceBook }
 import ./prices
@@ -25,9 +26,10 @@ import ./state { database }
 claim never uses private_rows.read_as except [access.viewing]
 
 // Nothing else can read a price or a mark, or tell whether there is one.
-claim never uses PriceBook.get except [prices.list, prices.set, state.State.rules]
+claim never uses PriceBook.get except [prices.list, prices.set, offers.save, state.State.invariants]
 claim never uses PriceBook.has_none except [state.State.rules]
 claim never uses PriceBook.all_changes except [state.State.rules]
+claim never uses PriceBook.all_new_marks except [state.State.invariants]
 
 fn main() {
   system.private_file_modes()  // so that this machine's other users can't read what it saves

@@ -5,6 +5,7 @@ import sim
 import server/scenarios { TestClient, kill, start }
 import ../share/matching { Terms }
 import ../share/objections { Objection }
+import ../share/pricing { Price }
 import ./account { signed_in }
 import ./apartments { elm_street }
 import ./callbacks { Outcome }
@@ -13,6 +14,7 @@ import ./offers
 import ./outcomes { closing }
 import ./overviews
 import ./people { invited }
+import ./prices
 import ./viewings { Report, report }
 
 // ## The model
@@ -42,6 +44,7 @@ data Flat {
   offer: Stance? = none,
   revision: Int = 0,
   has_notice: Bool = false,
+  prices: Map<Objection, Price> = Map(),
 }
 
 fn Guest.has_signed(self) -> Bool { @answer?.outcome is some(:signed) }
@@ -60,6 +63,8 @@ fn Flat.may_fix(self, issue: Objection) -> Bool {
     or (@offer is some(offer) and offer.issues.has(issue))
     or @guests.any(guest => guest.wants.issues.has(issue))
 }
+
+fn Flat.price(self, issue: Objection) -> Price { @prices.get(issue) else Price {} }
 
 // ## Steps
 
@@ -103,7 +108,8 @@ fn Flat.set_offer(edit self, offer: Stance?) {
   }
 
   is_made_up = offer is some(stance) and stance.issues.any(issue => not @may_fix(issue))
-  is_allowed = @is_vacant() and seen == @revision and not is_made_up
+  is_marked = offer is some(stance) and stance.issues.any(issue => @price(issue).wont_do)
+  is_allowed = @is_vacant() and seen == @revision and not is_made_up and not is_marked
   if attempt(@landlord.client, call, is_allowed) and offer != @offer { @revise(offer) }
 }
 
@@ -112,6 +118,23 @@ fn Flat.revise(edit self, offer: Stance?) {
   @revision += 1
   @has_notice = false
   for edit guest in @guests { guest.was_missed = false }
+}
+
+fn any_price() -> Price {
+  sim.one_of([Price {}, Price { once: 0 }, Price { monthly: 25 }, Price { once: 0, wont_do: true }])
+}
+
+fn Flat.set_price(edit self) {
+  issue: Objection = sim.one_of(["Damp", "No pets"])
+  (seen, price) = (sim.one_of([@price(issue), @price(issue), any_price()]), any_price())
+  is_offered = @offer is some(offer) and offer.issues.has(issue)
+  is_allowed = @is_vacant()
+    and @may_fix(issue)
+    and seen == @price(issue)
+    and not (price.wont_do and is_offered)
+  if attempt(@landlord.client, Server.prices.set(@id, issue, Edit.of(seen, price)), is_allowed) {
+    @prices[issue] = price
+  }
 }
 
 fn Flat.withdraw_for_agency(edit self, staff: TestClient, is_admin: Bool) {
@@ -128,6 +151,7 @@ fn Flat.reassign(edit self, staff: TestClient, is_admin: Bool) {
   call = Server.apartments.reassign(@id, chosen.id)
   if attempt(staff, call, is_admin and @offer is none) and chosen.id != @landlord.id {
     @outsider = replace(edit @landlord, chosen)
+    @prices.clear()
     if @has_notice { @revise(none) }
   }
 }
@@ -178,7 +202,7 @@ fn Flat.take_any_step(edit self, agent: TestClient, admin: TestClient) {
   at = Sim.below(@guests.size)
   is_admin = sim.one_of([true, true, true, false])
   staff = if is_admin { admin } else { agent }
-  match Sim.below(16) {
+  match Sim.below(19) {
     0..=1 => @log(agent)
     2 => @set_offer(any_stance())
     3..=4 => @set_offer(copy @guests[at].wants)
@@ -189,6 +213,7 @@ fn Flat.take_any_step(edit self, agent: TestClient, admin: TestClient) {
     12 => @correct(agent, at)
     13 => @withdraw_for_agency(staff, is_admin)
     14 => @reassign(staff, is_admin)
+    15..=17 => @set_price()
     else => @delete(agent, at)
   }
 }
@@ -218,6 +243,11 @@ fn Flat.check_landlords_view(self) {
   expect shown[0].lease?.visitor == @guests.first_where(it => it.has_signed())?.number
   expect shown[0].visitors.map(it => (it.number, it.needs, it.said_no))
     == @guests.map(it => (it.number, it.report().needs, it.answer?.outcome is some(:declined)))
+
+  priced = @landlord.client.send(Server.prices.list(@id))
+  for issue in ["Damp", "No pets"] {
+    if @may_fix(issue) { expect priced.for_fix(issue) == @price(issue) }
+  }
 }
 
 fn new_landlord(name: Str) -> Account {

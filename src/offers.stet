@@ -25,7 +25,8 @@ export mutation save(
     == (is_theirs(old db, tx.user_id, id)
       and may_revise(old db, id, seen_revision.value)
       and terms.rent <= ((old db).apartments.row(id)?.listing.asking_rent else 0)
-      and every fix in terms.fixes { is_fixable(fix) and (old db).knows(id, fix) })
+      and every fix in terms.fixes { is_fixable(fix) and (old db).knows(id, fix) }
+      and every fix in terms.fixes { not (old db).prices.get(id, fix).wont_do })
   claim if succeeds { db.offers.row(id)?.terms == matching.tidied(terms) }
   claim differs_only_in_offer(db, old db, id)
   claim if (old db).offers.row(id)?.terms == matching.tidied(terms) { identical(db, old db) }
@@ -44,6 +45,12 @@ export mutation save(
   known = db.known_objections(id)
   if terms.fixes.first_where(fix => not known.has(fix)) is some(fix) {
     fail calls.invalid("No viewing has the objection “{fix}” now. Untick it, and save again.")
+  }
+
+  if terms.fixes.first_where(fix => db.prices.get(id, fix).wont_do) is some(fix) {
+    fail calls.invalid(
+      "You've marked “{fix}” as something you won't do. Untick it, and save again."
+    )
   }
 
   revise(edit db, id, matching.tidied(terms), tx.now)

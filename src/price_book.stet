@@ -25,11 +25,16 @@ pub fn PriceBook.set(edit self, id: Str, fix: Str, price: Price) {
 // This tells its caller nothing, so agents' mutations can use it.
 pub fn PriceBook.erase(edit self, id: Str) { _ = @rows.remove_range(:under(id)) }
 
-// ## For `State.rules`
+// ## For `State.rules` and `State.invariants`
 
 pub fn PriceBook.has_none(self, id: Str) -> Bool { @rows.count_under(id) == 0 }
 
 // Tests the id of each apartment whose prices or marks have changed.
 pub fn PriceBook.all_changes(self, before: PriceBook, rule: fn(Text) -> Bool) -> Bool {
   @rows.all_changes(before.rows, (key, _, _) => rule(key.0))
+}
+
+// Tests each new mark's apartment id and plain spelling.
+pub fn PriceBook.all_new_marks(self, before: PriceBook, rule: fn(Text, Text) -> Bool) -> Bool {
+  @rows.all_changes(before.rows, (key, _, now) => now?.wont_do != true or rule(key.0, key.1))
 }

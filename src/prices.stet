@@ -5,6 +5,7 @@ import server/backend { Tx, User }
 import ../share/objections { Objection, is_fixable }
 import ../share/pricing { Price, Prices }
 import ./access
+import ./spelling { plain }
 import ./state { State }
 
 const changed_elsewhere = "That price was changed in another window. Check it, and try again."
@@ -38,6 +39,12 @@ export mutation set(
   }
 
   price = change.over(db.prices.get(id, fix), changed_elsewhere)
+  if price.wont_do and db.is_offering(id, plain(fix)) {
+    fail calls.invalid(
+      "This fix is in the offer that's out. Save an offer without it, or withdraw yours, first."
+    )
+  }
+
   db.prices.set(id, fix, price)
   price
 }

@@ -1,6 +1,7 @@
 import calls { ExportCall, Seen }
 import tasks
 import server/scenarios { TestClient, kill, start }
+import ../share/matching { Terms }
 import ./account { signed_in }
 import ./apartments { Agency, deletion, elm_street }
 import ./main { play }
@@ -119,6 +120,42 @@ test "a price or a mark applies when its objection is raised again, in other cap
     delete_viewing(ana, id, 5)
     _ = ana.send(Server.viewings.log(id, report("Raj", 2000, ["broken buzzer"])))
     expect saved(lou, id) == [("broken buzzer", price)]
+    offering = Server.offers.save(id, Seen.of(0), Terms { rent: 2000, fixes: ["broken buzzer"] })
+    expect lou.post_call(offering).status() == if price.wont_do { 400 } else { 200 }
+  })
+}
+
+test "a fix can't be marked while it's on offer, or offered while it's marked" with scenarios {
+  way_out = each("withdraws", "admin withdraws", "saves another")
+  play(() => {
+    Agency { lou, id, .. } = after_pricing()
+    make_offer(lou, id, 1850, ["No pets"])
+    expect set_price(lou, id, "No pets", wont_do) fails e and e.message.contains("offer that's out")
+    match way_out {
+      "withdraws" => lou.send(Server.offers.withdraw(id, Seen.of(1)))
+      "admin withdraws" => signed_in("admin").send(Server.offers.withdraw(id, Seen.of(1)))
+      else => make_offer(lou, id, 1850, ["Old carpet"])
+    }
+
+    set_price(lou, id, "No pets", wont_do)
+    expect make_offer(lou, id, 1850, ["Old carpet", "No pets"]) fails e
+      and e.message.contains("“No pets” as something you won't do")
+    set_price(lou, id, "No pets", Price {})
+    make_offer(lou, id, 1850, ["No pets"])
+  })
+}
+
+test "of a mark and an offer of that fix that are sent at once, one is refused" with scenarios {
+  play(() => {
+    Agency { lou, id, .. } = after_viewings()
+    marking = pricing(lou, id, "No pets", wont_do)
+    offering = Server.offers.save(id, Seen.of(0), Terms { rent: 1850, fixes: ["No pets"] })
+    statuses = tasks.map_index(2, i => {
+      if i == 0 { lou.post_call(marking).status() } else { lou.post_call(offering).status() }
+    })
+
+    expect statuses.sorted() == [200, 400]
+    expect saved(lou, id).size + revision(lou, id) == 1
   })
 }
 

@@ -132,6 +132,17 @@ fn no_price_is_left_behind(before: State, after: State) -> Bool {
   })
 }
 
+// This can be broken by a new offer, or by a new mark.
+fn offered_fixes_are_unmarked(before: State, after: State) -> Bool {
+  none_offered = after.offers.all_changes(before.offers, (id, _, _) => {
+    terms = after.offer(id).terms else return true
+    terms.fixes.all(fix => not after.prices.get(id, fix).wont_do)
+  })
+
+  none_offered
+    and after.prices.all_new_marks(before.prices, (id, fix) => not after.is_offering(id, fix))
+}
+
 // ## Callbacks
 
 fn closings_answer_the_offer(before: State, after: State) -> Bool {

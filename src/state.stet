@@ -13,6 +13,7 @@ import ./roles { Role, is_agent }
 import ./rows {
   Apartment, ApartmentIndexes, Closing, Contact, MissedCall, Name, Offer, Viewing, VisitorKey,
 }
+import ./spelling { plain }
 
 pub type State {
   pub names: store.Table<Text, Name> = store.Table(),  // by user id
@@ -29,6 +30,11 @@ pub type State {
 pub State is store.Tables
 
 pub fn State.offer(self, id: Str) -> Offer { @offers.get(id) else Offer {} }
+
+// Whether the offer that's out has a fix with this plain spelling.
+pub fn State.is_offering(self, id: Str, plain_fix: Str) -> Bool {
+  @offer(id).terms is some(terms) and terms.fixes.any(fix => plain(fix) == plain_fix)
+}
 
 pub fn State.visitor_numbers(self, id: Str) -> List<Int> {
   claim every number: Int {
@@ -247,5 +253,11 @@ pub State is saved_state.Stored {
       visitors_are_whole(before, after),
     )
     proved require kept_whole
+
+    kept_willing = checks.keeps_rule(
+      "no offer that's out has a fix that its landlord won't do",
+      offered_fixes_are_unmarked(before, after),
+    )
+    proved require kept_willing
   }
 }

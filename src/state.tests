@@ -333,3 +333,14 @@ test "prices and marks go when their apartment moves or is deleted" {
 
   expect if is_erased { broken == "" } else { broken.contains("prices and marks go") }
 }
+
+test "no offer that's out has a fix that its landlord won't do" {
+  rule = "no offer that's out has a fix that its landlord won't do"
+  (fix, mark) = (each("No pets", "no PETS", "Damp"), Price { wont_do: true })
+  expected = if fix == "Damp" { "" } else { rule }
+  expect broken_by("lou", offered(), db => db.prices.set("elm", fix, mark)) == expected
+
+  var marked = listed()
+  marked.prices.set("elm", fix, mark)
+  expect broken_by("lou", marked, db => db.offers.put("elm", pets_for(1900, 1))) == expected
+}
