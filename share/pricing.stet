@@ -17,3 +17,5 @@ pub data Prices { by_fix: List<(Objection, Price)> = [] }
 pub fn Prices.for_fix(self, fix: Str) -> Price {
   @by_fix.first_where(entry => entry.0 == fix)?.1 else Price {}
 }
+
+pub fn Prices.rules_out(self, fix: Str) -> Bool { @for_fix(fix).wont_do }

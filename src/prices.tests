@@ -1,6 +1,7 @@
 import calls { ExportCall, Seen }
 import tasks
-import server/scenarios { TestClient, kill, start }
+import test_tabs { BrowserTab, css }
+import server/scenarios { TestClient, becomes_true, kill, start, wait }
 import ../share/matching { Terms }
 import ./account { signed_in }
 import ./apartments { Agency, deletion, elm_street }
@@ -223,5 +224,133 @@ test "prices and marks are erased for good when the apartment moves" with scenar
     expect saved(max, id).is_empty()
     admin.send(Server.apartments.reassign(id, lou_id))
     expect saved(lou, id).is_empty() and saved(lou, other_id) == [("No pets", wont_do)]
+  })
+}
+
+// ## Through the page
+
+fn open_price(tab: BrowserTab, fix_name: Str) { tab.click(css(".price[aria-label$='{fix_name}']")) }
+
+pub fn enter_price(tab: BrowserTab, fix_name: Str, once: Str = "", monthly: Str = "") {
+  open_price(tab, fix_name)
+  tab.type("One-off cost", once)
+  tab.type("Monthly cost", monthly)
+  tab.click("Save")
+}
+
+pub fn toggle_mark(tab: BrowserTab, fix_name: Str) {
+  open_price(tab, fix_name)
+  tab.click(css("dialog [type=checkbox]"))
+  tab.click("Save")
+}
+
+// Someone else's `change` reaches the server before the click does.
+fn click_after(
+  tab: BrowserTab,
+  label: Str,
+  has_page_heard: Bool,
+  change: fn() fails calls.CallError,
+) {
+  if has_page_heard {
+    change()
+    wait(15s)
+    if tab.is_enabled(label) { tab.click(label) }
+  } else {
+    tab.set_network(:late_request(1s))
+    tab.click(label)
+    change()
+    wait(15s)
+  }
+}
+
+test "a landlord prices a fix, and clears its price" with scenarios, test_tabs {
+  play(() => {
+    Agency { lou, id, .. } = after_pricing()
+    tab = lou.open_tab("/apartments/{id}")
+    expect tab.texts(css(".price")) == ["$25 a month", "$9,000 once", "$2,400 once", "Set a price"]
+    enter_price(tab, "Allow pets", once: "1,000,000", monthly: "30")
+    enter_price(tab, "Replace the carpet")
+    enter_price(tab, "Fix “Broken buzzer”", once: "0")
+    expect tab.texts(css(".price"))
+      == ["$1,000,000 once, and $30 a month", "$9,000 once", "Set a price", "$0 once"]
+    expect saved(lou, id).map(it => it.0) == ["Broken buzzer", "Dated kitchen", "No pets"]
+  })
+}
+
+test "a cost that's out of range, or not whole, is refused at its box" with scenarios, test_tabs {
+  play(() => {
+    Agency { lou, id, .. } = after_pricing()
+    tab = lou.open_tab("/apartments/{id}")
+    for box in ["One-off cost", "Monthly cost"] {
+      for cost in ["-1", "12.50", "1,000,001", "1000001"] {
+        open_price(tab, "Allow pets")
+        tab.type(box, cost)
+        tab.click("Save")
+        range = if cost == "12.50" { "" } else { " of dollars, from 0 to 1,000,000" }
+        expect tab.texts(css(".field-error")) == ["Enter a whole number{range}."]
+        tab.click("Cancel")
+      }
+    }
+
+    expect saved(lou, id) == lous_prices
+  })
+}
+
+test "a landlord is stopped if a price changes while they're typing" with scenarios, test_tabs {
+  has_page_heard = each(true, false)
+  play(() => {
+    Agency { lou, id, .. } = after_viewings()
+    tab = lou.open_tab("/apartments/{id}")
+    open_price(tab, "Fix “Broken buzzer”")
+    tab.type("One-off cost", "90")
+    click_after(tab, "Save", has_page_heard, () => {
+      set_price(lou, id, "Broken buzzer", Price { once: 80 })
+    })
+
+    expect tab.has_text(css("dialog"), "changed") and tab.has_text(css("dialog"), "80")
+    expect saved(lou, id) == [("Broken buzzer", Price { once: 80 })]
+  })
+}
+
+test "a marked fix can't be ticked until the mark is undone" with scenarios, test_tabs {
+  play(() => {
+    Agency { lou, id, .. } = after_pricing()
+    make_offer(lou, id, 1850, ["No pets"])
+    tab = lou.open_tab("/apartments/{id}")
+    toggle_mark(tab, "Allow pets")
+    expect tab.has_text(css("dialog"), "This fix is in the offer that's out.")
+    for label in ["Cancel", "Withdraw", "Withdraw it", "Allow pets"] { tab.click(label) }
+
+    toggle_mark(tab, "Allow pets")
+    expect tab.is_disabled("Allow pets") and not tab.is_checked("Allow pets")
+    expect tab.texts(css(".price"))[0] == "Won't do" and tab.texts(css(".fix .badge")) == ["Wins 2"]
+
+    toggle_mark(tab, "Allow pets")
+    expect tab.is_enabled("Allow pets") and tab.texts(css(".price"))[0] == "$25 a month"
+  })
+}
+
+test "a tab can't save a fix that was marked after it was ticked" with scenarios, test_tabs {
+  has_page_heard = each(true, false)
+  play(() => {
+    Agency { lou, id, .. } = after_pricing()
+    tab = lou.open_tab("/apartments/{id}")
+    tab.type("Rent", "1850")
+    tab.click("Allow pets")
+    click_after(
+      tab,
+      "Save this offer",
+      has_page_heard,
+      () => set_price(lou, id, "No pets", wont_do),
+    )
+    if not has_page_heard {
+      expect tab.has_text(css("body"), "You've marked “No pets” as something you won't do.")
+    }
+
+    expect tab.is_visible("You won't do this. Untick it to save an offer.")
+    expect tab.is_disabled("Save this offer") and revision(lou, id) == 0
+    expect tab.texts(css(".count strong")) == ["1"]
+    tab.click("Allow pets")
+    expect tab.is_disabled("Allow pets") and tab.is_enabled("Save this offer")
   })
 }

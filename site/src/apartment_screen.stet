@@ -11,7 +11,7 @@ import ./layout { Shell }
 import ./viewing_log { ViewingLog }
 import ./visitor_chart { VisitorChart }
 import ./wording { terms_text }
-import ./workbench { Workbench }
+import ./workbench { LandlordWorkbench, Workbench }
 
 table Tab   | title: Str {
   viewings  | "Viewings"
@@ -69,8 +69,10 @@ view ApartmentScreen(id: Text, edit tab: Tab = :viewings) at "/apartments/{id}" 
 view OfferPart(apartment: Overview) {
   if apartment.lease is some(lease) {
     <VisitorChart apartment={apartment} terms={lease.terms}/>
+  } else if apartment.is_own {
+    <LandlordWorkbench apartment={apartment}/>
   } else {
-    <Workbench apartment={apartment} key={apartment.offer.revision}/>
+    <Workbench apartment={apartment} prices={none} key={apartment.offer.revision}/>
   }
 }
 

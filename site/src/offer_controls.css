@@ -5,16 +5,20 @@ input[type=range] { width: 100% }
 fieldset { display: grid; gap: .125rem; margin: 0; padding: 0; border: 0 }
 legend { margin-bottom: .25rem; padding: 0; font-size: inherit; font-weight: 500 }
 
-.fix {
+.fix { display: grid; margin-inline: -.5rem; border-radius: var(--radius) }
+
+.fix label {
   display: flex;
   align-items: center;
   gap: .625rem;
   width: auto;
-  margin-inline: -.5rem;
   padding: .3rem .5rem;
-  border-radius: var(--radius);
   cursor: pointer;
 }
+
+/* These line up with the fix's name. */
+.price, .fix > small { justify-self: start; margin: -.25rem .5rem .3rem 2.125rem }
+.price { font-size: .875em; white-space: normal; text-align: start }
 
 .fix:hover { background: var(--muted) }
 .fix:has(:checked) { background: var(--tint) }

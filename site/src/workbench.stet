@@ -5,23 +5,43 @@ import widgets/relative_time { RelativeTime }
 import widgets/toasts
 import ../../share/matching { Terms, tidied }
 import ../../share/money { Rent }
+import ../../share/pricing { Prices }
 import ../../share/visitors
 import ../../src/offers
 import ../../src/overviews { Overview }
+import ../../src/prices
 import ./offer_controls { FixPicker, RentPicker }
 import ./trial
 import ./trial_result { Suggestions, Verdict }
 import ./visitor_chart { VisitorChart }
 import ./wording { terms_text, visitor_count }
 
+// Only a landlord's page asks for the prices, since anyone else would be refused.
+pub view LandlordWorkbench(apartment: Overview) {
+  live latest = Server.prices.list(apartment.id)
+  live loaded = calls.keep_previous(@latest)
+
+  if @loaded.value is some(saved) {
+    <Workbench apartment={apartment} prices={saved} key={apartment.offer.revision}/>
+  } else if @latest.failure is some(failure) {
+    <p class="alert danger">{failure.message}</p>
+  } else {
+    <p class="empty" aria-busy="true">"Loading your prices…"</p>
+  }
+}
+
 // Give this the offer's revision as its key, so that it starts again from each offer that's saved.
-pub view Workbench(apartment: Overview) {
+// `prices` is none for an agent.
+pub view Workbench(apartment: Overview, prices: Prices?) {
   live asking_rent = apartment.listing.asking_rent
   live saved = apartment.offer.terms else Terms { rent: @asking_rent, fixes: [] }
   var rent: Rent? = @saved.rent
   var fixes = @saved.fixes
-  live is_valid = @rent is some(rent) and rent <= @asking_rent
-  live terms = tidied(Terms { rent: min(@rent else @asking_rent, @asking_rent), fixes: @fixes })
+
+  // A fix can be ticked here, and then marked in another window.
+  live unmarked = @fixes.filter(fix => prices?.rules_out(fix) != true)
+  live is_valid = @rent is some(rent) and rent <= @asking_rent and @unmarked == @fixes
+  live terms = tidied(Terms { rent: min(@rent else @asking_rent, @asking_rent), fixes: @unmarked })
   live everyone = visitors.prospects(apartment.visitors)
 
   fn try_out(chosen: Terms) {
@@ -44,6 +64,8 @@ pub view Workbench(apartment: Overview) {
       </div>
       <RentPicker rent={edit @rent} asking_rent={@asking_rent} everyone={@everyone}/>
       <FixPicker
+        id={apartment.id}
+        prices={prices}
         fixes={edit @fixes}
         hurdles={trial.hurdles(@terms, @everyone, also: @saved.fixes + @fixes)}
       />
