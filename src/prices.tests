@@ -354,3 +354,26 @@ test "a tab can't save a fix that was marked after it was ticked" with scenarios
     expect tab.is_disabled("Allow pets") and tab.is_enabled("Save this offer")
   })
 }
+
+test "a mark changes the landlord's chart and suggestions, and not an agent's"
+    with scenarios, test_tabs {
+  play(() => {
+    Agency { ana, lou, id, .. } = after_pricing()
+    set_price(lou, id, "No pets", wont_do)
+    tab = lou.open_tab("/apartments/{id}")
+    (meet, marked) = ("Meet needs", "Needs a fix you won't do")
+
+    // The rows are Omar, Jo, Priya, Kit, Tom, Wen and Eve.
+    expect tab.texts(css(".standing")) == ["Can't be won", meet, marked, meet, marked, meet, meet]
+    tab.click(css(".suggestions button:last-child"))
+    expect tab.is_visible("4 of 7 visitors would have no objection left")
+    expect not tab.is_checked("Allow pets")
+
+    agents = ana.open_tab("/apartments/{id}?tab=offer")
+    expect agents.texts(css(".standing")) == ["Can't be won", meet, meet, meet, meet, meet, meet]
+    agents.click("Allow pets")
+    expect agents.is_visible("1 of 7 visitors would have no objection left")
+    expect agents.count(css(".price")) == 0 and not agents.screen().contains("on't do")
+    expect not agents.received_text().contains("wont_do")
+  })
+}

@@ -2,9 +2,14 @@
 import ../../share/matching { Needs, Terms, stretched, tidied, wins }
 import ../../share/money { Rent }
 import ../../share/objections { Objection, is_fixable }
+import ../../share/pricing { Prices }
 import ../../share/visitors { won }
 
 pub fn is_winnable(needs: Needs) -> Bool { needs.objections.all(it => is_fixable(it)) }
+
+pub fn needs_a_marked_fix(needs: Needs, prices: Prices) -> Bool {
+  needs.objections.any(it => prices.rules_out(it))
+}
 
 // `gain` is how many more visitors the offer would win if it fixed this too.
 pub data Hurdle { key objection: Objection, raised_by: Int, gain: Int }
@@ -39,10 +44,14 @@ pub fn main_obstacle(asking_rent: Rent, everyone: [Needs]) -> Hurdle? {
 
 pub data Suggestion { key title: Text, terms: Terms }
 
-// Up to three offers to start from, each of which wins someone.
-pub fn suggestions(asking_rent: Rent, everyone: [Needs]) -> List<Suggestion> {
+// Up to three offers to start from, each of which wins someone without a fix that's marked.
+pub fn suggestions(
+  asking_rent: Rent,
+  everyone: [Needs],
+  prices: Prices = Prices {},
+) -> List<Suggestion> {
   as_listed = Terms { rent: asking_rent, fixes: [] }
-  winnable = everyone.filter(is_winnable)
+  winnable = everyone.filter(needs => is_winnable(needs) and not needs_a_marked_fix(needs, prices))
   if winnable.is_empty() { return [] }
 
   for_one = winnable.map(needs => stretched(as_listed, needs))

@@ -1,3 +1,5 @@
+import ../../share/pricing { Price }
+
 const five: List<Needs> = [
   Needs { limit: 2000, objections: ["No pets"] },
   Needs { limit: 1900, objections: ["No pets", "Old carpet"] },
@@ -38,6 +40,19 @@ test "no offer beats a suggestion at what it's named for" (drawn: List<(u8, u8)>
   expect offered.any(it => it.rent >= terms.rent)
   expect offered.any(it => it.fixes.size <= terms.fixes.size)
   expect offered.any(it => won(it, everyone) >= won(terms, everyone))
+}
+
+test "no suggestion has a marked fix, or gives up on a visitor who needs none" (
+  drawn: List<(u8, u8)>,
+  marks: u8,
+) {
+  everyone =
+    drawn.map(((price, bits)) => Needs { limit: 1800 + Int(price), objections: chosen(bits) })
+  prices = Prices { by_fix: chosen(marks & 7).map(fix => (fix, Price { wont_do: true })) }
+  offered = suggestions(2000, everyone, prices).map(it => it.terms)
+  expect offered.all(it => not it.fixes.any(fix => chosen(marks).has(fix)))
+  expect (offered.map(it => won(it, everyone)).max() else 0)
+    == drawn.count(it => (it.1 & 15 & (marks | 8)) == 0)
 }
 
 // Each of the four low bits stands for an objection.

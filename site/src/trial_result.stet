@@ -1,6 +1,7 @@
 // How many visitors an offer wins and what it costs, and other offers to try.
 import ../../share/matching { Needs, Terms }
 import ../../share/money { Rent, dollars }
+import ../../share/pricing { Prices }
 import ../../share/visitors
 import ../../src/overviews { Overview }
 import ./trial
@@ -43,8 +44,8 @@ pub view Verdict(apartment: Overview, terms: Terms) {
   </div>
 }
 
-pub view Suggestions(asking_rent: Rent, everyone: [Needs], terms: Terms, on.pick: Terms) {
-  live suggestions = trial.suggestions(asking_rent, everyone)
+pub view Suggestions(asking_rent: Rent, everyone: [Needs], terms: Terms, prices: Prices?, on.pick: Terms) {
+  live suggestions = trial.suggestions(asking_rent, everyone, prices else Prices {})
 
   if @suggestions.is_empty() { return }
   <div class="suggestions" role="group" aria-label="Offers to try">

@@ -14,6 +14,7 @@ ul { margin: 0; padding: 0; list-style: none }
 
 .won { background: var(--tint) }
 .standing { justify-self: end; white-space: nowrap }
+.wont-do { display: block; line-height: 1.3; white-space: normal; text-align: end }
 
 .yes {
   display: flex;
@@ -58,5 +59,6 @@ ul { margin: 0; padding: 0; list-style: none }
 @media (max-width: 40rem) {
   .visitor { grid-template-columns: 6.5rem minmax(0, 1fr) }
   .standing { grid-area: 2 / 1; justify-self: start }
+  .wont-do { text-align: start }
   .rent-line { inset-block: .5rem }
 }

@@ -4,6 +4,7 @@ import locale
 import ../../share/matching { Terms, stretched, wins }
 import ../../share/money { dollars }
 import ../../share/objections { is_fixable }
+import ../../share/pricing { Prices }
 import ../../share/visitors { Visitor }
 import ../../src/overviews { Lease, Overview }
 import ./trial
@@ -25,7 +26,7 @@ fn Scale.percent(self, amount: Int) -> Int {
   (100 * (amount - @low) / (@high - @low)).clamp(0, 100)
 }
 
-pub view VisitorChart(apartment: Overview, terms: Terms, on.pick: Terms) {
+pub view VisitorChart(apartment: Overview, terms: Terms, prices: Prices = Prices {}, on.pick: Terms) {
   live scale = Scale(apartment)
 
   <div>
@@ -55,6 +56,7 @@ pub view VisitorChart(apartment: Overview, terms: Terms, on.pick: Terms) {
               visitor={visitor}
               lease={apartment.lease}
               is_won={is_won}
+              prices={prices}
               on.stretch={on.pick(stretched(terms, visitor.needs))}
             />
           </div>
@@ -91,7 +93,7 @@ view Obstacles(visitor: Visitor, terms: Terms) {
   </div>
 }
 
-view Standing(visitor: Visitor, lease: Lease?, is_won: Bool, on.stretch) {
+view Standing(visitor: Visitor, lease: Lease?, is_won: Bool, prices: Prices, on.stretch) {
   if lease?.visitor == visitor.number {
     <span class="yes"><Icon name={icons.key_round}/>"Signed"</span>
   } else if visitor.said_no {
@@ -99,7 +101,11 @@ view Standing(visitor: Visitor, lease: Lease?, is_won: Bool, on.stretch) {
   } else if lease is none {
     if is_won {
       <span class="yes"><Icon name={icons.check}/>"Won back"</span>
-    } else if trial.is_winnable(visitor.needs) {
+    } else if not trial.is_winnable(visitor.needs) {
+      <span class="muted">"Can't be won"</span>
+    } else if trial.needs_a_marked_fix(visitor.needs, prices) {
+      <span class="muted wont-do">"Needs a fix you won't do"</span>
+    } else {
       <button
         class="small"
         aria-label="Meet needs of visitor {visitor.number}"
@@ -107,8 +113,6 @@ view Standing(visitor: Visitor, lease: Lease?, is_won: Bool, on.stretch) {
       >
         "Meet needs"
       </button>
-    } else {
-      <span class="muted">"Can't be won"</span>
     }
   }
 }

@@ -76,9 +76,10 @@ pub view Workbench(apartment: Overview, prices: Prices?) {
         asking_rent={@asking_rent}
         everyone={@everyone}
         terms={@terms}
+        prices={prices}
         on.pick={try_out(value)}
       />
-      <VisitorChart apartment={apartment} terms={@terms} on.pick={try_out(value)}/>
+      <VisitorChart apartment={apartment} terms={@terms} prices={prices else Prices {}} on.pick={try_out(value)}/>
     </div>
   </div>
 }
