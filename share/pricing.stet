@@ -11,6 +11,10 @@ pub data Price { once: Cost? = none, monthly: Cost? = none, wont_do: Bool = fals
 
 pub Price is Json
 
+pub fn Price.is_priced(self) -> Bool { @once is not none or @monthly is not none }
+
+pub fn Price.first_year(self) -> Int { (@once else 0) + 12 * (@monthly else 0) }
+
 // An apartment's prices and marks. It leaves out the fixes that have neither.
 pub data Prices { by_fix: List<(Objection, Price)> = [] }
 

@@ -196,9 +196,7 @@ test "a landlord tries out an offer, and saving it gives the agent those visitor
     expect won_back(tab) == ["1"]
     for rent in ["1895", "1900"] { tab.type("Slide the rent", rent) }
     expect won_back(tab) == ["1", "2"] and tab.value("Rent") == "1900"
-    expect tab.is_visible(
-      "The lower rent costs $1,200 a year, as much as 18 days of standing empty."
-    )
+    expect tab.is_visible("$1,200 in rent and $0 in fixes, as much as 18 days of standing empty.")
     expect to_call(ana, id).is_empty()
 
     tab.click("Save this offer")
@@ -328,6 +326,9 @@ test "an agent can try out an offer, but has no way to save it" with scenarios, 
     tab.click("What would fill it")
     tab.click("Allow pets")
     expect won_back(tab) == ["3"]
+    tab.type("Rent", "1900")
+    expect tab.texts(css(".cost"))
+      == ["The lower rent costs $1,200 a year, as much as 18 days of standing empty."]
     expect not tab.is_visible("Save this offer") and not tab.is_visible("Withdraw")
   })
 }

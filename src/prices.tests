@@ -377,3 +377,40 @@ test "a mark changes the landlord's chart and suggestions, and not an agent's"
     expect not agents.received_text().contains("wont_do")
   })
 }
+
+test "a landlord is shown the first-year cost of the offer that they're trying"
+    with scenarios, test_tabs {
+  play(() => {
+    Agency { lou, id, .. } = after_pricing()
+    tab = lou.open_tab("/apartments/{id}")
+    expect tab.texts(css(".cost"))
+      == ["First-year cost: $0", "This offer keeps the full asking rent."]
+
+    tab.type("Rent", "1850")
+    for label in ["Allow pets", "Replace the carpet"] { tab.click(label) }
+    split = "$1,800 in rent and $2,700 in fixes, as much as 68 days of standing empty."
+    expect tab.is_visible("3 of 7 visitors would have no objection left")
+    expect tab.texts(css(".cost")) == ["First-year cost: $4,500", split]
+
+    tab.click("Fix “Broken buzzer”")
+    expect tab.texts(css(".cost"))
+      == ["First-year cost: at least $4,500", split, "Unpriced: Fix “Broken buzzer”"]
+    enter_price(tab, "Fix “Broken buzzer”", once: "0")
+    expect tab.texts(css(".cost")) == ["First-year cost: $4,500", split]
+  })
+}
+
+test "each suggestion names its fixes, and shows only the landlord its cost"
+    with scenarios, test_tabs {
+  play(() => {
+    Agency { ana, lou, id, .. } = after_pricing()
+    (tab, agents) = (lou.open_tab("/apartments/{id}"), ana.open_tab("/apartments/{id}?tab=offer"))
+    all_four = "Fix “Broken buzzer” · Update the kitchen · Allow pets · Replace the carpet"
+    expect tab.texts(css(".suggestions small, .suggestions div")) == [
+      "Highest rent", "Update the kitchen", "First year: $9,000",
+      "Least work", "First year: $1,800",
+      "Most visitors", all_four, "First year: at least $15,300", "Unpriced: Fix “Broken buzzer”",
+    ]
+    expect agents.texts(css(".suggestions div")) == ["Update the kitchen", all_four]
+  })
+}

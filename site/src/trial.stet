@@ -77,11 +77,3 @@ fn suggest(edit found: List<Suggestion>, title: Str, best: read Terms?) {
   terms = tidied(best else return)
   if not found.any(it => it.terms == terms) { found.push(Suggestion { title, terms }) }
 }
-
-// What a lower rent costs over twelve months.
-pub fn yearly_cut(asking_rent: Rent, rent: Rent) -> Int { 12 * (asking_rent - rent) }
-
-// How many days of standing empty would cost as much, to the nearest day.
-pub fn days_empty(asking_rent: Rent, rent: Rent) -> Int {
-  (365 * (asking_rent - rent) + asking_rent / 2) / asking_rent
-}

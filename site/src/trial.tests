@@ -65,11 +65,6 @@ fn chosen(bits: u8) -> List<Objection> {
   found
 }
 
-test "a cut is counted over a year, and in days of standing empty" {
-  expect yearly_cut(2000, 1850) == 1800 and days_empty(2000, 1850) == 27
-  expect days_empty(2000, 1700) == 55 and days_empty(2000, 2000) == 0
-}
-
 test "the rent is the main obstacle if it stops more visitors than any objection" {
   expect main_obstacle(2000, five)?.objection == "No pets"
   expect main_obstacle(2001, five) == Hurdle { objection: "The rent", raised_by: 4, gain: 0 }

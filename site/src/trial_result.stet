@@ -4,11 +4,13 @@ import ../../share/money { Rent, dollars }
 import ../../share/pricing { Prices }
 import ../../share/visitors
 import ../../src/overviews { Overview }
+import ./costs
 import ./trial
 import ./windows { Windows }
-import ./wording { visitor_count }
+import ./wording { fixes_text, total_text, visitor_count }
 
-pub view Verdict(apartment: Overview, terms: Terms) {
+// `prices` is none for an agent, here and in the suggestions.
+pub view Verdict(apartment: Overview, terms: Terms, prices: Prices?) {
   live everyone = visitors.prospects(apartment.visitors)
   live said_no = apartment.visitors.size - @everyone.size
   live asking_rent = apartment.listing.asking_rent
@@ -23,25 +25,53 @@ pub view Verdict(apartment: Overview, terms: Terms) {
           " of {visitor_count(@everyone.size)} would have no objection left"
         }
       </p>
-      <p class="cost">
-        if terms.rent < @asking_rent {
-          days = trial.days_empty(@asking_rent, terms.rent)
-          "The lower rent costs {dollars(trial.yearly_cut(@asking_rent, terms.rent))} a year"
-          if days > 0 {
-            ", as much as {days.with_noun("day", "days")} of standing empty."
-          } else {
-            "."
-          }
-        } else {
-          "This offer keeps the full asking rent."
-        }
-      </p>
+      if prices is some(saved) {
+        <FirstYearCost asking_rent={@asking_rent} terms={terms} prices={saved}/>
+      } else {
+        <RentCost asking_rent={@asking_rent} rent={terms.rent}/>
+      }
       if @said_no > 0 {
         <p class="cost">"The count leaves out {@said_no} who gave a final no."</p>
       }
     </div>
     <div class="building"><Windows apartment={apartment} terms={copy terms}/></div>
   </div>
+}
+
+const no_cut = "This offer keeps the full asking rent."
+
+view FirstYearCost(asking_rent: Rent, terms: Terms, prices: Prices) {
+  live bill = costs.bill(asking_rent, terms, prices)
+
+  <p class="cost total">"First-year cost: " <strong>{total_text(@bill)}</strong></p>
+  <p class="cost">
+    if terms.rent == asking_rent and terms.fixes.is_empty() {
+      {no_cut}
+    } else {
+      "{dollars(@bill.rent)} in rent and {dollars(@bill.fixes)} in fixes"
+      "{as_days_empty(asking_rent, @bill.total())}."
+    }
+  </p>
+  if not @bill.unpriced.is_empty() {
+    <p class="cost unpriced">"Unpriced: {fixes_text(@bill.unpriced)}"</p>
+  }
+}
+
+view RentCost(asking_rent: Rent, rent: Rent) {
+  live cut = costs.yearly_cut(asking_rent, rent)
+
+  <p class="cost">
+    if rent < asking_rent {
+      "The lower rent costs {dollars(@cut)} a year{as_days_empty(asking_rent, @cut)}."
+    } else {
+      {no_cut}
+    }
+  </p>
+}
+
+fn as_days_empty(asking_rent: Rent, cost: Int) -> Text {
+  days = costs.days_empty(asking_rent, cost)
+  if days > 0 { ", as much as {days.with_noun("day", "days")} of standing empty" } else { "" }
 }
 
 pub view Suggestions(asking_rent: Rent, everyone: [Needs], terms: Terms, prices: Prices?, on.pick: Terms) {
@@ -61,7 +91,15 @@ pub view Suggestions(asking_rent: Rent, everyone: [Needs], terms: Terms, prices:
             "{offered.fixes.size.with_noun("fix", "fixes")}"
           }
         </strong>
+        if not offered.fixes.is_empty() { <div class="fixes">{fixes_text(offered.fixes)}</div> }
         <span>"Wins back {visitors.won(offered, everyone)}"</span>
+        if prices is some(saved) {
+          bill = costs.bill(asking_rent, offered, saved)
+          <div class="bill">"First year: {total_text(bill)}"</div>
+          if not bill.unpriced.is_empty() {
+            <div class="bill">"Unpriced: {fixes_text(bill.unpriced)}"</div>
+          }
+        }
       </button>
     }
   </div>

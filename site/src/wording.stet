@@ -1,17 +1,18 @@
 // Phrases that several screens use.
 import ../../share/matching { Terms }
 import ../../share/money { dollars }
-import ../../share/objections { fix_for }
+import ../../share/objections { Objection, fix_for }
 import ../../share/pricing { Price }
+import ./costs { Bill }
 
-pub fn terms_text(terms: Terms) -> Text {
-  fixes = if terms.fixes.is_empty() {
-    "No fixes"
-  } else {
-    terms.fixes.map(it => fix_for(it)).join(" · ")
-  }
+pub fn terms_text(terms: Terms) -> Text { "{dollars(terms.rent)} a month · {fixes_text(terms.fixes)}" }
 
-  "{dollars(terms.rent)} a month · {fixes}"
+pub fn fixes_text(fixes: [Objection]) -> Text {
+  if fixes.is_empty() { "No fixes" } else { fixes.map(it => fix_for(it)).join(" · ") }
+}
+
+pub fn total_text(bill: Bill) -> Text {
+  if bill.unpriced.is_empty() { dollars(bill.total()) } else { "at least {dollars(bill.total())}" }
 }
 
 pub fn price_text(price: Price) -> Text {

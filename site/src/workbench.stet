@@ -50,7 +50,7 @@ pub view Workbench(apartment: Overview, prices: Prices?) {
   }
 
   <div class="workbench">
-    <div class="verdict"><Verdict apartment={apartment} terms={@terms}/></div>
+    <div class="verdict"><Verdict apartment={apartment} terms={@terms} prices={prices}/></div>
     <div class="card stack controls">
       <div class="row">
         <h2>"Try an offer"</h2>
