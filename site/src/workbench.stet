@@ -10,6 +10,7 @@ import ../../share/visitors
 import ../../src/offers
 import ../../src/overviews { Overview }
 import ../../src/prices
+import ./cheapest_offer { CheapestOffer }
 import ./offer_controls { FixPicker, RentPicker }
 import ./trial
 import ./trial_result { Suggestions, Verdict }
@@ -72,6 +73,14 @@ pub view Workbench(apartment: Overview, prices: Prices?) {
       <OfferButtons apartment={apartment} terms={@terms} is_valid={@is_valid}/>
     </div>
     <div class="stack details">
+      if prices is some(known) {
+        <CheapestOffer
+          asking_rent={@asking_rent}
+          everyone={@everyone}
+          prices={known}
+          on.pick={try_out(value)}
+        />
+      }
       <Suggestions
         asking_rent={@asking_rent}
         everyone={@everyone}
