@@ -49,5 +49,6 @@
   .count strong { font-size: 1.75rem }
   .cost { font-size: .8rem }
   .building { display: none }
+  .suggestions { grid-auto-flow: row }
   .suggestions button { padding: .5rem; font-size: .8rem }
 }
