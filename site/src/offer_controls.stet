@@ -80,7 +80,9 @@ pub view FixPicker(id: Text, edit fixes: List<Objection>, hurdles: [Hurdle], pri
           </button>
         }
         if is_marked and @fixes.has(fix) {
-          <small class="danger" role="alert">"You won't do this. Untick it to save an offer."</small>
+          <small class="danger" role="alert">
+            "You won't do this. Untick it to save an offer."
+          </small>
         }
       </div>
     }

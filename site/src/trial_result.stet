@@ -71,10 +71,20 @@ view RentCost(asking_rent: Rent, rent: Rent) {
 
 fn as_days_empty(asking_rent: Rent, cost: Int) -> Text {
   days = costs.days_empty(asking_rent, cost)
-  if days > 0 { ", as much as {days.with_noun("day", "days")} of standing empty" } else { "" }
+  if days > 0 {
+    ", as much as {days.with_noun("day", "days")} of standing empty"
+  } else {
+    ""
+  }
 }
 
-pub view Suggestions(asking_rent: Rent, everyone: [Needs], terms: Terms, prices: Prices?, on.pick: Terms) {
+pub view Suggestions(
+  asking_rent: Rent,
+  everyone: [Needs],
+  terms: Terms,
+  prices: Prices?,
+  on.pick: Terms,
+) {
   live suggestions = trial.suggestions(asking_rent, everyone, prices else Prices {})
 
   if @suggestions.is_empty() { return }

@@ -26,7 +26,12 @@ fn Scale.percent(self, amount: Int) -> Int {
   (100 * (amount - @low) / (@high - @low)).clamp(0, 100)
 }
 
-pub view VisitorChart(apartment: Overview, terms: Terms, prices: Prices = Prices {}, on.pick: Terms) {
+pub view VisitorChart(
+  apartment: Overview,
+  terms: Terms,
+  prices: Prices = Prices {},
+  on.pick: Terms,
+) {
   live scale = Scale(apartment)
 
   <div>

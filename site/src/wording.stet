@@ -5,7 +5,9 @@ import ../../share/objections { Objection, fix_for }
 import ../../share/pricing { Price }
 import ./costs { Bill }
 
-pub fn terms_text(terms: Terms) -> Text { "{dollars(terms.rent)} a month · {fixes_text(terms.fixes)}" }
+pub fn terms_text(terms: Terms) -> Text {
+  "{dollars(terms.rent)} a month · {fixes_text(terms.fixes)}"
+}
 
 pub fn fixes_text(fixes: [Objection]) -> Text {
   if fixes.is_empty() { "No fixes" } else { fixes.map(it => fix_for(it)).join(" · ") }

@@ -88,7 +88,12 @@ pub view Workbench(apartment: Overview, prices: Prices?) {
         prices={prices}
         on.pick={try_out(value)}
       />
-      <VisitorChart apartment={apartment} terms={@terms} prices={prices else Prices {}} on.pick={try_out(value)}/>
+      <VisitorChart
+        apartment={apartment}
+        terms={@terms}
+        prices={prices else Prices {}}
+        on.pick={try_out(value)}
+      />
     </div>
   </div>
 }
