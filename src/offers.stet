@@ -47,7 +47,8 @@ export mutation save(
     fail calls.invalid("No viewing has the objection “{fix}” now. Untick it, and save again.")
   }
 
-  if terms.fixes.first_where(fix => db.prices.get(id, fix).wont_do) is some(fix) {
+  if db.prices.find_marked(id, terms.fixes) is some(at) {
+    fix = terms.fixes[at]
     fail calls.invalid(
       "You've marked “{fix}” as something you won't do. Untick it, and save again."
     )

@@ -1,6 +1,7 @@
 // Every landlord's prices and marks. The table is private to this file, and main.stet lists the
 // only code that may call the functions that read it.
 import server/store
+import ../share/objections { Objection }
 import ../share/pricing { Price }
 import ./spelling { plain }
 
@@ -12,7 +13,23 @@ pub PriceBook is store.Tables
 
 pub fn PriceBook.new() -> PriceBook { PriceBook {} }
 
-pub fn PriceBook.get(self, id: Str, fix: Str) -> Price { @rows.get((id, plain(fix))) else Price {} }
+pub spec fn PriceBook.row(self, id: Str, plain_fix: Str) -> Price {
+  @rows.row((id, plain_fix)) else Price {}
+}
+
+pub fn PriceBook.get(self, id: Str, fix: Str) -> Price {
+  claim result == @row(id, plain(fix))
+
+  @rows.get((id, plain(fix))) else Price {}
+}
+
+// The position of the first of these fixes that the landlord won't do.
+pub fn PriceBook.find_marked(self, id: Str, fixes: [Objection]) -> Int? {
+  claim every i in 0..(result else fixes.size) { not @row(id, plain(fixes[i])).wont_do }
+  claim if result is some(at) { 0 <= at < fixes.size and @row(id, plain(fixes[at])).wont_do }
+
+  fixes.map(fix => plain(fix)).find_where(fix => @rows.get((id, fix))?.wont_do == true)
+}
 
 pub fn PriceBook.set(edit self, id: Str, fix: Str, price: Price) {
   if price == Price {} {

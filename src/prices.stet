@@ -10,13 +10,48 @@ import ./state { State }
 
 const changed_elsewhere = "That price was changed in another window. Check it, and try again."
 
-// Each fix is spelled as it now is in the checklist, the log or the offer.
+// Each fix that has a price or a mark comes once, spelled as it now is in the checklist, the log or
+// the offer.
+pub spec fn are_as_saved(shown: Prices, db: State, id: Str) -> Bool {
+  shown.by_fix.strictly_sorted((a, b) => a.0 < b.0)
+    and every entry in shown.by_fix {
+      db.knows(id, entry.0) and entry.1 == db.prices.row(id, plain(entry.0)) and entry.1 != Price {}
+    }
+    and every fix: Objection {
+      if db.knows(id, fix) {
+        plain(fix) returns _
+          and (db.prices.row(id, plain(fix)) == Price {} or shown.by_fix.any(it => it.0 == fix))
+      }
+    }
+}
+
 export query list(user: User, db: State, id: Text) -> Prices {
+  claim succeeds == (db.apartments.row(id)?.landlord_id == user.id)
+  claim if succeeds { are_as_saved(result, db, id) }
+
   access.check_may_price(db, user.id, user.role, id)
-  fixes = db.known_objections(id).map(fix => fix).sorted()
-  Prices {
-    by_fix: fixes.map(fix => (fix, db.prices.get(id, fix))).filter(entry => entry.1 != Price {}),
+  var by_fix = List<(Objection, Price)>()
+  fixes = known_in_order(db, id)
+  for done, fix in fixes {
+    invariant by_fix.strictly_sorted((a, b) => a.0 < b.0)
+    invariant every entry in by_fix { fixes[..done].has(entry.0) }
+    invariant every earlier in fixes[..done] {
+      plain(earlier) returns _
+        and (db.prices.row(id, plain(earlier)) == Price {} or by_fix.any(it => it.0 == earlier))
+    }
+
+    price = db.prices.get(id, fix)
+    if price != Price {} { by_fix.push((fix, price)) }
   }
+
+  Prices { by_fix }
+}
+
+fn known_in_order(db: State, id: Str) -> List<Objection> {
+  claim every fix: Objection { result.has(fix) == db.knows(id, fix) }
+  claim result.strictly_sorted((a, b) => a < b)
+
+  db.known_objections(id).map(fix => fix).sorted()
 }
 
 // allow(mass-assignment): every field of a Price is the landlord's to set.
@@ -28,6 +63,17 @@ export mutation set(
   fix: Objection,
   change: Edit<Price>,
 ) -> Price {
+  claim if succeeds { db.prices.get(id, fix) == result }
+
+  // It leaves alone the offer, all else that agents see, and every other price.
+  claim identical(db, State { ..old db, prices: db.prices })
+  claim every other_id: Text {
+    every other: Text {
+      (other_id == id and other == plain(fix))
+        or db.prices.row(other_id, other) == (old db).prices.row(other_id, other)
+    }
+  }
+
   access.check_may_price(db, tx.user_id, tx.role, id)
   access.check_vacant(db, id)
   if not is_fixable(fix) {

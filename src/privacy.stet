@@ -1,12 +1,15 @@
-// Proves that no reply to a landlord depends on who a visitor is, or on anyone else's apartment.
-// Nothing calls this code.
+// Proves that no reply to a landlord depends on who a visitor is, or on anyone else's apartment,
+// and that no reply to anyone else depends on their prices. Nothing calls this code.
 import calls { Edit, Seen }
 import server/backend { Staff, Tx, User }
 import ../share/matching { Terms }
+import ../share/objections { Objection }
+import ../share/pricing { Price }
 import ./account
 import ./callbacks
 import ./offers
 import ./overviews { Overview, are_all_they_may_see }
+import ./prices
 import ./roles { Role }
 import ./state { State }
 import ./viewings { Report }
@@ -28,6 +31,7 @@ spec fn agree_on(a: State, b: State, id: Str) -> Bool {
   a.apartments.row(id) == b.apartments.row(id)
     and a.offers.row(id) == b.offers.row(id)
     and a.leases.row(id) == b.leases.row(id)
+    and every fix: Text { a.prices.row(id, fix) == b.prices.row(id, fix) }
     and every number: Int {
       a.viewings.row((id, number)) == b.viewings.row((id, number))
         and a.refusals.row((id, number)) == b.refusals.row((id, number))
@@ -79,6 +83,20 @@ pub fn the_header_keeps_secrets(a: State, b: State, user: User) -> ProofOnly<Boo
   proof_only(identical(first, second))
 }
 
+pub fn the_prices_keep_secrets(a: State, b: State, user: User, id: Text) -> ProofOnly<Bool>
+    fails nothing {
+  proved require user.role == Role.landlord.rank() and differ_only_in_secrets(a, b, user.id)
+  claim result
+
+  first = reply(() => prices.list(user, a, id))
+  second = reply(() => prices.list(user, b, id))
+  if first is :answered(in_a) and second is :answered(in_b) {
+    proof same_members_sorted(in_a.by_fix, in_b.by_fix, (x, y) => x.0 < y.0)
+  }
+
+  proof_only(identical(first, second))
+}
+
 proof fn overviews_agree(a: State, b: State, landlord_id: Str, in_a: Overview, in_b: Overview) {
   require differ_only_in_secrets(a, b, landlord_id) and is_theirs(a, landlord_id, in_a.id)
   require in_a.is_as_saved(a, landlord_id) and in_b.is_as_saved(b, landlord_id)
@@ -120,6 +138,9 @@ pub fn saving_keeps_secrets(
   claim result
   claim differ_only_in_secrets(a, b, tx.user_id)
 
+  marked_in_a = a.prices.find_marked(id, terms.fixes)
+  marked_in_b = b.prices.find_marked(id, terms.fixes)
+  prove if is_theirs(a, tx.user_id, id) { marked_in_a == marked_in_b }
   first = reply(() => offers.save(user, edit a, edit tx, id, seen, terms))
   second = reply(() => offers.save(user, edit b, edit tx, id, seen, terms))
   proof_only(identical(first, second))
@@ -139,6 +160,59 @@ pub fn withdrawing_keeps_secrets(
 
   first = reply(() => offers.withdraw(user, edit a, edit tx, id, seen))
   second = reply(() => offers.withdraw(user, edit b, edit tx, id, seen))
+  proof_only(identical(first, second))
+}
+
+pub fn pricing_keeps_secrets(
+  edit a: State,
+  edit b: State,
+  user: User,
+  edit tx: Tx,
+  id: Text,
+  fix: Objection,
+  change: Edit<Price>,
+) -> ProofOnly<Bool> fails nothing {
+  proved require tx.role == Role.landlord.rank() and differ_only_in_secrets(a, b, tx.user_id)
+  claim result
+  claim differ_only_in_secrets(a, b, tx.user_id)
+
+  first = reply(() => prices.set(user, edit a, edit tx, id, fix, change))
+  second = reply(() => prices.set(user, edit b, edit tx, id, fix, change))
+  proof_only(identical(first, second))
+}
+
+// ## The three calls that read a price
+
+// main.stet claims that no other call does. Whatever their role, anyone but the apartment's
+// landlord is refused in the same words, and changes nothing.
+pub fn others_learn_nothing_of_prices(
+  edit a: State,
+  edit b: State,
+  user: User,
+  edit tx: Tx,
+  id: Text,
+  fix: Objection,
+  change: Edit<Price>,
+  seen: Seen<Int>,
+  terms: Terms,
+) -> ProofOnly<Bool> fails nothing {
+  proved require identical(a, State { ..b, prices: a.prices })
+  proved require not is_theirs(a, user.id, id) and not is_theirs(a, tx.user_id, id)
+  claim result
+  claim identical(a, old a) and identical(b, old b)
+
+  first = (
+    reply(() => prices.list(user, a, id)),
+    reply(() => prices.set(user, edit a, edit tx, id, fix, change)),
+    reply(() => offers.save(user, edit a, edit tx, id, seen, terms)),
+  )
+
+  second = (
+    reply(() => prices.list(user, b, id)),
+    reply(() => prices.set(user, edit b, edit tx, id, fix, change)),
+    reply(() => offers.save(user, edit b, edit tx, id, seen, terms)),
+  )
+
   proof_only(identical(first, second))
 }
 

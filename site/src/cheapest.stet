@@ -1,11 +1,13 @@
 // Finds the offer that wins enough visitors for the lowest first-year cost. It tries every set of
 // the fixes in play, each at the highest rent at which it wins enough.
+part cheapest_proofs
+
 import text_search
-import ../../share/matching { Needs, Terms }
+import ../../share/matching { Needs, Terms, wins }
 import ../../share/money { Rent }
 import ../../share/objections { Objection, is_fixable }
 import ../../share/pricing { Prices }
-import ./costs { yearly_cut }
+import ./costs { first_year_cost, yearly_cut }
 import ./trial
 
 // Each one more would double the search.
@@ -17,26 +19,61 @@ pub data Bargain { terms: Terms, cost: Int, won: Int }
 
 pub type Answer = found(Bargain) | most_is(Int) | too_many_fixes(Int)
 
+// An offer that the landlord could make, with only fixes that they've priced and not marked.
+pub spec fn is_of_priced_fixes(terms: Terms, asking_rent: Rent, prices: Prices) -> Bool {
+  terms.rent <= asking_rent and every fix in terms.fixes {
+    price = prices.for_fix(fix)
+    is_fixable(fix) and not price.wont_do and (price.once is not none or price.monthly is not none)
+  }
+}
+
+pub spec fn count_won(terms: Terms, everyone: [Needs]) -> Int {
+  everyone.count(needs => wins(terms, needs))
+}
+
 // `everyone` has the needs of the visitors who may still sign.
 pub fn cheapest(asking_rent: Rent, everyone: [Needs], prices: Prices, wanted: Wanted) -> Answer {
-  winnable = everyone.filter(needs => needs.objections.all(fix => is_usable(fix, prices)))
+  claim if result is :found(best) {
+    is_of_priced_fixes(best.terms, asking_rent, prices)
+      and best.won == count_won(best.terms, everyone)
+      and best.won >= wanted
+      and best.cost == first_year_cost(asking_rent, best.terms, prices)
+  }
+
+  claim if result is :found(best) {
+    every other: Terms {
+      if is_of_priced_fixes(other, asking_rent, prices) and count_won(other, everyone) >= wanted {
+        first_year_cost(asking_rent, other, prices) >= best.cost
+      }
+    }
+  }
+
+  claim if result is :most_is(most) {
+    most < wanted and every other: Terms {
+      if is_of_priced_fixes(other, asking_rent, prices) { count_won(other, everyone) <= most }
+    }
+  }
+
+  winnable = everyone.filter(needs => is_within_reach(needs, prices))
   in_play = raised_by(winnable).reversed()
   if in_play.size > most_in_play { return :too_many_fixes(in_play.size) }
 
-  choices = List.filled_by(in_play.size, bit => {
-    Choice { bit, fix: in_play[bit], cost: prices.for_fix(in_play[bit]).first_year() }
-  })
+  choices = choices_of(in_play, prices)
+  hopefuls = hopefuls_of(asking_rent, winnable, choices)
+  spec puzzle = Puzzle { asking_rent, everyone, prices, choices, hopefuls }
+  prove puzzle.is_faithful()
+  found = search(asking_rent, hopefuls, choices, wanted)
+  proof none_is_missed(puzzle, wanted, found)
+  best = found else {
+    proof all_fixes_win_everyone(puzzle)
+    proof none_wins_the_unwinnable(asking_rent, everyone, prices)
+    return :most_is(winnable.size)
+  }
 
-  hopefuls = winnable
-    .map(it => Hopeful { limit: min(it.limit, asking_rent), needs: set_of(it.objections, choices) })
-    .sorted_by(it => -it.limit)
-  best = search(asking_rent, hopefuls, choices, wanted) else return :most_is(winnable.size)
-  fixes = choices.filter(it => best.fixes.has(it)).map(it => it.fix)
-  :found(Bargain {
-    terms: matching.tidied(Terms { rent: best.rent, fixes }),
-    cost: best.cost,
-    won: best.won,
-  })
+  terms = Terms { rent: best.rent, fixes: fixes_in(best.fixes, choices) }
+  proof fixes_in_are_its_set(puzzle, terms, best.fixes)
+  proof wins_as_its_set(puzzle, terms, best.fixes)
+  :found(Bargain { terms, cost: best.cost, won: best.won })
 }
 
 // The unpriced fixes of the visitors whom nothing else rules out.
@@ -50,36 +87,96 @@ fn is_usable(fix: Str, prices: Prices) -> Bool {
   is_fixable(fix) and prices.for_fix(fix).is_priced() and not prices.rules_out(fix)
 }
 
+fn is_within_reach(needs: Needs, prices: Prices) -> Bool {
+  needs.objections.all(fix => is_usable(fix, prices))
+}
+
 // Gives each objection once, in alphabetical order.
 fn raised_by(visitors: [Needs]) -> List<Objection> {
-  raised = Set.of(visitors.flat_map(needs => needs.objections)).map(fix => fix)
+  claim every fix: Objection {
+    result.has(fix) == visitors.any(it => it.objections.has(fix))
+  }
+
+  claim result.all_distinct(fix => fix)
+
+  raised = Set.of(visitors.flat_map(needs => needs.objections)).into_list()
   raised.sorted_by(fix => (text_search.fold(fix), Text(fix)))
 }
 
-// ## The search
+// ## Sets of fixes
 
 type Bit = Int where 0 <= it < most_in_play
 
 // A fix in play. The earlier it is in the alphabet, the higher its bit.
 data Choice { bit: Bit, fix: Objection, cost: Int }
 
+fn choices_of(in_play: [Objection], prices: Prices) -> List<Choice> {
+  require in_play.size <= most_in_play
+  claim result.size == in_play.size and are_numbered(result)
+  claim every at, it in result {
+    it.fix == in_play[at] and it.cost == costs.year_of(prices.for_fix(it.fix))
+  }
+
+  List.filled_by(in_play.size, bit => {
+    Choice { bit, fix: in_play[bit], cost: prices.for_fix(in_play[bit]).first_year() }
+  })
+}
+
 data FixSet { bits: u32 }
 
-fn FixSet.has(self, choice: Choice) -> Bool { ((@bits >> choice.bit) & 1) == 1 }
+fn FixSet.has(self, bit: Bit) -> Bool { ((@bits >> bit) & 1) == 1 }
 
 fn FixSet.covers(self, other: FixSet) -> Bool { (@bits & other.bits) == other.bits }
 
+fn FixSet.adding(self, added: Bit) -> FixSet {
+  claim every bit in 0..most_in_play { result.has(bit) == (bit == added or @has(bit)) }
+  claim if @is_among(added) { result.is_among(added + 1) }
+
+  FixSet { bits: @bits | (u32(1) << added) }
+}
+
 fn set_of(fixes: [Objection], choices: [Choice]) -> FixSet {
-  var bits: u32 = 0
-  for choice in choices {
-    if fixes.has(choice.fix) { bits |= u32(1) << choice.bit }
+  proved require are_numbered(choices)
+  claim result.is_among(choices.size) and result.stands_for(fixes, choices)
+
+  var set = FixSet { bits: 0 }
+  for done, choice in choices {
+    invariant set.is_among(done)
+    invariant every bit in 0..most_in_play {
+      set.has(bit) == (bit < done and fixes.has(choices[bit].fix))
+    }
+
+    if fixes.has(choice.fix) { set = set.adding(choice.bit) }
   }
 
-  FixSet { bits }
+  set
 }
+
+fn fixes_in(set: FixSet, choices: [Choice]) -> List<Objection> {
+  claim is_permutation(result, choices.filter(it => set.has(it.bit)).map(it => it.fix))
+
+  choices.filter(it => set.has(it.bit)).map(it => it.fix).sorted()
+}
+
+// ## The search
 
 // Someone whom priced fixes could win. Their limit is no more than the asking rent.
 data Hopeful { limit: Rent, needs: FixSet }
+
+// Gives the highest limit first.
+fn hopefuls_of(asking_rent: Rent, winnable: [Needs], choices: [Choice]) -> List<Hopeful> {
+  proved require are_numbered(choices)
+  claim is_permutation(result, winnable.map(it => hopeful(asking_rent, it, choices)))
+  claim are_in_order(result, asking_rent)
+
+  winnable.map(it => hopeful(asking_rent, it, choices)).sorted_by(it => -it.limit)
+}
+
+fn hopeful(asking_rent: Rent, needs: Needs, choices: [Choice]) -> Hopeful {
+  proved require are_numbered(choices)
+
+  Hopeful { limit: min(needs.limit, asking_rent), needs: set_of(needs.objections, choices) }
+}
 
 data Candidate { rent: Rent, fixes: FixSet, cost: Int, won: Int }
 
@@ -90,15 +187,22 @@ fn Candidate.rank(self) -> (Int, Int, Int, Int, Int) {
 }
 
 fn search(asking_rent: Rent, hopefuls: [Hopeful], choices: [Choice], wanted: Wanted) -> Candidate? {
+  proved require are_numbered(choices) and are_in_order(hopefuls, asking_rent)
+  claim if result is some(found) { found.is_true(asking_rent, hopefuls, choices, wanted) }
+  claim beats_all_below(1 << choices.size, result, asking_rent, hopefuls, choices, wanted)
+
   var best: Candidate? = none
   for bits in 0..(u32(1) << choices.size) {
+    invariant if best is some(found) { found.is_true(asking_rent, hopefuls, choices, wanted) }
+    invariant beats_all_below(bits, best, asking_rent, hopefuls, choices, wanted)
+
     fixes = FixSet { bits }
     rent = highest_rent(hopefuls, fixes, wanted) else continue
     candidate = Candidate {
       rent,
       fixes,
       cost: yearly_cut(asking_rent, rent)
-        + choices.sum(it => if fixes.has(it) { it.cost } else { 0 }),
+        + choices.sum(it => if fixes.has(it.bit) { it.cost } else { 0 }),
       won: hopefuls.count(it => rent <= it.limit and fixes.covers(it.needs)),
     }
 
@@ -109,12 +213,28 @@ fn search(asking_rent: Rent, hopefuls: [Hopeful], choices: [Choice], wanted: Wan
   best
 }
 
-// The highest at which these fixes win enough visitors, who come with the highest limit first.
+// The highest at which these fixes win enough visitors.
 fn highest_rent(hopefuls: [Hopeful], fixes: FixSet, wanted: Wanted) -> Rent? {
-  var won = 0
-  for hopeful in hopefuls {
-    if fixes.covers(hopeful.needs) { won += 1 }
-    if won == wanted { return hopeful.limit }
+  proved require are_highest_first(hopefuls)
+  claim if result is some(highest) { hopefuls.any(it => it.limit == highest) }
+  claim every rent: Rent {
+    (won_by(fixes, rent, hopefuls) >= wanted) == (result is some(highest) and rent <= highest)
+  }
+
+  var covered = 0
+  for at, it in hopefuls {
+    invariant covered < wanted and covered == hopefuls[..at].count(h => fixes.covers(h.needs))
+
+    if fixes.covers(it.needs) { covered += 1 }
+    if covered == wanted {
+      prove every rent: Rent {
+        (won_by(fixes, rent, hopefuls) >= wanted) == (rent <= it.limit)
+      } by {
+        is_highest_rent(hopefuls, fixes, at, rent)
+      }
+
+      return it.limit
+    }
   }
 
   none
