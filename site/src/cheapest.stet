@@ -21,9 +21,28 @@ pub type Answer = found(Bargain) | most_is(Int) | too_many_fixes(Int)
 
 // An offer that the landlord could make, with only fixes that they've priced and not marked.
 pub spec fn is_of_priced_fixes(terms: Terms, asking_rent: Rent, prices: Prices) -> Bool {
-  terms.rent <= asking_rent and every fix in terms.fixes {
+  terms.rent <= asking_rent and are_priced(terms.fixes, prices)
+}
+
+pub spec fn are_priced(fixes: [Objection], prices: Prices) -> Bool {
+  every fix in fixes {
     price = prices.for_fix(fix)
     is_fixable(fix) and not price.wont_do and (price.once is not none or price.monthly is not none)
+  }
+}
+
+pub spec fn is_in_play(fix: Objection, everyone: [Needs], prices: Prices) -> Bool {
+  any needs in everyone {
+    needs.objections.has(fix) and are_priced(needs.objections, prices)
+  }
+}
+
+// There are at least `count` different fixes in play.
+pub spec fn has_in_play(count: Int, everyone: [Needs], prices: Prices) -> Bool {
+  any fixes: List<Objection> {
+    fixes.size == count
+      and fixes.all_distinct(fix => fix)
+      and every fix in fixes { is_in_play(fix, everyone, prices) }
   }
 }
 
@@ -54,8 +73,16 @@ pub fn cheapest(asking_rent: Rent, everyone: [Needs], prices: Prices, wanted: Wa
     }
   }
 
+  claim if result is :most_is(most) {
+    most == everyone.count(it => are_priced(it.objections, prices))
+  }
+
+  claim if result is :too_many_fixes(count) { count > 16 and has_in_play(count, everyone, prices) }
+
   winnable = everyone.filter(needs => is_within_reach(needs, prices))
   in_play = raised_by(winnable).reversed()
+  prove in_play.all_distinct(fix => fix)
+    and every fix in in_play { is_in_play(fix, everyone, prices) }
   if in_play.size > most_in_play { return :too_many_fixes(in_play.size) }
 
   choices = choices_of(in_play, prices)
@@ -67,6 +94,11 @@ pub fn cheapest(asking_rent: Rent, everyone: [Needs], prices: Prices, wanted: Wa
   best = found else {
     proof all_fixes_win_everyone(puzzle)
     proof none_wins_the_unwinnable(asking_rent, everyone, prices)
+    proof count_same(
+      everyone,
+      it => is_within_reach(it, prices),
+      it => are_priced(it.objections, prices),
+    )
     return :most_is(winnable.size)
   }
 

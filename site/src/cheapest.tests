@@ -91,6 +91,15 @@ test "the limit of 16 only counts the fixes of visitors whom priced fixes could 
     }
 }
 
+// Every set of these fixes costs the same, so nothing cuts the search short.
+test "16 free fixes and 200 visitors" {
+  jobs = List.filled_by(16, job => Objection("Job {job.zero_pad(2)}"))
+  everyone = List.filled_by(200, at => Needs { limit: 1700 + at, objections: [jobs[at % 16]] })
+  prices = Prices { by_fix: jobs.map(job => (job, Price { once: 0 })) }
+  expect cheapest(2000, everyone, prices, 200) == found(1700, jobs, 3600, 200)
+  expect cheapest(2000, everyone, prices, 2) == found(1898, ["Job 06", "Job 07"], 1224, 2)
+}
+
 // ## A plain model
 // It tries every rent with every set of objections, and uses none of the app's functions.
 
