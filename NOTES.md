@@ -94,7 +94,8 @@ Prices and costs:
 - A fix has a one-off cost and a monthly cost, in whole dollars from 0 to 1,000,000. With one filled
   in, the other counts as 0. With neither, it's unpriced, which isn't the same as free.
 - Only a fix that an offer could have can be priced or marked. Its price or mark outlasts its
-  objection's leaving the log, and applies if that's raised again, even in other capitals.
+  objection's leaving the log, and applies if that's raised again, even in other capitals. Until
+  then, a typed fix that's still ticked, and isn't in the offer that's out, counts as unpriced.
 - A marked fix keeps its price, which applies again if the mark is undone.
 - A marked fix can't be ticked, and marking one unticks it. In another window where it was already
   ticked, the figures leave it out, and that offer can't be saved until it's unticked.
@@ -105,7 +106,7 @@ Prices and costs:
   fix is named. Each suggestion names its fixes, and shows the landlord this cost.
 - The cheapest offer has the lowest first-year cost of those that win as many visitors as the
   landlord picks. It uses only priced fixes that aren't marked, and leaves out final noes. Choosing
-  it saves nothing.
+  it saves nothing. The number starts at 1, and does again when the offer is saved or withdrawn.
 - Its ties go to more visitors, then the higher rent, then fewer fixes, then the alphabetical order
   of the objections. That ignores capitals and accents, and puts "Job 10" before "Job 2".
 - If no offer wins enough, the screen says the most that one can. Either way, it names each unpriced
