@@ -10,7 +10,7 @@ Sign in at http://127.0.0.1:8081. Invite a landlord from People, add their apart
 
 If an apartment goes to the wrong account, an admin takes it back from the More menu on its screen, with "Withdraw offer" and then "Change landlord". That account can save another offer between the two, unless it's disabled first.
 
-The cheapest offer is exact, and is found for **up to 16 fixes in play.** A fix is in play if it's raised by someone whom priced fixes could win. Above 16, the screen shows none, and asks the landlord to mark some "Won't do". With 16 fixes and 200 visitors, the search took under 0.2 s in Chromium on a desktop machine. It runs in the landlord's browser, and its time grows in step with the number of visitors.
+The cheapest offer is exact, and is found for **up to 16 fixes in play.** A fix is in play if it's raised by someone whom priced fixes could win. Above 16, the screen shows none, and asks the landlord to mark some "Won't do". With 16 fixes and 200 visitors, the search took up to about 0.3 s in Chromium on a desktop machine. It runs in the landlord's browser, and its time grows in step with the number of visitors.
 
 To check a change, run `stet prove --thorough` and `stet test --thorough --scripts`, and `stet accept` if it changes a saved type. One script needs Python 3.
 

@@ -107,7 +107,8 @@ test "of two tabs that price a fix at once, one is refused" with scenarios {
   play(() => {
     Agency { lou, id, .. } = after_viewings()
     attempts = [80, 90].map(once => pricing(lou, id, "Broken buzzer", Price { once }))
-    is_saved = tasks.map_index(2, i => lou.post_call(attempts[i]).status() == 200)
+    is_saved =
+      simulate(only: [], () => tasks.map_index(2, i => lou.post_call(attempts[i]).status() == 200))
     expect is_saved[0] != is_saved[1]
     expect saved(lou, id) == [("Broken buzzer", Price { once: if is_saved[0] { 80 } else { 90 } })]
   })
@@ -152,9 +153,9 @@ test "of a mark and an offer of that fix that are sent at once, one is refused" 
     Agency { lou, id, .. } = after_viewings()
     marking = pricing(lou, id, "No pets", wont_do)
     offering = Server.offers.save(id, Seen.of(0), Terms { rent: 1850, fixes: ["No pets"] })
-    statuses = tasks.map_index(2, i => {
+    statuses = simulate(only: [], () => tasks.map_index(2, i => {
       if i == 0 { lou.post_call(marking).status() } else { lou.post_call(offering).status() }
-    })
+    }))
 
     expect statuses.sorted() == [200, 400]
     expect saved(lou, id).size + revision(lou, id) == 1
