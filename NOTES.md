@@ -1,7 +1,9 @@
 # Notes
 
 ## Open questions
-None.
+- What should a copy do with a fix that's marked "Won't do" there, and is in the offer that's out
+  here? The ticket would bring its mark, but no offer that's out may have a marked fix. For now the
+  copy brings its price without the mark, and tells the landlord. It could be refused instead.
 
 ## Rules that always hold
 Who may see and do what:
@@ -48,6 +50,10 @@ Prices, and marks of "Won't do":
 - No offer that's out has a fix that its landlord won't do. An offer that has one is refused, and a
   fix in the offer that's out can't be marked.
 - The cheapest offer wins as many as it says, and no offer of priced fixes wins enough for less.
+- Only the landlord of both apartments copies prices from one to the other, and not into a leased
+  one. Nobody gets or learns another landlord's prices by copying.
+- Copying never changes a price or a mark that was already there, or anything about the apartment
+  that it's copied from. A copy that's refused says why, and changes nothing.
 
 ## Other rules
 - Anyone can create an account. They start as a landlord, with nothing to see until an agent adds
@@ -86,6 +92,8 @@ Prices, and marks of "Won't do":
   list tell agents that the account is disabled, and that an admin can withdraw the offer. That
   warning goes when the account is enabled, or the offer is withdrawn or signed.
 - A landlord's invitation can't be withdrawn while they have an apartment.
+- On a desk, the banner with the count is under 300 pixels tall. Above 35 visitors its windows
+  shrink to fit, and lose their numbers. A list of unpriced fixes that's too long for it scrolls.
 - A re-let is a new apartment, which an agent adds with an empty log.
 - Rents are whole dollars a month.
 
@@ -113,3 +121,15 @@ Prices and costs:
   fix of a visitor whom no offer can win until that's priced, unless something else rules them out.
 - A fix is in play if it's raised by someone whom priced fixes could win. Above 16 of those there's
   no cheapest offer, and the landlord is asked to mark some.
+
+Copying prices:
+
+- "Copy prices from…" lists the landlord's other apartments, newest first, and isn't shown if there
+  are none. A leased one has the day of its lease, since a re-let has the same address.
+- Each fix that has neither a price nor a mark here gets what it has there, even if its objection
+  has since left the log there. Later changes to either apartment don't reach the other.
+- Checklist fixes are copied even if nobody here has raised them. A typed one is copied only if its
+  objection is in this apartment's log or offer, in any capitals.
+- A fix in the offer that's out here gets its price but not its mark, and the landlord is told. Any
+  other fix that gets a mark is unticked, as if it had been marked by hand.
+- The landlord is told how many fixes got a price or a mark, or that there was nothing to copy.
