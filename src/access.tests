@@ -6,6 +6,7 @@ import ../share/matching { Terms }
 import ../share/pricing { Price }
 import ./account { joined, signed_in }
 import ./apartments { Agency, Listing, deletion, elm_street }
+import ./copying
 import ./main { play }
 import ./offers { make_offer }
 import ./outcomes { closing }
@@ -92,6 +93,7 @@ test "nobody else can tell what a landlord has priced or marked" with scenarios 
     Agency { ana, lou, id, .. } = after_pricing()
     ((max, max_id), admin) = (invited("max"), signed_in("admin"))
     make_offer(lou, id, 1850, ["No pets"])
+    maxs_id = ana.send(Server.apartments.add(elm_street, max_id))
     others = [copy ana, copy admin, copy max, anonymous()]
     repricing = Server.prices.set(id, "No pets", Edit.of(Price { monthly: 25 }, Price { once: 1 }))
     _ = worlds.secretly(owner: lou, outsiders: others, () => {
@@ -102,6 +104,8 @@ test "nobody else can tell what a landlord has priced or marked" with scenarios 
     // A refusal mustn't confirm a guess.
     for other in others {
       _ = other.post_call(repricing)
+      _ = other.post_call(Server.copying.copy_prices(maxs_id, id))
+      _ = other.post_call(Server.copying.copy_prices(id, maxs_id))
       _ = other.post_call(Server.outcomes.no_answer(id, 1))
       _ = other.post_call(Server.offers.save(id, Seen.of(1), Terms {
         rent: 1700,
@@ -179,6 +183,8 @@ fn fill_apartment(name: Str, agent: TestClient, landlord: TestClient, landlord_i
   _ = agent.send(Server.apartments.update(id, Edit.of(listing, listing)))
   signed_in("admin").send(Server.apartments.reassign(id, landlord_id))
   mistake = agent.send(Server.apartments.add(listing, landlord_id))
+  set_price(landlord, mistake, "Old carpet", Price { once: 2400 })
+  _ = landlord.send(Server.copying.copy_prices(id, mistake))
   agent.send(deletion(agent, mistake))
 
   visitor = report("{name}'s visitor", 1900, ["{name}'s buzzer", "No pets"])

@@ -9,10 +9,11 @@ import ../share/pricing { Price }
 import ./account { signed_in }
 import ./apartments { elm_street }
 import ./callbacks { Outcome }
+import ./copying
 import ./main { play }
 import ./offers
 import ./outcomes { closing }
-import ./overviews
+import ./overviews { Overview }
 import ./people { invited }
 import ./prices
 import ./viewings { Report, report }
@@ -137,6 +138,18 @@ fn Flat.set_price(edit self) {
   }
 }
 
+fn Flat.copy_prices(edit self, source: Flat) {
+  caller = sim.one_of([@landlord, @landlord, source.landlord, @outsider])
+  is_allowed = caller.id == @landlord.id and caller.id == source.landlord.id and @is_vacant()
+  if not attempt(caller.client, Server.copying.copy_prices(@id, source.id), is_allowed) { return }
+  for issue, price in source.prices {
+    if @may_fix(issue) and @price(issue) == Price {} {
+      is_offered = @offer is some(offer) and offer.issues.has(issue)
+      @prices[issue] = Price { ..price, wont_do: price.wont_do and not is_offered }
+    }
+  }
+}
+
 fn Flat.withdraw_for_agency(edit self, staff: TestClient, is_admin: Bool) {
   seen = @any_seen_revision()
   is_allowed = is_admin and @is_vacant() and seen == @revision
@@ -235,13 +248,18 @@ fn Flat.check_agents_view(self, agent: TestClient) {
   )
 }
 
-fn Flat.check_landlords_view(self) {
-  expect @outsider.client.send(Server.overviews.list()).is_empty()
-  shown = @landlord.client.send(Server.overviews.list())
-  expect shown.map(it => it.id) == [@id]
-  expect shown[0].offer.is_withdrawn_by_agency == @has_notice
-  expect shown[0].lease?.visitor == @guests.first_where(it => it.has_signed())?.number
-  expect shown[0].visitors.map(it => (it.number, it.needs, it.said_no))
+// Each landlord is sent their own apartments, newest first, and no others.
+fn Account.check_view(self, flats: [Flat]) {
+  own = flats.filter(flat => flat.landlord.id == @id).reversed()
+  shown = @client.send(Server.overviews.list())
+  expect shown.map(it => it.id) == own.map(it => it.id)
+  for i, flat in own { flat.check_landlords_view(shown[i]) }
+}
+
+fn Flat.check_landlords_view(self, shown: Overview) {
+  expect shown.offer.is_withdrawn_by_agency == @has_notice
+  expect shown.lease?.visitor == @guests.first_where(it => it.has_signed())?.number
+  expect shown.visitors.map(it => (it.number, it.needs, it.said_no))
     == @guests.map(it => (it.number, it.report().needs, it.answer?.outcome is some(:declined)))
 
   priced = @landlord.client.send(Server.prices.list(@id))
@@ -265,22 +283,26 @@ test "the server agrees with a plain model of two apartments" (steps: StepCount)
   set_time_limit(5m)
   play(() => {
     ((ana, _), admin) = (invited("ana", :agent), signed_in("admin"))
-    var flats = [
-      new_flat(ana, new_landlord("lou"), new_landlord("liv")),
-      new_flat(ana, new_landlord("max"), new_landlord("mia")),
-    ]
+    (lou, liv, max) = (new_landlord("lou"), new_landlord("liv"), new_landlord("max"))
+
+    // Changes of landlord leave the two apartments sometimes with one, and sometimes with two.
+    var flats = [new_flat(ana, lou, liv), new_flat(ana, lou, max)]
 
     for _ in 0..steps {
-      flats[Sim.below(2)].take_any_step(ana, admin)
+      at = Sim.below(2)
+      flats[at].take_any_step(ana, admin)
+      if Sim.below(4) == 1 {
+        source = copy flats[at]
+        flats[1 - at].copy_prices(source)
+      }
+
       if Sim.below(30) == 1 {
         kill()
         start([])
       }
 
-      for flat in flats {
-        flat.check_agents_view(ana)
-        flat.check_landlords_view()
-      }
+      for flat in flats { flat.check_agents_view(ana) }
+      for landlord in [lou, liv, max] { landlord.check_view(flats) }
 
       expect ana.send(Server.callbacks.count())
         == flats.sum(flat => flat.guests.count(it => flat.lists(it)))

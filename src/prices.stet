@@ -47,7 +47,7 @@ export query list(user: User, db: State, id: Text) -> Prices {
   Prices { by_fix }
 }
 
-fn known_in_order(db: State, id: Str) -> List<Objection> {
+pub fn known_in_order(db: State, id: Str) -> List<Objection> {
   claim every fix: Objection { result.has(fix) == db.knows(id, fix) }
   claim result.strictly_sorted((a, b) => a < b)
 

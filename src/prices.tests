@@ -45,7 +45,7 @@ pub fn delete_viewing(agent: TestClient, id: Str, number: Int) {
   agent.send(Server.viewings.delete(id, Seen.of(agent.send(Server.viewings.one(id, number)))))
 }
 
-fn saved(landlord: TestClient, id: Str) -> List<(Objection, Price)> {
+pub fn saved(landlord: TestClient, id: Str) -> List<(Objection, Price)> {
   landlord.send(Server.prices.list(id)).by_fix
 }
 

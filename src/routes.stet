@@ -5,6 +5,7 @@ import ./account
 import ./account_mail
 import ./apartments
 import ./callbacks
+import ./copying
 import ./offers
 import ./outcomes
 import ./overviews
@@ -26,6 +27,7 @@ pub fn add(edit router: backend.Router) {
   account.add_routes(edit router)
   apartments.add_routes(edit router)
   callbacks.add_routes(edit router)
+  copying.add_routes(edit router)
   offers.add_routes(edit router)
   outcomes.add_routes(edit router)
   overviews.add_routes(edit router)
