@@ -22,8 +22,12 @@ pub fn apartment_ids(db: State, user: User) -> List<Text> {
   if is_agent(user.role) {
     db.apartments.all().keys()
   } else {
-    db.apartments.all_with_key(it => it.landlord, user.id).keys()
+    own_apartment_ids(db, user)
   }
+}
+
+pub fn own_apartment_ids(db: State, user: User) -> List<Text> {
+  db.apartments.all_with_key(it => it.landlord, user.id).keys()
 }
 
 // Someone else's apartment gets the same answer as one that doesn't exist.

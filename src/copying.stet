@@ -7,6 +7,21 @@ import ./prices { known_in_order }
 import ./spelling { plain }
 import ./state { State }
 
+// An apartment to copy from. A re-let has the same address, so its lease tells them apart.
+pub data Source { key id: Text, address: Text, leased_at: Moment? }
+
+// The landlord's other apartments, newest first. Overviews would bring each one's whole log.
+export query sources(user: User, db: State, id: Text) -> List<Source> {
+  access.check_may_price(db, user.id, user.role, id)
+  access.own_apartment_ids(db, user).filter(other => other != id).reversed().map(other => {
+    Source {
+      id: other,
+      address: access.apartment(db, user, other).listing.address,
+      leased_at: db.leases.get(other)?.closed_at,
+    }
+  })
+}
+
 // `added` is what the apartment got. `left_unmarked` has the fixes whose marks stayed behind, since
 // they're in the offer that's out.
 pub data Copied { added: Prices, left_unmarked: List<Objection> }

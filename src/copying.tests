@@ -1,15 +1,19 @@
 import calls { Edit, Seen }
 import tasks
-import server/scenarios { TestClient }
+import test_tabs { BrowserTab, css }
+import server/scenarios { TestClient, becomes_true, kill, start, wait }
 import ../share/matching { Terms }
 import ./account { signed_in }
-import ./apartments { Agency, Listing, agency, elm_street }
+import ./apartments { Agency, Listing, agency, deletion, elm_street }
 import ./main { play }
 import ./offers { make_offer, revision }
 import ./outcomes { closing }
 import ./overviews
 import ./people { invited }
-import ./prices { delete_viewing, saved, set_price, wont_do }
+import ./prices {
+  carpet, cheapest_for, delete_viewing, enter_price, kitchen, offer, pets, saved, set_price,
+  toggle_mark, wont_do,
+}
 import ./viewings { report }
 
 // Ana is an agent, and Lou is the landlord of both apartments.
@@ -178,5 +182,194 @@ test "a copied mark and an offer of that fix that are sent at once don't both st
     is_offered = revision(lou, oak) == 1
     expect statuses == [200, if is_offered { 200 } else { 400 }]
     expect saved(lou, oak)[0] == ("Dated kitchen", Price { once: 9000, wont_do: not is_offered })
+  })
+}
+
+test "a landlord's other apartments are listed for them alone, newest first" with scenarios {
+  play(() => {
+    (Pair { ana, lou, elm, oak }, (max, max_id)) = (elm_and_oak(), invited("max"))
+    ash = ana.send(Server.apartments.add(elm_street, max_id))
+    expect lou.send(Server.copying.sources(oak)).map(it => it.id) == [elm]
+    expect max.send(Server.copying.sources(ash)).is_empty()
+    expect max.send(Server.copying.sources(oak)) fails e and e.kind is :not_found
+    expect ana.send(Server.copying.sources(oak)) fails e and e.kind is :forbidden
+
+    signed_in("admin").send(Server.apartments.reassign(elm, max_id))
+    fir = ana.send(Server.apartments.add(elm_street, max_id))
+    expect max.send(Server.copying.sources(ash)).map(it => it.id) == [fir, elm]
+  })
+}
+
+// ## Through the page
+
+const buzzer_at_oak = "Fix “broken buzzer”"
+const menu = "Copy prices from…"
+
+// Gives what the landlord is then told, oldest first, without the toasts' close buttons.
+fn copy_from(tab: BrowserTab, address: Str) -> List<Text> {
+  wait(20s)  // so that earlier toasts have gone
+  tab.click(menu)
+  tab.click(css("[role=menuitem] .address", text: address))
+  tab.texts(css(".toast")).reversed().map(toast => toast.replace(" ×", ""))
+}
+
+test "a landlord copies prices, and the screen follows at once" with scenarios, test_tabs {
+  play(() => {
+    Pair { lou, elm, oak, .. } = elm_and_oak()
+    tab = lou.open_tab("/apartments/{oak}")
+    for label in [pets, kitchen] { tab.click(label) }
+    expect tab.is_visible("First-year cost: at least $0")
+    expect copy_from(tab, "12 Elm Street") == ["Copied 5 fixes from 12 Elm Street."]
+
+    // The kitchen's new mark has unticked it.
+    expect tab.is_checked(pets) and not tab.is_checked(kitchen)
+    expect tab.is_visible("First-year cost: $300") and tab.is_enabled("Save this offer")
+    expect tab.texts(css(".suggestions .bill")) == ["First year: $300", "First year: $3,980"]
+    expect [1, 2, 4].map(wanted => cheapest_for(tab, wanted)) == [
+      offer("$1,800", [pets], 1, "$300"),
+      offer("$1,750", [pets, buzzer_at_oak], 2, "$980"),
+      ["No offer of priced fixes wins 4 visitors. The most that one can win is 3."],
+    ]
+
+    // The rows are Ida, Cy, Ben and Di.
+    expect tab.texts(css(".standing"))
+      == ["Won back", "Needs a fix you won't do", "Meet needs", "Meet needs"]
+    toggle_mark(tab, kitchen)
+    expect tab.texts(css(".price")) == ["$9,000 once", "$25 a month", "$2,400 once", "$80 once"]
+    expect saved(lou, elm) == elms_prices
+  })
+}
+
+test "a copy leaves what the landlord has entered, and a second brings nothing"
+    with scenarios, test_tabs {
+  play(() => {
+    Pair { lou, oak, .. } = elm_and_oak()
+    tab = lou.open_tab("/apartments/{oak}")
+    enter_price(tab, pets, monthly: "40")
+    enter_price(tab, kitchen, once: "5000")
+    toggle_mark(tab, carpet)
+    expect copy_from(tab, "12 Elm Street") == ["Copied 2 fixes from 12 Elm Street."]
+    expect saved(lou, oak) == [
+      ("Dated kitchen", Price { once: 5000 }),
+      ("No parking", Price { once: 0 }),
+      ("No pets", Price { monthly: 40 }),
+      ("Old carpet", wont_do),
+      ("broken buzzer", Price { once: 80 }),
+    ]
+    expect cheapest_for(tab, 2) == offer("$1,750", [pets, buzzer_at_oak], 2, "$1,160")
+    expect copy_from(tab, "12 Elm Street") == ["Nothing to copy from 12 Elm Street."]
+  })
+}
+
+test "a typed fix that's raised after a copy needs another, and a checklist fix doesn't"
+    with scenarios, test_tabs {
+  play(() => {
+    Pair { ana, lou, elm, oak } = elm_and_oak()
+    _ = copied(lou, oak, elm)
+    _ = ana.send(Server.viewings.log(oak, report("Eli", 1800, ["No parking"])))
+    _ = ana.send(Server.viewings.log(oak, report("Flo", 1800, ["Damp"])))
+    tab = lou.open_tab("/apartments/{oak}")
+    expect cheapest_for(tab, 1) == offer("$1,800", ["Include parking"], 1, "$0")
+    expect tab.is_visible("Unpriced, but could win more visitors: Fix “Damp”")
+    expect copy_from(tab, "12 Elm Street") == ["Copied 1 fix from 12 Elm Street."]
+    expect tab.texts(css(".price[aria-label$='“Damp”']")) == ["$500 once"]
+  })
+}
+
+test "a copy leaves a price that its tab hasn't seen" with scenarios, test_tabs {
+  play(() => {
+    Pair { lou, oak, .. } = elm_and_oak()
+    (tab, other) = (lou.open_tab("/apartments/{oak}"), lou.open_tab("/apartments/{oak}"))
+    tab.click(menu)
+    tab.set_network(:late_request(2s))
+    tab.click("12 Elm Street")
+    enter_price(other, pets, monthly: "40")
+    expect becomes_true(15s, () => tab.is_visible("Copied 4 fixes from 12 Elm Street."))
+    expect saved(lou, oak)[2] == ("No pets", Price { monthly: 40 })
+  })
+}
+
+test "a copy whose reply is lost still says what it brought" with scenarios, test_tabs {
+  play(() => {
+    Pair { lou, oak, .. } = elm_and_oak()
+    tab = lou.open_tab("/apartments/{oak}")
+    tab.click(menu)
+    tab.set_network(:lost_reply(1))
+    tab.click("12 Elm Street")
+    expect becomes_true(15s, () => tab.is_visible("Copied 5 fixes from 12 Elm Street."))
+  })
+}
+
+test "a copy outlasts changes to its source, and its deletion" with scenarios, test_tabs {
+  play(() => {
+    (Pair { lou, elm, oak, .. }, admin) = (elm_and_oak(), signed_in("admin"))
+    tab = lou.open_tab("/apartments/{oak}")
+    _ = copy_from(tab, "12 Elm Street")
+    set_price(lou, elm, "No pets", Price { monthly: 30 })
+    expect saved(lou, oak) == all_five
+
+    admin.send(deletion(admin, elm))
+    kill()
+    start([])
+    tab.reload()
+    expect saved(lou, oak) == all_five
+    expect tab.is_visible("$25 a month") and not tab.is_visible(menu)
+  })
+}
+
+test "a leased apartment is listed with the day of its lease" with scenarios, test_tabs {
+  play(() => {
+    pair = elm_and_oak()
+    lease_elm(pair)
+    tab = pair.lou.open_tab("/apartments/{pair.oak}")
+    tab.click(menu)
+    expect tab.texts(css("[role=menuitem] small")) == ["Leased on Mar 1, 2027"]
+    tab.press("escape")
+    expect copy_from(tab, "12 Elm Street") == ["Copied 5 fixes from 12 Elm Street."]
+  })
+}
+
+test "a landlord is told why, if the apartment is leased as they copy" with scenarios, test_tabs {
+  play(() => {
+    Pair { ana, lou, elm, oak } = elm_and_oak()
+    set_price(lou, oak, "No washer", wont_do)
+    make_offer(lou, elm, 2000, ["Broken buzzer", "Damp"])
+    tab = lou.open_tab("/apartments/{elm}")
+    tab.click(menu)
+    tab.set_network(:late_request(each(100ms, 5s)))
+    tab.click("14 Oak Avenue")
+    ana.send(closing(elm, 1, :signed))
+    expect becomes_true(
+      15s,
+      () => tab.has_text(css("body"), "This apartment has already been leased."),
+    )
+    wait(5s)
+    expect saved(lou, elm) == elms_prices
+  })
+}
+
+test "a landlord is told of a mark that their offer kept from being copied"
+    with scenarios, test_tabs {
+  play(() => {
+    Pair { lou, oak, .. } = elm_and_oak()
+    make_offer(lou, oak, 1800, ["Dated kitchen"])
+    tab = lou.open_tab("/apartments/{oak}")
+    expect copy_from(tab, "12 Elm Street") == [
+      "Copied 5 fixes from 12 Elm Street.",
+      "“Won't do” wasn't copied for what's in the offer that's out: Update the kitchen",
+    ]
+    expect tab.is_checked(kitchen) and tab.is_visible("First-year cost: $9,000")
+  })
+}
+
+test "only a landlord with another apartment is shown the menu" with scenarios, test_tabs {
+  play(() => {
+    (Pair { ana, lou, oak, .. }, (max, max_id)) = (elm_and_oak(), invited("max"))
+    ash = ana.send(Server.apartments.add(elm_street, max_id))
+    expect lou.open_tab("/apartments/{oak}").is_visible(menu)
+    for (other, id) in [(max, ash), (ana, copy oak), (signed_in("admin"), copy oak)] {
+      tab = other.open_tab("/apartments/{id}?tab=offer")
+      expect tab.is_visible("Try an offer") and not tab.is_visible(menu)
+    }
   })
 }

@@ -419,18 +419,18 @@ test "each suggestion names its fixes, and shows only the landlord its cost"
 
 // ## The cheapest offer
 
-fn cheapest_for(tab: BrowserTab, wanted: Int) -> List<Text> {
+pub fn cheapest_for(tab: BrowserTab, wanted: Int) -> List<Text> {
   tab.type("Visitors to win", "{wanted}")
   tab.texts(css(".cheapest [role=status] p"))
 }
 
-fn offer(rent: Str, fixes: [Str], won: Int, cost: Str) -> List<Text> {
+pub fn offer(rent: Str, fixes: [Str], won: Int, cost: Str) -> List<Text> {
   ["{rent} a month · {fixes.join(" · ")}", "Wins back {won}, and costs {cost} in the first year."]
 }
 
-const pets = "Allow pets"
-const carpet = "Replace the carpet"
-const kitchen = "Update the kitchen"
+pub const pets = "Allow pets"
+pub const carpet = "Replace the carpet"
+pub const kitchen = "Update the kitchen"
 const buzzer = "Fix “Broken buzzer”"
 
 test "a landlord finds the cheapest offer, and nobody is listed until they save it"

@@ -5,6 +5,9 @@ input[type=range] { width: 100% }
 fieldset { display: grid; gap: .125rem; margin: 0; padding: 0; border: 0 }
 legend { margin-bottom: .25rem; padding: 0; font-size: inherit; font-weight: 500 }
 
+/* This sits across from the legend, so the list doesn't move when it arrives. */
+.copy { display: flex; justify-content: end; align-items: end; height: 0; translate: 0 -.25rem }
+
 .fix { display: grid; margin-inline: -.5rem; border-radius: var(--radius) }
 
 .fix label {

@@ -3,6 +3,7 @@ import ../../share/matching { Needs }
 import ../../share/money { Rent, dollars }
 import ../../share/objections { Objection, fix_for, is_fixable }
 import ../../share/pricing { Prices }
+import ./copy_menu { CopyMenu }
 import ./layout { RentField }
 import ./price_form { PriceDialog }
 import ./trial { Hurdle }
@@ -48,6 +49,9 @@ pub view FixPicker(id: Text, edit fixes: List<Objection>, hurdles: [Hurdle], pri
 
   <fieldset>
     <legend>"Fixes"</legend>
+    if prices is not none {
+      <div class="copy"><CopyMenu id={id} on.mark={set_fixed(value, false)}/></div>
+    }
     if @fixable.is_empty() { <p class="muted">"Nobody has raised anything to fix."</p> }
     for hurdle in @fixable {
       fix = hurdle.objection

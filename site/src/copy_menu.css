@@ -1,0 +1,1 @@
+.address { max-width: 18rem; white-space: normal; overflow-wrap: anywhere }
