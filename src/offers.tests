@@ -463,3 +463,39 @@ test "a new landlord sees the log, with no offer and no notice" with scenarios, 
     expect notices(max, id).is_empty()
   })
 }
+
+test "the banner leaves room for the cheapest offer, however many visitors there are"
+    with scenarios, test_tabs {
+  set_time_limit(5m)
+  play(() => {
+    Agency { ana, lou, id, .. } = agency()
+    var logged = 0
+    for count in [7, 35, 36, 200] {
+      for number in logged..count {
+        issues: List<Objection> = if number % 3 == 0 { [] } else { ["Job {number}"] }
+        _ = ana.send(Server.viewings.log(id, report("Guest{number}", 1900 + number, issues)))
+      }
+
+      logged = count
+      tab = lou.open_tab("/apartments/{id}")
+      tab.resize(1280, 800)
+      expect tab.bounding_box(css(".night")).height < 300.0
+
+      // This wins everyone, so the banner has a long list of unpriced fixes too.
+      tab.click(css(".suggestions button:last-child"))
+      tab.scroll_by(css("html"), 0.0, -100_000.0)
+      expect tab.count(css(".window.lit")) == count
+      banner = tab.bounding_box(css(".night"))
+      cheapest = tab.bounding_box(css(".cheapest [role=status]"))
+      expect banner.y >= 0.0 and banner.height < 300.0 and cheapest.y + cheapest.height <= 800.0
+
+      // Every window is inside the banner, and they only shrink when they have to.
+      for window in tab.bounding_boxes(css(".window")) {
+        expect banner.y < window.y and window.y + window.height < banner.y + banner.height
+        expect (window.width.round() == 22.0) == (count <= 35)
+      }
+
+      tab.close()
+    }
+  })
+}

@@ -8,7 +8,10 @@
   color: #f6f3ea;
 }
 
-.words { flex: 1 }
+/* With the padding, this is under 300 pixels. Only a long list of unpriced fixes has to give way. */
+.words { flex: 1; display: flex; flex-direction: column; max-height: 15.5rem }
+.unpriced { overflow-y: auto }
+
 .count { margin: 0 0 .375rem; font: 1.3rem/1.25 var(--font-heading) }
 .count strong { color: var(--lamp); font-size: 3.25rem; line-height: 1 }
 .cost { margin: 0; color: #c5d6cd }
@@ -40,7 +43,7 @@
 
 /* Here the verdict stays in view, so a long list mustn't cover the screen. */
 @media (max-width: 66rem) {
-  .unpriced { max-height: 4.5em; overflow-y: auto }
+  .unpriced { max-height: 4.5em }
 }
 
 @media (max-width: 40rem) {

@@ -23,3 +23,7 @@
   background: repeating-linear-gradient(#ffffff24 0 2px, transparent 2px 5px);
   color: transparent;
 }
+
+/* These are too small for their numbers. */
+.shrunk { display: grid; grid-template-columns: repeat(var(--columns), 1fr); gap: 0; width: 8.5rem }
+.shrunk .window { width: 80%; height: auto; aspect-ratio: 1.4 / 1.85; margin: 10%; font-size: 0 }
