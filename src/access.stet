@@ -19,11 +19,7 @@ pub fn apartment_ids(db: State, user: User) -> List<Text> {
   claim every id: Text { result.has(id) == may_see(db, user, id) }
   claim result.strictly_sorted((a, b) => a < b)
 
-  if is_agent(user.role) {
-    db.apartments.all().keys()
-  } else {
-    own_apartment_ids(db, user)
-  }
+  if is_agent(user.role) { db.apartments.all().keys() } else { own_apartment_ids(db, user) }
 }
 
 pub fn own_apartment_ids(db: State, user: User) -> List<Text> {

@@ -27,7 +27,13 @@ import ./state { database }
 claim never uses private_rows.read_as except [access.viewing]
 
 // Nothing else can read a price or a mark, or tell whether there is one.
-claim never uses PriceBook.get except [prices.list, prices.set, copying.copy_prices, state.State.invariants]
+claim never uses PriceBook.get except [
+  prices.list,
+  prices.set,
+  copying.copy_prices,
+  state.State.invariants,
+]
+
 claim never uses PriceBook.find_marked except [offers.save]
 claim never uses PriceBook.has_none except [state.State.rules]
 claim never uses PriceBook.all_changes except [state.State.rules]

@@ -3,6 +3,7 @@ import time
 import server/store
 import ../share/matching { Needs, Terms }
 import ../share/money { Rent }
+import ./spelling { plain }
 
 pub type Name = Text
   where not it.is_blank() and it.char_count() <= 100, "Enter a name of up to 100 characters."
@@ -51,6 +52,33 @@ pub data Offer {
   terms: Terms? = none,
   saved_at: Moment = Moment.epoch(),
   is_withdrawn_by_agency: Bool = false,
+}
+
+// A key is the apartment's id and a fix's plain spelling. One copy can bring many marks, and this
+// lets each be checked without going through the whole offer.
+pub data OfferIndexes { fix: store.Index<(Text, Text)> }
+
+pub OfferIndexes is store.Indexes<Text, Offer> {
+  fn add_keys(edit self, id: Text, offer: Offer) {
+    claim every key: (Text, Text) {
+      @fix.has(key)
+        == ((old @fix).has(key)
+          or (key.0 == id
+            and offer.terms is some(terms)
+            and terms.fixes.any(fix => plain(fix) == key.1)))
+    }
+
+    terms = offer.terms else return
+    for done, fix in terms.fixes {
+      invariant every key: (Text, Text) {
+        @fix.has(key)
+          == ((old @fix).has(key)
+            or (key.0 == id and terms.fixes[..done].any(it => plain(it) == key.1)))
+      }
+
+      @fix.add((id, plain(fix)))
+    }
+  }
 }
 
 // ## Callbacks

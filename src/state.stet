@@ -11,7 +11,8 @@ import ../share/objections { Objection, is_fixable, on_checklist }
 import ./price_book { PriceBook }
 import ./roles { Role, is_agent }
 import ./rows {
-  Apartment, ApartmentIndexes, Closing, Contact, MissedCall, Name, Offer, Viewing, VisitorKey,
+  Apartment, ApartmentIndexes, Closing, Contact, MissedCall, Name, Offer, OfferIndexes, Viewing,
+  VisitorKey,
 }
 import ./spelling { plain }
 
@@ -20,7 +21,8 @@ pub type State {
   pub apartments: store.Table<Text, Apartment, store.InMemory, ApartmentIndexes> = store.Table(),
   pub viewings: store.Table<VisitorKey, Viewing> = store.Table(),
   pub contacts: store.Table<VisitorKey, Private<Contact>> = store.Table(),
-  pub offers: store.Table<Text, Offer> = store.Table(),    // by apartment id
+  // by apartment id
+  pub offers: store.Table<Text, Offer, store.InMemory, OfferIndexes> = store.Table(),
   pub leases: store.Table<Text, Closing> = store.Table(),  // by apartment id
   pub refusals: store.Table<VisitorKey, Closing> = store.Table(),
   pub missed_calls: store.Table<VisitorKey, MissedCall> = store.Table(),
@@ -33,7 +35,10 @@ pub fn State.offer(self, id: Str) -> Offer { @offers.get(id) else Offer {} }
 
 // Whether the offer that's out has a fix with this plain spelling.
 pub fn State.is_offering(self, id: Str, plain_fix: Str) -> Bool {
-  @offer(id).terms is some(terms) and terms.fixes.any(fix => plain(fix) == plain_fix)
+  claim result
+    == (@offers.row(id)?.terms is some(terms) and terms.fixes.any(fix => plain(fix) == plain_fix))
+
+  @offers.count_by(it => it.fix, (id, plain_fix)) > 0
 }
 
 pub fn State.visitor_numbers(self, id: Str) -> List<Int> {

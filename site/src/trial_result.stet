@@ -34,7 +34,9 @@ pub view Verdict(apartment: Overview, terms: Terms, prices: Prices?) {
         <p class="cost">"The count leaves out {@said_no} who gave a final no."</p>
       }
     </div>
-    <div class="building"><Windows apartment={apartment} terms={copy terms} shrinks_to_fit={true}/></div>
+    <div class="building">
+      <Windows apartment={apartment} terms={copy terms} shrinks_to_fit={true}/>
+    </div>
   </div>
 }
 
