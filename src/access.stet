@@ -23,6 +23,12 @@ pub fn apartment_ids(db: State, user: User) -> List<Text> {
 }
 
 pub fn own_apartment_ids(db: State, user: User) -> List<Text> {
+  claim every id: Text {
+    result.has(id) == (db.apartments.row(id)?.landlord_id == user.id)
+  }
+
+  claim result.strictly_sorted((a, b) => a < b)
+
   db.apartments.all_with_key(it => it.landlord, user.id).keys()
 }
 

@@ -7,6 +7,7 @@ import ../share/objections { Objection }
 import ../share/pricing { Price }
 import ./account
 import ./callbacks
+import ./copying
 import ./offers
 import ./overviews { Overview, are_all_they_may_see }
 import ./prices
@@ -97,6 +98,20 @@ pub fn the_prices_keep_secrets(a: State, b: State, user: User, id: Text) -> Proo
   proof_only(identical(first, second))
 }
 
+pub fn the_sources_keep_secrets(a: State, b: State, user: User, id: Text) -> ProofOnly<Bool>
+    fails nothing {
+  proved require user.role == Role.landlord.rank() and differ_only_in_secrets(a, b, user.id)
+  claim result
+
+  first = reply(() => copying.sources(user, a, id))
+  second = reply(() => copying.sources(user, b, id))
+  if first is :answered(in_a) and second is :answered(in_b) {
+    proof same_members_sorted(in_a, in_b, (x, y) => x.id > y.id)
+  }
+
+  proof_only(identical(first, second))
+}
+
 proof fn overviews_agree(a: State, b: State, landlord_id: Str, in_a: Overview, in_b: Overview) {
   require differ_only_in_secrets(a, b, landlord_id) and is_theirs(a, landlord_id, in_a.id)
   require in_a.is_as_saved(a, landlord_id) and in_b.is_as_saved(b, landlord_id)
@@ -181,7 +196,35 @@ pub fn pricing_keeps_secrets(
   proof_only(identical(first, second))
 }
 
-// ## The three calls that read a price
+// So nobody gets or learns another landlord's prices by copying.
+pub fn copying_keeps_secrets(
+  edit a: State,
+  edit b: State,
+  user: User,
+  edit tx: Tx,
+  id: Text,
+  source_id: Text,
+) -> ProofOnly<Bool> fails nothing {
+  proved require tx.role == Role.landlord.rank() and differ_only_in_secrets(a, b, tx.user_id)
+  claim result
+  claim differ_only_in_secrets(a, b, tx.user_id)
+
+  first = reply(() => copying.copy_prices(user, edit a, edit tx, id, source_id))
+  second = reply(() => copying.copy_prices(user, edit b, edit tx, id, source_id))
+  if first is :answered(in_a) and second is :answered(in_b) {
+    proof same_members_sorted(in_a.added.by_fix, in_b.added.by_fix, (x, y) => x.0 < y.0)
+    proof same_members_sorted(in_a.left_unmarked, in_b.left_unmarked, (x, y) => x < y)
+    prove identical(in_a.added.by_fix, in_b.added.by_fix)
+    prove identical(in_a, in_b)
+  }
+
+  prove (first is :answered(_)) == (second is :answered(_))
+  prove if first is :refused(_) { identical(first, second) }
+
+  proof_only(identical(first, second))
+}
+
+// ## The four calls that read a price
 
 // main.stet claims that no other call does. Whatever their role, anyone but the apartment's
 // landlord is refused in the same words, and changes nothing.
@@ -191,6 +234,7 @@ pub fn others_learn_nothing_of_prices(
   user: User,
   edit tx: Tx,
   id: Text,
+  any_id: Text,
   fix: Objection,
   change: Edit<Price>,
   seen: Seen<Int>,
@@ -205,12 +249,16 @@ pub fn others_learn_nothing_of_prices(
     reply(() => prices.list(user, a, id)),
     reply(() => prices.set(user, edit a, edit tx, id, fix, change)),
     reply(() => offers.save(user, edit a, edit tx, id, seen, terms)),
+    reply(() => copying.copy_prices(user, edit a, edit tx, id, any_id)),
+    reply(() => copying.copy_prices(user, edit a, edit tx, any_id, id)),
   )
 
   second = (
     reply(() => prices.list(user, b, id)),
     reply(() => prices.set(user, edit b, edit tx, id, fix, change)),
     reply(() => offers.save(user, edit b, edit tx, id, seen, terms)),
+    reply(() => copying.copy_prices(user, edit b, edit tx, id, any_id)),
+    reply(() => copying.copy_prices(user, edit b, edit tx, any_id, id)),
   )
 
   proof_only(identical(first, second))
