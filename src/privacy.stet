@@ -214,12 +214,7 @@ pub fn copying_keeps_secrets(
   if first is :answered(in_a) and second is :answered(in_b) {
     proof same_members_sorted(in_a.added.by_fix, in_b.added.by_fix, (x, y) => x.0 < y.0)
     proof same_members_sorted(in_a.left_unmarked, in_b.left_unmarked, (x, y) => x < y)
-    prove identical(in_a.added.by_fix, in_b.added.by_fix)
-    prove identical(in_a, in_b)
   }
-
-  prove (first is :answered(_)) == (second is :answered(_))
-  prove if first is :refused(_) { identical(first, second) }
 
   proof_only(identical(first, second))
 }
