@@ -1,6 +1,6 @@
 # What Would Fill This Apartment
 
-A viewing log for a rental agency. After each viewing, an **agent** records the most the visitor would pay and ticks their objections. The **landlord** tries out a lower rent and some fixes, and sees how many visitors would have no objection left, without their names. They can price each fix or mark it "Won't do", which nobody else sees, and are then shown what an offer costs in its first year, and the cheapest one that wins as many visitors as they want. Saving an offer gives the agents a callback list, where they record a signed lease or a final no. NOTES.md has the rules, and the open questions.
+A viewing log for a rental agency. After each viewing, an **agent** records the most the visitor would pay and ticks their objections. The **landlord** tries out a lower rent and some fixes, and sees how many visitors would have no objection left, without their names. They can price each fix or mark it "Won't do", which nobody else sees, and are then shown what an offer costs in its first year, and the cheapest one that wins as many visitors as they want. They can copy prices and marks from another of their apartments. Saving an offer gives the agents a callback list, where they record a signed lease or a final no. NOTES.md has the rules, and the open questions.
 
 ## Starting it
 
@@ -12,7 +12,7 @@ If an apartment goes to the wrong account, an admin takes it back from the More 
 
 The cheapest offer is exact, and is found for **up to 16 fixes in play.** A fix is in play if it's raised by someone whom priced fixes could win. Above 16, the screen shows none, and asks the landlord to mark some "Won't do". With 16 fixes and 200 visitors, the search took up to about 0.3 s in Chromium on a desktop machine. It runs in the landlord's browser, and its time grows in step with the number of visitors.
 
-To check a change, run `stet prove --thorough` and `stet test --thorough --scripts`, and `stet accept` if it changes a saved type. One script needs Python 3.
+To check a change, run `stet prove --thorough` and `stet test --thorough --scripts`, and `stet accept` if it changes a saved type. One script needs Python 3, and the test of the banner's height needs Chromium.
 
 ## What's proved and what's tested
 
@@ -48,20 +48,28 @@ Rows that an earlier release saved are checked at the start for four of these: t
 - The page gets a yes before it closes or reopens a callback, withdraws an offer, or deletes a viewing or an apartment (site/src/app.stet). The proof doesn't cover the question's words.
 
 **Proved of prices and costs:**
-- Only three calls can read a price or a mark: `prices.list`, `prices.set` and `offers.save`. The compiler checks that (src/main.stet), and lets only the rules above look too. Each of the three refuses anyone but the apartment's landlord, whatever their role, in words that don't depend on the prices, and changes nothing (src/privacy.stet).
+- Only four calls can read a price or a mark: `prices.list`, `prices.set`, `copying.copy_prices` and `offers.save`. The compiler checks that (src/main.stet), and lets only the rules above look too. Each of the four refuses anyone but the apartment's landlord, whatever their role, in words that don't depend on the prices, and changes nothing (src/privacy.stet).
 - A landlord is sent the saved price and mark of each fix that's on the checklist or in that apartment's log or offer. Setting one changes no other, and nothing else, so the offer stays as it was (src/prices.stet). When that's allowed, that it's saved as it was typed, and that an old tab is refused are only tested.
 - An offer's first-year cost is twelve months of the cut, plus each fix's one-off cost and twelve of its monthly cost. The fixes that it calls unpriced are just those with neither cost (site/src/costs.stet). The days of standing empty are only tested.
 - The cheapest offer wins as many as it says, which is enough, and costs what it says. It's within the asking rent, and has only fixes that are priced and not marked. No other such offer wins enough for less (site/src/cheapest.stet).
 - There's always a cheapest offer unless none wins enough, or more than 16 fixes are in play. The most that it says one can win is the number of visitors whose fixes are all priced and not marked, and no such offer wins more.
 - Only tested: how ties are broken, which is compared with trying every offer; which unpriced fixes are named; and that the page gives the search the present prices, asking rent and visitors, without final noes, and shows its answer.
 
+**Proved of copying prices** (src/copying.stet):
+- A copy goes through if, and only if, the caller is the landlord of both apartments, and the one that it goes into isn't leased. One that's refused changes nothing.
+- It never changes a price or a mark that was already there, anything about any other apartment, or anything but prices and marks.
+- Each fix that's on the checklist or in this apartment's log or offer, and has neither a price nor a mark, gets what it has in the other apartment. No other fix gets anything. The one exception is that a fix in the offer that's out doesn't get a mark. The reply lists just what was added, and just which marks were left.
+- Nothing that a landlord gets or is told by copying depends on another landlord's prices (src/privacy.stet).
+- The list to copy from has all of that landlord's other apartments, and no others.
+- Only tested: which spellings count as the same fix; and that the page copies from the apartment that was picked, says what came, unticks what was marked and updates its figures.
+
 **Proved of what someone with a landlord's role is sent:**
 - They get all their own apartments and no others, with the saved visitors, offer and lease (src/overviews.stet).
 - No answer or refusal of theirs depends on any visitor's name, contact or note, or on anything about another's apartment, even whether it exists. Logging or correcting a viewing saves the name, contact and note nowhere else (src/privacy.stet). Just one function can read those, and it refuses a landlord (`access.viewing`).
-- That covers the eight calls by which a landlord reaches the agency's data: `overviews.list`, `overviews.one`, `callbacks.count`, `account.my_name`, `offers.save`, `offers.withdraw`, `prices.list` and `prices.set`. That no other route lets them in or leaks is only tested (src/access.tests). Nothing checks how long a reply takes.
+- That covers the ten calls by which a landlord reaches the agency's data: `overviews.list`, `overviews.one`, `callbacks.count`, `account.my_name`, `offers.save`, `offers.withdraw`, `prices.list`, `prices.set`, `copying.sources` and `copying.copy_prices`. That no other route lets them in or leaks is only tested (src/access.tests). Nothing checks how long a reply takes.
 - The proofs take objections to be public, whatever they say. That a new one is refused if it has a word of that visitor's name is only tested, and the next section says what gets past that.
 
-**Only tested:** what the page shows, including its suggestions, its chart and its warning of a disabled landlord; that a viewing is saved as it was typed, and how objections are respelled; dates and repeated visitors; that a half-written viewing is kept; that an apartment isn't deleted if it has changed; that a very large log can be deleted (test/large_log.py); the words of refusals; accounts; and races, lost replies and crashes. src/model.tests compares the server with a plain model of the log, offers, prices, marks, callbacks and changes of landlord, over generated steps and restarts.
+**Only tested:** what the page shows, including its suggestions, its chart, its banner's height and its warning of a disabled landlord; that a viewing is saved as it was typed, and how objections are respelled; dates and repeated visitors; that a half-written viewing is kept; that an apartment isn't deleted if it has changed; that a very large log can be deleted (test/large_log.py); the words of refusals; accounts; and races, lost replies and crashes. src/model.tests compares the server with a plain model of the log, offers, prices, marks, copies, callbacks and changes of landlord, over generated steps and restarts.
 
 ## What a typed objection can give away
 
@@ -73,7 +81,7 @@ The landlord reads each objection that an agent types. A new one is refused if i
 
 ## Reading the code
 
-Start with share/matching.stet, which says whom an offer wins. src/rows.stet and src/state.stet have the data, and src/access.stet says who may see it. src/price_book.stet keeps the prices. src/counts.stet, src/privacy.stet and site/src/cheapest_proofs.stet are only proofs. The page starts in site/src/app.stet, and the landlord's screen is site/src/workbench.stet.
+Start with share/matching.stet, which says whom an offer wins. src/rows.stet and src/state.stet have the data, and src/access.stet says who may see it. src/price_book.stet keeps the prices, and src/copying.stet copies them. src/counts.stet, src/privacy.stet and site/src/cheapest_proofs.stet are only proofs. The page starts in site/src/app.stet, and the landlord's screen is site/src/workbench.stet.
 
 The page uses Stet's look, data table, icons, dialogs, menus, tabs, toasts and comboboxes. The landlord's rows of visitors don't use the data table, since they're a chart, with a fixed order and a rent line that runs through them. Nor do the prices, since each sits under its fix's checkbox in a narrow list, and is edited in a dialog. There are no tooltips or shortcuts, since agents mostly work on a phone, so each hint is written on the screen.
 
