@@ -16,10 +16,16 @@ To check a change, run `stet prove --thorough` and `stet test --thorough --scrip
 
 ## What's proved and what's tested
 
-The proofs are about calls that return, and not about one that panics or that the disk fails. They trust Stet's store and its sign-in.
+The proofs are about calls that return, and not about one that panics or that the disk fails. They trust Stet's store and its sign-in. Three gaps apply to all that follows:
+- The proofs go by the limit and the objections that were saved. That those are what the agent typed is only tested, and REVIEWS.md has a case where they aren't.
+- Which spellings count as the same objection or fix is only tested.
+- What's removed is gone from the app, but not at once from the disk. The store's files, and the replies that it keeps for repeated requests, can hold a deleted name or price for a day or two. Backups keep what they had.
+
+A visitor is *listed* when they're on the callback list. An offer's *revision* is a number that goes up each time it's changed or withdrawn.
 
 **Proved of every change to the saved data,** and checked again as each is made (src/state.stet and src/rules.stet):
-- A lease or a final no is only saved for a visitor who is listed, and with the offer's current revision and terms. Neither is ever overwritten. Each change to an offer makes a new revision.
+- Each change to an offer makes a new revision.
+- A lease or a final no is only saved for a visitor who is listed, and with the offer's current revision and terms. Neither is ever overwritten.
 - No change to an apartment, a viewing, an offer or a missed call removes a lease or a final no, except that a lease goes with its apartment, and a final no with its viewing.
 - While an apartment is leased, its offer doesn't change, it takes no new viewing, and the tenant's viewing stays.
 - A visitor's limit and objections don't change while their callback is closed.
@@ -29,9 +35,10 @@ The proofs are about calls that return, and not about one that panics or that th
 - Only its landlord or an admin withdraws an offer, unless the whole apartment is deleted. A new landlord doesn't inherit the notice that the agency withdrew one.
 - No change puts an offer above the asking rent, or has it fix what can't be fixed. Which objections those are is only tested.
 - A fix is only added to an offer if its objection, spelled just so, is on the checklist or in that apartment's log.
-- Only agents change apartments, viewings and callbacks, and only an admin changes an apartment's landlord, or deletes an apartment that has viewings.
-- Only its landlord changes an apartment's prices or marks, and not while it's leased. None is left once it moves to another landlord or is deleted, though backups keep what they had.
-- No offer that's out has a fix that its landlord won't do. Which spellings count as the same fix is only tested.
+- Only agents change apartments, viewings and callbacks. Only an admin changes an apartment's landlord.
+- Only an admin deletes an apartment that has viewings. But any agent can reopen its lease, delete its viewings one by one, and then delete it.
+- Only its landlord changes an apartment's prices or marks, and not while it's leased. None is left once it moves to another landlord or is deleted.
+- No offer that's out has a fix that its landlord won't do.
 
 Rows that an earlier release saved are checked at the start for four of these: the asking rent, the tenant's viewing, the names and the marks.
 
@@ -39,7 +46,7 @@ Rows that an earlier release saved are checked at the start for four of these: t
 
 **Proved of offers and callbacks:**
 - A callback list has everyone whose limit covers the saved offer's rent, whose every objection it fixes and who hasn't given a final no, once each, and nobody else. It's empty if the apartment is leased. It comes with the saved offer's revision and terms, and each entry has that visitor's own details. The list of all callbacks misses no apartment that has someone to call (src/callbacks.stet). Its order, the closed and missed calls, and the header's total are only tested.
-- An agent can close a callback if, and only if, the visitor is listed and the revision that was sent is the saved one. That saves their answer, and nothing else (src/outcomes.stet). That the page sends the revision under which it first listed the visitor is only tested.
+- An agent can close a callback if, and only if, the visitor is listed and the revision that was sent is the saved one. That saves their answer, and nothing else (src/outcomes.stet). That the page sends the revision that it first showed for that visitor is only tested. A reloaded page starts from the latest, so it doesn't stop an agent who quoted an older offer.
 - Reopening a callback removes that visitor's lease or final no, whichever the agent was shown, and nothing else (src/outcomes.stet). When it's allowed is only tested.
 - A landlord can withdraw, or save any offer that the rules above allow, if the apartment is vacant and their screen is up to date. What's saved has the rent and the fixes that were sent, and sending them again, in any order, changes nothing (src/offers.stet and share/matching.stet).
 - An admin can withdraw any apartment's offer if, and only if, it's vacant and the revision that was sent is the saved one. That changes nothing but the offer, which records when it was withdrawn, and whether by the agency (src/offers.stet). That the landlord's screen says so, until they save another, is only tested.
@@ -53,7 +60,7 @@ Rows that an earlier release saved are checked at the start for four of these: t
 - An offer's first-year cost is twelve months of the cut, plus each fix's one-off cost and twelve of its monthly cost. The fixes that it calls unpriced are just those with neither cost (site/src/costs.stet). The days of standing empty are only tested.
 - The cheapest offer wins as many as it says, which is enough, and costs what it says. It's within the asking rent, and has only fixes that are priced and not marked. No other such offer wins enough for less (site/src/cheapest.stet).
 - There's always a cheapest offer unless none wins enough, or more than 16 fixes are in play. The most that it says one can win is the number of visitors whose fixes are all priced and not marked, and no such offer wins more.
-- Only tested: how ties are broken, which is compared with trying every offer; which unpriced fixes are named; and that the page gives the search the present prices, asking rent and visitors, without final noes, and shows its answer.
+- Only tested: how ties are broken, which is compared with trying every offer; which unpriced fixes are named beside the cheapest offer; and that the page works from the right figures and shows the answers. Those figures are each fix's own price, the present asking rent, and the visitors without a final no.
 
 **Proved of copying prices** (src/copying.stet):
 - A copy goes through if, and only if, the caller is the landlord of both apartments, and the one that it goes into isn't leased. One that's refused changes nothing.
@@ -61,15 +68,16 @@ Rows that an earlier release saved are checked at the start for four of these: t
 - Each fix that's on the checklist or in this apartment's log or offer, and has neither a price nor a mark, gets what it has in the other apartment. No other fix gets anything. The one exception is that a fix in the offer that's out doesn't get a mark. The reply lists just what was added, and just which marks were left.
 - Nothing that a landlord gets or is told by copying depends on another landlord's prices (src/privacy.stet).
 - The list to copy from has all of that landlord's other apartments, and no others.
-- Only tested: which spellings count as the same fix; and that the page copies from the apartment that was picked, says what came, unticks what was marked and updates its figures.
+- Only tested: that the page copies from the apartment that was picked, says what came, unticks what was marked and updates its figures.
 
 **Proved of what someone with a landlord's role is sent:**
 - They get all their own apartments and no others, with the saved visitors, offer and lease (src/overviews.stet).
-- No answer or refusal of theirs depends on any visitor's name, contact or note, or on anything about another's apartment, even whether it exists. Logging or correcting a viewing saves the name, contact and note nowhere else (src/privacy.stet). Just one function can read those, and it refuses a landlord (`access.viewing`).
-- That covers the ten calls by which a landlord reaches the agency's data: `overviews.list`, `overviews.one`, `callbacks.count`, `account.my_name`, `offers.save`, `offers.withdraw`, `prices.list`, `prices.set`, `copying.sources` and `copying.copy_prices`. That no other route lets them in or leaks is only tested (src/access.tests). Nothing checks how long a reply takes.
+- No answer or refusal of theirs depends on any visitor's name, contact or note, or on anything about another's apartment, even whether it exists (src/privacy.stet).
+- Logging or correcting a viewing puts the name, contact and note in just one table. Only one function can read that, and it refuses a landlord (`access.viewing`).
+- These proofs cover the ten calls by which a landlord reaches the agency's data: `overviews.list`, `overviews.one`, `callbacks.count`, `account.my_name`, `offers.save`, `offers.withdraw`, `prices.list`, `prices.set`, `copying.sources` and `copying.copy_prices`. That no other route lets them in or leaks is only tested (src/access.tests). Nothing checks how long a reply takes.
 - The proofs take objections to be public, whatever they say. That a new one is refused if it has a word of that visitor's name is only tested, and the next section says what gets past that.
 
-**Only tested:** what the page shows, including its suggestions, its chart, its banner's height and its warning of a disabled landlord; that a viewing is saved as it was typed, and how objections are respelled; dates and repeated visitors; that a half-written viewing is kept; that an apartment isn't deleted if it has changed; that a very large log can be deleted (test/large_log.py); the words of refusals; accounts; and races, lost replies and crashes. src/model.tests compares the server with a plain model of the log, offers, prices, marks, copies, callbacks and changes of landlord, over generated steps and restarts.
+**Only tested:** what the page shows, including its suggestions, its chart, its banner's height and its warning of a disabled landlord; dates and repeated visitors; that a half-written viewing is kept; that an apartment isn't deleted if it has changed; that a very large log can be deleted (test/large_log.py); the words of refusals; accounts; and races, lost replies and crashes. src/model.tests compares the server with a plain model of the log, offers, prices, marks, copies, callbacks and changes of landlord, over generated steps and restarts.
 
 ## What a typed objection can give away
 
