@@ -1,7 +1,9 @@
 // A visitor's saved objections are just those that agents typed, ticked or picked, and didn't
 // remove.
+import sim
 import test_tabs { BrowserTab, role }
 import server/scenarios { TestClient }
+import ../share/objections { Objection }
 import ./apartments { Agency, agency }
 import ./callbacks { to_call }
 import ./main { play }
@@ -70,5 +72,64 @@ test "an earlier objection is taken by a click, by the arrows, or by typing all 
 
     for number in 2..=4 { expect saved(ana, id, number) == ["Cracked molding"] }
     expect to_call(ana, id) == ["Raj", "Di", "Eli", "Flo"]
+  })
+}
+
+const earlier: List<Text> = ["Cracked molding", "Noisy tenants upstairs", "Damp closet"]
+
+// The first five are each a part of an earlier objection.
+const typings: List<Text> = ["Mold", "Ants", "Damp", "s", "crack", "Low ceilings", " ", ""]
+
+// Does one thing in the field, and returns the objection that the agent meant by it, if any.
+fn use_field(tab: BrowserTab) -> Text? {
+  text = sim.one_of(typings)
+  typed = if text.is_blank() { none } else { some(copy text) }
+  tab.click(field)
+  if not text.is_empty() { tab.type(field, text) }
+
+  offered = tab.texts(role(:option))
+  way = Sim.below(if offered.is_empty() { 3 } else { 8 })
+  match way {
+    0 => tab.press("enter")
+    1 => tab.press(",")
+    2 => tab.click("Name")
+    3 => tab.click(role(:option, offered[0]))
+    4 => {
+      for key in ["down", "enter"] { tab.press(key) }
+    }
+    5 => {
+      for key in ["down", "escape", "enter"] { tab.press(key) }
+    }
+    6 => {
+      tab.hover(role(:option, offered[0]))
+      tab.press("enter")
+    }
+    else => {
+      tab.press("down")
+      enter(tab, "Old pipes")
+      return "Old pipes"
+    }
+  }
+
+  if way is 3 | 4 { offered[0] } else { typed }
+}
+
+type Uses = Int where 1 <= it <= 6
+
+test "a visitor gets just what was typed or picked, however the field is used" (uses: Uses)
+    with scenarios, test_tabs {
+  set_time_limit(5m)
+  play(() => {
+    Agency { ana, id, .. } = agency()
+    _ = ana.send(Server.viewings.log(id, report("Raj", 2000, earlier.map(it => Objection(it)))))
+    tab = begin_logging(ana, id, "Kit")
+    var meant = Set<Text>()
+    for _ in 0..uses {
+      if use_field(tab) is some(objection) { meant.add(objection) }
+      for _ in 0..Sim.below(3) { tab.press_in(field, "enter") }
+    }
+
+    tab.click("Save viewing")
+    expect saved(ana, id, 2) == meant.keys().sorted()
   })
 }
