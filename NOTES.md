@@ -22,8 +22,10 @@ Who may see and do what:
 - Someone who has an apartment can't be made an agent or an admin, and an agent can't be given one.
 - Someone who isn't signed in sees nothing.
 
-Offers and callbacks:
+Objections, offers and callbacks:
 
+- A visitor never gains an objection that no agent typed, ticked or picked, and never loses one that
+  no agent removed.
 - A visitor is listed only when the rent is within their limit and every objection of theirs is
   fixed. A rent that equals their limit is within it.
 - A callback can't be closed against an offer that has since changed or been withdrawn, whoever
@@ -83,6 +85,8 @@ Prices, and marks of "Won't do":
 - A visitor keeps their number, and a deleted visitor's isn't given again.
 - Agents may type their own objections, which the landlord reads. A new one is refused if it has a
   word of that visitor's name, and README.md says what gets past that.
+- Under "Anything else", Enter adds just what was typed, as a comma does, and does nothing in an
+  empty field. An earlier objection is suggested, but only taken by the pointer or the arrow keys.
 - Typed objections that differ only in capitals, spacing or unseen marks count as the same.
 - An agent can delete an apartment that has no viewings. Only an admin can delete any other, and its
   viewings, offer and lease go with it, however large the log is. It's refused if the apartment has

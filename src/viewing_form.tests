@@ -1,9 +1,7 @@
 // A visitor's saved objections are just those that agents typed, ticked or picked, and didn't
 // remove.
-import sim
-import test_tabs { BrowserTab, role }
+import test_tabs { BrowserTab, css, role }
 import server/scenarios { TestClient }
-import ../share/objections { Objection }
 import ./apartments { Agency, agency }
 import ./callbacks { to_call }
 import ./main { play }
@@ -75,61 +73,67 @@ test "an earlier objection is taken by a click, by the arrows, or by typing all 
   })
 }
 
-const earlier: List<Text> = ["Cracked molding", "Noisy tenants upstairs", "Damp closet"]
+// The first five are each a part of one of Raj's objections.
+const typings: List<Text> = ["Mold", "Ants", "Stairs", "s", "crack", "Low ceilings", " ", ""]
 
-// The first five are each a part of an earlier objection.
-const typings: List<Text> = ["Mold", "Ants", "Damp", "s", "crack", "Low ceilings", " ", ""]
+// What an agent may do after typing. The last five need a suggestion.
+type Ending = enter | comma | leave | click | arrow | escape | hover | retype
 
-// Does one thing in the field, and returns the objection that the agent meant by it, if any.
-fn use_field(tab: BrowserTab) -> Text? {
-  text = sim.one_of(typings)
-  typed = if text.is_blank() { none } else { some(copy text) }
+// Returns the objection that the agent meant, if any.
+fn use_field(tab: BrowserTab, text: Str, ending: Ending) -> Text? {
   tab.click(field)
   if not text.is_empty() { tab.type(field, text) }
 
   offered = tab.texts(role(:option))
-  way = Sim.below(if offered.is_empty() { 3 } else { 8 })
-  match way {
-    0 => tab.press("enter")
-    1 => tab.press(",")
-    2 => tab.click("Name")
-    3 => tab.click(role(:option, offered[0]))
-    4 => {
-      for key in ["down", "enter"] { tab.press(key) }
+  match if offered.is_empty() and Int(ending) > 2 { Ending.enter } else { ending } {
+    :enter => tab.press("enter")
+    :comma => tab.press(",")
+    :leave => tab.press("tab")
+    :click => {
+      tab.click(role(:option, offered[0]))
+      return offered[0]
     }
-    5 => {
+    :arrow => {
+      for key in ["down", "enter"] { tab.press(key) }
+      return offered[0]
+    }
+    :escape => {
       for key in ["down", "escape", "enter"] { tab.press(key) }
     }
-    6 => {
+    :hover => {
       tab.hover(role(:option, offered[0]))
       tab.press("enter")
     }
-    else => {
+    :retype => {
       tab.press("down")
-      enter(tab, "Old pipes")
-      return "Old pipes"
+      enter(tab, "Noisy")
+      return "Noisy"
     }
   }
 
-  if way is 3 | 4 { offered[0] } else { typed }
+  if text.is_blank() { none } else { Text(text) }
 }
 
-type Uses = Int where 1 <= it <= 6
-
-test "a visitor gets just what was typed or picked, however the field is used" (uses: Uses)
+test "a visitor gets just what was typed or picked, however the field is used"
     with scenarios, test_tabs {
   set_time_limit(5m)
+  ending = Ending.all[each(0..Ending.all.size)]
   play(() => {
-    Agency { ana, id, .. } = agency()
-    _ = ana.send(Server.viewings.log(id, report("Raj", 2000, earlier.map(it => Objection(it)))))
-    tab = begin_logging(ana, id, "Kit")
-    var meant = Set<Text>()
-    for _ in 0..uses {
-      if use_field(tab) is some(objection) { meant.add(objection) }
-      for _ in 0..Sim.below(3) { tab.press_in(field, "enter") }
-    }
+    Agency { ana, id, .. } = after_raj()
+    for at, text in typings {
+      tab = begin_logging(ana, id, "Guest{at}")
+      var meant = Set<Text>()
 
-    tab.click("Save viewing")
-    expect saved(ana, id, 2) == meant.keys().sorted()
+      // The second time, there may be a chip with the same words.
+      for _ in 0..2 {
+        if use_field(tab, text, ending) is some(objection) { meant.add(objection) }
+        for key in ["enter", "shift+enter"] { tab.press_in(field, key) }
+      }
+
+      expect tab.count(css(".chip")) == meant.size
+      tab.click("Save viewing")
+      expect saved(ana, id, at + 2) == meant.keys().sorted()
+      tab.close()
+    }
   })
 }

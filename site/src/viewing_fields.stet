@@ -61,11 +61,17 @@ view OtherObjections(edit report: Draft<Report>, visitors: [Visitor]) {
   live chosen = others(@report.needs.objections.map(it => it.text()))
   live raised =
     others(visitors.flat_map(it => it.needs.objections.map(objection => Text(objection))))
+  live suggestions =
+    @raised.filter(option => text_search.contains(option.label, @typed) and not @chosen.has(option))
+
+  // Enter takes a MultiSelect's first option, so that's what was typed, in a row that's hidden. It
+  // has no value, since one that's the same as a chip's would be left out of the list.
+  live as_typed = Option { value: "", label: @typed.trim() }
 
   fn choose(options: [Option]) {
     @report.needs.objections.retain(it => is_on_checklist(it.text()))
-    for option in options {
-      editing.enter(edit @report.needs.objections.add(), option.value)
+    for objection in Set.of(options.map(option => option.label)) {
+      if not objection.is_empty() { editing.enter(edit @report.needs.objections.add(), objection) }
     }
   }
 
@@ -75,10 +81,15 @@ view OtherObjections(edit report: Draft<Report>, visitors: [Visitor]) {
       id="other-objections"
       allows_custom={true}
       chosen={@chosen}
-      options={@raised.filter(option => text_search.contains(option.label, @typed))}
+      options={if @suggestions.is_empty() { [] } else { [@as_typed] + @suggestions }}
       on.search={@typed = value}
       on.change={choose(value)}
-    />
+      on.keydown={if event.key == "Enter" { event.prevent_default() }}
+    >
+      view row(option) {
+        <span class.as-typed={option == @as_typed}>{option.label}</span>
+      }
+    </MultiSelect>
     <small class="muted">
       "Enter or a comma ends each objection. Before you save, ask: “If all of this were fixed, would you sign?”"
     </small>
