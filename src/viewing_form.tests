@@ -1,11 +1,14 @@
 // A visitor's saved objections are just those that agents typed, ticked or picked, and didn't
 // remove.
 import test_tabs { BrowserTab, css, role }
-import server/scenarios { TestClient }
+import server/scenarios { TestClient, wait }
+import ../share/matching { Objections }
 import ./apartments { Agency, agency }
 import ./callbacks { to_call }
 import ./main { play }
 import ./offers { make_offer }
+import ./outcomes { closing }
+import ./people { invited }
 import ./viewings { report }
 
 const field = "Anything else"
@@ -135,5 +138,88 @@ test "a visitor gets just what was typed or picked, however the field is used"
       expect saved(ana, id, at + 2) == meant.keys().sorted()
       tab.close()
     }
+  })
+}
+
+// ## Two agents at once
+
+const limit_field = "The most they'd pay"
+
+// Wen is visitor 1, and Lou's offer allows pets.
+fn after_wen(objections: Objections) -> Agency {
+  office = agency()
+  _ = office.ana.send(Server.viewings.log(office.id, report("Wen", 2000, objections)))
+  make_offer(office.lou, office.id, 2000, ["No pets"])
+  office
+}
+
+// Ana's tab and Bo's, each with Wen's viewing open.
+fn open_both(ana: TestClient, id: Str) -> (BrowserTab, BrowserTab) {
+  path: Text = "/apartments/{id}/visitors/1"
+  (ana.open_tab(path), invited("bo", :agent).0.open_tab(path))
+}
+
+// The form only closes if it has saved with no question.
+fn saves(tab: BrowserTab) -> Bool {
+  wait(1s)  // A click is dropped just after someone else's change has moved its button.
+  tab.click("Save viewing")
+  not tab.address().contains("/visitors/")
+}
+
+test "a save keeps an objection that another agent added meanwhile" with scenarios, test_tabs {
+  (theirs, is_reloaded) = (each("Mold", "Too small"), each(false, true))
+  play(() => {
+    Agency { ana, id, .. } = after_wen([])
+    (anas, bos) = open_both(ana, id)
+    anas.click("No pets")
+    if theirs == "Mold" { enter(bos, theirs) } else { bos.click(theirs) }
+    expect saves(bos)
+    if is_reloaded { anas.reload() }
+    expect saves(anas)
+    expect saved(ana, id, 1) == ["No pets", Text(theirs)].sorted() and to_call(ana, id).is_empty()
+  })
+}
+
+test "both agents' changes to the objections stand, and only a clash of limits is asked about"
+    with scenarios, test_tabs {
+  (answer, limit) = each(("", 2000), ("Keep mine", 1900), ("Use theirs", 1750))
+  is_hidden = each(false, true)
+  play(() => {
+    Agency { ana, id, .. } = after_wen(["Old carpet", "No parking"])
+    (anas, bos) = open_both(ana, id)
+    for label in ["No parking", "No pets"] { anas.click(label) }
+    enter(anas, "damp")
+    bos.click("Old carpet")
+    enter(bos, "Damp")
+    if answer != "" {
+      anas.type(limit_field, "1900")
+      bos.type(limit_field, "1750")
+    }
+
+    // A hidden tab doesn't hear of Bo's save.
+    if is_hidden { anas.hide() }
+    expect saves(bos)
+    if answer != "" {
+      expect not saves(anas)
+      expect anas.count("Keep mine") == 1
+      expect anas.has_text(css("form"), "This changed to “1750” while you were editing.")
+      anas.click(answer)
+    }
+
+    expect saves(anas)
+    expect saved(ana, id, 1) == ["Damp", "No pets"]
+    expect ana.send(Server.viewings.one(id, 1)).report.needs.limit == limit
+  })
+}
+
+test "an objection isn't added once another agent has closed the callback"
+    with scenarios, test_tabs {
+  play(() => {
+    Agency { ana, id, .. } = after_wen([])
+    tab = ana.open_tab("/apartments/{id}/visitors/1")
+    tab.click("No pets")
+    invited("bo", :agent).0.send(closing(id, 1, :declined))
+    expect not saves(tab) and tab.has_text(css("form"), "Their callback is closed.")
+    expect saved(ana, id, 1).is_empty()
   })
 }
