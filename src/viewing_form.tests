@@ -1,5 +1,6 @@
 // A visitor's saved objections are just those that agents typed, ticked or picked, and didn't
 // remove.
+import sim
 import test_tabs { BrowserTab, css, role }
 import server/scenarios { TestClient, wait }
 import ../share/matching { Objections }
@@ -160,10 +161,22 @@ fn open_both(ana: TestClient, id: Str) -> (BrowserTab, BrowserTab) {
 }
 
 // The form only closes if it has saved with no question.
+fn is_closed(tab: BrowserTab) -> Bool { not tab.address().contains("/visitors/") }
+
 fn saves(tab: BrowserTab) -> Bool {
   wait(1s)  // A click is dropped just after someone else's change has moved its button.
   tab.click("Save viewing")
-  not tab.address().contains("/visitors/")
+  is_closed(tab)
+}
+
+// `other` saves while this tab's save is on its way.
+fn saves_just_after(tab: BrowserTab, other: BrowserTab) -> Bool {
+  tab.set_network(:late_request(1500ms))
+  _ = saves(tab)
+  expect saves(other)
+  wait(5s)
+  tab.set_network(:ok)
+  is_closed(tab)
 }
 
 test "a save keeps an objection that another agent added meanwhile" with scenarios, test_tabs {
@@ -183,7 +196,7 @@ test "a save keeps an objection that another agent added meanwhile" with scenari
 test "both agents' changes to the objections stand, and only a clash of limits is asked about"
     with scenarios, test_tabs {
   (answer, limit) = each(("", 2000), ("Keep mine", 1900), ("Use theirs", 1750))
-  is_hidden = each(false, true)
+  is_race = each(false, true)
   play(() => {
     Agency { ana, id, .. } = after_wen(["Old carpet", "No parking"])
     (anas, bos) = open_both(ana, id)
@@ -196,17 +209,15 @@ test "both agents' changes to the objections stand, and only a clash of limits i
       bos.type(limit_field, "1750")
     }
 
-    // A hidden tab doesn't hear of Bo's save.
-    if is_hidden { anas.hide() }
-    expect saves(bos)
+    is_saved = if is_race { saves_just_after(anas, bos) } else { saves(bos) and saves(anas) }
+    expect is_saved == (answer == "")
     if answer != "" {
-      expect not saves(anas)
       expect anas.count("Keep mine") == 1
       expect anas.has_text(css("form"), "This changed to “1750” while you were editing.")
       anas.click(answer)
+      expect saves(anas)
     }
 
-    expect saves(anas)
     expect saved(ana, id, 1) == ["Damp", "No pets"]
     expect ana.send(Server.viewings.one(id, 1)).report.needs.limit == limit
   })
@@ -221,5 +232,75 @@ test "an objection isn't added once another agent has closed the callback"
     invited("bo", :agent).0.send(closing(id, 1, :declined))
     expect not saves(tab) and tab.has_text(css("form"), "Their callback is closed.")
     expect saved(ana, id, 1).is_empty()
+  })
+}
+
+const ticked_ones: List<Text> = ["No pets", "Too small"]
+const typed_ones: List<Text> = ["Damp", "Mold"]
+
+// `changes` has whether they want each objection that they've added or removed since they saved.
+data Editor { tab: BrowserTab, changes: Map<Text, Bool> = Map() }
+
+fn Editor.shows(self, objection: Str) -> Bool {
+  if ticked_ones.has(objection) { return @tab.is_checked(objection) }
+  @tab.texts(css(".chip")).has("{objection} ×")
+}
+
+fn Editor.toggle(edit self, objection: Str) {
+  is_wanted = not @shows(objection)
+  @changes[objection] = is_wanted
+  if ticked_ones.has(objection) {
+    @tab.press_in(objection, "space")
+  } else if is_wanted {
+    enter(@tab, objection)
+  } else {
+    @tab.press_in("Remove: {objection}", "enter")
+  }
+}
+
+// What the objections should be once this agent's save has arrived.
+fn Editor.apply(edit self, edit objections: List<Text>) {
+  for changed, is_wanted in replace(edit @changes, Map()) {
+    objections.retain(it => it != changed)
+    if is_wanted { objections.push(changed) }
+  }
+}
+
+type StepCount = Int where 5 <= it <= 20
+
+test "each save changes just the objections that its agent changed" (steps: StepCount)
+    with scenarios, test_tabs {
+  set_time_limit(5m)
+  play(() => {
+    Agency { ana, id, .. } = after_wen(["No pets", "Damp"])
+    (anas, bos) = open_both(ana, id)
+    var editors = [Editor { tab: anas }, Editor { tab: bos }]
+    var expected: List<Text> = ["Damp", "No pets"]
+    for _ in 0..steps {
+      at = Sim.below(2)
+      (tab, objection) = (copy editors[at].tab, sim.one_of(ticked_ones + typed_ones))
+      match Sim.below(7) {
+        0..=3 => if not editors[at].changes.has(objection) { editors[at].toggle(objection) }
+        4 => tab.reload()
+        5 => {
+          expect saves(tab)
+          editors[at].apply(edit expected)
+        }
+        else => {
+          expect saves_just_after(tab, editors[1 - at].tab)
+          for saver in [1 - at, at] { editors[saver].apply(edit expected) }
+        }
+      }
+
+      wait(5s)
+      expect saved(ana, id, 1) == expected.sorted()
+      for editor in editors {
+        if is_closed(editor.tab) { editor.tab.click("Wen") }
+        for each_one in ticked_ones + typed_ones {
+          expect editor.shows(each_one)
+            == (editor.changes.get(each_one) else expected.has(each_one))
+        }
+      }
+    }
   })
 }
