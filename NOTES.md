@@ -87,6 +87,11 @@ Prices, and marks of "Won't do":
   word of that visitor's name, and README.md says what gets past that.
 - Under "Anything else", Enter adds just what was typed, as a comma does, and does nothing in an
   empty field. An earlier objection is suggested, but only taken by the pointer or the arrow keys.
+- Saving a corrected viewing changes just the objections that this agent added or removed, and keeps
+  what others did meanwhile, with no question. One that both added appears once. If the result fails
+  any check, nothing is saved. A clash over any other field is asked about.
+- An open viewing shows others' changes to its objections as they're saved. Taking back a tick that
+  isn't saved yet leaves the box ticked if another agent has saved the same.
 - Typed objections that differ only in capitals, spacing or unseen marks count as the same.
 - An agent can delete an apartment that has no viewings. Only an admin can delete any other, and its
   viewings, offer and lease go with it, however large the log is. It's refused if the apartment has

@@ -13,7 +13,7 @@ import ./outcomes { closing }
 import ./people { invited }
 import ./prices { after_pricing, set_price, wont_do }
 import ./roles { Role }
-import ./viewings { Report, report }
+import ./viewings { Report, correction, report }
 import ./callbacks { after_offer }
 
 // This fails if a user can see or change what's another's, or use what's only for staff. It finds
@@ -60,7 +60,7 @@ test "a landlord can't tell who a visitor is, even one who signs" with scenarios
 
     // A refusal mustn't confirm a guess.
     _ = lou.post_call(Server.viewings.log(id, kit))
-    _ = lou.post_call(Server.viewings.correct(id, 6, Edit.of(kit, kit)))
+    _ = lou.post_call(Server.viewings.correct(id, 6, correction(kit, kit)))
     _ = lou.post_call(Server.outcomes.no_answer(id, 6))
     _ = lou.post_call(deletion(lou, id))
 
@@ -190,7 +190,7 @@ fn fill_apartment(name: Str, agent: TestClient, landlord: TestClient, landlord_i
   visitor = report("{name}'s visitor", 1900, ["{name}'s buzzer", "No pets"])
   unnamed = Report { ..visitor, name: "Someone" }
   _ = agent.send(Server.viewings.log(id, unnamed))
-  _ = agent.send(Server.viewings.correct(id, 1, Edit.of(unnamed, visitor)))
+  _ = agent.send(Server.viewings.correct(id, 1, correction(unnamed, visitor)))
   _ = agent.send(Server.viewings.log(id, report("{name}'s mistake", 1900, [])))
   agent.send(Server.viewings.delete(id, Seen.of(agent.send(Server.viewings.one(id, 2)))))
 

@@ -7,7 +7,7 @@ import ./main { play }
 import ./offers { make_offer }
 import ./outcomes { closing }
 import ./people { invited }
-import ./viewings { after_two_viewings, after_viewings, report }
+import ./viewings { after_two_viewings, after_viewings, correction, report }
 import ./overviews
 
 // Ana is an agent. Lou is the landlord of the apartment `id`, which asks $2,000.
@@ -125,8 +125,8 @@ test "an apartment isn't deleted if any part of it has changed since the admin s
       }
       :landlord => admin.send(Server.apartments.reassign(id, invited("max").1))
       :new_viewing => _ = ana.send(Server.viewings.log(id, report("Kit", 1900, [])))
-      :corrected_viewing =>
-        _ = ana.send(Server.viewings.correct(id, 2, Edit.of(tom.report, report("Tom", 1851, []))))
+      :corrected_viewing => _ =
+        ana.send(Server.viewings.correct(id, 2, correction(tom.report, report("Tom", 1851, []))))
       :deleted_viewing => ana.send(Server.viewings.delete(id, Seen.of(tom)))
       :offer => make_offer(lou, id, 1800, [])
       :offer_and_back => {

@@ -7,7 +7,7 @@ import ./main { play }
 import ./offers { make_offer, revision }
 import ./outcomes { closing }
 import ./people { invited }
-import ./viewings { Report, after_two_viewings, after_viewings, report }
+import ./viewings { Report, after_two_viewings, after_viewings, correction, report }
 
 // Lou's first offer wins back Priya, Tom and Wen, who are visitors 1 to 3.
 pub fn after_offer() -> Agency {
@@ -40,7 +40,7 @@ test "the list follows viewings that are logged or corrected after the offer" wi
     Agency { ana, id, .. } = after_offer()
     _ = ana.send(Server.viewings.log(id, report("Kit", 1850, ["Old carpet"])))
     _ = ana.send(
-      Server.viewings.correct(id, 3, Edit.of(report("Wen", 1850, []), report("Wen", 1849, [])))
+      Server.viewings.correct(id, 3, correction(report("Wen", 1850, []), report("Wen", 1849, [])))
     )
     expect to_call(ana, id) == ["Priya", "Tom", "Kit"]
   })

@@ -16,7 +16,7 @@ import ./outcomes { closing }
 import ./overviews { Overview }
 import ./people { invited }
 import ./prices
-import ./viewings { Report, report }
+import ./viewings { Report, correction, report }
 
 // ## The model
 
@@ -192,13 +192,24 @@ fn Flat.reopen(edit self, agent: TestClient, at: Int) {
 
 fn Flat.correct(edit self, agent: TestClient, at: Int) {
   was = copy @guests[at]
-  now = Guest {
+
+  // Another agent may have changed the objections since the form showed them.
+  seen = Guest {
     ..was,
-    name: "Renamed {Sim.below(9)}",
-    wants: sim.one_of([was.wants, any_stance()]),
+    wants: Stance { ..was.wants, issues: sim.one_of([was.wants, any_stance()]).issues },
   }
 
-  call = Server.viewings.correct(@id, was.number, Edit.of(was.report(), now.report()))
+  made = Guest {
+    ..was,
+    name: "Renamed {Sim.below(9)}",
+    wants: sim.one_of([seen.wants, any_stance()]),
+  }
+
+  kept = was.wants.issues.filter(it => made.wants.issues.has(it) or not seen.wants.issues.has(it))
+  added = made.wants.issues.filter(it => not seen.wants.issues.has(it) and not kept.has(it))
+  now = Guest { ..made, wants: Stance { ..made.wants, issues: kept + added } }
+
+  call = Server.viewings.correct(@id, was.number, correction(seen.report(), made.report()))
   if attempt(agent, call, was.answer is none or now.wants == was.wants) { @guests[at] = now }
 }
 
@@ -218,7 +229,7 @@ fn Flat.take_any_step(edit self, agent: TestClient, admin: TestClient) {
   match Sim.below(19) {
     0..=1 => @log(agent)
     2 => @set_offer(any_stance())
-    3..=4 => @set_offer(copy @guests[at].wants)
+    3..=4 => @set_offer(Stance { ..@guests[at].wants, issues: @guests[at].wants.issues.sorted() })
     5 => @set_offer(none)
     6..=9 => @close(agent, at)
     10 => @miss(agent, at)

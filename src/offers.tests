@@ -9,7 +9,7 @@ import ./main { play }
 import ./outcomes { closing }
 import ./overviews
 import ./people { invited }
-import ./viewings { after_two_viewings, after_viewings, report }
+import ./viewings { after_two_viewings, after_viewings, correction, report }
 
 // Saves an offer from a screen that's up to date.
 pub fn make_offer(landlord: TestClient, id: Str, rent: Int, fixes: List<Objection>) {
@@ -306,7 +306,7 @@ test "two visitors with the same objection are listed together, even after it's 
     _ = ana.send(Server.viewings.log(id, typed))
     tab = lou.open_tab("/apartments/{id}")
     tab.click("Fix “damp”")
-    _ = ana.send(Server.viewings.correct(id, 1, Edit.of(typed, corrected)))
+    _ = ana.send(Server.viewings.correct(id, 1, correction(typed, corrected)))
     wait(15s)
     tab.click("Save this offer")
     _ = ana.send(Server.viewings.log(id, report("Ros", 2000, ["Damp"])))

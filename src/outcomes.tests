@@ -8,7 +8,7 @@ import ./callbacks { after_offer, to_call }
 import ./main { play }
 import ./offers { make_offer }
 import ./people { invited }
-import ./viewings { report }
+import ./viewings { correction, report }
 
 pub fn closing(id: Str, number: Int, outcome: Outcome, revision: Int = 1) -> ExportCall<()> {
   Server.outcomes.close(id, number, Seen.of(revision), outcome)
@@ -84,9 +84,9 @@ test "a lease ends the calls, the viewings and the offers" with scenarios {
     expect ana.send(Server.viewings.delete(id, Seen.of(wen))) fails e
       and e.message.contains("Reopen")
     expect ana.send(
-      Server.viewings.correct(id, 3, Edit.of(wen.report, report("Wen", 1, [])))
+      Server.viewings.correct(id, 3, correction(wen.report, report("Wen", 1, [])))
     ) fails e and e.message.contains("Reopen")
-    _ = ana.send(Server.viewings.correct(id, 3, Edit.of(wen.report, report("Wen Li", 1850, []))))
+    _ = ana.send(Server.viewings.correct(id, 3, correction(wen.report, report("Wen Li", 1850, []))))
   })
 }
 
@@ -99,7 +99,8 @@ test "correcting a closed visitor's name doesn't respell their objections" with 
 
     eve = ana.send(Server.viewings.one(id, 5)).report
     eva = report("Eva", 1700, ["Broken buzzer", "Old carpet"])
-    expect ana.send(Server.viewings.correct(id, 5, Edit.of(eve, eva))) == eva
+    _ = ana.send(Server.viewings.correct(id, 5, correction(eve, eva)))
+    expect ana.send(Server.viewings.one(id, 5)).report == eva
   })
 }
 

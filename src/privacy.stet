@@ -13,7 +13,7 @@ import ./overviews { Overview, are_all_they_may_see }
 import ./prices
 import ./roles { Role }
 import ./state { State }
-import ./viewings { Report }
+import ./viewings { Correction, Report }
 
 // The two states agree on this landlord's name and apartments. They may differ in all else, such as
 // each visitor's contact, and which other apartments there are. This doesn't use access.stet, or a
@@ -272,7 +272,9 @@ pub fn logging_saves_a_name_only_as_a_contact(
   report: Report,
   other: Report,
 ) -> ProofOnly<Bool> {
-  proved require identical(a, b) and differ_only_in_who(report, other)
+  proved require identical(a, b)
+    and report.viewed_on == other.viewed_on
+    and report.needs == other.needs
   claim if succeeds { result }
 
   _ = viewings.log(agent, edit a, edit tx, id, report)
@@ -287,18 +289,14 @@ pub fn correcting_saves_a_name_only_as_a_contact(
   edit tx: Tx,
   id: Text,
   number: Int,
-  was: Report,
-  report: Report,
-  other: Report,
+  was: Correction,
+  made: Correction,
+  other: Correction,
 ) -> ProofOnly<Bool> {
-  proved require identical(a, b) and differ_only_in_who(report, other)
+  proved require identical(a, b) and made.viewed_on == other.viewed_on and made.needs == other.needs
   claim if succeeds { result }
 
-  _ = viewings.correct(agent, edit a, edit tx, id, number, Edit.of(was, report))
+  _ = viewings.correct(agent, edit a, edit tx, id, number, Edit.of(was, made))
   _ = viewings.correct(agent, edit b, edit tx, id, number, Edit.of(was, other))
   proof_only(identical(a, State { ..b, contacts: a.contacts }))
-}
-
-spec fn differ_only_in_who(a: Report, b: Report) -> Bool {
-  a.viewed_on == b.viewed_on and a.needs == b.needs
 }

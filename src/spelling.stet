@@ -43,4 +43,13 @@ pub fn respelled(typed: [Objection], known: [Objection]) -> List<Objection> {
   result
 }
 
+// What `saved` becomes if `removed` are taken out, and then `added` are put in. One that's still
+// there in another spelling isn't added again.
+pub fn amended(saved: [Objection], added: [Objection], removed: [Objection]) -> List<Objection> {
+  gone = Set.of(removed.map(objection => plain(objection)))
+  kept = saved.filter(objection => not gone.has(plain(objection)))
+  still_there = Set.of(kept.map(objection => plain(objection)))
+  kept + added.filter(objection => not still_there.has(plain(objection)))
+}
+
 expect respelled([" no PETS ", "No pets", " Damp", "damp"], ["No pets"]) == ["No pets", "Damp"]

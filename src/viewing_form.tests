@@ -235,6 +235,40 @@ test "an objection isn't added once another agent has closed the callback"
   })
 }
 
+test "a change that an agent takes back doesn't undo another's" with scenarios, test_tabs {
+  play(() => {
+    Agency { ana, id, .. } = after_wen(["Old carpet"])
+    (anas, bos) = open_both(ana, id)
+    for label in ["No pets", "Old carpet", "Old carpet"] { anas.click(label) }
+    for label in ["No pets", "Old carpet"] { bos.click(label) }
+    expect saves(bos)
+    wait(5s)
+    anas.click("No pets")
+    expect anas.is_checked("No pets") and not anas.is_checked("Old carpet")
+    expect saves(anas) and saved(ana, id, 1) == ["No pets"]
+  })
+}
+
+test "an agent corrects an objection's capitals" with scenarios, test_tabs {
+  play(() => {
+    Agency { ana, id, .. } = after_wen(["damp"])
+    tab = ana.open_tab("/apartments/{id}/visitors/1")
+    tab.press_in(field, "backspace")
+    enter(tab, "Damp")
+    expect saves(tab) and saved(ana, id, 1) == ["Damp"]
+  })
+}
+
+test "another tab lists the ticks in a half-written viewing" with scenarios, test_tabs {
+  play(() => {
+    Agency { ana, id, .. } = after_wen([])
+    path: Text = "/apartments/{id}/{each("log", "visitors/1")}"
+    ana.open_tab(path).click("Old carpet")
+    wait(5s)
+    expect ana.open_tab(path).screen().contains("Condition\nOld carpet\n[Continue here]")
+  })
+}
+
 const ticked_ones: List<Text> = ["No pets", "Too small"]
 const typed_ones: List<Text> = ["Damp", "Mold"]
 

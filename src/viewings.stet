@@ -3,7 +3,9 @@ import calls { Edit, Seen }
 import time
 import unicode
 import server/backend { Staff, Tx, User }
-import ../share/matching { Needs }
+import ../share/matching { Needs, Objections }
+import ../share/money { Rent }
+import ../share/objections { Objection }
 import ./access
 import ./account
 import ./roles { is_agent }
@@ -18,6 +20,34 @@ fn Report.contact(self) -> Contact { Contact { name: @name, reach: @reach, note:
 
 fn Report.viewing(self, agent_id: Str) -> Viewing {
   Viewing { agent_id, viewed_on: @viewed_on, needs: @needs }
+}
+
+// What an agent's form makes of a saved viewing. It has just the objections that they've added or
+// removed, so another agent's change to those is no clash, and can't be overwritten.
+pub data Correction {
+  name: Name,
+  reach: Reach,
+  note: Note,
+  viewed_on: time.Date,
+  needs: NeedsCorrection,
+}
+
+pub data NeedsCorrection {
+  limit: Rent,
+  added_objections: Objections = [],
+  removed_objections: List<Objection> = [],
+}
+
+fn Report.uncorrected(self) -> Correction {
+  needs = NeedsCorrection { limit: @needs.limit }
+  Correction { name: @name, reach: @reach, note: @note, viewed_on: @viewed_on, needs }
+}
+
+fn Correction.applied_to(self, saved: [Objection]) -> Report {
+  amended = spelling.amended(saved, @needs.added_objections, @needs.removed_objections)
+  objections = Objections.of(amended) else fail calls.invalid("Keep it to 50 objections.")
+  needs = Needs { limit: @needs.limit, objections }
+  Report { name: @name, reach: @reach, note: @note, viewed_on: @viewed_on, needs }
 }
 
 pub data Entry { key number: Int, report: Report, agent: Text }
@@ -77,11 +107,12 @@ export mutation correct(
   edit tx: Tx,
   id: Text,
   number: Int,
-  change: Edit<Report>,
-) -> Report {
+  change: Edit<Correction>,
+) -> Correction {
   user = User.of_staff(agent)
   (viewing, _) = access.viewing(db, user, id, number)
-  var report = change.over(entry(db, user, id, number).report)
+  correction = change.over(entry(db, user, id, number).report.uncorrected())
+  var report = correction.applied_to(viewing.needs.objections)
   check_date(report.viewed_on, tx.now)
   check_not_logged(db, user, id, number, report.contact())
   if db.closing(id, number) is none {
@@ -93,7 +124,7 @@ export mutation correct(
 
   db.viewings.put((id, number), report.viewing(viewing.agent_id))
   db.contacts.put((id, number), access.for_agents(report.contact()))
-  entry(db, user, id, number).report
+  report.uncorrected()
 }
 
 export mutation delete(agent: Staff, edit db: State, id: Text, seen: Seen<Entry>) {

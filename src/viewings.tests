@@ -1,13 +1,11 @@
 import tasks
 import test_tabs { BrowserTab, css, role }
 import server/scenarios { kill, start, wait }
-import ../share/matching { Objections }
 import ./account { sign_in_by_form }
 import ./apartments { Agency, agency }
 import ./main { play }
 import ./overviews
 import ./people { invited }
-import ../share/objections
 
 pub fn report(name: Str, limit: Int, objections: Objections, day: Str = "2027-02-26") -> Report {
   Report {
@@ -17,6 +15,15 @@ pub fn report(name: Str, limit: Int, objections: Objections, day: Str = "2027-02
     viewed_on: time.Date.parse(day) else panic("that isn't a date"),
     needs: Needs { limit, objections },
   }
+}
+
+// What the form sends if it showed `was`, and an agent made that `now`.
+pub fn correction(was: Report, now: Report) -> Edit<Correction> {
+  var made = now.uncorrected()
+  made.needs.added_objections = now.needs.objections.filter(it => not was.needs.objections.has(it))
+  made.needs.removed_objections =
+    was.needs.objections.filter(it => not now.needs.objections.has(it))
+  Edit.of(was.uncorrected(), made)
 }
 
 // Five people, numbered from 1, have seen the apartment, which asks $2,000.
@@ -55,7 +62,7 @@ test "a landlord sees what each visitor needs, but can't read or write the log" 
     expect lou.send(Server.viewings.list(id)) fails e and e.kind is :forbidden
     expect lou.send(Server.viewings.one(id, 1)) fails e and e.kind is :forbidden
     expect lou.send(Server.viewings.log(id, priya.report)) fails e and e.kind is :forbidden
-    expect lou.send(Server.viewings.correct(id, 1, Edit.of(priya.report, priya.report))) fails e
+    expect lou.send(Server.viewings.correct(id, 1, correction(priya.report, priya.report))) fails e
       and e.kind is :forbidden
     expect lou.send(Server.viewings.delete(id, Seen.of(priya))) fails e and e.kind is :forbidden
   })
@@ -165,10 +172,10 @@ test "no part of their name is saved in a new objection, by logging or by correc
         "{word}’s piano won't fit",
         "Stairs ({word})",
       ] {
-        named = report(name, 1900, ["No pets", "Damp", objections.Objection(typed)])
+        named = report(name, 1900, ["No pets", "Damp", Objection(typed)])
         expect ana.send(Server.viewings.log(id, named)) fails e
           and e.message.contains("visitor's name")
-        expect ana.send(Server.viewings.correct(id, 1, Edit.of(first, named))) fails e
+        expect ana.send(Server.viewings.correct(id, 1, correction(first, named))) fails e
           and e.message.contains("visitor's name")
       }
     }
@@ -190,11 +197,42 @@ test "a name doesn't rule out a known objection, or one that only looks like it"
   })
 }
 
+test "a correction goes by what's saved when it arrives, in any spelling" with scenarios {
+  play(() => {
+    Agency { ana, id, .. } = agency()
+    _ = ana.send(Server.viewings.log(id, report("Wen", 2000, ["DAMP", "Dark  hall", "Mold"])))
+    (seen, made) =
+      (report("Wen", 2000, ["Damp", "Ants"]), report("Wen", 2000, ["dark hall", "Mice"]))
+    _ = ana.send(Server.viewings.correct(id, 1, correction(seen, made)))
+    expect ana.send(Server.viewings.one(id, 1)).report.needs.objections
+      == ["Dark  hall", "Mold", "Mice"]
+  })
+}
+
+test "of two corrections that together make 51 objections, one is refused and changes nothing"
+    with scenarios {
+  play(() => {
+    Agency { ana, id, .. } = agency()
+    wen = report("Wen", 2000, Objections(List.filled_by(49, i => Objection("Job {i}"))))
+    _ = ana.send(Server.viewings.log(id, wen))
+    made = ["Damp", "Mold"].map(
+      it => report("Wen", 2000, Objections(wen.needs.objections + [Objection(it)]))
+    )
+    replies = simulate(only: [], () => tasks.map_index(2, i => {
+      ana.post_call(Server.viewings.correct(id, 1, correction(wen, made[i])))
+    }))
+
+    first = if replies[0].status() == 200 { 0 } else { 1 }
+    expect replies[1 - first].contains("Keep it to 50 objections.")
+    expect ana.send(Server.viewings.one(id, 1)).report == made[first]
+  })
+}
+
 test "a deleted visitor's number isn't given again, even after a restart" with scenarios {
   play(() => {
     Agency { ana, id, .. } = after_viewings()
     eve = ana.send(Server.viewings.one(id, 5))
-    _ = ana.send(Server.viewings.correct(id, 5, Edit.of(eve.report, report("Eve", 1750, []))))
+    _ = ana.send(Server.viewings.correct(id, 5, correction(eve.report, report("Eve", 1750, []))))
     expect ana.send(Server.viewings.delete(id, Seen.of(eve))) fails e
       and e.code == "changed_elsewhere"
     ana.send(Server.viewings.delete(id, Seen.of(ana.send(Server.viewings.one(id, 5)))))

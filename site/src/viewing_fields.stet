@@ -2,26 +2,57 @@
 import editing { Draft }
 import icons { Icon }
 import text_search
+import time
 import widgets/combobox { MultiSelect, Option }
-import ../../share/objections { checklist, on_checklist }
+import ../../share/matching { Objections }
+import ../../share/money { Rent }
+import ../../share/objections { Objection, checklist, on_checklist }
 import ../../share/visitors { Visitor }
-import ../../src/viewings { Report }
+import ../../src/rows { Name, Note, Reach }
 import ./layout { Field, RentField }
 
-pub view ViewingFields(edit report: Draft<Report>, visitors: [Visitor]) {
+// The form shows the objections that are `saved` now, with this agent's changes on top.
+pub view ViewingFields(
+  edit name: Draft<Name>,
+  edit reach: Draft<Reach>,
+  edit note: Draft<Note>,
+  edit limit: Draft<Rent>,
+  edit viewed_on: Draft<time.Date>,
+  saved: [Objection],
+  edit added: Draft<Objections>,
+  edit removed: Draft<List<Objection>>,
+  visitors: [Visitor],
+) {
+  live kept =
+    saved.map(it => Text(it)).filter(it => not @removed.any(other => is_same(other.text(), it)))
+  live chosen = @kept
+    + @added.map(it => Text(it.text())).filter(it => not @kept.any(other => is_same(other, it)))
+
+  fn add(objection: Str) {
+    @removed.retain(it => it.text() != objection)
+    if @chosen.has(objection) or @kept.any(it => is_same(it, objection)) { return }
+    editing.enter(edit @added.add(), objection)
+  }
+
+  // Taking back their own addition leaves another agent's, which they may not have seen.
+  fn remove(objection: Str) {
+    if @added.any(it => is_same(it.text(), objection)) {
+      @added.retain(it => not is_same(it.text(), objection))
+    } else {
+      editing.enter(edit @removed.add(), objection)
+    }
+  }
+
   <div class="card stack">
     <hgroup><h2>"Who came"</h2><p><Icon name={icons.lock}/>" Only agents see this."</p></hgroup>
     <div class="pair">
-      <Field label="Name" value={edit @report.name} required autocomplete="off"/>
-      <Field label="Phone or email" value={edit @report.reach} required autocomplete="off"/>
+      <Field label="Name" value={edit @name} required autocomplete="off"/>
+      <Field label="Phone or email" value={edit @reach} required autocomplete="off"/>
     </div>
     <div>
       <label>
         "Private note"
-        <textarea
-          value={edit @report.note}
-          placeholder="When to call, who they'd live with"
-        ></textarea>
+        <textarea value={edit @note} placeholder="When to call, who they'd live with"></textarea>
       </label>
     </div>
   </div>
@@ -31,22 +62,34 @@ pub view ViewingFields(edit report: Draft<Report>, visitors: [Visitor]) {
       <p><Icon name={icons.eye}/>" The landlord sees this, so leave names out."</p>
     </hgroup>
     <div class="pair">
-      <RentField label="The most they'd pay" value={edit @report.needs.limit}/>
-      <Field label="Viewed on" type="date" value={edit @report.viewed_on} required/>
+      <RentField label="The most they'd pay" value={edit @limit}/>
+      <Field label="Viewed on" type="date" value={edit @viewed_on} required/>
     </div>
-    <Checklist report={edit @report}/>
-    <OtherObjections report={edit @report} visitors={visitors}/>
+    <Checklist chosen={@chosen} added={edit @added} on.add={add(value)} on.remove={remove(value)}/>
+    <OtherObjections
+      chosen={@chosen}
+      visitors={visitors}
+      on.add={add(value)}
+      on.remove={remove(value)}
+    />
   </div>
 }
 
-view Checklist(edit report: Draft<Report>) {
+// `form-part` has an unsaved draft list these ticks.
+view Checklist(chosen: [Text], edit added: Draft<Objections>, on.add: Text, on.remove: Text) {
   for group in checklist key group.title {
     <fieldset>
       <legend>{group.title}</legend>
       <div class="ticks">
         for item in group.items key item.objection {
           <label>
-            <input type="checkbox" value={item.objection} checked={edit @report.needs.objections}/>
+            <input
+              type="checkbox"
+              value={item.objection}
+              form-part={edit @added}
+              checked={chosen.has(item.objection)}
+              on.change={if checked { on.add(item.objection) } else { on.remove(item.objection) }}
+            />
             {item.objection}
           </label>
         }
@@ -56,22 +99,27 @@ view Checklist(edit report: Draft<Report>) {
 }
 
 // This offers what earlier visitors raised, so that one problem isn't worded in two ways.
-view OtherObjections(edit report: Draft<Report>, visitors: [Visitor]) {
+view OtherObjections(chosen: [Text], visitors: [Visitor], on.add: Text, on.remove: Text) {
   var typed = ""
-  live chosen = others(@report.needs.objections.map(it => it.text()))
+  live chips = others(chosen)
   live raised =
     others(visitors.flat_map(it => it.needs.objections.map(objection => Text(objection))))
   live suggestions =
-    @raised.filter(option => text_search.contains(option.label, @typed) and not @chosen.has(option))
+    @raised.filter(option => text_search.contains(option.label, @typed) and not @chips.has(option))
 
   // Enter takes a MultiSelect's first option, so that's what was typed, in a row that's hidden. It
   // has no value, since one that's the same as a chip's would be left out of the list.
   live as_typed = Option { value: "", label: @typed.trim() }
 
   fn choose(options: [Option]) {
-    @report.needs.objections.retain(it => is_on_checklist(it.text()))
-    for objection in Set.of(options.map(option => option.label)) {
-      if not objection.is_empty() { editing.enter(edit @report.needs.objections.add(), objection) }
+    before = @chips.map(chip => chip.label)
+    after = options.map(option => option.label)
+    for objection in before {
+      if not after.has(objection) { on.remove(objection) }
+    }
+
+    for objection in Set.of(after) {
+      if not objection.is_empty() and not before.has(objection) { on.add(objection) }
     }
   }
 
@@ -80,7 +128,7 @@ view OtherObjections(edit report: Draft<Report>, visitors: [Visitor]) {
     <MultiSelect
       id="other-objections"
       allows_custom={true}
-      chosen={@chosen}
+      chosen={@chips}
       options={if @suggestions.is_empty() { [] } else { [@as_typed] + @suggestions }}
       on.search={@typed = value}
       on.change={choose(value)}
@@ -95,6 +143,9 @@ view OtherObjections(edit report: Draft<Report>, visitors: [Visitor]) {
     </small>
   </div>
 }
+
+// The server takes more spellings to be the same. Those show as two until they're saved.
+fn is_same(a: Str, b: Str) -> Bool { a.equals_no_case_ascii(b) }
 
 fn is_on_checklist(objection: Str) -> Bool { on_checklist.any(it => it == objection) }
 

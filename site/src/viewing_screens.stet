@@ -6,8 +6,9 @@ import locale
 import router
 import widgets/dialog
 import widgets/toasts
+import ../../share/objections { Objection }
 import ../../src/overviews
-import ../../src/viewings { Report }
+import ../../src/viewings { Correction, NeedsCorrection, Report }
 import ./layout { Shell }
 import ./viewing_fields { ViewingFields }
 
@@ -16,6 +17,7 @@ view LogViewing(id: Text) at "/apartments/{id}/log" in Shell {
   var today = locale.local_date(Clock.now())
   var draft =
     Draft<Report>.blank().preset((edit new) => if @today is some(day) { new.viewed_on.set(day) })
+  var removed = Draft<List<Objection>>.blank()  // Nothing is saved yet, so this stays empty.
 
   <title>"Log a viewing"</title>
   <form
@@ -31,7 +33,17 @@ view LogViewing(id: Text) at "/apartments/{id}/log" in Shell {
   >
     <hgroup><h1>"Log a viewing"</h1><p>{@apartment.listing.address}</p></hgroup>
     <drafts.Autosave name="viewing"/>
-    <ViewingFields report={edit @draft} visitors={@apartment.visitors}/>
+    <ViewingFields
+      name={edit @draft.name}
+      reach={edit @draft.reach}
+      note={edit @draft.note}
+      limit={edit @draft.needs.limit}
+      viewed_on={edit @draft.viewed_on}
+      saved={[]}
+      added={edit @draft.needs.objections}
+      removed={edit @removed}
+      visitors={@apartment.visitors}
+    />
     <footer>
       <button class="primary">"Save viewing"</button>
       <button
@@ -51,7 +63,7 @@ view CorrectViewing(id: Text, number: Int) at "/apartments/{id}/visitors/{number
   live apartment = await Server.overviews.one(id)
   live entry = await Server.viewings.one(id, number)
   live decision = calls.deciding_on(@entry)
-  var draft = Draft.of(@entry.report)
+  var draft = Draft.of(uncorrected(@entry.report))
 
   action delete() {
     skip if running
@@ -85,7 +97,17 @@ view CorrectViewing(id: Text, number: Int) at "/apartments/{id}/visitors/{number
       </p>
     </hgroup>
     <drafts.Autosave name="viewing"/>
-    <ViewingFields report={edit @draft} visitors={@apartment.visitors}/>
+    <ViewingFields
+      name={edit @draft.name}
+      reach={edit @draft.reach}
+      note={edit @draft.note}
+      limit={edit @draft.needs.limit}
+      viewed_on={edit @draft.viewed_on}
+      saved={@entry.report.needs.objections}
+      added={edit @draft.needs.added_objections}
+      removed={edit @draft.needs.removed_objections}
+      visitors={@apartment.visitors}
+    />
     <footer>
       <button class="primary">"Save viewing"</button>
       <button
@@ -100,4 +122,9 @@ view CorrectViewing(id: Text, number: Int) at "/apartments/{id}/visitors/{number
       <button type="button" class="ghost end" on.click={delete()}>"Delete viewing"</button>
     </footer>
   </form>
+}
+
+fn uncorrected(report: Report) -> Correction {
+  Report { name, reach, note, viewed_on, needs } = report
+  Correction { name, reach, note, viewed_on, needs: NeedsCorrection { limit: needs.limit } }
 }
