@@ -1,7 +1,7 @@
 import calls { Edit, Seen }
-import test_tabs { BrowserTab, css }
+import test_tabs { BrowserTab, TabStorageArea, css, role }
 import server/scenarios { TestClient, becomes_true, wait }
-import ./account { signed_in }
+import ./account { sign_in_by_form, signed_in }
 import ./apartments { Agency, Listing, agency, elm_street }
 import ./main { play }
 import ./offers { make_offer, revision }
@@ -199,6 +199,97 @@ test "an agent is stopped once if an admin withdraws the offer, and the same one
     for label in ["Signed by Priya", "Record the lease"] { tab.click(label) }
     expect lou.send(Server.overviews.one(id)).lease.map(it => (it.visitor, it.terms.rent))
       == (1, 1850)
+  })
+}
+
+fn after_priya() -> Agency {
+  office = agency()
+  _ = office.ana.send(Server.viewings.log(office.id, report("Priya", 2000, [])))
+  make_offer(office.lou, office.id, 1800, [])
+  office
+}
+
+fn sign_priya(tab: BrowserTab) {
+  for label in ["Signed by Priya", "Record the lease"] { tab.click(label) }
+}
+
+fn leased_at(office: Agency) -> Int? {
+  Int((try office.lou.send(Server.overviews.one(office.id)).lease).terms.rent)
+}
+
+test "an agent is stopped once for a changed offer, though their page is reloaded"
+    with scenarios, test_tabs {
+  play(() => {
+    office = after_priya()
+    tab = office.ana.open_tab("/callbacks")
+    make_offer(office.lou, office.id, 2000, [])
+    tab.reload()
+    sign_priya(tab)
+    expect tab.has_text(css("body"), "Go over the new terms") and leased_at(office) is none
+    tab.reload()
+    sign_priya(tab)
+    expect leased_at(office) == 2000
+  })
+}
+
+type Start = same_offer | other_agent | new_tab | new_sign_in
+
+test "nobody is stopped whose tab has only listed the visitor under the present offer"
+    with scenarios, test_tabs {
+  start = Start.all[each(0..Start.all.size)]
+  play(() => {
+    office = after_priya()
+    var tab = office.ana.open_tab("/callbacks")
+    rent = if start is :same_offer { 1800 } else { 2000 }
+    make_offer(office.lou, office.id, rent, [])
+    match start {
+      :same_offer => tab.reload()
+      :other_agent => tab = invited("bo", :agent).0.open_tab("/callbacks")
+      :new_tab => tab = office.ana.open_tab("/callbacks")
+      :new_sign_in => {
+        for label in ["Account menu", "Sign out"] { tab.click(label) }
+        sign_in_by_form(tab, "ana", "a-password")
+        tab.visit("/callbacks")
+      }
+    }
+
+    sign_priya(tab)
+    expect leased_at(office) == rent
+  })
+}
+
+test "a callback list keeps no name or contact on the device" with scenarios, test_tabs {
+  play(() => {
+    tab = after_priya().ana.open_tab("/callbacks")
+    expect tab.is_visible("Priya")
+    for area in TabStorageArea.all {
+      for key in tab.stored_keys(area) {
+        entry = "{key} {tab.stored(area, key) else ""}"
+        expect not entry.contains("Priya") and not entry.contains("555-0100")
+      }
+    }
+  })
+}
+
+test "a device that can't keep anything still stops an agent once" with scenarios, test_tabs {
+  is_reloaded = each(false, true)
+  play(() => {
+    office = after_priya()
+    tab = office.ana.open_tab("/")
+    tab.set_storage_full(true)
+    tab.visit("/callbacks")
+    make_offer(office.lou, office.id, 2000, [])
+    wait(15s)
+    expect not tab.is_visible(role(:alert))
+    if is_reloaded {
+      tab.reload()
+    } else {
+      sign_priya(tab)
+      expect tab.has_text(css("body"), "Go over the new terms") and leased_at(office) is none
+    }
+
+    sign_priya(tab)
+    expect leased_at(office) == 2000
   })
 }
 
