@@ -1,4 +1,5 @@
 import calls { Edit, Seen }
+import sim
 import test_tabs { BrowserTab, TabStorageArea, css, role }
 import server/scenarios { TestClient, becomes_true, wait }
 import ./account { sign_in_by_form, signed_in }
@@ -332,6 +333,54 @@ test "an agent is stopped once if the offer has changed, whatever their screen s
     tab.click(accept)
     expect ana.send(Server.callbacks.for_apartment(id)).closed.map(it => it.name) == ["Priya"]
   })
+}
+
+type StepCount = Int where 5 <= it <= 15
+
+test "a tab is stopped just when the offer has changed since it listed that visitor, or stopped" (
+  steps: StepCount,
+) with scenarios, test_tabs {
+  set_time_limit(5m)
+  play(() => {
+    Agency { ana, lou, id, .. } = after_two_viewings()
+    make_offer(lou, id, 1900, [])
+    tab = ana.open_tab("/apartments/{id}?tab=callbacks")
+    var quoted = Map<Text, Int>()
+    for _ in 0..steps {
+      listed = to_call(ana, id)
+      for name in listed { _ = quoted.get_or_insert(name, revision(lou, id)) }
+
+      match Sim.below(6) {
+        0..=1 => make_offer(lou, id, sim.one_of([1800, 1850, 1900, 1950]), [])
+        2 => tab.reload()
+        3 => {
+          tab.visit("/")
+          make_offer(lou, id, sim.one_of([1800, 1900]), [])
+          tab.back()
+        }
+        else => if not listed.is_empty() {
+          name = sim.one_of(listed)
+          expect is_stopped(tab, name) == (quoted.get(name) != revision(lou, id))
+          quoted[name] = revision(lou, id)
+          for call in ana.send(Server.callbacks.for_apartment(id)).closed {
+            ana.send(Server.outcomes.reopen(id, Seen.of(call)))
+          }
+        }
+      }
+
+      wait(3s)
+    }
+  })
+}
+
+// Tries to record a lease or a final no.
+fn is_stopped(tab: BrowserTab, name: Str) -> Bool {
+  (button, accept) =
+    sim.one_of([("Signed by", "Record the lease"), ("Final no from", "Record the no")])
+  for label in ["{button} {name}", Text(accept)] { tab.click(label) }
+  is_open = not tab.is_visible("Reopen {name}")
+  if is_open { expect tab.has_text(css("body"), "Go over the new terms") }
+  is_open
 }
 
 test "other agents see that a call wasn't answered, until the offer changes"
