@@ -30,6 +30,8 @@ Objections, offers and callbacks:
   fixed. A rent that equals their limit is within it.
 - A callback can't be closed against an offer that has since changed or been withdrawn, whoever
   withdrew it, even if the same terms were then saved again.
+- An agent's tab never closes a callback against an offer that has changed since it first listed
+  that visitor, without stopping them once.
 - Only a visitor who is listed can sign or give a final no.
 - A final no outlasts a better offer. That visitor isn't listed again for that apartment, unless an
   agent reopens their callback.
@@ -61,9 +63,9 @@ Prices, and marks of "Won't do":
 - Anyone can create an account. They start as a landlord, with nothing to see until an agent adds
   an apartment for them.
 - A callback list follows the log, so a visitor who is logged after an offer is saved can join it.
-- If the offer has changed since an agent's page first listed a visitor, the agent is stopped once,
-  and told to go over the new terms with them. A page that's reloaded starts from the offer that it
-  then shows.
+- An agent who is stopped for a changed offer is told to go over the new terms with the visitor. The
+  stop outlasts a reload, and leaving the site and coming Back, and no visitor's name or contact is
+  kept on the device for it. README.md gives its limits.
 - After an admin withdraws an offer, its landlord's screen for that apartment says that the agency
   did, and on what day, until they save another. The notice ends for good if the apartment moves to
   another landlord. Withdrawing while no offer is out changes nothing.

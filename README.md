@@ -10,6 +10,8 @@ Sign in at http://127.0.0.1:8081. Invite a landlord from People, add their apart
 
 If an apartment goes to the wrong account, an admin takes it back from the More menu on its screen, with "Withdraw offer" and then "Change landlord". That account can save another offer between the two, unless it's disabled first.
 
+If an offer changes after an agent's tab has first listed a visitor, the agent is stopped once before they record a lease or a final no, even after a reload or after leaving the site and coming Back. **A new tab, or a new sign-in, starts from the offer that it shows,** so it doesn't stop an agent who quoted an older one. So does a reload on a device that can't store anything. Signing in again over a screen whose session has ended keeps the stop.
+
 The cheapest offer is exact, and is found for **up to 16 fixes in play.** A fix is in play if it's raised by someone whom priced fixes could win. Above 16, the screen shows none, and asks the landlord to mark some "Won't do". With 16 fixes and 200 visitors, the search took up to about 0.3 s in Chromium on a desktop machine. It runs in the landlord's browser, and its time grows in step with the number of visitors.
 
 To check a change, run `stet prove --thorough` and `stet test --thorough --scripts`, and `stet accept` if it changes a saved type. One script needs Python 3, and the test of the banner's height needs Chromium.
@@ -46,7 +48,7 @@ Rows that an earlier release saved are checked at the start for four of these: t
 
 **Proved of offers and callbacks:**
 - A callback list has everyone whose limit covers the saved offer's rent, whose every objection it fixes and who hasn't given a final no, once each, and nobody else. It's empty if the apartment is leased. It comes with the saved offer's revision and terms, and each entry has that visitor's own details. The list of all callbacks misses no apartment that has someone to call (src/callbacks.stet). Its order, the closed and missed calls, and the header's total are only tested.
-- An agent can close a callback if, and only if, the visitor is listed and the revision that was sent is the saved one. That saves their answer, and nothing else (src/outcomes.stet). That the page sends the revision that it first showed for that visitor is only tested. A reloaded page starts from the latest, so it doesn't stop an agent who quoted an older offer.
+- An agent can close a callback if, and only if, the visitor is listed and the revision that was sent is the saved one. That saves their answer, and nothing else (src/outcomes.stet). That the page sends the revision that it first showed for that visitor is only tested, as is that it remembers this through a reload.
 - Reopening a callback removes that visitor's lease or final no, whichever the agent was shown, and nothing else (src/outcomes.stet). When it's allowed is only tested.
 - A landlord can withdraw, or save any offer that the rules above allow, if the apartment is vacant and their screen is up to date. What's saved has the rent and the fixes that were sent, and sending them again, in any order, changes nothing (src/offers.stet and share/matching.stet).
 - An admin can withdraw any apartment's offer if, and only if, it's vacant and the revision that was sent is the saved one. That changes nothing but the offer, which records when it was withdrawn, and whether by the agency (src/offers.stet). That the landlord's screen says so, until they save another, is only tested.

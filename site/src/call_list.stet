@@ -11,6 +11,7 @@ import ../../share/money { dollars }
 import ../../src/callbacks { Attempt, CallList, ClosedCall, Outcome }
 import ../../src/outcomes
 import ../../src/viewings { Entry, Report }
+import ./quotes
 import ./wording { terms_text }
 
 pub view WaitingCalls(list: CallList) {
@@ -27,14 +28,8 @@ pub view WaitingCalls(list: CallList) {
   </ul>
 }
 
-// For each apartment and visitor, the oldest revision that this agent may have quoted to them. A
-// row can't keep it, since a change of offer can take the row away and bring it back during one
-// call.
-var quoted = Map<(Text, Int), Int>()
-
 view WaitingCall(list: CallList, terms: Terms, entry: Entry) {
   live revision = list.offer.revision
-  live visitor = (copy list.id, entry.number)
   live attempt = list.attempts.first_where(it => it.number == entry.number)
   live name = entry.report.name
   var refused_revision: Int? = none
@@ -43,13 +38,19 @@ view WaitingCall(list: CallList, terms: Terms, entry: Entry) {
   task note_revision {
     restart on @revision, @refused_revision
 
-    noted = copy @quoted.get(@visitor)
-    if noted is none or noted == @refused_revision { @quoted[@visitor] = @revision }
+    earlier = quotes.quoted(list.id, entry.number) else @revision
+    quotes.note(
+      list.id,
+      entry.number,
+      if earlier == @refused_revision { @revision } else { earlier },
+    )
   }
 
   fn close(outcome: Outcome) {
     // allow(unchecked-edit): a refresh doesn't change `quoted` until the agent has been refused.
-    seen = Seen.of(@quoted.get(@visitor) else panic("each row notes its revision as it appears"))
+    seen = Seen.of(
+      quotes.quoted(list.id, entry.number) else panic("each row notes its revision as it appears")
+    )
     (question, accept, done) = match outcome {
       :signed => ("Has {@name} signed the lease?", "Record the lease", "Leased to {@name}.")
       :declined =>
