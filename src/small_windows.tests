@@ -1,0 +1,67 @@
+// What the screens are like in a small window. These tests run in Chromium.
+import test_tabs { BoundingBox, BrowserTab, css }
+import server/scenarios
+import ./apartments { Agency, agency }
+import ./main { play }
+import ./offers { revision }
+import ./viewings { report }
+
+// Each of them raised "No pets".
+fn after_visitors(count: Int) -> Agency {
+  office = agency()
+  for number in 0..count {
+    _ = office.ana.send(Server.viewings.log(office.id, report("Guest{number}", 2000, ["No pets"])))
+  }
+
+  office
+}
+
+// Scrolls a control down to the foot of the window, which is as far as it gets from the banner, and
+// says whether all of it shows there.
+fn can_reach(tab: BrowserTab, control: fn() -> BoundingBox, width: Int, height: Int) -> Bool {
+  nav = tab.bounding_box(css(".shell nav"))
+  foot = if nav.y > F64(height) / 2.0 { nav.y } else { F64(height) }
+  distance = control().y + control().height + 2.0 - foot
+  if distance.abs() >= 1.0 { tab.scroll_by(css("html"), 0.0, distance) }
+
+  box = control()
+  box.x >= 0.0
+    and box.x + box.width <= F64(width)
+    and box.y >= 0.0
+    and box.y + box.height <= foot
+    and not tab.bounding_boxes(css(".shell > header, .night")).any(cover => cover.overlaps(box))
+}
+
+test "a landlord makes an offer on a phone that's held sideways" with scenarios, test_tabs {
+  set_time_limit(5m)
+  count = each(26, 200)
+  play(() => {
+    Agency { lou, id, .. } = after_visitors(count)
+    for done, (width, height) in [(750, 340), (667, 331), (320, 320)] {
+      tab = lou.open_tab("/apartments/{id}")
+      tab.resize(width, height)
+      tab.type("Rent", "{1900 + done}")
+      for label in ["Rent", "Allow pets", "Visitors to win", "Save this offer"] {
+        expect can_reach(tab, () => tab.bounding_box(label), width, height)
+        tab.click(label)
+      }
+
+      expect revision(lou, id) == done + 1
+      tab.close()
+    }
+  })
+}
+
+test "the count stays in view as a landlord scrolls, in a window from 500 pixels tall"
+    with scenarios, test_tabs {
+  set_time_limit(5m)
+  play(() => {
+    Agency { lou, id, .. } = after_visitors(26)
+    tab = lou.open_tab("/apartments/{id}")
+    for height in [800, 500, 499] {
+      tab.resize(390, height)
+      tab.scroll_by(css("html"), 0.0, 100_000.0)
+      expect (tab.bounding_box(css(".count")).y > 0.0) == (height >= 500)
+    }
+  })
+}
