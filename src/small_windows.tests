@@ -1,9 +1,12 @@
 // What the screens are like in a small window. These tests run in Chromium.
-import test_tabs { BoundingBox, BrowserTab, css }
-import server/scenarios
-import ./apartments { Agency, agency }
+import test_tabs { BoundingBox, BrowserTab, css, role }
+import server/scenarios { wait }
+import ../share/matching { Objections }
+import ../share/objections { Objection }
+import ./apartments { Agency, agency, elm_street }
 import ./main { play }
-import ./offers { revision }
+import ./offers { make_offer, revision }
+import ./outcomes { closing }
 import ./viewings { report }
 
 // Each of them raised "No pets".
@@ -17,14 +20,18 @@ fn after_visitors(count: Int) -> Agency {
 }
 
 // Scrolls a control down to the foot of the window, which is as far as it gets from the banner, and
-// says whether all of it shows there.
+// says whether it shows there. Of a tall one, a finger's height is enough.
 fn can_reach(tab: BrowserTab, control: fn() -> BoundingBox, width: Int, height: Int) -> Bool {
   nav = tab.bounding_box(css(".shell nav"))
   foot = if nav.y > F64(height) / 2.0 { nav.y } else { F64(height) }
   distance = control().y + control().height + 2.0 - foot
   if distance.abs() >= 1.0 { tab.scroll_by(css("html"), 0.0, distance) }
 
-  box = control()
+  var box = control()
+  if box.height > 44.0 {
+    box = BoundingBox { ..box, y: box.y + box.height - 44.0, height: 44.0 }
+  }
+
   box.x >= 0.0
     and box.x + box.width <= F64(width)
     and box.y >= 0.0
@@ -62,6 +69,36 @@ test "the count stays in view as a landlord scrolls, in a window from 500 pixels
       tab.resize(390, height)
       tab.scroll_by(css("html"), 0.0, 100_000.0)
       expect (tab.bounding_box(css(".count")).y > 0.0) == (height >= 500)
+    }
+  })
+}
+
+// The widths and heights are on each side of where the layout changes.
+test "a landlord can reach every control, in any window, with the banner at its tallest"
+    with scenarios, test_tabs {
+  set_time_limit(5m)
+  width = each(320, 640, 641, 1056, 1057)
+  play(() => {
+    Agency { ana, lou, lou_id, id } = after_visitors(34)
+    jobs = List.filled_by(6, job => Objection("{job} {"long job ".repeat(6)}end"))
+    _ = ana.send(Server.viewings.log(id, report("Raj", 1900, Objections(jobs))))
+    _ = ana.send(Server.apartments.add(elm_street, lou_id))
+    make_offer(lou, id, 1900, jobs + ["No pets"])
+    ana.send(closing(id, 1, :declined))
+
+    tab = lou.open_tab("/apartments/{id}")
+    controls = css("main :is(a, button, input)")
+    for height in [320, 499, 500] {
+      tab.resize(width, height)
+      for at in 0..tab.bounding_boxes(controls).size {
+        expect can_reach(tab, () => tab.bounding_boxes(controls)[at], width, height)
+      }
+
+      tab.press_in("Set a price: Allow pets", "enter")
+      tab.click("Cancel")
+      tab.press_in("Copy prices from…", "enter")
+      tab.click(role(:menuitem))
+      wait(20s)  // so that its toast has gone
     }
   })
 }
