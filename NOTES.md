@@ -10,6 +10,8 @@ Who may see and do what:
 
 - A **landlord** sees only their own apartments. They see each visitor as a number, with a date, a
   limit and objections, and never a name, a way to reach them or an agent's note.
+- A landlord can reach every control, in any window from 320 by 320 up, however many visitors there
+  are.
 - Every offer that's out was saved by that apartment's present landlord. Nobody saves one on their
   behalf, even if they phone it in.
 - Only its landlord or an admin withdraws an offer, and not if it has changed since they saw it.
@@ -105,6 +107,8 @@ Prices, and marks of "Won't do":
 - A landlord's invitation can't be withdrawn while they have an apartment.
 - On a desk, the banner with the count is under 300 pixels tall. Above 35 visitors its windows
   shrink to fit, and lose their numbers. A list of unpriced fixes that's too long for it scrolls.
+- In a narrower window the banner stays in view, unless the window is under 500 pixels tall. Then it
+  scrolls away with the page.
 - A re-let is a new apartment, which an agent adds with an empty log.
 - Rents are whole dollars a month.
 

@@ -14,7 +14,7 @@ If an offer changes after an agent's tab has first listed a visitor, the agent i
 
 The cheapest offer is exact, and is found for **up to 16 fixes in play.** A fix is in play if it's raised by someone whom priced fixes could win. Above 16, the screen shows none, and asks the landlord to mark some "Won't do". With 16 fixes and 200 visitors, the search took up to about 0.3 s in Chromium on a desktop machine. It runs in the landlord's browser, and its time grows in step with the number of visitors.
 
-To check a change, run `stet prove --thorough` and `stet test --thorough --scripts`, and `stet accept` if it changes a saved type. One script needs Python 3, and the test of the banner's height needs Chromium.
+To check a change, run `stet prove --thorough` and `stet test --thorough --scripts`, and `stet accept` if it changes a saved type. One script needs Python 3, and the tests of layout and of the pointer need Chromium.
 
 ## What's proved and what's tested
 
@@ -79,7 +79,7 @@ Rows that an earlier release saved are checked at the start for four of these: t
 - These proofs cover the ten calls by which a landlord reaches the agency's data: `overviews.list`, `overviews.one`, `callbacks.count`, `account.my_name`, `offers.save`, `offers.withdraw`, `prices.list`, `prices.set`, `copying.sources` and `copying.copy_prices`. That no other route lets them in or leaks is only tested (src/access.tests). Nothing checks how long a reply takes.
 - The proofs take objections to be public, whatever they say. That a new one is refused if it has a word of that visitor's name is only tested, and the next section says what gets past that.
 
-**Only tested:** what the page shows, including its suggestions, its chart, its banner's height and its warning of a disabled landlord; dates and repeated visitors; that a half-written viewing is kept; that an apartment isn't deleted if it has changed; that a very large log can be deleted (test/large_log.py); the words of refusals; accounts; and races, lost replies and crashes. src/model.tests compares the server with a plain model of the log, offers, prices, marks, copies, callbacks and changes of landlord, over generated steps and restarts.
+**Only tested:** what the page shows, including its suggestions, its chart, its banner's height, that its controls can be reached in a small window, and its warning of a disabled landlord; dates and repeated visitors; that a half-written viewing is kept; that an apartment isn't deleted if it has changed; that a very large log can be deleted (test/large_log.py); the words of refusals; accounts; and races, lost replies and crashes. src/model.tests compares the server with a plain model of the log, offers, prices, marks, copies, callbacks and changes of landlord, over generated steps and restarts.
 
 ## What a typed objection can give away
 

@@ -12,8 +12,12 @@
 .saved-offer { display: grid; justify-items: start; gap: .125rem }
 .saved-offer small { color: var(--muted-foreground) }
 
-/* On a narrow screen the count stays in view under the top bar, to show what each tick does. */
 @media (max-width: 66rem) {
   .workbench { display: flex; flex-direction: column; align-items: stretch }
+}
+
+/* On a narrow screen the count stays in view under the top bar, to show what each tick does. In a
+   short window it would leave no room for the controls. */
+@media (max-width: 66rem) and (min-height: 500px) {
   .verdict { position: sticky; top: 3.25rem; z-index: 2 }
 }
