@@ -14,6 +14,7 @@ import ./prices {
   carpet, cheapest_for, delete_viewing, enter_price, kitchen, offer, pets, saved, set_price,
   toggle_mark, wont_do,
 }
+import ./rows { Description }
 import ./viewings { report }
 
 // Ana is an agent, and Lou is the landlord of both apartments.
@@ -326,6 +327,46 @@ test "a leased apartment is listed with the day of its lease" with scenarios, te
     expect tab.texts(css("[role=menuitem] small")) == ["Leased on Mar 1, 2027"]
     tab.press("escape")
     expect copy_from(tab, "12 Elm Street") == ["Copied 5 fixes from 12 Elm Street."]
+  })
+}
+
+// Max has an apartment at 7 Tower Road for each description, added in that order, and Ana has
+// someone to call at each but the last.
+pub fn tower_road(descriptions: [Description]) -> (TestClient, TestClient, List<Text>) {
+  ((ana, _), (max, max_id)) = (invited("ana", :agent), invited("max"))
+  ids = descriptions.map(description => {
+    ana.send(
+      Server.apartments.add(
+        Listing { address: "7 Tower Road", description, asking_rent: 2000 },
+        max_id,
+      )
+    )
+  })
+
+  for id in ids {
+    _ = ana.send(Server.viewings.log(id, report("Kit", 2000, ["No pets"])))
+  }
+
+  for id in ids[..ids.size - 1] { make_offer(max, id, 2000, ["No pets"]) }
+  (ana, max, ids)
+}
+
+test "apartments at one address are told apart by their descriptions" with scenarios, test_tabs {
+  play(() => {
+    (ana, max, ids) = tower_road(["Apt 1", "Apt 2", "Apt 3"])
+    set_price(max, ids[0], "No pets", Price { monthly: 25 })
+    set_price(max, ids[1], "No pets", Price { monthly: 40 })
+    tab = max.open_tab("/apartments/{ids[2]}")
+    tab.click(menu)
+    expect tab.texts(css("[role=menuitem]")) == ["7 Tower Road Apt 2", "7 Tower Road Apt 1"]
+    tab.click("7 Tower Road Apt 1")
+    expect saved(max, ids[2]) == [("No pets", Price { monthly: 25 })]
+
+    tab.visit("/")
+    expect tab.texts(css(".card :is(h2, .description)"))
+      == ["7 Tower Road", "Apt 3", "7 Tower Road", "Apt 2", "7 Tower Road", "Apt 1"]
+    expect ana.open_tab("/callbacks").texts(css("article hgroup"))
+      == ["7 Tower Road Apt 1", "7 Tower Road Apt 2"]
   })
 }
 
