@@ -4,9 +4,11 @@ import server/scenarios { wait }
 import ../share/matching { Objections }
 import ../share/objections { Objection }
 import ./apartments { Agency, agency, elm_street }
+import ./copying { tower_road }
 import ./main { play }
 import ./offers { make_offer, revision }
 import ./outcomes { closing }
+import ./rows { Description }
 import ./viewings { report }
 
 // Each of them raised "No pets".
@@ -99,6 +101,43 @@ test "a landlord can reach every control, in any window, with the banner at its 
       tab.press_in("Copy prices from…", "enter")
       tab.click(role(:menuitem))
       wait(20s)  // so that its toast has gone
+    }
+  })
+}
+
+test "wherever apartments are listed, each has its whole description, and fits a phone"
+    with scenarios, test_tabs {
+  set_time_limit(5m)
+  width = each(320, 390)
+  play(() => {
+    descriptions = [
+      "Apt 1",
+      "W".repeat(200),
+      "",
+      "{"Sunny room, ".repeat(16)}<b>3</b>",
+      " ",
+      "Apt 6",
+    ]
+    (ana, max, ids) = tower_road(descriptions.map(it => Description(it)))
+    named = descriptions.map(it => Text("7 Tower Road {it}".trim()))
+    for (user, path, rows, expected) in [
+      (copy max, "/", ".card hgroup", named.reversed()),
+      (copy ana, "/", ".card hgroup", named.reversed()),
+      (copy ana, "/callbacks", "article hgroup", named.filter(it => it != named[5])),
+      (copy max, "/apartments/{ids[5]}", "[role=menuitem]", named[..5].reversed()),
+    ] {
+      tab = user.open_tab(path)
+      tab.resize(width, 700)
+      if rows == "[role=menuitem]" { tab.click("Copy prices from…") }
+      expect tab.texts(css(rows)).map(row => Text(row.cut_text(" Asking").0)) == expected
+      expect not tab.overflows_horizontally(css("html, {rows}, {rows} .description"))
+      for box in tab.bounding_boxes(css(rows)) {
+        expect box.x >= 0.0 and box.x + box.width <= F64(width)
+      }
+
+      tab.visit("/apartments/{ids[1]}")
+      expect not tab.overflows_horizontally(css("html"))
+      tab.close()
     }
   })
 }
