@@ -109,6 +109,8 @@ Prices, and marks of "Won't do":
   shrink to fit, and lose their numbers. A list of unpriced fixes that's too long for it scrolls.
 - In a narrower window the banner stays in view, unless the window is under 500 pixels tall. Then it
   scrolls away with the page.
+- The home screen's cards, the Callbacks screen's headings and "Copy prices from…" show an
+  apartment's whole description, if it has one, under its address.
 - A re-let is a new apartment, which an agent adds with an empty log.
 - Rents are whole dollars a month.
 

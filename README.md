@@ -47,7 +47,7 @@ Rows that an earlier release saved are checked at the start for four of these: t
 **Checked on every change, but not proved:** no change makes an apartment's landlord an agent. Roles that an earlier release gave aren't checked.
 
 **Proved of offers and callbacks:**
-- A callback list has everyone whose limit covers the saved offer's rent, whose every objection it fixes and who hasn't given a final no, once each, and nobody else. It's empty if the apartment is leased. It comes with the saved offer's revision and terms, and each entry has that visitor's own details. The list of all callbacks misses no apartment that has someone to call (src/callbacks.stet). Its order, the closed and missed calls, and the header's total are only tested.
+- A callback list has everyone whose limit covers the saved offer's rent, whose every objection it fixes and who hasn't given a final no, once each, and nobody else. It's empty if the apartment is leased. It comes with that apartment's address and description, and the saved offer's revision and terms, and each entry has that visitor's own details. The list of all callbacks misses no apartment that has someone to call (src/callbacks.stet). Its order, the closed and missed calls, and the header's total are only tested.
 - An agent can close a callback if, and only if, the visitor is listed and the revision that was sent is the saved one. That saves their answer, and nothing else (src/outcomes.stet). That the page sends the revision that it first showed for that visitor is only tested, as is that it remembers this through a reload.
 - Reopening a callback removes that visitor's lease or final no, whichever the agent was shown, and nothing else (src/outcomes.stet). When it's allowed is only tested.
 - A landlord can withdraw, or save any offer that the rules above allow, if the apartment is vacant and their screen is up to date. What's saved has the rent and the fixes that were sent, and sending them again, in any order, changes nothing (src/offers.stet and share/matching.stet).
@@ -69,7 +69,7 @@ Rows that an earlier release saved are checked at the start for four of these: t
 - It never changes a price or a mark that was already there, anything about any other apartment, or anything but prices and marks.
 - Each fix that's on the checklist or in this apartment's log or offer, and has neither a price nor a mark, gets what it has in the other apartment. No other fix gets anything. The one exception is that a fix in the offer that's out doesn't get a mark. The reply lists just what was added, and just which marks were left.
 - Nothing that a landlord gets or is told by copying depends on another landlord's prices (src/privacy.stet).
-- The list to copy from has all of that landlord's other apartments, and no others.
+- The list to copy from has all of that landlord's other apartments, and no others, each with its own address and description.
 - Only tested: that the page copies from the apartment that was picked, says what came, unticks what was marked and updates its figures.
 
 **Proved of what someone with a landlord's role is sent:**

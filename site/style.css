@@ -16,6 +16,7 @@
 .long-form { width: 100%; max-width: 48rem; margin-inline: auto }
 .tags { display: flex; flex-wrap: wrap; gap: .25rem }
 .tags .badge { white-space: normal; overflow-wrap: anywhere }
+.description { display: block; white-space: normal; overflow-wrap: anywhere }
 .two-lines { display: grid }
 .two-lines small { color: var(--muted-foreground); font-weight: 400 }
 dialog [role=combobox] { width: 100% }
@@ -24,6 +25,7 @@ dialog [role=combobox] { width: 100% }
 .card > .alert { margin-block: 0 }
 
 /* A line of short facts, with dots between them. */
+.facts { overflow-wrap: anywhere }
 .facts > * + *::before { content: " · "; color: var(--muted-foreground) }
 
 .sign-in { width: 100%; max-width: 24rem; margin-inline: auto }

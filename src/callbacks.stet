@@ -26,15 +26,19 @@ pub data Attempt { number: Int, agent: Text, called_at: Moment }
 pub data CallList {
   key id: Text,
   address: Text,
+  description: Text,
   offer: Offer,
   waiting: List<Entry>,
   attempts: List<Attempt>,
   closed: List<ClosedCall>,
 }
 
-// The list shows the saved offer and everyone whom that wins, once each, with their own details.
+// The list shows its own apartment, the saved offer, and everyone whom that wins, once each, with
+// their own details.
 pub spec fn CallList.is_true_to(self, db: State) -> Bool {
-  @offer.is_as_saved(db, @id)
+  db.apartments.row(@id)?.listing.address == @address
+    and db.apartments.row(@id)?.listing.description == @description
+    and @offer.is_as_saved(db, @id)
     and every number: Int {
       @waiting.any(entry => entry.number == number) == db.is_listed(@id, number)
     }
@@ -115,9 +119,11 @@ fn call_list(db: State, user: User, id: Str) -> CallList {
   claim if is_agent(user.role) { succeeds == (db.apartments.row(id) is not none) }
   claim if succeeds { result.id == id and result.is_true_to(db) }
 
+  listing = access.apartment(db, user, id).listing
   CallList {
     id,
-    address: access.apartment(db, user, id).listing.address,
+    address: listing.address,
+    description: listing.description,
     offer: overviews.offer(db, id),
     waiting: listed(db, id).map(number => viewings.entry(db, user, id, number)),
     attempts: listed(db, id).filter_map(number => attempt(db, id, number)),

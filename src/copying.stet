@@ -8,8 +8,8 @@ import ./prices { known_in_order }
 import ./spelling { plain }
 import ./state { State }
 
-// An apartment to copy from. A re-let has the same address, so its lease tells them apart.
-pub data Source { key id: Text, address: Text, leased_at: Moment? }
+// An apartment to copy from. Several may have one address, so the rest tells them apart.
+pub data Source { key id: Text, address: Text, description: Text, leased_at: Moment? }
 
 spec fn is_theirs(db: State, user_id: Str, id: Str) -> Bool {
   db.apartments.row(id)?.landlord_id == user_id
@@ -22,6 +22,7 @@ pub spec fn are_their_others(shown: [Source], db: State, user_id: Str, id: Str) 
     }
     and every source in shown {
       db.apartments.row(source.id)?.listing.address == source.address
+        and db.apartments.row(source.id)?.listing.description == source.description
         and source.leased_at == db.leases.row(source.id)?.closed_at
     }
 }
@@ -36,6 +37,7 @@ export query sources(user: User, db: State, id: Text) -> List<Source> {
   others.reversed().map(other => Source {
     id: other,
     address: access.apartment(db, user, other).listing.address,
+    description: access.apartment(db, user, other).listing.description,
     leased_at: db.leases.get(other)?.closed_at,
   })
 }

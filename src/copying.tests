@@ -283,7 +283,7 @@ test "a copy leaves a price that its tab hasn't seen" with scenarios, test_tabs 
     (tab, other) = (lou.open_tab("/apartments/{oak}"), lou.open_tab("/apartments/{oak}"))
     tab.click(menu)
     tab.set_network(:late_request(2s))
-    tab.click("12 Elm Street")
+    tab.click("12 Elm Street Two bedrooms")
     enter_price(other, pets, monthly: "40")
     expect becomes_true(15s, () => tab.is_visible("Copied 4 fixes from 12 Elm Street."))
     expect saved(lou, oak)[2] == ("No pets", Price { monthly: 40 })
@@ -296,7 +296,7 @@ test "a copy whose reply is lost still says what it brought" with scenarios, tes
     tab = lou.open_tab("/apartments/{oak}")
     tab.click(menu)
     tab.set_network(:lost_reply(1))
-    tab.click("12 Elm Street")
+    tab.click("12 Elm Street Two bedrooms")
     expect becomes_true(15s, () => tab.is_visible("Copied 5 fixes from 12 Elm Street."))
   })
 }

@@ -2,6 +2,7 @@
 import ../../share/money { dollars }
 import ../../share/visitors
 import ../../src/overviews { Overview }
+import ./layout { Description }
 import ./trial
 import ./windows { Windows }
 import ./wording { terms_text, visitor_count }
@@ -15,6 +16,7 @@ pub view ApartmentCard(apartment: Overview) {
     <div class="about">
       <hgroup>
         <h2><a href="/apartments/{apartment.id}">{apartment.listing.address}</a></h2>
+        <Description text={apartment.listing.description}/>
         <p class="facts">
           <span>"Asking {dollars(apartment.listing.asking_rent)}"</span>
           <span>{visitor_count(apartment.visitors.size)}</span>

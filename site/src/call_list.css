@@ -15,6 +15,6 @@ ul { margin-block: 0 }
 li { flex-wrap: wrap }
 .briefing { flex: 1 1 16rem; display: grid; gap: .125rem; overflow-wrap: anywhere }
 .note { font-style: italic; white-space: pre-line }
-.buttons { flex: none; --gap: .5rem }
+.buttons { flex: none; max-width: 100%; --gap: .5rem }
 .attempt { color: light-dark(#8a5a00, var(--lamp)); font-weight: 600 }
 .sign { background: var(--tint); color: var(--primary-text) }

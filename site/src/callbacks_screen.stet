@@ -3,7 +3,7 @@ import icons { Icon }
 import ../../src/callbacks
 import ../../src/overviews { Overview }
 import ./call_list { ClosedCalls, WaitingCalls }
-import ./layout { Shell }
+import ./layout { Description, Shell }
 
 view CallbacksScreen() at "/callbacks" in Shell {
   live lists = await Server.callbacks.all_waiting()
@@ -21,7 +21,10 @@ view CallbacksScreen() at "/callbacks" in Shell {
   }
   for list in @lists {
     <article class="card stack">
-      <h2><a href="/apartments/{list.id}?tab=callbacks">{list.address}</a></h2>
+      <hgroup>
+        <h2><a href="/apartments/{list.id}?tab=callbacks">{list.address}</a></h2>
+        <Description text={list.description}/>
+      </hgroup>
       if @to_warn_of.has(list.id) { <DisabledLandlordWarning/> }
       <WaitingCalls list={list}/>
     </article>

@@ -1,1 +1,2 @@
-.address { max-width: 18rem; white-space: normal; overflow-wrap: anywhere }
+.two-lines { max-width: 18rem; padding-block: .375rem }
+.address { font-weight: 600; white-space: normal; overflow-wrap: anywhere }

@@ -4,6 +4,7 @@ import widgets/menus
 import widgets/toasts
 import ../../share/objections { Objection }
 import ../../src/copying { Source }
+import ./layout { Description }
 import ./wording { fixes_text }
 
 // `on.mark` hears of each fix that the copy has marked.
@@ -40,6 +41,7 @@ pub view CopyMenu(id: Text, on.mark: Objection) {
         <menus.MenuItem on.click={copy_from(source)}>
           <span class="two-lines">
             <span class="address">{source.address}</span>
+            <Description text={source.description}/>
             if source.leased_at is some(at) { <small>"Leased on {locale.moment_date(at)}"</small> }
           </span>
         </menus.MenuItem>

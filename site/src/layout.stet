@@ -74,6 +74,11 @@ view AccountMenu(name: Str) {
   </menus.Menu>
 }
 
+// This goes under an apartment's address, to tell it from the others there.
+pub view Description(text: Str) {
+  if not text.is_blank() { <span class="description">{text}</span> }
+}
+
 // An input and its label. If what's typed is refused, Stet puts the reason after the label, inside
 // the div.
 pub view Field(label: Str, ...input) {<div><label>{label} <input .../></label></div>}
