@@ -1,9 +1,7 @@
 # Notes
 
 ## Open questions
-- What should a copy do with a fix that's marked "Won't do" there, and is in the offer that's out
-  here? The ticket would bring its mark, but no offer that's out may have a marked fix. For now the
-  copy brings its price without the mark, and tells the landlord. It could be refused instead.
+There are none.
 
 ## Rules that always hold
 Who may see and do what:
@@ -60,6 +58,7 @@ Prices, and marks of "Won't do":
   one. Nobody gets or learns another landlord's prices by copying.
 - Copying never changes a price or a mark that was already there, or anything about the apartment
   that it's copied from. A copy that's refused says why, and changes nothing.
+- A copy gives a fix in the offer that's out its price without its mark, and the landlord is told.
 
 ## Other rules
 - Anyone can create an account. They start as a landlord, with nothing to see until an agent adds
@@ -147,6 +146,5 @@ Copying prices:
   has since left the log there. Later changes to either apartment don't reach the other.
 - Checklist fixes are copied even if nobody here has raised them. A typed one is copied only if its
   objection is in this apartment's log or offer, in any capitals.
-- A fix in the offer that's out here gets its price but not its mark, and the landlord is told. Any
-  other fix that gets a mark is unticked, as if it had been marked by hand.
+- A fix that gets a mark is unticked, as if it had been marked by hand.
 - The landlord is told how many fixes got a price or a mark, or that there was nothing to copy.

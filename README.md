@@ -1,6 +1,6 @@
 # What Would Fill This Apartment
 
-A viewing log for a rental agency. After each viewing, an **agent** records the most the visitor would pay and ticks their objections. The **landlord** tries out a lower rent and some fixes, and sees how many visitors would have no objection left, without their names. They can price each fix or mark it "Won't do", which nobody else sees, and are then shown what an offer costs in its first year, and the cheapest one that wins as many visitors as they want. They can copy prices and marks from another of their apartments. Saving an offer gives the agents a callback list, where they record a signed lease or a final no. NOTES.md has the rules, and the open questions.
+A viewing log for a rental agency. After each viewing, an **agent** records the most the visitor would pay and ticks their objections. The **landlord** tries out a lower rent and some fixes, and sees how many visitors would have no objection left, without their names. They can price each fix or mark it "Won't do", which nobody else sees, and are then shown what an offer costs in its first year, and the cheapest one that wins as many visitors as they want. They can copy prices and marks from another of their apartments. Saving an offer gives the agents a callback list, where they record a signed lease or a final no. NOTES.md has the rules.
 
 ## Starting it
 
