@@ -19,7 +19,7 @@ To check a change, run `stet prove --thorough` and `stet test --thorough --scrip
 ## What's proved and what's tested
 
 The proofs are about calls that return, and not about one that panics or that the disk fails. They trust Stet's store and its sign-in. Three gaps apply to all that follows:
-- The proofs go by the limit and the objections that were saved. That those are what the agent typed is only tested, and REVIEWS.md has a case where they aren't.
+- The proofs go by the limit and the objections that were saved. That the page sends what the agent typed, ticked, picked or removed is only tested.
 - Which spellings count as the same objection or fix is only tested.
 - What's removed is gone from the app, but not at once from the disk. The store's files, and the replies that it keeps for repeated requests, can hold a deleted name or price for a day or two. Backups keep what they had.
 
@@ -46,9 +46,14 @@ Rows that an earlier release saved are checked at the start for four of these: t
 
 **Checked on every change, but not proved:** no change makes an apartment's landlord an agent. Roles that an earlier release gave aren't checked.
 
+**Proved of a visitor's objections,** apart from their spelling:
+- Logging a viewing saves each objection that was sent, and no other (src/viewings.stet).
+- A correction saves each objection that its agent added, keeps each saved one that they didn't remove, and saves no other, whatever others have changed since their form opened. One that's refused changes nothing (src/corrections.stet).
+- Only tested: when a correction is allowed, that another agent's objections don't stop it, and that one which both added appears once.
+
 **Proved of offers and callbacks:**
 - A callback list has everyone whose limit covers the saved offer's rent, whose every objection it fixes and who hasn't given a final no, once each, and nobody else. It's empty if the apartment is leased. It comes with that apartment's address and description, and the saved offer's revision and terms, and each entry has that visitor's own details. The list of all callbacks misses no apartment that has someone to call (src/callbacks.stet). Its order, the closed and missed calls, and the header's total are only tested.
-- An agent can close a callback if, and only if, the visitor is listed and the revision that was sent is the saved one. That saves their answer, and nothing else (src/outcomes.stet). That the page sends the revision that it first showed for that visitor is only tested, as is that it remembers this through a reload.
+- An agent can close a callback if, and only if, the visitor is listed and the revision that was sent is the saved one. That saves their answer, and nothing else (src/outcomes.stet). That the page sends the revision that it first showed for that visitor, even after a reload, is only tested (site/src/quotes.stet).
 - Reopening a callback removes that visitor's lease or final no, whichever the agent was shown, and nothing else (src/outcomes.stet). When it's allowed is only tested.
 - A landlord can withdraw, or save any offer that the rules above allow, if the apartment is vacant and their screen is up to date. What's saved has the rent and the fixes that were sent, and sending them again, in any order, changes nothing (src/offers.stet and share/matching.stet).
 - An admin can withdraw any apartment's offer if, and only if, it's vacant and the revision that was sent is the saved one. That changes nothing but the offer, which records when it was withdrawn, and whether by the agency (src/offers.stet). That the landlord's screen says so, until they save another, is only tested.
@@ -91,7 +96,7 @@ The landlord reads each objection that an agent types. A new one is refused if i
 
 ## Reading the code
 
-Start with share/matching.stet, which says whom an offer wins. src/rows.stet and src/state.stet have the data, and src/access.stet says who may see it. src/price_book.stet keeps the prices, and src/copying.stet copies them. src/counts.stet, src/privacy.stet and site/src/cheapest_proofs.stet are only proofs. The page starts in site/src/app.stet, and the landlord's screen is site/src/workbench.stet.
+Start with share/matching.stet, which says whom an offer wins. src/rows.stet and src/state.stet have the data, and src/access.stet says who may see it. src/price_book.stet keeps the prices, and src/copying.stet copies them. src/corrections.stet, src/counts.stet, src/privacy.stet and site/src/cheapest_proofs.stet are only proofs. The page starts in site/src/app.stet, and the landlord's screen is site/src/workbench.stet.
 
 The page uses Stet's look, data table, icons, dialogs, menus, tabs, toasts and comboboxes. The landlord's rows of visitors don't use the data table, since they're a chart, with a fixed order and a rent line that runs through them. Nor do the prices, since each sits under its fix's checkbox in a narrow list, and is edited in a dialog. There are no tooltips or shortcuts, since agents mostly work on a phone, so each hint is written on the screen.
 

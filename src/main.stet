@@ -14,6 +14,7 @@ import server/private_rows
 import server/saved_state
 import ./access
 import ./copying
+import ./corrections
 import ./counts
 import ./offers
 import ./people

@@ -32,20 +32,49 @@ pub fn in_use(db: State, id: Str, except_number: Int) -> List<Objection> {
 
 // Gives each objection once, spelled as it first is in `known`.
 pub fn respelled(typed: [Objection], known: [Objection]) -> List<Objection> {
-  var spellings = Map<Text, Objection>(), result = List<Objection>()
-  for objection in known { _ = spellings.get_or_insert(plain(objection), objection) }
+  claim every spelled in result { typed.any(it => stands_for(spelled, it)) }
+  claim every objection in typed { result.any(it => stands_for(it, objection)) }
 
-  for objection in typed {
-    spelled = spellings.get_or_insert(plain(objection), objection.trim())
-    if not result.has(spelled) { result.push(spelled) }
+  var spellings = Map<Text, Objection>(), given = List<Objection>()
+  for objection in known {
+    invariant every key, spelled in spellings { plain(spelled) == key }
+
+    _ = spellings.get_or_insert(plain(objection), objection)
   }
 
-  result
+  for done, objection in typed {
+    invariant every key, spelled in spellings { plain(spelled) == key }
+    invariant every spelled in given { typed[..done].any(it => stands_for(spelled, it)) }
+    invariant every earlier in typed[..done] { given.any(it => stands_for(it, earlier)) }
+
+    spelled = spellings.get_or_insert(plain(objection.trim()), objection.trim())
+    if not given.has(spelled) { given.push(spelled) }
+  }
+
+  given
+}
+
+// Whether `saved` is `typed`, or another spelling of it.
+pub spec fn stands_for(saved: Str, typed: Str) -> Bool {
+  saved == typed or plain(saved) == plain(typed.trim())
+}
+
+pub spec fn is_among(objection: Str, objections: [Objection]) -> Bool {
+  objections.any(it => plain(it) == plain(objection))
 }
 
 // What `saved` becomes if `removed` are taken out, and then `added` are put in. One that's still
 // there in another spelling isn't added again.
 pub fn amended(saved: [Objection], added: [Objection], removed: [Objection]) -> List<Objection> {
+  claim every objection in result {
+    added.has(objection) or (saved.has(objection) and not is_among(objection, removed))
+  }
+
+  claim every objection in saved { result.has(objection) or is_among(objection, removed) }
+  claim every objection in added {
+    result.has(objection) or saved.any(it => plain(it) == plain(objection) and result.has(it))
+  }
+
   gone = Set.of(removed.map(objection => plain(objection)))
   kept = saved.filter(objection => not gone.has(plain(objection)))
   still_there = Set.of(kept.map(objection => plain(objection)))

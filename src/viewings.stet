@@ -10,7 +10,7 @@ import ./access
 import ./account
 import ./roles { is_agent }
 import ./rows { Contact, Name, Note, Reach, Viewing }
-import ./spelling
+import ./spelling { plain, stands_for }
 import ./state { State }
 
 // What an agent writes down after a viewing.
@@ -86,6 +86,16 @@ pub fn entry(db: State, user: User, id: Str, number: Int) -> Entry {
 
 // Returns the visitor's number.
 export mutation log(agent: Staff, edit db: State, edit tx: Tx, id: Text, report: Report) -> Int {
+  claim if succeeds {
+    db.viewings.row((id, result)) is some(viewing)
+      and every saved in viewing.needs.objections {
+        report.needs.objections.any(it => stands_for(saved, it))
+      }
+      and every sent in report.needs.objections {
+        viewing.needs.objections.any(it => stands_for(it, sent))
+      }
+  }
+
   user = User.of_staff(agent)
   var apartment = access.apartment(db, user, id)
   number = apartment.last_visitor + 1
@@ -157,9 +167,9 @@ const joining_words: List<Text> = ["and", "of", "the", "with"]
 fn check_name_is_left_out(db: State, id: Str, report: Report) {
   name =
     spelling.words_in(report.name).filter(word => word.size > 1 and not joining_words.has(word))
-  known = Set.of(db.known_objections(id).map(objection => spelling.plain(objection)))
+  known = Set.of(db.known_objections(id).map(objection => plain(objection)))
   for objection in report.needs.objections {
-    if known.has(spelling.plain(objection)) { continue }
+    if known.has(plain(objection)) { continue }
     if spelling.words_in(objection).first_where(word => name.has(word)) is some(word) {
       fail calls.invalid(
         "The landlord would read “{objection}”, and “{word}” is in this visitor's name. Reword it."
@@ -183,9 +193,9 @@ fn check_not_logged(db: State, user: User, id: Str, number: Int, contact: Contac
 // Punctuation counts in an email address, but not in a phone number.
 fn identity(contact: Contact) -> (Text, Text) {
   var reach = ""
-  for piece in unicode.words(spelling.plain(contact.reach)) {
+  for piece in unicode.words(plain(contact.reach)) {
     reach += if piece.has('@') { Text(piece) } else { spelling.words_in(piece).join("") }
   }
 
-  (spelling.plain(contact.name), reach)
+  (plain(contact.name), reach)
 }
