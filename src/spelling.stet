@@ -36,11 +36,7 @@ pub fn respelled(typed: [Objection], known: [Objection]) -> List<Objection> {
   claim every objection in typed { result.any(it => stands_for(it, objection)) }
 
   var spellings = Map<Text, Objection>(), given = List<Objection>()
-  for objection in known {
-    invariant every key, spelled in spellings { plain(spelled) == key }
-
-    _ = spellings.get_or_insert(plain(objection), objection)
-  }
+  for objection in known { _ = spellings.get_or_insert(plain(objection), objection) }
 
   for done, objection in typed {
     invariant every key, spelled in spellings { plain(spelled) == key }
