@@ -4,17 +4,21 @@ import server/scenarios { TestClient, anonymous }
 import server/two_worlds
 import ../share/matching { Terms }
 import ../share/pricing { Price }
-import ./account { joined, signed_in }
-import ./apartments { Agency, Listing, deletion, elm_street }
+import ./apartments { Listing }
+import ./callbacks
 import ./copying
 import ./main { play }
-import ./offers { make_offer }
-import ./outcomes { closing }
-import ./people { invited }
-import ./prices { after_pricing, set_price, wont_do }
+import ./offers
+import ./outcomes
+import ./people
+import ./prices
 import ./roles { Role }
-import ./viewings { Report, correction, report }
-import ./callbacks { after_offer }
+import ./scenes {
+  Agency, after_offer, after_pricing, buzzer, closing, correction, deletion, elm_street, make_offer,
+  pets, report, set_price, wont_do,
+}
+import ./users { invited, joined, signed_in }
+import ./viewings { Report }
 
 // This fails if a user can see or change what's another's, or use what's only for staff. It finds
 // each export by itself.

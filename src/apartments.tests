@@ -1,34 +1,15 @@
 import test_tabs { css, role }
-import server/scenarios { TestClient, anonymous, becomes_true, wait }
+import server/scenarios { anonymous, becomes_true, wait }
 import ../share/matching { Objections }
-import ./account { signed_in }
-import ./callbacks { after_offer }
 import ./main { play }
-import ./offers { make_offer }
-import ./outcomes { closing }
-import ./people { invited }
-import ./viewings { after_two_viewings, after_viewings, correction, report }
 import ./overviews
-
-// Ana is an agent. Lou is the landlord of the apartment `id`, which asks $2,000.
-pub data Agency { ana: TestClient, lou: TestClient, lou_id: Text, id: Text }
-
-pub const elm_street = Listing {
-  address: "12 Elm Street",
-  description: "Two bedrooms",
-  asking_rent: 2000,
+import ./people
+import ./scenes {
+  Agency, after_offer, after_two_viewings, after_viewings, agency, closing, correction, deletion,
+  elm_street, make_offer, report,
 }
-
-pub fn agency() -> Agency {
-  ((ana, _), (lou, lou_id)) = (invited("ana", :agent), invited("lou"))
-  id = ana.send(Server.apartments.add(elm_street, lou_id))
-  Agency { ana, lou, lou_id, id }
-}
-
-// Deletes the apartment as `viewer` now sees it.
-pub fn deletion(viewer: TestClient, id: Str) -> calls.ExportCall<()> {
-  Server.apartments.delete(id, Seen.of(fingerprint(viewer.send(Server.overviews.one(id)))))
-}
+import ./users { invited, signed_in }
+import ./viewings
 
 test "an apartment is seen by its landlord and the agents, and nobody else" with scenarios {
   play(() => {

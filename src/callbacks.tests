@@ -1,25 +1,18 @@
-import calls { Edit, Seen }
+import calls { Seen }
 import sim
 import test_tabs { BrowserTab, TabStorageArea, css, role }
-import server/scenarios { TestClient, becomes_true, wait }
-import ./account { sign_in_by_form, signed_in }
-import ./apartments { Agency, Listing, agency, elm_street }
+import server/scenarios { becomes_true, wait }
+import ./apartments { Listing }
 import ./main { play }
-import ./offers { make_offer, revision }
-import ./outcomes { closing }
-import ./people { invited }
-import ./viewings { Report, after_two_viewings, after_viewings, correction, report }
-
-// Lou's first offer wins back Priya, Tom and Wen, who are visitors 1 to 3.
-pub fn after_offer() -> Agency {
-  office = after_viewings()
-  make_offer(office.lou, office.id, 1850, ["No pets", "Old carpet"])
-  office
+import ./offers
+import ./outcomes
+import ./people
+import ./scenes {
+  Agency, after_offer, after_two_viewings, after_viewings, agency, closing, correction, elm_street,
+  make_offer, report, revision, to_call,
 }
-
-pub fn to_call(agent: TestClient, id: Str) -> List<Text> {
-  agent.send(Server.callbacks.for_apartment(id)).waiting.map(entry => Text(entry.report.name))
-}
+import ./users { invited, sign_in_by_form, signed_in }
+import ./viewings { Report }
 
 test "the list has just those whom the saved offer leaves with no objection" with scenarios {
   play(() => {

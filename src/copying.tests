@@ -3,19 +3,18 @@ import tasks
 import test_tabs { BrowserTab, css }
 import server/scenarios { TestClient, becomes_true, kill, start, wait }
 import ../share/matching { Terms }
-import ./account { signed_in }
-import ./apartments { Agency, Listing, agency, deletion, elm_street }
+import ./apartments { Listing }
 import ./main { play }
-import ./offers { make_offer, revision }
-import ./outcomes { closing }
+import ./offers
 import ./overviews
-import ./people { invited }
-import ./prices {
-  carpet, cheapest_for, delete_viewing, enter_price, kitchen, offer, pets, saved, set_price,
-  toggle_mark, wont_do,
+import ./prices
+import ./scenes {
+  Agency, agency, carpet, cheapest_for, closing, delete_viewing, deletion, elm_street, enter_price,
+  kitchen, make_offer, offer, pets, report, revision, saved, set_price, toggle_mark, tower_road,
+  wont_do,
 }
-import ./rows { Description }
-import ./viewings { report }
+import ./users { invited, signed_in }
+import ./viewings
 
 // Ana is an agent, and Lou is the landlord of both apartments.
 data Pair { ana: TestClient, lou: TestClient, elm: Text, oak: Text }
@@ -328,27 +327,6 @@ test "a leased apartment is listed with the day of its lease" with scenarios, te
     tab.press("escape")
     expect copy_from(tab, "12 Elm Street") == ["Copied 5 fixes from 12 Elm Street."]
   })
-}
-
-// Max has an apartment at 7 Tower Road for each description, added in that order, and Ana has
-// someone to call at each but the last.
-pub fn tower_road(descriptions: [Description]) -> (TestClient, TestClient, List<Text>) {
-  ((ana, _), (max, max_id)) = (invited("ana", :agent), invited("max"))
-  ids = descriptions.map(description => {
-    ana.send(
-      Server.apartments.add(
-        Listing { address: "7 Tower Road", description, asking_rent: 2000 },
-        max_id,
-      )
-    )
-  })
-
-  for id in ids {
-    _ = ana.send(Server.viewings.log(id, report("Kit", 2000, ["No pets"])))
-  }
-
-  for id in ids[..ids.size - 1] { make_offer(max, id, 2000, ["No pets"]) }
-  (ana, max, ids)
 }
 
 test "apartments at one address are told apart by their descriptions" with scenarios, test_tabs {

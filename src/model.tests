@@ -6,17 +6,17 @@ import server/scenarios { TestClient, kill, start }
 import ../share/matching { Terms }
 import ../share/objections { Objection }
 import ../share/pricing { Price }
-import ./account { signed_in }
-import ./apartments { elm_street }
+import ./apartments
 import ./callbacks { Outcome }
 import ./copying
 import ./main { play }
 import ./offers
-import ./outcomes { closing }
+import ./outcomes
 import ./overviews { Overview }
-import ./people { invited }
 import ./prices
-import ./viewings { Report, correction, report }
+import ./scenes { closing, correction, elm_street, report }
+import ./users { invited, signed_in }
+import ./viewings { Report }
 
 // ## The model
 

@@ -2,23 +2,16 @@ import calls { Edit }
 import test_tabs { BrowserTab, css }
 import server/scenarios { TestClient, becomes_true, move_clock, wait }
 import ../share/objections { Objection }
-import ./account { signed_in }
-import ./apartments { Agency, Listing, agency, deletion, elm_street }
-import ./callbacks { after_offer, to_call }
+import ./apartments { Listing }
+import ./callbacks
 import ./main { play }
-import ./outcomes { closing }
 import ./overviews
-import ./people { invited }
-import ./viewings { after_two_viewings, after_viewings, correction, report }
-
-// Saves an offer from a screen that's up to date.
-pub fn make_offer(landlord: TestClient, id: Str, rent: Int, fixes: List<Objection>) {
-  landlord.send(Server.offers.save(id, Seen.of(revision(landlord, id)), Terms { rent, fixes }))
+import ./scenes {
+  Agency, after_offer, after_two_viewings, after_viewings, agency, closing, correction, deletion,
+  elm_street, make_offer, report, revision, to_call,
 }
-
-pub fn revision(user: TestClient, id: Str) -> Int {
-  user.send(Server.overviews.one(id)).offer.revision
-}
+import ./users { invited, signed_in }
+import ./viewings
 
 test "only an apartment's landlord saves its offer, and other agents can't withdraw it"
     with scenarios {

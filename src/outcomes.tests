@@ -1,18 +1,13 @@
-import calls { Edit, ExportCall }
+import calls
 import tasks
 import server/scenarios
 import ../share/matching { Terms }
-import ./account { signed_in }
-import ./apartments { Agency }
-import ./callbacks { after_offer, to_call }
+import ./callbacks
 import ./main { play }
-import ./offers { make_offer }
-import ./people { invited }
-import ./viewings { correction, report }
-
-pub fn closing(id: Str, number: Int, outcome: Outcome, revision: Int = 1) -> ExportCall<()> {
-  Server.outcomes.close(id, number, Seen.of(revision), outcome)
-}
+import ./offers
+import ./scenes { Agency, after_offer, closing, correction, make_offer, report, to_call }
+import ./users { invited, signed_in }
+import ./viewings
 
 test "a callback isn't closed against an offer that has changed, even if it changed back"
     with scenarios {

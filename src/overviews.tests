@@ -1,10 +1,7 @@
 import test_tabs { css }
 import server/scenarios { becomes_true }
-import ./apartments { Agency }
 import ./main { play }
-import ./offers { make_offer }
-import ./outcomes { closing }
-import ./viewings { after_viewings }
+import ./scenes { Agency, after_viewings, closing, make_offer }
 
 test "an apartment's card and its log follow it from viewings to a lease"
     with scenarios, test_tabs {

@@ -1,53 +1,18 @@
-import calls { ExportCall, Seen }
+import calls { Seen }
 import tasks
 import test_tabs { BrowserTab, css }
-import server/scenarios { TestClient, kill, start, wait }
+import server/scenarios { kill, start, wait }
 import ../share/matching { Terms }
-import ./account { signed_in }
-import ./apartments { Agency, Listing, agency, deletion, elm_street }
-import ./callbacks { to_call }
+import ./apartments { Listing }
 import ./main { play }
-import ./offers { make_offer, revision }
-import ./outcomes { closing }
-import ./people { invited }
-import ./viewings { after_viewings, report }
-
-pub const wont_do = Price { wont_do: true }
-
-// Sets a price from a screen that's up to date.
-pub fn pricing(landlord: TestClient, id: Str, fix: Objection, price: Price) -> ExportCall<Price> {
-  saved = landlord.send(Server.prices.list(id)).for_fix(fix)
-  Server.prices.set(id, fix, Edit.of(saved, price))
+import ./offers
+import ./scenes {
+  Agency, after_pricing, after_viewings, agency, buzzer, carpet, cheapest_for, closing,
+  delete_viewing, deletion, elm_street, enter_price, kitchen, lous_prices, make_offer, offer,
+  open_price, pets, pricing, report, revision, saved, set_price, to_call, toggle_mark, wont_do,
 }
-
-pub fn set_price(landlord: TestClient, id: Str, fix: Objection, price: Price) {
-  _ = landlord.send(pricing(landlord, id, fix, price))
-}
-
-const lous_prices: List<(Objection, Price)> = [
-  ("Dated kitchen", Price { once: 9000 }),
-  ("No pets", Price { monthly: 25 }),
-  ("Old carpet", Price { once: 2400 }),
-]
-
-// Kit and Jo are visitors 6 and 7. Lou has priced every fix but the buzzer.
-pub fn after_pricing() -> Agency {
-  office = after_viewings()
-  for visitor in [report("Kit", 2000, ["Dated kitchen"]), report("Jo", 2050, ["Dated kitchen"])] {
-    _ = office.ana.send(Server.viewings.log(office.id, visitor))
-  }
-
-  for (fix, price) in lous_prices { set_price(office.lou, office.id, fix, price) }
-  office
-}
-
-pub fn delete_viewing(agent: TestClient, id: Str, number: Int) {
-  agent.send(Server.viewings.delete(id, Seen.of(agent.send(Server.viewings.one(id, number)))))
-}
-
-pub fn saved(landlord: TestClient, id: Str) -> List<(Objection, Price)> {
-  landlord.send(Server.prices.list(id)).by_fix
-}
+import ./users { invited, signed_in }
+import ./viewings
 
 test "prices outlast a restart, and belong to one apartment" with scenarios {
   play(() => {
@@ -231,21 +196,6 @@ test "prices and marks are erased for good when the apartment moves" with scenar
 
 // ## Through the page
 
-fn open_price(tab: BrowserTab, fix_name: Str) { tab.click(css(".price[aria-label$='{fix_name}']")) }
-
-pub fn enter_price(tab: BrowserTab, fix_name: Str, once: Str = "", monthly: Str = "") {
-  open_price(tab, fix_name)
-  tab.type("One-off cost", once)
-  tab.type("Monthly cost", monthly)
-  tab.click("Save")
-}
-
-pub fn toggle_mark(tab: BrowserTab, fix_name: Str) {
-  open_price(tab, fix_name)
-  tab.click(css("dialog [type=checkbox]"))
-  tab.click("Save")
-}
-
 // Someone else's `change` reaches the server before the click does.
 fn click_after(
   tab: BrowserTab,
@@ -418,20 +368,6 @@ test "each suggestion names its fixes, and shows only the landlord its cost"
 }
 
 // ## The cheapest offer
-
-pub fn cheapest_for(tab: BrowserTab, wanted: Int) -> List<Text> {
-  tab.type("Visitors to win", "{wanted}")
-  tab.texts(css(".cheapest [role=status] p"))
-}
-
-pub fn offer(rent: Str, fixes: [Str], won: Int, cost: Str) -> List<Text> {
-  ["{rent} a month · {fixes.join(" · ")}", "Wins back {won}, and costs {cost} in the first year."]
-}
-
-pub const pets = "Allow pets"
-pub const carpet = "Replace the carpet"
-pub const kitchen = "Update the kitchen"
-const buzzer = "Fix “Broken buzzer”"
 
 test "a landlord finds the cheapest offer, and nobody is listed until they save it"
     with scenarios, test_tabs {

@@ -3,13 +3,13 @@ import test_tabs { BoundingBox, BrowserTab, css, role }
 import server/scenarios { wait }
 import ../share/matching { Objections }
 import ../share/objections { Objection }
-import ./apartments { Agency, agency, elm_street }
-import ./copying { tower_road }
+import ./apartments
 import ./main { play }
-import ./offers { make_offer, revision }
-import ./outcomes { closing }
 import ./rows { Description }
-import ./viewings { report }
+import ./scenes {
+  Agency, agency, closing, elm_street, make_offer, pets, report, revision, tower_road,
+}
+import ./viewings
 
 // Each of them raised "No pets".
 fn after_visitors(count: Int) -> Agency {

@@ -4,13 +4,10 @@ import sim
 import test_tabs { BrowserTab, css, role }
 import server/scenarios { TestClient, wait }
 import ../share/matching { Objections }
-import ./apartments { Agency, agency }
-import ./callbacks { to_call }
 import ./main { play }
-import ./offers { make_offer }
-import ./outcomes { closing }
-import ./people { invited }
-import ./viewings { report }
+import ./scenes { Agency, agency, closing, make_offer, report, to_call }
+import ./users { invited }
+import ./viewings
 
 const field = "Anything else"
 

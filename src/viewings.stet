@@ -38,7 +38,7 @@ pub data NeedsCorrection {
   removed_objections: List<Objection> = [],
 }
 
-fn Report.uncorrected(self) -> Correction {
+pub fn Report.uncorrected(self) -> Correction {
   needs = NeedsCorrection { limit: @needs.limit }
   Correction { name: @name, reach: @reach, note: @note, viewed_on: @viewed_on, needs }
 }

@@ -1,56 +1,10 @@
 import tasks
 import test_tabs { BrowserTab, css, role }
 import server/scenarios { kill, start, wait }
-import ./account { sign_in_by_form }
-import ./apartments { Agency, agency }
 import ./main { play }
 import ./overviews
-import ./people { invited }
-
-pub fn report(name: Str, limit: Int, objections: Objections, day: Str = "2027-02-26") -> Report {
-  Report {
-    name,
-    reach: "555-0100",
-    note: "",
-    viewed_on: time.Date.parse(day) else panic("that isn't a date"),
-    needs: Needs { limit, objections },
-  }
-}
-
-// What the form sends if it showed `was`, and an agent made that `now`.
-pub fn correction(was: Report, now: Report) -> Edit<Correction> {
-  var made = now.uncorrected()
-  made.needs.added_objections = now.needs.objections.filter(it => not was.needs.objections.has(it))
-  made.needs.removed_objections =
-    was.needs.objections.filter(it => not now.needs.objections.has(it))
-  Edit.of(was.uncorrected(), made)
-}
-
-// Five people, numbered from 1, have seen the apartment, which asks $2,000.
-pub fn after_viewings() -> Agency {
-  office = agency()
-  for visitor in [
-    report("Priya", 2000, ["No pets"]),
-    report("Tom", 1900, ["No pets", "Old carpet"]),
-    report("Wen", 1850, []),
-    report("Omar", 2100, ["Too small", "No pets"]),
-    report("Eve", 1700, ["Broken buzzer", "Old carpet"]),
-  ] {
-    _ = office.ana.send(Server.viewings.log(office.id, visitor))
-  }
-
-  office
-}
-
-// Priya would pay $1,900 and Tom $1,850. They're visitors 1 and 2, and neither has an objection.
-pub fn after_two_viewings() -> Agency {
-  office = agency()
-  for visitor in [report("Priya", 1900, []), report("Tom", 1850, [])] {
-    _ = office.ana.send(Server.viewings.log(office.id, visitor))
-  }
-
-  office
-}
+import ./scenes { Agency, after_viewings, agency, correction, report }
+import ./users { invited, sign_in_by_form }
 
 test "a landlord sees what each visitor needs, but can't read or write the log" with scenarios {
   play(() => {
