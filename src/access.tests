@@ -14,8 +14,8 @@ import ./people
 import ./prices
 import ./roles { Role }
 import ./scenes {
-  Agency, after_offer, after_pricing, buzzer, closing, correction, deletion, elm_street, make_offer,
-  pets, report, set_price, wont_do,
+  Agency, after_offer, after_pricing, buzzer, close_request, correction, delete_request, elm_street,
+  make_offer, pets, report, set_price, wont_do,
 }
 import ./users { invited, joined, signed_in }
 import ./viewings { Report }
@@ -66,10 +66,10 @@ test "a landlord can't tell who a visitor is, even one who signs" with scenarios
     _ = lou.post_call(Server.viewings.log(id, kit))
     _ = lou.post_call(Server.viewings.correct(id, 6, correction(kit, kit)))
     _ = lou.post_call(Server.outcomes.no_answer(id, 6))
-    _ = lou.post_call(deletion(lou, id))
+    _ = lou.post_call(delete_request(lou, id))
 
     make_offer(lou, id, 1900, ["No pets"])
-    ana.send(closing(id, 6, :signed, revision: 2))
+    ana.send(close_request(id, 6, :signed, revision: 2))
     var guess = copy ana.send(Server.callbacks.for_apartment(id)).closed[0]
     guess.name = kit.name
     _ = lou.post_call(Server.outcomes.reopen(id, Seen.of(guess)))
@@ -118,7 +118,7 @@ test "nobody else can tell what a landlord has priced or marked" with scenarios 
     }
 
     _ = ana.post_call(Server.apartments.reassign(id, max_id))
-    _ = ana.post_call(deletion(ana, id))
+    _ = ana.post_call(delete_request(ana, id))
   })
 }
 
@@ -138,7 +138,7 @@ test "a landlord can't tell that another's apartment was added before theirs" wi
     _ = ana.send(Server.apartments.add(elm_street, max_id))
 
     _ = max.post_call(Server.outcomes.no_answer(id, 1))
-    _ = max.post_call(deletion(ana, id))
+    _ = max.post_call(delete_request(ana, id))
   })
 }
 
@@ -189,7 +189,7 @@ fn fill_apartment(name: Str, agent: TestClient, landlord: TestClient, landlord_i
   mistake = agent.send(Server.apartments.add(listing, landlord_id))
   set_price(landlord, mistake, "Old carpet", Price { once: 2400 })
   _ = landlord.send(Server.copying.copy_prices(id, mistake))
-  agent.send(deletion(agent, mistake))
+  agent.send(delete_request(agent, mistake))
 
   visitor = report("{name}'s visitor", 1900, ["{name}'s buzzer", "No pets"])
   unnamed = Report { ..visitor, name: "Someone" }
@@ -203,7 +203,7 @@ fn fill_apartment(name: Str, agent: TestClient, landlord: TestClient, landlord_i
   landlord.send(Server.offers.withdraw(id, Seen.of(1)))
   make_offer(landlord, id, 1900, visitor.needs.objections)
   agent.send(Server.outcomes.no_answer(id, 1))
-  agent.send(closing(id, 1, :declined, revision: 3))
+  agent.send(close_request(id, 1, :declined, revision: 3))
   agent.send(
     Server.outcomes.reopen(id, Seen.of(agent.send(Server.callbacks.for_apartment(id)).closed[0]))
   )

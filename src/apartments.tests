@@ -5,8 +5,8 @@ import ./main { play }
 import ./overviews
 import ./people
 import ./scenes {
-  Agency, after_offer, after_two_viewings, after_viewings, agency, closing, correction, deletion,
-  elm_street, make_offer, report,
+  Agency, after_offer, after_two_viewings, after_viewings, agency, close_request, correction,
+  delete_request, elm_street, make_offer, report,
 }
 import ./users { invited, signed_in }
 import ./viewings
@@ -42,7 +42,7 @@ test "a landlord can't delete or reassign an apartment, and an offer isn't passe
   play(() => {
     Agency { ana, lou, id, .. } = after_offer()
     to_max = Server.apartments.reassign(id, invited("max").1)
-    deleting = deletion(ana, id)
+    deleting = delete_request(ana, id)
     expect lou.send(to_max) fails e and e.kind is :forbidden
     expect lou.send(deleting) fails e and e.kind is :forbidden
     expect signed_in("admin").send(to_max) fails e and e.message.contains("while there's an offer")
@@ -59,7 +59,7 @@ test "an invitation isn't withdrawn while that landlord has an apartment" with s
     expect admin.send(Server.people.withdraw(max_id)) fails e and e.message.contains("an apartment")
     expect invited("ana", :agent).0.send(Server.people.withdraw(max_id)) fails e
       and e.message.contains("An admin can change its landlord")
-    admin.send(deletion(admin, id))
+    admin.send(delete_request(admin, id))
     admin.send(Server.people.withdraw(max_id))
   })
 }
@@ -70,14 +70,14 @@ test "the request that deletes an apartment doesn't grow with its log or its off
     with scenarios {
   play(() => {
     (Agency { ana, lou, id, .. }, admin) = (agency(), signed_in("admin"))
-    when_empty = deletion(admin, id).body.size
+    when_empty = delete_request(admin, id).body.size
     for i, objections in log {
       _ = ana.send(Server.viewings.log(id, report("{i}", 1900, objections)))
     }
 
     make_offer(lou, id, 1900, ["No pets"])
-    expect deletion(admin, id).body.size == when_empty
-    admin.send(deletion(admin, id))
+    expect delete_request(admin, id).body.size == when_empty
+    admin.send(delete_request(admin, id))
   })
 }
 
@@ -98,7 +98,7 @@ test "an apartment isn't deleted if any part of it has changed since the admin s
   play(() => {
     (Agency { ana, lou, id, .. }, admin) = (after_two_viewings(), signed_in("admin"))
     if change is not :landlord { make_offer(lou, id, 1850, []) }
-    (stale, tom) = (deletion(admin, id), ana.send(Server.viewings.one(id, 2)))
+    (stale, tom) = (delete_request(admin, id), ana.send(Server.viewings.one(id, 2)))
     match change {
       :listing => {
         dearer = Listing { ..elm_street, asking_rent: 2001 }
@@ -113,12 +113,12 @@ test "an apartment isn't deleted if any part of it has changed since the admin s
       :offer_and_back => {
         for rent in [1800, 1850] { make_offer(lou, id, rent, []) }
       }
-      :final_no => ana.send(closing(id, 2, :declined))
-      :lease => ana.send(closing(id, 2, :signed))
+      :final_no => ana.send(close_request(id, 2, :declined))
+      :lease => ana.send(close_request(id, 2, :signed))
     }
 
     expect admin.send(stale) fails e and e.code == "changed_elsewhere"
-    admin.send(deletion(admin, id))
+    admin.send(delete_request(admin, id))
     expect ana.send(Server.overviews.list()).is_empty()
   })
 }
@@ -202,8 +202,8 @@ test "only an admin changes a landlord, whether or not there are viewings"
 test "an admin deletes an apartment with all that's in it" with scenarios, test_tabs {
   play(() => {
     Agency { ana, lou, id, .. } = after_offer()
-    ana.send(closing(id, 1, :declined))
-    ana.send(closing(id, 2, :signed))
+    ana.send(close_request(id, 1, :declined))
+    ana.send(close_request(id, 2, :signed))
     tab = signed_in("admin").open_tab("/apartments/{id}")
     tab.click("More")
     tab.click("Delete apartment")

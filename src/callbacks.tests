@@ -8,8 +8,8 @@ import ./offers
 import ./outcomes
 import ./people
 import ./scenes {
-  Agency, after_offer, after_two_viewings, after_viewings, agency, closing, correction, elm_street,
-  make_offer, report, revision, to_call,
+  Agency, after_offer, after_one_visitor, after_two_viewings, after_viewings, agency, close_request,
+  correction, elm_street, make_offer, report, revision, to_call,
 }
 import ./users { invited, sign_in_by_form, signed_in }
 import ./viewings { Report }
@@ -196,12 +196,8 @@ test "an agent is stopped once if an admin withdraws the offer, and the same one
   })
 }
 
-fn after_priya() -> Agency {
-  office = agency()
-  _ = office.ana.send(Server.viewings.log(office.id, report("Priya", 2000, [])))
-  make_offer(office.lou, office.id, 1800, [])
-  office
-}
+const priya = report("Priya", 2000, [])
+const at_1800 = Terms { rent: 1800, fixes: [] }
 
 fn sign_priya(tab: BrowserTab) {
   for label in ["Signed by Priya", "Record the lease"] { tab.click(label) }
@@ -214,7 +210,7 @@ fn leased_at(office: Agency) -> Int? {
 test "an agent is stopped once for a changed offer, though their page is reloaded"
     with scenarios, test_tabs {
   play(() => {
-    office = after_priya()
+    office = after_one_visitor(priya, at_1800)
     tab = office.ana.open_tab("/callbacks")
     make_offer(office.lou, office.id, 2000, [])
     tab.reload()
@@ -232,7 +228,7 @@ test "nobody is stopped whose tab has only listed the visitor under the present 
     with scenarios, test_tabs {
   start = Start.all[each(0..Start.all.size)]
   play(() => {
-    office = after_priya()
+    office = after_one_visitor(priya, at_1800)
     var tab = office.ana.open_tab("/callbacks")
     rent = if start is :same_offer { 1800 } else { 2000 }
     make_offer(office.lou, office.id, rent, [])
@@ -254,7 +250,7 @@ test "nobody is stopped whose tab has only listed the visitor under the present 
 
 test "a callback list keeps no name or contact on the device" with scenarios, test_tabs {
   play(() => {
-    tab = after_priya().ana.open_tab("/callbacks")
+    tab = after_one_visitor(priya, at_1800).ana.open_tab("/callbacks")
     expect tab.is_visible("Priya")
     for area in TabStorageArea.all {
       for key in tab.stored_keys(area) {
@@ -268,7 +264,7 @@ test "a callback list keeps no name or contact on the device" with scenarios, te
 test "a device that can't keep anything still stops an agent once" with scenarios, test_tabs {
   is_reloaded = each(false, true)
   play(() => {
-    office = after_priya()
+    office = after_one_visitor(priya, at_1800)
     tab = office.ana.open_tab("/")
     tab.set_storage_full(true)
     tab.visit("/callbacks")
@@ -294,7 +290,7 @@ test "an agent is stopped once if the offer has changed, whatever their screen s
     with scenarios, test_tabs {
   set_time_limit(5m)
   kinds = Interruption.all
-  interruptions = [kinds[each(0..5)], kinds[each(0..5)], Interruption.first_offer]
+  interruptions = [kinds[each(0..kinds.size)], kinds[each(0..kinds.size)], Interruption.first_offer]
   (button, accept) =
     each(("Signed by Priya", "Record the lease"), ("Final no from Priya", "Record the no"))
   play(() => {
@@ -436,10 +432,10 @@ test "a closed callback shows the offer that it answered, and not today's"
     with scenarios, test_tabs {
   play(() => {
     Agency { ana, lou, id, .. } = after_offer()
-    ana.send(closing(id, 1, :declined))
+    ana.send(close_request(id, 1, :declined))
     wait(24h)
     make_offer(lou, id, 1800, [])
-    invited("bo", :agent).0.send(closing(id, 3, :signed, revision: 2))
+    invited("bo", :agent).0.send(close_request(id, 3, :signed, revision: 2))
 
     tab = ana.open_tab("/apartments/{id}?tab=callbacks")
     expect tab.texts(css(".closed .briefing > *")) == [
@@ -508,16 +504,16 @@ test "each screen warns just while a disabled landlord's offer is out on a vacan
     match sequel {
       :nothing => {}
       :everyone_says_no => {
-        for number in [1, 2] { ana.send(closing(id, number, :declined)) }
+        for number in [1, 2] { ana.send(close_request(id, number, :declined)) }
       }
       :lease_is_reopened => {
-        ana.send(closing(id, 1, :signed))
+        ana.send(close_request(id, 1, :signed))
         lease = ana.send(Server.callbacks.for_apartment(id)).closed[0]
         ana.send(Server.outcomes.reopen(id, Seen.of(lease)))
       }
       :enabled => ana.send(Server.people.set_disabled(lou_id, false))
       :withdrawn => admin.send(Server.offers.withdraw(id, Seen.of(1)))
-      :signed => ana.send(closing(id, 1, :signed))
+      :signed => ana.send(close_request(id, 1, :signed))
       :next_landlord_offers => {
         admin.send(Server.offers.withdraw(id, Seen.of(1)))
         admin.send(Server.apartments.reassign(id, max_id))

@@ -9,9 +9,9 @@ import ./offers
 import ./overviews
 import ./prices
 import ./scenes {
-  Agency, agency, carpet, cheapest_for, closing, delete_viewing, deletion, elm_street, enter_price,
-  kitchen, make_offer, offer, pets, report, revision, saved, set_price, toggle_mark, tower_road,
-  wont_do,
+  Agency, agency, carpet, cheapest_for, cheapest_text, close_request, delete_request,
+  delete_viewing, elm_street, enter_price, kitchen, log_all, make_offer, pets, report, revision,
+  saved_prices, set_price, toggle_mark, tower_road, wont_do,
 }
 import ./users { invited, signed_in }
 import ./viewings
@@ -46,15 +46,12 @@ fn elm_and_oak() -> Pair {
   for (fix, price) in elms_prices { set_price(lou, elm, fix, price) }
 
   oak = ana.send(Server.apartments.add(oak_avenue, lou_id))
-  for visitor in [
+  log_all(ana, oak, [
     report("Ida", 1800, ["No pets"]),
     report("Ben", 1750, ["broken buzzer"]),
     report("Cy", 1800, ["Dated kitchen"]),
     report("Di", 1700, ["Old carpet"]),
-  ] {
-    _ = ana.send(Server.viewings.log(oak, visitor))
-  }
-
+  ])
   Pair { ana, lou, elm, oak }
 }
 
@@ -64,7 +61,7 @@ fn copied(caller: TestClient, id: Str, source_id: Str) -> List<(Objection, Price
 
 fn lease_elm(pair: Pair) {
   make_offer(pair.lou, pair.elm, 2000, ["Broken buzzer", "Damp"])
-  pair.ana.send(closing(pair.elm, 1, :signed))
+  pair.ana.send(close_request(pair.elm, 1, :signed))
 }
 
 test "a copy brings the checklist's fixes, and the typed ones that are raised here" with scenarios {
@@ -72,7 +69,7 @@ test "a copy brings the checklist's fixes, and the typed ones that are raised he
     Pair { lou, elm, oak, .. } = elm_and_oak()
     overviews_before = lou.send(Server.overviews.list())
     expect copied(lou, oak, elm) == all_five
-    expect saved(lou, oak) == all_five and saved(lou, elm) == elms_prices
+    expect saved_prices(lou, oak) == all_five and saved_prices(lou, elm) == elms_prices
     expect lou.send(Server.overviews.list()) == overviews_before
     expect copied(lou, oak, elm).is_empty() and copied(lou, elm, elm).is_empty()
   })
@@ -84,7 +81,7 @@ test "a fix with a price or a mark is left just as it is, even if it's free" wit
     Pair { lou, elm, oak, .. } = elm_and_oak()
     for (fix, _) in all_five { set_price(lou, oak, fix, own) }
     expect copied(lou, oak, elm).is_empty()
-    expect saved(lou, oak) == all_five.map(it => (it.0, own))
+    expect saved_prices(lou, oak) == all_five.map(it => (it.0, own))
   })
 }
 
@@ -103,14 +100,14 @@ test "a fix in the offer that's out gets its price, but not its mark" with scena
     make_offer(lou, oak, 1750, ["Dated kitchen", "broken buzzer"])
     reply = lou.send(Server.copying.copy_prices(oak, elm))
     expect reply.left_unmarked == ["Dated kitchen", "broken buzzer"]
-    expect reply.added.by_fix == saved(lou, oak)
-    expect saved(lou, oak) == [
+    expect reply.added.by_fix == saved_prices(lou, oak)
+    expect saved_prices(lou, oak) == [
       ("Dated kitchen", Price { once: 9000 }),
       ("No parking", Price { once: 0 }),
       ("No pets", Price { monthly: 25 }),
       ("Old carpet", Price { once: 2400 }),
     ]
-    ana.send(closing(oak, 3, :signed, revision: 1))
+    ana.send(close_request(oak, 3, :signed, revision: 1))
   })
 }
 
@@ -122,7 +119,7 @@ test "a leased apartment can be copied from, but not into" with scenarios {
     expect copied(lou, oak, elm) == all_five
     set_price(lou, oak, "No washer", Price { once: 600 })
     expect copied(lou, elm, oak) fails e and e.message == "This apartment has already been leased."
-    expect saved(lou, elm) == elms_prices
+    expect saved_prices(lou, elm) == elms_prices
   })
 }
 
@@ -148,8 +145,8 @@ test "only the landlord of both apartments copies" with scenarios {
         and e.message == "Only the landlord can see or change their prices."
     }
 
-    expect saved(max, ash) == [("No washer", wont_do)]
-    expect saved(lou, oak).is_empty() and saved(lou, elm) == elms_prices
+    expect saved_prices(max, ash) == [("No washer", wont_do)]
+    expect saved_prices(lou, oak).is_empty() and saved_prices(lou, elm) == elms_prices
   })
 }
 
@@ -164,7 +161,7 @@ test "of a copy and a new price that are sent at once, neither overwrites the ot
     }))
 
     expect counts.sum() == 5
-    expect saved(lou, oak)[2]
+    expect saved_prices(lou, oak)[2]
       == ("No pets", Price { monthly: if counts[0] == 1 { 40 } else { 25 } })
   })
 }
@@ -181,7 +178,8 @@ test "a copied mark and an offer of that fix that are sent at once don't both st
 
     is_offered = revision(lou, oak) == 1
     expect statuses == [200, if is_offered { 200 } else { 400 }]
-    expect saved(lou, oak)[0] == ("Dated kitchen", Price { once: 9000, wont_do: not is_offered })
+    expect saved_prices(lou, oak)[0]
+      == ("Dated kitchen", Price { once: 9000, wont_do: not is_offered })
   })
 }
 
@@ -226,8 +224,8 @@ test "a landlord copies prices, and the screen follows at once" with scenarios, 
     expect tab.is_visible("First-year cost: $300") and tab.is_enabled("Save this offer")
     expect tab.texts(css(".suggestions .bill")) == ["First year: $300", "First year: $3,980"]
     expect [1, 2, 4].map(wanted => cheapest_for(tab, wanted)) == [
-      offer("$1,800", [pets], 1, "$300"),
-      offer("$1,750", [pets, buzzer_at_oak], 2, "$980"),
+      cheapest_text("$1,800", [pets], 1, "$300"),
+      cheapest_text("$1,750", [pets, buzzer_at_oak], 2, "$980"),
       ["No offer of priced fixes wins 4 visitors. The most that one can win is 3."],
     ]
 
@@ -236,7 +234,7 @@ test "a landlord copies prices, and the screen follows at once" with scenarios, 
       == ["Won back", "Needs a fix you won't do", "Meet needs", "Meet needs"]
     toggle_mark(tab, kitchen)
     expect tab.texts(css(".price")) == ["$9,000 once", "$25 a month", "$2,400 once", "$80 once"]
-    expect saved(lou, elm) == elms_prices
+    expect saved_prices(lou, elm) == elms_prices
   })
 }
 
@@ -249,14 +247,14 @@ test "a copy leaves what the landlord has entered, and a second brings nothing"
     enter_price(tab, kitchen, once: "5000")
     toggle_mark(tab, carpet)
     expect copy_from(tab, "12 Elm Street") == ["Copied 2 fixes from 12 Elm Street."]
-    expect saved(lou, oak) == [
+    expect saved_prices(lou, oak) == [
       ("Dated kitchen", Price { once: 5000 }),
       ("No parking", Price { once: 0 }),
       ("No pets", Price { monthly: 40 }),
       ("Old carpet", wont_do),
       ("broken buzzer", Price { once: 80 }),
     ]
-    expect cheapest_for(tab, 2) == offer("$1,750", [pets, buzzer_at_oak], 2, "$1,160")
+    expect cheapest_for(tab, 2) == cheapest_text("$1,750", [pets, buzzer_at_oak], 2, "$1,160")
     expect copy_from(tab, "12 Elm Street") == ["Nothing to copy from 12 Elm Street."]
   })
 }
@@ -269,7 +267,7 @@ test "a typed fix that's raised after a copy needs another, and a checklist fix 
     _ = ana.send(Server.viewings.log(oak, report("Eli", 1800, ["No parking"])))
     _ = ana.send(Server.viewings.log(oak, report("Flo", 1800, ["Damp"])))
     tab = lou.open_tab("/apartments/{oak}")
-    expect cheapest_for(tab, 1) == offer("$1,800", ["Include parking"], 1, "$0")
+    expect cheapest_for(tab, 1) == cheapest_text("$1,800", ["Include parking"], 1, "$0")
     expect tab.is_visible("Unpriced, but could win more visitors: Fix “Damp”")
     expect copy_from(tab, "12 Elm Street") == ["Copied 1 fix from 12 Elm Street."]
     expect tab.texts(css(".price[aria-label$='“Damp”']")) == ["$500 once"]
@@ -285,7 +283,7 @@ test "a copy leaves a price that its tab hasn't seen" with scenarios, test_tabs 
     tab.click("12 Elm Street Two bedrooms")
     enter_price(other, pets, monthly: "40")
     expect becomes_true(15s, () => tab.is_visible("Copied 4 fixes from 12 Elm Street."))
-    expect saved(lou, oak)[2] == ("No pets", Price { monthly: 40 })
+    expect saved_prices(lou, oak)[2] == ("No pets", Price { monthly: 40 })
   })
 }
 
@@ -306,13 +304,13 @@ test "a copy outlasts changes to its source, and its deletion" with scenarios, t
     tab = lou.open_tab("/apartments/{oak}")
     _ = copy_from(tab, "12 Elm Street")
     set_price(lou, elm, "No pets", Price { monthly: 30 })
-    expect saved(lou, oak) == all_five
+    expect saved_prices(lou, oak) == all_five
 
-    admin.send(deletion(admin, elm))
+    admin.send(delete_request(admin, elm))
     kill()
     start([])
     tab.reload()
-    expect saved(lou, oak) == all_five
+    expect saved_prices(lou, oak) == all_five
     expect tab.is_visible("$25 a month") and not tab.is_visible(menu)
   })
 }
@@ -338,7 +336,7 @@ test "apartments at one address are told apart by their descriptions" with scena
     tab.click(menu)
     expect tab.texts(css("[role=menuitem]")) == ["7 Tower Road Apt 2", "7 Tower Road Apt 1"]
     tab.click("7 Tower Road Apt 1")
-    expect saved(max, ids[2]) == [("No pets", Price { monthly: 25 })]
+    expect saved_prices(max, ids[2]) == [("No pets", Price { monthly: 25 })]
 
     tab.visit("/")
     expect tab.texts(css(".card :is(h2, .description)"))
@@ -357,13 +355,13 @@ test "a landlord is told why, if the apartment is leased as they copy" with scen
     tab.click(menu)
     tab.set_network(:late_request(each(100ms, 5s)))
     tab.click("14 Oak Avenue")
-    ana.send(closing(elm, 1, :signed))
+    ana.send(close_request(elm, 1, :signed))
     expect becomes_true(
       15s,
       () => tab.has_text(css("body"), "This apartment has already been leased."),
     )
     wait(5s)
-    expect saved(lou, elm) == elms_prices
+    expect saved_prices(lou, elm) == elms_prices
   })
 }
 

@@ -14,7 +14,7 @@ import ./offers
 import ./outcomes
 import ./overviews { Overview }
 import ./prices
-import ./scenes { closing, correction, elm_street, report }
+import ./scenes { close_request, correction, elm_street, report }
 import ./users { invited, signed_in }
 import ./viewings { Report }
 
@@ -171,7 +171,7 @@ fn Flat.reassign(edit self, staff: TestClient, is_admin: Bool) {
 
 fn Flat.close(edit self, agent: TestClient, at: Int) {
   (outcome, seen) = (sim.one_of(Outcome.all), @any_seen_revision())
-  call = closing(@id, @guests[at].number, outcome, seen)
+  call = close_request(@id, @guests[at].number, outcome, seen)
   if attempt(agent, call, @lists(@guests[at]) and seen == @revision) {
     @guests[at].answer = @offer.map(offer => Answer { outcome, offer })
   }

@@ -7,8 +7,8 @@ import ./callbacks
 import ./main { play }
 import ./overviews
 import ./scenes {
-  Agency, after_offer, after_two_viewings, after_viewings, agency, closing, correction, deletion,
-  elm_street, make_offer, report, revision, to_call,
+  Agency, after_offer, after_two_viewings, after_viewings, agency, close_request, correction,
+  delete_request, elm_street, make_offer, report, revision, to_call,
 }
 import ./users { invited, signed_in }
 import ./viewings
@@ -72,7 +72,7 @@ test "a landlord can't make their apartment too large to delete" with scenarios 
     // These just fit in one request.
     fixes = List.filled_by(31_743, i => Objection(i.zero_pad(60)))
     _ = lou.post_call(Server.offers.save(id, Seen.of(0), Terms { rent: 1900, fixes }))
-    admin.send(deletion(admin, id))
+    admin.send(delete_request(admin, id))
   })
 }
 
@@ -86,7 +86,7 @@ test "an offer stays within the asking rent, whichever of them moves" with scena
   })
 }
 
-fn asking(id: Str, asking_rent: Int) -> calls.ExportCall<Listing> {
+fn asking_rent_request(id: Str, asking_rent: Int) -> calls.ExportCall<Listing> {
   Server.apartments.update(id, Edit.of(elm_street, Listing { ..elm_street, asking_rent }))
 }
 
@@ -94,14 +94,14 @@ test "an asking rent below the lease is refused in words that name the lease" wi
   play(() => {
     Agency { ana, lou, id, .. } = after_two_viewings()
     make_offer(lou, id, 1850, [])
-    expect ana.send(asking(id, 1849)) fails e
+    expect ana.send(asking_rent_request(id, 1849)) fails e
       and e.message == "That's below the landlord's offer of $1,850. Ask them to lower it first."
 
-    ana.send(closing(id, 1, :signed))
-    expect ana.send(asking(id, 1849)) fails e
+    ana.send(close_request(id, 1, :signed))
+    expect ana.send(asking_rent_request(id, 1849)) fails e
       and e.message == "This apartment is leased at $1,850. Its asking rent can't go below that."
       and e.field == "asking_rent"
-    expect ana.send(asking(id, 1850)).asking_rent == 1850
+    expect ana.send(asking_rent_request(id, 1850)).asking_rent == 1850
   })
 }
 
@@ -111,9 +111,9 @@ test "whatever a lease rules out is refused for the lease, even if more is wrong
   play(() => {
     (Agency { ana, lou, id, .. }, admin) = (after_two_viewings(), signed_in("admin"))
     make_offer(lou, id, 1850, [])
-    ana.send(closing(id, 1, :signed))
+    ana.send(close_request(id, 1, :signed))
 
-    var replies = [1, 1849].map(rent => ana.post_call(asking(id, rent)))
+    var replies = [1, 1849].map(rent => ana.post_call(asking_rent_request(id, rent)))
     for visitor in [report("Tom", 1900, []), report("Kit", 1900, [], day: "2099-01-01")] {
       replies.push(ana.post_call(Server.viewings.log(id, visitor)))
     }
@@ -142,11 +142,11 @@ test "the agency takes an apartment back from the wrong account, with its log" w
     ((max, max_id), admin) = (invited("max"), signed_in("admin"))
     admin.send(Server.apartments.reassign(id, max_id))
     make_offer(max, id, 1850, [])
-    ana.send(closing(id, 2, :declined))
+    ana.send(close_request(id, 2, :declined))
 
     admin.send(Server.offers.withdraw(id, Seen.of(1)))
     expect to_call(ana, id).is_empty() and ana.send(Server.callbacks.count()) == 0
-    expect ana.send(closing(id, 1, :signed)) fails e and e.message.contains("no offer out")
+    expect ana.send(close_request(id, 1, :signed)) fails e and e.message.contains("no offer out")
 
     admin.send(Server.apartments.reassign(id, lou_id))
     expect max.send(Server.overviews.one(id)) fails e and e.kind is :not_found
@@ -249,7 +249,7 @@ test "a landlord's count drops at a final no, and they can withdraw" with scenar
   play(() => {
     Agency { ana, lou, id, .. } = after_offer()
     tab = lou.open_tab("/apartments/{id}")
-    ana.send(closing(id, 1, :declined))
+    ana.send(close_request(id, 1, :declined))
     expect becomes_true(15s, () => tab.is_visible("2 of 4 visitors would have no objection left"))
     expect won_back(tab) == ["2", "3"]
     tab.click("Withdraw")
@@ -261,7 +261,7 @@ test "a landlord's count drops at a final no, and they can withdraw" with scenar
 test "every figure on the workbench leaves out a final no" with scenarios, test_tabs {
   play(() => {
     Agency { ana, lou, id, .. } = after_offer()
-    ana.send(closing(id, 1, :declined))
+    ana.send(close_request(id, 1, :declined))
     tab = lou.open_tab("/apartments/{id}")
     expect tab.is_visible("The count leaves out 1 who gave a final no.")
     expect tab.texts(css(".fix small")) == ["Raised by 2", "Raised by 2", "Raised by 1"]
@@ -353,7 +353,7 @@ test "only an admin is shown the choice to withdraw, and only for an offer that'
     expect not can_withdraw(tab)
     make_offer(lou, id, 1850, [])
     expect can_withdraw(tab) and not can_withdraw(ana.open_tab("/apartments/{id}"))
-    ana.send(closing(id, 1, :signed))
+    ana.send(close_request(id, 1, :signed))
     expect not can_withdraw(tab)
   })
 }
@@ -441,7 +441,7 @@ test "a new landlord sees the log, with no offer and no notice" with scenarios, 
     to_max = Server.apartments.reassign(id, max_id)
     admin.send(to_max)
     make_offer(max, id, 1850, [])
-    ana.send(closing(id, 2, :declined))
+    ana.send(close_request(id, 2, :declined))
     admin.send(Server.offers.withdraw(id, Seen.of(1)))
     admin.send(to_max)  // Choosing the same landlord isn't a move.
     expect notices(max, id) == ["The agency withdrew your offer on Mar 1, 2027"]

@@ -5,7 +5,7 @@ import ../share/matching { Terms }
 import ./callbacks
 import ./main { play }
 import ./offers
-import ./scenes { Agency, after_offer, closing, correction, make_offer, report, to_call }
+import ./scenes { Agency, after_offer, close_request, correction, make_offer, report, to_call }
 import ./users { invited, signed_in }
 import ./viewings
 
@@ -16,13 +16,13 @@ test "a callback isn't closed against an offer that has changed, even if it chan
     Agency { ana, lou, id, .. } = after_offer()
     for rent in [1800, 1850] {
       make_offer(lou, id, rent, ["No pets", "Old carpet"])
-      expect ana.send(closing(id, 1, outcome)) fails e and e.message == offer_changed
+      expect ana.send(close_request(id, 1, outcome)) fails e and e.message == offer_changed
     }
 
-    ana.send(closing(id, 2, :declined, revision: 3))
+    ana.send(close_request(id, 2, :declined, revision: 3))
     lou.send(Server.offers.withdraw(id, Seen.of(3)))
     for revision in [3, 4] {
-      expect ana.send(closing(id, 1, outcome, revision)) fails e
+      expect ana.send(close_request(id, 1, outcome, revision)) fails e
         and e.message.contains("no offer out")
     }
   })
@@ -31,19 +31,19 @@ test "a callback isn't closed against an offer that has changed, even if it chan
 test "only an agent closes a callback, and only for someone who is listed" with scenarios {
   play(() => {
     Agency { ana, lou, id, .. } = after_offer()
-    expect lou.send(closing(id, 1, :signed)) fails e and e.kind is :forbidden
-    expect ana.send(closing(id, 4, :signed)) fails e and e.message.contains("doesn't meet")
+    expect lou.send(close_request(id, 1, :signed)) fails e and e.kind is :forbidden
+    expect ana.send(close_request(id, 4, :signed)) fails e and e.message.contains("doesn't meet")
     expect lou.send(Server.outcomes.no_answer(id, 1)) fails e and e.kind is :forbidden
     expect ana.send(Server.outcomes.no_answer(id, 4)) fails e and e.kind is :invalid
-    expect ana.send(closing(id, 9, :signed)) fails e and e.kind is :not_found
+    expect ana.send(close_request(id, 9, :signed)) fails e and e.kind is :not_found
   })
 }
 
 test "a final no outlasts a better offer, until an agent reopens it" with scenarios {
   play(() => {
     Agency { ana, lou, id, .. } = after_offer()
-    ana.send(closing(id, 2, :declined))
-    expect ana.send(closing(id, 2, :signed)) fails e
+    ana.send(close_request(id, 2, :declined))
+    expect ana.send(close_request(id, 2, :signed)) fails e
       and e.message == "ana has already closed this callback."
     make_offer(lou, id, 1800, ["No pets", "Old carpet"])
     expect to_call(ana, id) == ["Priya", "Wen"]
@@ -56,7 +56,7 @@ test "a final no outlasts a better offer, until an agent reopens it" with scenar
     expect to_call(ana, id) == ["Priya", "Tom", "Wen"]
 
     // A screen that still shows his no mustn't undo the lease that he has signed since.
-    ana.send(closing(id, 2, :signed, revision: 2))
+    ana.send(close_request(id, 2, :signed, revision: 2))
     expect ana.send(reopening) fails e and e.code == "changed_elsewhere"
   })
 }
@@ -64,7 +64,7 @@ test "a final no outlasts a better offer, until an agent reopens it" with scenar
 test "a lease ends the calls, the viewings and the offers" with scenarios {
   play(() => {
     Agency { ana, lou, id, .. } = after_offer()
-    ana.send(closing(id, 3, :signed))
+    ana.send(close_request(id, 3, :signed))
     expect to_call(ana, id).is_empty()
     expect make_offer(lou, id, 2000, []) fails e and e.message.contains("been leased")
     for user in [copy lou, signed_in("admin")] {
@@ -89,7 +89,7 @@ test "correcting a closed visitor's name doesn't respell their objections" with 
   play(() => {
     Agency { ana, lou, id, .. } = after_offer()
     make_offer(lou, id, 1700, ["Broken buzzer", "Old carpet"])
-    ana.send(closing(id, 5, :declined, revision: 2))
+    ana.send(close_request(id, 5, :declined, revision: 2))
     expect make_offer(lou, id, 1700, ["BROKEN BUZZER"]) fails e and e.message.contains("Untick it")
 
     eve = ana.send(Server.viewings.one(id, 5)).report
@@ -105,7 +105,7 @@ test "of three agents who record a lease at once, just one succeeds" with scenar
     agents = [copy ana, invited("bo", :agent).0, invited("cy", :agent).0]
     replies = simulate(
       only: [],
-      () => tasks.map_index(3, i => agents[i].post_call(closing(id, i + 1, :signed))),
+      () => tasks.map_index(3, i => agents[i].post_call(close_request(id, i + 1, :signed))),
     )
     expect replies.count(reply => reply.status() == 200) == 1
     expect replies.count(reply => reply.contains("been leased")) == 2
@@ -116,7 +116,7 @@ test "when a lease races a new offer, just one of them is saved" with scenarios 
   play(() => {
     Agency { ana, lou, id, .. } = after_offer()
     attempts = [
-      (copy ana, closing(id, 1, :signed)),
+      (copy ana, close_request(id, 1, :signed)),
       (lou, Server.offers.save(id, Seen.of(1), Terms { rent: 2000, fixes: ["No pets"] })),
     ]
     replies =
@@ -133,7 +133,7 @@ test "when an admin's withdrawal races a lease and a new offer, just one of them
     Agency { ana, lou, id, .. } = after_offer()
     attempts = [
       (signed_in("admin"), Server.offers.withdraw(id, Seen.of(1))),
-      (copy ana, closing(id, 1, :signed)),
+      (copy ana, close_request(id, 1, :signed)),
       (lou, Server.offers.save(id, Seen.of(1), Terms { rent: 2000, fixes: ["No pets"] })),
     ]
     replies =
@@ -150,8 +150,8 @@ test "a lease is recorded once, even if the server crashes or its disk fails" wi
   play(() => {
     Agency { ana, id, .. } = after_offer()
     same_call = ana.with_header("idempotency-key", "toms-lease")
-    _ = simulate(() => same_call.post_call(closing(id, 2, :signed)))
-    same_call.send(closing(id, 2, :signed))
+    _ = simulate(() => same_call.post_call(close_request(id, 2, :signed)))
+    same_call.send(close_request(id, 2, :signed))
     expect ana.send(Server.callbacks.for_apartment(id)).closed.map(it => it.name) == ["Tom"]
   })
 }

@@ -1,7 +1,7 @@
 import test_tabs { css }
 import server/scenarios { becomes_true }
 import ./main { play }
-import ./scenes { Agency, after_viewings, closing, make_offer }
+import ./scenes { Agency, after_viewings, close_request, make_offer }
 
 test "an apartment's card and its log follow it from viewings to a lease"
     with scenarios, test_tabs {
@@ -13,7 +13,7 @@ test "an apartment's card and its log follow it from viewings to a lease"
       == ["No offer", "Biggest obstacle: No pets, for 3 visitors"]
 
     make_offer(lou, id, 1850, ["No pets", "Old carpet"])
-    ana.send(closing(id, 1, :declined))
+    ana.send(close_request(id, 1, :declined))
     expect becomes_true(
       15s,
       () => card.is_visible("Offer out, 2 to call") and log.is_visible("Final no"),
@@ -24,7 +24,7 @@ test "an apartment's card and its log follow it from viewings to a lease"
     expect log.texts(css("tr:has(.status) a, .status"))
       == ["Wen", "To call", "Tom", "To call", "Priya", "Final no"]
 
-    ana.send(closing(id, 3, :signed))
+    ana.send(close_request(id, 3, :signed))
     expect becomes_true(15s, () => card.is_visible("Leased") and log.is_visible("Signed"))
     expect card.texts(css(".lit")) == ["3"] and card.texts(css(".progress p")) == [terms]
     expect log.texts(css("tr:has(.status) a, .status")) == ["Wen", "Signed", "Priya", "Final no"]

@@ -7,9 +7,10 @@ import ./apartments { Listing }
 import ./main { play }
 import ./offers
 import ./scenes {
-  Agency, after_pricing, after_viewings, agency, buzzer, carpet, cheapest_for, closing,
-  delete_viewing, deletion, elm_street, enter_price, kitchen, lous_prices, make_offer, offer,
-  open_price, pets, pricing, report, revision, saved, set_price, to_call, toggle_mark, wont_do,
+  Agency, after_pricing, after_viewings, agency, buzzer, carpet, cheapest_for, cheapest_text,
+  close_request, delete_request, delete_viewing, elm_street, enter_price, kitchen, lous_prices,
+  make_offer, open_price, pets, price_request, report, revision, saved_prices, set_price, to_call,
+  toggle_mark, wont_do,
 }
 import ./users { invited, signed_in }
 import ./viewings
@@ -20,7 +21,7 @@ test "prices outlast a restart, and belong to one apartment" with scenarios {
     other_id = ana.send(Server.apartments.add(elm_street, lou_id))
     kill()
     start([])
-    expect saved(lou, id) == lous_prices and saved(lou, other_id).is_empty()
+    expect saved_prices(lou, id) == lous_prices and saved_prices(lou, other_id).is_empty()
   })
 }
 
@@ -28,9 +29,9 @@ test "a free fix is priced, and one with both boxes cleared isn't" with scenario
   play(() => {
     Agency { lou, id, .. } = after_viewings()
     set_price(lou, id, "No pets", Price { once: 0 })
-    expect saved(lou, id) == [("No pets", Price { once: 0 })]
+    expect saved_prices(lou, id) == [("No pets", Price { once: 0 })]
     set_price(lou, id, "No pets", Price {})
-    expect saved(lou, id).is_empty()
+    expect saved_prices(lou, id).is_empty()
   })
 }
 
@@ -39,7 +40,7 @@ test "a direct call can't set a cost that's out of range, or not whole" with sce
     Agency { lou, id, .. } = after_viewings()
     for price in [Price { once: 777777 }, Price { monthly: 777777 }] {
       for cost in ["-1", "12.50", "1000001", "1000000"] {
-        var call = pricing(lou, id, "No pets", price)
+        var call = price_request(lou, id, "No pets", price)
         call.body = call.body.replace("777777", cost)
         expect lou.post_call(call).status() == if cost == "1000000" { 200 } else { 400 }
       }
@@ -61,21 +62,22 @@ test "an old tab can't overwrite a newer price or mark" with scenarios {
   newer = each(Price { once: 80 }, wont_do)
   play(() => {
     Agency { lou, id, .. } = after_viewings()
-    stale = pricing(lou, id, "Broken buzzer", Price { once: 90 })
+    stale = price_request(lou, id, "Broken buzzer", Price { once: 90 })
     set_price(lou, id, "Broken buzzer", newer)
     expect lou.send(stale) fails e and e.message == changed_elsewhere
-    expect saved(lou, id) == [("Broken buzzer", newer)]
+    expect saved_prices(lou, id) == [("Broken buzzer", newer)]
   })
 }
 
 test "of two tabs that price a fix at once, one is refused" with scenarios {
   play(() => {
     Agency { lou, id, .. } = after_viewings()
-    attempts = [80, 90].map(once => pricing(lou, id, "Broken buzzer", Price { once }))
+    attempts = [80, 90].map(once => price_request(lou, id, "Broken buzzer", Price { once }))
     is_saved =
       simulate(only: [], () => tasks.map_index(2, i => lou.post_call(attempts[i]).status() == 200))
     expect is_saved[0] != is_saved[1]
-    expect saved(lou, id) == [("Broken buzzer", Price { once: if is_saved[0] { 80 } else { 90 } })]
+    expect saved_prices(lou, id)
+      == [("Broken buzzer", Price { once: if is_saved[0] { 80 } else { 90 } })]
   })
 }
 
@@ -87,7 +89,7 @@ test "a price or a mark applies when its objection is raised again, in other cap
     set_price(lou, id, "Broken buzzer", price)
     delete_viewing(ana, id, 5)
     _ = ana.send(Server.viewings.log(id, report("Raj", 2000, ["broken buzzer"])))
-    expect saved(lou, id) == [("broken buzzer", price)]
+    expect saved_prices(lou, id) == [("broken buzzer", price)]
     offering = Server.offers.save(id, Seen.of(0), Terms { rent: 2000, fixes: ["broken buzzer"] })
     expect lou.post_call(offering).status() == if price.wont_do { 400 } else { 200 }
   })
@@ -116,14 +118,14 @@ test "a fix can't be marked while it's on offer, or offered while it's marked" w
 test "of a mark and an offer of that fix that are sent at once, one is refused" with scenarios {
   play(() => {
     Agency { lou, id, .. } = after_viewings()
-    marking = pricing(lou, id, "No pets", wont_do)
+    marking = price_request(lou, id, "No pets", wont_do)
     offering = Server.offers.save(id, Seen.of(0), Terms { rent: 1850, fixes: ["No pets"] })
     statuses = simulate(only: [], () => tasks.map_index(2, i => {
       if i == 0 { lou.post_call(marking).status() } else { lou.post_call(offering).status() }
     }))
 
     expect statuses.sorted() == [200, 400]
-    expect saved(lou, id).size + revision(lou, id) == 1
+    expect saved_prices(lou, id).size + revision(lou, id) == 1
   })
 }
 
@@ -132,8 +134,8 @@ test "a change of price stops no callback, and a lease stops a change of price" 
     Agency { ana, lou, id, .. } = after_pricing()
     make_offer(lou, id, 1850, ["No pets"])
     set_price(lou, id, "No pets", Price { monthly: 30 })
-    ana.send(closing(id, 3, :declined, revision: 1))
-    ana.send(closing(id, 1, :signed, revision: 1))
+    ana.send(close_request(id, 3, :declined, revision: 1))
+    ana.send(close_request(id, 1, :signed, revision: 1))
 
     // The lease is named, whatever else is wrong.
     for fix in ["No pets", "Old carpet", "Broken buzzer", "Too small", "Mice"] {
@@ -153,7 +155,7 @@ test "a change of price stops no withdrawal or deletion" with scenarios {
     set_price(lou, id, "No pets", Price { monthly: 30 })
     admin.send(withdrawing)
 
-    deleting = deletion(admin, id)
+    deleting = delete_request(admin, id)
     set_price(lou, id, "No pets", wont_do)
     admin.send(deleting)
   })
@@ -162,7 +164,7 @@ test "a change of price stops no withdrawal or deletion" with scenarios {
 test "nobody but the landlord reads or sets their prices" with scenarios {
   play(() => {
     (Agency { ana, lou, id, .. }, (max, _)) = (after_pricing(), invited("max"))
-    setting = pricing(lou, id, "No pets", Price { monthly: 30 })
+    setting = price_request(lou, id, "No pets", Price { monthly: 30 })
     for agent in [copy ana, signed_in("admin")] {
       expect agent.send(Server.prices.list(id)) fails e and e.kind is :forbidden
       expect agent.send(setting) fails e and e.kind is :forbidden
@@ -170,7 +172,7 @@ test "nobody but the landlord reads or sets their prices" with scenarios {
 
     expect max.send(Server.prices.list(id)) fails e and e.kind is :not_found
     expect max.send(setting) fails e and e.kind is :not_found
-    expect saved(lou, id) == lous_prices
+    expect saved_prices(lou, id) == lous_prices
   })
 }
 
@@ -181,16 +183,17 @@ test "prices and marks are erased for good when the apartment moves" with scenar
     other_id = ana.send(Server.apartments.add(elm_street, lou_id))
     set_price(lou, other_id, "No pets", wont_do)
     admin.send(Server.apartments.reassign(id, lou_id))  // Choosing the same landlord isn't a move.
-    expect saved(lou, id) == lous_prices
+    expect saved_prices(lou, id) == lous_prices
 
     // This mark's objection is out of the log during the move.
     set_price(lou, id, "Broken buzzer", wont_do)
     delete_viewing(ana, id, 5)
     admin.send(Server.apartments.reassign(id, max_id))
     _ = ana.send(Server.viewings.log(id, report("Raj", 2000, ["Broken buzzer"])))
-    expect saved(max, id).is_empty()
+    expect saved_prices(max, id).is_empty()
     admin.send(Server.apartments.reassign(id, lou_id))
-    expect saved(lou, id).is_empty() and saved(lou, other_id) == [("No pets", wont_do)]
+    expect saved_prices(lou, id).is_empty()
+      and saved_prices(lou, other_id) == [("No pets", wont_do)]
   })
 }
 
@@ -225,7 +228,7 @@ test "a landlord prices a fix, and clears its price" with scenarios, test_tabs {
     enter_price(tab, "Fix “Broken buzzer”", once: "0")
     expect tab.texts(css(".price"))
       == ["$1,000,000 once, and $30 a month", "$9,000 once", "Set a price", "$0 once"]
-    expect saved(lou, id).map(it => it.0) == ["Broken buzzer", "Dated kitchen", "No pets"]
+    expect saved_prices(lou, id).map(it => it.0) == ["Broken buzzer", "Dated kitchen", "No pets"]
   })
 }
 
@@ -244,7 +247,7 @@ test "a cost that's out of range, or not whole, is refused at its box" with scen
       }
     }
 
-    expect saved(lou, id) == lous_prices
+    expect saved_prices(lou, id) == lous_prices
   })
 }
 
@@ -260,7 +263,7 @@ test "a landlord is stopped if a price changes while they're typing" with scenar
     })
 
     expect tab.has_text(css("dialog"), "changed") and tab.has_text(css("dialog"), "80")
-    expect saved(lou, id) == [("Broken buzzer", Price { once: 80 })]
+    expect saved_prices(lou, id) == [("Broken buzzer", Price { once: 80 })]
   })
 }
 
@@ -376,18 +379,18 @@ test "a landlord finds the cheapest offer, and nobody is listed until they save 
     tab = lou.open_tab("/apartments/{id}")
     expect tab.value("Visitors to win") == "1"
     expect [1, 2, 3, 4, 5, 6].map(wanted => cheapest_for(tab, wanted)) == [
-      offer("$2,000", [pets], 1, "$300"),
-      offer("$1,850", [pets], 2, "$2,100"),
-      offer("$1,850", [pets, carpet], 3, "$4,500"),
-      offer("$1,850", [kitchen, pets], 4, "$11,100"),
-      offer("$1,850", [kitchen, pets, carpet], 5, "$13,500"),
+      cheapest_text("$2,000", [pets], 1, "$300"),
+      cheapest_text("$1,850", [pets], 2, "$2,100"),
+      cheapest_text("$1,850", [pets, carpet], 3, "$4,500"),
+      cheapest_text("$1,850", [kitchen, pets], 4, "$11,100"),
+      cheapest_text("$1,850", [kitchen, pets, carpet], 5, "$13,500"),
       ["No offer of priced fixes wins 6 visitors. The most that one can win is 5."],
     ]
     expect tab.texts(css(".cheapest > p")) == ["Unpriced, but could win more visitors: {buzzer}"]
     expect cheapest_for(tab, 0) == ["Enter a whole number of visitors, from 1 up."]
 
     enter_price(tab, buzzer, once: "0")
-    expect cheapest_for(tab, 4) == offer("$1,700", [buzzer, pets, carpet], 4, "$6,300")
+    expect cheapest_for(tab, 4) == cheapest_text("$1,700", [buzzer, pets, carpet], 4, "$6,300")
     expect tab.count(css(".cheapest > p")) == 0
     for label in [kitchen, "Try this offer"] { tab.click(label) }
     expect tab.value("Rent") == "1700" and not tab.is_checked(kitchen)
@@ -403,12 +406,12 @@ test "the cheapest offer follows prices and marks" with scenarios, test_tabs {
     Agency { lou, id, .. } = after_pricing()
     tab = lou.open_tab("/apartments/{id}")
     toggle_mark(tab, pets)
-    expect cheapest_for(tab, 2) == offer("$2,000", [kitchen], 2, "$9,000")
+    expect cheapest_for(tab, 2) == cheapest_text("$2,000", [kitchen], 2, "$9,000")
     toggle_mark(tab, pets)
     enter_price(tab, pets, monthly: "150")
-    expect cheapest_for(tab, 1) == offer("$2,000", [pets], 1, "$1,800")
+    expect cheapest_for(tab, 1) == cheapest_text("$2,000", [pets], 1, "$1,800")
     enter_price(tab, kitchen, once: "1800")
-    expect cheapest_for(tab, 1) == offer("$2,000", [kitchen], 2, "$1,800")
+    expect cheapest_for(tab, 1) == cheapest_text("$2,000", [kitchen], 2, "$1,800")
   })
 }
 
@@ -424,12 +427,12 @@ test "the cheapest offer leaves out a final no, and follows the asking rent"
     for label in ["Final no from Wen", "Record the no"] { calling.click(label) }
     expect to_call(ana, id) == ["Priya"]
     wait(15s)
-    expect cheapest_for(tab, 2) == offer("$1,900", [pets, carpet], 2, "$3,960")
+    expect cheapest_for(tab, 2) == cheapest_text("$1,900", [pets, carpet], 2, "$3,960")
 
     cheaper = Listing { ..elm_street, asking_rent: 1875 }
     _ = ana.send(Server.apartments.update(id, Edit.of(elm_street, cheaper)))
     wait(15s)
-    expect cheapest_for(tab, 2) == offer("$1,875", [pets, carpet], 2, "$2,760")
+    expect cheapest_for(tab, 2) == cheapest_text("$1,875", [pets, carpet], 2, "$2,760")
   })
 }
 
@@ -442,7 +445,7 @@ test "the cheapest offer uses a price whose objection is raised again" with scen
     wait(15s)
     _ = ana.send(Server.viewings.log(id, report("Raj", 2000, ["broken buzzer"])))
     wait(15s)
-    expect cheapest_for(tab, 1) == offer("$2,000", ["Fix “broken buzzer”"], 1, "$80")
+    expect cheapest_for(tab, 1) == cheapest_text("$2,000", ["Fix “broken buzzer”"], 1, "$80")
   })
 }
 
@@ -452,7 +455,7 @@ test "a new landlord's cheapest offer has no fixes" with scenarios, test_tabs {
     signed_in("admin").send(Server.apartments.reassign(id, max_id))
     tab = max.open_tab("/apartments/{id}")
     expect tab.texts(css(".price")) == List.filled(4, "Set a price")
-    expect cheapest_for(tab, 1) == offer("$1,850", ["No fixes"], 1, "$1,800")
+    expect cheapest_for(tab, 1) == cheapest_text("$1,850", ["No fixes"], 1, "$1,800")
   })
 }
 
@@ -469,7 +472,7 @@ test "there's a cheapest offer with 16 fixes in play, but not with 17" with scen
     }
 
     tab = lou.open_tab("/apartments/{id}")
-    answer = offer("$2,000", ["Fix “Job 15”", "Fix “Job 16”"], 31, "$3,200")
+    answer = cheapest_text("$2,000", ["Fix “Job 15”", "Fix “Job 16”"], 31, "$3,200")
     expect cheapest_for(tab, 31) == answer
     _ = ana.send(Server.viewings.log(id, report("Raj", 2000, ["Job 17"])))
     wait(15s)

@@ -35,30 +35,32 @@ pub fn agency() -> Agency {
   Agency { ana, lou, lou_id, id }
 }
 
-// Five people, numbered from 1, have seen the apartment, which asks $2,000.
-pub fn after_viewings() -> Agency {
+// Ana has logged these visitors, who are numbered from 1.
+pub fn after_logging(visitors: [Report]) -> Agency {
   office = agency()
-  for visitor in [
+  log_all(office.ana, office.id, visitors)
+  office
+}
+
+// Ana has logged one visitor, and Lou has then saved his first offer.
+pub fn after_one_visitor(visitor: Report, offered: Terms) -> Agency {
+  office = after_logging([visitor])
+  make_offer(office.lou, office.id, offered.rent, offered.fixes)
+  office
+}
+
+pub fn after_two_viewings() -> Agency {
+  after_logging([report("Priya", 1900, []), report("Tom", 1850, [])])
+}
+
+pub fn after_viewings() -> Agency {
+  after_logging([
     report("Priya", 2000, ["No pets"]),
     report("Tom", 1900, ["No pets", "Old carpet"]),
     report("Wen", 1850, []),
     report("Omar", 2100, ["Too small", "No pets"]),
     report("Eve", 1700, ["Broken buzzer", "Old carpet"]),
-  ] {
-    _ = office.ana.send(Server.viewings.log(office.id, visitor))
-  }
-
-  office
-}
-
-// Priya would pay $1,900 and Tom $1,850. They're visitors 1 and 2, and neither has an objection.
-pub fn after_two_viewings() -> Agency {
-  office = agency()
-  for visitor in [report("Priya", 1900, []), report("Tom", 1850, [])] {
-    _ = office.ana.send(Server.viewings.log(office.id, visitor))
-  }
-
-  office
+  ])
 }
 
 // Lou's first offer wins back Priya, Tom and Wen, who are visitors 1 to 3.
@@ -77,10 +79,8 @@ pub const lous_prices: List<(Objection, Price)> = [
 // Kit and Jo are visitors 6 and 7. Lou has priced every fix but the buzzer.
 pub fn after_pricing() -> Agency {
   office = after_viewings()
-  for visitor in [report("Kit", 2000, ["Dated kitchen"]), report("Jo", 2050, ["Dated kitchen"])] {
-    _ = office.ana.send(Server.viewings.log(office.id, visitor))
-  }
-
+  later = [report("Kit", 2000, ["Dated kitchen"]), report("Jo", 2050, ["Dated kitchen"])]
+  log_all(office.ana, office.id, later)
   for (fix, price) in lous_prices { set_price(office.lou, office.id, fix, price) }
   office
 }
@@ -98,15 +98,13 @@ pub fn tower_road(descriptions: [Description]) -> (TestClient, TestClient, List<
     )
   })
 
-  for id in ids {
-    _ = ana.send(Server.viewings.log(id, report("Kit", 2000, ["No pets"])))
-  }
-
+  for id in ids { log_all(ana, id, [report("Kit", 2000, ["No pets"])]) }
   for id in ids[..ids.size - 1] { make_offer(max, id, 2000, ["No pets"]) }
   (ana, max, ids)
 }
 
 // ## Calls to the server
+// A helper whose name ends in `request` only makes the call, for the test to send.
 
 pub fn report(name: Str, limit: Int, objections: Objections, day: Str = "2027-02-26") -> Report {
   Report {
@@ -127,12 +125,16 @@ pub fn correction(was: Report, now: Report) -> Edit<Correction> {
   Edit.of(was.uncorrected(), made)
 }
 
+pub fn log_all(agent: TestClient, id: Str, visitors: [Report]) {
+  for visitor in visitors { _ = agent.send(Server.viewings.log(id, visitor)) }
+}
+
 pub fn delete_viewing(agent: TestClient, id: Str, number: Int) {
   agent.send(Server.viewings.delete(id, Seen.of(agent.send(Server.viewings.one(id, number)))))
 }
 
 // Deletes the apartment as `viewer` now sees it.
-pub fn deletion(viewer: TestClient, id: Str) -> calls.ExportCall<()> {
+pub fn delete_request(viewer: TestClient, id: Str) -> calls.ExportCall<()> {
   Server.apartments.delete(id, Seen.of(fingerprint(viewer.send(Server.overviews.one(id)))))
 }
 
@@ -145,27 +147,33 @@ pub fn revision(user: TestClient, id: Str) -> Int {
   user.send(Server.overviews.one(id)).offer.revision
 }
 
+// The names on the apartment's callback list.
 pub fn to_call(agent: TestClient, id: Str) -> List<Text> {
   agent.send(Server.callbacks.for_apartment(id)).waiting.map(entry => Text(entry.report.name))
 }
 
-pub fn closing(id: Str, number: Int, outcome: Outcome, revision: Int = 1) -> ExportCall<()> {
+pub fn close_request(id: Str, number: Int, outcome: Outcome, revision: Int = 1) -> ExportCall<()> {
   Server.outcomes.close(id, number, Seen.of(revision), outcome)
 }
 
 pub const wont_do = Price { wont_do: true }
 
 // Sets a price from a screen that's up to date.
-pub fn pricing(landlord: TestClient, id: Str, fix: Objection, price: Price) -> ExportCall<Price> {
+pub fn price_request(
+  landlord: TestClient,
+  id: Str,
+  fix: Objection,
+  price: Price,
+) -> ExportCall<Price> {
   saved = landlord.send(Server.prices.list(id)).for_fix(fix)
   Server.prices.set(id, fix, Edit.of(saved, price))
 }
 
 pub fn set_price(landlord: TestClient, id: Str, fix: Objection, price: Price) {
-  _ = landlord.send(pricing(landlord, id, fix, price))
+  _ = landlord.send(price_request(landlord, id, fix, price))
 }
 
-pub fn saved(landlord: TestClient, id: Str) -> List<(Objection, Price)> {
+pub fn saved_prices(landlord: TestClient, id: Str) -> List<(Objection, Price)> {
   landlord.send(Server.prices.list(id)).by_fix
 }
 
@@ -193,11 +201,13 @@ pub fn toggle_mark(tab: BrowserTab, fix_name: Str) {
   tab.click("Save")
 }
 
+// What the screen says of the cheapest offer that wins this many visitors.
 pub fn cheapest_for(tab: BrowserTab, wanted: Int) -> List<Text> {
   tab.type("Visitors to win", "{wanted}")
   tab.texts(css(".cheapest [role=status] p"))
 }
 
-pub fn offer(rent: Str, fixes: [Str], won: Int, cost: Str) -> List<Text> {
+// What `cheapest_for` reads, for an offer of this rent and these fixes.
+pub fn cheapest_text(rent: Str, fixes: [Str], won: Int, cost: Str) -> List<Text> {
   ["{rent} a month · {fixes.join(" · ")}", "Wins back {won}, and costs {cost} in the first year."]
 }

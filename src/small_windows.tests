@@ -7,18 +7,12 @@ import ./apartments
 import ./main { play }
 import ./rows { Description }
 import ./scenes {
-  Agency, agency, closing, elm_street, make_offer, pets, report, revision, tower_road,
+  Agency, after_logging, close_request, elm_street, make_offer, pets, report, revision, tower_road,
 }
 import ./viewings
 
-// Each of them raised "No pets".
-fn after_visitors(count: Int) -> Agency {
-  office = agency()
-  for number in 0..count {
-    _ = office.ana.send(Server.viewings.log(office.id, report("Guest{number}", 2000, ["No pets"])))
-  }
-
-  office
+fn after_pet_owners(count: Int) -> Agency {
+  after_logging(List.filled_by(count, number => report("Guest{number}", 2000, ["No pets"])))
 }
 
 // Scrolls a control down to the foot of the window, which is as far as it gets from the banner, and
@@ -45,7 +39,7 @@ test "a landlord makes an offer on a phone that's held sideways" with scenarios,
   set_time_limit(5m)
   count = each(26, 200)
   play(() => {
-    Agency { lou, id, .. } = after_visitors(count)
+    Agency { lou, id, .. } = after_pet_owners(count)
     for done, (width, height) in [(750, 340), (667, 331), (320, 320)] {
       tab = lou.open_tab("/apartments/{id}")
       tab.resize(width, height)
@@ -65,7 +59,7 @@ test "the count stays in view as a landlord scrolls, in a window from 500 pixels
     with scenarios, test_tabs {
   set_time_limit(5m)
   play(() => {
-    Agency { lou, id, .. } = after_visitors(26)
+    Agency { lou, id, .. } = after_pet_owners(26)
     tab = lou.open_tab("/apartments/{id}")
     for height in [800, 500, 499] {
       tab.resize(390, height)
@@ -81,12 +75,12 @@ test "a landlord can reach every control, in any window, with the banner at its 
   set_time_limit(5m)
   width = each(320, 640, 641, 1056, 1057)
   play(() => {
-    Agency { ana, lou, lou_id, id } = after_visitors(34)
+    Agency { ana, lou, lou_id, id } = after_pet_owners(34)
     jobs = List.filled_by(6, job => Objection("{job} {"long job ".repeat(6)}end"))
     _ = ana.send(Server.viewings.log(id, report("Raj", 1900, Objections(jobs))))
     _ = ana.send(Server.apartments.add(elm_street, lou_id))
     make_offer(lou, id, 1900, jobs + ["No pets"])
-    ana.send(closing(id, 1, :declined))
+    ana.send(close_request(id, 1, :declined))
 
     tab = lou.open_tab("/apartments/{id}")
     controls = css("main :is(a, button, input)")

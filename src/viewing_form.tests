@@ -3,28 +3,22 @@
 import sim
 import test_tabs { BrowserTab, css, role }
 import server/scenarios { TestClient, wait }
-import ../share/matching { Objections }
+import ../share/matching { Objections, Terms }
 import ./main { play }
-import ./scenes { Agency, agency, closing, make_offer, report, to_call }
+import ./scenes { Agency, after_one_visitor, close_request, report, to_call }
 import ./users { invited }
-import ./viewings
+import ./viewings { Report }
 
 const field = "Anything else"
 
-fn saved(agent: TestClient, id: Str, number: Int) -> List<Text> {
+fn saved_objections(agent: TestClient, id: Str, number: Int) -> List<Text> {
   agent.send(Server.viewings.one(id, number)).report.needs.objections.map(it => Text(it)).sorted()
 }
 
 // ## Typing and picking
 
-// Raj is visitor 1, and Lou's offer fixes both of his objections.
-fn after_raj() -> Agency {
-  office = agency()
-  raj = report("Raj", 2000, ["Cracked molding", "Noisy tenants upstairs"])
-  _ = office.ana.send(Server.viewings.log(office.id, raj))
-  make_offer(office.lou, office.id, 2000, raj.needs.objections)
-  office
-}
+const raj = report("Raj", 2000, ["Cracked molding", "Noisy tenants upstairs"])
+const all_raj_needs = Terms { rent: 2000, fixes: raj.needs.objections }
 
 fn begin_logging(agent: TestClient, id: Str, name: Str) -> BrowserTab {
   tab = agent.open_tab("/apartments/{id}/log")
@@ -41,20 +35,20 @@ fn enter(tab: BrowserTab, text: Str) {
 
 test "Enter adds just what was typed, and nothing in an empty field" with scenarios, test_tabs {
   play(() => {
-    Agency { ana, id, .. } = after_raj()
+    Agency { ana, id, .. } = after_one_visitor(raj, all_raj_needs)
     tab = begin_logging(ana, id, "Kit")
     for text in ["Mold", "Ants"] { enter(tab, text) }
     tab.press("enter")
     expect tab.address() == "/apartments/{id}/log"
     tab.click("Save viewing")
-    expect saved(ana, id, 2) == ["Ants", "Mold"] and to_call(ana, id) == ["Raj"]
+    expect saved_objections(ana, id, 2) == ["Ants", "Mold"] and to_call(ana, id) == ["Raj"]
   })
 }
 
 test "an earlier objection is taken by a click, by the arrows, or by typing all of it"
     with scenarios, test_tabs {
   play(() => {
-    Agency { ana, id, .. } = after_raj()
+    Agency { ana, id, .. } = after_one_visitor(raj, all_raj_needs)
     di = begin_logging(ana, id, "Di")
     di.type(field, "crack")
     di.click(role(:option, "Cracked molding"))
@@ -69,7 +63,10 @@ test "an earlier objection is taken by a click, by the arrows, or by typing all 
     enter(flo, "cracked MOLDING")
     flo.click("Save viewing")
 
-    for number in 2..=4 { expect saved(ana, id, number) == ["Cracked molding"] }
+    for number in 2..=4 {
+      expect saved_objections(ana, id, number) == ["Cracked molding"]
+    }
+
     expect to_call(ana, id) == ["Raj", "Di", "Eli", "Flo"]
   })
 }
@@ -77,8 +74,17 @@ test "an earlier objection is taken by a click, by the arrows, or by typing all 
 // The first five are each a part of one of Raj's objections.
 const typings: List<Text> = ["Mold", "Ants", "Stairs", "s", "crack", "Low ceilings", " ", ""]
 
-// What an agent may do after typing. The last five need a suggestion.
-type Ending = enter | comma | leave | click | arrow | escape | hover | retype
+// What an agent may do after typing.
+table Ending | needs_a_suggestion: Bool {
+  enter      | false
+  comma      | false
+  leave      | false
+  click      | true
+  arrow      | true
+  escape     | true
+  hover      | true
+  retype     | true
+}
 
 // Returns the objection that the agent meant, if any.
 fn use_field(tab: BrowserTab, text: Str, ending: Ending) -> Text? {
@@ -86,7 +92,7 @@ fn use_field(tab: BrowserTab, text: Str, ending: Ending) -> Text? {
   if not text.is_empty() { tab.type(field, text) }
 
   offered = tab.texts(role(:option))
-  match if offered.is_empty() and Int(ending) > 2 { Ending.enter } else { ending } {
+  match if offered.is_empty() and ending.needs_a_suggestion { Ending.enter } else { ending } {
     :enter => tab.press("enter")
     :comma => tab.press(",")
     :leave => tab.press("tab")
@@ -120,7 +126,7 @@ test "a visitor gets just what was typed or picked, however the field is used"
   set_time_limit(5m)
   ending = Ending.all[each(0..Ending.all.size)]
   play(() => {
-    Agency { ana, id, .. } = after_raj()
+    Agency { ana, id, .. } = after_one_visitor(raj, all_raj_needs)
     for at, text in typings {
       tab = begin_logging(ana, id, "Guest{at}")
       var meant = Set<Text>()
@@ -133,7 +139,7 @@ test "a visitor gets just what was typed or picked, however the field is used"
 
       expect tab.count(css(".chip")) == meant.size
       tab.click("Save viewing")
-      expect saved(ana, id, at + 2) == meant.keys().sorted()
+      expect saved_objections(ana, id, at + 2) == meant.keys().sorted()
       tab.close()
     }
   })
@@ -142,14 +148,9 @@ test "a visitor gets just what was typed or picked, however the field is used"
 // ## Two agents at once
 
 const limit_field = "The most they'd pay"
+const pets_allowed = Terms { rent: 2000, fixes: ["No pets"] }
 
-// Wen is visitor 1, and Lou's offer allows pets.
-fn after_wen(objections: Objections) -> Agency {
-  office = agency()
-  _ = office.ana.send(Server.viewings.log(office.id, report("Wen", 2000, objections)))
-  make_offer(office.lou, office.id, 2000, ["No pets"])
-  office
-}
+fn wen(objections: Objections) -> Report { report("Wen", 2000, objections) }
 
 // Ana's tab and Bo's, each with Wen's viewing open.
 fn open_both(ana: TestClient, id: Str) -> (BrowserTab, BrowserTab) {
@@ -179,14 +180,15 @@ fn saves_just_after(tab: BrowserTab, other: BrowserTab) -> Bool {
 test "a save keeps an objection that another agent added meanwhile" with scenarios, test_tabs {
   (theirs, is_reloaded) = (each("Mold", "Too small"), each(false, true))
   play(() => {
-    Agency { ana, id, .. } = after_wen([])
+    Agency { ana, id, .. } = after_one_visitor(wen([]), pets_allowed)
     (anas, bos) = open_both(ana, id)
     anas.click("No pets")
     if theirs == "Mold" { enter(bos, theirs) } else { bos.click(theirs) }
     expect saves(bos)
     if is_reloaded { anas.reload() }
     expect saves(anas)
-    expect saved(ana, id, 1) == ["No pets", Text(theirs)].sorted() and to_call(ana, id).is_empty()
+    expect saved_objections(ana, id, 1) == ["No pets", Text(theirs)].sorted()
+      and to_call(ana, id).is_empty()
   })
 }
 
@@ -195,7 +197,7 @@ test "both agents' changes to the objections stand, and only a clash of limits i
   (answer, limit) = each(("", 2000), ("Keep mine", 1900), ("Use theirs", 1750))
   is_race = each(false, true)
   play(() => {
-    Agency { ana, id, .. } = after_wen(["Old carpet", "No parking"])
+    Agency { ana, id, .. } = after_one_visitor(wen(["Old carpet", "No parking"]), pets_allowed)
     (anas, bos) = open_both(ana, id)
     for label in ["No parking", "No pets"] { anas.click(label) }
     enter(anas, "damp")
@@ -215,7 +217,7 @@ test "both agents' changes to the objections stand, and only a clash of limits i
       expect saves(anas)
     }
 
-    expect saved(ana, id, 1) == ["Damp", "No pets"]
+    expect saved_objections(ana, id, 1) == ["Damp", "No pets"]
     expect ana.send(Server.viewings.one(id, 1)).report.needs.limit == limit
   })
 }
@@ -223,18 +225,18 @@ test "both agents' changes to the objections stand, and only a clash of limits i
 test "an objection isn't added once another agent has closed the callback"
     with scenarios, test_tabs {
   play(() => {
-    Agency { ana, id, .. } = after_wen([])
+    Agency { ana, id, .. } = after_one_visitor(wen([]), pets_allowed)
     tab = ana.open_tab("/apartments/{id}/visitors/1")
     tab.click("No pets")
-    invited("bo", :agent).0.send(closing(id, 1, :declined))
+    invited("bo", :agent).0.send(close_request(id, 1, :declined))
     expect not saves(tab) and tab.has_text(css("form"), "Their callback is closed.")
-    expect saved(ana, id, 1).is_empty()
+    expect saved_objections(ana, id, 1).is_empty()
   })
 }
 
 test "a change that an agent takes back doesn't undo another's" with scenarios, test_tabs {
   play(() => {
-    Agency { ana, id, .. } = after_wen(["Old carpet"])
+    Agency { ana, id, .. } = after_one_visitor(wen(["Old carpet"]), pets_allowed)
     (anas, bos) = open_both(ana, id)
     for label in ["No pets", "Old carpet", "Old carpet"] { anas.click(label) }
     for label in ["No pets", "Old carpet"] { bos.click(label) }
@@ -242,23 +244,23 @@ test "a change that an agent takes back doesn't undo another's" with scenarios, 
     wait(5s)
     anas.click("No pets")
     expect anas.is_checked("No pets") and not anas.is_checked("Old carpet")
-    expect saves(anas) and saved(ana, id, 1) == ["No pets"]
+    expect saves(anas) and saved_objections(ana, id, 1) == ["No pets"]
   })
 }
 
 test "an agent corrects an objection's capitals" with scenarios, test_tabs {
   play(() => {
-    Agency { ana, id, .. } = after_wen(["damp"])
+    Agency { ana, id, .. } = after_one_visitor(wen(["damp"]), pets_allowed)
     tab = ana.open_tab("/apartments/{id}/visitors/1")
     tab.press_in(field, "backspace")
     enter(tab, "Damp")
-    expect saves(tab) and saved(ana, id, 1) == ["Damp"]
+    expect saves(tab) and saved_objections(ana, id, 1) == ["Damp"]
   })
 }
 
 test "another tab lists the ticks in a half-written viewing" with scenarios, test_tabs {
   play(() => {
-    Agency { ana, id, .. } = after_wen([])
+    Agency { ana, id, .. } = after_one_visitor(wen([]), pets_allowed)
     path: Text = "/apartments/{id}/{each("log", "visitors/1")}"
     ana.open_tab(path).click("Old carpet")
     wait(5s)
@@ -303,7 +305,7 @@ test "each save changes just the objections that its agent changed" (steps: Step
     with scenarios, test_tabs {
   set_time_limit(5m)
   play(() => {
-    Agency { ana, id, .. } = after_wen(["No pets", "Damp"])
+    Agency { ana, id, .. } = after_one_visitor(wen(["No pets", "Damp"]), pets_allowed)
     (anas, bos) = open_both(ana, id)
     var editors = [Editor { tab: anas }, Editor { tab: bos }]
     var expected: List<Text> = ["Damp", "No pets"]
@@ -324,7 +326,7 @@ test "each save changes just the objections that its agent changed" (steps: Step
       }
 
       wait(5s)
-      expect saved(ana, id, 1) == expected.sorted()
+      expect saved_objections(ana, id, 1) == expected.sorted()
       for editor in editors {
         if is_closed(editor.tab) { editor.tab.click("Wen") }
         for each_one in ticked_ones + typed_ones {
