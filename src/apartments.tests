@@ -1,12 +1,14 @@
 import test_tabs { css, role }
-import server/scenarios { anonymous, becomes_true, wait }
+import server/scenarios { TestClient, anonymous, becomes_true, wait }
 import ../share/matching { Objections }
+import ../share/pricing { Price }
 import ./main { play }
 import ./overviews
 import ./people
+import ./rows { Description }
 import ./scenes {
   Agency, after_offer, after_two_viewings, after_viewings, agency, close_request, correction,
-  delete_request, elm_street, make_offer, report,
+  delete_request, elm_street, log_all, make_offer, report, saved_prices, set_price,
 }
 import ./users { invited, signed_in }
 import ./viewings
@@ -230,5 +232,81 @@ test "an admin's deletion is stopped once by a viewing that's logged before they
 
     for label in ["More", "Delete apartment", "Delete"] { tab.click(label) }
     expect lou.send(Server.overviews.list()).is_empty()
+  })
+}
+
+// ## Apartments at one address
+
+// Max has an apartment at 7 Tower Road for each description, added in that order, and Ana has
+// someone to call at each but the last.
+fn tower_road(descriptions: [Description]) -> (TestClient, TestClient, List<Text>) {
+  ((ana, _), (max, max_id)) = (invited("ana", :agent), invited("max"))
+  ids = descriptions.map(description => {
+    ana.send(
+      Server.apartments.add(
+        Listing { address: "7 Tower Road", description, asking_rent: 2000 },
+        max_id,
+      )
+    )
+  })
+
+  for id in ids { log_all(ana, id, [report("Kit", 2000, ["No pets"])]) }
+  for id in ids[..ids.size - 1] { make_offer(max, id, 2000, ["No pets"]) }
+  (ana, max, ids)
+}
+
+test "apartments at one address are told apart by their descriptions" with scenarios, test_tabs {
+  play(() => {
+    (ana, max, ids) = tower_road(["Apt 1", "Apt 2", "Apt 3"])
+    set_price(max, ids[0], "No pets", Price { monthly: 25 })
+    set_price(max, ids[1], "No pets", Price { monthly: 40 })
+    tab = max.open_tab("/apartments/{ids[2]}")
+    tab.click("Copy prices from…")
+    expect tab.texts(css("[role=menuitem]")) == ["7 Tower Road Apt 2", "7 Tower Road Apt 1"]
+    tab.click("7 Tower Road Apt 1")
+    expect saved_prices(max, ids[2]) == [("No pets", Price { monthly: 25 })]
+
+    tab.visit("/")
+    expect tab.texts(css(".card :is(h2, .description)"))
+      == ["7 Tower Road", "Apt 3", "7 Tower Road", "Apt 2", "7 Tower Road", "Apt 1"]
+    expect ana.open_tab("/callbacks").texts(css("article hgroup"))
+      == ["7 Tower Road Apt 1", "7 Tower Road Apt 2"]
+  })
+}
+
+test "wherever apartments are listed, each has its whole description, and fits a phone"
+    with scenarios, test_tabs {
+  set_time_limit(5m)
+  width = each(320, 390)
+  play(() => {
+    descriptions = [
+      "Apt 1",
+      "W".repeat(200),
+      "",
+      "{"Sunny room, ".repeat(16)}<b>3</b>",
+      " ",
+      "Apt 6",
+    ]
+    (ana, max, ids) = tower_road(descriptions.map(it => Description(it)))
+    named = descriptions.map(it => Text("7 Tower Road {it}".trim()))
+    for (user, path, rows, expected) in [
+      (copy max, "/", ".card hgroup", named.reversed()),
+      (copy ana, "/", ".card hgroup", named.reversed()),
+      (copy ana, "/callbacks", "article hgroup", named.filter(it => it != named[5])),
+      (copy max, "/apartments/{ids[5]}", "[role=menuitem]", named[..5].reversed()),
+    ] {
+      tab = user.open_tab(path)
+      tab.resize(width, 700)
+      if rows == "[role=menuitem]" { tab.click("Copy prices from…") }
+      expect tab.texts(css(rows)).map(row => Text(row.cut_text(" Asking").0)) == expected
+      expect not tab.overflows_horizontally(css("html, {rows}, {rows} .description"))
+      for box in tab.bounding_boxes(css(rows)) {
+        expect box.x >= 0.0 and box.x + box.width <= F64(width)
+      }
+
+      tab.visit("/apartments/{ids[1]}")
+      expect not tab.overflows_horizontally(css("html"))
+      tab.close()
+    }
   })
 }

@@ -11,7 +11,7 @@ import ./prices
 import ./scenes {
   Agency, agency, carpet, cheapest_for, cheapest_text, close_request, delete_request,
   delete_viewing, elm_street, enter_price, kitchen, log_all, make_offer, pets, report, revision,
-  saved_prices, set_price, toggle_mark, tower_road, wont_do,
+  saved_prices, set_price, toggle_mark, wont_do,
 }
 import ./users { invited, signed_in }
 import ./viewings
@@ -324,25 +324,6 @@ test "a leased apartment is listed with the day of its lease" with scenarios, te
     expect tab.texts(css("[role=menuitem] small")) == ["Leased on Mar 1, 2027"]
     tab.press("escape")
     expect copy_from(tab, "12 Elm Street") == ["Copied 5 fixes from 12 Elm Street."]
-  })
-}
-
-test "apartments at one address are told apart by their descriptions" with scenarios, test_tabs {
-  play(() => {
-    (ana, max, ids) = tower_road(["Apt 1", "Apt 2", "Apt 3"])
-    set_price(max, ids[0], "No pets", Price { monthly: 25 })
-    set_price(max, ids[1], "No pets", Price { monthly: 40 })
-    tab = max.open_tab("/apartments/{ids[2]}")
-    tab.click(menu)
-    expect tab.texts(css("[role=menuitem]")) == ["7 Tower Road Apt 2", "7 Tower Road Apt 1"]
-    tab.click("7 Tower Road Apt 1")
-    expect saved_prices(max, ids[2]) == [("No pets", Price { monthly: 25 })]
-
-    tab.visit("/")
-    expect tab.texts(css(".card :is(h2, .description)"))
-      == ["7 Tower Road", "Apt 3", "7 Tower Road", "Apt 2", "7 Tower Road", "Apt 1"]
-    expect ana.open_tab("/callbacks").texts(css("article hgroup"))
-      == ["7 Tower Road Apt 1", "7 Tower Road Apt 2"]
   })
 }
 

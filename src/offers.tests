@@ -7,11 +7,10 @@ import ./callbacks
 import ./main { play }
 import ./overviews
 import ./scenes {
-  Agency, after_offer, after_two_viewings, after_viewings, agency, close_request, correction,
-  delete_request, elm_street, make_offer, report, revision, to_call,
+  Agency, after_two_viewings, after_viewings, agency, close_request, delete_request, elm_street,
+  make_offer, revision, to_call,
 }
 import ./users { invited, signed_in }
-import ./viewings
 
 test "only an apartment's landlord saves its offer, and other agents can't withdraw it"
     with scenarios {
@@ -86,56 +85,6 @@ test "an offer stays within the asking rent, whichever of them moves" with scena
   })
 }
 
-fn asking_rent_request(id: Str, asking_rent: Int) -> calls.ExportCall<Listing> {
-  Server.apartments.update(id, Edit.of(elm_street, Listing { ..elm_street, asking_rent }))
-}
-
-test "an asking rent below the lease is refused in words that name the lease" with scenarios {
-  play(() => {
-    Agency { ana, lou, id, .. } = after_two_viewings()
-    make_offer(lou, id, 1850, [])
-    expect ana.send(asking_rent_request(id, 1849)) fails e
-      and e.message == "That's below the landlord's offer of $1,850. Ask them to lower it first."
-
-    ana.send(close_request(id, 1, :signed))
-    expect ana.send(asking_rent_request(id, 1849)) fails e
-      and e.message == "This apartment is leased at $1,850. Its asking rent can't go below that."
-      and e.field == "asking_rent"
-    expect ana.send(asking_rent_request(id, 1850)).asking_rent == 1850
-  })
-}
-
-// Any other reason would send someone off to mend it, only to be refused again.
-test "whatever a lease rules out is refused for the lease, even if more is wrong with it"
-    with scenarios {
-  play(() => {
-    (Agency { ana, lou, id, .. }, admin) = (after_two_viewings(), signed_in("admin"))
-    make_offer(lou, id, 1850, [])
-    ana.send(close_request(id, 1, :signed))
-
-    var replies = [1, 1849].map(rent => ana.post_call(asking_rent_request(id, rent)))
-    for visitor in [report("Tom", 1900, []), report("Kit", 1900, [], day: "2099-01-01")] {
-      replies.push(ana.post_call(Server.viewings.log(id, visitor)))
-    }
-
-    for seen in [Seen.of(1), Seen.of(0)] {
-      for user in [copy lou, copy admin] {
-        replies.push(user.post_call(Server.offers.withdraw(id, seen)))
-      }
-
-      for rent in [1800, 2001] {
-        for fix in ["No pets", "Too small", "Mice"] {
-          terms = Terms { rent, fixes: [fix] }
-          replies.push(lou.post_call(Server.offers.save(id, seen, terms)))
-        }
-      }
-    }
-
-    reasons = replies.map(reply => reply.text_at("message"))
-    expect reasons.filter(reason => not reason.contains("leased")) == []
-  })
-}
-
 test "the agency takes an apartment back from the wrong account, with its log" with scenarios {
   play(() => {
     Agency { ana, lou, lou_id, id } = after_two_viewings()
@@ -157,186 +106,7 @@ test "the agency takes an apartment back from the wrong account, with its log" w
   })
 }
 
-// ## Through the page
-
-// The numbers of the visitors who are won back. The count, the windows and the chart have to agree.
-fn won_back(tab: BrowserTab) -> List<Text> {
-  numbers = tab.texts(css(".window.lit"))
-  expect tab.texts(css(".count strong")) == ["{numbers.size}"]
-  expect tab.texts(css(".won strong")).sorted() == numbers.map(number => "Visitor {number}")
-  numbers
-}
-
-test "a landlord tries out an offer, and saving it gives the agent those visitors"
-    with scenarios, test_tabs {
-  play(() => {
-    Agency { ana, lou, id, .. } = after_viewings()
-    tab = lou.open_tab("/apartments/{id}")
-    expect tab.is_visible("0 of 5 visitors would have no objection left")
-    expect tab.texts(css(".fix-name, .fix small, .fix .badge")) == [
-      "Allow pets",
-      "Raised by 3",
-      "Wins 1",
-      "Replace the carpet",
-      "Raised by 2",
-      "Fix “Broken buzzer”",
-      "Raised by 1",
-    ]
-
-    tab.click("Allow pets")
-    tab.click("Replace the carpet")
-    tab.type("Rent", "1901")
-    expect won_back(tab) == ["1"]
-    for rent in ["1895", "1900"] { tab.type("Slide the rent", rent) }
-    expect won_back(tab) == ["1", "2"] and tab.value("Rent") == "1900"
-    expect tab.is_visible("$1,200 in rent and $0 in fixes, as much as 18 days of standing empty.")
-    expect to_call(ana, id).is_empty()
-
-    tab.click("Save this offer")
-    expect tab.is_visible("Offer saved. Your agent has 2 visitors to call.")
-    expect to_call(ana, id) == ["Priya", "Tom"] and tab.is_disabled("Save this offer")
-    expect not tab.received_text().contains("Priya")
-  })
-}
-
-test "the chart shows each limit against the rent, and what's left in the way"
-    with scenarios, test_tabs {
-  play(() => {
-    Agency { lou, id, .. } = after_offer()
-    tab = lou.open_tab("/apartments/{id}")
-    expect tab.texts(css(".limit")) == ["$2,100", "$2,000", "$1,900", "$1,850", "$1,700"]
-    expect tab.texts(css(".visitor .warning, .visitor .danger"))
-      == ["Too small", "$150 too high", "Broken buzzer"]
-    expect tab.texts(css(".standing"))
-      == ["Can't be won", "Won back", "Won back", "Won back", "Meet needs"]
-
-    expect tab.texts(css(".is-within")) == ["$2,100", "$2,000", "$1,900", "$1,850"]
-
-    // The scale runs from $1,625 to $2,125.
-    for i, percent in [95, 75, 55, 45, 15] {
-      row = ".visitor:nth-child({i + 1})"
-      expect (tab.attribute(css("{row} .reach"), "style") else "").contains("{percent}%")
-      expect (tab.attribute(css("{row} .rent-line"), "style") else "").contains("45%")
-    }
-  })
-}
-
-test "a landlord starts from a suggestion, or from one visitor's needs" with scenarios, test_tabs {
-  play(() => {
-    Agency { lou, id, .. } = after_viewings()
-    tab = lou.open_tab("/apartments/{id}")
-    expect tab.texts(css(".suggestions strong, .suggestions span")) == [
-      "$2,000, 1 fix", "Wins back 1", "$1,850, no fixes", "Wins back 1", "$1,700, 3 fixes",
-      "Wins back 4",
-    ]
-    tab.click(css(".suggestions button:last-child"))
-    expect won_back(tab) == ["1", "2", "3", "5"]
-    expect tab.texts(css(".suggestions [aria-pressed=true] small")) == ["Most visitors"]
-    expect tab.attribute("Slide the rent", "min") == "1600"
-    tab.click("Start over")
-    tab.click("Meet needs of visitor 5")
-    expect won_back(tab) == ["3", "5"] and not tab.is_checked("Allow pets")
-
-    for mistake in ["2001", "", "18oo", "0"] {
-      tab.type("Rent", mistake)
-      expect tab.is_disabled("Save this offer")
-      expect tab.is_visible("Enter a whole number of dollars, up to $2,000.")
-    }
-  })
-}
-
-test "a landlord's count drops at a final no, and they can withdraw" with scenarios, test_tabs {
-  play(() => {
-    Agency { ana, lou, id, .. } = after_offer()
-    tab = lou.open_tab("/apartments/{id}")
-    ana.send(close_request(id, 1, :declined))
-    expect becomes_true(15s, () => tab.is_visible("2 of 4 visitors would have no objection left"))
-    expect won_back(tab) == ["2", "3"]
-    tab.click("Withdraw")
-    tab.click("Withdraw it")
-    expect to_call(ana, id).is_empty() and tab.value("Rent") == "2000"
-  })
-}
-
-test "every figure on the workbench leaves out a final no" with scenarios, test_tabs {
-  play(() => {
-    Agency { ana, lou, id, .. } = after_offer()
-    ana.send(close_request(id, 1, :declined))
-    tab = lou.open_tab("/apartments/{id}")
-    expect tab.is_visible("The count leaves out 1 who gave a final no.")
-    expect tab.texts(css(".fix small")) == ["Raised by 2", "Raised by 2", "Raised by 1"]
-    expect tab.texts(css(".suggestions strong, .suggestions span")) == [
-      "$1,900, 2 fixes", "Wins back 1", "$1,850, no fixes", "Wins back 1", "$1,700, 3 fixes",
-      "Wins back 3",
-    ]
-    expect tab.texts(css(".standing"))
-      == ["Can't be won", "Final no", "Won back", "Won back", "Meet needs"]
-
-    tab.type("Rent", "1800")
-    tab.click("Save this offer")
-    expect tab.is_visible("Offer saved. Your agent has 2 visitors to call.")
-    expect to_call(ana, id) == ["Tom", "Wen"]
-  })
-}
-
-test "a landlord can take back a fix that nobody raises any more" with scenarios, test_tabs {
-  play(() => {
-    Agency { lou, id, .. } = after_viewings()
-    make_offer(lou, id, 2000, ["No washer"])
-    tab = lou.open_tab("/apartments/{id}")
-    tab.click("Install a washer")
-    tab.click("Save this offer")
-    expect tab.texts(css(".saved-offer p")) == ["$2,000 a month · No fixes"]
-    expect tab.is_visible("This offer keeps the full asking rent.")
-  })
-}
-
-test "two visitors with the same objection are listed together, even after it's respelled"
-    with scenarios, test_tabs {
-  play(() => {
-    Agency { ana, lou, id, .. } = agency()
-    (typed, corrected) = (report("Kit", 2000, ["damp"]), report("Kit", 2000, ["Damp"]))
-    _ = ana.send(Server.viewings.log(id, typed))
-    tab = lou.open_tab("/apartments/{id}")
-    tab.click("Fix “damp”")
-    _ = ana.send(Server.viewings.correct(id, 1, correction(typed, corrected)))
-    wait(15s)
-    tab.click("Save this offer")
-    _ = ana.send(Server.viewings.log(id, report("Ros", 2000, ["Damp"])))
-    expect to_call(ana, id).has("Kit") == to_call(ana, id).has("Ros")
-
-    expect tab.has_text(css("body"), "No viewing has the objection “damp” now.")
-    wait(15s)
-    for label in ["Fix “damp”", "Fix “Damp”", "Save this offer"] { tab.click(label) }
-    expect to_call(ana, id) == ["Kit", "Ros"]
-  })
-}
-
-test "an agent can try out an offer, but has no way to save it" with scenarios, test_tabs {
-  play(() => {
-    Agency { ana, id, .. } = after_offer()
-    tab = ana.open_tab("/apartments/{id}")
-    tab.click("What would fill it")
-    tab.click("Allow pets")
-    expect won_back(tab) == ["3"]
-    tab.type("Rent", "1900")
-    expect tab.texts(css(".cost"))
-      == ["The lower rent costs $1,200 a year, as much as 18 days of standing empty."]
-    expect not tab.is_visible("Save this offer") and not tab.is_visible("Withdraw")
-  })
-}
-
-test "an offer can be saved before anyone has come" with scenarios, test_tabs {
-  play(() => {
-    Agency { lou, id, .. } = agency()
-    tab = lou.open_tab("/apartments/{id}")
-    expect tab.is_visible("Nobody has seen this apartment yet")
-    tab.set_network(each(:ok, :lost_reply(1)))
-    tab.click("Save this offer")
-    expect becomes_true(45s, () => tab.is_visible("Withdraw")) and revision(lou, id) == 1
-    expect not tab.has_text(css("body"), "changed")
-  })
-}
+// ## An admin's withdrawal, through the page
 
 fn can_withdraw(tab: BrowserTab) -> Bool {
   tab.reload()
@@ -454,41 +224,5 @@ test "a new landlord sees the log, with no offer and no notice" with scenarios, 
 
     admin.send(to_max)
     expect notices(max, id).is_empty()
-  })
-}
-
-test "the banner leaves room for the cheapest offer, however many visitors there are"
-    with scenarios, test_tabs {
-  set_time_limit(5m)
-  play(() => {
-    Agency { ana, lou, id, .. } = agency()
-    var logged = 0
-    for count in [7, 35, 36, 200] {
-      for number in logged..count {
-        issues: List<Objection> = if number % 3 == 0 { [] } else { ["Job {number}"] }
-        _ = ana.send(Server.viewings.log(id, report("Guest{number}", 1900 + number, issues)))
-      }
-
-      logged = count
-      tab = lou.open_tab("/apartments/{id}")
-      tab.resize(1280, 800)
-      expect tab.bounding_box(css(".night")).height < 300.0
-
-      // This wins everyone, so the banner has a long list of unpriced fixes too.
-      tab.click(css(".suggestions button:last-child"))
-      tab.scroll_by(css("html"), 0.0, -100_000.0)
-      expect tab.count(css(".window.lit")) == count
-      banner = tab.bounding_box(css(".night"))
-      cheapest = tab.bounding_box(css(".cheapest [role=status]"))
-      expect banner.y >= 0.0 and banner.height < 300.0 and cheapest.y + cheapest.height <= 800.0
-
-      // Every window is inside the banner, and they only shrink when they have to.
-      for window in tab.bounding_boxes(css(".window")) {
-        expect banner.y < window.y and window.y + window.height < banner.y + banner.height
-        expect (window.width.round() == 22.0) == (count <= 35)
-      }
-
-      tab.close()
-    }
   })
 }

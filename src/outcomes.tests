@@ -1,11 +1,15 @@
-import calls
+import calls { Edit }
 import tasks
 import server/scenarios
 import ../share/matching { Terms }
+import ./apartments { Listing }
 import ./callbacks
 import ./main { play }
 import ./offers
-import ./scenes { Agency, after_offer, close_request, correction, make_offer, report, to_call }
+import ./scenes {
+  Agency, after_offer, after_two_viewings, close_request, correction, elm_street, make_offer,
+  report, to_call,
+}
 import ./users { invited, signed_in }
 import ./viewings
 
@@ -82,6 +86,56 @@ test "a lease ends the calls, the viewings and the offers" with scenarios {
       Server.viewings.correct(id, 3, correction(wen.report, report("Wen", 1, [])))
     ) fails e and e.message.contains("Reopen")
     _ = ana.send(Server.viewings.correct(id, 3, correction(wen.report, report("Wen Li", 1850, []))))
+  })
+}
+
+fn asking_rent_request(id: Str, asking_rent: Int) -> calls.ExportCall<Listing> {
+  Server.apartments.update(id, Edit.of(elm_street, Listing { ..elm_street, asking_rent }))
+}
+
+test "an asking rent below the lease is refused in words that name the lease" with scenarios {
+  play(() => {
+    Agency { ana, lou, id, .. } = after_two_viewings()
+    make_offer(lou, id, 1850, [])
+    expect ana.send(asking_rent_request(id, 1849)) fails e
+      and e.message == "That's below the landlord's offer of $1,850. Ask them to lower it first."
+
+    ana.send(close_request(id, 1, :signed))
+    expect ana.send(asking_rent_request(id, 1849)) fails e
+      and e.message == "This apartment is leased at $1,850. Its asking rent can't go below that."
+      and e.field == "asking_rent"
+    expect ana.send(asking_rent_request(id, 1850)).asking_rent == 1850
+  })
+}
+
+// Any other reason would send someone off to mend it, only to be refused again.
+test "whatever a lease rules out is refused for the lease, even if more is wrong with it"
+    with scenarios {
+  play(() => {
+    (Agency { ana, lou, id, .. }, admin) = (after_two_viewings(), signed_in("admin"))
+    make_offer(lou, id, 1850, [])
+    ana.send(close_request(id, 1, :signed))
+
+    var replies = [1, 1849].map(rent => ana.post_call(asking_rent_request(id, rent)))
+    for visitor in [report("Tom", 1900, []), report("Kit", 1900, [], day: "2099-01-01")] {
+      replies.push(ana.post_call(Server.viewings.log(id, visitor)))
+    }
+
+    for seen in [Seen.of(1), Seen.of(0)] {
+      for user in [copy lou, copy admin] {
+        replies.push(user.post_call(Server.offers.withdraw(id, seen)))
+      }
+
+      for rent in [1800, 2001] {
+        for fix in ["No pets", "Too small", "Mice"] {
+          terms = Terms { rent, fixes: [fix] }
+          replies.push(lou.post_call(Server.offers.save(id, seen, terms)))
+        }
+      }
+    }
+
+    reasons = replies.map(reply => reply.text_at("message"))
+    expect reasons.filter(reason => not reason.contains("leased")) == []
   })
 }
 

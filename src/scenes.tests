@@ -14,7 +14,6 @@ import ./offers
 import ./outcomes
 import ./overviews
 import ./prices
-import ./rows { Description }
 import ./users { invited }
 import ./viewings { Correction, Report }
 
@@ -83,24 +82,6 @@ pub fn after_pricing() -> Agency {
   log_all(office.ana, office.id, later)
   for (fix, price) in lous_prices { set_price(office.lou, office.id, fix, price) }
   office
-}
-
-// Max has an apartment at 7 Tower Road for each description, added in that order, and Ana has
-// someone to call at each but the last.
-pub fn tower_road(descriptions: [Description]) -> (TestClient, TestClient, List<Text>) {
-  ((ana, _), (max, max_id)) = (invited("ana", :agent), invited("max"))
-  ids = descriptions.map(description => {
-    ana.send(
-      Server.apartments.add(
-        Listing { address: "7 Tower Road", description, asking_rent: 2000 },
-        max_id,
-      )
-    )
-  })
-
-  for id in ids { log_all(ana, id, [report("Kit", 2000, ["No pets"])]) }
-  for id in ids[..ids.size - 1] { make_offer(max, id, 2000, ["No pets"]) }
-  (ana, max, ids)
 }
 
 // ## Calls to the server

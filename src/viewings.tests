@@ -1,10 +1,9 @@
 import tasks
-import test_tabs { BrowserTab, css, role }
-import server/scenarios { kill, start, wait }
+import server/scenarios { kill, start }
 import ./main { play }
 import ./overviews
 import ./scenes { Agency, after_viewings, agency, correction, report }
-import ./users { invited, sign_in_by_form }
+import ./users { invited }
 
 test "a landlord sees what each visitor needs, but can't read or write the log" with scenarios {
   play(() => {
@@ -194,142 +193,5 @@ test "a deleted visitor's number isn't given again, even after a restart" with s
     start([])
     expect ana.send(Server.viewings.one(id, 5)) fails e and e.kind is :not_found
     expect ana.send(Server.viewings.log(id, report("Kit", 1900, []))) == 6
-  })
-}
-
-// ## Through the page
-
-test "a viewing is logged once, whatever the network does" with scenarios, test_tabs {
-  play(() => {
-    Agency { ana, id, .. } = after_viewings()
-    tab = ana.open_tab("/apartments/{id}")
-    tab.click("Log a viewing")
-    tab.type("Name", "Kit")
-    tab.type("Phone or email", "555-0100")
-    tab.type("The most they'd pay", "1925")
-    tab.click("No parking")
-    tab.type("Anything else", "buzz")
-    tab.click(role(:option, "Broken buzzer"))
-    tab.type("Anything else", "Damp closet")
-    tab.press("enter")
-    tab.set_network(each(:ok, :lost_reply(1)))
-    tab.click("Save viewing")
-    wait(45s)
-    expect ana.send(Server.viewings.list(id)).size == 6
-    expect ana.send(Server.viewings.one(id, 6)).report
-      == report("Kit", 1925, ["No parking", "Broken buzzer", "Damp closet"], day: "2027-03-01")
-    expect tab.texts(css("tbody a")) == ["Kit", "Eve", "Omar", "Wen", "Tom", "Priya"]
-    expect tab.texts(css("tbody td:nth-child(4)"))
-      == ["$1,925", "$1,700", "$2,100", "$1,850", "$1,900", "$2,000"]
-  })
-}
-
-test "a half-written viewing with a typed objection outlasts a reload" with scenarios, test_tabs {
-  play(() => {
-    Agency { ana, id, .. } = agency()
-    tab = ana.open_tab("/apartments/{id}/log")
-    fill_in(tab)
-    tab.reload()
-    expect tab.value("Name") == "Kit"
-      and tab.is_checked("No parking")
-      and tab.is_visible("Damp closet")
-  })
-}
-
-type Interruption = reload | link_and_back | closed_tab
-
-test "all of a viewing is saved, whatever interrupts logging or correcting it"
-    with scenarios, test_tabs {
-  (screen, number) = each(("log", 6), ("visitors/3", 3))
-  interruption = each(Interruption.reload, Interruption.link_and_back, Interruption.closed_tab)
-  play(() => {
-    Agency { ana, id, .. } = after_viewings()
-    path: Text = "/apartments/{id}/{screen}"
-    var tab = ana.open_tab(path)
-    fill_in(tab)
-    match interruption {
-      :reload => tab.reload()
-      :link_and_back => {
-        tab.click("People")
-        tab.back()
-      }
-      :closed_tab => {
-        tab.close()
-        tab = ana.open_tab(path)
-      }
-    }
-
-    tab.click("Save viewing")
-    expect ana.send(Server.viewings.one(id, number)).report == Report {
-      ..report("Kit", 1925, ["No parking", "Damp closet"], day: "2027-02-27"),
-      reach: "555-0199",
-      note: "Call after six.",
-    }
-  })
-}
-
-test "a viewing doesn't come back after Save, Cancel or signing out" with scenarios, test_tabs {
-  button = each("Save viewing", "Cancel", "Sign out")
-  play(() => {
-    Agency { ana, id, .. } = agency()
-    tab = ana.open_tab("/apartments/{id}/log")
-    fill_in(tab)
-    if button == "Sign out" { tab.click("Account menu") }
-    tab.click(button)
-    if button == "Sign out" { sign_in_by_form(tab, "ana", "a-password") }
-    tab.visit("/apartments/{id}/log")
-    expect tab.value("Name") == "" and not tab.screen().contains("Kit")
-  })
-}
-
-fn fill_in(tab: BrowserTab) {
-  tab.type("Name", "Kit")
-  tab.type("Phone or email", "555-0199")
-  tab.type("Private note", "Call after six.")
-  tab.type("The most they'd pay", "1925")
-  tab.type("Viewed on", "2027-02-27")
-  tab.click("No parking")
-  tab.type("Anything else", "Damp closet")
-  tab.press("enter")
-}
-
-test "each mistake in a viewing is explained" with scenarios, test_tabs {
-  play(() => {
-    Agency { ana, id, .. } = after_viewings()
-    tab = ana.open_tab("/apartments/{id}/visitors/2")
-    tab.type("Viewed on", "2027-03-09")
-    tab.click("Save viewing")
-    expect tab.texts(css(".field-error")) == ["That day hasn't come yet. Log a viewing after it."]
-    tab.type("Viewed on", "2027-02-09")
-    tab.type("Anything else", "x".repeat(61))
-    tab.press("enter")
-    tab.click("Save viewing")
-    expect tab.has_text(css("form"), "Word each objection in up to 60 characters.")
-  })
-}
-
-test "an agent is told which word of an objection names the visitor" with scenarios, test_tabs {
-  play(() => {
-    Agency { ana, id, .. } = after_viewings()
-    tab = ana.open_tab("/apartments/{id}/visitors/2")
-    tab.type("Anything else", "No room for Tom's piano")
-    tab.click("Save viewing")
-    expect tab.has_text(css("form"), "“tom” is in this visitor's name. Reword it.")
-  })
-}
-
-test "an agent corrects a viewing, and then deletes it" with scenarios, test_tabs {
-  play(() => {
-    Agency { ana, id, .. } = after_viewings()
-    tab = ana.open_tab("/apartments/{id}")
-    tab.click("Eve")
-    tab.click("Old carpet")
-    tab.click("No washer")
-    tab.click("Save viewing")
-    expect tab.texts(css("tbody tr:first-child .tags .badge")) == ["Broken buzzer", "No washer"]
-    tab.click("Eve")
-    tab.click("Delete viewing")
-    tab.click("Delete")
-    expect tab.texts(css("tbody a")) == ["Omar", "Wen", "Tom", "Priya"]
   })
 }

@@ -1,13 +1,13 @@
-// What the screens are like in a small window. These tests run in Chromium.
+// The banner with the landlord's count never gets in the way of their controls, in a window of any
+// size. These tests run in Chromium.
 import test_tabs { BoundingBox, BrowserTab, css, role }
 import server/scenarios { wait }
 import ../share/matching { Objections }
 import ../share/objections { Objection }
 import ./apartments
 import ./main { play }
-import ./rows { Description }
 import ./scenes {
-  Agency, after_logging, close_request, elm_street, make_offer, pets, report, revision, tower_road,
+  Agency, after_logging, agency, close_request, elm_street, make_offer, report, revision,
 }
 import ./viewings
 
@@ -99,38 +99,37 @@ test "a landlord can reach every control, in any window, with the banner at its 
   })
 }
 
-test "wherever apartments are listed, each has its whole description, and fits a phone"
+test "the banner leaves room for the cheapest offer, however many visitors there are"
     with scenarios, test_tabs {
   set_time_limit(5m)
-  width = each(320, 390)
   play(() => {
-    descriptions = [
-      "Apt 1",
-      "W".repeat(200),
-      "",
-      "{"Sunny room, ".repeat(16)}<b>3</b>",
-      " ",
-      "Apt 6",
-    ]
-    (ana, max, ids) = tower_road(descriptions.map(it => Description(it)))
-    named = descriptions.map(it => Text("7 Tower Road {it}".trim()))
-    for (user, path, rows, expected) in [
-      (copy max, "/", ".card hgroup", named.reversed()),
-      (copy ana, "/", ".card hgroup", named.reversed()),
-      (copy ana, "/callbacks", "article hgroup", named.filter(it => it != named[5])),
-      (copy max, "/apartments/{ids[5]}", "[role=menuitem]", named[..5].reversed()),
-    ] {
-      tab = user.open_tab(path)
-      tab.resize(width, 700)
-      if rows == "[role=menuitem]" { tab.click("Copy prices from…") }
-      expect tab.texts(css(rows)).map(row => Text(row.cut_text(" Asking").0)) == expected
-      expect not tab.overflows_horizontally(css("html, {rows}, {rows} .description"))
-      for box in tab.bounding_boxes(css(rows)) {
-        expect box.x >= 0.0 and box.x + box.width <= F64(width)
+    Agency { ana, lou, id, .. } = agency()
+    var logged = 0
+    for count in [7, 35, 36, 200] {
+      for number in logged..count {
+        issues: List<Objection> = if number % 3 == 0 { [] } else { ["Job {number}"] }
+        _ = ana.send(Server.viewings.log(id, report("Guest{number}", 1900 + number, issues)))
       }
 
-      tab.visit("/apartments/{ids[1]}")
-      expect not tab.overflows_horizontally(css("html"))
+      logged = count
+      tab = lou.open_tab("/apartments/{id}")
+      tab.resize(1280, 800)
+      expect tab.bounding_box(css(".night")).height < 300.0
+
+      // This wins everyone, so the banner has a long list of unpriced fixes too.
+      tab.click(css(".suggestions button:last-child"))
+      tab.scroll_by(css("html"), 0.0, -100_000.0)
+      expect tab.count(css(".window.lit")) == count
+      banner = tab.bounding_box(css(".night"))
+      cheapest = tab.bounding_box(css(".cheapest [role=status]"))
+      expect banner.y >= 0.0 and banner.height < 300.0 and cheapest.y + cheapest.height <= 800.0
+
+      // Every window is inside the banner, and they only shrink when they have to.
+      for window in tab.bounding_boxes(css(".window")) {
+        expect banner.y < window.y and window.y + window.height < banner.y + banner.height
+        expect (window.width.round() == 22.0) == (count <= 35)
+      }
+
       tab.close()
     }
   })
