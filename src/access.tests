@@ -14,11 +14,42 @@ import ./people
 import ./prices
 import ./roles { Role }
 import ./scenes {
-  Agency, after_offer, after_pricing, buzzer, close_request, correction, delete_request, elm_street,
-  make_offer, pets, report, set_price, wont_do,
+  Agency, after_offer, after_pricing, close_request, correction, delete_request, elm_street,
+  make_offer, report, set_price, wont_do,
 }
 import ./users { invited, joined, signed_in }
 import ./viewings { Report }
+
+// What `caller` is told when they try to save an offer, withdraw one, list the prices, and list the
+// apartments to copy from.
+fn messages_for(caller: TestClient, id: Str) -> List<Text> {
+  [
+    caller.post_call(Server.offers.save(id, Seen.of(0), Terms { rent: 1800, fixes: [] })),
+    caller.post_call(Server.offers.withdraw(id, Seen.of(0))),
+    caller.post_call(Server.prices.list(id)),
+    caller.post_call(Server.copying.sources(id)),
+  ].map(reply => if reply.status() == 200 { "" } else { reply.text_at("message") })
+}
+
+test "only agents are told that an apartment is someone else's, and only if it exists"
+    with scenarios {
+  play(() => {
+    (Agency { ana, id, .. }, admin, (max, _)) =
+      (scenes.agency(), signed_in("admin"), invited("max"))
+    not_found = List.filled(4, Text("We can't find that apartment."))
+    for caller in [copy ana, copy admin, copy max] {
+      expect messages_for(caller, "nowhere") == not_found
+    }
+
+    expect messages_for(max, id) == not_found
+
+    no_saving = "Only the landlord can change the offer."
+    no_withdrawing = "Only the landlord or an admin can withdraw the offer."
+    no_prices = "Only the landlord can see or change their prices."
+    expect messages_for(ana, id) == [no_saving, no_withdrawing, no_prices, no_prices]
+    expect messages_for(admin, id) == [no_saving, "", no_prices, no_prices]
+  })
+}
 
 // This fails if a user can see or change what's another's, or use what's only for staff. It finds
 // each export by itself.

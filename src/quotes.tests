@@ -1,16 +1,18 @@
 // The stop for a changed offer, whose rule is in site/src/quotes.stet.
-import calls { Seen }
+import calls { Edit, Seen }
 import sim
 import test_tabs { BrowserTab, TabStorageArea, css, role }
 import server/scenarios { becomes_true, wait }
 import ../share/matching { Terms }
+import ./apartments { Listing }
 import ./callbacks
 import ./main { play }
 import ./offers
 import ./outcomes
 import ./overviews
 import ./scenes {
-  Agency, after_offer, after_one_visitor, after_two_viewings, make_offer, report, revision, to_call,
+  Agency, after_offer, after_one_visitor, after_two_viewings, elm_street, make_offer, report,
+  revision, to_call,
 }
 import ./users { invited, sign_in_by_form, signed_in }
 
@@ -139,6 +141,19 @@ test "an agent is stopped once for a changed offer, though their page is reloade
     tab.reload()
     sign_priya(tab)
     expect leased_at(office) == 2000
+  })
+}
+
+test "a change to the listing doesn't stop an agent" with scenarios, test_tabs {
+  play(() => {
+    office = after_one_visitor(priya, at_1800)
+    tab = office.ana.open_tab("/callbacks")
+    changed = Listing { ..elm_street, description: "Top floor", asking_rent: 1900 }
+    _ = office.ana.send(Server.apartments.update(office.id, Edit.of(elm_street, changed)))
+    wait(15s)
+    expect tab.texts(css("article hgroup")) == ["12 Elm Street Top floor"]
+    sign_priya(tab)
+    expect leased_at(office) == 1800
   })
 }
 

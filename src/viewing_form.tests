@@ -2,10 +2,11 @@
 import sim
 import test_tabs { BrowserTab, css, role }
 import server/scenarios { TestClient, wait }
-import ../share/matching { Objections, Terms }
+import ../share/matching { Needs, Objections, Terms }
 import ./main { play }
 import ./scenes {
-  Agency, after_one_visitor, after_viewings, agency, close_request, report, to_call,
+  Agency, after_logging, after_one_visitor, after_two_viewings, after_viewings, agency,
+  close_request, report, to_call,
 }
 import ./users { invited, sign_in_by_form }
 import ./viewings { Report }
@@ -159,6 +160,23 @@ test "a viewing doesn't come back after Save, Cancel or signing out" with scenar
   })
 }
 
+test "Cancel takes back a correction's removals, and a reload doesn't" with scenarios, test_tabs {
+  play(() => {
+    Agency { ana, id, .. } = after_logging([wen(["Old carpet", "Mold"])])
+    tab = ana.open_tab("/apartments/{id}/visitors/1")
+    for label in ["Old carpet", "Remove: Mold", "No pets", "Cancel"] { tab.click(label) }
+    expect ana.send(Server.viewings.one(id, 1)).report == wen(["Old carpet", "Mold"])
+
+    tab.click("Wen")
+    expect tab.texts(css("label:has(:checked), .chip")) == ["Old carpet", "Mold ×"]
+    for label in ["Old carpet", "Remove: Mold"] { tab.click(label) }
+    tab.reload()
+    expect tab.count(css("label:has(:checked), .chip")) == 0
+    tab.click("Save viewing")
+    expect saved_objections(ana, id, 1).is_empty()
+  })
+}
+
 test "another tab lists the ticks in a half-written viewing" with scenarios, test_tabs {
   play(() => {
     Agency { ana, id, .. } = after_one_visitor(wen([]), pets_allowed)
@@ -176,8 +194,8 @@ test "another tab lists the ticks in a half-written viewing" with scenarios, tes
 const raj = report("Raj", 2000, ["Cracked molding", "Noisy tenants upstairs"])
 const all_raj_needs = Terms { rent: 2000, fixes: raj.needs.objections }
 
-fn begin_logging(agent: TestClient, id: Str, name: Str) -> BrowserTab {
-  tab = agent.open_tab("/apartments/{id}/log")
+fn begin_logging(agent: TestClient, id: Str, name: Str, screen: Str = "log") -> BrowserTab {
+  tab = agent.open_tab("/apartments/{id}/{screen}")
   tab.type("Name", name)
   tab.type("Phone or email", "555-0100")
   tab.type("The most they'd pay", "2000")
@@ -198,6 +216,40 @@ test "Enter adds just what was typed, and nothing in an empty field" with scenar
     expect tab.address() == "/apartments/{id}/log"
     tab.click("Save viewing")
     expect saved_objections(ana, id, 2) == ["Ants", "Mold"] and to_call(ana, id) == ["Raj"]
+  })
+}
+
+test "typing a checklist's objection ticks it, and one that's removed again isn't saved"
+    with scenarios, test_tabs {
+  play(() => {
+    Agency { ana, id, .. } = agency()
+    tab = begin_logging(ana, id, "Kit")
+    enter(tab, "No pets")
+    expect tab.is_checked("No pets") and tab.count(css(".chip")) == 0
+    enter(tab, "Damp")
+    tab.click("Remove: Damp")
+
+    tab.type(limit_field, "")
+    tab.click("Save viewing")
+    expect ana.send(Server.viewings.list(id)).is_empty()
+    tab.type(limit_field, "1,900")
+    tab.click("Save viewing")
+    expect ana.send(Server.viewings.one(id, 1)).report.needs
+      == Needs { limit: 1900, objections: ["No pets"] }
+  })
+}
+
+test "a box can be ticked after its objection was typed in other capitals"
+    with scenarios, test_tabs {
+  (screen, number) = each(("log", 3), ("visitors/1", 1))
+  play(() => {
+    Agency { ana, id, .. } = after_two_viewings()
+    tab = begin_logging(ana, id, "Kit", screen)
+    enter(tab, "no pets")
+    tab.click("No pets")
+    expect tab.is_checked("No pets") and tab.texts(css(".chip")) == ["no pets ×"]
+    tab.click("Save viewing")
+    expect saved_objections(ana, id, number) == ["No pets"]
   })
 }
 
@@ -370,6 +422,25 @@ test "both agents' changes to the objections stand, and only a clash of limits i
 
     expect saved_objections(ana, id, 1) == ["Damp", "No pets"]
     expect ana.send(Server.viewings.one(id, 1)).report.needs.limit == limit
+  })
+}
+
+test "a save is stopped once for another agent's new limit, and then keeps both agents' changes"
+    with scenarios, test_tabs {
+  play(() => {
+    Agency { ana, id, .. } = after_logging([wen(["Mold"])])
+    (anas, bos) = open_both(ana, id)
+    anas.type("Private note", "After six")
+    bos.type(limit_field, "1800")
+    bos.click("Remove: Mold")
+    enter(bos, "Ants")
+    expect saves(bos)
+
+    expect not saves(anas) and anas.value(limit_field) == "1800"
+    expect anas.has_text(css("form"), "This changed while you were editing.")
+    expect saves(anas)
+    expect ana.send(Server.viewings.one(id, 1)).report
+      == Report { ..report("Wen", 1800, ["Ants"]), note: "After six" }
   })
 }
 
