@@ -1,9 +1,9 @@
 // Adding apartments and looking after their listings, which is the agents' job.
 import calls { Edit, Seen }
-import server/backend { Staff, Tx, User }
+import server/backend { Staff, Tx }
 import ../share/fingerprints { fingerprint }
 import ../share/money { dollars }
-import ./access
+import ./access { Caller }
 import ./overviews
 import ./roles { is_agent }
 import ./rows { Apartment, Offer }
@@ -26,7 +26,7 @@ export mutation add(
 }
 
 export mutation update(agent: Staff, edit db: State, id: Text, change: Edit<Listing>) -> Listing {
-  var apartment = access.apartment(db, User.of_staff(agent), id)
+  var apartment = access.apartment(db, Caller.of_staff(agent), id)
   apartment.listing = change.over(apartment.listing)
   if db.leases.get(id)?.terms.rent is some(rent) and rent > apartment.listing.asking_rent {
     fail calls.invalid(
@@ -47,9 +47,10 @@ export mutation update(agent: Staff, edit db: State, id: Text, change: Edit<List
 }
 
 // For an apartment that was given to the wrong account.
-export mutation reassign(agent: Staff, edit db: State, edit tx: Tx, id: Text, landlord_id: Text) {
-  var apartment = access.apartment(db, User.of_staff(agent), id)
-  access.check_may_reassign(tx)
+export mutation reassign(_: Staff, edit db: State, edit tx: Tx, id: Text, landlord_id: Text) {
+  caller = Caller.of_change(tx)
+  var apartment = access.apartment(db, caller, id)
+  access.check_may_reassign(caller)
   check_is_landlord(tx, landlord_id)
   offer = db.offer(id)
   if offer.terms is not none or db.leases.has(id) {
@@ -67,9 +68,10 @@ export mutation reassign(agent: Staff, edit db: State, edit tx: Tx, id: Text, la
 }
 
 // `seen` is the fingerprint of the overview that was shown, since that has the whole log in it.
-export mutation delete(agent: Staff, edit db: State, edit tx: Tx, id: Text, seen: Seen<Text>) {
-  seen.check_unchanged(fingerprint(overviews.overview(db, User.of_staff(agent), id)))
-  access.check_may_delete(db, tx, id)
+export mutation delete(_: Staff, edit db: State, edit tx: Tx, id: Text, seen: Seen<Text>) {
+  caller = Caller.of_change(tx)
+  seen.check_unchanged(fingerprint(overviews.overview(db, caller, id)))
+  access.check_may_delete(db, caller, id)
   db.leases.remove(id)
   numbers = db.visitor_numbers(id)
   for done, number in numbers {

@@ -2,7 +2,7 @@
 // time, so it follows every change to either.
 import server/backend { Staff, User }
 import ../share/matching { Terms }
-import ./access
+import ./access { Caller }
 import ./account
 import ./overviews { Offer }
 import ./roles { is_agent }
@@ -50,7 +50,7 @@ export query for_apartment(agent: Staff, db: State, id: Text) -> CallList {
   claim if is_agent(agent.role) { succeeds == (db.apartments.row(id) is not none) }
   claim if succeeds { result.id == id and result.is_true_to(db) }
 
-  call_list(db, User.of_staff(agent), id)
+  call_list(db, Caller.of_staff(agent), id)
 }
 
 // Each list that has someone to call, beginning with the offer that has waited longest.
@@ -74,9 +74,8 @@ export query all_waiting(agent: Staff, db: State) -> List<CallList> {
     }
   }
 
-  ids_with_calls(db)
-    .map(id => call_list(db, User.of_staff(agent), id))
-    .sorted_by(list => list.offer.saved_at)
+  caller = Caller.of_staff(agent)
+  ids_with_calls(db).map(id => call_list(db, caller, id)).sorted_by(list => list.offer.saved_at)
 }
 
 fn ids_with_calls(db: State) -> List<Text> {
@@ -103,7 +102,7 @@ export query with_disabled_landlord(_: Staff) -> List<Text> {
 
 // A landlord has no calls to make.
 export query count(user: User, db: State) -> Int {
-  if not access.makes_calls(user) { return 0 }
+  if not is_agent(user.role) { return 0 }
   db.offers.all().keys().sum(id => listed(db, id).size)
 }
 
@@ -115,19 +114,19 @@ fn listed(db: State, id: Str) -> List<Int> {
   db.visitor_numbers(id).filter(number => db.is_listed(id, number))
 }
 
-fn call_list(db: State, user: User, id: Str) -> CallList {
-  claim if is_agent(user.role) { succeeds == (db.apartments.row(id) is not none) }
+fn call_list(db: State, caller: Caller, id: Str) -> CallList {
+  claim if is_agent(caller.rank) { succeeds == (db.apartments.row(id) is not none) }
   claim if succeeds { result.id == id and result.is_true_to(db) }
 
-  listing = access.apartment(db, user, id).listing
+  listing = access.apartment(db, caller, id).listing
   CallList {
     id,
     address: listing.address,
     description: listing.description,
     offer: overviews.offer(db, id),
-    waiting: listed(db, id).map(number => viewings.entry(db, user, id, number)),
+    waiting: listed(db, id).map(number => viewings.entry(db, caller, id, number)),
     attempts: listed(db, id).filter_map(number => attempt(db, id, number)),
-    closed: db.visitor_numbers(id).filter_map(number => closed_call(db, user, id, number)),
+    closed: db.visitor_numbers(id).filter_map(number => closed_call(db, caller, id, number)),
   }
 }
 
@@ -138,11 +137,11 @@ fn attempt(db: State, id: Str, number: Int) -> Attempt? {
   Attempt { number, agent: account.name_of(db, call.agent_id), called_at: call.called_at }
 }
 
-pub fn closed_call(db: State, user: User, id: Str, number: Int) -> ClosedCall? {
+pub fn closed_call(db: State, caller: Caller, id: Str, number: Int) -> ClosedCall? {
   closing = try db.closing(id, number)
   ClosedCall {
     number,
-    name: access.viewing(db, user, id, number).1.name,
+    name: access.viewing(db, caller, id, number).1.name,
     outcome: if db.refusals.has((id, number)) { :declined } else { :signed },
     terms: closing.terms,
     agent: account.name_of(db, closing.agent_id),

@@ -2,7 +2,7 @@
 import server/backend { Tx, User }
 import ../share/objections { Objection, is_fixable }
 import ../share/pricing { Price, Prices }
-import ./access
+import ./access { Caller }
 import ./price_book { PriceBook }
 import ./prices { known_in_order }
 import ./spelling { plain }
@@ -32,12 +32,13 @@ export query sources(user: User, db: State, id: Text) -> List<Source> {
   claim succeeds == is_theirs(db, user.id, id)
   claim if succeeds { are_their_others(result, db, user.id, id) }
 
-  access.check_may_price(db, user.id, user.role, id)
-  others = access.own_apartment_ids(db, user).filter(other => other != id)
+  caller = Caller.of(user)
+  access.check_may_price(db, caller, id)
+  others = access.own_apartment_ids(db, caller).filter(other => other != id)
   others.reversed().map(other => Source {
     id: other,
-    address: access.apartment(db, user, other).listing.address,
-    description: access.apartment(db, user, other).listing.description,
+    address: access.apartment(db, caller, other).listing.address,
+    description: access.apartment(db, caller, other).listing.description,
     leased_at: db.leases.get(other)?.closed_at,
   })
 }
@@ -122,8 +123,9 @@ export mutation copy_prices(
     }
   }
 
-  access.check_may_price(db, tx.user_id, tx.role, id)
-  access.check_may_price(db, tx.user_id, tx.role, source_id)
+  caller = Caller.of_change(tx)
+  access.check_may_price(db, caller, id)
+  access.check_may_price(db, caller, source_id)
   access.check_vacant(db, id)
   copied = what_to_copy(db, id, source_id)
   save_all(edit db.prices, id, copied.added.by_fix)

@@ -5,7 +5,7 @@ import server/backend { Tx, User }
 import ../share/matching { Terms }
 import ../share/money { dollars }
 import ../share/objections { is_fixable }
-import ./access
+import ./access { Caller }
 import ./roles { Role }
 import ./rows { Offer }
 import ./state { State }
@@ -31,7 +31,7 @@ export mutation save(
   claim differs_only_in_offer(db, old db, id)
   claim if (old db).offers.row(id)?.terms == matching.tidied(terms) { identical(db, old db) }
 
-  asking_rent = access.own_apartment(db, tx, id).listing.asking_rent
+  asking_rent = access.apartment_to_offer(db, Caller.of_change(tx), id).listing.asking_rent
   access.check_vacant(db, id)
   seen_revision.check_unchanged(db.offer(id).revision, changed_elsewhere)
   if terms.rent > asking_rent {
@@ -72,7 +72,7 @@ export mutation withdraw(_: User, edit db: State, edit tx: Tx, id: Text, seen_re
       and saved.saved_at == tx.now
   }
 
-  is_by_agency = access.withdrawer(db, tx, id) is :agency
+  is_by_agency = access.withdrawer(db, Caller.of_change(tx), id) is :agency
   access.check_vacant(db, id)
   if_changed = if is_by_agency { changed_since_seen } else { changed_elsewhere }
   seen_revision.check_unchanged(db.offer(id).revision, if_changed)

@@ -1,7 +1,7 @@
 // How a call ends: with a signed lease, a final no or no answer.
 import calls { Seen }
-import server/backend { Staff, Tx, User }
-import ./access
+import server/backend { Staff, Tx }
+import ./access { Caller }
 import ./account
 import ./callbacks { ClosedCall, Outcome }
 import ./roles { is_agent }
@@ -40,7 +40,7 @@ export mutation close(
       and identical(db, State { ..old db, refusals: db.refusals })
   }
 
-  _ = access.viewing(db, User.of_staff(agent), id, number)
+  _ = access.viewing(db, Caller.of_staff(agent), id, number)
   check_open(db, id, number)
   offer = db.offer(id)
   terms = offer.terms
@@ -106,7 +106,7 @@ export mutation reopen(agent: Staff, edit db: State, id: Text, seen: Seen<Closed
   }
 
   number = seen.value.number
-  closed = callbacks.closed_call(db, User.of_staff(agent), id, number)
+  closed = callbacks.closed_call(db, Caller.of_staff(agent), id, number)
     else fail calls.not_found("That callback has already been reopened.")
   seen.check_unchanged(closed)
   match closed.outcome {

@@ -3,7 +3,7 @@ import json { Json }
 import server/backend { User }
 import ../share/matching { Terms }
 import ../share/visitors { Visitor }
-import ./access
+import ./access { Caller }
 import ./account
 import ./rows { Listing }
 import ./state { State }
@@ -63,7 +63,9 @@ pub spec fn are_as_logged(shown: [Visitor], db: State, id: Str) -> Bool {
 
 pub spec fn are_all_they_may_see(shown: [Overview], db: State, user: User) -> Bool {
   shown.strictly_sorted((a, b) => a.id > b.id)
-    and every id: Text { shown.any(it => it.id == id) == access.may_see(db, user, id) }
+    and every id: Text {
+      shown.any(it => it.id == id) == access.may_see(db, Caller.of(user), id)
+    }
     and every apartment in shown { apartment.is_as_saved(db, user.id) }
 }
 
@@ -71,21 +73,22 @@ pub spec fn are_all_they_may_see(shown: [Overview], db: State, user: User) -> Bo
 export query list(user: User, db: State) -> List<Overview> {
   claim succeeds and are_all_they_may_see(result, db, user)
 
-  access.apartment_ids(db, user).reversed().map(id => overview(db, user, id))
+  caller = Caller.of(user)
+  access.apartment_ids(db, caller).reversed().map(id => overview(db, caller, id))
 }
 
-export query one(user: User, db: State, id: Text) -> Overview { overview(db, user, id) }
+export query one(user: User, db: State, id: Text) -> Overview { overview(db, Caller.of(user), id) }
 
-pub fn overview(db: State, user: User, id: Str) -> Overview {
-  claim succeeds == access.may_see(db, user, id)
-  claim if succeeds { result.id == id and result.is_as_saved(db, user.id) }
+pub fn overview(db: State, caller: Caller, id: Str) -> Overview {
+  claim succeeds == access.may_see(db, caller, id)
+  claim if succeeds { result.id == id and result.is_as_saved(db, caller.id) }
 
-  apartment = access.apartment(db, user, id)
+  apartment = access.apartment(db, caller, id)
   Overview {
     id,
     listing: apartment.listing,
     landlord: account.name_of(db, apartment.landlord_id),
-    is_own: access.owns(user, apartment),
+    is_own: caller.owns(apartment),
     visitors: visitors_of(db, id),
     offer: offer(db, id),
     lease: db.leases.get(id)

@@ -4,7 +4,7 @@ import calls { Edit }
 import server/backend { Tx, User }
 import ../share/objections { Objection, is_fixable }
 import ../share/pricing { Price, Prices }
-import ./access
+import ./access { Caller }
 import ./spelling { plain }
 import ./state { State }
 
@@ -29,7 +29,7 @@ export query list(user: User, db: State, id: Text) -> Prices {
   claim succeeds == (db.apartments.row(id)?.landlord_id == user.id)
   claim if succeeds { are_as_saved(result, db, id) }
 
-  access.check_may_price(db, user.id, user.role, id)
+  access.check_may_price(db, Caller.of(user), id)
   var by_fix = List<(Objection, Price)>()
   fixes = known_in_order(db, id)
   for done, fix in fixes {
@@ -74,7 +74,7 @@ export mutation set(
     }
   }
 
-  access.check_may_price(db, tx.user_id, tx.role, id)
+  access.check_may_price(db, Caller.of_change(tx), id)
   access.check_vacant(db, id)
   if not is_fixable(fix) {
     fail calls.invalid("“{fix}” isn't something that an offer can fix.")

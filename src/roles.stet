@@ -17,7 +17,11 @@ pub fn with_rank(rank: Int) -> Role {
 
 // An admin is an agent too.
 pub fn is_agent(rank: Int) -> Bool { rank >= Role.agent.rank() }
+pub fn is_admin(rank: Int) -> Bool { rank >= Role.admin.rank() }
 
-pub fn check_at_least(rank: Int, least: Role) {
-  if rank < least.rank() { fail calls.forbidden("You aren't allowed to do that.") }
+expect Role.all.filter(role => is_agent(role.rank())) == [:agent, :admin]
+expect Role.all.filter(role => is_admin(role.rank())) == [:admin]
+
+pub fn check_is_admin(rank: Int, refusal: Str = "You aren't allowed to do that.") {
+  if not is_admin(rank) { fail calls.forbidden(refusal) }
 }

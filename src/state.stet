@@ -9,7 +9,7 @@ import server/store
 import ../share/matching
 import ../share/objections { Objection, is_fixable, on_checklist }
 import ./price_book { PriceBook }
-import ./roles { Role, is_agent }
+import ./roles { Role, is_admin, is_agent }
 import ./rows {
   Apartment, ApartmentIndexes, Closing, Contact, MissedCall, Name, Offer, OfferIndexes, Viewing,
   VisitorKey,
@@ -132,7 +132,7 @@ pub State is saved_state.Stored {
   // This runs after every change, whichever mutation, job or sign-up made it. If a rule is broken,
   // nothing is saved. `proved require` has `stet prove` show that no mutation can break it.
   fn rules(before: State, after: State, edit tx: saved_state.Tx) {
-    (by_agent, by_admin) = (is_agent(tx.role), tx.role >= Role.admin.rank())
+    (by_agent, by_admin) = (is_agent(tx.role), is_admin(tx.role))
     only_own_name = after.names.all_changes(before.names, (id, _, _) => id == tx.user_id)
     tx.guard_rule("only an agent can set someone else's name", only_own_name or by_agent)
 

@@ -2,11 +2,11 @@
 import calls { Edit, Seen }
 import time
 import unicode
-import server/backend { Staff, Tx, User }
+import server/backend { Staff, Tx }
 import ../share/matching { Needs, Objections }
 import ../share/money { Rent }
 import ../share/objections { Objection }
-import ./access
+import ./access { Caller }
 import ./account
 import ./roles { is_agent }
 import ./rows { Contact, Name, Note, Reach, Viewing }
@@ -63,20 +63,20 @@ pub spec fn Entry.is_as_saved(self, db: State, id: Str) -> Bool {
 }
 
 export query list(agent: Staff, db: State, id: Text) -> List<Entry> {
-  user = User.of_staff(agent)
-  _ = access.apartment(db, user, id)
-  db.visitor_numbers(id).map(number => entry(db, user, id, number))
+  caller = Caller.of_staff(agent)
+  _ = access.apartment(db, caller, id)
+  db.visitor_numbers(id).map(number => entry(db, caller, id, number))
 }
 
 export query one(agent: Staff, db: State, id: Text, number: Int) -> Entry {
-  entry(db, User.of_staff(agent), id, number)
+  entry(db, Caller.of_staff(agent), id, number)
 }
 
-pub fn entry(db: State, user: User, id: Str, number: Int) -> Entry {
-  claim succeeds == (is_agent(user.role) and db.viewings.row((id, number)) is not none)
+pub fn entry(db: State, caller: Caller, id: Str, number: Int) -> Entry {
+  claim succeeds == (is_agent(caller.rank) and db.viewings.row((id, number)) is not none)
   claim if succeeds { result.number == number and result.is_as_saved(db, id) }
 
-  (viewing, Contact { name, reach, note }) = access.viewing(db, user, id, number)
+  (viewing, Contact { name, reach, note }) = access.viewing(db, caller, id, number)
   Entry {
     number,
     report: Report { name, reach, note, viewed_on: viewing.viewed_on, needs: viewing.needs },
@@ -96,12 +96,12 @@ export mutation log(agent: Staff, edit db: State, edit tx: Tx, id: Text, report:
       }
   }
 
-  user = User.of_staff(agent)
-  var apartment = access.apartment(db, user, id)
+  caller = Caller.of_staff(agent)
+  var apartment = access.apartment(db, caller, id)
   number = apartment.last_visitor + 1
   access.check_vacant(db, id)
   check_date(report.viewed_on, tx.now)
-  check_not_logged(db, user, id, number, report.contact())
+  check_not_logged(db, caller, id, number, report.contact())
   check_name_is_left_out(db, id, report)
 
   apartment.last_visitor = number
@@ -119,12 +119,12 @@ export mutation correct(
   number: Int,
   change: Edit<Correction>,
 ) -> Correction {
-  user = User.of_staff(agent)
-  (viewing, _) = access.viewing(db, user, id, number)
-  correction = change.over(entry(db, user, id, number).report.uncorrected())
+  caller = Caller.of_staff(agent)
+  (viewing, _) = access.viewing(db, caller, id, number)
+  correction = change.over(entry(db, caller, id, number).report.uncorrected())
   var report = correction.applied_to(viewing.needs.objections)
   check_date(report.viewed_on, tx.now)
-  check_not_logged(db, user, id, number, report.contact())
+  check_not_logged(db, caller, id, number, report.contact())
   if db.closing(id, number) is none {
     check_name_is_left_out(db, id, report)
     report = respelled(db, id, number, report)
@@ -139,7 +139,7 @@ export mutation correct(
 
 export mutation delete(agent: Staff, edit db: State, id: Text, seen: Seen<Entry>) {
   number = seen.value.number
-  seen.check_unchanged(entry(db, User.of_staff(agent), id, number))
+  seen.check_unchanged(entry(db, Caller.of_staff(agent), id, number))
   if db.leases.get(id)?.visitor == number {
     fail calls.invalid("They signed the lease. Reopen their callback before you delete this.")
   }
@@ -179,9 +179,9 @@ fn check_name_is_left_out(db: State, id: Str, report: Report) {
 }
 
 // Someone who was logged twice would look to the landlord like two people.
-fn check_not_logged(db: State, user: User, id: Str, number: Int, contact: Contact) {
+fn check_not_logged(db: State, caller: Caller, id: Str, number: Int, contact: Contact) {
   for other_number in db.visitor_numbers(id) {
-    (_, other) = access.viewing(db, user, id, other_number)
+    (_, other) = access.viewing(db, caller, id, other_number)
     if other_number != number and identity(other) == identity(contact) {
       fail calls.invalid(
         "They're already logged here, as visitor {other_number}. Edit that viewing instead."
