@@ -4,7 +4,7 @@ import server/backend { Staff, User }
 import ../share/matching { Terms }
 import ./access { Caller }
 import ./account
-import ./overviews { Offer }
+import ./overviews { ShownOffer }
 import ./roles { is_agent }
 import ./rows { Closing }
 import ./state { database, State }
@@ -27,7 +27,7 @@ pub data CallList {
   key id: Text,
   address: Text,
   description: Text,
-  offer: Offer,
+  offer: ShownOffer,
   waiting: List<Entry>,
   attempts: List<Attempt>,
   closed: List<ClosedCall>,
@@ -142,7 +142,7 @@ pub fn closed_call(db: State, caller: Caller, id: Str, number: Int) -> ClosedCal
   ClosedCall {
     number,
     name: access.viewing(db, caller, id, number).1.name,
-    outcome: if db.refusals.has((id, number)) { :declined } else { :signed },
+    outcome: if db.final_noes.has((id, number)) { :declined } else { :signed },
     terms: closing.terms,
     agent: account.name_of(db, closing.agent_id),
     closed_at: closing.closed_at,

@@ -35,9 +35,9 @@ export mutation close(
   }
 
   claim if succeeds and outcome is :declined {
-    db.refusals.row((id, number))?.visitor == number
-      and db.refusals.differs_only_at((old db).refusals, (id, number))
-      and identical(db, State { ..old db, refusals: db.refusals })
+    db.final_noes.row((id, number))?.visitor == number
+      and db.final_noes.differs_only_at((old db).final_noes, (id, number))
+      and identical(db, State { ..old db, final_noes: db.final_noes })
   }
 
   _ = access.viewing(db, Caller.of_staff(agent), id, number)
@@ -62,7 +62,7 @@ export mutation close(
 
   match outcome {
     :signed => db.leases.insert(id, closing)
-    :declined => db.refusals.insert((id, number), closing)
+    :declined => db.final_noes.insert((id, number), closing)
   }
 }
 
@@ -100,9 +100,9 @@ export mutation reopen(agent: Staff, edit db: State, id: Text, seen: Seen<Closed
   }
 
   claim if succeeds and seen.value.outcome is :declined {
-    db.refusals.row((id, seen.value.number)) is none
-      and db.refusals.differs_only_at((old db).refusals, (id, seen.value.number))
-      and identical(db, State { ..old db, refusals: db.refusals })
+    db.final_noes.row((id, seen.value.number)) is none
+      and db.final_noes.differs_only_at((old db).final_noes, (id, seen.value.number))
+      and identical(db, State { ..old db, final_noes: db.final_noes })
   }
 
   number = seen.value.number
@@ -111,6 +111,6 @@ export mutation reopen(agent: Staff, edit db: State, id: Text, seen: Seen<Closed
   seen.check_unchanged(closed)
   match closed.outcome {
     :signed => db.leases.remove(id)
-    :declined => db.refusals.remove((id, number))
+    :declined => db.final_noes.remove((id, number))
   }
 }

@@ -5,11 +5,12 @@ import ../share/matching { Terms }
 import ../share/visitors { Visitor }
 import ./access { Caller }
 import ./account
-import ./rows { Listing }
+import ./rows { Listing, Offer }
 import ./state { State }
 
-// `terms` is none while nothing is on offer.
-pub data Offer { revision: Int, terms: Terms?, saved_at: Moment, is_withdrawn_by_agency: Bool }
+// What pages are sent of a saved Offer. Today that's all of it, but it's a type of its own so that
+// a field that's added to the row isn't sent to anyone by accident.
+pub data ShownOffer { revision: Int, terms: Terms?, saved_at: Moment, is_withdrawn_by_agency: Bool }
 
 pub data Lease { visitor: Int, terms: Terms, signed_at: Moment }
 
@@ -19,7 +20,7 @@ pub data Overview {
   landlord: Text,
   is_own: Bool,
   visitors: List<Visitor>,
-  offer: Offer,
+  offer: ShownOffer,
   lease: Lease?,
 }
 
@@ -39,8 +40,8 @@ pub spec fn Overview.is_as_saved(self, db: State, user_id: Str) -> Bool {
     and @lease?.signed_at == lease?.closed_at
 }
 
-pub spec fn Offer.is_as_saved(self, db: State, id: Str) -> Bool {
-  saved = db.offers.row(id) else rows.Offer {}
+pub spec fn ShownOffer.is_as_saved(self, db: State, id: Str) -> Bool {
+  saved = db.offers.row(id) else Offer {}
   @revision == saved.revision
     and @terms == saved.terms
     and @saved_at == saved.saved_at
@@ -57,7 +58,7 @@ pub spec fn are_as_logged(shown: [Visitor], db: State, id: Str) -> Bool {
       db.viewings.row((id, visitor.number)) is some(viewing)
         and visitor.viewed_on == viewing.viewed_on
         and visitor.needs == viewing.needs
-        and visitor.said_no == (db.refusals.row((id, visitor.number)) is not none)
+        and visitor.said_no == (db.final_noes.row((id, visitor.number)) is not none)
     }
 }
 
@@ -96,9 +97,9 @@ pub fn overview(db: State, caller: Caller, id: Str) -> Overview {
   }
 }
 
-pub fn offer(db: State, id: Str) -> Offer {
-  rows.Offer { revision, terms, saved_at, is_withdrawn_by_agency } = db.offer(id)
-  Offer { revision, terms, saved_at, is_withdrawn_by_agency }
+pub fn offer(db: State, id: Str) -> ShownOffer {
+  Offer { revision, terms, saved_at, is_withdrawn_by_agency } = db.offer(id)
+  ShownOffer { revision, terms, saved_at, is_withdrawn_by_agency }
 }
 
 fn visitors_of(db: State, id: Str) -> List<Visitor> {
@@ -109,7 +110,7 @@ fn visitors_of(db: State, id: Str) -> List<Visitor> {
       number,
       viewed_on: viewing.viewed_on,
       needs: viewing.needs,
-      said_no: db.refusals.has((id, number)),
+      said_no: db.final_noes.has((id, number)),
     }
   })
 }

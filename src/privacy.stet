@@ -35,7 +35,7 @@ spec fn agree_on(a: State, b: State, id: Str) -> Bool {
     and every fix: Text { a.prices.row(id, fix) == b.prices.row(id, fix) }
     and every number: Int {
       a.viewings.row((id, number)) == b.viewings.row((id, number))
-        and a.refusals.row((id, number)) == b.refusals.row((id, number))
+        and a.final_noes.row((id, number)) == b.final_noes.row((id, number))
     }
 }
 

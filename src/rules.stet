@@ -9,7 +9,7 @@ fn records_are_untouched(before: State, after: State) -> Bool {
     viewings,
     contacts,
     leases,
-    refusals,
+    final_noes,
     missed_calls,
     names: _,
     offers: _,
@@ -20,7 +20,7 @@ fn records_are_untouched(before: State, after: State) -> Bool {
     and viewings.all_changes(before.viewings, (_, _, _) => false)
     and contacts.all_changes(before.contacts, (_, _, _) => false)
     and leases.all_changes(before.leases, (_, _, _) => false)
-    and refusals.all_changes(before.refusals, (_, _, _) => false)
+    and final_noes.all_changes(before.final_noes, (_, _, _) => false)
     and missed_calls.all_changes(before.missed_calls, (_, _, _) => false)
 }
 
@@ -151,12 +151,12 @@ fn closings_answer_the_offer(before: State, after: State) -> Bool {
     before.answers_offer(id, lease)
   })
 
-  refusals_do = after.refusals.all_changes(before.refusals, (key, _, now) => {
-    refusal = now else return true
-    before.answers_offer(key.0, refusal)
+  final_noes_do = after.final_noes.all_changes(before.final_noes, (key, _, now) => {
+    final_no = now else return true
+    before.answers_offer(key.0, final_no)
   })
 
-  leases_do and refusals_do
+  leases_do and final_noes_do
 }
 
 fn State.answers_offer(self, id: Str, closing: Closing) -> Bool {
@@ -170,11 +170,11 @@ fn closings_were_listed(before: State, after: State) -> Bool {
     before.is_listed(id, lease.visitor)
   })
 
-  refusers_were = after.refusals.all_changes(before.refusals, (key, _, now) => {
+  decliners_were = after.final_noes.all_changes(before.final_noes, (key, _, now) => {
     now is none or before.is_listed(key.0, key.1)
   })
 
-  tenants_were and refusers_were
+  tenants_were and decliners_were
 }
 
 fn leases_are_settled(before: State, after: State) -> Bool {
@@ -186,11 +186,11 @@ fn leases_are_settled(before: State, after: State) -> Bool {
 fn reopenings_stand_alone(before: State, after: State) -> Bool {
   leases_stay =
     after.leases.all_changes(before.leases, (id, _, now) => now is not none or after.is_deleted(id))
-  refusals_stay = after.refusals.all_changes(
-    before.refusals,
+  final_noes_stay = after.final_noes.all_changes(
+    before.final_noes,
     (key, _, now) => now is not none or not after.viewings.has(key),
   )
-  if leases_stay and refusals_stay { return true }
+  if leases_stay and final_noes_stay { return true }
 
   after.apartments.all_changes(before.apartments, (_, _, _) => false)
     and after.viewings.all_changes(before.viewings, (_, _, _) => false)
@@ -223,7 +223,7 @@ fn only_vacancies_are_viewed(before: State, after: State) -> Bool {
 fn closed_needs_are_settled(before: State, after: State) -> Bool {
   after.viewings.all_changes(before.viewings, (key, was, now) => {
     if was is none or now is none or was?.needs == now?.needs { return true }
-    not before.refusals.has(key) and before.leases.get(key.0)?.visitor != key.1
+    not before.final_noes.has(key) and before.leases.get(key.0)?.visitor != key.1
   })
 }
 

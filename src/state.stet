@@ -24,12 +24,13 @@ pub type State {
   // by apartment id
   pub offers: store.Table<Text, Offer, store.InMemory, OfferIndexes> = store.Table(),
   pub leases: store.Table<Text, Closing> = store.Table(),  // by apartment id
-  pub refusals: store.Table<VisitorKey, Closing> = store.Table(),
+  pub final_noes: store.Table<VisitorKey, Closing> = store.Table(),
   pub missed_calls: store.Table<VisitorKey, MissedCall> = store.Table(),
   pub prices: PriceBook = PriceBook(),
 }
 
-pub State is store.Tables
+// The first release saved this table under another name, which its data still has.
+pub State is store.Tables { final_noes as "refusals" }
 
 pub fn State.offer(self, id: Str) -> Offer { @offers.get(id) else Offer {} }
 
@@ -86,14 +87,14 @@ spec fn State.has_raised(self, key: VisitorKey, objection: Objection) -> Bool {
 pub fn State.forget_visitor(edit self, id: Str, number: Int) {
   @viewings.remove((id, number))
   @contacts.remove((id, number))
-  @refusals.remove((id, number))
+  @final_noes.remove((id, number))
   @missed_calls.remove((id, number))
 }
 
 // The lease that a visitor signed, or their final no.
 pub fn State.closing(self, id: Str, number: Int) -> Closing? {
   if @leases.get(id) is some(lease) and lease.visitor == number { return lease }
-  @refusals.get((id, number))
+  @final_noes.get((id, number))
 }
 
 // Whether a visitor is on the apartment's callback list.
@@ -105,9 +106,9 @@ pub fn State.is_listed(self, id: Str, number: Int) -> Bool {
       and offered.rent <= visit.needs.limit
       and every objection in visit.needs.objections { offered.fixes.has(objection) }
       and @leases.row(id) is none
-      and @refusals.row((id, number)) is none)
+      and @final_noes.row((id, number)) is none)
 
-  if @leases.has(id) or @refusals.has((id, number)) { return false }
+  if @leases.has(id) or @final_noes.has((id, number)) { return false }
   viewing = @viewings.get((id, number)) else return false
   @offer(id).terms is some(terms) and matching.wins(terms, viewing.needs)
 }

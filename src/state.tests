@@ -201,7 +201,7 @@ fn broken_by_closing(user_id: Str, closing: Closing, is_lease: Bool) -> Text {
     if is_lease {
       db.leases.put("elm", closing)
     } else {
-      db.refusals.put(("elm", closing.visitor), closing)
+      db.final_noes.put(("elm", closing.visitor), closing)
     }
   })
 }
@@ -226,15 +226,15 @@ test "a leased apartment gets no other lease or offer" {
 // Visitor 1 has signed, after visitor 2 gave a final no.
 fn settled() -> State {
   var db = offered()
-  db.refusals.put(("elm", 2), answer(2))
+  db.final_noes.put(("elm", 2), answer(2))
   db.leases.put("elm", answer(1))
   db
 }
 
 test "a final no isn't rewritten to a later offer" {
   var declined = offered()
-  declined.refusals.put(("elm", 2), answer(2, offer_revision: 1, rent: 1800))
-  expect broken_by("ana", declined, db => db.refusals.put(("elm", 2), answer(2)))
+  declined.final_noes.put(("elm", 2), answer(2, offer_revision: 1, rent: 1800))
+  expect broken_by("ana", declined, db => db.final_noes.put(("elm", 2), answer(2)))
     .contains("listed visitor")
 }
 
@@ -243,14 +243,15 @@ test "only an agent reopens a callback, or notes a missed call" {
   expect broken_by("lou", offered(), db => db.missed_calls.put(("elm", 1), call))
     .contains("only an agent")
   expect broken_by("lou", settled(), db => db.leases.remove("elm")).contains("only an agent")
-  expect broken_by("lou", settled(), db => db.refusals.remove(("elm", 2))).contains("only an agent")
+  expect broken_by("lou", settled(), db => db.final_noes.remove(("elm", 2)))
+    .contains("only an agent")
 }
 
 test "no other work reopens a callback" {
   (is_lease, work) = (each(true, false), each("none", "listing", "viewing", "missed call"))
   call = MissedCall { offer_revision: 2, agent_id: "ana", called_at: Moment.epoch() }
   broken = broken_by("ana", settled(), db => {
-    if is_lease { db.leases.remove("elm") } else { db.refusals.remove(("elm", 2)) }
+    if is_lease { db.leases.remove("elm") } else { db.final_noes.remove(("elm", 2)) }
     if work == "listing" { db.apartments.put("elm", apartment_of("lou", 2100)) }
     if work == "viewing" { db.forget_visitor("elm", 3) }
     if work == "missed call" { db.missed_calls.put(("elm", 3), call) }
