@@ -4,7 +4,6 @@ import ../share/objections { Objection, is_fixable }
 import ../share/pricing { Price, Prices }
 import ./access { Caller }
 import ./price_book { PriceBook }
-import ./prices { known_in_order }
 import ./spelling { plain }
 import ./state { State }
 
@@ -162,7 +161,7 @@ fn what_to_copy(db: State, id: Str, source_id: Str) -> Copied {
   claim result.is_right_for(db, id, source_id)
 
   var by_fix = List<(Objection, Price)>(), left_unmarked = List<Objection>()
-  fixes = known_in_order(db, id)
+  fixes = db.sorted_objections(id)
   for done, fix in fixes {
     invariant by_fix.strictly_sorted((a, b) => a.0 < b.0)
     invariant left_unmarked.strictly_sorted((a, b) => a < b)

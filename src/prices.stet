@@ -31,7 +31,7 @@ export query list(user: User, db: State, id: Text) -> Prices {
 
   access.check_may_price(db, Caller.of(user), id)
   var by_fix = List<(Objection, Price)>()
-  fixes = known_in_order(db, id)
+  fixes = db.sorted_objections(id)
   for done, fix in fixes {
     invariant by_fix.strictly_sorted((a, b) => a.0 < b.0)
     invariant every entry in by_fix { fixes[..done].has(entry.0) }
@@ -45,13 +45,6 @@ export query list(user: User, db: State, id: Text) -> Prices {
   }
 
   Prices { by_fix }
-}
-
-pub fn known_in_order(db: State, id: Str) -> List<Objection> {
-  claim every fix: Objection { result.has(fix) == db.knows(id, fix) }
-  claim result.strictly_sorted((a, b) => a < b)
-
-  db.known_objections(id).map(fix => fix).sorted()
 }
 
 // allow(mass-assignment): every field of a Price is the landlord's to set.

@@ -1,8 +1,7 @@
 // Agents type their own objections. "broken buzzer" has to be saved as the "Broken buzzer" that
 // someone raised before, or a landlord who fixed one would still be shown the other.
 import unicode
-import ../share/objections { Objection, on_checklist }
-import ./state { State }
+import ../share/objections { Objection }
 
 // What's left of typed or pasted text without its capitals, extra spaces and unseen marks.
 pub fn plain(text: Str) -> Text {
@@ -16,18 +15,6 @@ pub fn words_in(text: Str) -> List<Text> {
     .split_where(plain(text), c => not unicode.is_word_char(c))
     .filter(word => not word.is_empty())
     .map(word => Text(word))
-}
-
-// The spellings that an apartment has, apart from one visitor's, who may be having theirs
-// corrected.
-pub fn in_use(db: State, id: Str, except_number: Int) -> List<Objection> {
-  var known = copy on_checklist
-  if db.offer(id).terms is some(terms) { known.extend(terms.fixes) }
-  for row in db.viewings.all().under(id) {
-    if row.key().1 != except_number { known.extend(row.value().needs.objections) }
-  }
-
-  known
 }
 
 // Gives each objection once, spelled as it first is in `known`.

@@ -59,12 +59,17 @@ pub spec fn State.knows(self, id: Str, objection: Objection) -> Bool {
     or any number: Int { @has_raised((id, number), objection) }
 }
 
-pub fn State.known_objections(self, id: Str) -> Set<Objection> {
-  claim every objection: Objection { result.has(objection) == @knows(id, objection) }
+// Gives the checklist's objections first, then the offer's, and then the log's, oldest first. To
+// respell a visitor's objections, leave them out with `except_visitor`, or their old spelling would
+// always win.
+pub fn State.known_objections(self, id: Str, except_visitor: Int? = none) -> Set<Objection> {
+  claim if except_visitor is none {
+    every objection: Objection { result.has(objection) == @knows(id, objection) }
+  }
 
   var known = Set.of(on_checklist)
   if @offer(id).terms is some(terms) { known.extend(terms.fixes) }
-  numbers = @visitor_numbers(id)
+  numbers = @visitor_numbers(id).filter(number => number != except_visitor)
   spec at_first = known
   for done, number in numbers {
     invariant every objection: Objection {
@@ -78,6 +83,13 @@ pub fn State.known_objections(self, id: Str) -> Set<Objection> {
   }
 
   known
+}
+
+pub fn State.sorted_objections(self, id: Str) -> List<Objection> {
+  claim every objection: Objection { result.has(objection) == @knows(id, objection) }
+  claim result.strictly_sorted((a, b) => a < b)
+
+  @known_objections(id).into_list().sorted()
 }
 
 spec fn State.has_raised(self, key: VisitorKey, objection: Objection) -> Bool {

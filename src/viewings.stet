@@ -148,7 +148,8 @@ export mutation delete(agent: Staff, edit db: State, id: Text, seen: Seen<Entry>
 }
 
 fn respelled(db: State, id: Str, number: Int, report: Report) -> Report {
-  objections = spelling.respelled(report.needs.objections, spelling.in_use(db, id, number))
+  known = db.known_objections(id, except_visitor: number).into_list()
+  objections = spelling.respelled(report.needs.objections, known)
   Report { ..report, needs: Needs { limit: report.needs.limit, objections } }
 }
 
