@@ -4,6 +4,7 @@ import server/scenarios { TestClient, anonymous }
 import server/two_worlds
 import ../share/matching { Terms }
 import ../share/pricing { Price }
+import ../share/reports { Report }
 import ./apartments { Listing }
 import ./callbacks
 import ./copying
@@ -18,7 +19,7 @@ import ./scenes {
   make_offer, report, set_price, wont_do,
 }
 import ./users { invited, joined, signed_in }
-import ./viewings { Report }
+import ./viewings
 
 // What `caller` is told when they try to save an offer, withdraw one, list the prices, and list the
 // apartments to copy from.

@@ -1,13 +1,13 @@
 // Joining, signing in, and a user's own account.
 import calls
 import server/backend { Password, Session, User }
+import ../share/contacts { Name }
 import ../share/joining { anyone_may_join }
 import ./account_mail
 import ./roles
-import ./rows
 import ./state { database, State }
 
-pub type UserName = rows.Name
+pub type UserName = Name
 
 pub fn name_of(db: State, user_id: Str) -> Text { db.names.get(user_id) else "" }
 

@@ -1,6 +1,7 @@
 import calls { Seen }
 import test_tabs { BrowserTab, css }
 import server/scenarios { becomes_true, wait }
+import ../share/reports { Report }
 import ./apartments { Listing }
 import ./main { play }
 import ./offers
@@ -11,7 +12,7 @@ import ./scenes {
   elm_street, make_offer, report, to_call,
 }
 import ./users { invited, signed_in }
-import ./viewings { Report }
+import ./viewings
 
 test "the list has just those whom the saved offer leaves with no objection" with scenarios {
   play(() => {

@@ -1,56 +1,32 @@
-// Proves that a correction changes just the objections that its agent added or removed, whatever
-// their form had shown, and whatever others have saved since.
-import calls { Edit }
-import server/backend { Staff, Tx }
+// Merges an agent's correction with the objections that are saved when it arrives, which others may
+// have changed since the form opened. correction_proofs.stet proves that nobody's change is lost.
+import calls
+import ../share/matching { Needs, Objections }
 import ../share/objections { Objection }
-import ./spelling { is_among, plain, stands_for }
-import ./state { State }
-import ./viewings { Correction }
+import ../share/reports { Correction, Report }
+import ./spelling { is_among, plain }
 
-spec fn objections(db: State, id: Str, number: Int) -> [Objection] {
-  if db.viewings.row((id, number)) is some(viewing) { viewing.needs.objections } else { [] }
+pub fn applied(correction: Correction, saved: [Objection]) -> Report {
+  Correction { name, reach, note, viewed_on, needs } = correction
+  merged = amended(saved, needs.added_objections, needs.removed_objections)
+  objections = Objections.of(merged) else fail calls.invalid("Keep it to 50 objections.")
+  Report { name, reach, note, viewed_on, needs: Needs { limit: needs.limit, objections } }
 }
 
-spec fn has(db: State, id: Str, number: Int, objection: Str) -> Bool {
-  objections(db, id, number).any(saved => stands_for(saved, objection))
-}
-
-pub fn correcting_changes_just_what_was_meant(
-  edit db: State,
-  agent: Staff,
-  edit tx: Tx,
-  id: Text,
-  number: Int,
-  was: Correction,
-  made: Correction,
-) -> ProofOnly<Bool> {
-  spec before = objections(old db, id, number)
-  spec added = made.needs.added_objections
-  spec removed = made.needs.removed_objections
-
-  // Each that's saved was added, or was there and wasn't removed.
-  claim if succeeds {
-    every saved in objections(db, id, number) {
-      added.any(it => stands_for(saved, it))
-        or before.any(it => stands_for(saved, it) and not is_among(it, removed))
-    }
+// What `saved` becomes if `removed` are taken out, and then `added` are put in. One that's still
+// there in another spelling isn't added again.
+fn amended(saved: [Objection], added: [Objection], removed: [Objection]) -> List<Objection> {
+  claim every objection in result {
+    added.has(objection) or (saved.has(objection) and not is_among(objection, removed))
   }
 
-  // None is lost that wasn't removed.
-  claim if succeeds {
-    every earlier in before { is_among(earlier, removed) or has(db, id, number, earlier) }
+  claim every objection in saved { result.has(objection) or is_among(objection, removed) }
+  claim every objection in added {
+    result.has(objection) or saved.any(it => plain(it) == plain(objection) and result.has(it))
   }
 
-  // Each that was added is saved, perhaps in the spelling that was there.
-  claim if succeeds {
-    every new in added {
-      has(db, id, number, new)
-        or before.any(it => plain(it) == plain(new) and has(db, id, number, it))
-    }
-  }
-
-  claim if fails { identical(db, old db) }
-
-  _ = viewings.correct(agent, edit db, edit tx, id, number, Edit.of(was, made))
-  proof_only(true)
+  gone = Set.of(removed.map(objection => plain(objection)))
+  kept = saved.filter(objection => not gone.has(plain(objection)))
+  still_there = Set.of(kept.map(objection => plain(objection)))
+  kept + added.filter(objection => not still_there.has(plain(objection)))
 }

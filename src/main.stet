@@ -14,7 +14,7 @@ import server/private_rows
 import server/saved_state
 import ./access
 import ./copying
-import ./corrections
+import ./correction_proofs
 import ./counts
 import ./offers
 import ./people

@@ -6,6 +6,7 @@ import server/scenarios { TestClient, kill, start }
 import ../share/matching { Terms }
 import ../share/objections { Objection }
 import ../share/pricing { Price }
+import ../share/reports { Report }
 import ./apartments
 import ./callbacks { Outcome }
 import ./copying
@@ -16,7 +17,7 @@ import ./overviews { Overview }
 import ./prices
 import ./scenes { close_request, correction, elm_street, report }
 import ./users { invited, signed_in }
-import ./viewings { Report }
+import ./viewings
 
 // ## The model
 

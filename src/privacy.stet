@@ -5,6 +5,7 @@ import server/backend { Staff, Tx, User }
 import ../share/matching { Terms }
 import ../share/objections { Objection }
 import ../share/pricing { Price }
+import ../share/reports { Correction, Report }
 import ./account
 import ./callbacks
 import ./copying
@@ -13,7 +14,7 @@ import ./overviews { Overview, are_all_they_may_see }
 import ./prices
 import ./roles { Role }
 import ./state { State }
-import ./viewings { Correction, Report }
+import ./viewings
 
 // The two states agree on this landlord's name and apartments. They may differ in all else, such as
 // each visitor's contact, and which other apartments there are. This doesn't use access.stet, or a

@@ -1,12 +1,10 @@
 // The rows that the server saves. A form shows the message that follows each `where`.
 import time
 import server/store
+import ../share/contacts { Name, Note, Reach }
 import ../share/matching { Needs, Terms }
 import ../share/money { Rent }
 import ./spelling { plain }
-
-pub type Name = Text
-  where not it.is_blank() and it.char_count() <= 100, "Enter a name of up to 100 characters."
 
 // ## Apartments
 
@@ -34,12 +32,7 @@ pub type VisitorKey = (Text, Int)
 // Nothing in this says who the visitor is.
 pub data Viewing { agent_id: Text, viewed_on: time.Date, needs: Needs }
 
-pub type Reach = Text
-  where not it.is_blank() and it.char_count() <= 200, "Enter a phone number or an email address."
-
-pub type Note = Text where it.char_count() <= 1_000, "Keep the note to 1,000 characters."
-
-// What only agents may know about a visitor. `reach` is a phone number or an email address.
+// What only agents may know about a visitor.
 pub data Contact { name: Name, reach: Reach, note: Note }
 
 // ## Offers

@@ -8,6 +8,7 @@ import ../share/fingerprints { fingerprint }
 import ../share/matching { Needs, Objections, Terms }
 import ../share/objections { Objection }
 import ../share/pricing { Price }
+import ../share/reports { Correction, Report }
 import ./apartments { Listing }
 import ./callbacks { Outcome }
 import ./offers
@@ -15,7 +16,7 @@ import ./outcomes
 import ./overviews
 import ./prices
 import ./users { invited }
-import ./viewings { Correction, Report }
+import ./viewings
 
 // ## Scenes to start from
 

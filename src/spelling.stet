@@ -46,22 +46,4 @@ pub spec fn is_among(objection: Str, objections: [Objection]) -> Bool {
   objections.any(it => plain(it) == plain(objection))
 }
 
-// What `saved` becomes if `removed` are taken out, and then `added` are put in. One that's still
-// there in another spelling isn't added again.
-pub fn amended(saved: [Objection], added: [Objection], removed: [Objection]) -> List<Objection> {
-  claim every objection in result {
-    added.has(objection) or (saved.has(objection) and not is_among(objection, removed))
-  }
-
-  claim every objection in saved { result.has(objection) or is_among(objection, removed) }
-  claim every objection in added {
-    result.has(objection) or saved.any(it => plain(it) == plain(objection) and result.has(it))
-  }
-
-  gone = Set.of(removed.map(objection => plain(objection)))
-  kept = saved.filter(objection => not gone.has(plain(objection)))
-  still_there = Set.of(kept.map(objection => plain(objection)))
-  kept + added.filter(objection => not still_there.has(plain(objection)))
-}
-
 expect respelled([" no PETS ", "No pets", " Damp", "damp"], ["No pets"]) == ["No pets", "Damp"]

@@ -6,12 +6,13 @@ import server/members
 import server/private_rows { Private }
 import server/saved_state
 import server/store
+import ../share/contacts { Name }
 import ../share/matching
 import ../share/objections { Objection, is_fixable, on_checklist }
 import ./price_book { PriceBook }
 import ./roles { Role, is_admin, is_agent }
 import ./rows {
-  Apartment, ApartmentIndexes, Closing, Contact, MissedCall, Name, Offer, OfferIndexes, Viewing,
+  Apartment, ApartmentIndexes, Closing, Contact, MissedCall, Offer, OfferIndexes, Viewing,
   VisitorKey,
 }
 import ./spelling { plain }

@@ -3,13 +3,14 @@ import sim
 import test_tabs { BrowserTab, css, role }
 import server/scenarios { TestClient, wait }
 import ../share/matching { Needs, Objections, Terms }
+import ../share/reports { Report }
 import ./main { play }
 import ./scenes {
   Agency, after_logging, after_one_visitor, after_two_viewings, after_viewings, agency,
   close_request, report, to_call,
 }
 import ./users { invited, sign_in_by_form }
-import ./viewings { Report }
+import ./viewings
 
 const field = "Anything else"
 const limit_field = "The most they'd pay"

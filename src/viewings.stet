@@ -3,51 +3,22 @@ import calls { Edit, Seen }
 import time
 import unicode
 import server/backend { Staff, Tx }
-import ../share/matching { Needs, Objections }
-import ../share/money { Rent }
-import ../share/objections { Objection }
+import ../share/matching { Needs }
+import ../share/reports { Correction, Report }
 import ./access { Caller }
 import ./account
+import ./corrections
 import ./roles { is_agent }
-import ./rows { Contact, Name, Note, Reach, Viewing }
+import ./rows { Contact, Viewing }
 import ./spelling { plain, stands_for }
 import ./state { State }
 
-// What an agent writes down after a viewing.
-pub data Report { name: Name, reach: Reach, note: Note, viewed_on: time.Date, needs: Needs }
-
-fn Report.contact(self) -> Contact { Contact { name: @name, reach: @reach, note: @note } }
-
-fn Report.viewing(self, agent_id: Str) -> Viewing {
-  Viewing { agent_id, viewed_on: @viewed_on, needs: @needs }
+fn contact_in(report: Report) -> Contact {
+  Contact { name: report.name, reach: report.reach, note: report.note }
 }
 
-// What an agent's form makes of a saved viewing. It has just the objections that they've added or
-// removed, so another agent's change to those is no clash, and can't be overwritten.
-pub data Correction {
-  name: Name,
-  reach: Reach,
-  note: Note,
-  viewed_on: time.Date,
-  needs: NeedsCorrection,
-}
-
-pub data NeedsCorrection {
-  limit: Rent,
-  added_objections: Objections = [],
-  removed_objections: List<Objection> = [],
-}
-
-pub fn Report.uncorrected(self) -> Correction {
-  needs = NeedsCorrection { limit: @needs.limit }
-  Correction { name: @name, reach: @reach, note: @note, viewed_on: @viewed_on, needs }
-}
-
-fn Correction.applied_to(self, saved: [Objection]) -> Report {
-  amended = spelling.amended(saved, @needs.added_objections, @needs.removed_objections)
-  objections = Objections.of(amended) else fail calls.invalid("Keep it to 50 objections.")
-  needs = Needs { limit: @needs.limit, objections }
-  Report { name: @name, reach: @reach, note: @note, viewed_on: @viewed_on, needs }
+fn viewing_in(report: Report, agent_id: Str) -> Viewing {
+  Viewing { agent_id, viewed_on: report.viewed_on, needs: report.needs }
 }
 
 pub data Entry { key number: Int, report: Report, agent: Text }
@@ -101,13 +72,13 @@ export mutation log(agent: Staff, edit db: State, edit tx: Tx, id: Text, report:
   number = apartment.last_visitor + 1
   access.check_vacant(db, id)
   check_date(report.viewed_on, tx.now)
-  check_not_logged(db, caller, id, number, report.contact())
+  check_not_logged(db, caller, id, number, contact_in(report))
   check_name_is_left_out(db, id, report)
 
   apartment.last_visitor = number
   db.apartments.put(id, apartment)
-  db.viewings.insert((id, number), respelled(db, id, number, report).viewing(tx.user_id))
-  db.contacts.insert((id, number), access.for_agents(report.contact()))
+  db.viewings.insert((id, number), viewing_in(respelled(db, id, number, report), tx.user_id))
+  db.contacts.insert((id, number), access.for_agents(contact_in(report)))
   number
 }
 
@@ -122,9 +93,9 @@ export mutation correct(
   caller = Caller.of_staff(agent)
   (viewing, _) = access.viewing(db, caller, id, number)
   correction = change.over(entry(db, caller, id, number).report.uncorrected())
-  var report = correction.applied_to(viewing.needs.objections)
+  var report = corrections.applied(correction, viewing.needs.objections)
   check_date(report.viewed_on, tx.now)
-  check_not_logged(db, caller, id, number, report.contact())
+  check_not_logged(db, caller, id, number, contact_in(report))
   if db.closing(id, number) is none {
     check_name_is_left_out(db, id, report)
     report = respelled(db, id, number, report)
@@ -132,8 +103,8 @@ export mutation correct(
     fail calls.invalid("Their callback is closed. Reopen it before you change what they need.")
   }
 
-  db.viewings.put((id, number), report.viewing(viewing.agent_id))
-  db.contacts.put((id, number), access.for_agents(report.contact()))
+  db.viewings.put((id, number), viewing_in(report, viewing.agent_id))
+  db.contacts.put((id, number), access.for_agents(contact_in(report)))
   report.uncorrected()
 }
 

@@ -1,5 +1,8 @@
 import tasks
 import server/scenarios { kill, start }
+import ../share/contacts { Name, Reach }
+import ../share/matching { Objections }
+import ../share/objections { Objection }
 import ./main { play }
 import ./overviews
 import ./scenes { Agency, after_viewings, agency, correction, report }

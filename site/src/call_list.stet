@@ -8,9 +8,10 @@ import widgets/relative_time { RelativeTime }
 import widgets/toasts
 import ../../share/matching { Terms }
 import ../../share/money { dollars }
+import ../../share/reports { Report }
 import ../../src/callbacks { Attempt, CallList, ClosedCall, Outcome }
 import ../../src/outcomes
-import ../../src/viewings { Entry, Report }
+import ../../src/viewings { Entry }
 import ./quotes
 import ./wording { terms_text }
 

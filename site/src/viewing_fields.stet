@@ -4,11 +4,11 @@ import icons { Icon }
 import text_search
 import time
 import widgets/combobox { MultiSelect, Option }
+import ../../share/contacts { Name, Note, Reach }
 import ../../share/matching { Objections }
 import ../../share/money { Rent }
 import ../../share/objections { Objection, checklist, on_checklist }
 import ../../share/visitors { Visitor }
-import ../../src/rows { Name, Note, Reach }
 import ./layout { Field, RentField }
 
 // The form shows the objections that are `saved` now, with this agent's changes on top.

@@ -7,8 +7,9 @@ import router
 import widgets/dialog
 import widgets/toasts
 import ../../share/objections { Objection }
+import ../../share/reports { Report }
 import ../../src/overviews
-import ../../src/viewings { Correction, NeedsCorrection, Report }
+import ../../src/viewings
 import ./layout { Shell }
 import ./viewing_fields { ViewingFields }
 
@@ -63,7 +64,7 @@ view CorrectViewing(id: Text, number: Int) at "/apartments/{id}/visitors/{number
   live apartment = await Server.overviews.one(id)
   live entry = await Server.viewings.one(id, number)
   live decision = calls.deciding_on(@entry)
-  var draft = Draft.of(uncorrected(@entry.report))
+  var draft = Draft.of(@entry.report.uncorrected())
 
   action delete() {
     skip if running
@@ -122,9 +123,4 @@ view CorrectViewing(id: Text, number: Int) at "/apartments/{id}/visitors/{number
       <button type="button" class="ghost end" on.click={delete()}>"Delete viewing"</button>
     </footer>
   </form>
-}
-
-fn uncorrected(report: Report) -> Correction {
-  Report { name, reach, note, viewed_on, needs } = report
-  Correction { name, reach, note, viewed_on, needs: NeedsCorrection { limit: needs.limit } }
 }
