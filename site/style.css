@@ -20,7 +20,6 @@
 .two-lines { display: grid }
 .two-lines small { color: var(--muted-foreground); font-weight: 400 }
 dialog [role=combobox] { width: 100% }
-[role=option]:has(.as-typed) { display: none }
 .rent-field { white-space: nowrap }
 .card > .alert { margin-block: 0 }
 

@@ -260,6 +260,7 @@ test "an earlier objection is taken by a click, by the arrows, or by typing all 
     Agency { ana, id, .. } = after_one_visitor(raj, all_raj_needs)
     di = begin_logging(ana, id, "Di")
     di.type(field, "crack")
+    expect di.texts(role(:option)) == ["Cracked molding"]  // The row for what was typed is hidden.
     di.click(role(:option, "Cracked molding"))
     di.click("Save viewing")
 

@@ -1,4 +1,5 @@
-// Where an agent logs a viewing, often on a phone at the door, and where they correct one.
+// Where an agent logs a viewing, often on a phone at the door, and where they correct one. Each
+// has a form of its own, since one edits a Report and the other a Correction.
 import calls
 import drafts
 import editing { Draft }
@@ -6,19 +7,18 @@ import locale
 import router
 import widgets/dialog
 import widgets/toasts
-import ../../share/objections { Objection }
 import ../../share/reports { Report }
 import ../../src/overviews
 import ../../src/viewings
 import ./layout { Shell }
-import ./viewing_fields { ViewingFields }
+import ./objection_fields { CorrectedObjections, NewObjections }
+import ./viewing_fields { SaveOrCancel, WhatStandsInTheWay, WhoCame }
 
 view LogViewing(id: Text) at "/apartments/{id}/log" in Shell {
   live apartment = await Server.overviews.one(id)
   var today = locale.local_date(Clock.now())
   var draft =
     Draft<Report>.blank().preset((edit new) => if @today is some(day) { new.viewed_on.set(day) })
-  var removed = Draft<List<Objection>>.blank()  // Nothing is saved yet, so this stays empty.
 
   <title>"Log a viewing"</title>
   <form
@@ -34,29 +34,11 @@ view LogViewing(id: Text) at "/apartments/{id}/log" in Shell {
   >
     <hgroup><h1>"Log a viewing"</h1><p>{@apartment.listing.address}</p></hgroup>
     <drafts.Autosave name="viewing"/>
-    <ViewingFields
-      name={edit @draft.name}
-      reach={edit @draft.reach}
-      note={edit @draft.note}
-      limit={edit @draft.needs.limit}
-      viewed_on={edit @draft.viewed_on}
-      saved={[]}
-      added={edit @draft.needs.objections}
-      removed={edit @removed}
-      visitors={@apartment.visitors}
-    />
-    <footer>
-      <button class="primary">"Save viewing"</button>
-      <button
-        type="button"
-        on.click={
-          form.reset()
-          router.push("/apartments/{id}")
-        }
-      >
-        "Cancel"
-      </button>
-    </footer>
+    <WhoCame name={edit @draft.name} reach={edit @draft.reach} note={edit @draft.note}/>
+    <WhatStandsInTheWay limit={edit @draft.needs.limit} viewed_on={edit @draft.viewed_on}>
+      <NewObjections added={edit @draft.needs.objections} visitors={@apartment.visitors}/>
+    </WhatStandsInTheWay>
+    <footer><SaveOrCancel id={id}/></footer>
   </form>
 }
 
@@ -98,28 +80,17 @@ view CorrectViewing(id: Text, number: Int) at "/apartments/{id}/visitors/{number
       </p>
     </hgroup>
     <drafts.Autosave name="viewing"/>
-    <ViewingFields
-      name={edit @draft.name}
-      reach={edit @draft.reach}
-      note={edit @draft.note}
-      limit={edit @draft.needs.limit}
-      viewed_on={edit @draft.viewed_on}
-      saved={@entry.report.needs.objections}
-      added={edit @draft.needs.added_objections}
-      removed={edit @draft.needs.removed_objections}
-      visitors={@apartment.visitors}
-    />
+    <WhoCame name={edit @draft.name} reach={edit @draft.reach} note={edit @draft.note}/>
+    <WhatStandsInTheWay limit={edit @draft.needs.limit} viewed_on={edit @draft.viewed_on}>
+      <CorrectedObjections
+        saved={@entry.report.needs.objections}
+        added={edit @draft.needs.added_objections}
+        removed={edit @draft.needs.removed_objections}
+        visitors={@apartment.visitors}
+      />
+    </WhatStandsInTheWay>
     <footer>
-      <button class="primary">"Save viewing"</button>
-      <button
-        type="button"
-        on.click={
-          form.reset()
-          router.push("/apartments/{id}")
-        }
-      >
-        "Cancel"
-      </button>
+      <SaveOrCancel id={id}/>
       <button type="button" class="ghost end" on.click={delete()}>"Delete viewing"</button>
     </footer>
   </form>
