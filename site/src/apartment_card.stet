@@ -3,7 +3,7 @@ import ../../share/money { dollars }
 import ../../share/visitors
 import ../../src/overviews { Overview }
 import ./layout { Description }
-import ./trial
+import ./trial { Obstacle }
 import ./windows { Windows }
 import ./wording { terms_text, visitor_count }
 
@@ -39,8 +39,15 @@ view Progress(apartment: Overview) {
     <p>{terms_text(terms)}</p>
   } else {
     <span class="badge">"No offer"</span>
-    if trial.main_obstacle(apartment.listing.asking_rent, @everyone) is some(hurdle) {
-      <p>"Biggest obstacle: {hurdle.objection}, for {visitor_count(hurdle.raised_by)}"</p>
+    if trial.main_obstacle(apartment.listing.asking_rent, @everyone) is some((obstacle, count)) {
+      <p>"Biggest obstacle: {obstacle_text(obstacle)}, for {visitor_count(count)}"</p>
     }
+  }
+}
+
+fn obstacle_text(obstacle: Obstacle) -> Text {
+  match obstacle {
+    :rent => "The rent"
+    :objection(words) => words
   }
 }

@@ -8,7 +8,7 @@ import ../../share/money { Rent }
 import ../../share/objections { Objection, is_fixable }
 import ../../share/pricing { Prices }
 import ./costs { first_year_cost, yearly_cut }
-import ./trial
+import ./standings
 
 // Each one more would double the search.
 pub const most_in_play = 16
@@ -110,9 +110,7 @@ pub fn cheapest(asking_rent: Rent, everyone: [Needs], prices: Prices, wanted: Wa
 
 // The unpriced fixes of the visitors whom nothing else rules out.
 pub fn worth_pricing(everyone: [Needs], prices: Prices) -> List<Objection> {
-  raised_by(
-    everyone.filter(it => trial.is_winnable(it) and not trial.needs_a_marked_fix(it, prices))
-  ).filter(fix => not prices.for_fix(fix).is_priced())
+  raised_by(standings.winnable(everyone, prices)).filter(fix => not prices.for_fix(fix).is_priced())
 }
 
 fn is_usable(fix: Str, prices: Prices) -> Bool {

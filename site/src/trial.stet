@@ -4,12 +4,7 @@ import ../../share/money { Rent }
 import ../../share/objections { Objection, is_fixable }
 import ../../share/pricing { Prices }
 import ../../share/visitors { won }
-
-pub fn is_winnable(needs: Needs) -> Bool { needs.objections.all(it => is_fixable(it)) }
-
-pub fn needs_a_marked_fix(needs: Needs, prices: Prices) -> Bool {
-  needs.objections.any(it => prices.rules_out(it))
-}
+import ./standings
 
 // `gain` is how many more visitors the offer would win if it fixed this too.
 pub data Hurdle { key objection: Objection, raised_by: Int, gain: Int }
@@ -34,12 +29,14 @@ fn gain(terms: Terms, everyone: [Needs], objection: Objection) -> Int {
   won(with_fix, everyone) - won(terms, everyone)
 }
 
-// What stops the most visitors from taking the apartment as it's listed, which may be its rent.
-pub fn main_obstacle(asking_rent: Rent, everyone: [Needs]) -> Hurdle? {
+pub type Obstacle = rent | objection(Objection)
+
+// What stops the most visitors from taking the apartment as it's listed, and how many it stops.
+pub fn main_obstacle(asking_rent: Rent, everyone: [Needs]) -> (Obstacle, Int)? {
   top = copy hurdles(Terms { rent: asking_rent, fixes: [] }, everyone).first()
   priced_out = everyone.count(needs => needs.limit < asking_rent)
-  if priced_out <= (top?.raised_by else 0) { return top }
-  Hurdle { objection: "The rent", raised_by: priced_out, gain: 0 }
+  if priced_out > (top?.raised_by else 0) { return (:rent, priced_out) }
+  top.map(hurdle => (Obstacle.objection(hurdle.objection), hurdle.raised_by))
 }
 
 pub data Suggestion { key title: Text, terms: Terms }
@@ -51,7 +48,7 @@ pub fn suggestions(
   prices: Prices = Prices {},
 ) -> List<Suggestion> {
   as_listed = Terms { rent: asking_rent, fixes: [] }
-  winnable = everyone.filter(needs => is_winnable(needs) and not needs_a_marked_fix(needs, prices))
+  winnable = standings.winnable(everyone, prices)
   if winnable.is_empty() { return [] }
 
   for_one = winnable.map(needs => stretched(as_listed, needs))

@@ -66,7 +66,7 @@ fn chosen(bits: u8) -> List<Objection> {
 }
 
 test "the rent is the main obstacle if it stops more visitors than any objection" {
-  expect main_obstacle(2000, five)?.objection == "No pets"
-  expect main_obstacle(2001, five) == Hurdle { objection: "The rent", raised_by: 4, gain: 0 }
+  expect main_obstacle(2000, five) == (Obstacle.objection("No pets"), 3)
+  expect main_obstacle(2001, five) == (Obstacle.rent, 4)
   expect main_obstacle(1850, five[2..3]) is none
 }

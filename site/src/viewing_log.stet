@@ -3,10 +3,10 @@ import fields
 import locale
 import time
 import extra/data_table { DataTable, column }
-import ../../share/matching { wins }
 import ../../share/money { dollars }
 import ../../src/overviews { Overview }
 import ../../src/viewings { Entry }
+import ./standings { standing_of }
 
 table Callback | label: Str | tone: Literal {
   signed       | "Signed"   | "success"
@@ -16,12 +16,12 @@ table Callback | label: Str | tone: Literal {
 
 fn callback_for(apartment: Overview, number: Int) -> Callback? {
   visitor = try apartment.visitors.first_where(it => it.number == number)
-  if visitor.said_no { return :said_no }
-  if apartment.lease is some(lease) {
-    return if lease.visitor == number { :signed } else { none }
+  match standing_of(visitor, apartment.lease, apartment.offer.terms) {
+    :signed => :signed
+    :won_back => :to_call
+    :said_no => :said_no
+    :too_late | :not_won => none
   }
-
-  if wins(try apartment.offer.terms, visitor.needs) { :to_call } else { none }
 }
 
 data Row {

@@ -1,13 +1,13 @@
 // A row for each visitor, with a dot at their limit, a line at the rent, and their objections.
 import icons { Icon }
 import locale
-import ../../share/matching { Terms, stretched, wins }
+import ../../share/matching { Terms, stretched }
 import ../../share/money { dollars }
 import ../../share/objections { is_fixable }
 import ../../share/pricing { Prices }
 import ../../share/visitors { Visitor }
-import ../../src/overviews { Lease, Overview }
-import ./trial
+import ../../src/overviews { Overview }
+import ./standings { Standing, outlook_of, standing_of }
 
 // Limits are close together, so the scale spans just those and the asking rent, with a margin.
 data Scale { low: Int, high: Int }
@@ -44,12 +44,8 @@ pub view VisitorChart(
     }
     <ul>
       for visitor in apartment.visitors.sorted_by(it => -it.needs.limit) {
-        is_open = apartment.lease is none and not visitor.said_no
-        is_won = wins(terms, visitor.needs)
-        <li
-          class="visitor"
-          class.won={(is_open and is_won) or apartment.lease?.visitor == visitor.number}
-        >
+        standing = standing_of(visitor, apartment.lease, terms)
+        <li class="visitor" class.won={standing.is_won()}>
           <div class="two-lines">
             <strong>"Visitor {visitor.number}"</strong>
             <small>{locale.date(visitor.viewed_on)}</small>
@@ -57,10 +53,9 @@ pub view VisitorChart(
           <Limit limit={visitor.needs.limit} rent={terms.rent} scale={@scale}/>
           <Obstacles visitor={visitor} terms={terms}/>
           <div class="standing">
-            <Standing
+            <StandingLabel
               visitor={visitor}
-              lease={apartment.lease}
-              is_won={is_won}
+              standing={standing}
               prices={prices}
               on.stretch={on.pick(stretched(terms, visitor.needs))}
             />
@@ -98,20 +93,16 @@ view Obstacles(visitor: Visitor, terms: Terms) {
   </div>
 }
 
-view Standing(visitor: Visitor, lease: Lease?, is_won: Bool, prices: Prices, on.stretch) {
-  if lease?.visitor == visitor.number {
-    <span class="yes"><Icon name={icons.key_round}/>"Signed"</span>
-  } else if visitor.said_no {
-    <span class="muted">"Final no"</span>
-  } else if lease is none {
-    if is_won {
-      <span class="yes"><Icon name={icons.check}/>"Won back"</span>
-    } else if not trial.is_winnable(visitor.needs) {
-      <span class="muted">"Can't be won"</span>
-    } else if trial.needs_a_marked_fix(visitor.needs, prices) {
-      <span class="muted wont-do">"Needs a fix you won't do"</span>
-    } else {
-      <button
+view StandingLabel(visitor: Visitor, standing: Standing, prices: Prices, on.stretch) {
+  match standing {
+    :signed => <span class="yes"><Icon name={icons.key_round}/>"Signed"</span>
+    :said_no => <span class="muted">"Final no"</span>
+    :too_late => {}
+    :won_back => <span class="yes"><Icon name={icons.check}/>"Won back"</span>
+    :not_won => match outlook_of(visitor.needs, prices) {
+      :cant_be_fixed => <span class="muted">"Can't be won"</span>
+      :needs_a_marked_fix => <span class="muted wont-do">"Needs a fix you won't do"</span>
+      :winnable => <button
         class="small"
         aria-label="Meet needs of visitor {visitor.number}"
         on.click={on.stretch()}

@@ -1,7 +1,7 @@
 // A window for each visitor, which is lit if the terms win them, and shuttered if they've said no.
-import ../../share/matching { Terms, wins }
-import ../../share/visitors { Visitor }
+import ../../share/matching { Terms }
 import ../../src/overviews { Overview }
+import ./standings { standing_of }
 
 // It repeats the words beside it, so screen readers skip it. With `shrinks_to_fit`, it never takes
 // more room than five columns and seven rows do at full size.
@@ -15,11 +15,8 @@ pub view Windows(apartment: Overview, terms: Terms?, shrinks_to_fit: Bool = fals
     aria-hidden="true"
   >
     for visitor in apartment.visitors {
-      <span
-        class="window"
-        class.lit={is_lit(apartment, terms, visitor)}
-        class.shuttered={visitor.said_no}
-      >
+      standing = standing_of(visitor, apartment.lease, terms)
+      <span class="window" class.lit={standing.is_won()} class.shuttered={standing is :said_no}>
         "{visitor.number}"
       </span>
     }
@@ -34,8 +31,3 @@ fn columns_for(count: Int) -> Int {
 }
 
 expect [0, 35, 36, 200, 10_000].map(count => columns_for(count)) == [5, 5, 6, 13, 85]
-
-fn is_lit(apartment: Overview, terms: read Terms?, visitor: Visitor) -> Bool {
-  if apartment.lease is some(lease) { return lease.visitor == visitor.number }
-  not visitor.said_no and terms is some(offered) and wins(offered, visitor.needs)
-}
