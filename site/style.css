@@ -20,7 +20,7 @@
 .two-lines { display: grid }
 .two-lines small { color: var(--muted-foreground); font-weight: 400 }
 dialog [role=combobox] { width: 100% }
-.rent-field { white-space: nowrap }
+.dollar-field { white-space: nowrap }
 .card > .alert { margin-block: 0 }
 
 /* A line of short facts, with dots between them. */

@@ -83,16 +83,20 @@ pub view Description(text: Str) {
 // the div.
 pub view Field(label: Str, ...input) {<div><label>{label} <input .../></label></div>}
 
-// The same, for an amount in dollars a month.
-pub view RentField(label: Str, ...input) {
+// The same, for an amount in dollars. `unit` follows it, as in "a month".
+pub view DollarField(label: Str, unit: Str, ...input) {
   <div>
     <label>
       {label}
-      <span class="input rent-field">
+      <span class="input dollar-field">
         <span class="muted">"$"</span>
-        <input aria-label={label} inputmode="numeric" autocomplete="off" required .../>
-        <span class="muted">"a month"</span>
+        <input aria-label={label} inputmode="numeric" autocomplete="off" .../>
+        <span class="muted">{unit}</span>
       </span>
     </label>
   </div>
+}
+
+pub view RentField(label: Str, ...DollarField) {
+  <DollarField label={label} unit="a month" required .../>
 }

@@ -5,6 +5,7 @@ import widgets/dialog
 import ../../share/objections { Objection, fix_for }
 import ../../share/pricing { Price }
 import ../../src/prices
+import ./layout { DollarField }
 
 pub view PriceDialog(id: Text, fix: Objection, price: Price, on.mark, on.close) {
   var draft = Draft.of(price)
@@ -20,8 +21,8 @@ pub view PriceDialog(id: Text, fix: Objection, price: Price, on.mark, on.close) 
         on.close()
       }
     >
-      <CostField label="One-off cost" unit="once" value={edit @draft.once}/>
-      <CostField label="Monthly cost" unit="a month" value={edit @draft.monthly}/>
+      <DollarField label="One-off cost" unit="once" value={edit @draft.once}/>
+      <DollarField label="Monthly cost" unit="a month" value={edit @draft.monthly}/>
       <small class="muted">"Enter 0 if it's free. With both boxes empty, it's unpriced."</small>
       <label><input type="checkbox" checked={edit @draft.wont_do}/>"Won't do"</label>
       <footer>
@@ -30,17 +31,4 @@ pub view PriceDialog(id: Text, fix: Objection, price: Price, on.mark, on.close) 
       </footer>
     </form>
   </dialog.Dialog>
-}
-
-view CostField(label: Str, unit: Str, ...input) {
-  <div>
-    <label>
-      {label}
-      <span class="input rent-field">
-        <span class="muted">"$"</span>
-        <input aria-label={label} inputmode="numeric" autocomplete="off" .../>
-        <span class="muted">{unit}</span>
-      </span>
-    </label>
-  </div>
 }
