@@ -32,7 +32,7 @@ fn can_reach(tab: BrowserTab, control: fn() -> BoundingBox, width: Int, height: 
     and box.x + box.width <= F64(width)
     and box.y >= 0.0
     and box.y + box.height <= foot
-    and not tab.bounding_boxes(css(".shell > header, .night")).any(cover => cover.overlaps(box))
+    and not tab.bounding_boxes(css(".shell > header, .banner")).any(cover => cover.overlaps(box))
 }
 
 test "a landlord makes an offer on a phone that's held sideways" with scenarios, test_tabs {
@@ -114,13 +114,13 @@ test "the banner leaves room for the cheapest offer, however many visitors there
       logged = count
       tab = lou.open_tab("/apartments/{id}")
       tab.resize(1280, 800)
-      expect tab.bounding_box(css(".night")).height < 300.0
+      expect tab.bounding_box(css(".banner")).height < 300.0
 
       // This wins everyone, so the banner has a long list of unpriced fixes too.
       tab.click(css(".suggestions button:last-child"))
       tab.scroll_by(css("html"), 0.0, -100_000.0)
       expect tab.count(css(".window.lit")) == count
-      banner = tab.bounding_box(css(".night"))
+      banner = tab.bounding_box(css(".banner"))
       cheapest = tab.bounding_box(css(".cheapest [role=status]"))
       expect banner.y >= 0.0 and banner.height < 300.0 and cheapest.y + cheapest.height <= 800.0
 

@@ -1,11 +1,11 @@
 .workbench {
   display: grid;
-  grid-template: "controls verdict" auto "controls details" 1fr / 21rem minmax(0, 1fr);
+  grid-template: "controls banner" auto "controls details" 1fr / 21rem minmax(0, 1fr);
   align-items: start;
   gap: 1.25rem 1.75rem;
 }
 
-.verdict { grid-area: verdict }
+.banner-area { grid-area: banner }
 .controls { grid-area: controls }
 .controls > .primary { width: 100% }
 .details { grid-area: details; --gap: 1.5rem }
@@ -19,5 +19,5 @@
 /* On a narrow screen the count stays in view under the top bar, to show what each tick does. In a
    short window it would leave no room for the controls. */
 @media (max-width: 66rem) and (min-height: 500px) {
-  .verdict { position: sticky; top: 3.25rem; z-index: 2 }
+  .banner-area { position: sticky; top: 3.25rem; z-index: 2 }
 }

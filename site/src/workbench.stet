@@ -10,10 +10,11 @@ import ../../share/visitors
 import ../../src/offers
 import ../../src/overviews { Overview }
 import ../../src/prices
+import ./banner { Banner }
 import ./cheapest_offer { CheapestOffer }
 import ./offer_controls { FixPicker, RentPicker }
+import ./suggestions { Suggestions }
 import ./trial
-import ./trial_result { Suggestions, Verdict }
 import ./visitor_chart { VisitorChart }
 import ./wording { terms_text, visitor_count }
 
@@ -51,7 +52,7 @@ pub view Workbench(apartment: Overview, prices: Prices?) {
   }
 
   <div class="workbench">
-    <div class="verdict"><Verdict apartment={apartment} terms={@terms} prices={prices}/></div>
+    <div class="banner-area"><Banner apartment={apartment} terms={@terms} prices={prices}/></div>
     <div class="card stack controls">
       <div class="row">
         <h2>"Try an offer"</h2>

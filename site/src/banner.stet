@@ -1,21 +1,20 @@
-// How many visitors an offer wins and what it costs, and other offers to try.
-import ../../share/matching { Needs, Terms }
+// The banner over the workbench, which says how many visitors an offer wins and what it costs.
+import ../../share/matching { Terms }
 import ../../share/money { Rent, dollars }
 import ../../share/pricing { Prices }
 import ../../share/visitors
 import ../../src/overviews { Overview }
 import ./costs
-import ./trial
 import ./windows { Windows }
 import ./wording { fixes_text, total_text, visitor_count }
 
-// `prices` is none for an agent, here and in the suggestions.
-pub view Verdict(apartment: Overview, terms: Terms, prices: Prices?) {
+// `prices` is none for an agent.
+pub view Banner(apartment: Overview, terms: Terms, prices: Prices?) {
   live everyone = visitors.prospects(apartment.visitors)
   live said_no = apartment.visitors.size - @everyone.size
   live asking_rent = apartment.listing.asking_rent
 
-  <div class="night">
+  <div class="banner">
     <div class="words">
       <p class="count" role="status">
         if apartment.visitors.is_empty() {
@@ -78,41 +77,4 @@ fn as_days_empty(asking_rent: Rent, cost: Int) -> Text {
   } else {
     ""
   }
-}
-
-pub view Suggestions(
-  asking_rent: Rent,
-  everyone: [Needs],
-  terms: Terms,
-  prices: Prices?,
-  on.pick: Terms,
-) {
-  live suggestions = trial.suggestions(asking_rent, everyone, prices else Prices {})
-
-  if @suggestions.is_empty() { return }
-  <div class="suggestions" role="group" aria-label="Offers to try">
-    for suggestion in @suggestions {
-      offered = suggestion.terms
-      <button class="plain" aria-pressed={offered == terms} on.click={on.pick(offered)}>
-        <small>{suggestion.title}</small>
-        <strong>
-          "{dollars(offered.rent)}, "
-          if offered.fixes.is_empty() {
-            "no fixes"
-          } else {
-            "{offered.fixes.size.with_noun("fix", "fixes")}"
-          }
-        </strong>
-        if not offered.fixes.is_empty() { <div class="fixes">{fixes_text(offered.fixes)}</div> }
-        <span>"Wins back {visitors.won(offered, everyone)}"</span>
-        if prices is some(saved) {
-          bill = costs.bill(asking_rent, offered, saved)
-          <div class="bill">"First year: {total_text(bill)}"</div>
-          if not bill.unpriced.is_empty() {
-            <div class="bill">"Unpriced: {fixes_text(bill.unpriced)}"</div>
-          }
-        }
-      </button>
-    }
-  </div>
 }
