@@ -1,6 +1,6 @@
 // One apartment's callback list: what to offer, whom to call, and how earlier calls ended.
 import avatar { Avatar }
-import calls { Seen }
+import calls
 import icons { Icon }
 import locale
 import widgets/dialog
@@ -30,40 +30,19 @@ pub view WaitingCalls(list: CallList) {
 }
 
 view WaitingCall(list: CallList, terms: Terms, entry: Entry) {
-  live revision = list.offer.revision
+  live quote = quotes.quote(list.id, entry.number, list.offer.revision)
   live attempt = list.attempts.first_where(it => it.number == entry.number)
   live name = entry.report.name
-  var refused_revision: Int? = none
-
-  // A refusal tells the agent to go over the new terms, which the page may not have drawn yet.
-  task note_revision {
-    restart on @revision, @refused_revision
-
-    earlier = quotes.quoted(list.id, entry.number) else @revision
-    quotes.note(
-      list.id,
-      entry.number,
-      if earlier == @refused_revision { @revision } else { earlier },
-    )
-  }
 
   fn close(outcome: Outcome) {
-    // allow(unchecked-edit): a refresh doesn't change `quoted` until the agent has been refused.
-    seen = Seen.of(
-      quotes.quoted(list.id, entry.number) else panic("each row notes its revision as it appears")
-    )
     (question, accept, done) = match outcome {
       :signed => ("Has {@name} signed the lease?", "Record the lease", "Leased to {@name}.")
       :declined =>
         ("Is this a final no from {@name}?", "Record the no", "{@name} won't be listed again.")
     }
 
-    if await dialog.confirm(question, "The offer: {terms_text(terms)}", accept) {
-      await Server.outcomes.close(list.id, entry.number, seen, outcome) catch error {
-        if error.code == "changed_elsewhere" { @refused_revision = seen.value }
-        fail error
-      }
-
+    detail = "The offer: {terms_text(terms)}"
+    if await @quote.close(outcome, () => await dialog.confirm(question, detail, accept)) {
       toasts.show(done, kind: :success)
     }
   }
