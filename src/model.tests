@@ -1,4 +1,4 @@
-// Takes generated steps on the real server and on a plain model of NOTES.md, and compares them
+// Takes generated steps on the real server and on a plain model of its rules, and compares them
 // after each. The model uses none of the app's functions, so that it doesn't share their mistakes.
 import calls { Edit, Seen }
 import sim

@@ -4,7 +4,7 @@ import ../../share/money { Rent }
 import ../../share/objections { Objection }
 import ../../share/pricing { Price, Prices }
 
-// The rule, in the words of NOTES.md.
+// The rule, in the words of README.md.
 pub spec fn first_year_cost(asking_rent: Rent, terms: Terms, prices: Prices) -> Int {
   12 * (asking_rent - terms.rent) + terms.fixes.sum(fix => year_of(prices.for_fix(fix)))
 }
