@@ -65,7 +65,7 @@ These are proved, and are checked again as each change is made (src/state.stet a
 
 - Only agents change apartments, viewings and callbacks. Only an admin changes an apartment's landlord, and not while it has an offer out.
 - Only an admin deletes an apartment that has viewings. But any agent can reopen its lease, delete its viewings one by one, and then delete it.
-- Only its landlord saves an apartment's offer. Only they or an admin withdraws it, unless the whole apartment is deleted. A new landlord doesn't inherit the notice that the agency withdrew one.
+- Only its landlord saves an apartment's offer, so every offer that's out is its present landlord's own. Only they or an admin withdraws it, unless the whole apartment is deleted. A new landlord doesn't inherit the notice that the agency withdrew one.
 - Each change to an offer makes a new revision. No change puts an offer above the asking rent, or has it fix what can't be fixed. A fix is only added if its objection, spelled just so, is on the checklist or in that apartment's log.
 - A lease or a final no is only saved for a visitor who is listed, and with the offer's current revision and terms. Neither is ever overwritten, and that visitor's limit and objections don't change until the callback is reopened.
 - No change to an apartment, a viewing, an offer or a missed call removes a lease or a final no, except that a lease goes with its apartment, and a final no with its viewing.
@@ -115,7 +115,7 @@ Only tests cover that the page sends the revision that it first showed for that 
 - A landlord is sent the saved price and mark of each fix that's on the checklist or in that apartment's log or offer. Setting one changes no other, and nothing else, so the offer stays as it was (src/prices.stet).
 - An offer's first-year cost is twelve months of the cut from the asking rent, plus each fix's one-off cost and twelve of its monthly cost. The fixes that it calls unpriced are just those with neither cost (site/src/costs.stet).
 - The cheapest offer wins as many as it says, which is enough, and costs what it says. It's within the asking rent, and has only fixes that are priced and not marked. No other such offer wins enough for less (site/src/cheapest.stet).
-- There's always a cheapest offer unless none wins enough, or more than 16 fixes are in play. If none wins enough, the landlord is told the most that one can. That's the number of visitors whose fixes are all priced and not marked, and no such offer wins more.
+- There's always a cheapest offer unless none wins enough, or more than 16 fixes are in play. If none wins enough, the search gives the most that one can win. That's the number of visitors whose fixes are all priced and not marked, and no such offer wins more.
 
 Only tests cover when a price may be set, that it's saved as it was typed, and that an old tab is refused. The same goes for the days of standing empty, which unpriced fixes are named beside the cheapest offer, and how ties are broken, which is compared with trying every offer. It's also only tested that the page works from each fix's own price, the present asking rent and the visitors without a final no.
 
